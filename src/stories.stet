@@ -1,0 +1,27 @@
+// What the reader is shown about one entry.
+import codec
+import sha256
+
+// Stands for an entry's link and text.
+pub type Fingerprint = distinct Text
+
+pub fn fingerprint(link: Str, text: Str) -> Fingerprint {
+  // The link's size marks where it ends. Half of the hash is plenty, and these are kept forever.
+  hash = sha256.sha256("{link.size}:{link}{text}")
+  Fingerprint(codec.hex(hash[..16]))
+}
+
+// The longest passage that an edit added or took out.
+pub type Change = added(Text) | removed(Text)
+
+pub data Story {
+  fingerprint: Fingerprint,
+  title: Text,
+  link: Text = "",
+  source: Text = "",  // the feed's name
+  topic: Text = "",
+  excerpt: Text = "",
+  revision: Change? = none,  // none if the story is new
+}
+
+expect fingerprint("a", "bc") != fingerprint("ab", "c")
