@@ -1,0 +1,92 @@
+import time
+
+const address = "https://blog.example/posts/feed.xml"
+
+const rss = `
+  <?xml version="1.0"?><rss version="2.0"><channel><title>Ann&#8217;s Kitchen</title>
+  <atom:link href="self"/><image><title>Logo</title></image>
+  <item><title>Salt &amp;amp; Vec&lt;T&gt;</title><link> salt </link>
+  <guid isPermaLink="false">7</guid>
+  <description>Short</description>
+  <content:encoded><![CDATA[<p>Add</p><p>salt.</p>]]></content:encoded>
+  <category>Baking</category><category/><pubDate>Tue, 05 Jan 2027 10:00:00 +0100</pubDate></item>
+  <item><guid>https://blog.example/2</guid><description>&lt;b&gt;Hi&lt;/b&gt;</description>
+  <pubDate>soon</pubDate></item></channel></rss>
+  `
+
+const atom = `
+  <feed xml:base="/blog/"><title type="html">&lt;i&gt;Bob&lt;/i&gt;</title>
+  <entry><id>tag:1</id><title>a &lt;b&gt; c</title><link rel="edit" href="no"/><link href="one"/>
+  <content type="xhtml"><div>1 &lt;b <em>2</em></div></content><category term="t" label="Tools"/>
+  <updated>2027-01-05T00:00:00Z</updated><published>2027-01-04T08:00:00</published></entry>
+  <entry><source><title>Elsewhere</title></source><summary>Only this</summary></entry></feed>
+  `
+
+test "RSS 2.0" {
+  salt = Entry {
+    id: "7",
+    link: "https://blog.example/posts/salt",
+    title: "Salt & Vec<T>",
+    text: "Add salt.",
+    categories: ["Baking"],
+    published: time.parse("2027-01-05T09:00:00Z"),
+  }
+
+  untitled = Entry { id: "https://blog.example/2", link: "https://blog.example/2", text: "Hi" }
+  expect parse(rss, address) == Feed { title: "Ann’s Kitchen", entries: [salt, untitled] }
+}
+
+test "RSS 1.0" {
+  document = `<rdf:RDF><channel><title>Old</title></channel>`
+    + `<item rdf:about="x"><title>A</title><dc:date>2027-01-05</dc:date></item></rdf:RDF>`
+  expect parse(document, address).entries
+    == [Entry { id: "x", title: "A", published: time.parse("2027-01-05T00:00:00Z") }]
+}
+
+test "Atom" {
+  first = Entry {
+    id: "tag:1",
+    link: "https://blog.example/blog/one",
+    title: "a <b> c",
+    text: "1 <b 2",
+    categories: ["Tools"],
+    published: time.parse("2027-01-04T08:00:00Z"),
+  }
+
+  expect parse(atom, address)
+    == Feed { title: "Bob", entries: [first, Entry { text: "Only this" }] }
+  expect parse("<a:feed><a:entry><a:id>1</a:id></a:entry></a:feed>", address).entries
+    == [Entry { id: "1" }]
+}
+
+test "encodings" {
+  body = concat(["<feed><title>caf", [u8(0xe9)], "</title></feed>"])
+  expect parse(concat([`<?xml encoding='ISO-8859-1'?>`, body]), address).title == "café"
+  expect parse(body, address, "text/xml; charset=windows-1252").title == "café"
+  expect parse(body, address).title == "caf\u{fffd}"
+  expect parse(body, address, "text/xml; charset=koi8-r") fails Unreadable.unknown_encoding
+  expect parse("\u{feff}<feed><title>café</title></feed>", address).title == "café"
+}
+
+test "an error page or half a feed isn't taken for an empty feed" {
+  expect parse("<html><body>Sign in</body></html>", address) fails Unreadable.not_a_feed
+  expect parse("<rss></rss>", address) fails Unreadable.not_a_feed
+  expect parse(rss.trim_suffix("</rss>"), address) fails Unreadable.malformed
+  expect parse("", address) fails Unreadable.malformed
+}
+
+test "a fingerprint stands for the link and text, and the title if either is missing" {
+  entry = Entry { id: "1", link: "a", title: "A", text: "x" }
+  expect entry.fingerprint() == Entry { ..entry, id: "2", title: "B" }.fingerprint()
+  expect entry.fingerprint() != Entry { ..entry, link: "b" }.fingerprint()
+  expect entry.fingerprint() != Entry { ..entry, text: "y" }.fingerprint()
+  for bare in [Entry { ..entry, link: "" }, Entry { ..entry, text: "" }] {
+    expect bare.fingerprint() != Entry { ..bare, title: "B" }.fingerprint()
+  }
+}
+
+test "a damaged feed is read or refused" (is_atom: Bool, position: u16, piece: List<u8>) {
+  document = (if is_atom { atom } else { rss }).bytes
+  at = Int(position) % document.size
+  _ = parse(concat([document[..at], piece, document[at..]]), address) catch Unreadable(_) { return }
+}
