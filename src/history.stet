@@ -1,0 +1,166 @@
+// Remembers one feed's entries, and recognizes them when the feed lists them again.
+//
+// No one field can be trusted: feeds renumber their ids, change their links, give every entry the
+// same link, and reuse titles. So it takes several fields that agree.
+import ./edits
+import ./feeds { Entry }
+import ./stories { Change, Fingerprint }
+
+// How many entries are remembered after they've left the feed. The backlog still keeps an older one
+// from being shown again with the same link and text.
+const max_departed = 100
+
+// How many remembered entries with the same link, id or title are compared with a changed one. It
+// keeps the work in proportion to the feed's size.
+const max_candidates = 16
+
+pub type History { records: List<Record> = [] }  // those that were listed most recently come last
+
+data Record {
+  id: Text,
+  link: Text,
+  title: Text,
+  published: Moment?,
+  latest: Fingerprint,
+  // The last version that was new or revised. Edits are measured from it, so touch-ups add up.
+  reported: Fingerprint,
+  reported_wording: Text,
+}
+
+// The fingerprints are those of the version that was last reported.
+pub type Verdict = unchanged | new | touched_up(Fingerprint) | revised(Fingerprint, Change)
+
+pub fn History.new() -> History { History {} }
+
+// Takes in all that the feed now lists, and returns a verdict for each entry.
+pub fn History.observe(edit self, entries: [Entry]) -> List<Verdict> {
+  seen = entries.map(record_of)
+  matches = match_up(@records, seen)
+  var verdicts = List<Verdict>(), listed = List<Record>()
+  for at, record in take seen {
+    known = matches[at] else {
+      verdicts.push(:new)
+      listed.push(record)
+      continue
+    }
+
+    was = @records[known]
+    verdict = judge(was, record)
+    listed.push(
+      if verdict is :revised(_, _) {
+        record
+      } else {
+        Record { ..record, reported: was.reported, reported_wording: was.reported_wording }
+      }
+    )
+    verdicts.push(verdict)
+  }
+
+  matched = Set.of(matches.filter_map(known => known))
+  var departed = List<Record>()
+  for at, record in @records {
+    if not matched.has(at) { departed.push(record) }
+  }
+
+  @records = departed.last_items(max_departed) + listed
+  verdicts
+}
+
+fn record_of(entry: Entry) -> Record {
+  fingerprint = entry.fingerprint()
+  Record {
+    id: entry.id,
+    link: entry.link,
+    title: entry.title,
+    published: entry.published,
+    latest: fingerprint,
+    reported: fingerprint,
+    reported_wording: if entry.text.is_empty() { entry.title } else { entry.text },
+  }
+}
+
+fn judge(was: Record, now: Record) -> Verdict {
+  if was.latest == now.latest { return :unchanged }
+  change = edits.compare(was.reported_wording, now.reported_wording)
+  if change.is_substantial() and change.largest is some(passage) {
+    :revised(was.reported, passage)
+  } else {
+    :touched_up(was.reported)
+  }
+}
+
+// For each of `seen`, returns which of `known` it's a version of, if any. Only exact copies share
+// one.
+fn match_up(known: [Record], seen: [Record]) -> List<Size?> {
+  var by_fingerprint = Map<Fingerprint, Size>()
+  for at, record in known { by_fingerprint[record.latest] = at }
+  var matches: List<Size?> = seen.map(record => by_fingerprint.get(record.latest))
+  var taken = Set.of(matches.filter_map(at => at))
+
+  // The closest pairs go first. When a feed is renumbered, an old entry has to find its record
+  // before the new entry that now has its number does.
+  var pairs = likely_pairs(known, seen, matches, taken)
+  pairs.sort_by(pair => (-pair.closeness, -pair.known))
+  for pair in pairs {
+    if matches[pair.seen] is none and taken.add(pair.known) { matches[pair.seen] = pair.known }
+  }
+
+  matches
+}
+
+data Pair { known: Size, seen: Size, closeness: Int }
+
+fn likely_pairs(known: [Record], seen: [Record], matches: [Size?], taken: Set<Size>) -> List<Pair> {
+  var index = Map<Text, List<Size>>()
+  for at, record in known {
+    if taken.has(at) { continue }
+    for key in record.keys() { index.get_or_insert(key, []).push(at) }
+  }
+
+  var pairs = List<Pair>()
+  for at, record in seen {
+    if matches[at] is not none { continue }
+    var candidates = Set<Size>()
+    for key in record.keys() {
+      if index.get(key) is some(alike) { candidates.extend(alike.last_items(max_candidates)) }
+    }
+
+    for candidate in candidates {
+      closeness = closeness_of(known[candidate], record) else continue
+      pairs.push(Pair { known: candidate, seen: at, closeness })
+    }
+  }
+
+  pairs
+}
+
+// Two versions of an entry have at least one of these in common.
+fn Record.keys(self) -> List<Text> {
+  var keys: List<Text> = ["wording {stories.fingerprint(@title, @reported_wording)}"]
+  for (name, value) in [("id", @id[..]), ("link", @link[..]), ("title", @title[..])] {
+    if not value.is_empty() { keys.push("{name} {value}") }
+  }
+
+  keys
+}
+
+// Returns none if these are different entries. Otherwise a higher number means a surer match.
+//
+// Two of the id, the link, the title and the wording have to agree. If the dates differ it takes
+// three, so that this week's "Open thread" isn't taken for last week's.
+fn closeness_of(was: Record, now: Record) -> Int? {
+  is_identical = was.reported_wording == now.reported_wording
+  is_alike =
+    is_identical or edits.compare(was.reported_wording, now.reported_wording).is_mostly_same()
+  votes = [
+    not now.id.is_empty() and was.id == now.id,
+    not now.link.is_empty() and was.link == now.link,
+    was.title == now.title and (is_identical or not now.title.is_empty()),
+    is_alike,
+  ].count(agrees => agrees)
+  dates_differ = was.published is some(then) and now.published is some(date) and then != date
+  if votes < (if dates_differ { 3 } else { 2 }) { return none }
+
+  // The wording outranks the rest, since renumbering can't change it.
+  votes + (if is_identical { 20 } else if is_alike { 10 } else { 0 })
+}

@@ -1,0 +1,102 @@
+fn prose(stem: Str, count: Size = 200) -> Text { List.filled_by(count, i => "{stem}{i}").join(" ") }
+
+// The number is in both the id and the link.
+fn post(name: Str, number: Int, day: Int? = none) -> Entry {
+  Entry {
+    id: "{number}",
+    link: "https://blog.example/?p={number}",
+    title: name,
+    text: prose(name),
+    published: day.map(days => Moment.epoch() + 24h * days),
+  }
+}
+
+fn History.see(edit self, entries: [Entry]) -> Text {
+  @observe(entries)
+    .map(verdict => match verdict {
+      :unchanged => "same"
+      :new => "new"
+      :touched_up(_) => "touched"
+      :revised(_, _) => "revised"
+    })
+    .join(" ")
+}
+
+fn after(before: [Entry], now: [Entry]) -> Text {
+  var history = History.new()
+  _ = history.observe(before)
+  history.see(now)
+}
+
+test "new ids, dates and titles don't matter if the link and text are the same" {
+  a = post("a", 1, 1)
+  expect after([a], [Entry { ..post("b", 2, 2), link: a.link, text: a.text }]) == "same"
+}
+
+test "a new entry that takes an old one's number and link is still new" {
+  expect after([post("b", 1), post("a", 2)], [post("c", 1), post("b", 2), post("a", 3)])
+    == "new touched touched"
+  fixed = Entry { ..post("a", 2), text: prose("a") + " oops" }
+  expect after([post("a", 1)], [post("b", 1), fixed]) == "new touched"
+  expect after([post("a", 1, 1)], [post("b", 1, 2)]) == "new"
+}
+
+test "an entry can be renumbered and revised at once" {
+  longer = Entry { ..post("a", 9), text: prose("a", 230) }
+  expect after([post("a", 1)], [longer]) == "revised"
+}
+
+test "a rewrite at the same link is a revision, even with a new date" {
+  expect after([post("a", 1, 1)], [Entry { ..post("a", 1, 2), text: prose("z") }]) == "revised"
+}
+
+test "a weekly post with the same title and text is new each week" {
+  expect after([post("a", 1, 0)], [post("a", 2, 7)]) == "new"
+  expect after([post("a", 1)], [post("a", 2), post("a", 1)]) == "new same"
+}
+
+test "episodes that share a link and most of their text are different entries" {
+  first = Entry { ..post("a", 1, 1), link: "home", text: "One. {prose("ad")}" }
+  second = Entry { ..post("b", 2, 2), link: "home", text: "Two. {prose("ad")}" }
+  expect after([first], [second]) == "new"
+}
+
+test "entries with no title or no body are recognized when they move" {
+  expect after([Entry { ..post("a", 1), title: "" }], [Entry { ..post("a", 2), title: "" }])
+    == "touched"
+  expect after([Entry { ..post("a", 1), text: "" }], [Entry { ..post("a", 2), text: "" }])
+    == "touched"
+}
+
+test "touch-ups add up to a revision, and then the count starts again" {
+  var history = History.new()
+  verdicts = [200, 210, 219, 220, 220, 230].map(size => {
+    history.see([Entry { ..post("a", 1), text: prose("a", size) }])
+  })
+
+  expect verdicts.join(" ") == "new touched touched revised same touched"
+}
+
+test "a hundred entries are remembered after they leave the feed" {
+  var history = History.new()
+  for number in 0..=101 { _ = history.observe([post("p{number}x", number)]) }
+  expect history.see([post("p0x", 1000), post("p1x", 1001)]) == "new touched"
+}
+
+type Name = Int where 0 <= it < 6
+
+// Each listing numbers its entries from the top, so ids and links are reused all the time.
+test "an entry is new just once, however the feed is renumbered" (listings: List<List<Name>>) {
+  var history = History.new(), met = Set<Name>()
+  for listing in listings {
+    names = Set.of(listing).keys()
+    verdicts = history.observe(List.filled_by(names.size, at => {
+      Entry { ..post("p{names[at]}x", at, names[at]), text: prose("p{names[at]}x", 8) }
+    }))
+
+    for at, name in names {
+      expect (verdicts[at] is :new) == met.add(name)
+      expect verdicts[at] is not :revised(_, _)
+    }
+  }
+}
