@@ -1,0 +1,76 @@
+// Asks a server for one feed.
+import url
+import web
+import ./feeds { Feed }
+import ./plain_text
+
+// What a server said identifies the version that it sent, so that it can later answer "unchanged".
+pub data Validators { etag: Text? = none, last_modified: Text? = none }
+
+pub type Answer =
+  | fetched(Feed, Validators)
+  | unchanged
+  | failed(reason: Text)
+  // The site wants fewer requests. It may say for how long.
+  | turned_away(reason: Text, pause: Duration?)
+
+const accepted_types = "application/atom+xml, application/rss+xml, application/xml;q=0.9, */*;q=0.5"
+const longest_pause = 24h * 30
+
+// Redirects are only followed to `origins`.
+pub fn ask(origins: [Url], address: Str, validators: Validators) -> Answer {
+  var headers: List<(Str, Str)> = [("user-agent", "morning-digest"), ("accept", accepted_types)]
+  if validators.etag is some(etag) { headers.push(("if-none-match", etag)) }
+  if validators.last_modified is some(date) { headers.push(("if-modified-since", date)) }
+  request = web.Request {
+    headers,
+    timeout: 30s,
+    max_redirects: 5,
+    decompress: true,
+    allow_close_delimited: true,  // A feed that's cut off doesn't parse.
+  }
+
+  result = web.send_listed(origins, web.full_url(address), request) catch e {
+    return :failed("its address can't be used: {e.text()}")
+  }
+
+  :response(response) = result else return :failed(result.describe())
+  read_response(response, address, validators, Clock.now())
+}
+
+fn read_response(response: web.Response, address: Str, sent: Validators, now: Moment) -> Answer {
+  location = if response.url.is_empty() { address } else { response.url[..] }
+  reason = "the server answered {response.status}"
+  pause = response.retry_after(now, longest_pause)
+  match response.status {
+    200 | 203 => {
+      feed = feeds.parse(response.body, location, response.header("content-type") else "") catch e {
+        return :failed(e.message)
+      }
+
+      :fetched(feed, validators_of(response))
+    }
+    304 if sent != Validators {} => :unchanged
+    301 | 302 | 303 | 307 | 308 if response.header("location") is some(target) => {
+      moved_to = plain_text.one_line(url.resolve(location, target) else target)
+      :failed("it redirects to {moved_to}, so check its address in your settings")
+    }
+    410 => :failed("the server says that it's gone for good (410)")
+    429 => :turned_away(reason, pause)
+    503 if pause is not none => :turned_away(reason, pause)
+    else => :failed(reason)
+  }
+}
+
+fn validators_of(response: web.Response) -> Validators {
+  Validators {
+    etag: reusable(response, "etag"),
+    last_modified: reusable(response, "last-modified"),
+  }
+}
+
+// A value that can't be sent back would make every later request invalid.
+fn reusable(response: web.Response, header: Str) -> Text? {
+  value = try response.header(header)
+  if not value.is_empty() and web.is_valid_header_value(value) { value } else { none }
+}
