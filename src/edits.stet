@@ -95,10 +95,10 @@ fn words_of(text: Str) -> List<Word> {
   words
 }
 
-type Role = letter | whole_word | separator
+pub type Role = letter | whole_word | separator
 
 // In scripts that are written without spaces, each character counts as a word.
-fn role_of(char: Char) -> Role {
+pub fn role_of(char: Char) -> Role {
   if char.is_space() or unicode.is_punctuation_or_symbol(char) {
     :separator
   } else if unicode.script(char) is :han | :hiragana | :katakana | :thai | :lao | :khmer {
