@@ -30,7 +30,18 @@ data Record {
 // The fingerprints are those of the version that was last reported.
 pub type Verdict = unchanged | new | touched_up(Fingerprint) | revised(Fingerprint, Change)
 
+// What shows that entries in different feeds are the same post.
+pub data Headline { link: Text, title: Text, published: Moment? }
+
+pub fn headline(link: Str, title: Str, published: Moment?) -> Headline? {
+  if link.is_empty() or title.is_empty() { none } else { Headline { link, title, published } }
+}
+
 pub fn History.new() -> History { History {} }
+
+pub fn History.headlines(self) -> List<Headline> {
+  @records.filter_map(record => headline(record.link, record.title, record.published))
+}
 
 // Takes in all that the feed now lists, and returns a verdict for each entry.
 pub fn History.observe(edit self, entries: [Entry]) -> List<Verdict> {

@@ -1,0 +1,153 @@
+// All that's remembered from one morning to the next, and how the feeds' answers change it.
+import time { Date }
+import unicode
+import ./backlog { Backlog }
+import ./feeds { Entry }
+import ./fetching { Answer, Validators }
+import ./history { Headline, History, Verdict }
+import ./schedules { Schedule }
+import ./stories { Fingerprint, Story }
+import ./topics { Topic }
+
+const excerpt_columns = 220
+
+pub type State {
+  pub readonly followed: Map<Text, FeedState> = Map(),  // by address
+  pub readonly queue: Backlog = Backlog.new(),
+}
+
+pub type FeedState {
+  pub readonly name: Text,
+  pub readonly validators: Validators = Validators {},
+  pub readonly schedule: Schedule = Schedule.new(),
+  past: History = History.new(),
+}
+
+pub data Subscription { address: Text, topic: Text? = none }
+pub data Reply { feed: Subscription, answer: Answer }
+
+// The time of a run. `today` is in the reader's time zone.
+pub data Morning { now: Moment, today: Date }
+
+// An entry that has changed since its feed was last read.
+data Sighting {
+  story: Story,
+  verdict: Verdict,
+  published: Moment,
+  address: Text,
+  headline: Headline?,
+}
+
+pub fn State.new() -> State { State {} }
+
+pub fn State.feed(self, address: Str) -> read FeedState {
+  @followed.get(address) else panic("every subscription is followed before it's used")
+}
+
+pub fn State.follow(edit self, subscriptions: [Subscription]) {
+  for feed in subscriptions {
+    _ = @followed.get_or_insert(feed.address, FeedState { name: feed.address })
+  }
+}
+
+// Updates each feed that was asked, and queues what's new or revised, oldest first.
+pub fn State.take_in(edit self, replies: [Reply], keywords: [Topic], morning: Morning) {
+  var carriers = @carriers(), sightings = List<Sighting>()
+  for reply in replies {
+    edit feed = @followed.get(reply.feed.address) else panic("only a followed feed is asked")
+    sightings.append(feed.take_in(reply, keywords, morning))
+  }
+
+  sightings.sort_by(sighting => sighting.published)
+  for sighting in sightings {
+    // A post may be in two feeds, with all of its text in one and a summary in the other.
+    is_repost = sighting.headline is some(headline)
+      and carriers.get_or_insert(headline, sighting.address) != sighting.address
+    match sighting.verdict {
+      :new => if not is_repost { @queue.add(sighting.story) }
+      :revised(earlier, _) => if not @refresh(earlier, sighting.story) {
+        @queue.add(sighting.story)
+      }
+      :touched_up(earlier) => _ = @refresh(earlier, sighting.story)
+      :unchanged => {}
+    }
+  }
+}
+
+pub fn State.next_stories(edit self, room: Size) -> List<Story> { @queue.next_digest(room) }
+
+// For each post that's remembered, the address of a feed that has carried it.
+fn State.carriers(self) -> Map<Headline, Text> {
+  var carriers = Map<Headline, Text>()
+  for address, feed in @followed {
+    for headline in feed.past.headlines() { carriers[headline] = address }
+  }
+
+  carriers
+}
+
+// If an earlier version of this story is still waiting, brings it up to date and returns true.
+fn State.refresh(edit self, earlier: Fingerprint, story: Story) -> Bool {
+  at = @queue.position(earlier) else return false
+
+  // A story that the reader hasn't seen is new to them, however much it has changed.
+  revision = @queue.waiting[at].revision.map(waiting => story.revision else waiting)
+  @queue.replace(at, Story { ..story, revision })
+  true
+}
+
+fn FeedState.take_in(
+  edit self,
+  reply: Reply,
+  keywords: [Topic],
+  morning: Morning,
+) -> List<Sighting> {
+  var sightings = List<Sighting>()
+  match reply.answer {
+    :failed(reason) => @schedule.record_failure(morning.today, reason)
+    :turned_away(reason, pause) => {
+      days = (pause else 0s).round_up(24h) / 24h
+      @schedule.record_failure(morning.today, reason, max(days, 1))
+    }
+    :unchanged => @schedule.record_success(morning.today, [])
+    :fetched(feed, validators) => {
+      if not feed.title.is_empty() { @name = feed.title }
+      @validators = validators
+      verdicts = @past.observe(feed.entries)
+
+      // Feeds list their newest entry first, which is all that orders those with no date.
+      for at, entry in reverse feed.entries {
+        if verdicts[at] is :unchanged { continue }
+        sightings.push(Sighting {
+          story: story_of(
+            entry,
+            verdicts[at],
+            @name,
+            topics.choose(entry, keywords, reply.feed.topic),
+          ),
+          verdict: verdicts[at],
+          published: min(entry.published else morning.now, morning.now),
+          address: reply.feed.address,
+          headline: history.headline(entry.link, entry.title, entry.published),
+        })
+      }
+
+      posts = sightings.filter(sighting => sighting.verdict is :new)
+      @schedule.record_success(morning.today, posts.map(post => time.date(post.published)))
+    }
+  }
+
+  sightings
+}
+
+fn story_of(entry: Entry, verdict: Verdict, source: Str, topic: Str) -> Story {
+  Story {
+    fingerprint: entry.fingerprint(),
+    title: entry.title,
+    link: entry.link,
+    source,
+    topic,
+    excerpt: unicode.truncate(entry.text, excerpt_columns),
+    revision: if verdict is :revised(_, change) { change } else { none },
+  }
+}

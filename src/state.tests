@@ -1,0 +1,93 @@
+import ./feeds { Feed }
+
+const start = Moment.from_seconds(1_800_000_000)
+const morning = Morning { now: start, today: time.date(start) }
+
+fn prose(stem: Str, count: Size = 100) -> Text { List.filled_by(count, i => "{stem}{i}").join(" ") }
+
+fn post(title: Str, hours_ago: Int? = none, words: Size = 100) -> Entry {
+  published = hours_ago.map(hours => start - 1h * hours)
+  Entry { link: "https://blog.example/{title}", title, text: prose(title, words), published }
+}
+
+fn listing(address: Str, entries: List<Entry>) -> Reply {
+  Reply {
+    feed: Subscription { address },
+    answer: :fetched(Feed { title: "", entries }, Validators {}),
+  }
+}
+
+fn State.hear(edit self, replies: [Reply]) {
+  @follow(replies.map(reply => reply.feed))
+  @take_in(replies, [], morning)
+}
+
+// A revised story has a star.
+fn State.next_titles(edit self, room: Size = 99) -> Text {
+  @next_stories(room)
+    .map(story => if story.revision is none { story.title } else { "{story.title}*" })
+    .join(" ")
+}
+
+test "a morning's stories queue oldest first, behind those that were carried over" {
+  var state = State.new()
+  state.hear([
+    listing("one", [post("e"), post("d"), post("b", 5)]),
+    listing("two", [post("f", -9000), post("a", 9), post("c", 1)]),
+  ])
+  expect state.next_titles(2) == "a b"
+  state.hear([listing("three", [post("ancient", 9000)])])
+  expect state.next_titles() == "c d e f ancient"
+}
+
+test "a story that's edited or moved while it waits is shown once, as it is now" {
+  var state = State.new()
+  state.hear([listing("one", [post("b", 1), post("a", 2)])])
+  state.hear([listing("one", [Entry { ..post("b", 1), link: "moved" }, post("a", 2, 150)])])
+  state.hear([listing("one", [post("a", 2, 200)])])
+  expect state.queue.waiting.map(story => story.fingerprint)[0] == post("a", 2, 200).fingerprint()
+  expect state.queue.waiting[1].link == "moved"
+  expect state.next_titles() == "a b"
+}
+
+test "a revision is shown once, even if the feed flips between the two versions" {
+  var state = State.new()
+  shown = [100, 101, 150, 100, 150, 151].map(words => {
+    state.hear([listing("one", [post("a", 1, words)])])
+    state.next_titles()
+  })
+
+  expect shown == ["a", "", "a*", "", "", ""]
+}
+
+test "a waiting revision stays one when it's touched up" {
+  var state = State.new()
+  state.hear([listing("one", [post("a")])])
+  _ = state.next_titles()
+  for words in [150, 151] { state.hear([listing("one", [post("a", words: words)])]) }
+  expect state.next_titles() == "a*"
+}
+
+test "a post in two feeds is shown once, even if one has only a summary" {
+  var state = State.new()
+  state.hear([listing("one", [post("a", 1)]), listing("two", [post("a", 1, each(10, 100))])])
+  expect state.next_titles() == "a"
+  state.hear([listing("three", [post("a", 1, 20)])])
+  expect state.next_titles() == ""
+}
+
+test "an entry that its feed has forgotten still isn't new again" {
+  var state = State.new()
+  state.hear([listing("one", [post("a")])])
+  state.hear([listing("one", List.filled_by(200, i => post("p{i}x", words: 2)))])
+  state.hear([listing("one", [])])
+  _ = state.next_titles(999)
+  state.hear([listing("one", [post("a")])])
+  expect state.next_titles() == ""
+}
+
+test "a server's request for a pause is rounded up to days" {
+  var state = State.new()
+  state.hear([Reply { feed: Subscription { address: "one" }, answer: :turned_away("busy", 97h) }])
+  expect state.feed("one").schedule.wait == 5
+}
