@@ -1,0 +1,63 @@
+// Writes a digest as plain text.
+import time { Date }
+import unicode
+import zone
+import unicode/wrapping
+import ./stories { Story }
+
+const columns = 78
+const quote_columns = 220
+
+pub data Digest { number: Int, date: Date, stories: List<Story> = [], carried_over: Size = 0 }
+
+pub fn Digest.text(self) -> Text {
+  var text = "Morning digest {@number}, {zone.format("%A %-d %B %Y", @date.start_of_day())}\n"
+  text.add("{@summary()}\n")
+  for group in by_topic(@stories) {
+    text.add(heading(group[0].topic))
+    for story in group { text.add(describe(story)) }
+  }
+
+  text
+}
+
+fn Digest.summary(self) -> Text {
+  if @stories.is_empty() { return "Nothing new today." }
+  revised = @stories.count(story => story.revision is not none)
+  counts = "{@stories.size - revised} new, {revised} revised"
+  if @carried_over == 0 { "{counts}." } else { "{counts}, {@carried_over} carried over." }
+}
+
+// Topics are in the order of their first stories, and "Rust" and "rust" are the same one.
+fn by_topic(stories: [Story]) -> List<List<Story>> {
+  var groups = Map<Text, List<Story>>()
+  for story in stories {
+    groups.get_or_insert(unicode.name_key(story.topic), []).push(story)
+  }
+
+  groups.values()
+}
+
+fn heading(title: Str) -> Text {
+  "\n{title}\n{"=".repeat(min(unicode.display_width(title), columns))}\n"
+}
+
+fn describe(story: Story) -> Text {
+  title = if story.title.is_empty() { "Untitled" } else { story.title[..] }
+  label = if story.revision is none { "" } else { "[revised] " }
+  detail = match story.revision {
+    none => story.excerpt
+    some(:added(passage)) => "Added: \"{unicode.truncate(passage, quote_columns)}\""
+    some(:removed(passage)) => "Removed: \"{unicode.truncate(passage, quote_columns)}\""
+  }
+
+  // A link is never wrapped, so that it can be clicked.
+  link = if story.link.is_empty() { "" } else { "  {story.link}\n" }
+  "\n" + paragraph("{label}{title} ({story.source})", "* ") + link + paragraph(detail, "  ")
+}
+
+fn paragraph(words: Str, bullet: Str) -> Text {
+  if words.is_empty() { return "" }
+  rows = wrapping.at_spaces(words, F64(columns - 2), row => F64(unicode.display_width(row)))
+  "{bullet}{rows.join("\n  ")}\n"
+}
