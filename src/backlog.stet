@@ -2,6 +2,7 @@
 //
 // It works like a ticket machine. Each story that joins takes the next ticket, and digests call the
 // tickets in order. A fingerprint keeps its ticket forever, so it can't be called twice.
+import json { Json }
 import ./stories { Fingerprint, Story }
 
 pub type Backlog {
@@ -16,6 +17,8 @@ pub type Backlog {
       if (old self).was_shown(seen) { @was_shown(seen) }
     }
   }
+
+pub Backlog is Json
 
 pub fn Backlog.new() -> Backlog {
   claim result.waiting.is_empty() and every seen: Fingerprint { not result.knows(seen) }

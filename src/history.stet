@@ -2,6 +2,7 @@
 //
 // No one field can be trusted: feeds renumber their ids, change their links, give every entry the
 // same link, and reuse titles. So it takes several fields that agree.
+import json { Json }
 import ./edits
 import ./feeds { Entry }
 import ./stories { Change, Fingerprint }
@@ -15,6 +16,8 @@ const max_departed = 100
 const max_candidates = 16
 
 pub type History { records: List<Record> = [] }  // those that were listed most recently come last
+
+pub History is Json
 
 data Record {
   id: Text,

@@ -1,5 +1,6 @@
 // When one feed is worth asking. It counts in calendar days, so it doesn't matter whether today's
 // run is a little earlier than yesterday's.
+import json { Json }
 import time { Date }
 
 const slowest_pace = 7
@@ -18,6 +19,8 @@ pub type Schedule {
 }
   // A feed that works is asked at its pace, and one that's failing less often.
   claim if @trouble is none { @wait == @pace } else { @wait > @pace }
+
+pub Schedule is Json
 
 pub data Trouble { since: Date, reason: Text }
 

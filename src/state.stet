@@ -1,10 +1,12 @@
 // All that's remembered from one morning to the next, and how the feeds' answers change it.
+import json { Json }
 import time { Date }
 import unicode
 import ./backlog { Backlog }
 import ./feeds { Entry }
 import ./fetching { Answer, Validators }
 import ./history { Headline, History, Verdict }
+import ./layout { Digest }
 import ./schedules { Schedule }
 import ./stories { Fingerprint, Story }
 import ./topics { Topic }
@@ -14,7 +16,10 @@ const excerpt_columns = 220
 pub type State {
   pub readonly followed: Map<Text, FeedState> = Map(),  // by address
   pub readonly queue: Backlog = Backlog.new(),
+  pub readonly digests_made: Size = 0,
 }
+
+pub State is Json { is_saved = true }
 
 pub type FeedState {
   pub readonly name: Text,
@@ -22,6 +27,8 @@ pub type FeedState {
   pub readonly schedule: Schedule = Schedule.new(),
   past: History = History.new(),
 }
+
+pub FeedState is Json
 
 pub data Subscription { address: Text, topic: Text? = none }
 pub data Reply { feed: Subscription, answer: Answer }
@@ -74,7 +81,18 @@ pub fn State.take_in(edit self, replies: [Reply], keywords: [Topic], morning: Mo
   }
 }
 
-pub fn State.next_stories(edit self, room: Size) -> List<Story> { @queue.next_digest(room) }
+pub fn State.next_digest(edit self, room: Int, morning: Morning) -> Digest {
+  require room >= 1
+
+  @digests_made += 1
+  shown = @queue.next_digest(min(room, @queue.waiting.size))
+  Digest {
+    number: @digests_made,
+    date: morning.today,
+    stories: shown,
+    carried_over: @queue.waiting.size,
+  }
+}
 
 // For each post that's remembered, the address of a feed that has carried it.
 fn State.carriers(self) -> Map<Headline, Text> {

@@ -24,7 +24,7 @@ fn State.hear(edit self, replies: [Reply]) {
 
 // A revised story has a star.
 fn State.next_titles(edit self, room: Size = 99) -> Text {
-  @next_stories(room)
+  @next_digest(room, morning).stories
     .map(story => if story.revision is none { story.title } else { "{story.title}*" })
     .join(" ")
 }

@@ -1,0 +1,26 @@
+// The folder in which the state is kept between runs.
+import error
+import io
+import json
+import ./state { State }
+
+// Holding one keeps other runs out of the folder.
+pub type Storage { folder: Path, _lock: io.Lock }
+
+pub fn open(folder: Path) -> Storage {
+  io.make_private_folders(folder)
+  Storage { folder, _lock: io.lock("{folder}/") }
+}
+
+// A damaged file is never replaced by an empty state, since that would show everything again.
+pub fn Storage.load(self) -> State {
+  saved = io.read("{@folder}/state.json") catch io.Error { reason: :missing, .. } {
+    return State.new()
+  }
+
+  json.decode_saved<State>(saved) catch e { fail error.other("state.json is damaged: {e}") }
+}
+
+pub fn Storage.save(self, remembered: State) {
+  io.save("{@folder}/state.json", json.encode(remembered))
+}
