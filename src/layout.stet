@@ -3,12 +3,22 @@ import time { Date }
 import unicode
 import zone
 import unicode/wrapping
+import ./schedules { Trouble }
 import ./stories { Story }
 
 const columns = 78
 const quote_columns = 220
 
-pub data Digest { number: Int, date: Date, stories: List<Story> = [], carried_over: Size = 0 }
+pub data Digest {
+  number: Int,
+  date: Date,
+  stories: List<Story> = [],
+  carried_over: Size = 0,
+  failing: List<FailingFeed> = [],
+  unfollowed: List<Text> = [],
+}
+
+pub data FailingFeed { name: Text, address: Text, trouble: Trouble, days_left: Int }
 
 pub fn Digest.text(self) -> Text {
   var text = "Morning digest {@number}, {zone.format("%A %-d %B %Y", @date.start_of_day())}\n"
@@ -18,7 +28,27 @@ pub fn Digest.text(self) -> Text {
     for story in group { text.add(describe(story)) }
   }
 
+  notices = @notices()
+  if not notices.is_empty() { text.add(heading("Notices")) }
+  for notice in notices { text.add("\n" + paragraph(notice, "! ")) }
   text
+}
+
+fn Digest.notices(self) -> List<Text> {
+  @failing.map(describe_failure)
+    + @unfollowed.map(address => "{address} has left your settings, so it's no longer asked.")
+}
+
+fn describe_failure(feed: FailingFeed) -> Text {
+  name = if feed.name == feed.address { feed.address } else { "{feed.name} ({feed.address})" }
+  "{name} has been failing since {feed.trouble.since}: {feed.trouble.reason}. "
+    + "It's next asked {in_days(feed.days_left)}, or when you pass --retry."
+}
+
+table in_days(days: Int) -> Text {
+  0    => "at the next run"
+  1    => "tomorrow"
+  else => "in {days} days"
 }
 
 fn Digest.summary(self) -> Text {

@@ -1,4 +1,4 @@
-// morning-digest [--config FILE] [--state FOLDER]
+// morning-digest [--config FILE] [--state FOLDER] [--retry]
 //
 // Asks the feeds that are due, and prints a digest of what's new or revised.
 import cli
@@ -17,28 +17,27 @@ import ./storage { Storage }
 data Options {
   config: cli.File?,  // the settings file (default: feeds.json)
   state: cli.File?,   // the folder for what's remembered (default: digest-state)
+  retry: Bool,        // also ask the feeds that are failing, as after a time offline
 }
 
 Options is cli.Cli { config as "--config FILE", state as "--state FOLDER" }
 
 data OutputLost { cause: io.Error }
 
-fn make_digest(store: Storage, wanted: Config, morning: Morning) {
+fn make_digest(store: Storage, wanted: Config, morning: Morning, retry: Bool) {
   // Nothing is printed until it's recorded as shown, so no crash can make it new again.
   claim before print(_) { Storage.save returned _ }
 
   var remembered = store.load()
   remembered.follow(wanted.subscriptions)
-  remembered.take_in(ask_due_feeds(remembered, wanted, morning), wanted.topics, morning)
+  remembered.take_in(ask_due_feeds(remembered, wanted, morning, retry), wanted.topics, morning)
   digest = remembered.next_digest(wanted.stories_per_digest, morning)
   store.save(remembered)
   print(digest.text())
 }
 
-fn ask_due_feeds(remembered: State, wanted: Config, morning: Morning) -> List<Reply> {
-  due = wanted.subscriptions.filter(
-    feed => remembered.feed(feed.address).schedule.is_due(morning.today)
-  )
+fn ask_due_feeds(remembered: State, wanted: Config, morning: Morning, retry: Bool) -> List<Reply> {
+  due = remembered.due(wanted.subscriptions, morning, retry)
 
   // The digest reports each failure, so the client needn't log it.
   with Http = client.new_pool(quiet: true) {
@@ -66,7 +65,8 @@ fn main() -> u8 {
   options = cli.read<Options>("morning-digest") catch e { return cli.report(e) }
   wanted = load_config() catch e { return io.report(2, "morning-digest: {e}") }
   morning = this_morning() catch e { return io.report(2, "morning-digest: {e}") }
-  make_digest(storage.open(options.state?.path() else "digest-state"), wanted, morning) catch e {
+  folder = options.state?.path() else "digest-state"
+  make_digest(storage.open(folder), wanted, morning, options.retry) catch e {
     return match e {
       OutputLost(lost) => io.report(3, "morning-digest: the output was lost: {lost.cause}")
       else => io.report(1, "morning-digest: {e}")

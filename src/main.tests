@@ -59,6 +59,10 @@ fn Sites.extend_latest(edit self, name: Str, words: Str) {
   blog.version += 1
 }
 
+fn Sites.set_failure(edit self, name: Str, failure: FakeResponse?) {
+  @blogs.get_or_insert(name, Blog {}).failure = failure
+}
+
 // Returns the requests since the last call, sorted.
 fn Sites.requests(edit self) -> Text { replace(edit @log, []).sorted().join(" ") }
 
@@ -97,6 +101,11 @@ fn titles_in(output: Str) -> Text {
     .filter_map(line => line.strip_prefix("* "))
     .map(line => line.cut_text(" (").0)
     .join(", ")
+}
+
+// Returns the notices as one line.
+fn notices_in(output: Str) -> Text {
+  (output.cut_text("=======\n\n! ").1 else "").words().list().join(" ")
 }
 
 // ## Tests
@@ -169,6 +178,75 @@ test "only due feeds are asked, and conditionally" {
     wait(24h * 6)
     _ = digest()
     expect Peers.requests() == "ann:304 zed:304"
+  })
+}
+
+test "a failing feed is asked less often, is in every digest, and is read when it's back" {
+  following(["ann"], () => {
+    publish("ann", ["a"])
+    Peers.set_failure("ann", FakeResponse { status: each(404, 410, 500) })
+    var asked_on = List<Int>()
+    for day in 0..14 {
+      expect notices_in(digest()).contains("{address_of("ann")} has been failing since 2027-03-01")
+      if Peers.requests() != "" { asked_on.push(day) }
+      wait(24h)
+    }
+
+    expect asked_on == [0, 2, 6]
+    Peers.set_failure("ann", none)
+    output = digest()
+    expect titles_in(output) == "a" and notices_in(output) == ""
+  })
+}
+
+test "--retry asks only the failing feeds early" {
+  following(["ann", "zed"], () => {
+    publish("zed", ["z"])
+    Peers.set_failure("zed", FakeResponse { status: 500 })
+    expect notices_in(digest())
+      == "{address_of("zed")} has been failing since 2027-03-01: the server answered 500. "
+        + "It's next asked in 2 days, or when you pass --retry."
+    Peers.set_failure("zed", none)
+    _ = Peers.requests()
+    expect titles_in(digest("--retry")) == "z" and Peers.requests() == "zed:200"
+  })
+}
+
+test "the validators of an answer that couldn't be read aren't kept" {
+  following(["ann"], () => {
+    publish("ann", ["a"])
+    Peers.set_failure("ann", FakeResponse { headers: [("etag", `"1"`)], body: "<rss><channel>" })
+    expect notices_in(digest()).contains("isn't a complete XML document")
+    Peers.set_failure("ann", none)
+    expect titles_in(digest("--retry")) == "a"
+  })
+}
+
+test "a redirect is followed only to a server that's in the settings" {
+  following(["ann"], () => {
+    publish("bob", ["b"])
+    Peers.set_failure("ann", FakeResponse {
+      status: 301,
+      headers: [("location", address_of("zed"))],
+    })
+
+    expect notices_in(digest()).contains("it redirects to {address_of("zed")},")
+    expect Peers.requests() == "ann:301"
+    Peers.set_failure("ann", FakeResponse { status: 301, headers: [("location", "/bob")] })
+    expect titles_in(digest("--retry")) == "b"
+  })
+}
+
+test "a feed that leaves the settings is mentioned once, and its waiting stories stay" {
+  following(["ann"], () => {
+    publish("ann", ["a", "b", "c", "d"])
+    _ = digest()
+    write_file("feeds.json", settings_for([]))
+    output = digest()
+    expect titles_in(output) == "d"
+    expect notices_in(output)
+      == "{address_of("ann")} has left your settings, so it's no longer asked."
+    expect notices_in(digest()) == ""
   })
 }
 

@@ -6,7 +6,7 @@ import ./backlog { Backlog }
 import ./feeds { Entry }
 import ./fetching { Answer, Validators }
 import ./history { Headline, History, Verdict }
-import ./layout { Digest }
+import ./layout { Digest, FailingFeed }
 import ./schedules { Schedule }
 import ./stories { Fingerprint, Story }
 import ./topics { Topic }
@@ -14,7 +14,11 @@ import ./topics { Topic }
 const excerpt_columns = 220
 
 pub type State {
-  pub readonly followed: Map<Text, FeedState> = Map(),  // by address
+  // By address. A feed that leaves the settings stays here, so that its posts are recognized if it
+  // comes back at another address.
+  known: Map<Text, FeedState> = Map(),
+  pub readonly followed: List<Text> = [],  // the addresses that are in the settings
+  unfollowed: List<Text> = [],  // those that have left the settings since the last digest
   pub readonly queue: Backlog = Backlog.new(),
   pub readonly digests_made: Size = 0,
 }
@@ -48,20 +52,37 @@ data Sighting {
 pub fn State.new() -> State { State {} }
 
 pub fn State.feed(self, address: Str) -> read FeedState {
-  @followed.get(address) else panic("every subscription is followed before it's used")
+  @known.get(address) else panic("every subscription is followed before it's used")
 }
 
 pub fn State.follow(edit self, subscriptions: [Subscription]) {
   for feed in subscriptions {
-    _ = @followed.get_or_insert(feed.address, FeedState { name: feed.address })
+    _ = @known.get_or_insert(feed.address, FeedState { name: feed.address })
   }
+
+  addresses = subscriptions.map(feed => feed.address)
+  @unfollowed.append(@followed.filter(address => not addresses.has(address)))
+  @followed = addresses
+}
+
+// Returns the feeds to ask. With `retry`, the reader has asked for those that are failing too.
+pub fn State.due(
+  self,
+  subscriptions: [Subscription],
+  morning: Morning,
+  retry: Bool,
+) -> List<Subscription> {
+  subscriptions.filter(feed => {
+    schedule = @feed(feed.address).schedule
+    schedule.is_due(morning.today) or (retry and schedule.trouble is not none)
+  })
 }
 
 // Updates each feed that was asked, and queues what's new or revised, oldest first.
 pub fn State.take_in(edit self, replies: [Reply], keywords: [Topic], morning: Morning) {
   var carriers = @carriers(), sightings = List<Sighting>()
   for reply in replies {
-    edit feed = @followed.get(reply.feed.address) else panic("only a followed feed is asked")
+    edit feed = @known.get(reply.feed.address) else panic("only a followed feed is asked")
     sightings.append(feed.take_in(reply, keywords, morning))
   }
 
@@ -84,6 +105,15 @@ pub fn State.take_in(edit self, replies: [Reply], keywords: [Topic], morning: Mo
 pub fn State.next_digest(edit self, room: Int, morning: Morning) -> Digest {
   require room >= 1
 
+  // The reader is told of each feed that's failing, and of each that's no longer followed.
+  claim every address in @followed {
+    if @known.get(address) is some(feed) and feed.schedule.trouble is not none {
+      result.failing.any(told => told.address == address)
+    }
+  }
+
+  claim result.unfollowed == old @unfollowed
+
   @digests_made += 1
   shown = @queue.next_digest(min(room, @queue.waiting.size))
   Digest {
@@ -91,13 +121,27 @@ pub fn State.next_digest(edit self, room: Int, morning: Morning) -> Digest {
     date: morning.today,
     stories: shown,
     carried_over: @queue.waiting.size,
+    failing: @failing(morning.today),
+    unfollowed: replace(edit @unfollowed, []),
   }
+}
+
+fn State.failing(self, today: Date) -> List<FailingFeed> {
+  var failing = List<FailingFeed>()
+  for address in @followed {
+    feed = @feed(address)
+    trouble = feed.schedule.trouble else continue
+    days_left = feed.schedule.days_left(today)
+    failing.push(FailingFeed { name: feed.name, address, trouble, days_left })
+  }
+
+  failing
 }
 
 // For each post that's remembered, the address of a feed that has carried it.
 fn State.carriers(self) -> Map<Headline, Text> {
   var carriers = Map<Headline, Text>()
-  for address, feed in @followed {
+  for address, feed in @known {
     for headline in feed.past.headlines() { carriers[headline] = address }
   }
 
