@@ -15,7 +15,7 @@ pub type Answer =
   | turned_away(reason: Text, pause: Duration?)
 
 const accepted_types = "application/atom+xml, application/rss+xml, application/xml;q=0.9, */*;q=0.5"
-const longest_pause = 24h * 30
+pub const longest_pause = 24h * 30
 
 // Redirects are only followed to `origins`.
 pub fn ask(origins: [Url], address: Str, validators: Validators) -> Answer {

@@ -15,6 +15,7 @@ pub data Digest {
   stories: List<Story> = [],
   carried_over: Size = 0,
   failing: List<FailingFeed> = [],
+  postponed: List<Text> = [],  // the addresses of feeds that were due, and weren't asked
   unfollowed: List<Text> = [],
 }
 
@@ -36,6 +37,7 @@ pub fn Digest.text(self) -> Text {
 
 fn Digest.notices(self) -> List<Text> {
   @failing.map(describe_failure)
+    + @postponed.map(address => "{address} wasn't asked, because its site wants a pause.")
     + @unfollowed.map(address => "{address} has left your settings, so it's no longer asked.")
 }
 

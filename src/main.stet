@@ -2,15 +2,13 @@
 //
 // Asks the feeds that are due, and prints a digest of what's new or revised.
 import cli
-import client
 import io
 import settings
 import system
-import tasks
 import zone
 import ./config { Config }
-import ./fetching
-import ./state { Morning, Reply, State }
+import ./polling
+import ./state { Morning }
 import ./storage { Storage }
 
 // Prints a digest of what's new in your feeds.
@@ -30,22 +28,11 @@ fn make_digest(store: Storage, wanted: Config, morning: Morning, retry: Bool) {
 
   var remembered = store.load()
   remembered.follow(wanted.subscriptions)
-  remembered.take_in(ask_due_feeds(remembered, wanted, morning, retry), wanted.topics, morning)
+  due = remembered.due(wanted.subscriptions, morning, retry)
+  remembered.take_in(polling.ask_all(wanted.origins, due, remembered), wanted.topics, morning)
   digest = remembered.next_digest(wanted.stories_per_digest, morning)
   store.save(remembered)
   print(digest.text())
-}
-
-fn ask_due_feeds(remembered: State, wanted: Config, morning: Morning, retry: Bool) -> List<Reply> {
-  due = remembered.due(wanted.subscriptions, morning, retry)
-
-  // The digest reports each failure, so the client needn't log it.
-  with Http = client.new_pool(quiet: true) {
-    due.map(feed => Reply {
-      feed,
-      answer: fetching.ask(wanted.origins, feed.address, remembered.feed(feed.address).validators),
-    })
-  }
 }
 
 fn print(text: Str) {

@@ -1,6 +1,7 @@
 // These tests run the real main against two fake hosting sites, on a simulated disk, network and
 // clock. Each begins on Monday 1 March 2027, at 09:00 UTC.
 import json
+import tasks
 import time
 import server/scenarios {
   CommandResult, FakeResponse, PeerRequest, Peers, check_concurrent, peer_address, read_file,
@@ -20,12 +21,16 @@ data Blog {
 }
 
 // `log` has the blog's name and the status for each request.
-shared type Sites { blogs: Map<Text, Blog> = Map(), log: List<Text> = [] }
+shared type Sites {
+  blogs: Map<Text, Blog> = Map(),
+  log: List<Text> = [],
+  next_responses: List<FakeResponse> = [],  // these go first, whichever blog is asked for
+}
 
 Sites is Peers {
   fn respond(edit self, request: PeerRequest) -> FakeResponse {
     name = request.route[1]
-    response = serve(@blogs.get(name) else Blog {}, name, request)
+    response = @next_responses.pop() else serve(@blogs.get(name) else Blog {}, name, request)
     @log.push("{name}:{response.status}")
     response
   }
@@ -61,6 +66,10 @@ fn Sites.extend_latest(edit self, name: Str, words: Str) {
 
 fn Sites.set_failure(edit self, name: Str, failure: FakeResponse?) {
   @blogs.get_or_insert(name, Blog {}).failure = failure
+}
+
+fn Sites.turn_away_once(edit self, seconds: Int) {
+  @next_responses.push(FakeResponse { status: 429, headers: [("retry-after", "{seconds}")] })
 }
 
 // Returns the requests since the last call, sorted.
@@ -247,6 +256,44 @@ test "a feed that leaves the settings is mentioned once, and its waiting stories
     expect notices_in(output)
       == "{address_of("ann")} has left your settings, so it's no longer asked."
     expect notices_in(digest()) == ""
+  })
+}
+
+test "a site that wants a pause is left alone for that long, and the other isn't" {
+  following(["ann", "bob", "zed"], () => {
+    publish("bob", ["b"])
+    publish("zed", ["z"])
+    Peers.set_failure("ann", FakeResponse { status: 429, headers: [("retry-after", "100000")] })
+    for _ in 0..2 {
+      expect notices_in(digest("--retry"))
+        .contains("{address_of("bob")} wasn't asked, because its site wants a pause.")
+      wait(24h)
+    }
+
+    expect Peers.requests() == "ann:429 zed:200 zed:304"
+    expect titles_in(digest()) == "b"  // Ann's feed can't keep Bob's from its turn.
+    expect Peers.requests() == "ann:429 bob:200 zed:304"
+  })
+}
+
+test "a short pause is waited out" {
+  following(["ann", "bob"], () => {
+    Peers.turn_away_once(20)
+    started = Clock.now()
+    expect notices_in(digest()) == ""
+    expect Peers.requests() == "ann:200 ann:429 bob:200" and Clock.now() - started >= 20s
+  })
+}
+
+test "each site gets one request at a time, and doesn't hold up the other" {
+  following(["ann", "bob", "zed"], () => {
+    for blog in ["ann", "bob", "zed"] {
+      Peers.set_failure(blog, FakeResponse { status: 500, delay_ms: 10_000 })
+    }
+
+    started = Clock.now()
+    _ = digest()
+    expect 20s <= Clock.now() - started < 21s
   })
 }
 

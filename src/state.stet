@@ -8,10 +8,12 @@ import ./fetching { Answer, Validators }
 import ./history { Headline, History, Verdict }
 import ./layout { Digest, FailingFeed }
 import ./schedules { Schedule }
+import ./sites
 import ./stories { Fingerprint, Story }
 import ./topics { Topic }
 
 const excerpt_columns = 220
+const default_pause = 1h  // for a site that turns us away without saying for how long
 
 pub type State {
   // By address. A feed that leaves the settings stays here, so that its posts are recognized if it
@@ -19,6 +21,7 @@ pub type State {
   known: Map<Text, FeedState> = Map(),
   pub readonly followed: List<Text> = [],  // the addresses that are in the settings
   unfollowed: List<Text> = [],  // those that have left the settings since the last digest
+  paused_until: Map<Text, Moment> = Map(),  // by site
   pub readonly queue: Backlog = Backlog.new(),
   pub readonly digests_made: Size = 0,
 }
@@ -66,22 +69,35 @@ pub fn State.follow(edit self, subscriptions: [Subscription]) {
 }
 
 // Returns the feeds to ask. With `retry`, the reader has asked for those that are failing too.
+// Those that have waited longest go first, so that a site's rate limit can't starve the same ones.
 pub fn State.due(
   self,
   subscriptions: [Subscription],
   morning: Morning,
   retry: Bool,
 ) -> List<Subscription> {
-  subscriptions.filter(feed => {
-    schedule = @feed(feed.address).schedule
-    schedule.is_due(morning.today) or (retry and schedule.trouble is not none)
-  })
+  subscriptions
+    .filter(feed => {
+      schedule = @feed(feed.address).schedule
+      (schedule.is_due(morning.today) or (retry and schedule.trouble is not none))
+        and not @is_paused(feed.address, morning.now)
+    })
+    .sorted_by(feed => @feed(feed.address).schedule.last_asked?.day_number() else Int.min_value())
+}
+
+fn State.is_paused(self, address: Str, now: Moment) -> Bool {
+  until = @paused_until.get(sites.site_of(address)) else return false
+  now < until <= now + fetching.longest_pause  // If it's further off, the clock was wrong.
 }
 
 // Updates each feed that was asked, and queues what's new or revised, oldest first.
 pub fn State.take_in(edit self, replies: [Reply], keywords: [Topic], morning: Morning) {
   var carriers = @carriers(), sightings = List<Sighting>()
   for reply in replies {
+    if reply.answer is :turned_away(_, pause) {
+      @paused_until[sites.site_of(reply.feed.address)] = morning.now + (pause else default_pause)
+    }
+
     edit feed = @known.get(reply.feed.address) else panic("only a followed feed is asked")
     sightings.append(feed.take_in(reply, keywords, morning))
   }
@@ -112,6 +128,13 @@ pub fn State.next_digest(edit self, room: Int, morning: Morning) -> Digest {
     }
   }
 
+  // So they are of each that was due and wasn't asked.
+  claim every address in @followed {
+    if @known.get(address) is some(feed) and feed.schedule.is_due(morning.today) {
+      result.postponed.has(address)
+    }
+  }
+
   claim result.unfollowed == old @unfollowed
 
   @digests_made += 1
@@ -122,6 +145,7 @@ pub fn State.next_digest(edit self, room: Int, morning: Morning) -> Digest {
     stories: shown,
     carried_over: @queue.waiting.size,
     failing: @failing(morning.today),
+    postponed: @followed.filter(address => @feed(address).schedule.is_due(morning.today)),
     unfollowed: replace(edit @unfollowed, []),
   }
 }
