@@ -17,6 +17,7 @@ pub data Digest {
   failing: List<FailingFeed> = [],
   postponed: List<Text> = [],  // the addresses of feeds that were due, and weren't asked
   unfollowed: List<Text> = [],
+  undelivered: List<Int> = [],  // the numbers of earlier digests whose printing may have failed
 }
 
 pub data FailingFeed { name: Text, address: Text, trouble: Trouble, days_left: Int }
@@ -36,7 +37,10 @@ pub fn Digest.text(self) -> Text {
 }
 
 fn Digest.notices(self) -> List<Text> {
-  @failing.map(describe_failure)
+  @undelivered.map(
+    number => "Digest {number} may not have reached you. To read it, run: morning-digest show {number}"
+  )
+    + @failing.map(describe_failure)
     + @postponed.map(address => "{address} wasn't asked, because its site wants a pause.")
     + @unfollowed.map(address => "{address} has left your settings, so it's no longer asked.")
 }

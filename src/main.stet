@@ -1,14 +1,15 @@
-// morning-digest [--config FILE] [--state FOLDER] [--retry]
+// morning-digest [--config FILE] [--state FOLDER] [--retry] [show NUMBER]
 //
 // Asks the feeds that are due, and prints a digest of what's new or revised.
 import cli
+import error
 import io
 import settings
 import system
 import zone
 import ./config { Config }
 import ./polling
-import ./state { Morning }
+import ./state { Morning, State }
 import ./storage { Storage }
 
 // Prints a digest of what's new in your feeds.
@@ -16,23 +17,38 @@ data Options {
   config: cli.File?,  // the settings file (default: feeds.json)
   state: cli.File?,   // the folder for what's remembered (default: digest-state)
   retry: Bool,        // also ask the feeds that are failing, as after a time offline
+  command: Command?,
 }
 
-Options is cli.Cli { config as "--config FILE", state as "--state FOLDER" }
+type Command =
+  | show(number: Int)  // print an earlier digest again
 
+Options is cli.Cli {
+  config as "--config FILE", state as "--state FOLDER", command as "COMMAND"
+}
+
+data BadSetting { message: LogLine }
 data OutputLost { cause: io.Error }
 
 fn make_digest(store: Storage, wanted: Config, morning: Morning, retry: Bool) {
   // Nothing is printed until it's recorded as shown, so no crash can make it new again.
   claim before print(_) { Storage.save returned _ }
 
+  // Nothing is recorded as shown until there's a copy to read if the printing fails.
+  claim before Storage.save(_, _) { Storage.save_digest returned _ }
+  claim before State.confirm_delivery(_) { print returned _ }
+
   var remembered = store.load()
   remembered.follow(wanted.subscriptions)
   due = remembered.due(wanted.subscriptions, morning, retry)
   remembered.take_in(polling.ask_all(wanted.origins, due, remembered), wanted.topics, morning)
   digest = remembered.next_digest(wanted.stories_per_digest, morning)
+  text = digest.text()
+  store.save_digest(digest.number, text)
   store.save(remembered)
-  print(digest.text())
+  print(text)
+  remembered.confirm_delivery()
+  store.save(remembered)
 }
 
 fn print(text: Str) {
@@ -41,22 +57,36 @@ fn print(text: Str) {
 
 fn this_morning() -> Morning {
   now = Clock.now()
-  Morning { now, today: zone.local(system.time_zone()).to_local(now).date }
+  local = zone.local(system.time_zone()) catch e { fail BadSetting { message: "{e}" } }
+  Morning { now, today: local.to_local(now).date }
 }
 
 fn load_config() -> Config {
-  settings.load(() => config.read(cli.given<Options>().config?.path() else "feeds.json"))
+  settings.load(() => config.read(cli.given<Options>().config?.path() else "feeds.json")) catch e {
+    fail BadSetting { message: "{e}" }
+  }
+}
+
+fn run(options: Options) {
+  folder = options.state?.path() else "digest-state"
+  match options.command {
+    some(:show(number)) => print(storage.open(folder).load_digest(number))
+    none => {
+      wanted = load_config()
+      store = storage.open(folder)  // This may wait for another run, so it comes before the clock.
+      make_digest(store, wanted, this_morning(), options.retry)
+    }
+  }
 }
 
 fn main() -> u8 {
   options = cli.read<Options>("morning-digest") catch e { return cli.report(e) }
-  wanted = load_config() catch e { return io.report(2, "morning-digest: {e}") }
-  morning = this_morning() catch e { return io.report(2, "morning-digest: {e}") }
-  folder = options.state?.path() else "digest-state"
-  make_digest(storage.open(folder), wanted, morning, options.retry) catch e {
+  run(options) catch e {
     return match e {
+      BadSetting(bad) => io.report(2, "morning-digest: {bad.message}")
       OutputLost(lost) => io.report(3, "morning-digest: the output was lost: {lost.cause}")
-      else => io.report(1, "morning-digest: {e}")
+      io.Error(cause) => io.report(1, "morning-digest: {cause}")
+      error.Error(cause) => io.report(1, "morning-digest: {cause}")
     }
   }
 

@@ -4,8 +4,8 @@ import json
 import tasks
 import time
 import server/scenarios {
-  CommandResult, FakeResponse, PeerRequest, Peers, check_concurrent, peer_address, read_file,
-  run_command, wait, write_file,
+  CommandResult, FakeResponse, PeerRequest, Peers, peer_address, read_file, run_command,
+  start_command, wait, write_file,
 }
 
 with scenarios
@@ -294,6 +294,38 @@ test "each site gets one request at a time, and doesn't hold up the other" {
     started = Clock.now()
     _ = digest()
     expect 20s <= Clock.now() - started < 21s
+  })
+}
+
+test "a digest that couldn't be printed is mentioned once, and can be read" {
+  following(["ann"], () => {
+    publish("ann", ["a", "b", "c", "d"])
+    process = start_command("")
+    process.close_output()
+    expect process.wait_for_exit(1m) == 3
+    output = digest()
+    expect titles_in(output) == "d"
+    expect notices_in(output)
+      == "Digest 1 may not have reached you. To read it, run: morning-digest show 1"
+    expect titles_in(digest("show 1")) == "a, b, c" and digest("show 2") == output
+    expect run_command("show 3")
+      == CommandResult { exit_code: 1, stderr: "morning-digest: there's no digest 3\n" }
+    expect notices_in(digest()) == ""
+  })
+}
+
+test "whatever fails, the reader gets each story once and in order" {
+  following(["ann"], () => {
+    publish("ann", ["a", "b", "c", "d"])
+    first = simulate(() => run_command("")).stdout
+    wait(24h * 31)
+    second = digest()
+
+    // The reader does as a notice says, unless they did get that digest.
+    is_missed = first.is_empty() and notices_in(second).contains("show 1")
+    outputs = [if is_missed { digest("show 1") } else { first }, second, digest()]
+    expect outputs.map(output => titles_in(output)).filter(titles => titles != "").join(", ")
+      == "a, b, c, d"
   })
 }
 

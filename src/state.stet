@@ -24,7 +24,9 @@ pub type State {
   paused_until: Map<Text, Moment> = Map(),  // by site
   pub readonly queue: Backlog = Backlog.new(),
   pub readonly digests_made: Size = 0,
+  last_delivered: Size = 0,  // the number of the last digest that was printed in full
 }
+  claim @last_delivered <= @digests_made
 
 pub State is Json { is_saved = true }
 
@@ -137,6 +139,10 @@ pub fn State.next_digest(edit self, room: Int, morning: Morning) -> Digest {
 
   claim result.unfollowed == old @unfollowed
 
+  // And of each earlier digest that may not have reached them.
+  claim every number in @last_delivered + 1..result.number { result.undelivered.has(number) }
+
+  undelivered = List.filled_by(@digests_made - @last_delivered, at => @last_delivered + 1 + at)
   @digests_made += 1
   shown = @queue.next_digest(min(room, @queue.waiting.size))
   Digest {
@@ -147,8 +153,12 @@ pub fn State.next_digest(edit self, room: Int, morning: Morning) -> Digest {
     failing: @failing(morning.today),
     postponed: @followed.filter(address => @feed(address).schedule.is_due(morning.today)),
     unfollowed: replace(edit @unfollowed, []),
+    undelivered,
   }
 }
+
+// The latest digest was printed, along with its notices of those that weren't.
+pub fn State.confirm_delivery(edit self) { @last_delivered = @digests_made }
 
 fn State.failing(self, today: Date) -> List<FailingFeed> {
   var failing = List<FailingFeed>()

@@ -24,3 +24,14 @@ pub fn Storage.load(self) -> State {
 pub fn Storage.save(self, remembered: State) {
   io.save("{@folder}/state.json", json.encode(remembered))
 }
+
+// A digest only counts once a state that has its number is saved. Until then it may be replaced.
+pub fn Storage.save_digest(self, number: Int, text: Str) {
+  io.make_folders("{@folder}/digests")
+  io.save("{@folder}/digests/{number}", text)
+}
+
+pub fn Storage.load_digest(self, number: Int) -> Text {
+  if not (1 <= number <= @load().digests_made) { fail error.other("there's no digest {number}") }
+  io.read_text("{@folder}/digests/{number}")
+}
