@@ -3,7 +3,7 @@ import time { Date }
 import unicode
 import zone
 import unicode/wrapping
-import ./schedules { Trouble }
+import ./schedules { Schedule, Trouble }
 import ./stories { Story }
 
 const columns = 78
@@ -49,6 +49,24 @@ fn describe_failure(feed: FailingFeed) -> Text {
   name = if feed.name == feed.address { feed.address } else { "{feed.name} ({feed.address})" }
   "{name} has been failing since {feed.trouble.since}: {feed.trouble.reason}. "
     + "It's next asked {in_days(feed.days_left)}, or when you pass --retry."
+}
+
+pub data FeedStatus { name: Text, schedule: Schedule }
+
+pub fn status(feeds: [FeedStatus], waiting: Size, today: Date) -> Text {
+  var rows: List<List<Text>> = [["Feed", "Asked", "Next"]]
+  for feed in feeds {
+    how_often = match feed.schedule.trouble {
+      some(trouble) => "failing since {trouble.since}"
+      none if feed.schedule.pace == 1 => "daily"
+      none => "every {feed.schedule.pace} days"
+    }
+
+    rows.push([feed.name, how_often, in_days(feed.schedule.days_left(today))])
+  }
+
+  unicode.format_table(rows, [:left, :left, :left])
+    + "\n{waiting.with_noun("story", "stories")} waiting.\n"
 }
 
 table in_days(days: Int) -> Text {

@@ -1,4 +1,4 @@
-// morning-digest [--config FILE] [--state FOLDER] [--retry] [show NUMBER]
+// morning-digest [--config FILE] [--state FOLDER] [--retry] [status | show NUMBER]
 //
 // Asks the feeds that are due, and prints a digest of what's new or revised.
 import cli
@@ -8,6 +8,7 @@ import settings
 import system
 import zone
 import ./config { Config }
+import ./layout
 import ./polling
 import ./state { Morning, State }
 import ./storage { Storage }
@@ -21,6 +22,7 @@ data Options {
 }
 
 type Command =
+  | status             // list each feed's schedule, without asking any
   | show(number: Int)  // print an earlier digest again
 
 Options is cli.Cli {
@@ -51,6 +53,16 @@ fn make_digest(store: Storage, wanted: Config, morning: Morning, retry: Bool) {
   store.save(remembered)
 }
 
+fn print_status(take remembered: State, wanted: Config, morning: Morning) {
+  remembered.follow(wanted.subscriptions)
+  listed = remembered.followed.map(address => {
+    feed = remembered.feed(address)
+    layout.FeedStatus { name: feed.name, schedule: feed.schedule }
+  })
+
+  print(layout.status(listed, remembered.queue.waiting.size, morning.today))
+}
+
 fn print(text: Str) {
   io.write_stdout(text) catch cause { fail OutputLost { cause } }
 }
@@ -70,6 +82,10 @@ fn load_config() -> Config {
 fn run(options: Options) {
   folder = options.state?.path() else "digest-state"
   match options.command {
+    some(:status) => {
+      wanted = load_config()
+      print_status(storage.open(folder).load(), wanted, this_morning())
+    }
     some(:show(number)) => print(storage.open(folder).load_digest(number))
     none => {
       wanted = load_config()

@@ -329,6 +329,26 @@ test "whatever fails, the reader gets each story once and in order" {
   })
 }
 
+test "status lists the schedules, and asks nothing" {
+  following(["ann", "bob", "zed"], () => {
+    publish("ann", ["a", "b", "c"])
+    Peers.publish("bob", "long ago", Clock.now() - 24h * 100)
+    Peers.set_failure("zed", FakeResponse { status: 500 })
+    _ = digest()
+    _ = Peers.requests()
+    wait(24h)
+    expect digest("status").lines().map(line => line.words().list().join(" ")) == [
+      "Feed Asked Next",
+      "ann daily at the next run",
+      "bob every 7 days in 6 days",
+      "{address_of("zed")} failing since 2027-03-01 tomorrow",
+      "",
+      "1 story waiting.",
+    ]
+    expect Peers.requests() == ""
+  })
+}
+
 test "two runs at once share out the stories" {
   following(["ann"], () => {
     publish("ann", ["a", "b", "c", "d"])
