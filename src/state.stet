@@ -104,7 +104,12 @@ pub fn State.take_in(edit self, replies: [Reply], keywords: [Topic], morning: Mo
     sightings.append(feed.take_in(reply, keywords, morning))
   }
 
-  sightings.sort_by(sighting => sighting.published)
+  // Ties follow the settings, and not the order in which the feeds happened to be asked.
+  ranks = Map.of_pairs(List.filled_by(@followed.size, at => (@followed[at], at)))
+  sightings.sort_by(sighting => {
+    (sighting.published, ranks.get(sighting.address) else panic("only a followed feed is asked"))
+  })
+
   for sighting in sightings {
     // A post may be in two feeds, with all of its text in one and a summary in the other.
     is_repost = sighting.headline is some(headline)

@@ -40,6 +40,13 @@ test "a morning's stories queue oldest first, behind those that were carried ove
   expect state.next_titles() == "c d e f ancient"
 }
 
+test "stories of the same age follow the order of the settings" {
+  var state = State.new()
+  state.follow([Subscription { address: "one" }, Subscription { address: "two" }])
+  state.take_in([listing("two", [post("b")]), listing("one", [post("a")])], [], morning)
+  expect state.next_titles() == "a b"
+}
+
 test "a story that's edited or moved while it waits is shown once, as it is now" {
   var state = State.new()
   state.hear([listing("one", [post("b", 1), post("a", 2)])])
