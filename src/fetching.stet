@@ -16,6 +16,7 @@ pub type Answer =
 
 const accepted_types = "application/atom+xml, application/rss+xml, application/xml;q=0.9, */*;q=0.5"
 pub const longest_pause = 24h * 30
+const max_mebibytes = 16
 
 // Redirects are only followed to `origins`.
 pub fn ask(origins: [Url], address: Str, validators: Validators) -> Answer {
@@ -25,6 +26,7 @@ pub fn ask(origins: [Url], address: Str, validators: Validators) -> Answer {
   request = web.Request {
     headers,
     timeout: 30s,
+    max_body: max_mebibytes << 20,
     max_redirects: 5,
     decompress: true,
     allow_close_delimited: true,  // A feed that's cut off doesn't parse.
@@ -32,6 +34,10 @@ pub fn ask(origins: [Url], address: Str, validators: Validators) -> Answer {
 
   result = web.send_listed(origins, web.full_url(address), request) catch e {
     return :failed("its address can't be used: {e.text()}")
+  }
+
+  if result is :too_large(_, _) {
+    return :failed("its answer is too large (the limit is {max_mebibytes} MiB)")
   }
 
   :response(response) = result else return :failed(result.describe())

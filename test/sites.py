@@ -1,0 +1,108 @@
+#!/usr/bin/env python3
+"""Runs the built program against two real HTTP servers, with dozens of feeds and the largest one."""
+import gzip
+import http.server
+import json
+import os
+import re
+import subprocess
+import threading
+import time
+
+MAX_FEED_BYTES = 16 << 20
+documents = {}
+statuses = []
+
+
+class Site(http.server.BaseHTTPRequestHandler):
+    def do_GET(self):
+        body = documents[self.path]
+        etag = f'"{hash(body)}"'
+        status = 304 if self.headers["If-None-Match"] == etag else 200
+        statuses.append(status)
+        self.send_response(status)
+        self.send_header("ETag", etag)
+        if "gzip" in self.headers["Accept-Encoding"]:
+            self.send_header("Content-Encoding", "gzip")
+            body = gzip.compress(body, 1)
+        self.end_headers()
+        if status == 200:
+            self.wfile.write(body)
+
+    def log_message(self, *_):
+        pass
+
+
+def start_site():
+    server = http.server.ThreadingHTTPServer(("127.0.0.1", 0), Site)
+    threading.Thread(target=server.serve_forever, daemon=True).start()
+    return f"http://127.0.0.1:{server.server_port}"
+
+
+def rss(items):
+    entries = "".join(
+        f"<item><title>{title}</title><link>{link}</link><description>{text}</description></item>"
+        for title, link, text in items
+    )
+    return f"<rss><channel><title>Blog</title>{entries}</channel></rss>".encode()
+
+
+def prose(stem, count):
+    return " ".join(f"{stem}w{i}" for i in range(count))
+
+
+def follow(urls, size):
+    with open("feeds.json", "w") as file:
+        json.dump({"feeds": [{"url": url} for url in urls], "stories_per_digest": size}, file)
+
+
+def digest(name, state, is_next_day=False):
+    # These zones are 24 hours apart, so it's always a day later in the second.
+    zone = "EAST-12" if is_next_day else "WEST+12"
+    statuses.clear()
+    started = time.monotonic()
+    run = subprocess.run(
+        [os.environ["PROGRAM"], "--state", state],
+        env={**os.environ, "TZ": zone},
+        capture_output=True,
+        text=True,
+        timeout=120,
+    )
+    print(f"{name}: {time.monotonic() - started:.1f} s")
+    assert (run.returncode, run.stderr) == (0, ""), run.stderr
+    return run.stdout
+
+
+def summary(output):
+    return output.splitlines()[1]
+
+
+sites = [start_site(), start_site()]
+
+for blog in range(60):
+    posts = [(f"b{blog}p{n}", f"/{blog}/{n}", prose(f"b{blog}p{n}", 800)) for n in range(25)]
+    documents[f"/{blog}"] = rss(posts)
+follow([f"{sites[blog % 2]}/{blog}" for blog in range(60)], 1000)
+first = digest("sixty feeds", "many")
+assert summary(first) == "1000 new, 0 revised, 500 carried over." and statuses == [200] * 60
+second = digest("sixty unchanged feeds", "many", is_next_day=True)
+assert statuses == [304] * 60
+shown = re.findall(r"^\* (\S+)", first + second, re.MULTILINE)
+assert shown == [f"b{blog}p{n}" for blog in range(60) for n in reversed(range(25))]
+
+# The largest feed, whose entries then all take one another's links.
+follow([f"{sites[0]}/big"], 1_000_000)
+documents["/big"] = rss((f"p{n}", f"/{n}", prose(f"p{n}", 8)) for n in range(109_000))
+assert 0.95 * MAX_FEED_BYTES < len(documents["/big"]) < MAX_FEED_BYTES
+assert summary(digest("the largest feed", "big")) == "109000 new, 0 revised."
+documents["/big"] = rss((f"p{n}", f"/{n + 1}", prose(f"p{n}", 8)) for n in range(-1, 109_000))
+assert summary(digest("renumbered", "big", is_next_day=True)) == "1 new, 0 revised."
+
+# The longest entry, which is then rewritten.
+documents["/big"] = rss([("long", "/long", prose("a", 1_700_000))])
+assert summary(digest("the longest entry", "long")) == "1 new, 0 revised."
+documents["/big"] = rss([("long", "/long", prose("b", 1_700_000))])
+assert summary(digest("rewritten", "long", is_next_day=True)) == "0 new, 1 revised."
+
+documents["/big"] = rss([("huge", "/huge", "x" * MAX_FEED_BYTES)])
+assert "the limit is 16 MiB" in " ".join(digest("a feed that's too large", "huge").split())
