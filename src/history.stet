@@ -166,10 +166,15 @@ fn closeness_of(was: Record, now: Record) -> Int? {
   is_identical = was.reported_wording == now.reported_wording
   is_alike =
     is_identical or edits.compare(was.reported_wording, now.reported_wording).is_mostly_same()
+  has_same_title = was.title == now.title and (is_identical or not now.title.is_empty())
+
+  // An id and a link may be one number, which a renumbered feed gives to another entry.
+  if not (is_alike or has_same_title) { return none }
+
   votes = [
     not now.id.is_empty() and was.id == now.id,
     not now.link.is_empty() and was.link == now.link,
-    was.title == now.title and (is_identical or not now.title.is_empty()),
+    has_same_title,
     is_alike,
   ].count(agrees => agrees)
   dates_differ = was.published is some(then) and now.published is some(date) and then != date

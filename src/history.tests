@@ -39,6 +39,7 @@ test "a new entry that takes an old one's number and link is still new" {
   fixed = Entry { ..post("a", 2), text: prose("a") + " oops" }
   expect after([post("a", 1)], [post("b", 1), fixed]) == "new touched"
   expect after([post("a", 1, 1)], [post("b", 1, 2)]) == "new"
+  expect after([post("a", 1)], [post("b", 1)]) == "new"
 }
 
 test "an entry can be renumbered and revised at once" {
@@ -86,12 +87,18 @@ test "a hundred entries are remembered after they leave the feed" {
 type Name = Int where 0 <= it < 6
 
 // Each listing numbers its entries from the top, so ids and links are reused all the time.
-test "an entry is new just once, however the feed is renumbered" (listings: List<List<Name>>) {
+test "an entry is new just once, however the feed is renumbered" (
+  listings: List<List<Name>>,
+  is_dated: Bool,
+) {
   var history = History.new(), met = Set<Name>()
   for listing in listings {
     names = Set.of(listing).keys()
     verdicts = history.observe(List.filled_by(names.size, at => {
-      Entry { ..post("p{names[at]}x", at, names[at]), text: prose("p{names[at]}x", 8) }
+      Entry {
+        ..post("p{names[at]}x", at, if is_dated { names[at] } else { none }),
+        text: prose("p{names[at]}x", 8),
+      }
     }))
 
     for at, name in names {
