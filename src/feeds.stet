@@ -151,8 +151,10 @@ fn labels(texts: [Text]) -> List<Text> {
     .filter(label => not label.is_empty())
 }
 
+// A base is copied into every link, so one that's longer than servers accept is ignored.
 fn base_of(element: Element, outer: Str) -> Text {
-  url.resolve(outer, element.attribute("xml:base") else "") else outer
+  base = element.attribute("xml:base") else return outer
+  if base.size > 8192 { outer } else { url.resolve(outer, base) else outer }
 }
 
 // A link that isn't a valid URL is kept as it was written, since a browser may still open it.

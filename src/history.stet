@@ -164,8 +164,7 @@ fn Record.keys(self) -> List<Text> {
 // three, so that this week's "Open thread" isn't taken for last week's.
 fn closeness_of(was: Record, now: Record) -> Int? {
   is_identical = was.reported_wording == now.reported_wording
-  is_alike =
-    is_identical or edits.compare(was.reported_wording, now.reported_wording).is_mostly_same()
+  is_alike = is_identical or are_alike(was.reported_wording, now.reported_wording)
   has_same_title = was.title == now.title and (is_identical or not now.title.is_empty())
 
   // An id and a link may be one number, which a renumbered feed gives to another entry.
@@ -182,4 +181,9 @@ fn closeness_of(was: Record, now: Record) -> Int? {
 
   // The wording outranks the rest, since renumbering can't change it.
   votes + (if is_identical { 20 } else if is_alike { 10 } else { 0 })
+}
+
+// The sizes come first, so that one huge old entry isn't compared in full with each new one.
+fn are_alike(before: Str, after: Str) -> Bool {
+  before.size <= 4 * after.size and edits.compare(before, after).is_mostly_same()
 }

@@ -212,7 +212,7 @@ fn FeedState.take_in(
     }
     :unchanged => @schedule.record_success(morning.today, [])
     :fetched(feed, validators) => {
-      if not feed.title.is_empty() { @name = feed.title }
+      if not feed.title.is_empty() { @name = shortened(feed.title) }
       @validators = validators
       verdicts = @past.observe(feed.entries)
 
@@ -248,7 +248,12 @@ fn story_of(entry: Entry, verdict: Verdict, source: Str, topic: Str) -> Story {
     link: entry.link,
     source,
     topic,
-    excerpt: unicode.truncate(entry.text, excerpt_columns),
+    excerpt: shortened(entry.text),
     revision: if verdict is :revised(_, change) { change } else { none },
   }
+}
+
+// The limit on bytes is for characters that take up no columns.
+fn shortened(text: Str) -> Text {
+  unicode.truncate(text.first_bytes(20 * excerpt_columns), excerpt_columns)
 }

@@ -26,12 +26,15 @@ fn is_about(entry: Entry, keyword: Str) -> Bool {
 fn mentions(text: Str, keyword: Str) -> Bool {
   lower = unicode.name_key(text)
   sought = unicode.name_key(keyword)
-  for (at, _) in unicode.char_indices(lower) {
-    after = lower[at..].strip_prefix(sought) else continue
-    if unicode.split_suffix_where(lower[..at], continues_word).1.is_empty()
+  var is_in_word = false
+  for (at, char) in unicode.char_indices(lower) {
+    if not is_in_word
+        and lower[at..].strip_prefix(sought) is some(after)
         and unicode.split_prefix_where(after, continues_word).0.is_empty() {
       return true
     }
+
+    is_in_word = continues_word(char)
   }
 
   false

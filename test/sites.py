@@ -104,5 +104,13 @@ assert summary(digest("the longest entry", "long")) == "1 new, 0 revised."
 documents["/big"] = rss([("long", "/long", prose("b", 1_700_000))])
 assert summary(digest("rewritten", "long", is_next_day=True)) == "0 new, 1 revised."
 
+# Parts of a feed that are large, and that each of its many entries would copy or be compared with.
+documents["/big"] = rss([("long", "/long", prose("a", 1_000_000))])
+digest("a long entry", "hostile")
+many = rss((f"p{n}", "/long", f"text {n}") for n in range(50_000))
+filler = b"x" * (4 << 20)
+documents["/big"] = many.replace(b"Blog", filler).replace(b"<rss", b'<rss xml:base="%s/"' % filler)
+assert summary(digest("a hostile feed", "hostile", is_next_day=True)) == "50000 new, 0 revised."
+
 documents["/big"] = rss([("huge", "/huge", "x" * MAX_FEED_BYTES)])
 assert "the limit is 16 MiB" in " ".join(digest("a feed that's too large", "huge").split())
