@@ -78,13 +78,20 @@ pub fn State.due(
   morning: Morning,
   retry: Bool,
 ) -> List<Subscription> {
-  subscriptions
-    .filter(feed => {
-      schedule = @feed(feed.address).schedule
-      (schedule.is_due(morning.today) or (retry and schedule.trouble is not none))
-        and not @is_paused(feed.address, morning.now)
-    })
-    .sorted_by(feed => @feed(feed.address).schedule.last_asked?.day_number() else Int.min_value())
+  claim every feed in result {
+    @known.get(feed.address) is some(known)
+      and (known.schedule.is_due(morning.today) or (retry and known.schedule.trouble is not none))
+  }
+
+  var due = List<Subscription>()
+  for feed in subscriptions {
+    schedule = @feed(feed.address).schedule
+    is_wanted = schedule.is_due(morning.today) or (retry and schedule.trouble is not none)
+    if is_wanted and not @is_paused(feed.address, morning.now) { due.push(feed) }
+  }
+
+  due.sort_by(feed => @feed(feed.address).schedule.last_asked?.day_number() else Int.min_value())
+  due
 }
 
 fn State.is_paused(self, address: Str, now: Moment) -> Bool {
@@ -94,6 +101,11 @@ fn State.is_paused(self, address: Str, now: Moment) -> Bool {
 
 // Updates each feed that was asked, and queues what's new or revised, oldest first.
 pub fn State.take_in(edit self, replies: [Reply], keywords: [Topic], morning: Morning) {
+  // Whatever the feeds send, it can't make us forget what was shown.
+  claim every seen: Fingerprint {
+    if (old @queue).was_shown(seen) { @queue.was_shown(seen) }
+  }
+
   var carriers = @carriers(), sightings = List<Sighting>()
   for reply in replies {
     if reply.answer is :turned_away(_, pause) {
@@ -127,6 +139,11 @@ pub fn State.take_in(edit self, replies: [Reply], keywords: [Topic], morning: Mo
 
 pub fn State.next_digest(edit self, room: Int, morning: Morning) -> Digest {
   require room >= 1
+  claim result.stories.size == min(room, (old @queue).waiting.size)
+  claim result.stories + @queue.waiting == (old @queue).waiting
+  claim every story in result.stories {
+    not (old @queue).was_shown(story.fingerprint) and @queue.was_shown(story.fingerprint)
+  }
 
   // The reader is told of each feed that's failing, and of each that's no longer followed.
   claim every address in @followed {
