@@ -7,12 +7,49 @@
   them would lose stories. With dozens of feeds, the first backlog takes a while to read.
 - **Is the title part of an entry's "text"?** Only if the entry has no link or no body. So an entry
   whose title alone has changed is never shown again.
+- **Is a digest once a day?** Each run makes one, so a second run shows more of the backlog.
 
 ## Rules that must always hold
 1. I'm never shown an entry with the same link and text as new twice, even after a crash.
 2. What doesn't fit in today's digest comes first in the next one, in order, and none of it is lost.
 3. A renumbered or touched-up entry doesn't come back. One that's substantially edited comes back as
    revised.
-4. A feed is only asked when it's due, and it's given the chance to answer that nothing has changed.
+4. A feed is only asked when it's due, or when it's failing and I pass `--retry`. It's given the
+   chance to answer that nothing has changed.
 5. A failing feed is asked less often, but it's still asked, and every digest tells me about it.
 6. If a digest may not have reached me, I'm told so, and I can still read it.
+
+## Other rules
+Entries
+- With the same link and text, an entry is the same one, in any feed. Markup and spacing don't count.
+- Otherwise it's a version of an earlier entry if two of its id, link, title and wording agree, or
+  three if their dates differ. One of those has to be the title or the wording. So a feed that
+  changes an entry's id, link and date all at once has it shown as new.
+- A feed's last 100 departed entries can still be recognized that way. Links and texts that were
+  shown are remembered forever.
+- A post with the same link, title and date as one in another feed isn't shown again.
+- An edit is substantial if it changes 20 words, or at least 3 that are a fifth of the text. Case and
+  punctuation don't count. Touch-ups add up from the last version that was new or revised.
+- A story that changes while it waits keeps its place, and is still new if it was.
+
+Digests
+- A run's stories join the queue oldest first, and ties follow the order of the settings. An entry
+  with no date, or a future one, counts as published at the time of the run.
+- A keyword matches whole words in the title or the categories, in any case, and the first topic that
+  matches wins. A story with no topic goes under "Other". Its topic is chosen when it's queued.
+- Topics come in the order of their first stories, and notices come last.
+- A feed that's taken out of the settings is mentioned once, and its waiting stories are still shown.
+- Every digest is kept, and nothing prunes them.
+
+Asking
+- Schedules count calendar days in the reader's time zone.
+- A working feed is asked after half of its median gap between its last six posting days, or a quarter
+  of its present silence if that's longer, but always after 1 to 7 days.
+- Failing again on the same day doesn't lengthen the wait, and one success ends it. Even a feed that
+  answers 410 is still asked.
+- Blogs under one domain are one site, which gets one request at a time.
+- After a 429, or a 503 with Retry-After, a pause of up to a minute is waited out once. Otherwise the
+  whole site is left for as long as it asks (an hour by default, 30 days at most), even under `--retry`.
+- A redirect to a scheme, host or port that's not in the settings is a failure, whose notice gives
+  the new address.
+- A feed has 30 seconds and 16 MiB, and has to be in UTF-8, Latin-1 or Windows-1252.
