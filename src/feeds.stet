@@ -1,5 +1,4 @@
 // Reads RSS 1.0, RSS 2.0 and Atom documents into one plain form.
-import charset
 import html
 import url
 import zone
@@ -46,10 +45,23 @@ fn decode(body: [u8], content_type: Str) -> Text {
   declaration = body.cut('>').0.utf8_lossy()
   match label_after(content_type, "charset=") else label_after(declaration, "encoding=") else "" {
     "" | "utf-8" => body.utf8_lossy()
-    "iso-8859-1" | "latin1" | "windows-1252" | "us-ascii" =>
-      charset.table_for(:windows_1252).decode_lossy(body)
+    "iso-8859-1" | "latin1" | "windows-1252" | "us-ascii" => from_windows_1252(body)
     else => fail Unreadable.unknown_encoding
   }
+}
+
+// It's Latin-1 apart from 128 to 159, and HTML reads references to those numbers as Windows does.
+fn from_windows_1252(body: [u8]) -> Text {
+  var text = ""
+  for byte in body {
+    if 128 <= byte <= 159 {
+      text.add(html.unescape("&#{byte};"))
+    } else {
+      text.push_char(Char(byte))
+    }
+  }
+
+  text
 }
 
 const label_ends = ascii_set("\"'; ?")

@@ -63,6 +63,7 @@ test "encodings" {
   body = concat(["<feed><title>caf", [u8(0xe9)], "</title></feed>"])
   expect parse(concat([`<?xml encoding='ISO-8859-1'?>`, body]), address).title == "café"
   expect parse(body, address, "text/xml; charset=windows-1252").title == "café"
+  expect from_windows_1252([0x93, 0x80, 0xe9, 0x94]) == "“€é”"
   expect parse(body, address).title == "caf\u{fffd}"
   expect parse(body, address, "text/xml; charset=koi8-r") fails Unreadable.unknown_encoding
   expect parse("\u{feff}<feed><title>café</title></feed>", address).title == "café"
