@@ -190,6 +190,25 @@ test "only due feeds are asked, and conditionally" {
   })
 }
 
+test "a feed that has changed can answer 'unchanged' again, even after a failure" {
+  following(["ann"], () => {
+    for title in ["a", "b", "c"] {
+      publish("ann", [title])
+      expect titles_in(digest()) == title and Peers.requests() == "ann:200"
+      wait(24h)
+      expect titles_in(digest()) == "" and Peers.requests() == "ann:304"
+      wait(24h)
+    }
+
+    Peers.set_failure("ann", FakeResponse { status: each(429, 500) })
+    _ = digest()
+    _ = Peers.requests()
+    Peers.set_failure("ann", none)
+    wait(24h * 2)
+    expect notices_in(digest()) == "" and Peers.requests() == "ann:304"
+  })
+}
+
 test "a failing feed is asked less often, is in every digest, and is read when it's back" {
   following(["ann"], () => {
     publish("ann", ["a"])

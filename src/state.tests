@@ -1,7 +1,11 @@
 import ./feeds { Feed }
 
 const start = Moment.from_seconds(1_800_000_000)
-const morning = Morning { now: start, today: time.date(start) }
+const morning = morning_after(0s)
+
+fn morning_after(delay: Duration) -> Morning {
+  Morning { now: start + delay, today: time.date(start + delay) }
+}
 
 fn prose(stem: Str, count: Size = 100) -> Text { List.filled_by(count, i => "{stem}{i}").join(" ") }
 
@@ -17,9 +21,18 @@ fn listing(address: Str, entries: List<Entry>) -> Reply {
   }
 }
 
-fn State.hear(edit self, replies: [Reply]) {
+fn turning_away(address: Str, pause: Duration?) -> Reply {
+  Reply { feed: Subscription { address }, answer: :turned_away("busy", pause) }
+}
+
+fn State.hear(edit self, replies: [Reply], after: Duration = 0s) {
   @follow(replies.map(reply => reply.feed))
-  @take_in(replies, [], morning)
+  @take_in(replies, [], morning_after(after))
+}
+
+// Whether a run with --retry would ask this feed.
+fn State.would_retry(self, address: Str, after: Duration) -> Bool {
+  not @due([Subscription { address }], morning_after(after), true).is_empty()
 }
 
 // A revised story has a star.
@@ -95,6 +108,32 @@ test "an entry that its feed has forgotten still isn't new again" {
 
 test "a server's request for a pause is rounded up to days" {
   var state = State.new()
-  state.hear([Reply { feed: Subscription { address: "one" }, answer: :turned_away("busy", 97h) }])
+  state.hear([turning_away("one", 97h)])
   expect state.feed("one").schedule.wait == 5
+}
+
+test "a site is left for as long as it asks, or for an hour if it doesn't say" {
+  asked_for: Duration? = each(none, 2m, 720h)
+  pause = asked_for else 1h
+  var state = State.new()
+  state.hear([turning_away("one", asked_for)])
+  expect not state.would_retry("one", 0s) and not state.would_retry("one", pause - 1s)
+  expect state.would_retry("one", pause)
+}
+
+test "a run with the clock far ahead doesn't silence a site" {
+  var state = State.new()
+  state.hear([turning_away("one", 1h)], after: each(720h, 24h * 9000))
+  expect state.would_retry("one", 0s)
+}
+
+test "only new entries count as posts when a feed's pace is learned" {
+  var state = State.new()
+  edited_words = each(101, 150)  // touched up, or revised
+  state.hear([listing("one", [post("a")])])
+  state.hear([listing("one", [post("a", words: edited_words)])], after: 24h * 20)
+  expect state.feed("one").schedule.pace == 5  // a quarter of its silence
+  state.hear([listing("one", [post("b")])], after: 24h * 28)
+  state.hear([listing("one", [post("c")])], after: 24h * 32)
+  expect state.feed("one").schedule.pace == 2  // half of the shorter gap
 }
