@@ -50,6 +50,7 @@ Asking
 - Blogs under one domain are one site, which gets one request at a time.
 - After a 429, or a 503 with Retry-After, a pause of up to a minute is waited out once. Otherwise the
   whole site is left for as long as it asks (an hour by default, 30 days at most), even under `--retry`.
+- A pause that would end over 30 days from now was set by a wrong clock, and is forgotten.
 - A redirect to a scheme, host or port that's not in the settings is a failure, whose notice gives
   the new address.
 - A feed has 30 seconds and 16 MiB, and has to be in UTF-8, Latin-1 or Windows-1252.

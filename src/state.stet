@@ -95,8 +95,20 @@ pub fn State.due(
 }
 
 fn State.is_paused(self, address: Str, now: Moment) -> Bool {
-  until = @paused_until.get(sites.site_of(address)) else return false
-  now < until <= now + fetching.longest_pause  // If it's further off, the clock was wrong.
+  @paused_until.get(sites.site_of(address)) is some(until) and is_in_force(until, now)
+}
+
+// A pause that ends further off than any site may ask for was set when the clock was wrong.
+fn is_in_force(until: Moment, now: Moment) -> Bool { now < until <= now + fetching.longest_pause }
+
+fn State.update_pauses(edit self, replies: [Reply], now: Moment) {
+  // If a pause from a wrong clock were kept, it would come into force as its end drew near.
+  @paused_until.retain((_, until) => is_in_force(until, now))
+  for reply in replies {
+    if reply.answer is :turned_away(_, pause) {
+      @paused_until[sites.site_of(reply.feed.address)] = now + (pause else default_pause)
+    }
+  }
 }
 
 // Updates each feed that was asked, and queues what's new or revised, oldest first.
@@ -106,12 +118,9 @@ pub fn State.take_in(edit self, replies: [Reply], keywords: [Topic], morning: Mo
     if (old @queue).was_shown(seen) { @queue.was_shown(seen) }
   }
 
+  @update_pauses(replies, morning.now)
   var carriers = @carriers(), sightings = List<Sighting>()
   for reply in replies {
-    if reply.answer is :turned_away(_, pause) {
-      @paused_until[sites.site_of(reply.feed.address)] = morning.now + (pause else default_pause)
-    }
-
     edit feed = @known.get(reply.feed.address) else panic("only a followed feed is asked")
     sightings.append(feed.take_in(reply, keywords, morning))
   }

@@ -127,6 +127,13 @@ test "a run with the clock far ahead doesn't silence a site" {
   expect state.would_retry("one", 0s)
 }
 
+test "a pause from a wrong clock doesn't begin when the calendar catches up" {
+  var state = State.new()
+  state.hear([turning_away("one", 1h)], after: 24h * 365)
+  state.hear([listing("one", [])])
+  expect state.would_retry("one", 24h * 350)
+}
+
 test "only new entries count as posts when a feed's pace is learned" {
   var state = State.new()
   edited_words = each(101, 150)  // touched up, or revised
