@@ -31,6 +31,7 @@ Entries
 - An edit is substantial if it changes 20 words, or at least 3 that are a fifth of the text. Case and
   punctuation don't count. Touch-ups add up from the last version that was new or revised.
 - A story that changes while it waits keeps its place, and is still new if it was.
+- An edit that goes back to a link and text that were shown isn't reported.
 
 Digests
 - A run's stories join the queue oldest first, and ties follow the order of the settings. An entry

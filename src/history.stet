@@ -3,6 +3,7 @@
 // No one field can be trusted: feeds renumber their ids, change their links, give every entry the
 // same link, and reuse titles. So it takes several fields that agree.
 import json { Json }
+import ./backlog { Backlog }
 import ./edits
 import ./feeds { Entry }
 import ./stories { Change, Fingerprint }
@@ -25,8 +26,9 @@ data Record {
   title: Text,
   published: Moment?,
   latest: Fingerprint,
-  // The last version that was new or revised. Edits are measured from it, so touch-ups add up.
-  reported: Fingerprint,
+  reported: Fingerprint,  // the version by which its latest story can be found in the queue
+  // That of the last version that was new or revised. Edits are measured from it, so touch-ups add
+  // up.
   reported_wording: Text,
 }
 
@@ -47,7 +49,7 @@ pub fn History.headlines(self) -> List<Headline> {
 }
 
 // Takes in all that the feed now lists, and returns a verdict for each entry.
-pub fn History.observe(edit self, entries: [Entry]) -> List<Verdict> {
+pub fn History.observe(edit self, entries: [Entry], queue: Backlog) -> List<Verdict> {
   seen = entries.map(record_of)
   matches = match_up(@records, seen)
   var verdicts = List<Verdict>(), listed = List<Record>()
@@ -60,13 +62,16 @@ pub fn History.observe(edit self, entries: [Entry]) -> List<Verdict> {
 
     was = @records[known]
     verdict = judge(was, record)
-    listed.push(
-      if verdict is :revised(_, _) {
-        record
-      } else {
-        Record { ..record, reported: was.reported, reported_wording: was.reported_wording }
-      }
-    )
+    is_revised = verdict is :revised(_, _)
+
+    // Going back to a version that was shown makes no story, and an earlier one may be waiting.
+    has_story = is_revised and not queue.was_shown(record.latest)
+    listed.push(Record {
+      ..record,
+      reported: if has_story { record.latest } else { was.reported },
+      reported_wording: if is_revised { record.reported_wording } else { was.reported_wording },
+    })
+
     verdicts.push(verdict)
   }
 

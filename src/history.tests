@@ -12,7 +12,7 @@ fn post(name: Str, number: Int, day: Int? = none) -> Entry {
 }
 
 fn History.see(edit self, entries: [Entry]) -> Text {
-  @observe(entries)
+  @observe(entries, Backlog.new())
     .map(verdict => match verdict {
       :unchanged => "same"
       :new => "new"
@@ -24,7 +24,7 @@ fn History.see(edit self, entries: [Entry]) -> Text {
 
 fn after(before: [Entry], now: [Entry]) -> Text {
   var history = History.new()
-  _ = history.observe(before)
+  _ = history.see(before)
   history.see(now)
 }
 
@@ -80,7 +80,7 @@ test "touch-ups add up to a revision, and then the count starts again" {
 
 test "a hundred entries are remembered after they leave the feed" {
   var history = History.new()
-  for number in 0..=101 { _ = history.observe([post("p{number}x", number)]) }
+  for number in 0..=101 { _ = history.see([post("p{number}x", number)]) }
   expect history.see([post("p0x", 1000), post("p1x", 1001)]) == "new touched"
 }
 
@@ -94,13 +94,14 @@ test "an entry is new just once, however the feed is renumbered" (
   var history = History.new(), met = Set<Name>()
   for listing in listings {
     names = Set.of(listing).keys()
-    verdicts = history.observe(List.filled_by(names.size, at => {
+    entries = List.filled_by(names.size, at => {
       Entry {
         ..post("p{names[at]}x", at, if is_dated { names[at] } else { none }),
         text: prose("p{names[at]}x", 8),
       }
-    }))
+    })
 
+    verdicts = history.observe(entries, Backlog.new())
     for at, name in names {
       expect (verdicts[at] is :new) == met.add(name)
       expect verdicts[at] is not :revised(_, _)

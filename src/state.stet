@@ -122,7 +122,7 @@ pub fn State.take_in(edit self, replies: [Reply], keywords: [Topic], morning: Mo
   var carriers = @carriers(), sightings = List<Sighting>()
   for reply in replies {
     edit feed = @known.get(reply.feed.address) else panic("only a followed feed is asked")
-    sightings.append(feed.take_in(reply, keywords, morning))
+    sightings.append(feed.take_in(reply, @queue, keywords, morning))
   }
 
   // Ties follow the settings, and not the order in which the feeds happened to be asked.
@@ -226,6 +226,7 @@ fn State.refresh(edit self, earlier: Fingerprint, story: Story) -> Bool {
 fn FeedState.take_in(
   edit self,
   reply: Reply,
+  queue: Backlog,
   keywords: [Topic],
   morning: Morning,
 ) -> List<Sighting> {
@@ -240,7 +241,7 @@ fn FeedState.take_in(
     :fetched(feed, validators) => {
       if not feed.title.is_empty() { @name = shortened(feed.title) }
       @validators = validators
-      verdicts = @past.observe(feed.entries)
+      verdicts = @past.observe(feed.entries, queue)
 
       // Feeds list their newest entry first, which is all that orders those with no date.
       for at, entry in reverse feed.entries {

@@ -80,6 +80,17 @@ test "a revision is shown once, even if the feed flips between the two versions"
   expect shown == ["a", "", "a*", "", "", ""]
 }
 
+test "a waiting revision keeps its one place if the edit is undone and another is made" {
+  var state = State.new()
+  state.hear([listing("one", [post("a")])])
+  _ = state.next_titles()
+  state.hear([listing("one", [post("a", words: 150)])])
+  state.hear([listing("one", [post("b"), post("a")])])
+  state.hear([listing("one", [post("b"), post("a", words: 180)])])
+  expect state.queue.waiting[0].fingerprint == post("a", words: 180).fingerprint()
+  expect state.next_titles() == "a* b"
+}
+
 test "a waiting revision stays one when it's touched up" {
   var state = State.new()
   state.hear([listing("one", [post("a")])])
