@@ -27,7 +27,8 @@ Entries
   changes an entry's id, link and date all at once has it shown as new.
 - A feed's last 100 departed entries can still be recognized that way. Links and texts that were
   shown are remembered forever.
-- A post with the same link, title and date as one in another feed isn't shown again.
+- A post with the same link, title and date as one in another feed isn't shown as new again. Each feed
+  reports its own revisions, so two that give different texts may both report one edit.
 - An edit is substantial if it changes 20 words, or at least 3 that are a fifth of the text. Case and
   punctuation don't count. Touch-ups add up from the last version that was new or revised.
 - A story that changes while it waits keeps its place, and is still new if it was.

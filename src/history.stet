@@ -48,6 +48,11 @@ pub fn History.headlines(self) -> List<Headline> {
   @records.filter_map(record => headline(record.link, record.title, record.published))
 }
 
+// The latest versions of entries that have changed too little to be given a story of their own.
+pub fn History.touch_ups(self) -> List<Fingerprint> {
+  @records.filter_map(record => if record.latest == record.reported { none } else { record.latest })
+}
+
 // Takes in all that the feed now lists, and returns a verdict for each entry.
 pub fn History.observe(edit self, entries: [Entry], queue: Backlog) -> List<Verdict> {
   seen = entries.map(record_of)

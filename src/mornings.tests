@@ -178,3 +178,45 @@ test "each digest has the stories that the model expects, in its order" (
 
   expect state.run([], 999, morning_of(99)).map(label_of) == model.next_digest(999)
 }
+
+data SharedDay { changes: [Change; 2], answering: [Bool; 3], room: Room }
+
+// Each feed misses some mornings, so they meet a post in different versions.
+test "a post that several feeds carry is new just once, and no version is shown twice" (
+  days: [SharedDay; 8],
+) {
+  var state = State.new(), site = Site {}, posts_made = 0, shown = List<Story>()
+  var versions = Map<Text, Set<Int>>()  // by title, the drafts that any feed has listed
+  for number, day in days {
+    for change in [Change.publish][..] + day.changes {
+      posts_made += 1
+      site.apply(change, Post { title: "p{posts_made}x", published: start - 1m * posts_made })
+    }
+
+    posts = site.listed
+    replies = Blog.all.filter(blog => day.answering[Int(blog)]).map(blog => {
+      numbering: Numbering = if blog is :ann { :permanent } else { :ids_from_the_top }
+      entries = List.filled_by(posts.size, at => posts[at].entry(at, numbering))
+      reply_from(blog, fetched(if blog is :zed { entries.map(summarized) } else { entries }))
+    })
+
+    if not replies.is_empty() {
+      for post in posts {
+        _ = versions.get_or_insert(post.title, Set()).add(post.draft)
+      }
+    }
+
+    shown.append(state.run(replies, day.room, morning_of(number)))
+  }
+
+  shown.append(state.run([], 999, morning_of(99)))
+  expect Set.of(shown.map(story => story.fingerprint)).size == shown.size
+  for title, drafts in versions {
+    told = shown.filter(story => story.title == title)
+    expect told.first() is some(first) and first.revision is none
+    expect told.count(story => story.revision is none) == 1
+    expect told.size == 1 or drafts.size > 1
+  }
+}
+
+fn summarized(entry: Entry) -> Entry { Entry { ..entry, text: entry.text.first_bytes(40) } }

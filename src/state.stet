@@ -131,12 +131,15 @@ pub fn State.take_in(edit self, replies: [Reply], keywords: [Topic], morning: Mo
     (sighting.published, ranks.get(sighting.address) else panic("only a followed feed is asked"))
   })
 
+  touch_ups = @touch_ups()
   for sighting in sightings {
     // A post may be in two feeds, with all of its text in one and a summary in the other.
     is_repost = sighting.headline is some(headline)
       and carriers.get_or_insert(headline, sighting.address) != sighting.address
     match sighting.verdict {
-      :new => if not is_repost { @queue.add(sighting.story) }
+      :new => if not is_repost and not touch_ups.has(sighting.story.fingerprint) {
+        @queue.add(sighting.story)
+      }
       :revised(earlier, _) => if not @refresh(earlier, sighting.story) {
         @queue.add(sighting.story)
       }
@@ -211,6 +214,13 @@ fn State.carriers(self) -> Map<Headline, Text> {
   }
 
   carriers
+}
+
+// The queue doesn't know these versions, but they aren't new in any feed.
+fn State.touch_ups(self) -> Set<Fingerprint> {
+  var touch_ups = Set<Fingerprint>()
+  for _, feed in @known { touch_ups.extend(feed.past.touch_ups()) }
+  touch_ups
 }
 
 // If an earlier version of this story is still waiting, brings it up to date and returns true.

@@ -107,6 +107,25 @@ test "a post in two feeds is shown once, even if one has only a summary" {
   expect state.next_titles() == ""
 }
 
+test "a touched-up entry with no title doesn't come back when another feed carries it" {
+  var state = State.new()
+  first = Entry { ..post("a"), title: "" }
+  touched_up = Entry { ..post("a", words: 101), title: "" }
+  state.hear([listing("one", [first])])
+  expect state.next_digest(9, morning).stories.size == 1
+  if each(true, false) { state.hear([listing("one", [touched_up])]) }
+  state.hear([listing("two", [touched_up]), listing("one", [touched_up])])
+  expect state.queue.waiting == []
+}
+
+test "a touched-up entry doesn't come back when its feed lists it twice" {
+  var state = State.new()
+  state.hear([listing("one", [post("a")])])
+  _ = state.next_titles()
+  state.hear([listing("one", [post("a", words: 101), post("a", words: 101)])])
+  expect state.next_titles() == ""
+}
+
 test "an entry that its feed has forgotten still isn't new again" {
   var state = State.new()
   state.hear([listing("one", [post("a")])])
