@@ -61,6 +61,28 @@ pub fn State.feed(self, address: Str) -> read FeedState {
 }
 
 pub fn State.follow(edit self, subscriptions: [Subscription]) {
+  claim @followed == subscriptions.map(feed => feed.address)
+  claim every feed in subscriptions { @known.has(feed.address) }
+
+  // A feed that's new is due at once, and nothing is forgotten about the others.
+  claim every address: Text {
+    if (old @known).has(address) {
+      identical(@known.get(address), (old @known).get(address))
+    } else if @known.get(address) is some(feed) {
+      feed.schedule.last_asked is none and feed.schedule.trouble is none
+    } else {
+      true
+    }
+  }
+
+  claim every address in old @followed { @followed.has(address) or @unfollowed.has(address) }
+  claim identical(self, State {
+    ..old self,
+    known: @known,
+    followed: @followed,
+    unfollowed: @unfollowed,
+  })
+
   for feed in subscriptions {
     _ = @known.get_or_insert(feed.address, FeedState { name: feed.address })
   }
@@ -78,9 +100,8 @@ pub fn State.due(
   morning: Morning,
   retry: Bool,
 ) -> List<Subscription> {
-  claim every feed in result {
-    @known.get(feed.address) is some(known)
-      and (known.schedule.is_due(morning.today) or (retry and known.schedule.trouble is not none))
+  claim every feed: Subscription {
+    result.has(feed) == (subscriptions.has(feed) and @is_worth_asking(feed.address, morning, retry))
   }
 
   var due = List<Subscription>()
@@ -94,7 +115,17 @@ pub fn State.due(
   due
 }
 
+pub spec fn State.is_worth_asking(self, address: Text, morning: Morning, retry: Bool) -> Bool {
+  @known.get(address) is some(feed)
+    and (feed.schedule.is_due(morning.today) or (retry and feed.schedule.trouble is not none))
+    and not @is_paused(address, morning.now)
+}
+
 fn State.is_paused(self, address: Str, now: Moment) -> Bool {
+  // A site is left until its pause ends, but never for one that ends over thirty days from now.
+  claim result
+    == (@paused_until.get(sites.site_of(address)) is some(until) and 0s < until - now <= 720h)
+
   @paused_until.get(sites.site_of(address)) is some(until) and is_in_force(until, now)
 }
 
