@@ -14,6 +14,8 @@ pub type Answer =
   // The site wants fewer requests. It may say for how long.
   | turned_away(reason: Text, pause: Duration?)
 
+pub spec fn Answer.is_success(self) -> Bool { self is :fetched(_, _) | :unchanged }
+
 const accepted_types = "application/atom+xml, application/rss+xml, application/xml;q=0.9, */*;q=0.5"
 pub const longest_pause = 24h * 30
 const max_mebibytes = 16

@@ -144,17 +144,22 @@ fn State.update_pauses(edit self, replies: [Reply], now: Moment) {
 
 // Updates each feed that was asked, and queues what's new or revised, oldest first.
 pub fn State.take_in(edit self, replies: [Reply], keywords: [Topic], morning: Morning) {
+  claim has_heard(old @known, @known, replies, morning.today)
+  claim identical(self, State {
+    ..old self,
+    known: @known,
+    paused_until: @paused_until,
+    queue: @queue,
+  })
+
   // Whatever the feeds send, it can't make us forget what was shown.
   claim every seen: Fingerprint {
     if (old @queue).was_shown(seen) { @queue.was_shown(seen) }
   }
 
   @update_pauses(replies, morning.now)
-  var carriers = @carriers(), sightings = List<Sighting>()
-  for reply in replies {
-    edit feed = @known.get(reply.feed.address) else panic("only a followed feed is asked")
-    sightings.append(feed.take_in(reply, @queue, keywords, morning))
-  }
+  var carriers = @carriers()
+  var sightings = update_feeds(edit @known, replies, @queue, keywords, morning)
 
   // Ties follow the settings, and not the order in which the feeds happened to be asked.
   ranks = Map.of_pairs(List.filled_by(@followed.size, at => (@followed[at], at)))
@@ -178,6 +183,57 @@ pub fn State.take_in(edit self, replies: [Reply], keywords: [Topic], morning: Mo
       :unchanged => {}
     }
   }
+}
+
+// Each feed that replied is marked as failing or working by its last answer, and has the validators
+// of the version that it sent. The others are left alone.
+spec fn has_heard(
+  before: Map<Text, FeedState>,
+  after: Map<Text, FeedState>,
+  replies: [Reply],
+  today: Date,
+) -> Bool {
+  every address: Text {
+    match last_answer(replies, address) {
+      none => identical(after.get(address), before.get(address))
+      some(answer) => after.get(address) is some(feed) and feed.has_heard(answer, today)
+    }
+  }
+}
+
+spec fn FeedState.has_heard(self, answer: Answer, today: Date) -> Bool {
+  @schedule.last_asked == today
+    and (@schedule.trouble is none) == answer.is_success()
+    and if answer is :fetched(_, validators) { @validators == validators } else { true }
+}
+
+pub spec fn last_answer(replies: [Reply], address: Text) -> Answer? {
+  last = try replies.last()
+  if last.feed.address == address {
+    last.answer
+  } else {
+    last_answer(replies[..replies.size - 1], address)
+  }
+}
+
+fn update_feeds(
+  edit known: Map<Text, FeedState>,
+  replies: [Reply],
+  queue: Backlog,
+  keywords: [Topic],
+  morning: Morning,
+) -> List<Sighting> {
+  claim has_heard(old known, known, replies, morning.today)
+
+  var sightings = List<Sighting>()
+  for at, reply in replies {
+    invariant has_heard(old known, known, replies[..at], morning.today)
+
+    edit feed = known.get(reply.feed.address) else panic("only a followed feed is asked")
+    sightings.append(feed.take_in(reply, queue, keywords, morning))
+  }
+
+  sightings
 }
 
 pub fn State.next_digest(edit self, room: Int, morning: Morning) -> Digest {
@@ -271,6 +327,9 @@ fn FeedState.take_in(
   keywords: [Topic],
   morning: Morning,
 ) -> List<Sighting> {
+  claim @has_heard(reply.answer, morning.today)
+  claim reply.answer is :fetched(_, _) or @validators == old @validators
+
   var sightings = List<Sighting>()
   match reply.answer {
     :failed(reason) => @schedule.record_failure(morning.today, reason)
