@@ -8,7 +8,7 @@ import settings
 import system
 import zone
 import ./config { Config }
-import ./layout
+import ./layout { Digest }
 import ./polling
 import ./state { Morning, State }
 import ./storage { Storage }
@@ -39,6 +39,40 @@ fn make_digest(store: Storage, wanted: Config, morning: Morning, retry: Bool) {
   // Nothing is recorded as shown until there's a copy to read if the printing fails.
   claim before Storage.save(_, _) { Storage.save_digest returned _ }
   claim before State.confirm_delivery(_) { print returned _ }
+
+  // What's printed is the digest that was made.
+  claim before print(text) {
+    last State.next_digest returned digest and last Digest.text(digest) returned text
+  }
+
+  claim if succeeds { print returned _ }
+
+  // No feed is dropped without telling the reader. Unless it worked today, or wasn't asked and
+  // worked within the last week, the digest names it.
+  claim before Digest.text(digest) {
+    last Storage.load returned was
+      and last polling.ask_all returned replies
+      and every feed in wanted.subscriptions {
+        is_named_as_failing = digest.failing.any(told => told.address == feed.address)
+        match state.last_answer(replies, feed.address) {
+          some(answer) => answer.is_success() or is_named_as_failing
+          none => was.is_resting(feed.address, morning.today)
+            or is_named_as_failing
+            or digest.postponed.has(feed.address)
+        }
+      }
+  }
+
+  // It also names each feed that has left the settings, and each digest that may have been lost.
+  claim before Digest.text(digest) {
+    last Storage.load returned was
+      and every address in was.followed {
+        wanted.subscriptions.any(feed => feed.address == address) or digest.unfollowed.has(address)
+      }
+      and every number in was.last_delivered + 1..=was.digests_made {
+        digest.undelivered.has(number)
+      }
+  }
 
   var remembered = store.load()
   remembered.follow(wanted.subscriptions)

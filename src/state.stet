@@ -24,7 +24,7 @@ pub type State {
   paused_until: Map<Text, Moment> = Map(),  // by site
   pub readonly queue: Backlog = Backlog.new(),
   pub readonly digests_made: Size = 0,
-  last_delivered: Size = 0,  // the number of the last digest that was printed in full
+  pub readonly last_delivered: Size = 0,  // the number of the last digest that was printed in full
 }
   claim @last_delivered <= @digests_made
 
@@ -58,6 +58,14 @@ pub fn State.new() -> State { State {} }
 
 pub fn State.feed(self, address: Str) -> read FeedState {
   @known.get(address) else panic("every subscription is followed before it's used")
+}
+
+// Whether the feed worked when it was last asked, which was less than a week ago.
+pub spec fn State.is_resting(self, address: Text, today: Date) -> Bool {
+  @known.get(address) is some(feed)
+    and feed.schedule.trouble is none
+    and feed.schedule.last_asked is some(asked)
+    and 0 <= today.day_number() - asked.day_number() < 7
 }
 
 pub fn State.follow(edit self, subscriptions: [Subscription]) {
@@ -261,7 +269,9 @@ pub fn State.next_digest(edit self, room: Int, morning: Morning) -> Digest {
   claim result.unfollowed == old @unfollowed
 
   // And of each earlier digest that may not have reached them.
-  claim every number in @last_delivered + 1..result.number { result.undelivered.has(number) }
+  claim every number in old @last_delivered + 1..result.number { result.undelivered.has(number) }
+  claim result.number == @digests_made and @digests_made == old @digests_made + 1
+  claim @last_delivered == old @last_delivered
 
   undelivered = List.filled_by(@digests_made - @last_delivered, at => @last_delivered + 1 + at)
   @digests_made += 1
