@@ -40,6 +40,13 @@ fn make_digest(store: Storage, wanted: Config, morning: Morning, retry: Bool) {
   claim before Storage.save(_, _) { Storage.save_digest returned _ }
   claim before State.confirm_delivery(_) { print returned _ }
 
+  // The feeds to ask are just those that were chosen, and there's no other way to ask one.
+  claim before polling.ask_all(_, due, _) {
+    last State.due(_, wanted.subscriptions, morning, retry) returned due
+  }
+
+  claim never uses network except [polling.ask_all]
+
   // What's printed is the digest that was made.
   claim before print(text) {
     last State.next_digest returned digest and last Digest.text(digest) returned text
