@@ -53,8 +53,40 @@ pub fn History.touch_ups(self) -> List<Fingerprint> {
   @records.filter_map(record => if record.latest == record.reported { none } else { record.latest })
 }
 
+// Whether a remembered entry has this one's link and text, or enough in common to be a version of
+// it.
+pub spec fn History.may_know(self, entry: Entry) -> Bool {
+  any record in @records { is_match(record, record_of(entry)) }
+}
+
+// Whether a remembered entry bears out this verdict. It takes nothing to call an entry new.
+pub spec fn History.supports(self, verdict: Verdict, entry: Entry) -> Bool {
+  match verdict {
+    :new => true
+    :unchanged => any record in @records { record.latest == entry.fingerprint() }
+    :touched_up(earlier) | :revised(earlier, _) => any record in @records {
+      record.reported == earlier and is_match(record, record_of(entry))
+    }
+  }
+}
+
+spec fn is_match(was: Record, now: Record) -> Bool {
+  was.latest == now.latest or closeness_of(was, now) is not none
+}
+
 // Takes in all that the feed now lists, and returns a verdict for each entry.
 pub fn History.observe(edit self, entries: [Entry], queue: Backlog) -> List<Verdict> {
+  claim result.size == entries.size
+  claim every at, verdict in result { (old self).supports(verdict, entries[at]) }
+  claim every at, verdict in result { verdict is :new or (old self).may_know(entries[at]) }
+
+  // An entry is never taken to be new while its link and text are remembered.
+  claim every at, entry in entries {
+    if any record in old @records { record.latest == entry.fingerprint() } {
+      result[at] is :unchanged
+    }
+  }
+
   seen = entries.map(record_of)
   matches = match_up(@records, seen)
   var verdicts = List<Verdict>(), listed = List<Record>()
@@ -104,6 +136,9 @@ fn record_of(entry: Entry) -> Record {
 }
 
 fn judge(was: Record, now: Record) -> Verdict {
+  claim result is not :new and (result is :unchanged) == (was.latest == now.latest)
+  claim if result is :touched_up(earlier) | :revised(earlier, _) { earlier == was.reported }
+
   if was.latest == now.latest { return :unchanged }
   change = edits.compare(was.reported_wording, now.reported_wording)
   if change.is_substantial() and change.largest is some(passage) {
@@ -116,6 +151,17 @@ fn judge(was: Record, now: Record) -> Verdict {
 // For each of `seen`, returns which of `known` it's a version of, if any. Only exact copies share
 // one.
 fn match_up(known: [Record], seen: [Record]) -> List<Size?> {
+  claim result.size == seen.size
+  claim every at, found in result {
+    if found is some(one) { one < known.size and is_match(known[one], seen[at]) }
+  }
+
+  claim every at, record in seen {
+    if any was in known { was.latest == record.latest } {
+      result[at] is some(one) and known[one].latest == record.latest
+    }
+  }
+
   var by_fingerprint = Map<Fingerprint, Size>()
   for at, record in known { by_fingerprint[record.latest] = at }
   var matches: List<Size?> = seen.map(record => by_fingerprint.get(record.latest))
@@ -135,6 +181,12 @@ fn match_up(known: [Record], seen: [Record]) -> List<Size?> {
 data Pair { known: Size, seen: Size, closeness: Int }
 
 fn likely_pairs(known: [Record], seen: [Record], matches: [Size?], taken: Set<Size>) -> List<Pair> {
+  claim every pair in result {
+    pair.known < known.size
+      and pair.seen < seen.size
+      and is_match(known[pair.known], seen[pair.seen])
+  }
+
   var index = Map<Text, List<Size>>()
   for at, record in known {
     if taken.has(at) { continue }
@@ -173,6 +225,19 @@ fn Record.keys(self) -> List<Text> {
 // Two of the id, the link, the title and the wording have to agree. If the dates differ it takes
 // three, so that this week's "Open thread" isn't taken for last week's.
 fn closeness_of(was: Record, now: Record) -> Int? {
+  // An id and a link are never enough to hide an entry, since a renumbered feed hands them on.
+  claim result is none
+    or (was.title == now.title and not now.title.is_empty())
+    or was.reported_wording == now.reported_wording
+    or are_alike(was.reported_wording, now.reported_wording)
+
+  // Renumbering alone never makes two versions look unrelated.
+  claim if was.title == now.title
+      and was.reported_wording == now.reported_wording
+      and was.published == now.published {
+    result is not none
+  }
+
   is_identical = was.reported_wording == now.reported_wording
   is_alike = is_identical or are_alike(was.reported_wording, now.reported_wording)
   has_same_title = was.title == now.title and (is_identical or not now.title.is_empty())
