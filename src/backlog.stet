@@ -11,6 +11,8 @@ pub type Backlog {
   called: Size = 0,  // how many tickets have been called, which is also the next one's number
 }
   claim every at, story in @waiting { @tickets.get(story.fingerprint) == @called + at }
+  // A fingerprint that has joined has either been shown or is waiting.
+  claim every _, ticket in @tickets { ticket < @called + @waiting.size }
   // Nothing that has been shown is ever forgotten.
   claim every method {
     every seen: Fingerprint {
@@ -27,7 +29,11 @@ pub fn Backlog.new() -> Backlog {
 }
 
 // Whether this link and text have ever joined the queue.
-pub fn Backlog.knows(self, fingerprint: Fingerprint) -> Bool { @tickets.has(fingerprint) }
+pub fn Backlog.knows(self, fingerprint: Fingerprint) -> Bool {
+  claim result == (@was_shown(fingerprint) or @position(fingerprint) is not none)
+
+  @tickets.has(fingerprint)
+}
 
 // Whether this link and text, or a later version that took their place, have been in a digest.
 pub fn Backlog.was_shown(self, fingerprint: Fingerprint) -> Bool {
@@ -78,6 +84,13 @@ pub fn Backlog.next_digest(edit self, room: Size) -> List<Story> {
   // No link and text are shown twice, in this digest or in two.
   claim every story in result {
     not (old self).was_shown(story.fingerprint) and @was_shown(story.fingerprint)
+  }
+
+  // Nothing else counts as shown, but for the versions that those stories replaced.
+  claim every seen: Fingerprint {
+    @was_shown(seen)
+      == ((old self).was_shown(seen)
+        or ((old self).position(seen) is some(at) and at < result.size))
   }
 
   claim every later in 0..result.size {

@@ -8,6 +8,7 @@ import ./fetching { Answer, Validators }
 import ./history { Headline, History, Verdict }
 import ./layout { Digest, FailingFeed }
 import ./schedules { Schedule }
+import ./sightings { Familiar, Sighting, enqueue }
 import ./sites
 import ./stories { Fingerprint, Story }
 import ./topics { Topic }
@@ -44,15 +45,6 @@ pub data Reply { feed: Subscription, answer: Answer }
 
 // The time of a run. `today` is in the reader's time zone.
 pub data Morning { now: Moment, today: Date }
-
-// An entry that has changed since its feed was last read.
-data Sighting {
-  story: Story,
-  verdict: Verdict,
-  published: Moment,
-  address: Text,
-  headline: Headline?,
-}
 
 pub fn State.new() -> State { State {} }
 
@@ -166,7 +158,7 @@ pub fn State.take_in(edit self, replies: [Reply], keywords: [Topic], morning: Mo
   }
 
   @update_pauses(replies, morning.now)
-  var carriers = @carriers()
+  carriers = @carriers()
   var sightings = update_feeds(edit @known, replies, @queue, keywords, morning)
 
   // Ties follow the settings, and not the order in which the feeds happened to be asked.
@@ -175,22 +167,7 @@ pub fn State.take_in(edit self, replies: [Reply], keywords: [Topic], morning: Mo
     (sighting.published, ranks.get(sighting.address) else panic("only a followed feed is asked"))
   })
 
-  touch_ups = @touch_ups()
-  for sighting in sightings {
-    // A post may be in two feeds, with all of its text in one and a summary in the other.
-    is_repost = sighting.headline is some(headline)
-      and carriers.get_or_insert(headline, sighting.address) != sighting.address
-    match sighting.verdict {
-      :new => if not is_repost and not touch_ups.has(sighting.story.fingerprint) {
-        @queue.add(sighting.story)
-      }
-      :revised(earlier, _) => if not @refresh(earlier, sighting.story) {
-        @queue.add(sighting.story)
-      }
-      :touched_up(earlier) => _ = @refresh(earlier, sighting.story)
-      :unchanged => {}
-    }
-  }
+  enqueue(edit @queue, sightings, Familiar { carriers, touch_ups: @touch_ups() })
 }
 
 // Each feed that replied is marked as failing or working by its last answer, and has the validators
@@ -303,7 +280,6 @@ fn State.failing(self, today: Date) -> List<FailingFeed> {
   failing
 }
 
-// For each post that's remembered, the address of a feed that has carried it.
 fn State.carriers(self) -> Map<Headline, Text> {
   var carriers = Map<Headline, Text>()
   for address, feed in @known {
@@ -313,21 +289,10 @@ fn State.carriers(self) -> Map<Headline, Text> {
   carriers
 }
 
-// The queue doesn't know these versions, but they aren't new in any feed.
 fn State.touch_ups(self) -> Set<Fingerprint> {
   var touch_ups = Set<Fingerprint>()
   for _, feed in @known { touch_ups.extend(feed.past.touch_ups()) }
   touch_ups
-}
-
-// If an earlier version of this story is still waiting, brings it up to date and returns true.
-fn State.refresh(edit self, earlier: Fingerprint, story: Story) -> Bool {
-  at = @queue.position(earlier) else return false
-
-  // A story that the reader hasn't seen is new to them, however much it has changed.
-  revision = @queue.waiting[at].revision.map(waiting => story.revision else waiting)
-  @queue.replace(at, Story { ..story, revision })
-  true
 }
 
 fn FeedState.take_in(

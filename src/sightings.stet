@@ -1,0 +1,104 @@
+// The entries that have changed since their feeds were last read, and what each does to the queue.
+import ./backlog { Backlog }
+import ./history { Headline, Verdict }
+import ./stories { Fingerprint, Story }
+
+pub data Sighting {
+  story: Story,
+  verdict: Verdict,
+  published: Moment,
+  address: Text,
+  headline: Headline?,
+}
+
+// What shows that an entry which is new to its feed isn't new to the reader.
+pub data Familiar {
+  // For each post that's remembered, the address of a feed that has carried it. A post may be in
+  // two feeds, with all of its text in one and a summary in the other.
+  carriers: Map<Headline, Text>,
+  touch_ups: Set<Fingerprint>,  // versions that the queue never saw, of stories that it did
+}
+
+pub fn enqueue(edit queue: Backlog, sightings: [Sighting], take familiar: Familiar) {
+  claim keeps_places(old queue, queue)
+  claim every at in 0..queue.waiting.size { is_explained(old queue, queue, at, sightings) }
+  claim every sighting in sightings {
+    if is_news(sighting, sightings, old familiar) { queue.knows(sighting.story.fingerprint) }
+  }
+
+  for done, sighting in sightings {
+    invariant keeps_places(old queue, queue)
+    invariant every at in 0..queue.waiting.size { is_explained(old queue, queue, at, sightings) }
+    invariant every earlier in sightings[..done] {
+      if is_news(earlier, sightings, old familiar) { queue.knows(earlier.story.fingerprint) }
+    }
+
+    invariant identical(familiar.touch_ups, (old familiar).touch_ups)
+    invariant every headline, address in familiar.carriers {
+      (old familiar).carriers.get(headline) == address
+        or any other in sightings { other.headline == headline and other.address == address }
+    }
+
+    is_repost = sighting.headline is some(headline)
+      and familiar.carriers.get_or_insert(headline, sighting.address) != sighting.address
+    match sighting.verdict {
+      :new => if not is_repost and not familiar.touch_ups.has(sighting.story.fingerprint) {
+        queue.add(sighting.story)
+      }
+      :revised(earlier, _) => if not refresh(edit queue, earlier, sighting.story) {
+        queue.add(sighting.story)
+      }
+      :touched_up(earlier) => _ = refresh(edit queue, earlier, sighting.story)
+      :unchanged => {}
+    }
+  }
+}
+
+// If an earlier version of this story is still waiting, brings it up to date and returns true.
+fn refresh(edit queue: Backlog, earlier: Fingerprint, story: Story) -> Bool {
+  at = queue.position(earlier) else return false
+
+  // A story that the reader hasn't seen is new to them, however much it has changed.
+  revision = queue.waiting[at].revision.map(waiting => story.revision else waiting)
+  queue.replace(at, Story { ..story, revision })
+  true
+}
+
+// What was shown stays shown, and nothing more counts as shown. Each waiting story keeps its place,
+// and is still new if it was.
+pub spec fn keeps_places(before: Backlog, after: Backlog) -> Bool {
+  after.waiting.size >= before.waiting.size
+    and (every seen: Fingerprint {
+      after.was_shown(seen) == before.was_shown(seen)
+        and (before.position(seen) is none or after.position(seen) == before.position(seen))
+    })
+    and every at, story in before.waiting {
+      (after.waiting[at].revision is none) == (story.revision is none)
+    }
+}
+
+// Whether the story in this place was there before, or is from a sighting that had a right to it.
+// Only news joins at the back, and only a later version of a waiting story takes its place.
+pub spec fn is_explained(before: Backlog, after: Backlog, at: Size, sightings: [Sighting]) -> Bool {
+  story = after.waiting.get(at) else return false
+  before.waiting.get(at) == story or any sighting in sightings {
+    story == Story { ..sighting.story, revision: story.revision }
+      and ((at >= before.waiting.size and sighting.verdict is :new | :revised(_, _))
+        or (sighting.verdict is :touched_up(earlier) | :revised(earlier, _)
+          and after.position(earlier) == at))
+  }
+}
+
+// Whether this is a revision, or a new entry that the reader can't have had from another feed.
+pub spec fn is_news(sighting: Sighting, sightings: [Sighting], familiar: Familiar) -> Bool {
+  is_carried_elsewhere = sighting.headline is some(headline)
+    and ((familiar.carriers.get(headline) is some(address) and address != sighting.address)
+      or any other in sightings {
+        other.headline == headline and other.address != sighting.address
+      })
+
+  sighting.verdict is :revised(_, _)
+    or (sighting.verdict is :new
+      and not is_carried_elsewhere
+      and not familiar.touch_ups.has(sighting.story.fingerprint))
+}
