@@ -50,7 +50,13 @@ pub fn History.headlines(self) -> List<Headline> {
 
 // The latest versions of entries that have changed too little to be given a story of their own.
 pub fn History.touch_ups(self) -> List<Fingerprint> {
+  claim every version in result { @has_touch_up(version) }
+
   @records.filter_map(record => if record.latest == record.reported { none } else { record.latest })
+}
+
+pub spec fn History.has_touch_up(self, version: Fingerprint) -> Bool {
+  any record in @records { record.latest == version and record.reported != version }
 }
 
 // Whether a remembered entry has this one's link and text, or enough in common to be a version of
@@ -64,9 +70,14 @@ pub spec fn History.supports(self, verdict: Verdict, entry: Entry) -> Bool {
   match verdict {
     :new => true
     :unchanged => any record in @records { record.latest == entry.fingerprint() }
-    :touched_up(earlier) | :revised(earlier, _) => any record in @records {
-      record.reported == earlier and is_match(record, record_of(entry))
-    }
+    :touched_up(earlier) | :revised(earlier, _) => @links(entry, earlier)
+  }
+}
+
+// Whether the entry may be a version of the one whose story has this fingerprint.
+pub spec fn History.links(self, entry: Entry, story: Fingerprint) -> Bool {
+  any record in @records {
+    record.reported == story and is_match(record, record_of(entry))
   }
 }
 
@@ -87,10 +98,24 @@ pub fn History.observe(edit self, entries: [Entry], queue: Backlog) -> List<Verd
     }
   }
 
+  // Only a version of a remembered entry comes to count as a touch-up.
+  claim every version: Fingerprint {
+    if @has_touch_up(version) and not (old self).has_touch_up(version) {
+      any entry in entries {
+        entry.fingerprint() == version and (old self).may_know(entry)
+      }
+    }
+  }
+
   seen = entries.map(record_of)
   matches = match_up(@records, seen)
   var verdicts = List<Verdict>(), listed = List<Record>()
   for at, record in take seen {
+    invariant listed.size == at and every done, kept in listed {
+      kept.latest == entries[done].fingerprint()
+        and (kept.reported == kept.latest or @may_know(entries[done]))
+    }
+
     known = matches[at] else {
       verdicts.push(:new)
       listed.push(record)
@@ -115,6 +140,8 @@ pub fn History.observe(edit self, entries: [Entry], queue: Backlog) -> List<Verd
   matched = Set.of(matches.filter_map(known => known))
   var departed = List<Record>()
   for at, record in @records {
+    invariant every kept in departed { @records.has(kept) }
+
     if not matched.has(at) { departed.push(record) }
   }
 

@@ -1,4 +1,6 @@
 // All that's remembered from one morning to the next, and how the feeds' answers change it.
+part state_terms
+
 import json { Json }
 import time { Date }
 import unicode
@@ -8,7 +10,7 @@ import ./fetching { Answer, Validators }
 import ./history { Headline, History, Verdict }
 import ./layout { Digest, FailingFeed }
 import ./schedules { Schedule }
-import ./sightings { Familiar, Sighting, enqueue }
+import ./sightings { Familiar, Sighting, enqueue, is_news, keeps_places }
 import ./sites
 import ./stories { Fingerprint, Story }
 import ./topics { Topic }
@@ -157,6 +159,36 @@ pub fn State.take_in(edit self, replies: [Reply], keywords: [Topic], morning: Mo
     if (old @queue).was_shown(seen) { @queue.was_shown(seen) }
   }
 
+  // The stories that carried over stay in their order, ahead of all that join.
+  claim keeps_places(old @queue, @queue)
+
+  // Each story is as it was or tells of an entry that was sent, which can only take the place of
+  // one that it may be a version of.
+  claim every at, story in @queue.waiting {
+    (old @queue).waiting.get(at) == story or any reply in replies {
+      any entry in reply.entries() {
+        tells_of(story, entry)
+          and (at >= (old @queue).waiting.size
+            or not are_from_different_feeds(replies)
+            or any earlier: Fingerprint {
+              @queue.position(earlier) == at and past_of(old @known, reply).links(entry, earlier)
+            })
+      }
+    }
+  }
+
+  // An entry that its feed hasn't had is queued, unless the reader has it from somewhere else.
+  claim if are_from_different_feeds(replies) {
+    every reply in replies {
+      every entry in reply.entries() {
+        @queue.knows(entry.fingerprint())
+          or past_of(old @known, reply).may_know(entry)
+          or is_in_another_feed(entry, reply.feed.address, old @known, replies)
+          or is_touch_up(entry.fingerprint(), @known)
+      }
+    }
+  }
+
   @update_pauses(replies, morning.now)
   carriers = @carriers()
   var sightings = update_feeds(edit @known, replies, @queue, keywords, morning)
@@ -167,37 +199,40 @@ pub fn State.take_in(edit self, replies: [Reply], keywords: [Topic], morning: Mo
     (sighting.published, ranks.get(sighting.address) else panic("only a followed feed is asked"))
   })
 
-  enqueue(edit @queue, sightings, Familiar { carriers, touch_ups: @touch_ups() })
-}
+  familiar = Familiar { carriers, touch_ups: @touch_ups() }
+  prove every sighting in sightings {
+    any reply in replies { is_founded(sighting, reply, none) }
+  }
 
-// Each feed that replied is marked as failing or working by its last answer, and has the validators
-// of the version that it sent. The others are left alone.
-spec fn has_heard(
-  before: Map<Text, FeedState>,
-  after: Map<Text, FeedState>,
-  replies: [Reply],
-  today: Date,
-) -> Bool {
-  every address: Text {
-    match last_answer(replies, address) {
-      none => identical(after.get(address), before.get(address))
-      some(answer) => after.get(address) is some(feed) and feed.has_heard(answer, today)
+  prove if are_from_different_feeds(replies) {
+    every reply in replies {
+      has_each_new_entry(sightings, reply, past_of(old @known, reply))
     }
   }
-}
 
-spec fn FeedState.has_heard(self, answer: Answer, today: Date) -> Bool {
-  @schedule.last_asked == today
-    and (@schedule.trouble is none) == answer.is_success()
-    and if answer is :fetched(_, validators) { @validators == validators } else { true }
-}
+  prove every reply in replies {
+    every entry in reply.entries() {
+      every sighting in sightings {
+        if is_sighting_of(sighting, entry, reply) and sighting.verdict is :new {
+          is_news(sighting, sightings, familiar)
+            or is_in_another_feed(entry, reply.feed.address, old @known, replies)
+            or is_touch_up(entry.fingerprint(), @known)
+        }
+      }
+    }
+  }
 
-pub spec fn last_answer(replies: [Reply], address: Text) -> Answer? {
-  last = try replies.last()
-  if last.feed.address == address {
-    last.answer
-  } else {
-    last_answer(replies[..replies.size - 1], address)
+  enqueue(edit @queue, sightings, familiar)
+  prove every reply in replies {
+    every entry in reply.entries() {
+      if any sighting in sightings {
+        is_sighting_of(sighting, entry, reply) and sighting.verdict is :new
+      } {
+        @queue.knows(entry.fingerprint())
+          or is_in_another_feed(entry, reply.feed.address, old @known, replies)
+          or is_touch_up(entry.fingerprint(), @known)
+      }
+    }
   }
 }
 
@@ -209,10 +244,44 @@ fn update_feeds(
   morning: Morning,
 ) -> List<Sighting> {
   claim has_heard(old known, known, replies, morning.today)
+  claim every sighting in result {
+    any reply in replies {
+      is_founded(
+        sighting,
+        reply,
+        if are_from_different_feeds(replies) { past_of(old known, reply) } else { none },
+      )
+    }
+  }
+
+  claim if are_from_different_feeds(replies) {
+    every reply in replies { has_each_new_entry(result, reply, past_of(old known, reply)) }
+  }
 
   var sightings = List<Sighting>()
   for at, reply in replies {
     invariant has_heard(old known, known, replies[..at], morning.today)
+    invariant if are_from_different_feeds(replies) {
+      every later in at..replies.size {
+        identical(past_of(known, replies[later]), past_of(old known, replies[later]))
+      }
+    }
+
+    invariant every sighting in sightings {
+      any source in replies {
+        is_founded(
+          sighting,
+          source,
+          if are_from_different_feeds(replies) { past_of(old known, source) } else { none },
+        )
+      }
+    }
+
+    invariant if are_from_different_feeds(replies) {
+      every done in replies[..at] {
+        has_each_new_entry(sightings, done, past_of(old known, done))
+      }
+    }
 
     edit feed = known.get(reply.feed.address) else panic("only a followed feed is asked")
     sightings.append(feed.take_in(reply, queue, keywords, morning))
@@ -281,6 +350,10 @@ fn State.failing(self, today: Date) -> List<FailingFeed> {
 }
 
 fn State.carriers(self) -> Map<Headline, Text> {
+  claim every headline, address in result {
+    @known.get(address) is some(feed) and feed.past.headlines().has(headline)
+  }
+
   var carriers = Map<Headline, Text>()
   for address, feed in @known {
     for headline in feed.past.headlines() { carriers[headline] = address }
@@ -290,6 +363,8 @@ fn State.carriers(self) -> Map<Headline, Text> {
 }
 
 fn State.touch_ups(self) -> Set<Fingerprint> {
+  claim every version in result { is_touch_up(version, @known) }
+
   var touch_ups = Set<Fingerprint>()
   for _, feed in @known { touch_ups.extend(feed.past.touch_ups()) }
   touch_ups
@@ -304,6 +379,8 @@ fn FeedState.take_in(
 ) -> List<Sighting> {
   claim @has_heard(reply.answer, morning.today)
   claim reply.answer is :fetched(_, _) or @validators == old @validators
+  claim every sighting in result { is_founded(sighting, reply, old @past) }
+  claim has_each_new_entry(result, reply, old @past)
 
   var sightings = List<Sighting>()
   match reply.answer {
@@ -320,6 +397,13 @@ fn FeedState.take_in(
 
       // Feeds list their newest entry first, which is all that orders those with no date.
       for at, entry in reverse feed.entries {
+        invariant every sighting in sightings { is_founded(sighting, reply, old @past) }
+        invariant every done in at..feed.entries.size {
+          verdicts[done] is not :new or any sighting in sightings {
+            is_sighting_of(sighting, feed.entries[done], reply) and sighting.verdict is :new
+          }
+        }
+
         if verdicts[at] is :unchanged { continue }
         sightings.push(Sighting {
           story: story_of(

@@ -1,0 +1,101 @@
+// The terms in which claims describe a morning's replies. None of this is built.
+part of state
+
+// Each feed that replied is marked as failing or working by its last answer, and has the validators
+// of the version that it sent. The others are left alone.
+spec fn has_heard(
+  before: Map<Text, FeedState>,
+  after: Map<Text, FeedState>,
+  replies: [Reply],
+  today: Date,
+) -> Bool {
+  every address: Text {
+    match last_answer(replies, address) {
+      none => identical(after.get(address), before.get(address))
+      some(answer) => after.get(address) is some(feed) and feed.has_heard(answer, today)
+    }
+  }
+}
+
+spec fn FeedState.has_heard(self, answer: Answer, today: Date) -> Bool {
+  @schedule.last_asked == today
+    and (@schedule.trouble is none) == answer.is_success()
+    and if answer is :fetched(_, validators) { @validators == validators } else { true }
+}
+
+pub spec fn last_answer(replies: [Reply], address: Text) -> Answer? {
+  last = try replies.last()
+  if last.feed.address == address {
+    last.answer
+  } else {
+    last_answer(replies[..replies.size - 1], address)
+  }
+}
+
+spec fn Reply.entries(self) -> [Entry] {
+  if @answer is :fetched(feed, _) { feed.entries } else { [] }
+}
+
+// This holds in every run, but isn't proved. A feed's second reply would be judged by a history
+// that its first had changed.
+spec fn are_from_different_feeds(replies: [Reply]) -> Bool {
+  every later in 0..replies.size {
+    every earlier in 0..later { replies[earlier].feed.address != replies[later].feed.address }
+  }
+}
+
+spec fn past_of(known: Map<Text, FeedState>, reply: Reply) -> History {
+  if known.get(reply.feed.address) is some(feed) { feed.past } else { History.new() }
+}
+
+spec fn tells_of(story: Story, entry: Entry) -> Bool {
+  story.fingerprint == entry.fingerprint()
+    and story.link == entry.link
+    and story.title == entry.title
+}
+
+spec fn headline_of(entry: Entry) -> Headline? {
+  history.headline(entry.link, entry.title, entry.published)
+}
+
+// Whether another feed has had a post with this link, title and date, or has just sent one.
+spec fn is_in_another_feed(
+  entry: Entry,
+  address: Text,
+  known: Map<Text, FeedState>,
+  replies: [Reply],
+) -> Bool {
+  headline = headline_of(entry) else return false
+  (any other, feed in known { other != address and feed.past.headlines().has(headline) })
+    or any reply in replies {
+      reply.feed.address != address
+        and any sent in reply.entries() { headline_of(sent) == headline }
+    }
+}
+
+spec fn is_touch_up(version: Fingerprint, known: Map<Text, FeedState>) -> Bool {
+  any _, feed in known { feed.past.has_touch_up(version) }
+}
+
+spec fn is_sighting_of(sighting: Sighting, entry: Entry, reply: Reply) -> Bool {
+  tells_of(sighting.story, entry)
+    and sighting.address == reply.feed.address
+    and sighting.headline == headline_of(entry)
+}
+
+// Whether the sighting is of one of the reply's entries, with a verdict that `past` bears out if
+// it's given.
+spec fn is_founded(sighting: Sighting, reply: Reply, past: History?) -> Bool {
+  any entry in reply.entries() {
+    is_sighting_of(sighting, entry, reply)
+      and if past is some(records) { records.supports(sighting.verdict, entry) } else { true }
+  }
+}
+
+spec fn has_each_new_entry(sightings: [Sighting], reply: Reply, past: History) -> Bool {
+  every entry in reply.entries() {
+    past.may_know(entry) or any sighting in sightings {
+      is_sighting_of(sighting, entry, reply) and sighting.verdict is :new
+    }
+  }
+}
