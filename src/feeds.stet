@@ -30,6 +30,12 @@ pub fn Entry.fingerprint(self) -> Fingerprint {
   stories.fingerprint(@link, if is_bare { "{@title}\n{@text}" } else { @text })
 }
 
+pub proof fn same_link_and_text_have_one_fingerprint(a: Entry, b: Entry) {
+  require a.link == b.link and a.text == b.text
+  require a.title == b.title or not (a.link.is_empty() or a.text.is_empty())
+  claim a.fingerprint() == b.fingerprint()
+}
+
 // `address` is where the document came from, which its links may be relative to.
 pub fn parse(body: [u8], address: Str, content_type: Str = "") -> Feed {
   document = decode(body, content_type)

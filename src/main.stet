@@ -12,6 +12,7 @@ import ./layout { Digest }
 import ./polling
 import ./state { Morning, State }
 import ./storage { Storage }
+import ./stories { Fingerprint }
 
 // Prints a digest of what's new in your feeds.
 data Options {
@@ -32,20 +33,52 @@ Options is cli.Cli {
 data BadSetting { message: LogLine }
 data OutputLost { cause: io.Error }
 
+// No other command can get around the claims below, by saving a state or asking a feed itself.
+claim never uses Storage.save except [make_digest]
+claim never uses polling.ask_all except [make_digest]
+claim never uses network except [polling.ask_all]
+
 fn make_digest(store: Storage, wanted: Config, morning: Morning, retry: Bool) {
   // Nothing is printed until it's recorded as shown, so no crash can make it new again.
-  claim before print(_) { Storage.save returned _ }
+  claim before print(_) {
+    last Storage.load returned was
+      and last State.next_digest returned digest
+      and last Storage.save(_, saved) returned _
+      and every story in digest.stories {
+        not was.queue.was_shown(story.fingerprint) and saved.queue.was_shown(story.fingerprint)
+      }
+  }
+
+  // What's saved forgets nothing that was shown. Each story that carried over is in the digest, or
+  // has moved up the queue by as many places as the digest took.
+  claim before Storage.save(_, saved) {
+    last Storage.load returned was
+      and last State.next_digest returned digest
+      and every story: Fingerprint {
+        (not was.queue.was_shown(story) or saved.queue.was_shown(story))
+          and if was.queue.position(story) is some(at) and at >= digest.stories.size {
+            saved.queue.position(story) == at - digest.stories.size
+          } else {
+            true
+          }
+      }
+  }
 
   // Nothing is recorded as shown until there's a copy to read if the printing fails.
-  claim before Storage.save(_, _) { Storage.save_digest returned _ }
-  claim before State.confirm_delivery(_) { print returned _ }
+  claim before Storage.save(_, saved) {
+    last Storage.save_digest(_, number, _) returned _ and number == saved.digests_made
+  }
 
-  // The feeds to ask are just those that were chosen, and there's no other way to ask one.
+  claim before Storage.save_digest(_, _, text) { last Digest.text returned text }
+  claim before State.confirm_delivery(_) { print returned _ }
+  claim before Storage.save(_, saved) {
+    print returned _ or saved.last_delivered < saved.digests_made
+  }
+
+  // The feeds to ask are just those that were chosen.
   claim before polling.ask_all(_, due, _) {
     last State.due(_, wanted.subscriptions, morning, retry) returned due
   }
-
-  claim never uses network except [polling.ask_all]
 
   // What's printed is the digest that was made.
   claim before print(text) {
