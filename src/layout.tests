@@ -44,3 +44,39 @@ test "grouping loses no story and repeats none" (topics: List<Text>) {
   expect by_topic(listed).flat_map(group => group).sorted_by(each_story => each_story.title[..])
     == listed
 }
+
+type Few = Int where 0 <= it <= 5
+
+fn addresses(site: Str, count: Few) -> List<Text> {
+  List.filled_by(count, at => "https://{site}.example/{"long/".repeat(10 * at)}feed")
+}
+
+test "every story, feed and lost digest that a digest is given is named once in its text" (
+  topics: List<Few>,
+  counts: [Few; 4],
+  name: Text?,
+  reason: Text,
+) {
+  trouble = Trouble { since: wednesday, reason }
+  digest = Digest {
+    number: 9,
+    date: wednesday,
+    stories: List.filled_by(topics.size, at => story("<story{at}>", "topic {topics[at]}")),
+    failing: addresses("failing", counts[0])
+      .map(address => FailingFeed { name: name else address, address, trouble, days_left: 2 }),
+    postponed: addresses("postponed", counts[1]),
+    unfollowed: addresses("unfollowed", counts[2]),
+    undelivered: List.filled_by(counts[3], at => at + 1),
+  }
+
+  text = digest.text().words().list().join(" ")
+  for told in digest.stories { expect text.count("* {told.title} (Ann)") == 1 }
+  for feed in digest.failing {
+    closing = if feed.name == feed.address { "" } else { ")" }
+    expect text.count("{feed.address}{closing} has been failing since 2027-01-06") == 1
+  }
+
+  for address in digest.postponed { expect text.count("! {address} wasn't asked") == 1 }
+  for address in digest.unfollowed { expect text.count("! {address} has left your settings") == 1 }
+  for number in digest.undelivered { expect text.count("! Digest {number} may not have") == 1 }
+}

@@ -294,6 +294,7 @@ pub fn State.next_digest(edit self, room: Int, morning: Morning) -> Digest {
   require room >= 1
   claim result.stories.size == min(room, (old @queue).waiting.size)
   claim result.stories + @queue.waiting == (old @queue).waiting
+  claim result.carried_over == @queue.waiting.size
   claim every story in result.stories {
     not (old @queue).was_shown(story.fingerprint) and @queue.was_shown(story.fingerprint)
   }

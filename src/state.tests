@@ -174,3 +174,30 @@ test "only new entries count as posts when a feed's pace is learned" {
   state.hear([listing("one", [post("c")])], after: 24h * 32)
   expect state.feed("one").schedule.pace == 2  // half of the shorter gap
 }
+
+test "a failing feed's notice counts down to its next request" {
+  var state = State.new()
+  state.hear([turning_away("one", 120h)])
+  expect state.next_digest(1, morning_after(48h)).failing.map(feed => feed.days_left) == [3]
+}
+
+test "a feed goes by its latest title, or else by its address" {
+  var state = State.new()
+  names = ["", "Ann", "", "Annie"].map(title => {
+    answer: Answer = :fetched(Feed { title, entries: [] }, Validators {})
+    state.hear([Reply { feed: Subscription { address: "one" }, answer }])
+    state.feed("one").name
+  })
+
+  expect names == ["one", "Ann", "Ann", "Annie"]
+}
+
+test "a waiting revision quotes its latest substantial edit, beside a short excerpt" {
+  var state = State.new()
+  state.hear([listing("one", [post("a")])])
+  _ = state.next_titles()
+  for words in [130, 160, 161] { state.hear([listing("one", [post("a", words: words)])]) }
+  story = state.queue.waiting[0]
+  expect story.revision is some(:added(passage)) and passage.starts_with("a130 ")
+  expect story.excerpt.char_count() == 220
+}
