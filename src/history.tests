@@ -11,6 +11,10 @@ fn post(name: Str, number: Int, day: Int? = none) -> Entry {
   }
 }
 
+fn numbered(entry: Entry, number: Int) -> Entry {
+  Entry { ..entry, id: "{number}", link: "https://blog.example/?p={number}" }
+}
+
 fn History.see(edit self, entries: [Entry]) -> Text {
   @observe(entries, Backlog.new())
     .map(verdict => match verdict {
@@ -67,6 +71,89 @@ test "entries with no title or no body are recognized when they move" {
     == "touched"
   expect after([Entry { ..post("a", 1), text: "" }], [Entry { ..post("a", 2), text: "" }])
     == "touched"
+}
+
+type Field = same | different | blank  // in two entries
+
+fn Field.value(self, stem: Str, is_later: Bool) -> Text {
+  match self {
+    :same => stem
+    :different => "{stem} {is_later}"
+    :blank => ""
+  }
+}
+
+test "two fields have to agree, or three if the dates differ, and one is the title or wording" {
+  (id, link, title, date) = (each(Field.all), each(Field.all), each(Field.all), each(Field.all))
+  is_alike = each(true, false)
+  before = Entry {
+    id: id.value("id", false),
+    link: link.value("link", false),
+    title: title.value("title", false),
+    text: prose("a", 10),
+    published: Moment.epoch(),
+  }
+
+  now = Entry {
+    id: id.value("id", true),
+    link: link.value("link", true),
+    title: title.value("title", true),
+    text: prose(if is_alike { "a" } else { "z" }, 11),
+    published: match date {
+      :same => Moment.epoch()
+      :different => Moment.epoch() + 1s
+      :blank => none
+    },
+  }
+
+  agreeing = [id is :same, link is :same, title is :same, is_alike].count(agrees => agrees)
+  is_version = agreeing >= (if date is :different { 3 } else { 2 }) and (title is :same or is_alike)
+  expect (after([before], [now]) != "new") == is_version
+}
+
+test "two wordings agree if most of the longer is in both" {
+  moved = [100, 101, 399, 400].map(size => {
+    after([post("a", 1)], [Entry { ..post("a", 2), text: prose("a", size) }])
+  })
+
+  expect moved == ["new", "revised", "revised", "new"]
+}
+
+test "the title stands for the wording of an entry that has no body" {
+  before = Entry { ..post("Rye bread for the weekend", 1), text: "" }
+  expect after([before], [Entry { ..before, title: "Rye bread for a weekend" }]) == "touched"
+  expect after([before], [Entry { ..before, title: "My trip" }]) == "new"
+}
+
+// Each new entry has the title and number of an old one, which has moved down.
+test "entries that share a title are told apart by their wording" {
+  weeks = ["c", "b", "a"].map(stem => Entry { ..post("Links", 0), text: prose(stem) })
+  ending = each("", " oops")
+  before = [numbered(weeks[1], 0), numbered(weeks[2], 1)]
+  now = [
+    numbered(weeks[0], 0),
+    numbered(Entry { ..weeks[1], text: weeks[1].text + ending }, 1),
+    numbered(Entry { ..weeks[2], text: weeks[2].text + ending }, 2),
+  ]
+  expect after(before, now) == "new touched touched"
+}
+
+test "a new entry that's much like an old one doesn't take its place when that one moves" {
+  sequel = Entry { ..post("a", 0), text: prose("a", 205) }
+  expect after([post("a", 0)], [sequel, post("a", 1)]) == "new touched"
+}
+
+test "of two entries that match equally well, the later one is meant" {
+  var history = History.new()
+  for day, stem in ["a", "b"] {
+    // Each has its own id, so with its own date it's a different entry.
+    _ = history.see([Entry { ..post("Status", 0, day), id: stem, text: prose(stem) }])
+  }
+
+  latest = Entry { ..post("Status", 0), text: prose("b") }.fingerprint()
+  expect history.observe([Entry { ..post("Status", 0), text: prose("c") }], Backlog.new())[0]
+      is :revised(earlier, _)
+    and earlier == latest
 }
 
 test "touch-ups add up to a revision, and then the count starts again" {

@@ -13,6 +13,11 @@ test "the pace follows the gaps between posts" {
   expect pace_after([86, 86, 86, 93, 93, 93, 100, 100, 100], 100) == 3
 }
 
+test "only the last six posting days count" {
+  expect pace_after([0, 20, 40, 60, 62, 66, 72, 80, 90], 90) == 3
+  expect pace_after([0, 2, 4, 6, 16, 24, 30, 34, 36], 36) == 3
+}
+
 test "a blog that goes quiet is asked less, and more again when it's back" {
   expect pace_after([1, 2, 3], 15) == 3
   expect pace_after([1, 2, 3], 100) == 7
@@ -55,4 +60,6 @@ test "a run with the clock far ahead doesn't silence a feed" {
   var schedule = Schedule.new()
   schedule.record_success(day(9000), [day(9000)])
   expect schedule.is_due(day(1))
+  for today in [1, 21] { schedule.record_success(day(today), []) }
+  expect schedule.pace == 5  // Its silence counts from when the clock was put right.
 }

@@ -107,6 +107,22 @@ test "a post in two feeds is shown once, even if one has only a summary" {
   expect state.next_titles() == ""
 }
 
+test "posts that only share a link are different ones, in two feeds or in one" {
+  first = post("a", 1)
+  other = Entry { ..first, text: prose("b") }
+  (earlier, later) = each(
+    (first, Entry { ..other, title: "b" }),
+    (first, Entry { ..other, published: start }),
+    (Entry { ..first, title: "" }, Entry { ..other, title: "" }),
+  )
+
+  var state = State.new()
+  state.hear([listing("one", [earlier]), listing("two", [later])])
+  expect state.queue.waiting.size == 2
+  state.hear([listing("three", [post("c"), Entry { ..post("c"), text: prose("d") }])])
+  expect state.queue.waiting.size == 4
+}
+
 test "a touched-up entry with no title doesn't come back when another feed carries it" {
   var state = State.new()
   first = Entry { ..post("a"), title: "" }
@@ -162,6 +178,13 @@ test "a pause from a wrong clock doesn't begin when the calendar catches up" {
   state.hear([turning_away("one", 1h)], after: 24h * 365)
   state.hear([listing("one", [])])
   expect state.would_retry("one", 24h * 350)
+}
+
+test "a feed that keeps answering 'unchanged' is asked less often" {
+  var state = State.new()
+  state.hear([listing("one", [post("a")])])
+  state.hear([Reply { feed: Subscription { address: "one" }, answer: :unchanged }], after: 24h * 12)
+  expect state.feed("one").schedule.pace == 3
 }
 
 test "only new entries count as posts when a feed's pace is learned" {
