@@ -43,3 +43,22 @@ test "a site can ask for a pause, of up to thirty days" {
   expect answer_to(web.reply(429, "", [("retry-after", "999999999")]))
     == :turned_away("the server answered 429", 720h)
 }
+
+test "a validator that couldn't be sent back isn't kept" {
+  reply = web.reply(each(200, 203), "<feed/>", [("etag", each("", "a\u{0}b"))])
+  expect answer_to(reply) == :fetched(Feed { title: "", entries: [] }, Validators {})
+}
+
+test "a feed is read by the address and the encoding that it came with" {
+  body = concat([
+    "<rss><channel><item><link>post</link><title>caf",
+    [u8(0xe9)],
+    "</title></item></channel></rss>",
+  ])
+  :response(response) =
+    web.reply(200, "", [("content-type", "text/xml; charset=latin1")]) else panic("it's a response")
+  moved = web.Response { ..response, body, url: "https://blog.example/new/feed" }
+  expect read_response(moved, address, Validators {}, Moment.epoch()) is :fetched(feed, _)
+    and feed.entries.map(entry => "{entry.title} {entry.link}")
+      == ["café https://blog.example/new/post"]
+}

@@ -304,6 +304,24 @@ test "a short pause is waited out" {
   })
 }
 
+test "a minute is the longest pause that's waited out" {
+  following(["ann"], () => {
+    seconds = each(60, 61)
+    Peers.turn_away_once(seconds)
+    _ = digest()
+    expect Peers.requests() == if seconds == 60 { "ann:200 ann:429" } else { "ann:429" }
+  })
+}
+
+test "a feed that hangs is given up after thirty seconds, and reported" {
+  following(["ann"], () => {
+    Peers.set_failure("ann", FakeResponse { body: "<feed/>", delay_ms: 40_000 })
+    started = Clock.now()
+    expect notices_in(digest()).contains("{address_of("ann")} has been failing")
+    expect 30s <= Clock.now() - started < 31s
+  })
+}
+
 test "each site gets one request at a time, and doesn't hold up the other" {
   following(["ann", "bob", "zed"], () => {
     for blog in ["ann", "bob", "zed"] {
@@ -345,6 +363,58 @@ test "whatever fails, the reader gets each story once and in order" {
     outputs = [if is_missed { digest("show 1") } else { first }, second, digest()]
     expect outputs.map(output => titles_in(output)).filter(titles => titles != "").join(", ")
       == "a, b, c, d"
+  })
+}
+
+// A failure now could lose what an earlier run saved, and so bring its stories back.
+test "whatever fails in a later run, nothing that was shown comes back and nothing is lost" {
+  following(["ann"], () => {
+    publish("ann", ["a", "b", "c", "d"])
+    expect titles_in(digest()) == "a, b, c"
+    wait(24h)
+    publish("ann", ["e", "f", "g"])
+    second = simulate(() => run_command("")).stdout
+    wait(24h * 31)
+    third = digest()
+    is_missed = second.is_empty() and notices_in(third).contains("show 2")
+    outputs = [if is_missed { digest("show 2") } else { second }, third, digest()]
+    expect outputs.map(output => titles_in(output)).filter(titles => titles != "").join(", ")
+      == "d, e, f, g"
+  })
+}
+
+test "each of several digests that couldn't be printed is mentioned" {
+  following(["ann"], () => {
+    _ = digest()
+    for _ in 0..2 {
+      process = start_command("")
+      process.close_output()
+      expect process.wait_for_exit(1m) == 3
+    }
+
+    notices = notices_in(digest())
+    expect [1, 2, 3, 4].filter(number => notices.contains("show {number}")) == [2, 3]
+  })
+}
+
+test "a feed is due again at midnight in the reader's time zone" {
+  files: [(Str, [u8])] = [("feeds.json", settings_for(["ann"]))]
+  scenarios.run(main, autostart: false, settings: ["TZ=EAST-12"], files: files, () => {
+    expect digest().starts_with("Morning digest 1, Monday 1 March")  // It's 21:00 there.
+    wait(2h + 50m)
+    _ = digest()
+    expect Peers.requests() == "ann:200"
+    wait(20m)
+    expect digest().starts_with("Morning digest 3, Tuesday 2 March")
+    expect Peers.requests() == "ann:304"
+  })
+}
+
+test "a digest has thirty stories unless the settings say otherwise" {
+  following([], () => {
+    write_file("feeds.json", `{"feeds": [{"url": "` + address_of("ann") + `"}]}`)
+    for number in 0..32 { Peers.publish("ann", "p{number}", Clock.now()) }
+    expect digest().lines()[1] == "30 new, 0 revised, 2 carried over."
   })
 }
 
