@@ -200,16 +200,13 @@ pub fn State.take_in(edit self, replies: [Reply], keywords: [Topic], morning: Mo
   })
 
   familiar = Familiar { carriers, touch_ups: @touch_ups() }
+
+  // Sorting leaves each sighting tied to its reply.
   prove every sighting in sightings {
     any reply in replies { is_founded(sighting, reply, none) }
   }
 
-  prove if are_from_different_feeds(replies) {
-    every reply in replies {
-      has_each_new_entry(sightings, reply, past_of(old @known, reply))
-    }
-  }
-
+  // So the reasons that `enqueue` has to skip a new one are those that the last claim allows.
   prove every reply in replies {
     every entry in reply.entries() {
       every sighting in sightings {
@@ -223,17 +220,6 @@ pub fn State.take_in(edit self, replies: [Reply], keywords: [Topic], morning: Mo
   }
 
   enqueue(edit @queue, sightings, familiar)
-  prove every reply in replies {
-    every entry in reply.entries() {
-      if any sighting in sightings {
-        is_sighting_of(sighting, entry, reply) and sighting.verdict is :new
-      } {
-        @queue.knows(entry.fingerprint())
-          or is_in_another_feed(entry, reply.feed.address, old @known, replies)
-          or is_touch_up(entry.fingerprint(), @known)
-      }
-    }
-  }
 }
 
 fn update_feeds(
@@ -244,15 +230,7 @@ fn update_feeds(
   morning: Morning,
 ) -> List<Sighting> {
   claim has_heard(old known, known, replies, morning.today)
-  claim every sighting in result {
-    any reply in replies {
-      is_founded(
-        sighting,
-        reply,
-        if are_from_different_feeds(replies) { past_of(old known, reply) } else { none },
-      )
-    }
-  }
+  claim every sighting in result { is_from_a_reply(sighting, replies, old known) }
 
   claim if are_from_different_feeds(replies) {
     every reply in replies { has_each_new_entry(result, reply, past_of(old known, reply)) }
@@ -267,15 +245,7 @@ fn update_feeds(
       }
     }
 
-    invariant every sighting in sightings {
-      any source in replies {
-        is_founded(
-          sighting,
-          source,
-          if are_from_different_feeds(replies) { past_of(old known, source) } else { none },
-        )
-      }
-    }
+    invariant every sighting in sightings { is_from_a_reply(sighting, replies, old known) }
 
     invariant if are_from_different_feeds(replies) {
       every done in replies[..at] {

@@ -92,6 +92,13 @@ spec fn is_founded(sighting: Sighting, reply: Reply, past: History?) -> Bool {
   }
 }
 
+spec fn is_from_a_reply(sighting: Sighting, replies: [Reply], known: Map<Text, FeedState>) -> Bool {
+  any reply in replies {
+    past = if are_from_different_feeds(replies) { some(past_of(known, reply)) } else { none }
+    is_founded(sighting, reply, past)
+  }
+}
+
 spec fn has_each_new_entry(sightings: [Sighting], reply: Reply, past: History) -> Bool {
   every entry in reply.entries() {
     past.may_know(entry) or any sighting in sightings {
