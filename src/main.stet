@@ -49,20 +49,21 @@ fn make_digest(store: Storage, wanted: Config, morning: Morning, retry: Bool) {
       }
   }
 
-  // What's saved forgets nothing that was shown. Each story that carried over is in the digest, or
-  // has moved up the queue by as many places as the digest took.
+  // What's saved forgets nothing that was shown. The digest takes the first places in the queue,
+  // and each other story that carried over moves up by that many.
   claim before Storage.save(_, saved) {
     last Storage.load returned was
       and last State.next_digest returned digest
       and every story: Fingerprint {
-        (not was.queue.was_shown(story) or saved.queue.was_shown(story))
-          and if was.queue.position(story) is some(at) and at >= digest.stories.size {
-            saved.queue.position(story) == at - digest.stories.size
-          } else {
-            true
-          }
+        match was.queue.position(story) {
+          none => saved.queue.was_shown(story) or not was.queue.was_shown(story)
+          some(at) if at < digest.stories.size => saved.queue.was_shown(story)
+          some(at) => saved.queue.position(story) == at - digest.stories.size
+        }
       }
   }
+
+  claim before State.next_digest(_, room, _) { room == wanted.stories_per_digest }
 
   // Nothing is recorded as shown until there's a copy to read if the printing fails.
   claim before Storage.save(_, saved) {
@@ -70,12 +71,15 @@ fn make_digest(store: Storage, wanted: Config, morning: Morning, retry: Bool) {
   }
 
   claim before Storage.save_digest(_, _, text) { last Digest.text returned text }
+
+  // A digest counts as delivered only after it's printed.
   claim before State.confirm_delivery(_) { print returned _ }
   claim before Storage.save(_, saved) {
     print returned _ or saved.last_delivered < saved.digests_made
   }
 
-  // The feeds to ask are just those that were chosen.
+  // The feeds to ask are just those that were chosen, and all that they send is taken in.
+  claim before State.take_in(_, replies, _, _) { last polling.ask_all returned replies }
   claim before polling.ask_all(_, due, _) {
     last State.due(_, wanted.subscriptions, morning, retry) returned due
   }

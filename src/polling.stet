@@ -21,6 +21,10 @@ pub fn ask_all(origins: [Url], due: [Subscription], remembered: State) -> List<R
     every feed in due { result.any(reply => settles(reply, feed)) }
   }
 
+  claim if succeeds {
+    every reply in result { was_given(reply) }
+  }
+
   groups = by_site(due)
 
   // The digest reports each failure, so the client needn't log it.
@@ -40,6 +44,12 @@ spec fn settles(reply: Reply, feed: Subscription) -> Bool {
   reply.feed == feed or (reply.answer is :turned_away(_, _) and are_on_one_site(reply.feed, feed))
 }
 
+spec fn was_given(reply: Reply) -> Bool {
+  any fetching.ask(_, address, _) returned answer {
+    address == reply.feed.address and answer == reply.answer
+  }
+}
+
 spec fn are_on_one_site(a: Subscription, b: Subscription) -> Bool {
   sites.site_of(a.address) == sites.site_of(b.address)
 }
@@ -57,10 +67,13 @@ fn ask_site(origins: [Url], listed: [Subscription], remembered: State) -> List<R
   // Each feed is asked in its turn, until the site turns us away.
   claim result.size <= listed.size and every at, reply in result { reply.feed == listed[at] }
   claim result.size == listed.size or result.last()?.answer is some(:turned_away(_, _))
+  claim every reply in result { was_given(reply) }
   claim every at in 0..result.size - 1 { result[at].answer is not :turned_away(_, _) }
 
   var replies = List<Reply>()
   for feed in listed {
+    invariant every reply in replies { was_given(reply) }
+
     answer = ask_patiently(origins, feed.address, remembered.feed(feed.address).validators)
     is_turned_away = answer is :turned_away(_, _)
     replies.push(Reply { feed, answer })

@@ -51,6 +51,8 @@ pub data Morning { now: Moment, today: Date }
 pub fn State.new() -> State { State {} }
 
 pub fn State.feed(self, address: Str) -> read FeedState {
+  claim @known.get(address) is some(feed) and identical(result, feed)
+
   @known.get(address) else panic("every subscription is followed before it's used")
 }
 

@@ -15,7 +15,8 @@ pub fn open(folder: Path) -> Storage {
 // A damaged file is never replaced by an empty state, since that would show everything again.
 pub fn Storage.load(self) -> State {
   claim if succeeds {
-    json.decode_saved<State> returned _ or io.read failed io.Error { reason: :missing, .. }
+    (last json.decode_saved<State> returned decoded and identical(result, decoded))
+      or io.read failed io.Error { reason: :missing, .. }
   }
 
   saved = io.read("{@folder}/state.json") catch io.Error { reason: :missing, .. } {
