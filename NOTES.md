@@ -44,15 +44,16 @@ Digests
 - Every digest is kept, and nothing prunes them.
 
 Asking
-- Schedules count calendar days in the reader's time zone.
+- Schedules count calendar days in the reader's time zone, though a post's day is taken in UTC.
 - A working feed is asked after half of its median gap between its last six posting days, or a quarter
-  of its present silence if that's longer, but always after 1 to 7 days.
+  of its present silence if that's longer, but always after 1 to 7 days. An edit isn't a post.
 - Failing again on the same day doesn't lengthen the wait, and one success ends it. Even a feed that
   answers 410 is still asked.
 - Blogs under one domain are one site, which gets one request at a time.
 - After a 429, or a 503 with Retry-After, a pause of up to a minute is waited out once. Otherwise the
   whole site is left for as long as it asks (an hour by default, 30 days at most), even under `--retry`.
-- A pause that would end over 30 days from now was set by a wrong clock, and is forgotten.
+- A pause that would end over 30 days from now was set by a wrong clock, and is forgotten. One from a
+  clock that was less far ahead is obeyed, and each digest names the feeds that it holds up.
 - A redirect to a scheme, host or port that's not in the settings is a failure, whose notice gives
   the new address.
 - A feed has 30 seconds and 16 MiB, and has to be in UTF-8, Latin-1 or Windows-1252.

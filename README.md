@@ -48,27 +48,66 @@ the output was lost. NOTES.md has the detailed rules.
 
 ## What's proved
 
-- The queue never gives out a story's fingerprint twice, in one digest or in two, and nothing that a
-  feed sends can make it forget one. Making the fingerprint from the link and text, and keeping the
-  queue between runs, are only tested.
-- A story with an unknown fingerprint joins the back of the queue. A digest takes as many as fit
-  from the front, and leaves the rest in order. Deciding which entries to queue is only tested.
-- A digest is printed only after a copy of it and the state have been saved, and counts as delivered
-  only after it's printed.
-- Only feeds that are due are chosen to be asked, along with failing ones under `--retry`. That they
-  then are asked is only tested.
-- A failing feed waits longer than it did while it worked. Each day of failure at least doubles the
-  wait, up to 30 days. Every feed is due again within 30 days, and a working one within 7.
-- Each digest is given a list of every feed that's failing, every one that's still due, and every
-  digest since the last one delivered. Writing those out as notices is only tested.
+The proofs are about one run, from the state that it loads and the answers that it gets to the state
+that it saves and the digest that it hands to the layout.
+
+Stories
+- No story is printed if its fingerprint was shown before, or until a saved state records it as
+  shown. Nothing that a feed sends can make a fingerprint be forgotten, and no digest has one twice.
+  Entries with the same link and text have the same fingerprint, though without a link or a body it
+  takes the same title too. That different entries have different ones rests on SHA-256.
+- A digest takes as many stories as fit from the front of the queue. The rest keep their order,
+  ahead of all that join later, and one that was new stays new. The order among those that join in
+  one run is only tested.
+- Each story that's queued has the link, title and fingerprint of an entry that a feed sent. A
+  waiting story is only replaced by an entry that may be a version of it.
+- An entry is queued unless it has been before, it may be a version of one that its feed had, it's a
+  touch-up that some feed has carried, or another feed has a post with its link, title and date.
+  That one of those feeds' copies is queued is only tested.
+- To count as a version, an entry needs the same fingerprint, the same title or wording that's
+  alike. An id and a link are never enough. Judging whether wording is alike, finding the right
+  earlier version, and so whether an entry comes back as revised, are only tested.
 - An edit that adds and removes at most two words is never substantial, and one that adds twenty
   always is. Counting the words is only tested.
 
+What's said above of replacing and queuing supposes that no feed replies twice in a run, which is
+only tested.
+
+Feeds
+- No feed is dropped without telling the reader. For each feed in the settings, either it gave a
+  good answer in this run, or it wasn't asked and gave one the last time, under a week ago, or the
+  digest lists it as failing or put off. One that has left the settings is listed too. Telling a
+  good answer from a bad one is only tested.
+- The feeds that are asked are those that are due, and under `--retry` those that are failing. The
+  only ones left out are on a site that's paused, or that turns us away during the run. A pause that
+  ends over 30 days from now is never obeyed. Which feeds share a site, and setting a pause, are
+  only tested.
+- Each request is given the feed's stored validators, such as its ETag, and each version that's read
+  replaces them. Putting them in the headers is only tested.
+- A failed answer marks its feed as failing, and a good one ends that. A failing feed waits longer
+  than it did while it worked. Each day of failure at least doubles the wait, up to 30 days. Every
+  feed is due again within 30 days, and a working one within 7.
+
+Delivery
+- A digest is printed only after a copy of it and the state have been saved, and counts as delivered
+  only after it's printed. It lists every digest since the last one that was delivered.
+- A run only starts from an empty state if there's no saved one, and not if it's unreadable.
+
 ## What's only tested
 
-Reading feeds, recognizing renumbered and edited entries, learning a feed's pace, topics, the layout,
-conditional requests, redirects and a site's pauses. The whole command is tested against fake sites,
-with two runs at once, and with crashes, power cuts and disk and network faults. test/sites.py runs
-the built program over real HTTP, on sixty feeds and on the largest feed allowed. HTTPS isn't tested.
+- Reading feeds, learning a feed's pace, topics, redirects, and that a saved state reads back the
+  same.
+- The layout. Drawn digests check that its text names every story and notice that it's given.
+- Recognizing entries. src/mornings.tests draws mornings on which three feeds publish, edit,
+  withdraw and renumber posts while stories wait, and compares each digest with a model's. It also
+  draws posts that several feeds carry.
+- The whole command, against fake sites, with two runs at once, and with crashes, power cuts and
+  disk and network faults in a first run and in a later one. test/sites.py runs the built program
+  over real HTTP, on sixty feeds and on the largest feed allowed.
 
-The saved queue and schedules are checked against their rules each time that they're read.
+HTTPS isn't tested, and it isn't proved that a run never panics.
+
+## What's checked at run time
+
+The saved queue, schedules and count of digests are checked against their rules each time that
+they're read.
