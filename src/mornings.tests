@@ -1,6 +1,5 @@
 // Drawn mornings, on which several feeds publish, edit and renumber their posts while stories wait.
 // The model knows which post is which, so it doesn't have to recognize anything.
-import arrays
 import json
 import time
 import ./feeds { Entry, Feed }
@@ -146,8 +145,20 @@ test "each digest has the stories that the model expects, in its order" (
   var state = State.new(), model = Model {}, sites = List.filled(3, Site {}), posts_made = 0
 
   // Each blog starts with two posts, so that there's a backlog.
-  opening = arrays.map([Blog.ann, :bob, :zed, :ann, :bob, :zed], blog => (blog, Change.publish))
-  for number, day in [Day { changes: opening, failing: none, room: 1 }] + days[..] {
+  first_day = Day {
+    changes: [
+      (:ann, :publish),
+      (:bob, :publish),
+      (:zed, :publish),
+      (:ann, :publish),
+      (:bob, :publish),
+      (:zed, :publish),
+    ],
+    failing: none,
+    room: 1,
+  }
+
+  for number, day in [first_day] + days[..] {
     morning = morning_of(number)
     for (blog, change) in day.changes {
       posts_made += 1
