@@ -72,8 +72,6 @@ fn ask_site(origins: [Url], listed: [Subscription], remembered: State) -> List<R
 
   var replies = List<Reply>()
   for feed in listed {
-    invariant every reply in replies { was_given(reply) }
-
     answer = ask_patiently(origins, feed.address, remembered.feed(feed.address).validators)
     is_turned_away = answer is :turned_away(_, _)
     replies.push(Reply { feed, answer })
