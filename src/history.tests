@@ -73,6 +73,12 @@ test "entries with no title or no body are recognized when they move" {
     == "touched"
 }
 
+test "a new picture isn't taken for the one that it pushes out of an undated feed" {
+  caption = each("", "Photo")
+  pictures = [3, 2, 1].map(number => Entry { ..post(caption, number), text: "" })
+  expect after(pictures[1..], pictures[..2]) == "new same"
+}
+
 type Field = same | different | blank  // in two entries
 
 fn Field.value(self, stem: Str, is_later: Bool) -> Text {
