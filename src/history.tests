@@ -201,3 +201,45 @@ test "an entry is new just once, however the feed is renumbered" (
     }
   }
 }
+
+type Caption = blank | shared | own
+type Dating = undated | all_on_one_day | daily
+type Window = Int where 1 <= it <= 4
+
+data Upload { caption: Caption, has_body: Bool }
+
+fn Upload.entry(self, number: Int, dating: Dating) -> Entry {
+  day: Int? = match dating {
+    :undated => none
+    :all_on_one_day => 0
+    :daily => number
+  }
+
+  entry = post("p{number}x", number, day)
+  title = match @caption {
+    :blank => ""
+    :shared => "Photo"
+    :own => entry.title
+  }
+
+  Entry { ..entry, title, text: if @has_body { prose(entry.title, 8) } else { "" } }
+}
+
+// The feed starts with two pictures for each caption. One alone could just as well have moved.
+test "in a feed that never renumbers, no post is hidden by another, however little it says" (
+  days: [([Upload; 2], Window); 8],
+  dating: Dating,
+) {
+  var history = History.new(), listed = List<Entry>()
+  for caption in Caption.all[..] + Caption.all {
+    listed.insert(0, Upload { caption, has_body: false }.entry(listed.size, dating))
+  }
+
+  var met = Set.of(listed.map(entry => entry.link))
+  _ = history.see(listed)
+  for (uploads, window) in days {
+    for upload in uploads { listed.insert(0, upload.entry(listed.size, dating)) }
+    expected = listed[..window].map(entry => if met.add(entry.link) { "new" } else { "same" })
+    expect history.see(listed[..window]) == expected.join(" ")
+  }
+}
