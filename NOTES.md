@@ -25,6 +25,8 @@ Entries
 - Otherwise it's a version of an earlier entry if two of its id, link, title and wording agree, or
   three if their dates differ. One of those has to be the title or the wording. So a feed that
   changes an entry's id, link and date all at once has it shown as new.
+- With no body, an entry's title is its wording too. But its id or link has to agree if it has neither
+  a title nor a date, or if its feed has had two such entries with its title and date, as with "Photo".
 - A feed's last 100 departed entries can still be recognized that way. Links and texts that were
   shown are remembered forever.
 - A post with the same link, title and date as one in another feed isn't shown as new again. Each feed

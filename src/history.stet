@@ -220,6 +220,7 @@ fn likely_pairs(known: [Record], seen: [Record], matches: [Size?], taken: Set<Si
     for key in record.keys() { index.get_or_insert(key, []).push(at) }
   }
 
+  reused = reused_captions(known).union(reused_captions(seen))
   var pairs = List<Pair>()
   for at, record in seen {
     if matches[at] is not none { continue }
@@ -228,13 +229,36 @@ fn likely_pairs(known: [Record], seen: [Record], matches: [Size?], taken: Set<Si
       if index.get(key) is some(alike) { candidates.extend(alike.last_items(max_candidates)) }
     }
 
+    is_anonymous = record.caption() is some(caption) and reused.has(caption)
     for candidate in candidates {
+      if is_anonymous and not share_id_or_link(known[candidate], record) { continue }
       closeness = closeness_of(known[candidate], record) else continue
       pairs.push(Pair { known: candidate, seen: at, closeness })
     }
   }
 
   pairs
+}
+
+// All that there is to go by when an entry with no body, such as a picture, is renumbered.
+data Caption { title: Text, published: Moment? }
+
+fn Record.caption(self) -> Caption? {
+  if @reported_wording == @title { Caption { title: @title, published: @published } } else { none }
+}
+
+// Returns the captions that don't single out an entry, which a blank one never does.
+fn reused_captions(records: [Record]) -> Set<Caption> {
+  var met = Set<Caption>(), reused = Set.of([Caption { title: "", published: none }])
+  for caption in records.filter_map(record => record.caption()) {
+    if not met.add(caption) { _ = reused.add(caption) }
+  }
+
+  reused
+}
+
+fn share_id_or_link(was: Record, now: Record) -> Bool {
+  (not now.id.is_empty() and was.id == now.id) or (not now.link.is_empty() and was.link == now.link)
 }
 
 // Two versions of an entry have at least one of these in common.
@@ -258,7 +282,7 @@ fn closeness_of(was: Record, now: Record) -> Int? {
     or was.reported_wording == now.reported_wording
     or are_alike(was.reported_wording, now.reported_wording)
 
-  // Renumbering alone never makes two versions look unrelated.
+  // Renumbering alone never makes these fields disagree.
   claim if was.title == now.title
       and was.reported_wording == now.reported_wording
       and was.published == now.published {

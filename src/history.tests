@@ -202,11 +202,11 @@ test "an entry is new just once, however the feed is renumbered" (
   }
 }
 
-type Caption = blank | shared | own
+type Captioning = blank | shared | own
 type Dating = undated | all_on_one_day | daily
 type Window = Int where 1 <= it <= 4
 
-data Upload { caption: Caption, has_body: Bool }
+data Upload { caption: Captioning, has_body: Bool }
 
 fn Upload.entry(self, number: Int, dating: Dating) -> Entry {
   day: Int? = match dating {
@@ -231,7 +231,7 @@ test "in a feed that never renumbers, no post is hidden by another, however litt
   dating: Dating,
 ) {
   var history = History.new(), listed = List<Entry>()
-  for caption in Caption.all[..] + Caption.all {
+  for caption in Captioning.all[..] + Captioning.all {
     listed.insert(0, Upload { caption, has_body: false }.entry(listed.size, dating))
   }
 
