@@ -79,6 +79,14 @@ test "a new picture isn't taken for the one that it pushes out of an undated fee
   expect after(pictures[1..], pictures[..2]) == "new same"
 }
 
+test "an untitled entry that was touched up is still recognized when it moves" {
+  first = Entry { ..post("a", 1, 1), title: "" }
+  fixed = Entry { ..first, text: first.text + " oops" }
+  var history = History.new()
+  expect [first, fixed, numbered(fixed, 2)].map(entry => history.see([entry]))
+    == ["new", "touched", "touched"]
+}
+
 type Field = same | different | blank  // in two entries
 
 fn Field.value(self, stem: Str, is_later: Bool) -> Text {
