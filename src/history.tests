@@ -251,3 +251,42 @@ test "in a feed that never renumbers, no post is hidden by another, however litt
     expect history.see(listed[..window]) == expected.join(" ")
   }
 }
+
+// A touch-up changes the first or the last word, of every post or of one.
+data TouchUp { is_at_start: Bool, only: Name? }
+
+type Upkeep = publish | touch_up(TouchUp)
+
+data Note { name: Int, opening: Int = 0, closing: Int = 0 }
+
+fn TouchUp.apply(self, edit notes: List<Note>) {
+  for at, edit note in notes {
+    if @only is some(chosen) and chosen != at { continue }
+    if @is_at_start { note.opening += 1 } else { note.closing += 1 }
+  }
+}
+
+fn Note.entry(self, position: Int, caption: Captioning, dating: Dating) -> Entry {
+  entry = Upload { caption, has_body: true }.entry(@name, dating)
+  text = "start{@opening} {prose("p{@name}x", 20)} end{@closing}"
+  numbered(Entry { ..entry, text }, position)
+}
+
+// There are more posts than are compared by their title, and they're numbered from the top.
+test "whatever its title, a post that's only touched up or renumbered never comes back" (
+  days: [Upkeep; 5],
+  caption: Captioning,
+  dating: Dating,
+) {
+  var history = History.new(), notes = List.filled_by(24, at => Note { name: 23 - at })
+  _ = history.see(List.filled_by(notes.size, at => notes[at].entry(at, caption, dating)))
+  for day in days {
+    if day is :touch_up(change) { change.apply(edit notes) }
+    if day is :publish { notes.insert(0, Note { name: notes.size }) }
+    entries = List.filled_by(notes.size, at => notes[at].entry(at, caption, dating))
+    for at, verdict in history.observe(entries, Backlog.new()) {
+      expect (verdict is :new) == (at == 0 and day is :publish)
+      expect verdict is not :revised(_, _)
+    }
+  }
+}
