@@ -30,6 +30,11 @@ data Record {
   // That of the last version that was new or revised. Edits are measured from it, so touch-ups add
   // up.
   reported_wording: Text,
+  touched_up_wording: Text? = none,  // that of the latest version, if it's different
+}
+
+fn Record.wording(self) -> Str {
+  if @touched_up_wording is some(latest) { latest } else { @reported_wording }
 }
 
 // The fingerprints are those of the version that was last reported.
@@ -128,10 +133,12 @@ pub fn History.observe(edit self, entries: [Entry], queue: Backlog) -> List<Verd
 
     // Going back to a version that was shown makes no story, and an earlier one may be waiting.
     has_story = is_revised and not queue.was_shown(record.latest)
+    is_reworded = not is_revised and record.reported_wording != was.reported_wording
     listed.push(Record {
       ..record,
       reported: if has_story { record.latest } else { was.reported },
       reported_wording: if is_revised { record.reported_wording } else { was.reported_wording },
+      touched_up_wording: if is_reworded { record.reported_wording } else { none },
     })
 
     verdicts.push(verdict)
@@ -244,7 +251,7 @@ fn likely_pairs(known: [Record], seen: [Record], matches: [Size?], taken: Set<Si
 data Caption { title: Text, published: Moment? }
 
 fn Record.caption(self) -> Caption? {
-  if @reported_wording == @title { Caption { title: @title, published: @published } } else { none }
+  if @wording() == @title { Caption { title: @title, published: @published } } else { none }
 }
 
 // Returns the captions that don't single out an entry, which a blank one never does.
@@ -264,6 +271,10 @@ fn share_id_or_link(was: Record, now: Record) -> Bool {
 // Two versions of an entry have at least one of these in common.
 fn Record.keys(self) -> List<Text> {
   var keys: List<Text> = ["wording {stories.fingerprint(@title, @reported_wording)}"]
+  if @touched_up_wording is some(latest) {
+    keys.push("wording {stories.fingerprint(@title, latest)}")
+  }
+
   for (name, value) in [("id", @id[..]), ("link", @link[..]), ("title", @title[..])] {
     if not value.is_empty() { keys.push("{name} {value}") }
   }
@@ -280,16 +291,18 @@ fn closeness_of(was: Record, now: Record) -> Int? {
   claim result is none
     or (was.title == now.title and not now.title.is_empty())
     or was.reported_wording == now.reported_wording
+    or was.touched_up_wording == now.reported_wording
     or are_alike(was.reported_wording, now.reported_wording)
 
   // Renumbering alone never makes these fields disagree.
   claim if was.title == now.title
-      and was.reported_wording == now.reported_wording
+      and (was.reported_wording == now.reported_wording or was.wording() == now.reported_wording)
       and was.published == now.published {
     result is not none
   }
 
-  is_identical = was.reported_wording == now.reported_wording
+  is_identical =
+    was.reported_wording == now.reported_wording or was.touched_up_wording == now.reported_wording
   is_alike = is_identical or are_alike(was.reported_wording, now.reported_wording)
   has_same_title = was.title == now.title and (is_identical or not now.title.is_empty())
 
