@@ -262,7 +262,7 @@ test "in a feed that never renumbers, no post is hidden by another, however litt
 // A touch-up changes the first or the last word, of every post or of one.
 data TouchUp { is_at_start: Bool, only: Name? }
 
-type Upkeep = publish | touch_up(TouchUp)
+type Upkeep = publish | touch_up(TouchUp) | both(TouchUp)
 
 data Note { name: Int, opening: Int = 0, closing: Int = 0 }
 
@@ -273,10 +273,13 @@ fn TouchUp.apply(self, edit notes: List<Note>) {
   }
 }
 
-fn Note.entry(self, position: Int, caption: Captioning, dating: Dating) -> Entry {
-  entry = Upload { caption, has_body: true }.entry(@name, dating)
-  text = "start{@opening} {prose("p{@name}x", 20)} end{@closing}"
-  numbered(Entry { ..entry, text }, position)
+fn listing(notes: [Note], caption: Captioning, dating: Dating) -> List<Entry> {
+  List.filled_by(notes.size, at => {
+    note = notes[at]
+    entry = Upload { caption, has_body: true }.entry(note.name, dating)
+    text = "start{note.opening} {prose("p{note.name}x", 20)} end{note.closing}"
+    numbered(Entry { ..entry, text }, at)
+  })
 }
 
 // There are more posts than are compared by their title, and they're numbered from the top.
@@ -286,13 +289,16 @@ test "whatever its title, a post that's only touched up or renumbered never come
   dating: Dating,
 ) {
   var history = History.new(), notes = List.filled_by(24, at => Note { name: 23 - at })
-  _ = history.see(List.filled_by(notes.size, at => notes[at].entry(at, caption, dating)))
+  _ = history.see(listing(notes, caption, dating))
   for day in days {
-    if day is :touch_up(change) { change.apply(edit notes) }
-    if day is :publish { notes.insert(0, Note { name: notes.size }) }
-    entries = List.filled_by(notes.size, at => notes[at].entry(at, caption, dating))
-    for at, verdict in history.observe(entries, Backlog.new()) {
-      expect (verdict is :new) == (at == 0 and day is :publish)
+    if day is :touch_up(change) | :both(change) { change.apply(edit notes) }
+
+    // With no title, both at once would leave one field that agrees, and the rule asks for two.
+    if day is :both(_) and caption is :blank { _ = history.see(listing(notes, caption, dating)) }
+    has_new_post = day is :publish | :both(_)
+    if has_new_post { notes.insert(0, Note { name: notes.size }) }
+    for at, verdict in history.observe(listing(notes, caption, dating), Backlog.new()) {
+      expect (verdict is :new) == (at == 0 and has_new_post)
       expect verdict is not :revised(_, _)
     }
   }
