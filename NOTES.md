@@ -27,6 +27,8 @@ Entries
   changes an entry's id, link and date all at once has it shown as new.
 - With no body, an entry's title is its wording too. But its id or link has to agree if it has neither
   a title nor a date, or if its feed has had two such entries with its title and date, as with "Photo".
+- If over 16 of a feed's entries share a title, one that's renumbered and edited at once is only sure
+  to be found by a date, or first or last few words, that it has kept and that few of them share.
 - A feed's last 100 departed entries can still be recognized that way. Links and texts that were
   shown are remembered forever.
 - A post with the same link, title and date as one in another feed isn't shown as new again. Each feed

@@ -12,9 +12,11 @@ import ./stories { Change, Fingerprint }
 // from being shown again with the same link and text.
 const max_departed = 100
 
-// How many remembered entries with the same link, id or title are compared with a changed one. It
-// keeps the work in proportion to the feed's size.
+// How many remembered entries with any one key, such as a title, are compared with a changed one.
+// It keeps the work in proportion to the feed's size.
 const max_candidates = 16
+
+const edge_bytes = 40  // a few words at either end of a text
 
 pub type History { records: List<Record> = [] }  // those that were listed most recently come last
 
@@ -277,6 +279,13 @@ fn Record.keys(self) -> List<Text> {
 
   for (name, value) in [("id", @id[..]), ("link", @link[..]), ("title", @title[..])] {
     if not value.is_empty() { keys.push("{name} {value}") }
+  }
+
+  // These pick an entry out from the many that may share its title.
+  if not @title.is_empty() {
+    if @published is some(date) { keys.push("date {date} {@title}") }
+    keys.push("opening {@wording().first_bytes(edge_bytes)} {@title}")
+    keys.push("closing {@wording().last_bytes(edge_bytes)} {@title}")
   }
 
   keys

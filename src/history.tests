@@ -159,6 +159,13 @@ test "a long run of posts with one title can be renumbered and get a new footer 
   expect after(before, now) == "new" + " touched".repeat(20)
 }
 
+test "among many posts with one title, a date finds one that's touched up at both ends" {
+  notes = List.filled_by(21, at => Entry { ..post("p{at}x", at, 99 - at), title: "Daily notes" })
+  before = List.filled_by(20, at => numbered(notes[at + 1], at))
+  now = notes.map(note => Entry { ..note, text: "Hello. {note.text} 2027" })
+  expect after(before, now) == "new" + " touched".repeat(20)
+}
+
 test "a new entry that's much like an old one doesn't take its place when that one moves" {
   sequel = Entry { ..post("a", 0), text: prose("a", 205) }
   expect after([post("a", 0)], [sequel, post("a", 1)]) == "new touched"
