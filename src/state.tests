@@ -152,6 +152,16 @@ test "an entry that its feed has forgotten still isn't new again" {
   expect state.next_titles() == ""
 }
 
+test "touched-up entries don't come back after their long feed is empty for a morning" {
+  var state = State.new()
+  counts = [(150, 10), (150, 11), (0, 11), (150, 11)].map(((size, words)) => {
+    state.hear([listing("one", List.filled_by(size, at => post("p{at}x", 1, words)))])
+    state.next_digest(999, morning).stories.size
+  })
+
+  expect counts == [150, 0, 0, 0]
+}
+
 test "a server's request for a pause is rounded up to days" {
   var state = State.new()
   state.hear([turning_away("one", 97h)])
