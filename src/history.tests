@@ -310,3 +310,18 @@ test "whatever its title, a post that's only touched up or renumbered never come
     }
   }
 }
+
+test "however a long feed shrinks and grows back, its touched-up or moved posts stay known" {
+  sizes = [120, each(0, 10, 120), each(0, 10, 60), 120]
+  day: Upkeep = each(:publish, :both(TouchUp { is_at_start: false, only: none }))
+  var history = History.new(), met = Set<Int>()
+  var notes = List.filled_by(120, at => Note { name: 119 - at })
+  for size in sizes {
+    if day is :both(change) { change.apply(edit notes) }
+    notes.insert(0, Note { name: notes.size })
+    for at, verdict in history.observe(listing(notes[..size], :own, :daily), Backlog.new()) {
+      expect (verdict is :new) == met.add(notes[at].name)
+      expect verdict is not :revised(_, _)
+    }
+  }
+}
