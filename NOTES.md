@@ -29,8 +29,8 @@ Entries
   a title nor a date, or if its feed has had two such entries with its title and date, as with "Photo".
 - If over 16 of a feed's entries share a title, one that's renumbered and edited at once is only sure
   to be found by a date, or first or last few words, that it has kept and that few of them share.
-- A feed's last 100 departed entries can still be recognized that way. Links and texts that were
-  shown are remembered forever.
+- A feed's latest entries can be recognized that way, up to 100 more than it has ever listed at once.
+  Links and texts that were shown are remembered forever.
 - A post with the same link, title and date as one in another feed isn't shown as new again. Each feed
   reports its own revisions, so two that give different texts may both report one edit.
 - An edit is substantial if it changes 20 words, or at least 3 that are a fifth of the text. Case and

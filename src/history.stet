@@ -8,8 +8,8 @@ import ./edits
 import ./feeds { Entry }
 import ./stories { Change, Fingerprint }
 
-// How many entries are remembered after they've left the feed. The backlog still keeps an older one
-// from being shown again with the same link and text.
+// How many entries are remembered beyond the most that the feed has listed at once. The backlog
+// still keeps an older one from being shown again with the same link and text.
 const max_departed = 100
 
 // How many remembered entries with any one key, such as a title, are compared with a changed one.
@@ -18,7 +18,10 @@ const max_candidates = 16
 
 const edge_bytes = 40  // a few words at either end of a text
 
-pub type History { records: List<Record> = [] }  // those that were listed most recently come last
+pub type History {
+  records: List<Record> = [],  // those that were listed most recently come last
+  longest_listing: Size = 0,
+}
 
 pub History is Json
 
@@ -154,7 +157,9 @@ pub fn History.observe(edit self, entries: [Entry], queue: Backlog) -> List<Verd
     if not matched.has(at) { departed.push(record) }
   }
 
-  @records = departed.last_items(max_departed) + listed
+  // A feed that has shrunk, as while its site is rebuilt, may list all of its entries again.
+  @longest_listing = max(@longest_listing, entries.size)
+  @records = departed.last_items(max_departed + @longest_listing - entries.size) + listed
   verdicts
 }
 

@@ -145,8 +145,11 @@ test "a touched-up entry doesn't come back when its feed lists it twice" {
 test "an entry that its feed has forgotten still isn't new again" {
   var state = State.new()
   state.hear([listing("one", [post("a")])])
-  state.hear([listing("one", List.filled_by(200, i => post("p{i}x", words: 2)))])
-  state.hear([listing("one", [])])
+  for stem in ["p", "q"] {
+    state.hear([listing("one", List.filled_by(200, i => post("{stem}{i}x", words: 2)))])
+  }
+
+  expect not state.feed("one").past.headlines().any(headline => headline.title == "a")
   _ = state.next_titles(999)
   state.hear([listing("one", [post("a")])])
   expect state.next_titles() == ""
