@@ -59,6 +59,21 @@ test "Atom" {
     == [Entry { id: "1" }]
 }
 
+fn text_of_xhtml(content: Str) -> Text {
+  document = `<feed><entry><content type="xhtml">` + content + "</content></entry></feed>"
+  parse(document, address).entries[0].text
+}
+
+test "the text after an embedded script or player is read, and the player's markup isn't" {
+  embedded = each(
+    `<script src="x"/>`,
+    `<iframe src="x"/>`,
+    `<iframe src="x"><a href="y">Listen</a></iframe>`,
+  )
+
+  expect text_of_xhtml("<p>Before</p>{embedded}<p>After &amp; more</p>") == "Before After & more"
+}
+
 test "encodings" {
   body = concat(["<feed><title>caf", [u8(0xe9)], "</title></feed>"])
   expect parse(concat([`<?xml encoding='ISO-8859-1'?>`, body]), address).title == "café"
