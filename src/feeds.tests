@@ -74,6 +74,31 @@ test "the text after an embedded script or player is read, and the player's mark
   expect text_of_xhtml("<p>Before</p>{embedded}<p>After &amp; more</p>") == "Before After & more"
 }
 
+type Embed = script | style | iframe
+
+type Piece = escaped | cdata | comment | empty(Embed) | filled(Embed)
+
+test "XHTML's paragraphs are read as they were written, whatever is around them" (
+  pieces: List<Piece>,
+  has_prefix: Bool,
+) {
+  ns = if has_prefix { "x:" } else { "" }
+  var content = "", paragraphs = List<Text>()
+  for at, piece in pieces {
+    content.add(match piece {
+      :escaped => "<{ns}p>{at} &lt;b&gt; &amp;amp;</{ns}p>"
+      :cdata => "<{ns}p><![CDATA[{at} <b> &amp;]]></{ns}p>"
+      :comment => "<!-- <p>no</p> -->"
+      :empty(embed) => "<{ns}{embed.name} src='x'/>"
+      :filled(embed) => "<{ns}{embed.name}><{ns}a href='x'>no</{ns}a></{ns}{embed.name}>"
+    })
+
+    if piece is :escaped | :cdata { paragraphs.push("{at} <b> &amp;") }
+  }
+
+  expect text_of_xhtml("<{ns}div>{content}</{ns}div>") == paragraphs.join(" ")
+}
+
 test "encodings" {
   body = concat(["<feed><title>caf", [u8(0xe9)], "</title></feed>"])
   expect parse(concat([`<?xml encoding='ISO-8859-1'?>`, body]), address).title == "café"
