@@ -145,7 +145,7 @@ fn atom_text(parts: [Element], name: Str) -> Text {
   element = parts.first_where(part => part.name == name) else return ""
   match element.attribute("type") else "text" {
     "html" | "text/html" => plain_text.from_html(element.text())
-    "xhtml" | "application/xhtml+xml" => plain_text.from_html(element.source)
+    "xhtml" | "application/xhtml+xml" => plain_text.from_html(element.html())
     else => plain_text.one_line(element.text())
   }
 }

@@ -25,7 +25,7 @@ pub fn from_html(markup: Str) -> Text {
   for token in html.tokenizer(markup) {
     match token {
       :start(tag) => {
-        is_hidden = tag.name is "script" | "style"
+        is_hidden = tag.name is "script" | "style" | "iframe"
         if appearance.separates_words(tag.name) { text.push(' ') }
       }
       :end(name) => {

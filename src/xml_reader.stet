@@ -11,7 +11,7 @@ pub data Malformed {}
 pub type Element {
   pub readonly name: Str,  // with its prefix, as in dc:date
   attributes: List<(Str, Str)>,
-  pub readonly source: Str = "",  // all that's between its tags, as it was written
+  source: Str = "",  // all that's between its tags, as it was written
 }
 
 type Token =
@@ -58,6 +58,26 @@ pub fn Element.text(self) -> Text {
 
   text
 }
+
+// Rewrites XHTML contents as HTML, which has no prefixes or CDATA, and in which <script/> never
+// ends. Attributes are left out.
+pub fn Element.html(self) -> Text {
+  var scanner = scan.new(@source), markup = ""
+  while not scanner.is_at_end() {
+    match next_token(edit scanner) {
+      :text(escaped) => markup.add(escaped)
+      :cdata(literal) => markup.add(literal.replace("&", "&amp;").replace("<", "&lt;"))
+      :open(inner) => markup.add("<{local_name(inner.name)}>")
+      :empty(inner) => markup.add("<{local_name(inner.name)}></{local_name(inner.name)}>")
+      :close(name) => markup.add("</{local_name(name)}>")
+      :ignored => {}
+    }
+  }
+
+  markup
+}
+
+fn local_name(name: Str) -> Str { name.cut(':').1 else name }
 
 fn next_element(edit scanner: scan.Scanner) -> Element? {
   while not scanner.is_at_end() {
