@@ -109,6 +109,11 @@ test "encodings" {
   expect parse("\u{feff}<feed><title>café</title></feed>", address).title == "café"
 }
 
+test "a feed that declares Latin-1 is read so, though its server calls everything UTF-8" {
+  body = concat([`<?xml encoding="ISO-8859-1"?><feed><title>caf`, [u8(0xe9)], "</title></feed>"])
+  expect parse(body, address, "text/xml; charset=utf-8").title == "café"
+}
+
 test "an error page or half a feed isn't taken for an empty feed" {
   expect parse("<html><body>Sign in</body></html>", address) fails Unreadable.not_a_feed
   expect parse("<rss></rss>", address) fails Unreadable.not_a_feed
