@@ -114,6 +114,28 @@ test "a feed that declares Latin-1 is read so, though its server calls everythin
   expect parse(body, address, "text/xml; charset=utf-8").title == "café"
 }
 
+test "a feed's text is read as it was written, however its encoding is named, and wherever" {
+  name = each("ISO-8859-1", "iso_8859-1", "latin1", "Latin-1", "windows-1252", "cp1252", "us-ascii")
+  (content_type, declared) = each(
+    ("text/xml; charset={name}", ""),
+    ("text/xml;Charset=\"{name}\"", `encoding="UTF-8"`),
+    ("text/xml", "encoding='{name}'"),
+    ("text/xml", "encoding = \"{name}\""),
+    ("text/xml; charset=UTF-8", "encoding='{name}'"),
+    ("text/xml; charset=utf8", "encoding='{name}'"),
+  )
+
+  title = each(concat(["caf", [u8(0xe9)]]), copy "café".bytes)
+  body = concat(["<?xml version='1.0' {declared}?><feed><title>", title, "</title></feed>"])
+  expect parse(body, address, content_type).title == "café"
+}
+
+test "one bad byte doesn't spoil the rest of a feed that's served as UTF-8" {
+  declaration = each("", `<?xml encoding="ISO-8859-1"?>`, `<?xml encoding="utf-16"?>`)
+  body = concat(["{declaration}<feed><title>déjà vu", [u8(0xe9)], "</title></feed>"])
+  expect parse(body, address, "text/xml; charset=utf-8").title == "déjà vu\u{fffd}"
+}
+
 test "an error page or half a feed isn't taken for an empty feed" {
   expect parse("<html><body>Sign in</body></html>", address) fails Unreadable.not_a_feed
   expect parse("<rss></rss>", address) fails Unreadable.not_a_feed
