@@ -60,4 +60,6 @@ Asking
   clock that was less far ahead is obeyed, and each digest names the feeds that it holds up.
 - A redirect to a scheme, host or port that's not in the settings is a failure, whose notice gives
   the new address.
-- A feed has 30 seconds and 16 MiB, and has to be in UTF-8, Latin-1 or Windows-1252.
+- A feed has 30 seconds and 16 MiB, and has to be in UTF-8, Latin-1 or Windows-1252. Valid UTF-8 is
+  read as that. Otherwise the server's label decides, or the feed's own if the server gives none or
+  says UTF-8 of text that mostly isn't.

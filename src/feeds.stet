@@ -48,12 +48,25 @@ fn decode(body: [u8], content_type: Str) -> Text {
   // Labels are often wrong, and text in another encoding is rarely valid UTF-8 by chance.
   if body.utf8() is some(text) { return text }
 
-  declaration = body.cut('>').0.utf8_lossy()
-  match label_after(content_type, "charset=") else label_after(declaration, "encoding=") else "" {
-    "" | "utf-8" => body.utf8_lossy()
-    "iso-8859-1" | "latin1" | "windows-1252" | "us-ascii" => from_windows_1252(body)
+  as_utf8 = body.utf8_lossy()
+  declared = label_after(as_utf8.cut('>').0, "encoding") else "utf8"
+  label = match label_after(content_type, "charset") {
+    // Many servers say UTF-8 of every file, so there the feed's own word may count for more.
+    some("utf8") if not is_mostly_readable(as_utf8) => declared
+    some(served) => served
+    none => declared
+  }
+
+  match label {
+    "utf8" => as_utf8
+    "iso88591" | "latin1" | "windows1252" | "cp1252" | "usascii" => from_windows_1252(body)
     else => fail Unreadable.unknown_encoding
   }
+}
+
+// Whether at least half of the characters beyond ASCII came through.
+fn is_mostly_readable(lossy: Str) -> Bool {
+  2 * lossy.count("\u{fffd}") <= lossy.chars.filter(char => Int(char) > 127).size
 }
 
 // It's Latin-1 apart from 128 to 159, and HTML reads references to those numbers as Windows does.
@@ -70,11 +83,14 @@ fn from_windows_1252(body: [u8]) -> Text {
   text
 }
 
-const label_ends = ascii_set("\"'; ?")
+const label_ends = ascii_set("\"'; ?=")
 
+// Returns the name of an encoding in lower case, without hyphens or underscores.
 fn label_after(text: Str, key: Str) -> Text? {
-  rest = try text.cut_text(key).1
-  (try rest.trim_chars(label_ends).split_in(label_ends).first()).lower_ascii()
+  lower = text.lower_ascii()
+  rest = try lower.cut_text(key).1
+  label = try rest.trim_chars(label_ends).split_in(label_ends).first()
+  if label.is_empty() { none } else { label.replace("-", "").replace("_", "") }
 }
 
 fn read_feed(root: Element, address: Str) -> Feed {
