@@ -20,3 +20,8 @@ test "a keyword has to be a whole word" {
   expect topic_of("Vitamin C") == "Other" and topic_of("Why C++?") == "Code"
   expect topic_of("今日は寿司です") == "Food"
 }
+
+test "a Chinese keyword is found next to a Latin name" {
+  phones = Topic { name: "Phones", keywords: ["手机"] }
+  expect choose(Entry { title: "新iPhone手机" }, [phones], none) == "Phones"
+}
