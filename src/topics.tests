@@ -25,3 +25,10 @@ test "a Chinese keyword is found next to a Latin name" {
   phones = Topic { name: "Phones", keywords: ["手机"] }
   expect choose(Entry { title: "新iPhone手机" }, [phones], none) == "Phones"
 }
+
+test "a keyword is found wherever it's a word of its own, and never inside one" {
+  (before, after) = (each("", "a ", "a", "7", "新"), each("", "!", "s", "7", "版"))
+  is_set_apart = before is "" | "a " | "新" and after is "" | "!" | "版"
+  expect mentions("{before}rye{after}", "rye") == is_set_apart
+  expect mentions("{before}手机{after}", "手机")
+}
