@@ -26,11 +26,17 @@ fn is_about(entry: Entry, keyword: Str) -> Bool {
 fn mentions(text: Str, keyword: Str) -> Bool {
   lower = unicode.name_key(text)
   sought = unicode.name_key(keyword)
+
+  // In a script without spaces, a word's edge needs no separator.
+  edges = sought.char_list()
+  may_follow_a_letter = edges.first() is some(first) and stands_alone(first)
+  may_precede_a_letter = edges.last() is some(last) and stands_alone(last)
   var is_in_word = false
   for (at, char) in unicode.char_indices(lower) {
-    if not is_in_word
+    if (may_follow_a_letter or not is_in_word)
         and lower[at..].strip_prefix(sought) is some(after)
-        and unicode.split_prefix_where(after, continues_word).0.is_empty() {
+        and (may_precede_a_letter
+          or unicode.split_prefix_where(after, continues_word).0.is_empty()) {
       return true
     }
 
@@ -41,3 +47,5 @@ fn mentions(text: Str, keyword: Str) -> Bool {
 }
 
 fn continues_word(char: Char) -> Bool { edits.role_of(char) is :letter }
+
+fn stands_alone(char: Char) -> Bool { edits.role_of(char) is :whole_word }
