@@ -295,6 +295,20 @@ test "a site that wants a pause is left alone for that long, and the other isn't
   })
 }
 
+test "a pause isn't used up by the slow feeds that were asked before it" {
+  following(["ann", "bob", "cat", "dan"], () => {
+    for blog in ["ann", "bob", "cat"] {
+      Peers.set_failure(blog, FakeResponse { body: "<feed/>", delay_ms: 25_000 })
+    }
+
+    Peers.set_failure("dan", FakeResponse { status: 429, headers: [("retry-after", "70")] })
+    _ = digest()
+    _ = Peers.requests()
+    _ = digest("--retry")
+    expect Peers.requests() == ""
+  })
+}
+
 test "a short pause is waited out" {
   following(["ann", "bob"], () => {
     Peers.turn_away_once(20)
