@@ -309,6 +309,27 @@ test "a pause isn't used up by the slow feeds that were asked before it" {
   })
 }
 
+test "a site is left for all of its pause, and no longer, however long it took to ask for it" {
+  following(["ann"], () => {
+    pause = each(61s, 2h)
+    Peers.set_failure("ann", FakeResponse {
+      status: each(429, 503),
+      headers: [("retry-after", "{pause.seconds()}")],
+      delay_ms: each(0, 25_000),
+    })
+
+    _ = digest()
+    _ = Peers.requests()
+    Peers.set_failure("ann", none)
+    wait(pause - 2s)
+    _ = digest("--retry")
+    expect Peers.requests() == ""
+    wait(3s)
+    _ = digest("--retry")
+    expect Peers.requests() == "ann:200"
+  })
+}
+
 test "a short pause is waited out" {
   following(["ann", "bob"], () => {
     Peers.turn_away_once(20)
