@@ -121,7 +121,10 @@ fn make_digest(store: Storage, wanted: Config, morning: Morning, retry: Bool) {
   var remembered = store.load()
   remembered.follow(wanted.subscriptions)
   due = remembered.due(wanted.subscriptions, morning, retry)
-  remembered.take_in(polling.ask_all(wanted.origins, due, remembered), wanted.topics, morning)
+  replies = polling.ask_all(wanted.origins, due, remembered)
+
+  // Asking can take minutes, which mustn't count toward a pause that a site has just asked for.
+  remembered.take_in(replies, wanted.topics, Morning { ..morning, now: Clock.now() })
   digest = remembered.next_digest(wanted.stories_per_digest, morning)
   text = digest.text()
   store.save_digest(digest.number, text)
