@@ -330,6 +330,15 @@ test "a site is left for all of its pause, and no longer, however long it took t
   })
 }
 
+test "status and a failing feed's notice say that a pause holds up the next request" {
+  following(["ann", "bob"], () => {
+    Peers.turn_away_once(10 * 24 * 3600)
+    expect notices_in(digest())
+      .contains("in 10 days, or when you pass --retry, but not before 2027-03-11 09:00 UTC.")
+    expect digest("status").contains("at the next run, but not before 2027-03-11 09:00 UTC\n")
+  })
+}
+
 test "a short pause is waited out" {
   following(["ann", "bob"], () => {
     Peers.turn_away_once(20)
