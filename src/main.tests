@@ -339,6 +339,26 @@ test "status and a failing feed's notice say that a pause holds up the next requ
   })
 }
 
+test "a feed is asked just when status, or its notice under --retry, promises that it will be" {
+  following(["ann", "bob"], () => {
+    Peers.turn_away_once(each(3600, 3 * 24 * 3600))
+    _ = digest()
+    wait(each(1m, 2h, 50h, 74h))
+    _ = Peers.requests()
+    if each(true, false) {
+      promised = digest("status").lines().count(line => line.ends_with("at the next run"))
+      _ = digest()
+      expect Peers.requests().words().count() == promised
+    } else {
+      Peers.set_failure("ann", FakeResponse { status: 500 })
+      is_promised = notices_in(digest()).contains("or when you pass --retry.")
+      _ = Peers.requests()
+      _ = digest("--retry")
+      expect Peers.requests().contains("ann:500") == is_promised
+    }
+  })
+}
+
 test "a short pause is waited out" {
   following(["ann", "bob"], () => {
     Peers.turn_away_once(20)
