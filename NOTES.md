@@ -56,7 +56,7 @@ Asking
 - Blogs under one domain are one site, which gets one request at a time.
 - After a 429, or a 503 with Retry-After, a pause of up to a minute is waited out once. Otherwise the
   whole site is left for as long as it asks (an hour by default, 30 days at most), even under `--retry`.
-  That's counted from when the run's last answer came.
+  That's counted from when the run's last answer came. `status` and failing feeds' notices give its end.
 - A pause that would end over 30 days from now was set by a wrong clock, and is forgotten. One from a
   clock that was less far ahead is obeyed, and each digest names the feeds that it holds up.
 - A redirect to a scheme, host or port that's not in the settings is a failure, whose notice gives

@@ -20,7 +20,13 @@ pub data Digest {
   undelivered: List<Int> = [],  // the numbers of earlier digests whose printing may have failed
 }
 
-pub data FailingFeed { name: Text, address: Text, trouble: Trouble, days_left: Int }
+pub data FailingFeed {
+  name: Text,
+  address: Text,
+  trouble: Trouble,
+  days_left: Int,
+  pause_end: Moment? = none,
+}
 
 pub fn Digest.text(self) -> Text {
   var text = "Morning digest {@number}, {zone.format("%A %-d %B %Y", @date.start_of_day())}\n"
@@ -48,10 +54,10 @@ fn Digest.notices(self) -> List<Text> {
 fn describe_failure(feed: FailingFeed) -> Text {
   name = if feed.name == feed.address { feed.address } else { "{feed.name} ({feed.address})" }
   "{name} has been failing since {feed.trouble.since}: {feed.trouble.reason}. "
-    + "It's next asked {in_days(feed.days_left)}, or when you pass --retry."
+    + "It's next asked {in_days(feed.days_left)}, or when you pass --retry{not_before(feed.pause_end)}."
 }
 
-pub data FeedStatus { name: Text, schedule: Schedule }
+pub data FeedStatus { name: Text, schedule: Schedule, pause_end: Moment? }
 
 pub fn status(feeds: [FeedStatus], waiting: Size, today: Date) -> Text {
   var rows: List<List<Text>> = [["Feed", "Asked", "Next"]]
@@ -62,7 +68,8 @@ pub fn status(feeds: [FeedStatus], waiting: Size, today: Date) -> Text {
       none => "every {feed.schedule.pace} days"
     }
 
-    rows.push([feed.name, how_often, in_days(feed.schedule.days_left(today))])
+    next = in_days(feed.schedule.days_left(today)) + not_before(feed.pause_end)
+    rows.push([feed.name, how_often, next])
   }
 
   unicode.format_table(rows, [:left, :left, :left])
@@ -73,6 +80,11 @@ table in_days(days: Int) -> Text {
   0    => "at the next run"
   1    => "tomorrow"
   else => "in {days} days"
+}
+
+fn not_before(pause_end: Moment?) -> Text {
+  end = pause_end else return ""
+  ", but not before {zone.format("%Y-%m-%d %H:%M", end)} UTC"
 }
 
 fn Digest.summary(self) -> Text {

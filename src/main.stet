@@ -124,8 +124,9 @@ fn make_digest(store: Storage, wanted: Config, morning: Morning, retry: Bool) {
   replies = polling.ask_all(wanted.origins, due, remembered)
 
   // Asking can take minutes, which mustn't count toward a pause that a site has just asked for.
-  remembered.take_in(replies, wanted.topics, Morning { ..morning, now: Clock.now() })
-  digest = remembered.next_digest(wanted.stories_per_digest, morning)
+  after_asking = Morning { ..morning, now: Clock.now() }
+  remembered.take_in(replies, wanted.topics, after_asking)
+  digest = remembered.next_digest(wanted.stories_per_digest, after_asking)
   text = digest.text()
   store.save_digest(digest.number, text)
   store.save(remembered)
@@ -138,7 +139,8 @@ fn print_status(take remembered: State, wanted: Config, morning: Morning) {
   remembered.follow(wanted.subscriptions)
   listed = remembered.followed.map(address => {
     feed = remembered.feed(address)
-    layout.FeedStatus { name: feed.name, schedule: feed.schedule }
+    pause_end = remembered.pause_end(address, morning.now)
+    layout.FeedStatus { name: feed.name, schedule: feed.schedule, pause_end }
   })
 
   print(layout.status(listed, remembered.queue.waiting.size, morning.today))

@@ -130,7 +130,13 @@ fn State.is_paused(self, address: Str, now: Moment) -> Bool {
   claim result
     == (@paused_until.get(sites.site_of(address)) is some(until) and 0s < until - now <= 720h)
 
-  @paused_until.get(sites.site_of(address)) is some(until) and is_in_force(until, now)
+  @pause_end(address, now) is not none
+}
+
+// Returns none unless the feed's site is paused.
+pub fn State.pause_end(self, address: Str, now: Moment) -> Moment? {
+  until = try @paused_until.get(sites.site_of(address))
+  if is_in_force(until, now) { until } else { none }
 }
 
 // A pause that ends further off than any site may ask for was set when the clock was wrong.
@@ -300,7 +306,7 @@ pub fn State.next_digest(edit self, room: Int, morning: Morning) -> Digest {
     date: morning.today,
     stories: shown,
     carried_over: @queue.waiting.size,
-    failing: @failing(morning.today),
+    failing: @failing(morning),
     postponed: @followed.filter(address => @feed(address).schedule.is_due(morning.today)),
     unfollowed: replace(edit @unfollowed, []),
     undelivered,
@@ -310,13 +316,14 @@ pub fn State.next_digest(edit self, room: Int, morning: Morning) -> Digest {
 // The latest digest was printed, along with its notices of those that weren't.
 pub fn State.confirm_delivery(edit self) { @last_delivered = @digests_made }
 
-fn State.failing(self, today: Date) -> List<FailingFeed> {
+fn State.failing(self, morning: Morning) -> List<FailingFeed> {
   var failing = List<FailingFeed>()
   for address in @followed {
     feed = @feed(address)
     trouble = feed.schedule.trouble else continue
-    days_left = feed.schedule.days_left(today)
-    failing.push(FailingFeed { name: feed.name, address, trouble, days_left })
+    days_left = feed.schedule.days_left(morning.today)
+    pause_end = @pause_end(address, morning.now)
+    failing.push(FailingFeed { name: feed.name, address, trouble, days_left, pause_end })
   }
 
   failing
