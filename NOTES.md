@@ -1,12 +1,34 @@
 # Notes
 
 ## Open questions
+The first three can cost the reader a story without a notice.
+- **Are episodes with one link and one description different entries?** By the spec they're the same,
+  so of a podcast that links every episode to its home page with a fixed blurb, only the first is
+  shown. Counting the title would show them all, but a retitled post would then be new twice.
+- **Should an entry with an id of its own always be new?** It isn't if it resembles one that has left
+  the feed, as does a daily forecast with one link and title and a few changed words, or an undated
+  episode with a shared link and mostly the same text. It's taken for a touch-up and never shown.
+  Trusting ids would show those, but would repeat a renumbered feed's posts.
+- **Is a rewrite with a new date a new post?** With the same id, link and title it's a revision. So a
+  "Daily notes" page that's overwritten each day is shown as revised, and replaces an earlier day's
+  story that's still waiting. Calling it new would lose nothing, but would mislabel real rewrites.
+- **Does a feed keep its history when its address changes?** No, since nothing says that the two
+  addresses are one feed. If its links change too, as from http to https, all of its posts are new
+  again. If they don't, an edit made during the move isn't reported. A setting could name the old one.
+- **Should an untitled post be recognized by its wording alone?** Not unless it's identical, so one
+  that's renumbered and touched up between two requests is shown as new again.
+- **Should a revision be withdrawn if the author undoes it while it waits?** It's still shown, and
+  quotes words that are no longer in the post.
+- **Should a site that hangs be given up for the run?** Each of its feeds gets its own 30 seconds, so
+  thirty of them hold the digest up for 15 minutes. Giving up would skip feeds that might answer.
+- **Is a missing state.json a fresh start, even beside old digests?** It is, so everything is new
+  again, and the numbering starts over and overwrites those digests. The run could refuse instead.
 - **What's a topic?** The spec doesn't say. The reader's keywords decide first, then the topic that
   they gave the feed, and then the entry's own first category.
 - **Should a newly followed feed's old entries be shown?** They are, oldest first, since skipping
   them would lose stories. With dozens of feeds, the first backlog takes a while to read.
-- **Is the title part of an entry's "text"?** Only if the entry has no link or no body. So an entry
-  whose title alone has changed is never shown again.
+- **Is the title part of an entry's "text"?** Only if the entry has no link or no body. So retitling
+  never brings back one that has both, but one with no body is new again if half its title changes.
 - **Is a digest once a day?** Each run makes one, so a second run shows more of the backlog.
 
 ## Rules that must always hold
@@ -25,12 +47,12 @@ Entries
 - Otherwise it's a version of an earlier entry if two of its id, link, title and wording agree, or
   three if their dates differ. One of those has to be the title or the wording. So a feed that
   changes an entry's id, link and date all at once has it shown as new.
+- A feed's latest entries can be recognized that way, up to 100 more than it has ever listed at once.
+  Links and texts that were shown are remembered forever.
 - With no body, an entry's title is its wording too. But its id or link has to agree if it has neither
   a title nor a date, or if its feed has had two such entries with its title and date, as with "Photo".
 - If over 16 of a feed's entries share a title, one that's renumbered and edited at once is only sure
   to be found by a date, or first or last few words, that it has kept and that few of them share.
-- A feed's latest entries can be recognized that way, up to 100 more than it has ever listed at once.
-  Links and texts that were shown are remembered forever.
 - A post with the same link, title and date as one in another feed isn't shown as new again. Each feed
   reports its own revisions, so two that give different texts may both report one edit.
 - An edit is substantial if it changes 20 words, or at least 3 that are a fifth of the text. Case and
@@ -64,3 +86,5 @@ Asking
 - A feed has 30 seconds and 16 MiB, and has to be in UTF-8, Latin-1 or Windows-1252. Valid UTF-8 is
   read as that. Otherwise the server's label decides, or the feed's own if the server gives none or
   says UTF-8 of text that mostly isn't.
+- A feed's address can't have a fragment or a password, and any space or accent has to be
+  percent-encoded. Otherwise the settings are refused.

@@ -65,8 +65,10 @@ Stories
   touch-up that some feed has carried, or another feed has a post with its link, title and date.
   That one of those feeds' copies is queued is only tested.
 - To count as a version, an entry needs the same fingerprint, the same title or wording that's
-  alike. An id and a link are never enough. Judging whether wording is alike, finding the right
-  earlier version, and so whether an entry comes back as revised, are only tested.
+  alike, and two blank wordings are alike. An id and a link are never enough. The proofs would let
+  any such entry be hidden, or be shown as new if its link or text has changed. Judging whether
+  wording is alike, finding the right earlier version, and so whether an entry is new, revised or
+  left out, are only tested.
 - An edit that adds and removes at most two words is never substantial, and one that adds twenty
   always is. Counting the words is only tested.
 
@@ -95,12 +97,13 @@ Delivery
 
 ## What's only tested
 
-- Reading feeds, learning a feed's pace, topics, redirects, and that a saved state reads back the
-  same.
+- Reading feeds, learning a feed's pace, topics, redirects, `status`, and that a saved state reads
+  back the same.
 - The layout. Drawn digests check that its text names every story and notice that it's given.
 - Recognizing entries. src/mornings.tests draws mornings on which three feeds publish, edit,
   withdraw and renumber posts while stories wait, and compares each digest with a model's. It also
-  draws posts that several feeds carry.
+  draws posts that several feeds carry. src/history.tests draws posts with blank or shared titles, or
+  no body. NOTES.md's open questions list the kinds of feed that are still misjudged.
 - The whole command, against fake sites, with two runs at once, and with crashes, power cuts and
   disk and network faults in a first run and in a later one. test/sites.py runs the built program
   over real HTTP, on sixty feeds and on the largest feed allowed.
