@@ -7,8 +7,11 @@ import server/scenarios {
   CommandResult, FakeResponse, PeerRequest, Peers, peer_address, read_file, run_command,
   start_command, wait, write_file,
 }
+import ./feeds { Entry }
 
 with scenarios
+
+const first_day = time.Date { year: 2027, month: 3, day: 1 }.start_of_day()
 
 // ## The hosting sites
 
@@ -42,14 +45,24 @@ fn serve(blog: Blog, name: Str, request: PeerRequest) -> FakeResponse {
   etag = "\"{blog.version}\""
   if request.header("if-none-match") == etag { return FakeResponse { status: 304 } }
 
+  entries = List.filled_by(blog.posts.size, at => {
+    Post { title, text, published } = blog.posts[at]
+    Entry { id: "{at}", link: "https://{name}.example/{at}", title, text, published }
+  })
+
+  FakeResponse { headers: [("etag", etag)], body: rss(name, entries) }
+}
+
+fn rss(name: Str, entries: [Entry]) -> Text {
   var body = "<rss><channel><title>{name}</title>"
-  for at, post in blog.posts {
-    body.add("<item><guid>{at}</guid><link>https://{name}.example/{at}</link>")
-    body.add("<title>{post.title}</title><description>{post.text}</description>")
-    body.add("<pubDate>{time.format_http(post.published)}</pubDate></item>")
+  for entry in entries {
+    body.add("<item><guid>{entry.id}</guid><link>{entry.link}</link>")
+    body.add("<title>{entry.title}</title><description>{entry.text}</description>")
+    if entry.published is some(date) { body.add("<pubDate>{time.format_http(date)}</pubDate>") }
+    body.add("</item>")
   }
 
-  FakeResponse { headers: [("etag", etag)], body: body + "</channel></rss>" }
+  body + "</channel></rss>"
 }
 
 fn Sites.publish(edit self, name: Str, title: Str, published: Moment) {
@@ -117,6 +130,15 @@ fn notices_in(output: Str) -> Text {
   (output.cut_text("=======\n\n! ").1 else "").words().list().join(" ")
 }
 
+// Returns the titles in tomorrow's digest, if Ann's feed then lists just these entries.
+fn titles_after_listing(entries: [Entry]) -> Text {
+  Peers.set_failure("ann", FakeResponse { body: rss("ann", entries) })
+  wait(24h)
+  output = digest()
+  expect Peers.requests() == "ann:200" and notices_in(output) == ""
+  titles_in(output)
+}
+
 // ## Tests
 
 test "a whole digest, with topics from the settings" {
@@ -170,6 +192,32 @@ test "over several mornings, stories carry over and only real edits come back" {
     wait(24h)
     Peers.extend_latest("ann", " I take it all back.")
     expect titles_in(digest()) == "[revised] e"
+  })
+}
+
+fn forecast(id: Int, day: Int, degrees: Int) -> Entry {
+  Entry {
+    id: "{id}",
+    link: "https://ann.example/forecast",
+    title: "Forecast",
+    text: "Cloudy with light winds and a high of {degrees} degrees",
+    published: first_day + 24h * day,
+  }
+}
+
+test "a forecast with a new id and date is new, unless its text has been shown" {
+  following(["ann"], () => {
+    expect titles_after_listing([forecast(id: 1, day: 1, degrees: 12)]) == "Forecast"
+    expect titles_after_listing([forecast(id: 2, day: 2, degrees: 15)]) == "Forecast"
+    expect titles_after_listing([forecast(id: 3, day: 3, degrees: 12)]) == ""
+  })
+}
+
+test "a forecast that keeps its id or its date is only touched up" {
+  following(["ann"], () => {
+    expect titles_after_listing([forecast(id: 1, day: 1, degrees: 12)]) == "Forecast"
+    (id, day) = each((1, 2), (2, 1))
+    expect titles_after_listing([forecast(id, day, degrees: 15)]) == ""
   })
 }
 
