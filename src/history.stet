@@ -95,6 +95,13 @@ spec fn is_match(was: Record, now: Record) -> Bool {
   was.latest == now.latest or closeness_of(was, now) is not none
 }
 
+spec fn stands_apart(entry: Entry, record: Record) -> Bool {
+  not (entry.id.is_empty() or record.id.is_empty() or entry.id == record.id)
+    and not (entry.published is none or record.published is none)
+    and entry.published != record.published
+    and entry.fingerprint() != record.latest
+}
+
 // Takes in all that the feed now lists, and returns a verdict for each entry.
 pub fn History.observe(edit self, entries: [Entry], queue: Backlog) -> List<Verdict> {
   claim result.size == entries.size
@@ -106,6 +113,11 @@ pub fn History.observe(edit self, entries: [Entry], queue: Backlog) -> List<Verd
     if any record in old @records { record.latest == entry.fingerprint() } {
       result[at] is :unchanged
     }
+  }
+
+  // One that has an id, a date and a fingerprint of its own is new, whatever else it resembles.
+  claim every at, entry in entries {
+    if every record in old @records { stands_apart(entry, record) } { result[at] is :new }
   }
 
   // Only a version of a remembered entry comes to count as a touch-up.

@@ -266,6 +266,33 @@ test "in a feed that never renumbers, no post is hidden by another, however litt
   }
 }
 
+type Choice = Int where 0 <= it < 3
+
+// With so few choices, most bulletins look like an earlier one.
+data Bulletin { link: Choice, title: Choice, text: Choice }
+
+fn Bulletin.entry(self, number: Int) -> Entry {
+  Entry {
+    ..post("", number, number),
+    link: ["", "home", "today"][@link],
+    title: ["", "The forecast today", "The forecast tonight"][@title],
+    text: prose("a", [0, 10, 11][@text]),
+  }
+}
+
+test "a post with its own id and date is new unless it's an exact repeat, whatever it resembles" (
+  days: [(Bulletin, Window); 12],
+) {
+  var history = History.new(), listed = List<Entry>(), met = Set<Fingerprint>()
+  for (bulletin, window) in days {
+    listed.insert(0, bulletin.entry(listed.size))
+    entries = listed.first_items(window)
+    expected = entries.map(entry => if met.has(entry.fingerprint()) { "same" } else { "new" })
+    expect history.see(entries) == expected.join(" ")
+    met.extend(entries.map(entry => entry.fingerprint()))
+  }
+}
+
 // A touch-up changes the first or the last word, of every post or of one.
 data TouchUp { is_at_start: Bool, only: Name? }
 
