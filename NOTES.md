@@ -1,14 +1,10 @@
 # Notes
 
 ## Open questions
-The first three can cost the reader a story without a notice.
+The first two can cost the reader a story without a notice.
 - **Are episodes with one link and one description different entries?** By the spec they're the same,
   so of a podcast that links every episode to its home page with a fixed blurb, only the first is
   shown. Counting the title would show them all, but a retitled post would then be new twice.
-- **Should an entry with an id of its own always be new?** It isn't if it resembles one that has left
-  the feed, as does a daily forecast with one link and title and a few changed words, or an undated
-  episode with a shared link and mostly the same text. It's taken for a touch-up and never shown.
-  Trusting ids would show those, but would repeat a renumbered feed's posts.
 - **Is a rewrite with a new date a new post?** With the same id, link and title it's a revision. So a
   "Daily notes" page that's overwritten each day is shown as revised, and replaces an earlier day's
   story that's still waiting. Calling it new would lose nothing, but would mislabel real rewrites.
@@ -35,7 +31,7 @@ The first three can cost the reader a story without a notice.
 1. I'm never shown an entry with the same link and text as new twice, even after a crash.
 2. What doesn't fit in today's digest comes first in the next one, in order, and none of it is lost.
 3. A renumbered or touched-up entry doesn't come back. One that's substantially edited comes back as
-   revised.
+   revised. One that gets both a new id and a new date counts as another post.
 4. A feed is only asked when it's due, or when it's failing and I pass `--retry`. It's given the
    chance to answer that nothing has changed.
 5. A failing feed is asked less often, but it's still asked, and every digest tells me about it.
@@ -44,9 +40,9 @@ The first three can cost the reader a story without a notice.
 ## Other rules
 Entries
 - With the same link and text, an entry is the same one, in any feed. Markup and spacing don't count.
+- Otherwise, two entries that both have an id and a date, and differ in both, are different posts.
 - Otherwise it's a version of an earlier entry if two of its id, link, title and wording agree, or
-  three if their dates differ. One of those has to be the title or the wording. So a feed that
-  changes an entry's id, link and date all at once has it shown as new.
+  three if their dates differ. One of those has to be the title or the wording.
 - A feed's latest entries can be recognized that way, up to 100 more than it has ever listed at once.
   Links and texts that were shown are remembered forever.
 - With no body, an entry's title is its wording too. But its id or link has to agree if it has neither

@@ -311,7 +311,8 @@ fn Record.keys(self) -> List<Text> {
 // Returns none if these are different entries. Otherwise a higher number means a surer match.
 //
 // Two of the id, the link, the title and the wording have to agree. If the dates differ it takes
-// three, so that this week's "Open thread" isn't taken for last week's.
+// three, so that this week's "Open thread" isn't taken for last week's. If the ids differ as well,
+// nothing is enough, since today's forecast may be yesterday's but for one number.
 fn closeness_of(was: Record, now: Record) -> Int? {
   // An id and a link are never enough to hide an entry, since a renumbered feed hands them on.
   claim result is none
@@ -327,6 +328,10 @@ fn closeness_of(was: Record, now: Record) -> Int? {
     result is not none
   }
 
+  dates_differ = was.published is some(then) and now.published is some(date) and then != date
+  ids_differ = not was.id.is_empty() and not now.id.is_empty() and was.id != now.id
+  if dates_differ and ids_differ { return none }
+
   is_identical =
     was.reported_wording == now.reported_wording or was.touched_up_wording == now.reported_wording
   is_alike = is_identical or are_alike(was.reported_wording, now.reported_wording)
@@ -341,7 +346,6 @@ fn closeness_of(was: Record, now: Record) -> Int? {
     has_same_title,
     is_alike,
   ].count(agrees => agrees)
-  dates_differ = was.published is some(then) and now.published is some(date) and then != date
   if votes < (if dates_differ { 3 } else { 2 }) { return none }
 
   // The wording outranks the rest, since renumbering can't change it.

@@ -122,7 +122,8 @@ test "two fields have to agree, or three if the dates differ, and one is the tit
 
   agreeing = [id is :same, link is :same, title is :same, is_alike].count(agrees => agrees)
   is_version = agreeing >= (if date is :different { 3 } else { 2 }) and (title is :same or is_alike)
-  expect (after([before], [now]) != "new") == is_version
+  is_another_post = id is :different and date is :different
+  expect (after([before], [now]) != "new") == (is_version and not is_another_post)
 }
 
 test "two wordings agree if most of the longer is in both" {
