@@ -221,6 +221,35 @@ test "a forecast that keeps its id or its date is only touched up" {
   })
 }
 
+// These all have one date, and the number is in both the id and the link.
+fn article(number: Int, title: Str, text: Str = "") -> Entry {
+  Entry { id: "{number}", link: "https://ann.example/{number}", title, text, published: first_day }
+}
+
+fn prose(stem: Str, count: Size) -> Text { List.filled_by(count, i => "{stem}{i}").join(" ") }
+
+test "a post with no body doesn't come back when its title is corrected" {
+  following(["ann"], () => {
+    expect titles_after_listing([article(1, "Rye braed")]) == "Rye braed"
+    expect titles_after_listing([article(1, "Rye bread")]) == ""
+  })
+}
+
+test "a post that's retitled and doubled in length is revised" {
+  following(["ann"], () => {
+    expect titles_after_listing([article(1, "Rye", prose("a", 100))]) == "Rye"
+    expect titles_after_listing([article(1, "Loaves", prose("a", 210))]) == "[revised] Loaves"
+  })
+}
+
+test "a post that takes the id, link and date of one that has moved is new" {
+  following(["ann"], () => {
+    expect titles_after_listing([article(1, "Rye", prose("a", 100))]) == "Rye"
+    listed = [article(1, "My trip", prose("b", 100)), article(2, "Rye", prose("a", 100))]
+    expect titles_after_listing(listed) == "My trip"
+  })
+}
+
 test "only due feeds are asked, and conditionally" {
   following(["ann", "zed"], () => {
     publish("ann", ["a"])
