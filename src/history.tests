@@ -294,6 +294,42 @@ test "a post with its own id and date is new unless it's an exact repeat, whatev
   }
 }
 
+// The field that's the same in all of a feed's posts, if any.
+type Common = nothing | link | date | link_and_date | id_and_link
+
+data Draft { title: Choice, stem: Choice, words: Name }
+
+fn Draft.entry(self, number: Int, common: Common) -> Entry {
+  Entry {
+    id: if common is :id_and_link { "today" } else { "{number}" },
+    link: if common is :nothing | :date { "/{number}" } else { "home" },
+    title: ["Notes", "Rye{number} braed", "Rye{number} bread"][@title],
+    text: prose("p{number}s{@stem}x", [1, 2, 3, 30, 31, 70][@words]),
+    published: Moment.epoch() + 24h * (if common is :date | :link_and_date { 0 } else { number }),
+  }
+}
+
+// The feed starts with more posts than are compared by any one field, and then lists one at a time.
+test "a post that keeps its id, link and date is measured against itself, however it's edited" (
+  days: [(Choice, Draft); 10],
+  common: Common,
+) {
+  first = Draft { title: 1, stem: 0, words: 3 }
+  var history = History.new(), reported = List.filled_by(20, at => first.entry(at, common))
+  _ = history.see(reported)
+  for (at, draft) in days {
+    entry = draft.entry(at, common)
+    was = reported[at].fingerprint()
+    verdict = history.observe([entry], Backlog.new())[0]
+    if edits.compare(reported[at].text, entry.text).is_substantial() {
+      expect verdict is :revised(earlier, _) and earlier == was
+      reported[at] = entry
+    } else {
+      expect verdict == :unchanged or verdict == :touched_up(was)
+    }
+  }
+}
+
 // A touch-up changes the first or the last word, of every post or of one.
 data TouchUp { is_at_start: Bool, only: Name? }
 
