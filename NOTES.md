@@ -24,7 +24,8 @@ The first two can cost the reader a story without a notice.
 - **Should a newly followed feed's old entries be shown?** They are, oldest first, since skipping
   them would lose stories. With dozens of feeds, the first backlog takes a while to read.
 - **Is the title part of an entry's "text"?** Only if the entry has no link or no body. So retitling
-  never brings back one that has both, but one with no body is new again if half its title changes.
+  never brings back one that has both, but one with no body is new again if half its title changes,
+  unless it keeps its id, link and date.
 - **Is a digest once a day?** Each run makes one, so a second run shows more of the backlog.
 
 ## Rules that must always hold
@@ -43,6 +44,9 @@ Entries
 - Otherwise, two entries that both have an id and a date, and differ in both, are different posts.
 - Otherwise it's a version of an earlier entry if two of its id, link, title and wording agree, or
   three if their dates differ. One of those has to be the title or the wording.
+- An entry with an earlier one's id, link and exact date, all three present, is a version of the last
+  one to have had them, unless another entry that the feed now lists is recognized as that one. If
+  its wording shows that it's some other earlier post that has moved there, it stays that post.
 - A feed's latest entries can be recognized that way, up to 100 more than it has ever listed at once.
   Links and texts that were shown are remembered forever.
 - With no body, an entry's title is its wording too. But its id or link has to agree if it has neither

@@ -18,6 +18,8 @@ const max_candidates = 16
 
 const edge_bytes = 40  // a few words at either end of a text
 
+const alike_closeness = 10  // what alike wording adds, which is more than all of the votes
+
 pub type History {
   records: List<Record> = [],  // those that were listed most recently come last
   longest_listing: Size = 0,
@@ -40,6 +42,14 @@ data Record {
 
 fn Record.wording(self) -> Str {
   if @touched_up_wording is some(latest) { latest } else { @reported_wording }
+}
+
+// What an entry can still be known by when both its title and its wording have changed.
+data Stamp { id: Text, link: Text, published: Moment }
+
+fn Record.stamp(self) -> Stamp? {
+  if @id.is_empty() or @link.is_empty() { return none }
+  Stamp { id: @id, link: @link, published: try @published }
 }
 
 // The fingerprints are those of the version that was last reported.
@@ -92,7 +102,12 @@ pub spec fn History.links(self, entry: Entry, story: Fingerprint) -> Bool {
 }
 
 spec fn is_match(was: Record, now: Record) -> Bool {
-  was.latest == now.latest or closeness_of(was, now) is not none
+  was.latest == now.latest or closeness_of(was, now) is not none or share_stamp(was, now)
+}
+
+spec fn share_stamp(was: Record, now: Record) -> Bool {
+  (was.id == now.id and was.link == now.link and was.published == now.published)
+    and not (now.id.is_empty() or now.link.is_empty() or now.published is none)
 }
 
 spec fn stands_apart(entry: Entry, record: Record) -> Bool {
@@ -215,20 +230,101 @@ fn match_up(known: [Record], seen: [Record]) -> List<Size?> {
     }
   }
 
-  var by_fingerprint = Map<Fingerprint, Size>()
-  for at, record in known { by_fingerprint[record.latest] = at }
-  var matches: List<Size?> = seen.map(record => by_fingerprint.get(record.latest))
-  var taken = Set.of(matches.filter_map(at => at))
+  exact = exact_matches(known, seen)
+  var matches = copy exact, taken = Set.of(exact.filter_map(at => at))
 
   // The closest pairs go first. When a feed is renumbered, an old entry has to find its record
   // before the new entry that now has its number does.
   var pairs = likely_pairs(known, seen, matches, taken)
   pairs.sort_by(pair => (-pair.closeness, -pair.known))
+
+  // An entry is settled once it has a record with its fingerprint, its wording or its stamp.
+  var is_settled = matches.map(found => found is not none)
   for pair in pairs {
-    if matches[pair.seen] is none and taken.add(pair.known) { matches[pair.seen] = pair.known }
+    invariant is_settled.size == seen.size
+      and every at, found in exact { found is none or (matches[at] == found and is_settled[at]) }
+
+    if matches[pair.seen] is none and taken.add(pair.known) {
+      matches[pair.seen] = pair.known
+      is_settled[pair.seen] =
+        pair.closeness >= alike_closeness or known[pair.known].stamp() == seen[pair.seen].stamp()
+    }
   }
 
+  // Stamps come last, since renumbering hands them on among posts that have one date.
+  hand_over(heirs_by_stamp(known, seen, is_settled), taken, edit matches)
   matches
+}
+
+fn exact_matches(known: [Record], seen: [Record]) -> List<Size?> {
+  claim result.size == seen.size
+  claim every at, found in result {
+    match found {
+      some(one) => one < known.size and known[one].latest == seen[at].latest
+      none => every was in known { was.latest != seen[at].latest }
+    }
+  }
+
+  var by_fingerprint = Map<Fingerprint, Size>()
+  for at, record in known { by_fingerprint[record.latest] = at }
+  seen.map(record => by_fingerprint.get(record.latest))
+}
+
+// For each entry that isn't settled, maps the last record to have had its stamp to that entry.
+fn heirs_by_stamp(known: [Record], seen: [Record], is_settled: [Bool]) -> Map<Size, Size> {
+  claim every holder, heir in result {
+    holder < known.size
+      and heir < seen.size
+      and is_settled.get(heir) == false
+      and share_stamp(known[holder], seen[heir])
+  }
+
+  var unsettled = Map<Stamp, Size>(), heirs = Map<Size, Size>()
+  for at, record in seen {
+    invariant every stamp, heir in unsettled {
+      heir < seen.size and is_settled.get(heir) == false and seen[heir].stamp() == stamp
+    }
+
+    if not is_settled[at] and record.stamp() is some(stamp) { unsettled[stamp] = at }
+  }
+
+  for at, record in reverse known {
+    invariant every stamp, heir in unsettled {
+      heir < seen.size and is_settled.get(heir) == false and seen[heir].stamp() == stamp
+    }
+
+    invariant every holder, heir in heirs {
+      holder < known.size
+        and heir < seen.size
+        and is_settled.get(heir) == false
+        and share_stamp(known[holder], seen[heir])
+    }
+
+    stamp = record.stamp() else continue
+    if unsettled.swap_remove(stamp) is some(heir) { heirs[at] = heir }
+  }
+
+  heirs
+}
+
+// Gives each record that no entry has to its heir. That frees any record that the heir had matched
+// without its wording, which may have an heir of its own.
+fn hand_over(take heirs: Map<Size, Size>, taken: Set<Size>, edit matches: [Size?]) {
+  claim every at, found in matches {
+    found == (old matches)[at] or (found is some(holder) and (old heirs).get(holder) == at)
+  }
+
+  var free = heirs.keys().filter(holder => not taken.has(holder))
+  while free.pop() is some(holder) {
+    invariant every record, entry in heirs { (old heirs).get(record) == entry }
+    invariant every at, found in matches {
+      found == (old matches)[at] or (found is some(record) and (old heirs).get(record) == at)
+    }
+
+    heir = heirs.swap_remove(holder) else continue
+    if matches[heir] is some(given_up) { free.push(given_up) }
+    matches[heir] = holder
+  }
 }
 
 data Pair { known: Size, seen: Size, closeness: Int }
@@ -308,7 +404,7 @@ fn Record.keys(self) -> List<Text> {
   keys
 }
 
-// Returns none if these are different entries. Otherwise a higher number means a surer match.
+// Returns none unless these resemble each other enough. A higher number means a surer match.
 //
 // Two of the id, the link, the title and the wording have to agree. If the dates differ it takes
 // three, so that this week's "Open thread" isn't taken for last week's. If the ids differ as well,

@@ -97,7 +97,7 @@ fn Field.value(self, stem: Str, is_later: Bool) -> Text {
   }
 }
 
-test "two fields have to agree, or three if the dates differ, and one is the title or wording" {
+test "whether an entry is a version depends on which of its fields agree" {
   (id, link, title, date) = (each(Field.all), each(Field.all), each(Field.all), each(Field.all))
   is_alike = each(true, false)
   before = Entry {
@@ -123,7 +123,45 @@ test "two fields have to agree, or three if the dates differ, and one is the tit
   agreeing = [id is :same, link is :same, title is :same, is_alike].count(agrees => agrees)
   is_version = agreeing >= (if date is :different { 3 } else { 2 }) and (title is :same or is_alike)
   is_another_post = id is :different and date is :different
-  expect (after([before], [now]) != "new") == (is_version and not is_another_post)
+  is_in_place = id is :same and link is :same and date is :same
+  expect (after([before], [now]) != "new") == (is_in_place or (is_version and not is_another_post))
+}
+
+test "an id, a link and a date count only if both entries have all three" {
+  (before, now) = (post("a", 1, 1), post("b", 1, 1))
+  expect after([before], [now]) == "revised"
+  expect after([Entry { ..before, id: "" }], [Entry { ..now, id: "" }]) == "new"
+  expect after([Entry { ..before, link: "" }], [Entry { ..now, link: "" }]) == "new"
+  expect after([Entry { ..before, published: none }], [now]) == "new"
+}
+
+test "a post that moves up to a withdrawn one's id, link and date doesn't come back" {
+  moved = Entry { ..post("a", 0, 1), text: prose("a", each(200, 201)) }
+  var history = History.new()
+  _ = history.see([post("b", 0, 1), post("a", 1, 1)])
+  expect history.see([moved]) == "touched"
+  expect history.see([post("c", 0, 1), numbered(moved, 1)]) == "new touched"
+}
+
+test "a post that takes another's id, link and date is new, however that one is recognized" {
+  first = post("a", 1, 1)
+  (moved, verdict) = each(
+    (Entry { ..first, id: "2" }, "same"),
+    (Entry { ..post("a", 2, 1), text: prose("a", 201) }, "touched"),
+    (Entry { ..first, id: "2", text: prose("z") }, "revised"),
+  )
+
+  expect after(List.filled(each(1, 2), first), [post("b", 1, 1), moved]) == "new {verdict}"
+}
+
+test "episodes that keep their id, link and date aren't mixed up when their titles move along" {
+  before = List.filled_by(3, at => Entry { ..post("p{at}x", at, 1), link: "home" })
+  now = List.filled_by(3, at => Entry { ..before[at], title: "p{at + 1}x", text: prose("q{at}x") })
+  var history = History.new()
+  _ = history.see(before)
+  for at, verdict in history.observe(now, Backlog.new()) {
+    expect verdict is :revised(earlier, _) and earlier == before[at].fingerprint()
+  }
 }
 
 test "two wordings agree if most of the longer is in both" {
