@@ -4,8 +4,8 @@ import json
 import tasks
 import time
 import server/scenarios {
-  CommandResult, FakeResponse, PeerRequest, Peers, peer_address, read_file, run_command,
-  start_command, wait, write_file,
+  CommandResult, FakeResponse, PeerRequest, Peers, peer_address, read_file, remove_file,
+  run_command, start_command, wait, write_file,
 }
 import ./feeds { Entry }
 
@@ -612,5 +612,39 @@ test "a damaged state is left alone" {
     run = run_command("")
     expect run.exit_code == 1 and run.stderr.contains("state.json is damaged")
     expect read_file("digest-state/state.json") == `{"followed":`
+  })
+}
+
+const refused_for_missing_state = CommandResult {
+  exit_code: 1,
+  stderr: "morning-digest: state.json is missing, but its folder has earlier digests. "
+    + "Restore it, or move the folder away to start afresh\n",
+}
+
+test "a missing state is refused beside a later digest, and another folder starts afresh" {
+  following([], () => {
+    for path in ["digest-state/digests/1", "digest-state/digests/2", "kept/digests/17"] {
+      write_file(path, "Nothing new today.\n")
+    }
+
+    for arguments in ["", "status", "show 2", "--state kept --retry"] {
+      expect run_command(arguments) == refused_for_missing_state
+    }
+
+    expect digest("--state fresh status") == "Feed  Asked  Next\n\n0 stories waiting.\n"
+  })
+}
+
+test "digest 1 alone is a fresh start, as after a first run that was cut short" {
+  following([], () => {
+    write_file("feeds.json", `{"feeds": [{"url": "https://ann.blogs.example/feed"}]}`)
+    write_file("digest-state/digests/1", "Nothing new today.\n")
+    expect digest("status") == """
+      Feed                            Asked  Next
+      https://ann.blogs.example/feed  daily  at the next run
+
+      0 stories waiting.
+
+      """
   })
 }
