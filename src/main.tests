@@ -646,5 +646,42 @@ test "digest 1 alone is a fresh start, as after a first run that was cut short" 
       0 stories waiting.
 
       """
+    write_file("feeds.json", settings_for([]))
+    expect digest().starts_with("Morning digest 1,")
   })
+}
+
+test "without its state, no command touches the digests, and restoring it carries on" {
+  following(["ann"], () => {
+    publish("ann", ["a"])
+    (made, pruned) = each((2, 0), (2, 1), (10, 9))
+    outputs = List.filled_by(made, _ => digest())
+    saved = read_file("digest-state/state.json") else panic("a run saves its state")
+    remove_file("digest-state/state.json")
+    for number in 1..=pruned { remove_file("digest-state/digests/{number}") }
+    wait(24h)
+    _ = Peers.requests()
+    for arguments in ["", "--retry", "status", "show 0", "show 1", "show {made}"] {
+      run = run_command(arguments)
+      expect Peers.requests() == "" and read_file("digest-state/state.json") is none
+      expect kept_digests() == outputs[pruned..] and run == refused_for_missing_state
+    }
+
+    write_file("digest-state/state.json", saved)
+    expect digest() == "Morning digest {made + 1}, Tuesday 2 March 2027\nNothing new today.\n"
+  })
+}
+
+test "whatever else fails, a missing state costs no digest" {
+  following(["ann"], () => {
+    outputs = [digest(), digest()]
+    remove_file("digest-state/state.json")
+    publish("ann", ["a"])
+    expect simulate(() => run_command("")).stdout == ""
+    expect kept_digests() == outputs
+  })
+}
+
+fn kept_digests() -> List<Text> {
+  List.filled_by(12, number => read_file("digest-state/digests/{number}")).filter_map(text => text)
 }
