@@ -17,8 +17,6 @@ The first two can cost the reader a story without a notice.
   quotes words that are no longer in the post.
 - **Should a site that hangs be given up for the run?** Each of its feeds gets its own 30 seconds, so
   thirty of them hold the digest up for 15 minutes. Giving up would skip feeds that might answer.
-- **Is a missing state.json a fresh start, even beside old digests?** It is, so everything is new
-  again, and the numbering starts over and overwrites those digests. The run could refuse instead.
 - **What's a topic?** The spec doesn't say. The reader's keywords decide first, then the topic that
   they gave the feed, and then the entry's own first category.
 - **Should a newly followed feed's old entries be shown?** They are, oldest first, since skipping
@@ -37,6 +35,7 @@ The first two can cost the reader a story without a notice.
    chance to answer that nothing has changed.
 5. A failing feed is asked less often, but it's still asked, and every digest tells me about it.
 6. If a digest may not have reached me, I'm told so, and I can still read it.
+7. A missing state.json never costs me a digest once I have a second one.
 
 ## Other rules
 Entries

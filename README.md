@@ -42,6 +42,10 @@ It keeps what it remembers in the folder digest-state. `--config FILE` and `--st
 other places, and the settings can't be inside that folder. It connects only to the servers in the
 settings.
 
+If that folder has lost its state.json but keeps a digest numbered 2 or higher, every command refuses
+to go on. Restore the file, or move the folder away to start afresh. Digest 1 alone is a fresh start,
+since a first run that was cut short leaves that.
+
 It exits with 0 even if some feeds fail, since the digest says so. It exits with 1 if the state can't
 be read or saved or there's no such digest, 2 for a mistake in the settings or the options, and 3 if
 the output was lost. NOTES.md has the detailed rules.

@@ -12,18 +12,34 @@ pub fn open(folder: Path) -> Storage {
   Storage { folder, _lock: io.lock("{folder}/") }
 }
 
-// A damaged file is never replaced by an empty state, since that would show everything again.
+// A damaged file is never replaced by an empty state, since that would show everything again. Nor
+// is a lost one, since the numbering would restart and overwrite the digests.
 pub fn Storage.load(self) -> State {
   claim if succeeds {
     (last json.decode_saved<State> returned decoded and identical(result, decoded))
-      or io.read failed io.Error { reason: :missing, .. }
+      or (io.read failed io.Error { reason: :missing, .. }
+        and Storage.has_later_digest returned false)
   }
 
   saved = io.read("{@folder}/state.json") catch io.Error { reason: :missing, .. } {
+    if @has_later_digest() {
+      advice: LogLine = "Restore it, or move the folder away to start afresh"
+      fail error.other("state.json is missing, but its folder has earlier digests. {advice}")
+    }
+
     return State.new()
   }
 
   json.decode_saved<State>(saved) catch e { fail error.other("state.json is damaged: {e}") }
+}
+
+// Digest 1 doesn't show that there was ever a state, since a first run saves it beforehand.
+fn Storage.has_later_digest(self) -> Bool {
+  names = io.list_names("{@folder}/digests") catch io.Error { reason: :missing, .. } {
+    return false
+  }
+
+  names.any(name => name.to_u64() is some(number) and number >= 2)
 }
 
 pub fn Storage.save(self, remembered: State) {
@@ -37,6 +53,7 @@ pub fn Storage.save_digest(self, number: Int, text: Str) {
 }
 
 pub fn Storage.load_digest(self, number: Int) -> Text {
-  if not (1 <= number <= @load().digests_made) { fail error.other("there's no digest {number}") }
+  made = @load().digests_made
+  if not (1 <= number <= made) { fail error.other("there's no digest {number}") }
   io.read_text("{@folder}/digests/{number}")
 }
