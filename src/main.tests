@@ -3,6 +3,7 @@
 import json
 import tasks
 import time
+import web
 import server/scenarios {
   CommandResult, FakeResponse, PeerRequest, Peers, peer_address, read_file, remove_file,
   run_command, start_command, wait, write_file,
@@ -81,12 +82,23 @@ fn Sites.set_failure(edit self, name: Str, failure: FakeResponse?) {
   @blogs.get_or_insert(name, Blog {}).failure = failure
 }
 
+fn Sites.hang(edit self, names: [Str]) {
+  for name in names {
+    @set_failure(name, FakeResponse { body: "<feed/>", delay_ms: 40_000 })
+  }
+}
+
 fn Sites.turn_away_once(edit self, seconds: Int) {
   @next_responses.push(FakeResponse { status: 429, headers: [("retry-after", "{seconds}")] })
 }
 
 // Returns the requests since the last call, sorted.
 fn Sites.requests(edit self) -> Text { replace(edit @log, []).sorted().join(" ") }
+
+// Like `requests`, but returns just the blogs' names, in the order in which they were asked.
+fn Sites.turns(edit self) -> List<Text> {
+  replace(edit @log, []).map(line => Text(line.cut(':').0))
+}
 
 with Peers = Sites {}
 
@@ -460,6 +472,38 @@ test "a feed that hangs is given up after thirty seconds, and reported" {
     started = Clock.now()
     expect notices_in(digest()).contains("{address_of("ann")} has been failing")
     expect 30s <= Clock.now() - started < 31s
+  })
+}
+
+fn left_notice(blog: Str) -> Text {
+  "{address_of(blog)} wasn't asked, because its site isn't answering."
+}
+
+test "a site is left after three requests run out of time, and its other feeds go first next time" {
+  following(["a", "b", "c", "d", "e", "zed"], () => {
+    for blog in ["d", "e", "zed"] { publish(blog, [blog]) }
+    Peers.hang(["a", "b", "c"])
+    started = Clock.now()
+    output = digest()
+    expect Peers.turns().filter(blog => blog != "zed") == ["a", "b", "c"]
+    expect 90s <= Clock.now() - started < 91s and titles_in(output) == "zed"
+    failures = ["a", "b", "c"].map(blog => {
+      "{address_of(blog)} has been failing since 2027-03-01: {web.SendResult.timed_out.describe()}. "
+        + "It's next asked in 2 days, or when you pass --retry."
+    })
+
+    expect notices_in(output) == (failures + [left_notice("d"), left_notice("e")]).join(" ! ")
+    retried = digest("--retry")
+    expect Peers.turns() == ["d", "e", "a", "b", "c"]
+    expect titles_in(retried) == "d, e" and notices_in(retried) == failures.join(" ! ")
+  })
+}
+
+test "a site isn't left if it answers between the requests that run out of time" {
+  following(["a", "b", "c", "d", "e"], () => {
+    Peers.hang(["a", "b", "d"])
+    expect not notices_in(digest()).contains("wasn't asked")
+    expect Peers.turns() == ["a", "b", "c", "d", "e"]
   })
 }
 
