@@ -15,8 +15,6 @@ The first two can cost the reader a story without a notice.
   that's renumbered and touched up between two requests is shown as new again.
 - **Should a revision be withdrawn if the author undoes it while it waits?** It's still shown, and
   quotes words that are no longer in the post.
-- **Should a site that hangs be given up for the run?** Each of its feeds gets its own 30 seconds, so
-  thirty of them hold the digest up for 15 minutes. Giving up would skip feeds that might answer.
 - **What's a topic?** The spec doesn't say. The reader's keywords decide first, then the topic that
   they gave the feed, and then the entry's own first category.
 - **Should a newly followed feed's old entries be shown?** They are, oldest first, since skipping
@@ -36,6 +34,8 @@ The first two can cost the reader a story without a notice.
 5. A failing feed is asked less often, but it's still asked, and every digest tells me about it.
 6. If a digest may not have reached me, I'm told so, and I can still read it.
 7. A missing state.json never costs me a digest once I have a second one.
+8. Every due feed gets its turn in some run, however many of its site's feeds hang, and the digest
+   names each feed that was left.
 
 ## Other rules
 Entries
@@ -75,6 +75,11 @@ Asking
 - Failing again on the same day doesn't lengthen the wait, and one success ends it. Even a feed that
   answers 410 is still asked.
 - Blogs under one domain are one site, which gets one request at a time.
+- Once three requests in a row to a site have run out of time, whether in connecting or before or
+  during the answer, it's left for the rest of the run. Any other outcome starts the count again.
+- A feed that was left keeps its schedule, and no pause is set. The next run that asks it does so
+  before the site's others, the longest left first, also under `--retry`. It has its notice in the
+  digest of each run that leaves it, as well as a failing feed's notice if it was already failing.
 - After a 429, or a 503 with Retry-After, a pause of up to a minute is waited out once. Otherwise the
   whole site is left for as long as it asks (an hour by default, 30 days at most), even under `--retry`.
   That's counted from when the run's last answer came. `status` and failing feeds' notices give its end.

@@ -11,6 +11,7 @@ pub type Answer =
   | fetched(Feed, Validators)
   | unchanged
   | failed(reason: Text)
+  | timed_out(reason: Text)
   // The site wants fewer requests. It may say for how long.
   | turned_away(reason: Text, pause: Duration?)
 
@@ -42,8 +43,18 @@ pub fn ask(origins: [Url], address: Str, validators: Validators) -> Answer {
     return :failed("its answer is too large (the limit is {max_mebibytes} MiB)")
   }
 
+  if has_timed_out(result) { return :timed_out(result.describe()) }
   :response(response) = result else return :failed(result.describe())
   read_response(response, address, validators, Clock.now())
+}
+
+// Time can run out while connecting, even after a redirect, or before or during the answer.
+fn has_timed_out(sent: web.SendResult) -> Bool {
+  match sent {
+    :not_sent(:timed_out) | :lost(:redirect_not_sent(:timed_out)) | :timed_out => true
+    :truncated(_, cause) => cause is :timed_out | :stalled | :out_of_time
+    else => false
+  }
 }
 
 fn read_response(response: web.Response, address: Str, sent: Validators, now: Moment) -> Answer {

@@ -30,9 +30,18 @@ test "each failure has a reason for the reader" {
   expect answer_to(web.reply(404)) == :failed("the server answered 404")
   expect answer_to(web.reply(200, "<html></html>"))
     == :failed("its answer isn't an RSS or Atom feed")
-  expect answer_to(:timed_out) is :failed(_)
+  expect answer_to(:timed_out) == :timed_out("no response in time")
   expect answer_to(web.reply(301, "", [("location", "//new.example/rss")]))
     == :failed("it redirects to https://new.example/rss, so check its address in your settings")
+}
+
+test "running out of time at any stage is told apart from a connection that breaks" {
+  late: web.SendResult =
+    each(:not_sent(:timed_out), :lost(:redirect_not_sent(:timed_out)), :truncated(200, :timed_out))
+  broken: web.SendResult =
+    each(:not_sent(:refused(:not_listening)), :lost(:no_response), :truncated(200, :ended_early))
+  expect answer_to(late) == :timed_out(late.describe())
+  expect answer_to(broken) == :failed(broken.describe())
 }
 
 test "a site can ask for a pause, of up to thirty days" {

@@ -15,7 +15,8 @@ pub data Digest {
   stories: List<Story> = [],
   carried_over: Size = 0,
   failing: List<FailingFeed> = [],
-  postponed: List<Text> = [],  // the addresses of feeds that were due, and weren't asked
+  postponed: List<Text> = [],  // the addresses of due feeds whose sites want a pause
+  left: List<Text> = [],       // those of feeds that weren't asked because their sites hung
   unfollowed: List<Text> = [],
   undelivered: List<Int> = [],  // the numbers of earlier digests whose printing may have failed
 }
@@ -48,6 +49,7 @@ fn Digest.notices(self) -> List<Text> {
   )
     + @failing.map(describe_failure)
     + @postponed.map(address => "{address} wasn't asked, because its site wants a pause.")
+    + @left.map(address => "{address} wasn't asked, because its site isn't answering.")
     + @unfollowed.map(address => "{address} has left your settings, so it's no longer asked.")
 }
 

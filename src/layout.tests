@@ -53,7 +53,7 @@ fn addresses(site: Str, count: Few) -> List<Text> {
 
 test "every story, feed and lost digest that a digest is given is named once in its text" (
   topics: List<Few>,
-  counts: [Few; 4],
+  counts: [Few; 5],
   name: Text?,
   reason: Text,
 ) {
@@ -65,6 +65,7 @@ test "every story, feed and lost digest that a digest is given is named once in 
     failing: addresses("failing", counts[0])
       .map(address => FailingFeed { name: name else address, address, trouble, days_left: 2 }),
     postponed: addresses("postponed", counts[1]),
+    left: addresses("left", counts[4]),
     unfollowed: addresses("unfollowed", counts[2]),
     undelivered: List.filled_by(counts[3], at => at + 1),
   }
@@ -77,6 +78,7 @@ test "every story, feed and lost digest that a digest is given is named once in 
   }
 
   for address in digest.postponed { expect text.count("! {address} wasn't asked") == 1 }
+  for address in digest.left { expect text.count("! {address} wasn't asked") == 1 }
   for address in digest.unfollowed { expect text.count("! {address} has left your settings") == 1 }
   for number in digest.undelivered { expect text.count("! Digest {number} may not have") == 1 }
 }

@@ -63,7 +63,7 @@ fn make_digest(store: Storage, wanted: Config, morning: Morning, retry: Bool) {
       }
   }
 
-  claim before State.next_digest(_, room, _) { room == wanted.stories_per_digest }
+  claim before State.next_digest(_, room, _, _) { room == wanted.stories_per_digest }
 
   // Nothing is recorded as shown until there's a copy to read if the printing fails.
   claim before Storage.save(_, saved) {
@@ -79,7 +79,10 @@ fn make_digest(store: Storage, wanted: Config, morning: Morning, retry: Bool) {
   }
 
   // The feeds to ask are just those that were chosen, and all that they send is taken in.
-  claim before State.take_in(_, replies, _, _) { last polling.ask_all returned replies }
+  claim before State.take_in(_, replies, _, _) {
+    last polling.ask_all returned round and replies == round.replies
+  }
+
   claim before polling.ask_all(_, due, _) {
     last State.due(_, wanted.subscriptions, morning, retry) returned due
   }
@@ -95,16 +98,24 @@ fn make_digest(store: Storage, wanted: Config, morning: Morning, retry: Bool) {
   // worked within the last week, the digest names it.
   claim before Digest.text(digest) {
     last Storage.load returned was
-      and last polling.ask_all returned replies
+      and last polling.ask_all returned round
       and every feed in wanted.subscriptions {
         is_named_as_failing = digest.failing.any(told => told.address == feed.address)
-        match state.last_answer(replies, feed.address) {
+        match state.last_answer(round.replies, feed.address) {
           some(answer) => answer.is_success() or is_named_as_failing
           none => was.is_resting(feed.address, morning.today)
             or is_named_as_failing
             or digest.postponed.has(feed.address)
+            or digest.left.has(feed.address)
         }
       }
+  }
+
+  // It names each feed that was left because its site hung, even one that wasn't due.
+  claim before Digest.text(digest) {
+    last polling.ask_all returned round and every feed in wanted.subscriptions {
+      if round.left.has(feed) { digest.left.has(feed.address) }
+    }
   }
 
   // It also names each feed that has left the settings, and each digest that may have been lost.
@@ -121,12 +132,13 @@ fn make_digest(store: Storage, wanted: Config, morning: Morning, retry: Bool) {
   var remembered = store.load()
   remembered.follow(wanted.subscriptions)
   due = remembered.due(wanted.subscriptions, morning, retry)
-  replies = polling.ask_all(wanted.origins, due, remembered)
+  round = polling.ask_all(wanted.origins, due, remembered)
+  remembered.record_turns(round)
 
   // Asking can take minutes, which mustn't count toward a pause that a site has just asked for.
   after_asking = Morning { ..morning, now: Clock.now() }
-  remembered.take_in(replies, wanted.topics, after_asking)
-  digest = remembered.next_digest(wanted.stories_per_digest, after_asking)
+  remembered.take_in(round.replies, wanted.topics, after_asking)
+  digest = remembered.next_digest(wanted.stories_per_digest, after_asking, round.left)
   text = digest.text()
   store.save_digest(digest.number, text)
   store.save(remembered)

@@ -25,6 +25,9 @@ pub type State {
   pub readonly followed: List<Text> = [],  // the addresses that are in the settings
   unfollowed: List<Text> = [],  // those that have left the settings since the last digest
   paused_until: Map<Text, Moment> = Map(),  // by site
+  // For each feed that was left and hasn't been asked since, how many digests there were when it
+  // was first left.
+  left_since: Map<Text, Int> = Map(),
   pub readonly queue: Backlog = Backlog.new(),
   pub readonly digests_made: Size = 0,
   pub readonly last_delivered: Size = 0,  // the number of the last digest that was printed in full
@@ -44,6 +47,9 @@ pub FeedState is Json
 
 pub data Subscription { address: Text, topic: Text? = none }
 pub data Reply { feed: Subscription, answer: Answer }
+
+// What came of a run's requests. `left` has the feeds that weren't asked because their sites hung.
+pub data Round { replies: List<Reply>, left: List<Subscription> = [] }
 
 // The time of a run. `today` is in the reader's time zone.
 pub data Morning { now: Moment, today: Date }
@@ -97,7 +103,8 @@ pub fn State.follow(edit self, subscriptions: [Subscription]) {
 }
 
 // Returns the feeds to ask. With `retry`, the reader has asked for those that are failing too.
-// Those that have waited longest go first, so that a site's rate limit can't starve the same ones.
+// Those that were left go first, and otherwise those that have waited longest, so that neither a
+// site's hanging feeds nor its rate limit can starve the same ones.
 pub fn State.due(
   self,
   subscriptions: [Subscription],
@@ -115,8 +122,20 @@ pub fn State.due(
     if is_wanted and not @is_paused(feed.address, morning.now) { due.push(feed) }
   }
 
-  due.sort_by(feed => @feed(feed.address).schedule.last_asked?.day_number() else Int.min_value())
+  due.sort_by(feed => {
+    last_asked = @feed(feed.address).schedule.last_asked?.day_number() else Int.min_value()
+    (@left_since.get(feed.address) else Int.max_value(), last_asked)
+  })
+
   due
+}
+
+// A feed that's left again keeps its place in line, until it's asked.
+pub fn State.record_turns(edit self, round: Round) {
+  claim identical(self, State { ..old self, left_since: @left_since })
+
+  for reply in round.replies { _ = @left_since.swap_remove(reply.feed.address) }
+  for feed in round.left { _ = @left_since.get_or_insert(feed.address, @digests_made) }
 }
 
 pub spec fn State.is_worth_asking(self, address: Text, morning: Morning, retry: Bool) -> Bool {
@@ -268,7 +287,13 @@ fn update_feeds(
   sightings
 }
 
-pub fn State.next_digest(edit self, room: Int, morning: Morning) -> Digest {
+// `left` has the feeds that were left in this run.
+pub fn State.next_digest(
+  edit self,
+  room: Int,
+  morning: Morning,
+  left: [Subscription] = [],
+) -> Digest {
   require room >= 1
   claim result.stories.size == min(room, (old @queue).waiting.size)
   claim result.stories + @queue.waiting == (old @queue).waiting
@@ -287,8 +312,12 @@ pub fn State.next_digest(edit self, room: Int, morning: Morning) -> Digest {
   // So they are of each that was due and wasn't asked.
   claim every address in @followed {
     if @known.get(address) is some(feed) and feed.schedule.is_due(morning.today) {
-      result.postponed.has(address)
+      result.postponed.has(address) or left.any(other => other.address == address)
     }
+  }
+
+  claim every address in @followed {
+    result.left.has(address) == left.any(feed => feed.address == address)
   }
 
   claim result.unfollowed == old @unfollowed
@@ -301,13 +330,17 @@ pub fn State.next_digest(edit self, room: Int, morning: Morning) -> Digest {
   undelivered = List.filled_by(@digests_made - @last_delivered, at => @last_delivered + 1 + at)
   @digests_made += 1
   shown = @queue.next_digest(min(room, @queue.waiting.size))
+  left_addresses = Set.of(left.map(feed => feed.address))
   Digest {
     number: @digests_made,
     date: morning.today,
     stories: shown,
     carried_over: @queue.waiting.size,
     failing: @failing(morning),
-    postponed: @followed.filter(address => @feed(address).schedule.is_due(morning.today)),
+    postponed: @followed.filter(address => {
+      @feed(address).schedule.is_due(morning.today) and not left_addresses.has(address)
+    }),
+    left: @followed.filter(address => left_addresses.has(address)),
     unfollowed: replace(edit @unfollowed, []),
     undelivered,
   }
@@ -364,7 +397,7 @@ fn FeedState.take_in(
 
   var sightings = List<Sighting>()
   match reply.answer {
-    :failed(reason) => @schedule.record_failure(morning.today, reason)
+    :failed(reason) | :timed_out(reason) => @schedule.record_failure(morning.today, reason)
     :turned_away(reason, pause) => {
       days = (pause else 0s).round_up(24h) / 24h
       @schedule.record_failure(morning.today, reason, max(days, 1))
