@@ -262,6 +262,16 @@ test "a post that takes the id, link and date of one that has moved is new" {
   })
 }
 
+test "a feed at an https address is asked" {
+  following([], () => {
+    write_file("feeds.json", settings_for(["ann"]).replace("http://", "https://"))
+    expect digest("status").contains("https://")
+    publish("ann", ["a"])
+    output = digest()
+    expect titles_in(output) == "a" and notices_in(output) == ""
+  })
+}
+
 test "only due feeds are asked, and conditionally" {
   following(["ann", "zed"], () => {
     publish("ann", ["a"])
