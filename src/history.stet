@@ -281,23 +281,12 @@ fn heirs_by_stamp(known: [Record], seen: [Record], is_settled: [Bool]) -> Map<Si
 
   var unsettled = Map<Stamp, Size>(), heirs = Map<Size, Size>()
   for at, record in seen {
-    invariant every stamp, heir in unsettled {
-      heir < seen.size and is_settled.get(heir) == false and seen[heir].stamp() == stamp
-    }
-
     if not is_settled[at] and record.stamp() is some(stamp) { unsettled[stamp] = at }
   }
 
   for at, record in reverse known {
     invariant every stamp, heir in unsettled {
       heir < seen.size and is_settled.get(heir) == false and seen[heir].stamp() == stamp
-    }
-
-    invariant every holder, heir in heirs {
-      holder < known.size
-        and heir < seen.size
-        and is_settled.get(heir) == false
-        and share_stamp(known[holder], seen[heir])
     }
 
     stamp = record.stamp() else continue

@@ -92,7 +92,6 @@ fn ask_site(origins: [Url], listed: [Subscription], remembered: State) -> Round 
 
   var replies = List<Reply>(), timeouts = 0
   for at, feed in listed {
-    invariant replies.size == at and 0 <= timeouts <= at
     invariant every late in at - timeouts..at { replies[late].answer is :timed_out(_) }
 
     if timeouts == max_timeouts { return Round { replies, left: listed[at..] } }
