@@ -39,11 +39,12 @@ def start_site():
     return f"http://127.0.0.1:{server.server_port}"
 
 
+def item(title, link, text, more=""):
+    return f"<item><title>{title}</title><link>{link}</link><description>{text}</description>{more}</item>"
+
+
 def rss(items):
-    entries = "".join(
-        f"<item><title>{title}</title><link>{link}</link><description>{text}</description></item>"
-        for title, link, text in items
-    )
+    entries = "".join(item(*fields) for fields in items)
     return f"<rss><channel><title>Blog</title>{entries}</channel></rss>".encode()
 
 
@@ -97,6 +98,14 @@ assert 0.95 * MAX_FEED_BYTES < len(documents["/big"]) < MAX_FEED_BYTES
 assert summary(digest("the largest feed", "big")) == "109000 new, 0 revised."
 documents["/big"] = rss((f"p{n}", f"/{n + 1}", prose(f"p{n}", 8)) for n in range(-1, 109_000))
 assert summary(digest("renumbered", "big", is_next_day=True)) == "1 new, 0 revised."
+
+# The largest feed with ids and dates, whose entries then keep only those and their one link.
+now = time.strftime("%Y-%m-%dT%H:%M:%SZ", time.gmtime())  # so that it's due again the next day
+stamps = [f"<guid>{n}</guid><pubDate>{now}</pubDate>" for n in range(80_000)]
+for stem, expected in [("p", "80000 new, 0 revised."), ("q", "0 new, 80000 revised.")]:
+    documents["/big"] = rss((f"{stem}{n}", "/", prose(f"{stem}{n}", 8), s) for n, s in enumerate(stamps))
+    assert 0.95 * MAX_FEED_BYTES < len(documents["/big"]) < MAX_FEED_BYTES
+    assert summary(digest("the largest dated feed", "dated", is_next_day=stem == "q")) == expected
 
 # The longest entry, which is then rewritten.
 documents["/big"] = rss([("long", "/long", prose("a", 1_700_000))])
