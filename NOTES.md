@@ -1,28 +1,9 @@
 # Notes
 
 ## Open questions
-The first two can cost the reader a story without a notice.
-- **Are episodes with one link and one description different entries?** By the spec they're the same,
-  so of a podcast that links every episode to its home page with a fixed blurb, only the first is
-  shown. Counting the title would show them all, but a retitled post would then be new twice.
-- **Is a rewrite with a new date a new post?** With the same id, link and title it's a revision. So a
-  "Daily notes" page that's overwritten each day is shown as revised, and replaces an earlier day's
-  story that's still waiting. Calling it new would lose nothing, but would mislabel real rewrites.
-- **Does a feed keep its history when its address changes?** No, since nothing says that the two
-  addresses are one feed. If its links change too, as from http to https, all of its posts are new
-  again. If they don't, an edit made during the move isn't reported. A setting could name the old one.
-- **Should an untitled post be recognized by its wording alone?** Not unless it's identical, so one
-  that's renumbered and touched up between two requests is shown as new again.
-- **Should a revision be withdrawn if the author undoes it while it waits?** It's still shown, and
-  quotes words that are no longer in the post.
-- **What's a topic?** The spec doesn't say. The reader's keywords decide first, then the topic that
-  they gave the feed, and then the entry's own first category.
-- **Should a newly followed feed's old entries be shown?** They are, oldest first, since skipping
-  them would lose stories. With dozens of feeds, the first backlog takes a while to read.
-- **Is the title part of an entry's "text"?** Only if the entry has no link or no body. So retitling
-  never brings back one that has both, but one with no body is new again if half its title changes,
-  unless it keeps its id, link and date.
-- **Is a digest once a day?** Each run makes one, so a second run shows more of the backlog.
+- **Should an id, link and date outrank the wording?** They don't. If a post is withdrawn, and another
+  with the same date moves up to its id and link, that one stays the post that its wording shows it
+  to be. Taking it for a version of the withdrawn one would bring it back, against rule 3.
 
 ## Rules that must always hold
 1. I'm never shown an entry with the same link and text as new twice, even after a crash.
@@ -38,14 +19,27 @@ The first two can cost the reader a story without a notice.
    names each feed that was left.
 
 ## Other rules
+These are settled.
+
 Entries
 - With the same link and text, an entry is the same one, in any feed. Markup and spacing don't count.
+  So of episodes with one link and one description, only the first is shown.
+- The title is part of the text only if the entry has no link or no body. So retitling never brings
+  back one that has both, but one with no body is new again if half its title changes, unless it keeps
+  its id, link and date.
 - Otherwise, two entries that both have an id and a date, and differ in both, are different posts.
 - Otherwise it's a version of an earlier entry if two of its id, link, title and wording agree, or
   three if their dates differ. One of those has to be the title or the wording.
 - An entry with an earlier one's id, link and exact date, all three present, is a version of the last
   one to have had them, unless another entry that the feed now lists is recognized as that one. If
   its wording shows that it's some other earlier post that has moved there, it stays that post.
+- A rewrite with the same id, link and title is a revision even with a new date, and replaces an
+  earlier version's story that's still waiting.
+- An undated post that's like one that has left its feed is a version of it, even with its own id.
+- An untitled post is recognized by its wording alone only if that's identical, so one that's
+  renumbered and touched up between two requests is new again.
+- A feed's history doesn't follow it to a new address. If its links change too, all of its posts are
+  new again. If they don't, an edit made during the move isn't reported.
 - A feed's latest entries can be recognized that way, up to 100 more than it has ever listed at once.
   Links and texts that were shown are remembered forever.
 - With no body, an entry's title is its wording too. But its id or link has to agree if it has neither
@@ -57,11 +51,16 @@ Entries
 - An edit is substantial if it changes 20 words, or at least 3 that are a fifth of the text. Case and
   punctuation don't count. Touch-ups add up from the last version that was new or revised.
 - A story that changes while it waits keeps its place, and is still new if it was.
+- A revision that's undone while it waits is still shown, and quotes words that have left the post.
 - An edit that goes back to a link and text that were shown isn't reported.
 
 Digests
+- Each run makes one digest, so a second run shows more of the backlog.
+- A newly followed feed's old entries are all shown.
 - A run's stories join the queue oldest first, and ties follow the order of the settings. An entry
   with no date, or a future one, counts as published at the time of the run.
+- A story's topic comes from the reader's keywords, or else the topic that they gave the feed, or else
+  the entry's own first category.
 - A keyword matches whole words in the title or the categories, in any case, and the first topic that
   matches wins. A story with no topic goes under "Other". Its topic is chosen when it's queued.
 - Topics come in the order of their first stories, and notices come last.

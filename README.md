@@ -42,13 +42,44 @@ It keeps what it remembers in the folder digest-state. `--config FILE` and `--st
 other places, and the settings can't be inside that folder. It connects only to the servers in the
 settings.
 
-If that folder has lost its state.json but keeps a digest numbered 2 or higher, every command refuses
+Once three requests in a row to a site have run out of time, its other feeds are left for a later run,
+which asks them first. The digest names each one.
+
+If the folder has lost its state.json but keeps a digest numbered 2 or higher, every command refuses
 to go on. Restore the file, or move the folder away to start afresh. Digest 1 alone is a fresh start,
 since a first run that was cut short leaves that.
 
 It exits with 0 even if some feeds fail, since the digest says so. It exits with 1 if the state can't
 be read or saved or there's no such digest, 2 for a mistake in the settings or the options, and 3 if
 the output was lost. NOTES.md has the detailed rules.
+
+## Posts that can be hidden or repeated
+
+Feeds don't reliably say which post is which, so some are misjudged, and the digest doesn't say so.
+
+A new post can be hidden, or be shown as a revision of an earlier one and replace it if it's waiting:
+- In a feed that repeats a link and text, whatever the id and date. Of episodes with one link and
+  description you get the first, and you miss a forecast that reads just as an earlier day's did.
+- In a feed of look-alike posts, unless each has both an id and a date of its own. That covers undated
+  posts from a template, a forecast that lacks or reuses its id or its date, and a feed's second
+  undated picture with the same title as its first.
+- On a page that's overwritten under one id, link and title, even with a new date.
+- In a feed that gives a new post the id, link and exact date of one that it no longer lists, as when
+  it numbers its posts from the top and dates them only by the day.
+- If another feed has had a post with the same link, title and date.
+
+An old post can be shown as new again, though never with the same link and text:
+- In a feed that changes both its id and its date when it's edited or moved, even for a typo.
+- If most of its text and its title change, unless it keeps an id, a link and a date. With no body,
+  half of its title is enough.
+- If it's untitled, and is renumbered and touched up at once.
+- If it's renumbered and little else singles it out, as with an untitled or look-alike picture, a post
+  that's mostly rewritten too, or an edited one among over 16 with its title.
+- If it comes back edited or moved after so many later posts that its feed has forgotten it.
+- If its feed's address changes along with its links, as from http to https.
+
+Two feeds that give different texts for a post may both report one edit. An edit back to a version
+that you've seen isn't reported, and one that's undone while it waits is still shown.
 
 ## What's proved
 
@@ -68,11 +99,13 @@ Stories
 - An entry is queued unless it has been before, it may be a version of one that its feed had, it's a
   touch-up that some feed has carried, or another feed has a post with its link, title and date.
   That one of those feeds' copies is queued is only tested.
-- To count as a version, an entry needs the same fingerprint, the same title or wording that's
-  alike, and two blank wordings are alike. An id and a link are never enough. The proofs would let
-  any such entry be hidden, or be shown as new if its link or text has changed. Judging whether
-  wording is alike, finding the right earlier version, and so whether an entry is new, revised or
-  left out, are only tested.
+- To count as a version, an entry needs the same fingerprint, the same title, wording that's alike
+  (as two blank wordings are), or the same id, link and date. An id and a link alone are never enough.
+  An entry is judged new to its feed if its id, date and fingerprint all differ from those of each
+  one that's remembered, and none of the ids or dates is missing. Otherwise the proofs would let any
+  possible version be hidden, or be shown as new if its link or text has changed. Judging whether
+  wording is alike, finding the right earlier version, even by its id, link and date, and so whether
+  an entry is new, revised or left out, are only tested.
 - An edit that adds and removes at most two words is never substantial, and one that adds twenty
   always is. Counting the words is only tested.
 
@@ -82,12 +115,13 @@ only tested.
 Feeds
 - No feed is dropped without telling the reader. For each feed in the settings, either it gave a
   good answer in this run, or it wasn't asked and gave one the last time, under a week ago, or the
-  digest lists it as failing or put off. One that has left the settings is listed too. Telling a
+  digest lists it as failing or not asked. One that has left the settings is listed too. Telling a
   good answer from a bad one is only tested.
 - The feeds that are asked are those that are due, and under `--retry` those that are failing. The
-  only ones left out are on a site that's paused, or that turns us away during the run. A pause that
-  ends over 30 days from now is never obeyed. Which feeds share a site, and setting a pause, are
-  only tested.
+  only ones left out are on a site that's paused, that turns us away during the run, or whose last
+  three feeds ran out of time. The digest lists each feed that was left for that last reason. A pause
+  that ends over 30 days from now is never obeyed. Which feeds share a site, setting a pause, that a
+  hanging site is always left, and that each feed that was left gets its turn, are only tested.
 - Each request is given the feed's stored validators, such as its ETag, and each version that's read
   replaces them. Putting them in the headers is only tested.
 - A failed answer marks its feed as failing, and a good one ends that. A failing feed waits longer
@@ -97,7 +131,8 @@ Feeds
 Delivery
 - A digest is printed only after a copy of it and the state have been saved, and counts as delivered
   only after it's printed. It lists every digest since the last one that was delivered.
-- A run only starts from an empty state if there's no saved one, and not if it's unreadable.
+- A run only starts from an empty state if there's no saved one, and not if it's unreadable or a
+  digest numbered 2 or higher was found. Finding those is only tested.
 
 ## What's only tested
 
@@ -107,12 +142,13 @@ Delivery
 - Recognizing entries. src/mornings.tests draws mornings on which three feeds publish, edit,
   withdraw and renumber posts while stories wait, and compares each digest with a model's. It also
   draws posts that several feeds carry. src/history.tests draws posts with blank or shared titles, or
-  no body. NOTES.md's open questions list the kinds of feed that are still misjudged.
+  no body, look-alikes with their own ids and dates, and edits under one id, link and date.
 - The whole command, against fake sites, with two runs at once, and with crashes, power cuts and
-  disk and network faults in a first run and in a later one. test/sites.py runs the built program
-  over real HTTP, on sixty feeds and on the largest feed allowed.
+  disk and network faults in a first run, a later one and one with no state.json. Drawn runs in which
+  feeds hang are compared with a model's order of requests. test/sites.py runs the built program over
+  real HTTP, on sixty feeds and on the largest feed allowed.
 
-HTTPS isn't tested, and it isn't proved that a run never panics.
+HTTPS is only tested against a fake site, and it isn't proved that a run never panics.
 
 ## What's checked at run time
 
