@@ -164,6 +164,14 @@ test "episodes that keep their id, link and date aren't mixed up when their titl
   }
 }
 
+test "of two listed posts with one link and text, either can be touched up" {
+  twins = [2, 1].map(day => Entry { ..post("Forecast", day, day), link: "today" })
+  var now = copy twins
+  edited = each(0, 1)
+  now[edited].text.add(" oops")
+  expect after(twins, now) == if edited == 0 { "touched same" } else { "same touched" }
+}
+
 test "two wordings agree if most of the longer is in both" {
   moved = [100, 101, 399, 400].map(size => {
     after([post("a", 1)], [Entry { ..post("a", 2), text: prose("a", size) }])
