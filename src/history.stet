@@ -256,6 +256,8 @@ fn match_up(known: [Record], seen: [Record]) -> List<Size?> {
   matches
 }
 
+// Of several records with its fingerprint, an entry takes the one with its id, which leaves the
+// others for their own entries.
 fn exact_matches(known: [Record], seen: [Record]) -> List<Size?> {
   claim result.size == seen.size
   claim every at, found in result {
@@ -265,9 +267,13 @@ fn exact_matches(known: [Record], seen: [Record]) -> List<Size?> {
     }
   }
 
-  var by_fingerprint = Map<Fingerprint, Size>()
-  for at, record in known { by_fingerprint[record.latest] = at }
-  seen.map(record => by_fingerprint.get(record.latest))
+  var by_fingerprint = Map<Fingerprint, Size>(), by_both = Map<(Fingerprint, Text), Size>()
+  for at, record in known {
+    by_fingerprint[record.latest] = at
+    by_both[(record.latest, record.id)] = at
+  }
+
+  seen.map(record => by_both.get((record.latest, record.id)) else by_fingerprint.get(record.latest))
 }
 
 // For each entry that isn't settled, maps the last record to have had its stamp to that entry.
