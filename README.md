@@ -64,8 +64,8 @@ A new post can be hidden, or be shown as a revision of an earlier one and replac
   posts from a template, a forecast that lacks or reuses its id or its date, and a feed's second
   undated picture with the same title as its first.
 - On a page that's overwritten under one id, link and title, even with a new date.
-- In a feed that gives a new post the id, link and exact date of one that it no longer lists, as when
-  it numbers its posts from the top and dates them only by the day.
+- In a feed that gives a new post the id, link and exact date of one that has left it or can no
+  longer be recognized, as when it numbers its posts from the top and dates them only by the day.
 - If another feed has had a post with the same link, title and date.
 
 An old post can be shown as new again, though never with the same link and text:
