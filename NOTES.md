@@ -1,15 +1,19 @@
 # Notes
 
 ## Open questions
-- **Should an id, link and date outrank the wording?** They don't. If a post is withdrawn, and another
-  with the same date moves up to its id and link, that one stays the post that its wording shows it
-  to be. Taking it for a version of the withdrawn one would bring it back, against rule 3.
+- **Should every substantial edit take a story off the shelf?** One doesn't if its link and text
+  already have a story, as when a shelved revision is undone, or a second feed catches up with the
+  shelved version. Queuing that would repeat or double a story, against rules 1 and 9, so the shelved
+  one stays as it is.
 
 ## Rules that must always hold
-1. I'm never shown an entry with the same link and text as new twice, even after a crash.
-2. What doesn't fit in today's digest comes first in the next one, in order, and none of it is lost.
+1. I'm never shown an entry with the same link and text as new twice, even after a crash, and however
+   often it's shelved and put back.
+2. What doesn't fit in today's digest comes first in the next one, in order, unless I shelve it, and
+   none of it is lost.
 3. A renumbered or touched-up entry doesn't come back. One that's substantially edited comes back as
-   revised. One that gets both a new id and a new date counts as another post.
+   revised, or as new if its story is new and still waiting or shelved. One that gets both a new id
+   and a new date counts as another post.
 4. A feed is only asked when it's due, or when it's failing and I pass `--retry`. It's given the
    chance to answer that nothing has changed.
 5. A failing feed is asked less often, but it's still asked, and every digest tells me about it.
@@ -17,6 +21,9 @@
 7. A missing state.json never costs me a digest once I have a second one.
 8. Every due feed gets its turn in some run, however many of its site's feeds hang, and the digest
    names each feed that was left.
+9. No story is lost or doubled. Each is waiting, on the shelf or in a digest, and in just one of
+   those, even after a crash or two commands at once.
+10. A story is only shelved by my `start_days` or my `catch-up`.
 
 ## Other rules
 These are settled.
@@ -50,13 +57,13 @@ Entries
   reports its own revisions, so two that give different texts may both report one edit.
 - An edit is substantial if it changes 20 words, or at least 3 that are a fifth of the text. Case and
   punctuation don't count. Touch-ups add up from the last version that was new or revised.
-- A story that changes while it waits keeps its place, and is still new if it was.
+- A story that changes while it waits keeps its place and its day, and is still new if it was.
 - A revision that's undone while it waits is still shown, and quotes words that have left the post.
 - An edit that goes back to a link and text that were shown isn't reported.
 
 Digests
 - Each run makes one digest, so a second run shows more of the backlog.
-- A newly followed feed's old entries are all shown.
+- A newly followed feed's old entries are all shown, unless `start_days` shelves them.
 - A run's stories join the queue oldest first, and ties follow the order of the settings. An entry
   with no date, or a future one, counts as published at the time of the run.
 - A story's topic comes from the reader's keywords, or else the topic that they gave the feed, or else
@@ -66,6 +73,26 @@ Digests
 - Topics come in the order of their first stories, and notices come last.
 - A feed that's taken out of the settings is mentioned once, and its waiting stories are still shown.
 - Every digest is kept, and nothing prunes them.
+
+The shelf
+- A story's day is its entry's date in the reader's time zone. For a revision, or an entry with no date
+  or a future one, it's the day of the run that found it. It's older than N days if that's more than N
+  days before today. Stories that were waiting before there was a shelf are undated, and never older.
+- `start_days` only applies to the first answer that a feed's address has ever given successfully, even
+  an empty one. What it shelves is numbered in the order in which it would have been queued, and still
+  teaches the feed's pace. Any value but a whole number from 0 is a mistake, even `null`.
+- A post that one run would both shelve and queue is queued, as the copy that isn't too old. That also
+  goes for one feed that lists a link and text under two dates.
+- Each shelving takes the next number, from 1, and none is reused.
+- A shelved post is recognized as a waiting one is. Renumbering or another feed doesn't queue it. A
+  touch-up updates it under its number and day, though a new title alone isn't noticed if the entry
+  has a link and a body.
+- A substantial edit takes a story off the shelf. It joins the queue among that run's stories, by its
+  entry's date, has that run's day, and is still new if it was.
+- `catch-up`, `shelf` and `unshelve` don't read the settings, and keep all schedules and pending notices.
+- `unshelve` keeps each story's day, topic and label, and counts a repeated number once. If any numbers
+  aren't on the shelf, even 0 or a negative one, it moves nothing, names them all and exits with 1.
+- A digest's last notice counts the stories shelved since the previous digest that are still there.
 
 Asking
 - Schedules count calendar days in the reader's time zone, though a post's day is taken in UTC.
