@@ -165,7 +165,7 @@ fn print(text: Str) {
 fn this_morning() -> Morning {
   now = Clock.now()
   local = zone.local(system.time_zone()) catch e { fail BadSetting { message: "{e}" } }
-  Morning { now, today: local.to_local(now).date }
+  Morning { now, today: local.to_local(now).date, local }
 }
 
 fn load_config() -> Config {

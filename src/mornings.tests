@@ -2,6 +2,7 @@
 // The model knows which post is which, so it doesn't have to recognize anything.
 import json
 import time
+import zone { Zone }
 import ./feeds { Entry, Feed }
 import ./fetching { Answer, Validators }
 import ./state { Morning, Reply, State, Subscription }
@@ -114,7 +115,7 @@ fn label_of(story: Story) -> Text {
 // ## Running the program's state
 
 fn morning_of(day: Int) -> Morning {
-  Morning { now: start + 24h * day, today: time.date(start + 24h * day) }
+  Morning { now: start + 24h * day, today: time.date(start + 24h * day), local: Zone.new_utc() }
 }
 
 fn reply_from(blog: Blog, answer: Answer) -> Reply {

@@ -60,12 +60,12 @@ fn refresh(edit queue: Backlog, earlier: Fingerprint, story: Story) -> Bool {
 
   // A story that the reader hasn't seen is new to them, however much it has changed.
   revision = queue.waiting[at].revision.map(waiting => story.revision else waiting)
-  queue.replace(at, Story { ..story, revision })
+  queue.replace(at, Story { ..story, revision, day: queue.waiting[at].day })
   true
 }
 
-// What was shown stays shown, and nothing more counts as shown. Each waiting story keeps its place,
-// and is still new if it was.
+// What was shown stays shown, and nothing more counts as shown. Each waiting story keeps its place
+// and its day, and is still new if it was.
 pub spec fn keeps_places(before: Backlog, after: Backlog) -> Bool {
   after.waiting.size >= before.waiting.size
     and (every seen: Fingerprint {
@@ -74,6 +74,7 @@ pub spec fn keeps_places(before: Backlog, after: Backlog) -> Bool {
     })
     and every at, story in before.waiting {
       (after.waiting[at].revision is none) == (story.revision is none)
+        and after.waiting[at].day == story.day
     }
 }
 
@@ -82,7 +83,7 @@ pub spec fn keeps_places(before: Backlog, after: Backlog) -> Bool {
 pub spec fn is_explained(before: Backlog, after: Backlog, at: Size, sightings: [Sighting]) -> Bool {
   story = after.waiting.get(at) else return false
   before.waiting.get(at) == story or any sighting in sightings {
-    story == Story { ..sighting.story, revision: story.revision }
+    story == Story { ..sighting.story, revision: story.revision, day: story.day }
       and ((at >= before.waiting.size and sighting.verdict is :new | :revised(_, _))
         or (sighting.verdict is :touched_up(earlier) | :revised(earlier, _)
           and after.position(earlier) == at))

@@ -4,6 +4,7 @@ part state_terms
 import json { Json }
 import time { Date }
 import unicode
+import zone { Zone }
 import ./backlog { Backlog }
 import ./feeds { Entry }
 import ./fetching { Answer, Validators }
@@ -51,8 +52,8 @@ pub data Reply { feed: Subscription, answer: Answer }
 // What came of a run's requests. `left` has the feeds that weren't asked because their sites hung.
 pub data Round { replies: List<Reply>, left: List<Subscription> = [] }
 
-// The time of a run. `today` is in the reader's time zone.
-pub data Morning { now: Moment, today: Date }
+// The time of a run. `today` is in the reader's time zone, which is `local`.
+pub data Morning { now: Moment, today: Date, local: Zone }
 
 pub fn State.new() -> State { State {} }
 
@@ -424,6 +425,7 @@ fn FeedState.take_in(
             verdicts[at],
             @name,
             topics.choose(entry, keywords, reply.feed.topic),
+            morning,
           ),
           verdict: verdicts[at],
           published: min(entry.published else morning.now, morning.now),
@@ -440,7 +442,7 @@ fn FeedState.take_in(
   sightings
 }
 
-fn story_of(entry: Entry, verdict: Verdict, source: Str, topic: Str) -> Story {
+fn story_of(entry: Entry, verdict: Verdict, source: Str, topic: Str, morning: Morning) -> Story {
   Story {
     fingerprint: entry.fingerprint(),
     title: entry.title,
@@ -449,6 +451,14 @@ fn story_of(entry: Entry, verdict: Verdict, source: Str, topic: Str) -> Story {
     topic,
     excerpt: shortened(entry.text),
     revision: if verdict is :revised(_, change) { change } else { none },
+    day: if verdict is :revised(_, _) { morning.today } else { day_of(entry, morning) },
+  }
+}
+
+fn day_of(entry: Entry, morning: Morning) -> Date {
+  match entry.published {
+    some(date) if date <= morning.now => morning.local.to_local(date).date
+    else => morning.today
   }
 }
 

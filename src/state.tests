@@ -4,7 +4,7 @@ const start = Moment.from_seconds(1_800_000_000)
 const morning = morning_after(0s)
 
 fn morning_after(delay: Duration) -> Morning {
-  Morning { now: start + delay, today: time.date(start + delay) }
+  Morning { now: start + delay, today: time.date(start + delay), local: Zone.new_utc() }
 }
 
 fn prose(stem: Str, count: Size = 100) -> Text { List.filled_by(count, i => "{stem}{i}").join(" ") }
@@ -236,4 +236,55 @@ test "a waiting revision quotes its latest substantial edit, beside a short exce
   story = state.queue.waiting[0]
   expect story.revision is some(:added(passage)) and passage.starts_with("a130 ")
   expect story.excerpt.char_count() == 220
+}
+
+// ## A story's day. `start` is 08:00 UTC on 15 January 2027.
+
+fn State.days(self) -> Text {
+  @queue.waiting.map(story => story.day.map(day => "{day}") else "undated").join(" ")
+}
+
+test "a story's day is its entry's date in the reader's time zone" {
+  (zone_name, days) = each(("UTC0", "2027-01-13 2027-01-14"), ("EAST-9", "2027-01-14 2027-01-14"))
+  local = zone.parse_posix(zone_name) else panic("it's a valid zone")
+  reply = listing("one", [post("b", 32), post("a", 33)])
+  var state = State.new()
+  state.follow([reply.feed])
+  state.take_in([reply], [], Morning { ..morning, local })
+  expect state.days() == days
+}
+
+test "a revision, and an entry with no date or a future one, have the day of the run" {
+  var state = State.new()
+  state.hear([listing("one", [post("a", 9000)])])
+  _ = state.next_titles()
+  state.hear([listing("one", [post("c", -9000), post("b"), post("a", 9000, 150)])], after: 48h)
+  expect state.days() == "2027-01-17 2027-01-17 2027-01-17"
+}
+
+test "no edit changes a waiting story's day" {
+  var state = State.new()
+  state.hear([listing("one", [post("b"), post("a", 48)])])
+  words = each(101, 150)
+  state.hear([listing("one", [post("b", words: words), post("a", 1, words)])], after: 72h)
+  expect state.queue.waiting[0].fingerprint == post("a", 1, words).fingerprint()
+  expect state.days() == "2027-01-13 2027-01-15"
+}
+
+test "a story that was saved without a day stays undated, even if it's edited" {
+  var state = State.new()
+  state.hear([listing("one", [post("a", 48)])])
+  state = json.decode_saved<State>(json.encode(state).replace(`,"day":"2027-01-13"`, ""))
+  state.hear([listing("one", [post("a", 48, each(100, 101, 150))])])
+  expect state.days() == "undated"
+}
+
+test "the earliest date can be saved as a story's day, even west of Greenwich" {
+  local = zone.parse_posix("WEST+12") else panic("it's a valid zone")
+  published = Date { year: 0, month: 1, day: 1 }.start_of_day()
+  reply = listing("one", [Entry { ..post("a"), published }])
+  var state = State.new()
+  state.follow([reply.feed])
+  state.take_in([reply], [], Morning { ..morning, local })
+  expect json.decode_saved<State>(json.encode(state)).days() == "0000-01-01"
 }

@@ -1,6 +1,7 @@
 // What the reader is shown about one entry.
 import codec
 import sha256
+import time { Date }
 
 // Stands for an entry's link and text.
 pub type Fingerprint = distinct Text
@@ -22,6 +23,7 @@ pub data Story {
   topic: Text = "",
   excerpt: Text = "",
   revision: Change? = none,  // none if the story is new
+  day: Date? = none,         // none if it was queued before stories had days
 }
 
 expect fingerprint("a", "bc") != fingerprint("ab", "c")
