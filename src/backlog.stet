@@ -1,22 +1,34 @@
-// The queue of stories that are waiting for a digest, and the memory of all that have been in one.
+// Where each story is: waiting for a digest, on the shelf, or among all that have been in one.
 //
-// It works like a ticket machine. Each story that joins takes the next ticket, and digests call the
-// tickets in order. A fingerprint keeps its ticket forever, so it can't be called twice.
+// The queue works like a ticket machine. Each story that joins takes the next ticket, and digests
+// call the tickets in order. A fingerprint keeps a ticket that has been called forever, so it can't
+// be called twice. A story on the shelf has no ticket.
 import json { Json }
-import ./stories { Fingerprint, Story }
+import time { Date }
+import ./shelves { Bundle, Shelf }
+import ./stories { Days, Fingerprint, Story }
 
 pub type Backlog {
   pub readonly waiting: List<Story> = [],
   tickets: Map<Fingerprint, Int> = Map(),
   called: Size = 0,  // how many tickets have been called, which is also the next one's number
+  pub readonly shelf: Shelf = Shelf.new(),
 }
   claim every at, story in @waiting { @tickets.get(story.fingerprint) == @called + at }
-  // A fingerprint that has joined has either been shown or is waiting.
+  // A fingerprint that has a ticket has either been shown or is waiting.
   claim every _, ticket in @tickets { ticket < @called + @waiting.size }
+  // Nothing that's on the shelf is waiting or has been shown.
+  claim every version, _ in @shelf.numbers { not @tickets.has(version) }
   // Nothing that has been shown is ever forgotten.
   claim every method {
     every seen: Fingerprint {
       if (old self).was_shown(seen) { @was_shown(seen) }
+    }
+  }
+  // No story is ever lost.
+  claim every method {
+    every seen: Fingerprint {
+      if (old self).knows(seen) { @knows(seen) }
     }
   }
 
@@ -28,11 +40,25 @@ pub fn Backlog.new() -> Backlog {
   Backlog {}
 }
 
-// Whether this link and text have ever joined the queue.
+// Whether this link and text have ever joined the queue or the shelf.
 pub fn Backlog.knows(self, fingerprint: Fingerprint) -> Bool {
-  claim result == (@was_shown(fingerprint) or @position(fingerprint) is not none)
+  claim result == (@was_shown(fingerprint) or @unread(fingerprint) is not none)
 
-  @tickets.has(fingerprint)
+  @tickets.has(fingerprint) or @shelf.numbers.has(fingerprint)
+}
+
+// The story that has had this fingerprint, if it's waiting or on the shelf.
+pub spec fn Backlog.unread(self, fingerprint: Fingerprint) -> Story? {
+  if @position(fingerprint) is some(at) { return @waiting.get(at) }
+  number = try @shelf.numbers.get(fingerprint)
+  @shelf.bundles.get(number)?.story
+}
+
+// Whether the same stories have been shown, and the same ones, unchanged, are still to be read.
+pub spec fn has_same_stories(before: Backlog, after: Backlog) -> Bool {
+  every seen: Fingerprint {
+    after.was_shown(seen) == before.was_shown(seen) and after.unread(seen) == before.unread(seen)
+  }
 }
 
 // Whether this link and text, or a later version that took their place, have been in a digest.
@@ -69,9 +95,8 @@ pub fn Backlog.replace(edit self, at: Size, story: Story) {
   claim @waiting[at] == story or @waiting[at] == (old @waiting)[at]
   claim (old self).knows(story.fingerprint) or @waiting[at] == story
 
-  ticket = @called + at
-  if @tickets.get(story.fingerprint) is some(held) and held != ticket { return }
-  @tickets[story.fingerprint] = ticket
+  if @knows(story.fingerprint) and @position(story.fingerprint) != at { return }
+  @tickets[story.fingerprint] = @called + at
   @waiting[at] = story
 }
 
@@ -101,4 +126,73 @@ pub fn Backlog.next_digest(edit self, room: Size) -> List<Story> {
   stories = replace(edit @waiting, rest)
   @called += stories.size
   stories
+}
+
+// Shelves the waiting stories that are older than `days`, or all of them if that's none.
+pub fn Backlog.catch_up(edit self, days: Days?, today: Date) {
+  claim has_same_stories(old self, self)
+  claim @waiting == (old @waiting).filter(story => not is_behind(story, days, today))
+
+  // They take the next numbers in the order of the queue, and the rest of the shelf is left alone.
+  claim has_gained(
+    old @shelf,
+    @shelf,
+    (old @waiting).filter(story => is_behind(story, days, today)),
+  )
+
+  bundles = @bundle_waiting()
+  called = @called
+  @tickets.retain((_, ticket) => ticket < called)
+  @waiting.clear()
+  for bundle in take bundles {
+    if is_behind(bundle.story, days, today) { @shelf.add(bundle) } else { @join(bundle) }
+  }
+}
+
+pub fn is_behind(story: Story, days: Days?, today: Date) -> Bool {
+  if days is some(limit) { story.is_older_than(limit, today) } else { true }
+}
+
+pub spec fn has_gained(before: Shelf, after: Shelf, added: [Story]) -> Bool {
+  after.last_number == before.last_number + added.size
+    and (every at, story in added {
+      after.bundles.get(before.last_number + 1 + at)?.story == story
+    })
+    and every number in 1..=before.last_number {
+      after.bundles.get(number) == before.bundles.get(number)
+    }
+}
+
+fn Backlog.bundle_waiting(self) -> List<Bundle> {
+  claim result.size == @waiting.size
+  claim every at, bundle in result {
+    bundle.story == @waiting[at]
+      and every version: Fingerprint { bundle.versions.has(version) == (@position(version) == at) }
+  }
+
+  var bundles = @waiting.map(story => Bundle { story, versions: [] })
+  for version, ticket in @tickets {
+    if ticket >= @called { bundles[ticket - @called].versions.push(version) }
+  }
+
+  bundles
+}
+
+// Puts a story that has no place at the back of the queue.
+fn Backlog.join(edit self, take bundle: Bundle) {
+  proved require bundle.versions.has(bundle.story.fingerprint)
+  proved require every version in bundle.versions { not @knows(version) }
+  claim @waiting == old @waiting + [(old bundle).story]
+  claim @called == old @called and identical(@shelf, old @shelf)
+  claim every version: Fingerprint {
+    @tickets.get(version)
+      == if (old bundle).versions.has(version) {
+        some(@called + (old @waiting).size)
+      } else {
+        (old @tickets).get(version)
+      }
+  }
+
+  for version in bundle.versions { @tickets[version] = @called + @waiting.size }
+  @waiting.push(take bundle.story)
 }

@@ -41,3 +41,43 @@ test "a waiting story can't turn into one that has its own place" {
   backlog.replace(0, named(each("a", "c")))
   expect backlog.next_titles(5) == "b c"
 }
+
+const today = Date { year: 2027, month: 3, day: 31 }
+
+fn aged(title: Str, days: Int) -> Story { Story { ..named(title), day: today.plus_days(-days) } }
+
+fn Backlog.shelved_titles(self) -> Text {
+  @shelf.bundles.keys()
+    .sorted()
+    .map(number => "{number}{@shelf.bundles[number].story.title}")
+    .join(" ")
+}
+
+test "catching up shelves the older stories in order, and the rest keep theirs" {
+  var backlog = Backlog.new()
+  for story in [aged("a", 4), aged("b", 3), named("c"), aged("d", 30), aged("e", -1)] {
+    backlog.add(story)
+  }
+
+  backlog.catch_up(Int.max_value(), today)
+  expect backlog.shelved_titles() == ""
+  backlog.catch_up(3, today)
+  expect backlog.shelved_titles() == "1a 2d" and backlog.next_titles(1) == "b"
+  backlog.catch_up(0, today)
+  expect backlog.shelved_titles() == "1a 2d"
+  backlog.catch_up(none, today)
+  expect backlog.shelved_titles() == "1a 2d 3c 4e" and backlog.next_titles(5) == ""
+}
+
+test "no version of a shelved story can join the queue, or take a waiting story's place" {
+  var backlog = Backlog.new()
+  for story in [aged("a", 9), aged("b", 0)] { backlog.add(story) }
+  backlog.replace(0, aged("a2", 9))
+  backlog.replace(1, aged("b2", 0))
+  backlog.catch_up(1, today)
+  version = named(each("a", "a2"))
+  backlog.add(version)
+  backlog.replace(0, version)
+  expect backlog.next_titles(5) == "b2" and backlog.shelved_titles() == "1a2"
+  expect backlog.was_shown(named("b").fingerprint) and not backlog.was_shown(version.fingerprint)
+}

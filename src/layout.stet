@@ -61,7 +61,7 @@ fn describe_failure(feed: FailingFeed) -> Text {
 
 pub data FeedStatus { name: Text, schedule: Schedule, pause_end: Moment? }
 
-pub fn status(feeds: [FeedStatus], waiting: Size, today: Date) -> Text {
+pub fn status(feeds: [FeedStatus], waiting: Size, shelved: Size, today: Date) -> Text {
   var rows: List<List<Text>> = [["Feed", "Asked", "Next"]]
   for feed in feeds {
     how_often = match feed.schedule.trouble {
@@ -74,9 +74,16 @@ pub fn status(feeds: [FeedStatus], waiting: Size, today: Date) -> Text {
     rows.push([feed.name, how_often, next])
   }
 
+  on_shelf = if shelved == 0 { "" } else { ", {shelved} shelved" }
   unicode.format_table(rows, [:left, :left, :left])
-    + "\n{waiting.with_noun("story", "stories")} waiting.\n"
+    + "\n{story_count(waiting)} waiting{on_shelf}.\n"
 }
+
+pub fn caught_up(shelved: Int, waiting: Size) -> Text {
+  "{story_count(shelved)} shelved, {waiting} waiting.\n"
+}
+
+fn story_count(count: Int) -> Text { count.with_noun("story", "stories") }
 
 table in_days(days: Int) -> Text {
   0    => "at the next run"

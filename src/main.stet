@@ -1,4 +1,4 @@
-// morning-digest [--config FILE] [--state FOLDER] [--retry] [status | show NUMBER]
+// morning-digest [--config FILE] [--state FOLDER] [--retry] [COMMAND]
 //
 // Asks the feeds that are due, and prints a digest of what's new or revised.
 import cli
@@ -6,13 +6,15 @@ import error
 import io
 import settings
 import system
+import time { Date }
 import zone
+import ./backlog
 import ./config { Config }
 import ./layout { Digest }
 import ./polling
 import ./state { Morning, State }
 import ./storage { Storage }
-import ./stories { Fingerprint }
+import ./stories { Days, Fingerprint }
 
 // Prints a digest of what's new in your feeds.
 data Options {
@@ -23,8 +25,9 @@ data Options {
 }
 
 type Command =
-  | status             // list each feed's schedule, without asking any
-  | show(number: Int)  // print an earlier digest again
+  | status                 // list each feed's schedule, without asking any
+  | show(number: Int)      // print an earlier digest again
+  | catch_up(days: Days?)  // shelve the waiting stories older than DAYS, or all of them
 
 Options is cli.Cli {
   config as "--config FILE", state as "--state FOLDER", command as "COMMAND"
@@ -34,7 +37,7 @@ data BadSetting { message: LogLine }
 data OutputLost { cause: io.Error }
 
 // No other command can get around the claims below, by saving a state or asking a feed itself.
-claim never uses Storage.save except [make_digest]
+claim never uses Storage.save except [make_digest, catch_up]
 claim never uses polling.ask_all except [make_digest]
 claim never uses network except [polling.ask_all]
 
@@ -147,6 +150,23 @@ fn make_digest(store: Storage, wanted: Config, morning: Morning, retry: Bool) {
   store.save(remembered)
 }
 
+fn catch_up(store: Storage, days: Days?, today: Date) {
+  // Only the stories that the reader asked for are shelved, and nothing else changes.
+  claim before Storage.save(_, saved) {
+    last Storage.load returned was
+      and state.only_moves_stories(was, saved)
+      and saved.queue.waiting
+        == was.queue.waiting.filter(story => not backlog.is_behind(story, days, today))
+  }
+
+  claim before print(_) { Storage.save returned _ }
+
+  var remembered = store.load()
+  shelved = remembered.catch_up(days, today)
+  store.save(remembered)
+  print(layout.caught_up(shelved, remembered.queue.waiting.size))
+}
+
 fn print_status(take remembered: State, wanted: Config, morning: Morning) {
   remembered.follow(wanted.subscriptions)
   listed = remembered.followed.map(address => {
@@ -155,7 +175,8 @@ fn print_status(take remembered: State, wanted: Config, morning: Morning) {
     layout.FeedStatus { name: feed.name, schedule: feed.schedule, pause_end }
   })
 
-  print(layout.status(listed, remembered.queue.waiting.size, morning.today))
+  queue = remembered.queue
+  print(layout.status(listed, queue.waiting.size, queue.shelf.bundles.size, morning.today))
 }
 
 fn print(text: Str) {
@@ -182,6 +203,10 @@ fn run(options: Options) {
       print_status(storage.open(folder).load(), wanted, this_morning())
     }
     some(:show(number)) => print(storage.open(folder).load_digest(number))
+    some(:catch_up(days)) => {
+      store = storage.open(folder)
+      catch_up(store, days, this_morning().today)
+    }
     none => {
       wanted = load_config()
       store = storage.open(folder)  // This may wait for another run, so it comes before the clock.

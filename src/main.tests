@@ -818,3 +818,84 @@ test "whatever else fails, a missing state costs no digest" {
 fn kept_digests() -> List<Text> {
   List.filled_by(12, number => read_file("digest-state/digests/{number}")).filter_map(text => text)
 }
+
+// ## The shelf
+
+// The program saved this before it had a shelf. Three stories are waiting.
+const earlier_state: List<Text> = [
+  `{"known":{"https://ann.blogs.example/feed":{"name":"Ann's Kitchen",`,
+  `"validators":{"etag":"\"65399ae325026e9e1be26047937d3207\""},`,
+  `"schedule":{"last_asked":"2026-12-28","pace":7,"wait":7,`,
+  `"posting_days":["2026-11-10","2026-11-11","2026-11-13","2026-11-14"]},`,
+  `"past":{"records":[`,
+  `{"id":"4","link":"","title":"","published":"2026-11-14T12:00:00.000Z",`,
+  `"latest":"bead8b66952438727a45527ea1ab9254","reported":"bead8b66952438727a45527ea1ab9254",`,
+  `"reported_wording":"The oven is mended."},`,
+  `{"id":"3","link":"https://ann.blogs.example/rye","title":"Rye bread","published":"2026-11-13T12:00:00.000Z",`,
+  `"latest":"31d0a58980a93d2558cccd1a97f2a546","reported":"31d0a58980a93d2558cccd1a97f2a546",`,
+  `"reported_wording":"Start the night before."},`,
+  `{"id":"1","link":"https://ann.blogs.example/sourdough","title":"Sourdough","published":"2026-11-11T12:00:00.000Z",`,
+  `"latest":"3b52efd1003bb17456eb91dbe95ef99c","reported":"3b52efd1003bb17456eb91dbe95ef99c",`,
+  `"reported_wording":"Feed the starter and wait. Update: bake it for ten minutes longer."},`,
+  `{"id":"2","link":"https://ann.blogs.example/oatcakes","title":"Oatcakes","published":"2026-11-10T12:00:00.000Z",`,
+  `"latest":"7fd39d95eb46c40c291f30aebc19afe6","reported":"7fd39d95eb46c40c291f30aebc19afe6",`,
+  `"reported_wording":"Roll them thin."}],`,
+  `"longest_listing":4}}},`,
+  `"followed":["https://ann.blogs.example/feed"],"unfollowed":[],"paused_until":{},"left_since":{},`,
+  `"queue":{"waiting":[`,
+  `{"fingerprint":"3b52efd1003bb17456eb91dbe95ef99c","title":"Sourdough",`,
+  `"link":"https://ann.blogs.example/sourdough","source":"Ann's Kitchen",`,
+  `"topic":"Other","excerpt":"Feed the starter and wait. Update: bake it for ten minutes longer.",`,
+  `"revision":{"added":"Update: bake it for ten minutes longer"}},`,
+  `{"fingerprint":"31d0a58980a93d2558cccd1a97f2a546","title":"Rye bread",`,
+  `"link":"https://ann.blogs.example/rye","source":"Ann's Kitchen",`,
+  `"topic":"Other","excerpt":"Start the night before."},`,
+  `{"fingerprint":"bead8b66952438727a45527ea1ab9254","title":"","link":"","source":"Ann's Kitchen",`,
+  `"topic":"Other","excerpt":"The oven is mended."}],`,
+  `"tickets":{"8acc7214b83996ae34ec35aee4a224bc":0,"7fd39d95eb46c40c291f30aebc19afe6":1,`,
+  `"3b52efd1003bb17456eb91dbe95ef99c":2,"31d0a58980a93d2558cccd1a97f2a546":3,`,
+  `"bead8b66952438727a45527ea1ab9254":4},`,
+  `"called":2},`,
+  `"digests_made":2,"last_delivered":2}`,
+]
+
+fn with_earlier_state(scene: fn()) {
+  following([], () => {
+    write_file("feeds.json", `{"feeds": [{"url": "https://ann.blogs.example/feed"}]}`)
+    write_file("digest-state/state.json", earlier_state.join(""))
+    scene()
+  })
+}
+
+fn days_ago(days: Int) -> Moment { Clock.now() - 24h * days }
+
+test "stories that an earlier program left waiting are only shelved when all are" {
+  with_earlier_state(() => {
+    expect digest("catch-up 0") == "0 stories shelved, 3 waiting.\n"
+    expect digest("status").ends_with("\n3 stories waiting.\n")
+    expect digest("catch-up") == "3 stories shelved, 0 waiting.\n"
+    expect digest("status").ends_with("\n0 stories waiting, 3 shelved.\n")
+  })
+}
+
+test "catch-up counts days in the reader's time zone" {
+  files: [(Str, [u8])] = [("feeds.json", settings_for(["ann"]))]
+  scenarios.run(main, autostart: false, settings: ["TZ=EAST-12"], files: files, () => {
+    for title in ["a", "b", "c"] { Peers.publish("ann", title, days_ago(9)) }
+    Peers.publish("ann", "d", first_day - 13h)  // That's 23:00 yesterday there.
+    Peers.publish("ann", "e", first_day - 11h)
+    _ = digest()
+    expect digest("catch-up 0") == "1 story shelved, 1 waiting.\n"
+    expect digest("status").ends_with("\n1 story waiting, 1 shelved.\n")
+    wait(3h + 10m)
+    expect digest("catch-up 0") == "1 story shelved, 0 waiting.\n"
+  })
+}
+
+test "catch-up refuses anything but one whole number from 0" {
+  with_earlier_state(() => {
+    run = run_command("catch-up {each("-1", "soon", "1.5", "1 2")}")
+    expect run.exit_code == 2 and run.stdout == ""
+    expect read_file("digest-state/state.json") == earlier_state.join("")
+  })
+}

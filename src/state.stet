@@ -13,7 +13,7 @@ import ./layout { Digest, FailingFeed }
 import ./schedules { Schedule }
 import ./sightings { Familiar, Sighting, enqueue, is_news, keeps_places }
 import ./sites
-import ./stories { Fingerprint, Story }
+import ./stories { Days, Fingerprint, Story }
 import ./topics { Topic }
 
 const excerpt_columns = 220
@@ -349,6 +349,13 @@ pub fn State.next_digest(
 
 // The latest digest was printed, along with its notices of those that weren't.
 pub fn State.confirm_delivery(edit self) { @last_delivered = @digests_made }
+
+// Returns how many stories were shelved.
+pub fn State.catch_up(edit self, days: Days?, today: Date) -> Int {
+  were_waiting = @queue.waiting.size
+  @queue.catch_up(days, today)
+  were_waiting - @queue.waiting.size
+}
 
 fn State.failing(self, morning: Morning) -> List<FailingFeed> {
   var failing = List<FailingFeed>()

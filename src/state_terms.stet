@@ -1,5 +1,11 @@
-// The terms in which claims describe a morning's replies. None of this is built.
+// The terms in which claims describe replies and commands. None of this is built.
 part of state
+
+// Whether nothing has changed but which of the unread stories are on the shelf.
+pub spec fn only_moves_stories(before: State, after: State) -> Bool {
+  identical(after, State { ..before, queue: after.queue })
+    and backlog.has_same_stories(before.queue, after.queue)
+}
 
 // Each feed that replied is marked as failing or working by its last answer, and has the validators
 // of the version that it sent. The others are left alone.

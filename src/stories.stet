@@ -26,4 +26,12 @@ pub data Story {
   day: Date? = none,         // none if it was queued before stories had days
 }
 
+pub type Days = Int where it >= 0, "must be a whole number from 0"
+
+pub fn Story.is_older_than(self, days: Days, today: Date) -> Bool {
+  claim result == (@day is some(day) and day.day_number() < today.day_number() - days)
+
+  @day is some(day) and time.days_between(day, today) > days
+}
+
 expect fingerprint("a", "bc") != fingerprint("ab", "c")

@@ -1,0 +1,53 @@
+// The stories that have been set aside, each under a number that's never given again.
+import json { Json }
+import ./stories { Fingerprint, Story }
+
+// A story on its way to or from the shelf, with every fingerprint that it has had. Those go where
+// it goes, so that none of them can come back as another story.
+pub data Bundle { story: Story, versions: List<Fingerprint> }
+
+pub type Shelf {
+  pub readonly bundles: Map<Int, Bundle> = Map(),  // by number, in no order
+  pub readonly numbers: Map<Fingerprint, Int> = Map(),
+  pub readonly last_number: Size = 0,
+}
+  claim every number, bundle in @bundles {
+    1 <= number <= @last_number
+      and @numbers.get(bundle.story.fingerprint) == number
+      and every version in bundle.versions { @numbers.get(version) == number }
+  }
+  claim every version, number in @numbers {
+    @bundles.get(number) is some(bundle) and bundle.versions.has(version)
+  }
+  // No number is given twice.
+  claim every method {
+    @last_number >= old @last_number
+      and every number, _ in @bundles { (old @bundles).has(number) or number > old @last_number }
+  }
+
+pub Shelf is Json
+
+pub fn Shelf.new() -> Shelf { Shelf {} }
+
+pub fn Shelf.add(edit self, take bundle: Bundle) {
+  proved require bundle.versions.has(bundle.story.fingerprint)
+  proved require every version in bundle.versions { not @numbers.has(version) }
+  claim @last_number == old @last_number + 1 and @bundles.size == (old @bundles).size + 1
+  claim every number: Int {
+    @bundles.get(number)
+      == if number == @last_number { some(old bundle) } else { (old @bundles).get(number) }
+  }
+
+  claim every version: Fingerprint {
+    @numbers.get(version)
+      == if (old bundle).versions.has(version) {
+        some(@last_number)
+      } else {
+        (old @numbers).get(version)
+      }
+  }
+
+  @last_number += 1
+  for version in bundle.versions { @numbers[version] = @last_number }
+  @bundles[@last_number] = bundle
+}
