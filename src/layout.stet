@@ -83,6 +83,18 @@ pub fn caught_up(shelved: Int, waiting: Size) -> Text {
   "{story_count(shelved)} shelved, {waiting} waiting.\n"
 }
 
+pub fn shelf(listing: [(Int, Story)]) -> Text {
+  if listing.is_empty() { return "The shelf is empty.\n" }
+  var text = ""
+  for (number, story) in listing {
+    day = story.day.map(date => "{date}") else "undated"
+    link = if story.link.is_empty() { "" } else { " {story.link}" }
+    text.add("{number} {day} {byline(story)}{link}\n")
+  }
+
+  text
+}
+
 fn story_count(count: Int) -> Text { count.with_noun("story", "stories") }
 
 table in_days(days: Int) -> Text {
@@ -117,9 +129,13 @@ fn heading(title: Str) -> Text {
   "\n{title}\n{"=".repeat(min(unicode.display_width(title), columns))}\n"
 }
 
-fn describe(story: Story) -> Text {
+fn byline(story: Story) -> Text {
   title = if story.title.is_empty() { "Untitled" } else { story.title[..] }
   label = if story.revision is none { "" } else { "[revised] " }
+  "{label}{title} ({story.source})"
+}
+
+fn describe(story: Story) -> Text {
   detail = match story.revision {
     none => story.excerpt
     some(:added(passage)) => "Added: \"{unicode.truncate(passage, quote_columns)}\""
@@ -128,7 +144,7 @@ fn describe(story: Story) -> Text {
 
   // A link is never wrapped, so that it can be clicked.
   link = if story.link.is_empty() { "" } else { "  {story.link}\n" }
-  "\n" + paragraph("{label}{title} ({story.source})", "* ") + link + paragraph(detail, "  ")
+  "\n" + paragraph(byline(story), "* ") + link + paragraph(detail, "  ")
 }
 
 fn paragraph(words: Str, bullet: Str) -> Text {

@@ -82,3 +82,9 @@ test "every story, feed and lost digest that a digest is given is named once in 
   for address in digest.unfollowed { expect text.count("! {address} has left your settings") == 1 }
   for number in digest.undelivered { expect text.count("! Digest {number} may not have") == 1 }
 }
+
+test "a shelved story has one line, however long it is" {
+  title = "long ".repeat(30) + "story"
+  expect shelf([(12, Story { ..story(title, "Food"), link: "/rye", day: wednesday })])
+    == "12 2027-01-06 {title} (Ann) /rye\n"
+}

@@ -28,6 +28,7 @@ type Command =
   | status                 // list each feed's schedule, without asking any
   | show(number: Int)      // print an earlier digest again
   | catch_up(days: Days?)  // shelve the waiting stories older than DAYS, or all of them
+  | shelf                  // list the stories on the shelf
 
 Options is cli.Cli {
   config as "--config FILE", state as "--state FOLDER", command as "COMMAND"
@@ -207,6 +208,7 @@ fn run(options: Options) {
       store = storage.open(folder)
       catch_up(store, days, this_morning().today)
     }
+    some(:shelf) => print(layout.shelf(storage.open(folder).load().queue.shelf.listing()))
     none => {
       wanted = load_config()
       store = storage.open(folder)  // This may wait for another run, so it comes before the clock.

@@ -899,3 +899,16 @@ test "catch-up refuses anything but one whole number from 0" {
     expect read_file("digest-state/state.json") == earlier_state.join("")
   })
 }
+
+test "the shelf lists its stories by number" {
+  with_earlier_state(() => {
+    expect digest("shelf") == "The shelf is empty.\n"
+    _ = digest("catch-up")
+    expect digest("shelf") == """
+      1 undated [revised] Sourdough (Ann's Kitchen) https://ann.blogs.example/sourdough
+      2 undated Rye bread (Ann's Kitchen) https://ann.blogs.example/rye
+      3 undated Untitled (Ann's Kitchen)
+
+      """
+  })
+}

@@ -29,6 +29,11 @@ pub Shelf is Json
 
 pub fn Shelf.new() -> Shelf { Shelf {} }
 
+// Returns each story with its number, the lowest first.
+pub fn Shelf.listing(self) -> List<(Int, Story)> {
+  @bundles.map((number, bundle) => (number, bundle.story)).sorted_by(((number, _)) => number)
+}
+
 pub fn Shelf.add(edit self, take bundle: Bundle) {
   proved require bundle.versions.has(bundle.story.fingerprint)
   proved require every version in bundle.versions { not @numbers.has(version) }
