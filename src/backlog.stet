@@ -34,6 +34,8 @@ pub type Backlog {
 
 pub Backlog is Json
 
+pub data NotOnShelf { numbers: List<Int> }
+
 pub fn Backlog.new() -> Backlog {
   claim result.waiting.is_empty() and every seen: Fingerprint { not result.knows(seen) }
 
@@ -161,6 +163,25 @@ pub spec fn has_gained(before: Shelf, after: Shelf, added: [Story]) -> Bool {
     and every number in 1..=before.last_number {
       after.bundles.get(number) == before.bundles.get(number)
     }
+}
+
+// Puts these stories at the back of the queue in the order given, or else none of them.
+pub fn Backlog.unshelve(edit self, numbers: [Int]) {
+  claim has_same_stories(old self, self)
+  claim succeeds == numbers.all(number => (old @shelf).bundles.has(number))
+  claim if fails { identical(self, old self) }
+  claim @waiting.starts_with(old @waiting)
+  claim if succeeds {
+    every number: Int {
+      @shelf.bundles.get(number)
+        == if numbers.has(number) { none } else { (old @shelf).bundles.get(number) }
+    }
+  }
+
+  wanted = Set.of(numbers).keys()
+  missing = wanted.filter(number => not @shelf.bundles.has(number))
+  if not missing.is_empty() { fail NotOnShelf { numbers: missing } }
+  for number in wanted { @join(@shelf.remove(number)) }
 }
 
 fn Backlog.bundle_waiting(self) -> List<Bundle> {

@@ -81,3 +81,14 @@ test "no version of a shelved story can join the queue, or take a waiting story'
   expect backlog.next_titles(5) == "b2" and backlog.shelved_titles() == "1a2"
   expect backlog.was_shown(named("b").fingerprint) and not backlog.was_shown(version.fingerprint)
 }
+
+test "every version of a story that was put back counts as shown with it" {
+  var backlog = backlog_of(["a", "b"])
+  backlog.replace(0, named("a2"))
+  backlog.catch_up(none, today)
+  backlog.unshelve([2, 1])
+  backlog.catch_up(none, today)
+  backlog.unshelve([4])
+  expect backlog.next_titles(5) == "a2" and backlog.shelved_titles() == "3b"
+  expect ["a", "a2"].all(title => backlog.was_shown(named(title).fingerprint))
+}

@@ -83,6 +83,10 @@ pub fn caught_up(shelved: Int, waiting: Size) -> Text {
   "{story_count(shelved)} shelved, {waiting} waiting.\n"
 }
 
+pub fn unshelved(put_back: Int, waiting: Size) -> Text {
+  "{story_count(put_back)} put back, {waiting} waiting.\n"
+}
+
 pub fn shelf(listing: [(Int, Story)]) -> Text {
   if listing.is_empty() { return "The shelf is empty.\n" }
   var text = ""

@@ -8,7 +8,7 @@ import settings
 import system
 import time { Date }
 import zone
-import ./backlog
+import ./backlog { NotOnShelf }
 import ./config { Config }
 import ./layout { Digest }
 import ./polling
@@ -25,10 +25,13 @@ data Options {
 }
 
 type Command =
-  | status                 // list each feed's schedule, without asking any
-  | show(number: Int)      // print an earlier digest again
-  | catch_up(days: Days?)  // shelve the waiting stories older than DAYS, or all of them
-  | shelf                  // list the stories on the shelf
+  | status                     // list each feed's schedule, without asking any
+  | show(number: Int)          // print an earlier digest again
+  | catch_up(days: Days?)      // shelve the waiting stories older than DAYS, or all of them
+  | shelf                      // list the stories on the shelf
+  | unshelve(number: Numbers)  // put these stories at the back of the queue
+
+type Numbers = List<Int> where it.size > 0
 
 Options is cli.Cli {
   config as "--config FILE", state as "--state FOLDER", command as "COMMAND"
@@ -38,7 +41,7 @@ data BadSetting { message: LogLine }
 data OutputLost { cause: io.Error }
 
 // No other command can get around the claims below, by saving a state or asking a feed itself.
-claim never uses Storage.save except [make_digest, catch_up]
+claim never uses Storage.save except [make_digest, catch_up, unshelve]
 claim never uses polling.ask_all except [make_digest]
 claim never uses network except [polling.ask_all]
 
@@ -168,6 +171,26 @@ fn catch_up(store: Storage, days: Days?, today: Date) {
   print(layout.caught_up(shelved, remembered.queue.waiting.size))
 }
 
+fn unshelve(store: Storage, numbers: [Int]) {
+  // Those stories leave the shelf, behind all that were waiting, and nothing else changes.
+  claim before Storage.save(_, saved) {
+    last Storage.load returned was
+      and state.only_moves_stories(was, saved)
+      and saved.queue.waiting.starts_with(was.queue.waiting)
+      and every number: Int {
+        saved.queue.shelf.bundles.has(number)
+          == (was.queue.shelf.bundles.has(number) and not numbers.has(number))
+      }
+  }
+
+  claim before print(_) { Storage.save returned _ }
+
+  var remembered = store.load()
+  put_back = remembered.unshelve(numbers)
+  store.save(remembered)
+  print(layout.unshelved(put_back, remembered.queue.waiting.size))
+}
+
 fn print_status(take remembered: State, wanted: Config, morning: Morning) {
   remembered.follow(wanted.subscriptions)
   listed = remembered.followed.map(address => {
@@ -209,6 +232,7 @@ fn run(options: Options) {
       catch_up(store, days, this_morning().today)
     }
     some(:shelf) => print(layout.shelf(storage.open(folder).load().queue.shelf.listing()))
+    some(:unshelve(numbers)) => unshelve(storage.open(folder), numbers)
     none => {
       wanted = load_config()
       store = storage.open(folder)  // This may wait for another run, so it comes before the clock.
@@ -222,6 +246,10 @@ fn main() -> u8 {
   run(options) catch e {
     return match e {
       BadSetting(bad) => io.report(2, "morning-digest: {bad.message}")
+      NotOnShelf(missing) => {
+        numbers = system.unquoted_line(missing.numbers.map(number => "{number}").join(" or "))
+        io.report(1, "morning-digest: there's no story {numbers} on the shelf")
+      }
       OutputLost(lost) => io.report(3, "morning-digest: the output was lost: {lost.cause}")
       io.Error(cause) => io.report(1, "morning-digest: {cause}")
       error.Error(cause) => io.report(1, "morning-digest: {cause}")

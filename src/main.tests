@@ -892,9 +892,18 @@ test "catch-up counts days in the reader's time zone" {
   })
 }
 
-test "catch-up refuses anything but one whole number from 0" {
+test "catch-up and unshelve refuse bad arguments" {
   with_earlier_state(() => {
-    run = run_command("catch-up {each("-1", "soon", "1.5", "1 2")}")
+    run = run_command(
+      each(
+        "catch-up -1",
+        "catch-up soon",
+        "catch-up 1.5",
+        "catch-up 1 2",
+        "unshelve",
+        "unshelve 1 one",
+      )
+    )
     expect run.exit_code == 2 and run.stdout == ""
     expect read_file("digest-state/state.json") == earlier_state.join("")
   })
@@ -910,5 +919,89 @@ test "the shelf lists its stories by number" {
       3 undated Untitled (Ann's Kitchen)
 
       """
+  })
+}
+
+test "stories are put back in the order given, and get new numbers if they're shelved again" {
+  with_earlier_state(() => {
+    _ = digest("catch-up")
+    expect run_command("unshelve 2 97") == CommandResult {
+      exit_code: 1,
+      stderr: "morning-digest: there's no story 97 on the shelf\n",
+    }
+
+    expect digest("unshelve 3 1 3") == "2 stories put back, 2 waiting.\n"
+    expect digest("status") == """
+      Feed           Asked         Next
+      Ann's Kitchen  every 7 days  at the next run
+
+      2 stories waiting, 1 shelved.
+
+      """
+    expect digest("catch-up") == "2 stories shelved, 0 waiting.\n"
+    expect digest("shelf") == """
+      2 undated Rye bread (Ann's Kitchen) https://ann.blogs.example/rye
+      4 undated Untitled (Ann's Kitchen)
+      5 undated [revised] Sourdough (Ann's Kitchen) https://ann.blogs.example/sourdough
+
+      """
+    expect run_command("unshelve 1 4 0 1").stderr.contains("no story 1 or 0 on the shelf")
+    expect digest("unshelve 4") == "1 story put back, 1 waiting.\n"
+  })
+}
+
+test "the shelf's commands ask no feed, make no digest, and keep schedules and pending notices" {
+  following(["ann", "bob"], () => {
+    publish("ann", ["a", "b", "c", "d"])
+    process = start_command("")
+    process.close_output()
+    expect process.wait_for_exit(1m) == 3
+    wait(24h)
+    _ = Peers.requests()
+    write_file("feeds.json", settings_for(["ann"]))
+    schedules = digest("status")
+    for arguments in ["catch-up", "shelf", "unshelve 1"] { _ = digest(arguments) }
+    expect Peers.requests() == "" and kept_digests().size == 1 and digest("status") == schedules
+    output = digest()
+    expect output.starts_with("Morning digest 2,") and titles_in(output) == "d"
+    expect notices_in(output)
+      == "Digest 1 may not have reached you. To read it, run: morning-digest show 1 ! "
+        + "{address_of("bob")} has left your settings, so it's no longer asked."
+  })
+}
+
+test "the shelf's commands refuse a lost or damaged state" {
+  following([], () => {
+    arguments = each("catch-up", "catch-up 3", "shelf", "unshelve 1")
+    write_file("digest-state/digests/2", "Nothing new today.\n")
+    expect run_command(arguments) == refused_for_missing_state
+    expect read_file("digest-state/state.json") is none
+    write_file("digest-state/state.json", `{"followed":`)
+    run = run_command(arguments)
+    expect run.exit_code == 1 and run.stderr.contains("state.json is damaged")
+    expect read_file("digest-state/state.json") == `{"followed":`
+  })
+}
+
+test "whatever fails, catch-up and unshelve move all of their stories or none" {
+  with_earlier_state(() => {
+    for arguments in ["catch-up", "unshelve 1 2"] { _ = digest(arguments) }
+    arguments = each("catch-up", "unshelve 3")
+    scenarios.check_all_or_nothing(arguments, reads: ["status", "shelf"])
+  })
+}
+
+test "two commands at once take turns with the shelf" {
+  with_earlier_state(() => {
+    write_file("feeds.json", settings_for([]))
+    for arguments in ["catch-up", "unshelve 1"] { _ = digest(arguments) }
+    (first, second) = each(
+      ("catch-up", "unshelve 2"),
+      ("unshelve 2 3", "unshelve 3"),
+      ("catch-up", ""),
+      ("", "unshelve 2"),
+    )
+
+    scenarios.check_concurrent(first, second, reads: ["status", "shelf", "show 3"])
   })
 }

@@ -56,3 +56,20 @@ pub fn Shelf.add(edit self, take bundle: Bundle) {
   for version in bundle.versions { @numbers[version] = @last_number }
   @bundles[@last_number] = bundle
 }
+
+pub fn Shelf.remove(edit self, number: Int) -> Bundle {
+  require @bundles.has(number)
+  claim (old @bundles).get(number) == result and @last_number == old @last_number
+  claim every other: Int {
+    @bundles.get(other) == if other == number { none } else { (old @bundles).get(other) }
+  }
+
+  claim every version: Fingerprint {
+    @numbers.get(version)
+      == if result.versions.has(version) { none } else { (old @numbers).get(version) }
+  }
+
+  bundle = @bundles.swap_remove(number) else panic("it's on the shelf")
+  for version in bundle.versions { @numbers.swap_remove(version) }
+  bundle
+}

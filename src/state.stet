@@ -357,6 +357,13 @@ pub fn State.catch_up(edit self, days: Days?, today: Date) -> Int {
   were_waiting - @queue.waiting.size
 }
 
+// Returns how many stories were put back.
+pub fn State.unshelve(edit self, numbers: [Int]) -> Int {
+  were_waiting = @queue.waiting.size
+  @queue.unshelve(numbers)
+  @queue.waiting.size - were_waiting
+}
+
 fn State.failing(self, morning: Morning) -> List<FailingFeed> {
   var failing = List<FailingFeed>()
   for address in @followed {
