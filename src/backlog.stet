@@ -181,7 +181,28 @@ pub fn Backlog.unshelve(edit self, numbers: [Int]) {
   wanted = Set.of(numbers).keys()
   missing = wanted.filter(number => not @shelf.bundles.has(number))
   if not missing.is_empty() { fail NotOnShelf { numbers: missing } }
-  for number in wanted { @join(@shelf.remove(number)) }
+  for number in wanted { @put_back(number) }
+}
+
+pub fn Backlog.put_back(edit self, number: Int) {
+  require @shelf.bundles.has(number)
+  claim has_same_stories(old self, self)
+  claim @waiting == old @waiting + [(old @shelf).bundles[number].story]
+
+  @join(@shelf.remove(number))
+}
+
+// Lets a later version of a shelved story take its place. Returns false, and changes nothing, if
+// that link and text have another.
+pub fn Backlog.replace_shelved(edit self, number: Int, story: Story) -> Bool {
+  require @shelf.bundles.has(number)
+  claim if result { @shelf.bundles.get(number)?.story == story } else { identical(self, old self) }
+  claim result or (old self).knows(story.fingerprint)
+  claim @waiting == old @waiting
+
+  if @knows(story.fingerprint) and @shelf.numbers.get(story.fingerprint) != number { return false }
+  @shelf.replace(number, story)
+  true
 }
 
 fn Backlog.bundle_waiting(self) -> List<Bundle> {

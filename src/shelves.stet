@@ -57,6 +57,27 @@ pub fn Shelf.add(edit self, take bundle: Bundle) {
   @bundles[@last_number] = bundle
 }
 
+// Lets a later version of a story take its place, under its number.
+pub fn Shelf.replace(edit self, number: Int, story: Story) {
+  require @bundles.has(number)
+  proved require @numbers.get(story.fingerprint) is none
+    or @numbers.get(story.fingerprint) == number
+  claim @bundles.get(number)?.story == story and @last_number == old @last_number
+  claim every other: Int {
+    other == number or @bundles.get(other) == (old @bundles).get(other)
+  }
+
+  claim every version: Fingerprint {
+    @numbers.get(version)
+      == if version == story.fingerprint { some(number) } else { (old @numbers).get(version) }
+  }
+
+  edit bundle = @bundles[number]
+  bundle.story = story
+  bundle.versions.push_unique(story.fingerprint)
+  @numbers[story.fingerprint] = number
+}
+
 pub fn Shelf.remove(edit self, number: Int) -> Bundle {
   require @bundles.has(number)
   claim (old @bundles).get(number) == result and @last_number == old @last_number

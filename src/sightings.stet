@@ -1,4 +1,5 @@
-// The entries that have changed since their feeds were last read, and what each does to the queue.
+// The entries that have changed since their feeds were last read, and what each does to the queue
+// and the shelf.
 import ./backlog { Backlog }
 import ./history { Headline, Verdict }
 import ./stories { Fingerprint, Story }
@@ -45,23 +46,42 @@ pub fn enqueue(edit queue: Backlog, sightings: [Sighting], take familiar: Famili
       :new => if not is_repost and not familiar.touch_ups.has(sighting.story.fingerprint) {
         queue.add(sighting.story)
       }
-      :revised(earlier, _) => if not refresh(edit queue, earlier, sighting.story) {
-        queue.add(sighting.story)
-      }
-      :touched_up(earlier) => _ = refresh(edit queue, earlier, sighting.story)
+      :revised(earlier, _) => revise(edit queue, earlier, sighting.story)
+      :touched_up(earlier) => touch_up(edit queue, earlier, sighting.story)
       :unchanged => {}
     }
   }
 }
 
-// If an earlier version of this story is still waiting, brings it up to date and returns true.
-fn refresh(edit queue: Backlog, earlier: Fingerprint, story: Story) -> Bool {
-  at = queue.position(earlier) else return false
+// A substantial edit updates a story that's waiting, and otherwise joins the queue.
+fn revise(edit queue: Backlog, earlier: Fingerprint, story: Story) {
+  if queue.position(earlier) is some(at) {
+    queue.replace(at, updated(queue.waiting[at], story))
+  } else if queue.shelf.numbers.get(earlier) is some(number) {
+    shelved = queue.shelf.bundles[number].story
 
-  // A story that the reader hasn't seen is new to them, however much it has changed.
-  revision = queue.waiting[at].revision.map(waiting => story.revision else waiting)
-  queue.replace(at, Story { ..story, revision, day: queue.waiting[at].day })
-  true
+    // A second feed may only be catching up with the version that was shelved.
+    if shelved.fingerprint == story.fingerprint { return }
+    revived = Story { ..updated(shelved, story), day: story.day }
+    if queue.replace_shelved(number, revived) { queue.put_back(number) }
+  } else {
+    queue.add(story)
+  }
+}
+
+// A touch-up updates a story where it is, unless it has been shown.
+fn touch_up(edit queue: Backlog, earlier: Fingerprint, story: Story) {
+  if queue.position(earlier) is some(at) {
+    queue.replace(at, updated(queue.waiting[at], story))
+  } else if queue.shelf.numbers.get(earlier) is some(number) {
+    _ = queue.replace_shelved(number, updated(queue.shelf.bundles[number].story, story))
+  }
+}
+
+// A story that the reader hasn't seen is new to them, however much it has changed.
+fn updated(unread: Story, latest: Story) -> Story {
+  revision = unread.revision.map(earlier => latest.revision else earlier)
+  Story { ..latest, revision, day: unread.day }
 }
 
 // What was shown stays shown, and nothing more counts as shown. Each waiting story keeps its place

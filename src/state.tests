@@ -288,3 +288,87 @@ test "the earliest date can be saved as a story's day, even west of Greenwich" {
   state.take_in([reply], [], Morning { ..morning, local })
   expect json.decode_saved<State>(json.encode(state)).days() == "0000-01-01"
 }
+
+// ## When a shelved post changes
+
+fn State.shelve_all(edit self) { _ = @catch_up(none, morning.today) }
+
+fn State.shelf_lines(self) -> List<Text> {
+  layout.shelf(@queue.shelf.listing()).lines().map(line => Text(line))
+}
+
+test "a shelved post that's moved or touched up is updated under its number and day" {
+  var state = State.new()
+  state.hear([listing("one", [post("a")])])
+  state.shelve_all()
+  state.hear([listing("one", [Entry { ..post("a"), link: "moved" }])], after: 24h)
+  expect state.shelf_lines() == ["1 2027-01-15 a (one) moved"]
+  state.hear(
+    [listing("one", [Entry { ..post("a", words: 101), link: "moved", title: "A" }])],
+    after: 48h,
+  )
+  expect state.shelf_lines() == ["1 2027-01-15 A (one) moved"] and state.next_titles() == ""
+}
+
+test "a shelved post isn't queued when another feed carries it" {
+  var state = State.new()
+  state.hear([listing("one", [post("a", 1)])])
+  state.shelve_all()
+  state.hear([listing("two", [post("a", 1, each(10, 100))])])
+  expect state.next_titles() == "" and state.queue.shelf.bundles.size == 1
+}
+
+test "a substantial edit takes a story off the shelf, with that run's day and its own label" {
+  var state = State.new()
+  state.hear([listing("one", [post("a", 200)])])
+  _ = state.next_titles()
+  state.hear([listing("one", [post("b", 100), post("a", 200, 150)])])
+  state.shelve_all()
+  state.hear([listing("two", [post("waiting")])])
+  edited = [post("b", 100, 150), post("c", 150), post("a", 200, 200)]
+  state.hear([listing("one", edited)], after: 24h)
+  expect state.days() == "2027-01-15 2027-01-16 2027-01-09 2027-01-16"
+  expect state.next_titles() == "waiting a* c b" and state.queue.shelf.bundles.is_empty()
+}
+
+test "touch-ups of a shelved post add up" {
+  var state = State.new()
+  state.hear([listing("one", [post("a")])])
+  state.shelve_all()
+  shown = [110, 119, 120].map(words => {
+    state.hear([listing("one", [post("a", words: words)])])
+    state.next_titles()
+  })
+
+  expect shown == ["", "", "a"]
+}
+
+test "a shelved revision stays there if it's undone, and the next edit takes it off" {
+  var state = State.new()
+  state.hear([listing("one", [post("a")])])
+  _ = state.next_titles()
+  state.hear([listing("one", [post("a", words: 150)])])
+  state.shelve_all()
+  state.hear([listing("one", [post("a")])])
+  expect state.next_titles() == "" and state.queue.shelf.bundles.size == 1
+  state.hear([listing("one", [post("a", words: 180)])])
+  expect state.next_titles() == "a*" and state.queue.shelf.bundles.is_empty()
+}
+
+test "an edit that was shelved stays there when a second feed catches up with it" {
+  var state = State.new()
+  state.hear([listing("one", [post("a")]), listing("two", [post("a")])])
+  if each(true, false) { _ = state.next_titles() }
+  state.hear([listing("one", [post("a", words: 150)])])
+  state.shelve_all()
+  state.hear([listing("two", [post("a", words: 150)])])
+  expect state.next_titles() == "" and state.queue.shelf.bundles.size == 1
+}
+
+test "an edit that two feeds carry takes a story off the shelf once" {
+  var state = State.new()
+  state.hear([listing("one", [post("a")]), listing("two", [post("a")])])
+  state.shelve_all()
+  state.hear([listing("one", [post("a", words: 150)]), listing("two", [post("a", words: 150)])])
+  expect state.next_titles() == "a" and state.queue.shelf.bundles.is_empty()
+}
