@@ -81,6 +81,19 @@ pub fn Backlog.add(edit self, story: Story) {
   @waiting.push(story)
 }
 
+// Puts a story straight on the shelf, unless its link and text have joined before.
+pub fn Backlog.add_to_shelf(edit self, story: Story) {
+  claim @waiting == old @waiting and @knows(story.fingerprint)
+  claim has_gained(
+    old @shelf,
+    @shelf,
+    if (old self).knows(story.fingerprint) { [] } else { [story] },
+  )
+
+  if @knows(story.fingerprint) { return }
+  @shelf.add(Bundle { story, versions: [story.fingerprint] })
+}
+
 // Returns where the story that had this fingerprint is in the queue, if it's still waiting.
 pub fn Backlog.position(self, fingerprint: Fingerprint) -> Size? {
   claim if result is some(at) { at < @waiting.size }

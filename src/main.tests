@@ -1005,3 +1005,122 @@ test "two commands at once take turns with the shelf" {
     scenarios.check_concurrent(first, second, reads: ["status", "shelf", "show 3"])
   })
 }
+
+// Each blog may have its own start_days. All of them are given as JSON.
+fn set_start_days(at_top: Str?, blogs: [(Str, Str?)]) {
+  lines = blogs.map(((blog, own)) => "\{\"url\": \"{address_of(blog)}\"{start_days_field(own)}}")
+  write_file("feeds.json", "\{\"feeds\": [{lines.join(", ")}]{start_days_field(at_top)}}")
+}
+
+fn start_days_field(value: Str?) -> Text { value.map(days => ", \"start_days\": {days}") else "" }
+
+// It has no date unless it's given an age, in days before the first day.
+fn aged_post(id: Int, title: Str, age: Int?) -> Entry {
+  Entry {
+    ..article(id, title, prose("p{title.size}w", 100)),
+    published: age.map(days => first_day - 24h * days),
+  }
+}
+
+fn list_entries(blog: Str, entries: [Entry]) {
+  Peers.set_failure(blog, FakeResponse { body: rss(blog, entries) })
+}
+
+fn first_posts() -> List<Entry> {
+  [
+    aged_post(4, "Undated", none),
+    aged_post(3, "Week", 7),
+    aged_post(2, "Eight", 8),
+    aged_post(1, "Mnoth ago", 30),
+  ]
+}
+
+// Returns the first digest, of a feed that lists `first_posts`.
+fn start_from_last_week() -> Text {
+  set_start_days("7", [("ann", none)])
+  list_entries("ann", first_posts())
+  digest()
+}
+
+fn digest_next_week(entries: [Entry]) -> Text {
+  list_entries("ann", entries)
+  wait(24h * 7)
+  digest()
+}
+
+test "a new feed's old stories are shelved, and its later answers shelve nothing" {
+  following([], () => {
+    expect titles_in(start_from_last_week()) == "Week, Undated"
+    shelf = """
+      1 2027-01-30 Mnoth ago (ann) https://ann.example/1
+      2 2027-02-21 Eight (ann) https://ann.example/2
+
+      """
+    expect digest("shelf") == shelf
+    output = digest_next_week(first_posts() + [aged_post(5, "A year ago", 365)])
+    expect titles_in(output) == "A year ago" and notices_in(output) == ""
+    expect digest("shelf") == shelf
+  })
+}
+
+test "a shelved post is corrected on the shelf, and is new once it has grown" {
+  following([], () => {
+    _ = start_from_last_week()
+    var posts = first_posts().map(post => Entry { ..post, id: "1{post.id}" })
+    posts[2].link.add("0")
+    posts[3].title = "Month ago"
+    posts[3].text = posts[3].text.replace("w50", "w05")
+    expect titles_in(digest_next_week(posts)) == ""
+    second_line = "2 2027-02-21 Eight (ann) https://ann.example/20\n"
+    expect digest("shelf") == "1 2027-01-30 Month ago (ann) https://ann.example/1\n" + second_line
+    posts[3].text.add(" " + prose("more", 25))
+    expect titles_in(digest_next_week(posts)) == "Month ago" and digest("shelf") == second_line
+  })
+}
+
+test "a feed's own start_days wins, and a post that either of two feeds queues is shown once" {
+  following([], () => {
+    blogs: List<(Str, Str?)> = [("ann", none), ("zed", "100")]
+    set_start_days("7", each(blogs, blogs.reversed()))
+    for blog in ["ann", "zed"] { list_entries(blog, [aged_post(1, "Shared", 30)]) }
+    expect titles_in(digest()) == "Shared" and digest("shelf") == "The shelf is empty.\n"
+  })
+}
+
+test "a feed's own start_days may be shorter, or be the only one" {
+  following([], () => {
+    set_start_days(each(none, some("100")), [("ann", "0"), ("zed", none)])
+    for blog in ["ann", "zed"] { Peers.publish(blog, blog, days_ago(1)) }
+    expect titles_in(digest()) == "zed"
+    expect digest("shelf") == "1 2027-02-28 ann (ann) https://ann.example/0\n"
+  })
+}
+
+test "a feed that fails at first has its old stories shelved when it works" {
+  following([], () => {
+    set_start_days("7", [("ann", none)])
+    Peers.set_failure("ann", FakeResponse { status: 500 })
+    _ = digest()
+    expect titles_in(digest_next_week(first_posts())) == "Undated"
+    expect digest("shelf").lines().size == 3
+  })
+}
+
+test "a feed that an earlier program has read shelves nothing when start_days is added" {
+  following([], () => {
+    saved = earlier_state.join("").replace("https://ann.blogs.example/feed", address_of("ann"))
+    write_file("digest-state/state.json", saved)
+    expect titles_in(start_from_last_week()).ends_with("Untitled, Mnoth ago, Eight, Week, Undated")
+    expect digest("shelf") == "The shelf is empty.\n"
+  })
+}
+
+test "start_days has to be a whole number from 0" {
+  following([], () => {
+    value = each("-1", "1.5", `"7"`, "null", "true")
+    (at_top, own) = each((value, "7"), ("7", value))
+    set_start_days(at_top, [("ann", own)])
+    run = run_command("")
+    expect run.exit_code == 2 and run.stderr.contains("start_days") and Peers.requests() == ""
+  })
+}

@@ -26,6 +26,9 @@ pub data Trouble { since: Date, reason: Text }
 
 pub fn Schedule.new() -> Schedule { Schedule {} }
 
+// Whether the feed has ever been read. Each success leaves a day to count from, even with no posts.
+pub fn Schedule.has_worked(self) -> Bool { not @posting_days.is_empty() }
+
 pub fn Schedule.is_due(self, today: Date) -> Bool {
   claim if @last_asked is some(asked) {
     days = today.day_number() - asked.day_number()
@@ -45,7 +48,7 @@ pub fn Schedule.is_due(self, today: Date) -> Bool {
 
 // `posted` has the day of each new entry, in any order.
 pub fn Schedule.record_success(edit self, today: Date, posted: [Date]) {
-  claim @last_asked == today and @trouble is none
+  claim @last_asked == today and @trouble is none and @has_worked()
 
   var days = (@posting_days + posted).map(day => min(day, today))
   if days.is_empty() { days.push(today) }  // An empty feed's silence counts from the first look.
@@ -73,6 +76,7 @@ fn pace_for(posting_days: [Date], today: Date) -> Pace {
 // Each day of failure doubles the wait. `requested` is how long the server asked us to stay away.
 pub fn Schedule.record_failure(edit self, today: Date, reason: Str, requested: Wait = 1) {
   claim @last_asked == today and @trouble is some(trouble) and trouble.reason == reason
+  claim @has_worked() == (old self).has_worked()
   claim @pace == old @pace and @wait >= old @wait and @wait >= requested
   claim if old @last_asked != today { @wait >= min(2 * old @wait, 30) }
 

@@ -10,6 +10,7 @@ pub data Sighting {
   published: Moment,
   address: Text,
   headline: Headline?,
+  is_too_old: Bool,  // whether its feed's `start_days` sends it to the shelf
 }
 
 // What shows that an entry which is new to its feed isn't new to the reader.
@@ -44,7 +45,11 @@ pub fn enqueue(edit queue: Backlog, sightings: [Sighting], take familiar: Famili
       and familiar.carriers.get_or_insert(headline, sighting.address) != sighting.address
     match sighting.verdict {
       :new => if not is_repost and not familiar.touch_ups.has(sighting.story.fingerprint) {
-        queue.add(sighting.story)
+        if sighting.is_too_old {
+          queue.add_to_shelf(sighting.story)
+        } else {
+          queue.add(sighting.story)
+        }
       }
       :revised(earlier, _) => revise(edit queue, earlier, sighting.story)
       :touched_up(earlier) => touch_up(edit queue, earlier, sighting.story)

@@ -46,7 +46,7 @@ pub type FeedState {
 
 pub FeedState is Json
 
-pub data Subscription { address: Text, topic: Text? = none }
+pub data Subscription { address: Text, topic: Text? = none, start_days: Days? = none }
 pub data Reply { feed: Subscription, answer: Answer }
 
 // What came of a run's requests. `left` has the feeds that weren't asked because their sites hung.
@@ -172,7 +172,7 @@ fn State.update_pauses(edit self, replies: [Reply], now: Moment) {
   }
 }
 
-// Updates each feed that was asked, and queues what's new or revised, oldest first.
+// Updates each feed that was asked, and queues or shelves what's new or revised, oldest first.
 pub fn State.take_in(edit self, replies: [Reply], keywords: [Topic], morning: Morning) {
   claim has_heard(old @known, @known, replies, morning.today)
   claim identical(self, State {
@@ -221,10 +221,12 @@ pub fn State.take_in(edit self, replies: [Reply], keywords: [Topic], morning: Mo
   carriers = @carriers()
   var sightings = update_feeds(edit @known, replies, @queue, keywords, morning)
 
-  // Ties follow the settings, and not the order in which the feeds happened to be asked.
+  // What's for the shelf comes last, so that a post which another feed queues is queued. Ties
+  // follow the settings, and not the order in which the feeds happened to be asked.
   ranks = Map.of_pairs(List.filled_by(@followed.size, at => (@followed[at], at)))
   sightings.sort_by(sighting => {
-    (sighting.published, ranks.get(sighting.address) else panic("only a followed feed is asked"))
+    rank = ranks.get(sighting.address) else panic("only a followed feed is asked")
+    (sighting.is_too_old, sighting.published, rank)
   })
 
   familiar = Familiar { carriers, touch_ups: @touch_ups() }
@@ -422,6 +424,7 @@ fn FeedState.take_in(
       if not feed.title.is_empty() { @name = shortened(feed.title) }
       @validators = validators
       verdicts = @past.observe(feed.entries, queue)
+      start_days = if @schedule.has_worked() { none } else { reply.feed.start_days }
 
       // Feeds list their newest entry first, which is all that orders those with no date.
       for at, entry in reverse feed.entries {
@@ -433,18 +436,16 @@ fn FeedState.take_in(
         }
 
         if verdicts[at] is :unchanged { continue }
+        topic = topics.choose(entry, keywords, reply.feed.topic)
+        story = story_of(entry, verdicts[at], @name, topic, morning)
+        is_too_old = start_days is some(days) and story.is_older_than(days, morning.today)
         sightings.push(Sighting {
-          story: story_of(
-            entry,
-            verdicts[at],
-            @name,
-            topics.choose(entry, keywords, reply.feed.topic),
-            morning,
-          ),
+          story,
           verdict: verdicts[at],
           published: min(entry.published else morning.now, morning.now),
           address: reply.feed.address,
           headline: history.headline(entry.link, entry.title, entry.published),
+          is_too_old,
         })
       }
 

@@ -372,3 +372,63 @@ test "an edit that two feeds carry takes a story off the shelf once" {
   state.hear([listing("one", [post("a", words: 150)]), listing("two", [post("a", words: 150)])])
   expect state.next_titles() == "a" and state.queue.shelf.bundles.is_empty()
 }
+
+// ## Starting a feed from now
+
+fn starting(address: Str, start_days: Days, entries: List<Entry>) -> Reply {
+  Reply { ..listing(address, entries), feed: Subscription { address, start_days } }
+}
+
+fn State.shelved_titles(self) -> Text {
+  @queue.shelf.listing().map(((_, story)) => story.title).join(" ")
+}
+
+test "old stories are shelved in the order in which they'd have been queued" {
+  var state = State.new()
+  state.hear([
+    starting("one", 0, [post("future", -9000), post("today", 8), post("c", 50), post("b", 50)]),
+    starting("two", 0, [post("yesterday", 9), post("a", 99), post("d", 50)]),
+  ])
+  expect state.shelved_titles() == "a b c d yesterday" and state.next_titles() == "today future"
+}
+
+test "shelved stories teach their feed's pace" {
+  var state = State.new()
+  state.hear([starting("one", 0, [post("c", 24), post("b", 24 * 9), post("a", 24 * 17)])])
+  expect state.shelved_titles() == "a b c" and state.feed("one").schedule.pace == 4
+}
+
+test "only a feed's first good answer shelves anything, even if it's empty" {
+  var state = State.new()
+  state.hear([starting("one", 0, [])])
+  state.hear([each(turning_away("one", 1h), listing("two", []))])
+  state.hear([starting("one", 0, [post("a", 9000)])])
+  expect state.shelved_titles() == "" and state.next_titles() == "a"
+}
+
+test "a post that one feed would shelve and another queue is queued, however they give it" {
+  old_post = post("a", 720)
+  other = each(
+    starting("two", 100, [old_post]),
+    listing("two", [post("a", 720, 10)]),  // a summary
+    starting("two", 7, [post("a", 1)]),
+    starting("two", 7, [post("a")]),
+  )
+
+  replies: List<Reply> = [starting("one", 7, [old_post]), other]
+  var state = State.new()
+  state.hear(each(replies, replies.reversed()))
+  expect state.queue.waiting.map(story => story.source) == ["two"] and state.shelved_titles() == ""
+}
+
+test "a new feed doesn't shelve a post that's waiting, shelved or shown" {
+  var state = State.new()
+  state.hear([listing("one", [post("c", 700), post("b", 800), post("a", 900)])])
+  expect state.next_titles(1) == "a"
+  _ = state.catch_up(30, morning.today)
+  words = each(10, 100)
+  state.hear([
+    starting("two", 0, [post("c", 700, words), post("b", 800, words), post("a", 900, words)]),
+  ])
+  expect state.shelved_titles() == "b" and state.next_titles() == "c"
+}
