@@ -19,6 +19,7 @@ pub data Digest {
   left: List<Text> = [],       // those of feeds that weren't asked because their sites hung
   unfollowed: List<Text> = [],
   undelivered: List<Int> = [],  // the numbers of earlier digests whose printing may have failed
+  newly_shelved: Size = 0,  // how many stories were shelved since the last digest, and still are
 }
 
 pub data FailingFeed {
@@ -51,6 +52,11 @@ fn Digest.notices(self) -> List<Text> {
     + @postponed.map(address => "{address} wasn't asked, because its site wants a pause.")
     + @left.map(address => "{address} wasn't asked, because its site isn't answering.")
     + @unfollowed.map(address => "{address} has left your settings, so it's no longer asked.")
+    + if @newly_shelved == 0 { [] } else { [describe_shelving(@newly_shelved)] }
+}
+
+fn describe_shelving(count: Size) -> Text {
+  "Shelved since the last digest: {count}. To list the shelf, run: morning-digest shelf"
 }
 
 fn describe_failure(feed: FailingFeed) -> Text {

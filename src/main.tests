@@ -1042,6 +1042,10 @@ fn start_from_last_week() -> Text {
   digest()
 }
 
+fn shelving_notice(count: Int) -> Text {
+  "Shelved since the last digest: {count}. To list the shelf, run: morning-digest shelf"
+}
+
 fn digest_next_week(entries: [Entry]) -> Text {
   list_entries("ann", entries)
   wait(24h * 7)
@@ -1050,7 +1054,8 @@ fn digest_next_week(entries: [Entry]) -> Text {
 
 test "a new feed's old stories are shelved, and its later answers shelve nothing" {
   following([], () => {
-    expect titles_in(start_from_last_week()) == "Week, Undated"
+    first = start_from_last_week()
+    expect titles_in(first) == "Week, Undated" and notices_in(first) == shelving_notice(2)
     shelf = """
       1 2027-01-30 Mnoth ago (ann) https://ann.example/1
       2 2027-02-21 Eight (ann) https://ann.example/2
@@ -1122,5 +1127,33 @@ test "start_days has to be a whole number from 0" {
     set_start_days(at_top, [("ann", own)])
     run = run_command("")
     expect run.exit_code == 2 and run.stderr.contains("start_days") and Peers.requests() == ""
+  })
+}
+
+test "catch-up goes by a story's day, and the next digest counts what's still on the shelf" {
+  following(["ann", "bob", "cat"], () => {
+    last_year = aged_post(1, "Last year", 365)
+    list_entries("bob", [last_year])
+    write_file("feeds.json", settings_for(["bob"]))
+    _ = digest()
+    wait(24h * 7)
+
+    // Each of these runs asks one feed, and shows the first three stories in the queue.
+    for number in 0..9 { Peers.publish("ann", "filler{number}", days_ago(50)) }
+    Peers.publish("ann", "Twenty", days_ago(20))
+    Peers.publish("ann", "Three", days_ago(3))
+    list_entries("bob", [Entry { ..last_year, text: "{last_year.text} {prose("more", 25)}" }])
+    Peers.publish("cat", "Four", days_ago(4))
+    for blog in ["ann", "bob", "cat"] {
+      write_file("feeds.json", settings_for([blog]))
+      _ = digest()
+    }
+
+    expect digest("catch-up 3") == "2 stories shelved, 2 waiting.\n"
+    expect digest("unshelve 2") == "1 story put back, 3 waiting.\n"
+    output = digest()
+    expect titles_in(output) == "Three, [revised] Last year, Four"
+    expect notices_in(output) == shelving_notice(1)
+    expect notices_in(digest()) == ""
   })
 }

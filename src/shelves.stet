@@ -34,6 +34,11 @@ pub fn Shelf.listing(self) -> List<(Int, Story)> {
   @bundles.map((number, bundle) => (number, bundle.story)).sorted_by(((number, _)) => number)
 }
 
+// How many of its stories were shelved after the one that got this number.
+pub fn Shelf.count_after(self, earlier: Int) -> Size {
+  @bundles.count((number, _) => number > earlier)
+}
+
 pub fn Shelf.add(edit self, take bundle: Bundle) {
   proved require bundle.versions.has(bundle.story.fingerprint)
   proved require every version in bundle.versions { not @numbers.has(version) }

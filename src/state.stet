@@ -32,6 +32,7 @@ pub type State {
   pub readonly queue: Backlog = Backlog.new(),
   pub readonly digests_made: Size = 0,
   pub readonly last_delivered: Size = 0,  // the number of the last digest that was printed in full
+  last_shelving_told: Size = 0,           // the shelf's last number when the last digest was made
 }
   claim @last_delivered <= @digests_made
 
@@ -333,6 +334,8 @@ pub fn State.next_digest(
   undelivered = List.filled_by(@digests_made - @last_delivered, at => @last_delivered + 1 + at)
   @digests_made += 1
   shown = @queue.next_digest(min(room, @queue.waiting.size))
+  newly_shelved = @queue.shelf.count_after(@last_shelving_told)
+  @last_shelving_told = @queue.shelf.last_number
   left_addresses = Set.of(left.map(feed => feed.address))
   Digest {
     number: @digests_made,
@@ -346,6 +349,7 @@ pub fn State.next_digest(
     left: @followed.filter(address => left_addresses.has(address)),
     unfollowed: replace(edit @unfollowed, []),
     undelivered,
+    newly_shelved,
   }
 }
 
