@@ -1,12 +1,14 @@
-// Drawn mornings, on which several feeds publish, edit and renumber their posts while stories wait.
-// The model knows which post is which, so it doesn't have to recognize anything.
+// Drawn mornings, on which several feeds publish, edit and renumber their posts while stories wait
+// or are shelved. The model knows which post is which, so it doesn't have to recognize anything.
 import json
 import time
 import zone { Zone }
 import ./feeds { Entry, Feed }
 import ./fetching { Answer, Validators }
+import ./layout { Digest }
 import ./state { Morning, Reply, State, Subscription }
 import ./stories { Story }
+import ./backlog
 
 const start = Moment.from_seconds(1_800_000_000)
 
@@ -57,17 +59,33 @@ fn Site.apply(edit self, change: Change, next_post: Post) {
   }
 }
 
+// ## The reader
+
+type Age = Int where 0 <= it <= 3
+type ShelfNumber = Int where 1 <= it <= 12
+type Command = catch_up(Age?) | unshelve([ShelfNumber; 2])
+
+// Each blog's setting, and the commands that are given after each morning's digest.
+data Habits { start_days: [Age?; 3], commands: [[Command?; 3]; 13] }
+
+const no_shelving = Habits { start_days: [none; 3], commands: [[none; 3]; 13] }
+
 // ## The model
 
-data Told { title: Text, link: Text, text: Text, is_revised: Bool }
+// Day 0 is the first.
+data Told { title: Text, link: Text, text: Text, is_revised: Bool, day: Int }
 
 data Model {
   drafts: Map<Text, Int> = Map(),  // by title, as each post was last seen
   waiting: List<Told> = [],
   queued: Map<(Text, Text), Bool> = Map(),  // for each link and text, whether it has been shown
+  shelf: List<Told?> = [],                  // a slot for each number that has been given
+  slots_at_last_digest: Size = 0,
 }
 
-fn Model.see(edit self, post: Post, entry: Entry) {
+// `start_days` is only given with a feed's first answer.
+fn Model.see(edit self, post: Post, entry: Entry, today: Int, start_days: Int?) {
+  own_day = post.published.map(date => min(day_number(date), today)) else today
   earlier = @drafts.get(post.title)
   is_news = earlier != post.draft
   told = Told {
@@ -75,13 +93,23 @@ fn Model.see(edit self, post: Post, entry: Entry) {
     link: entry.link,
     text: entry.text,
     is_revised: earlier is not none,
+    day: if earlier is none { own_day } else { today },
   }
 
   @drafts[post.title] = post.draft
   if @queued.get((told.link, told.text)) == true { return }
 
   if edit @waiting.first_where(story => story.title == post.title) is some(story) {
-    story = Told { ..told, is_revised: story.is_revised }
+    story = Told { ..told, is_revised: story.is_revised, day: story.day }
+  } else if @shelf.find_where(slot => slot?.title == post.title) is some(at) {
+    shelved = @shelf[at].take() else panic("it was just found")
+    if is_news and (told.link, told.text) != (shelved.link, shelved.text) {
+      @waiting.push(Told { ..told, is_revised: shelved.is_revised })
+    } else {
+      @shelf[at] = Told { ..told, is_revised: shelved.is_revised, day: shelved.day }
+    }
+  } else if start_days is some(days) and today - told.day > days {
+    @shelf.push(told)
   } else if is_news {
     @waiting.push(told)
   } else {
@@ -89,6 +117,43 @@ fn Model.see(edit self, post: Post, entry: Entry) {
   }
 
   @queued[(told.link, told.text)] = false
+}
+
+fn day_number(moment: Moment) -> Int { time.days_between(time.date(start), time.date(moment)) }
+
+fn Model.obey(edit self, command: Command, today: Int) {
+  match command {
+    :catch_up(age) => for story in replace(edit @waiting, []) {
+      if age is some(days) and today - story.day <= days {
+        @waiting.push(story)
+      } else {
+        @shelf.push(story)
+      }
+    }
+    :unshelve(numbers) => if numbers.all(
+      number => number <= @shelf.size and @shelf[number - 1] is not none
+    ) {
+      for number in numbers {
+        if @shelf[number - 1].take() is some(story) { @waiting.push(story) }
+      }
+    }
+  }
+}
+
+fn Model.shelf_text(self) -> Text {
+  var text = ""
+  for at, slot in @shelf {
+    story = slot else continue
+    day = time.date(start + 24h * story.day)
+    revised = if story.is_revised { "[revised] " } else { "" }
+    text.add("{at + 1} {day} {revised}{story.title} {story.link}\n")
+  }
+
+  if text.is_empty() { "The shelf is empty.\n" } else { text }
+}
+
+fn Model.count_newly_shelved(edit self) -> Int {
+  @shelf[replace(edit @slots_at_last_digest, @shelf.size)..].count(slot => slot is not none)
 }
 
 // A story stands for each version that it had while it waited.
@@ -118,18 +183,38 @@ fn morning_of(day: Int) -> Morning {
   Morning { now: start + 24h * day, today: time.date(start + 24h * day), local: Zone.new_utc() }
 }
 
-fn reply_from(blog: Blog, answer: Answer) -> Reply {
-  Reply { feed: Subscription { address: blog.name }, answer }
+fn reply_from(blog: Blog, answer: Answer, habits: Habits) -> Reply {
+  Reply {
+    feed: Subscription { address: blog.name, start_days: habits.start_days[Int(blog)] },
+    answer,
+  }
 }
 
 fn fetched(entries: List<Entry>) -> Answer { :fetched(Feed { title: "", entries }, Validators {}) }
 
 // Like a real run, this starts from the state as it was saved.
-fn State.run(edit self, replies: [Reply], room: Int, morning: Morning) -> List<Story> {
+fn State.run(edit self, replies: [Reply], room: Int, morning: Morning) -> Digest {
   self = json.decode_saved<State>(json.encode(self))
   @follow(Blog.all.map(blog => Subscription { address: blog.name }))
   @take_in(replies, [], morning)
-  @next_digest(room, morning).stories
+  @next_digest(room, morning)
+}
+
+fn State.obey(edit self, command: Command, today: Int) {
+  match command {
+    :catch_up(age) => _ = @catch_up(age, morning_of(today).today)
+    :unshelve(numbers) => _ = @unshelve(
+      numbers.map(number => Int(number))
+    ) catch backlog.NotOnShelf(_) {
+      0
+    }
+  }
+}
+
+fn State.shelf_text(self) -> Text {
+  var text = layout.shelf(@queue.shelf.listing())
+  for blog in Blog.all { text = text.replace(" ({blog.name})", "") }
+  text
 }
 
 // ## Tests
@@ -143,6 +228,21 @@ test "each digest has the stories that the model expects, in its order" (
   numberings: [Numbering; 3],
   is_dated: Bool,
 ) {
+  compare_with_model(days, numberings, if is_dated { 1m } else { none }, no_shelving)
+}
+
+test "so do the digests and the shelf, whatever the reader shelves and puts back" (
+  days: [Day; 12],
+  numberings: [Numbering; 3],
+  is_dated: Bool,
+  habits: Habits,
+) {
+  compare_with_model(days, numberings, if is_dated { 5h } else { none }, habits)
+}
+
+// `spacing` is the time from one post's date to the next one's, if they have dates.
+fn compare_with_model(days: [Day], numberings: [Numbering], spacing: Duration?, habits: Habits) {
+  var has_answered = [false; 3]
   var state = State.new(), model = Model {}, sites = List.filled(3, Site {}), posts_made = 0
 
   // Each blog starts with two posts, so that there's a backlog.
@@ -163,32 +263,39 @@ test "each digest has the stories that the model expects, in its order" (
     morning = morning_of(number)
     for (blog, change) in day.changes {
       posts_made += 1
-      published = if is_dated { some(start - 24h + 1m * posts_made) } else { none }
+      published = spacing.map(gap => start - 24h + gap * (posts_made - 6))
       sites[Int(blog)].apply(change, Post { title: "p{posts_made}x", published })
     }
 
-    var replies = List<Reply>(), seen = List<(Post, Entry)>()
+    var replies = List<Reply>(), seen = List<(Post, Entry, Int?)>()
     for blog in Blog.all {
       if day.failing == blog {
-        replies.push(reply_from(blog, :failed("down")))
+        replies.push(reply_from(blog, :failed("down"), habits))
         continue
       }
 
       posts = sites[Int(blog)].listed
       entries = List.filled_by(posts.size, at => posts[at].entry(at, numberings[Int(blog)]))
-      replies.push(reply_from(blog, fetched(entries)))
-      for at, post in reverse posts { seen.push((post, entries[at])) }
+      replies.push(reply_from(blog, fetched(entries), habits))
+      is_first = not replace(edit has_answered[Int(blog)], true)
+      start_days = if is_first { habits.start_days[Int(blog)] } else { none }
+      for at, post in reverse posts { seen.push((post, entries[at], start_days)) }
     }
 
-    for (post, entry) in seen.sorted_by(((post, _)) => post.published else morning.now) {
-      model.see(post, entry)
+    seen.sort_by(((post, _, _)) => min(post.published else morning.now, morning.now))
+    for (post, entry, start_days) in seen { model.see(post, entry, number, start_days) }
+    digest = state.run(replies.reversed(), day.room, morning)
+    expect digest.stories.map(label_of) == model.next_digest(day.room)
+    expect digest.newly_shelved == model.count_newly_shelved()
+    for command in habits.commands[number].filter_map(given => given) {
+      state.obey(command, number)
+      model.obey(command, number)
     }
 
-    expect state.run(replies.reversed(), day.room, morning).map(label_of)
-      == model.next_digest(day.room)
+    expect state.shelf_text() == model.shelf_text()
   }
 
-  expect state.run([], 999, morning_of(99)).map(label_of) == model.next_digest(999)
+  expect state.run([], 999, morning_of(99)).stories.map(label_of) == model.next_digest(999)
 }
 
 data SharedDay { changes: [Change; 2], answering: [Bool; 3], room: Room }
@@ -197,6 +304,19 @@ data SharedDay { changes: [Change; 2], answering: [Bool; 3], room: Room }
 test "a post that several feeds carry is new just once, and no version is shown twice" (
   days: [SharedDay; 8],
 ) {
+  for told in stories_by_post(days, no_shelving) { expect told[0].revision is none }
+}
+
+// Here one feed's revision may come before the story that another feed's copy has on the shelf.
+test "that holds however often it's shelved and put back, and no post is lost" (
+  days: [SharedDay; 8],
+  habits: Habits,
+) {
+  _ = stories_by_post(days, habits)
+}
+
+// Checks and returns what's shown of each post, once the whole shelf has been put back.
+fn stories_by_post(days: [SharedDay], habits: Habits) -> List<List<Story>> {
   var state = State.new(), site = Site {}, posts_made = 0, shown = List<Story>()
   var versions = Map<Text, Set<Int>>()  // by title, the drafts that any feed has listed
   for number, day in days {
@@ -209,7 +329,11 @@ test "a post that several feeds carry is new just once, and no version is shown 
     replies = Blog.all.filter(blog => day.answering[Int(blog)]).map(blog => {
       numbering: Numbering = if blog is :ann { :permanent } else { :ids_from_the_top }
       entries = List.filled_by(posts.size, at => posts[at].entry(at, numbering))
-      reply_from(blog, fetched(if blog is :zed { entries.map(summarized) } else { entries }))
+      reply_from(
+        blog,
+        fetched(if blog is :zed { entries.map(summarized) } else { entries }),
+        habits,
+      )
     })
 
     if not replies.is_empty() {
@@ -218,17 +342,21 @@ test "a post that several feeds carry is new just once, and no version is shown 
       }
     }
 
-    shown.append(state.run(replies, day.room, morning_of(number)))
+    shown.append(state.run(replies, day.room, morning_of(number)).stories)
+    for command in habits.commands[number].filter_map(given => given) {
+      state.obey(command, number)
+    }
   }
 
-  shown.append(state.run([], 999, morning_of(99)))
+  _ = state.unshelve(state.queue.shelf.bundles.keys())
+  shown.append(state.run([], 999, morning_of(99)).stories)
   expect Set.of(shown.map(story => story.fingerprint)).size == shown.size
-  for title, drafts in versions {
+  versions.map((title, drafts) => {
     told = shown.filter(story => story.title == title)
-    expect told.first() is some(first) and first.revision is none
     expect told.count(story => story.revision is none) == 1
     expect told.size == 1 or drafts.size > 1
-  }
+    told
+  })
 }
 
 fn summarized(entry: Entry) -> Entry { Entry { ..entry, text: entry.text.first_bytes(40) } }
