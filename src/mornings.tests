@@ -293,6 +293,8 @@ fn compare_with_model(days: [Day], numberings: [Numbering], spacing: Duration?, 
     }
 
     expect state.shelf_text() == model.shelf_text()
+    expect state.queue.waiting.map(story => story.day)
+      == model.waiting.map(story => some(time.date(start + 24h * story.day)))
   }
 
   expect state.run([], 999, morning_of(99)).stories.map(label_of) == model.next_digest(999)
