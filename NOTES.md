@@ -92,6 +92,7 @@ The shelf
 - `catch-up`, `shelf` and `unshelve` don't read the settings, and keep all schedules and pending notices.
 - `unshelve` keeps each story's day, topic and label, and counts a repeated number once. If any numbers
   aren't on the shelf, even 0 or a negative one, it moves nothing, names them all and exits with 1.
+- `catch-up` and `unshelve` write large counts as `status` does, as in "1,200 stories shelved".
 - A digest's last notice counts the stories shelved since the previous digest that are still there.
 
 Asking

@@ -80,17 +80,17 @@ pub fn status(feeds: [FeedStatus], waiting: Size, shelved: Size, today: Date) ->
     rows.push([feed.name, how_often, next])
   }
 
-  on_shelf = if shelved == 0 { "" } else { ", {shelved} shelved" }
+  on_shelf = if shelved == 0 { "" } else { ", {shelved.with_commas()} shelved" }
   unicode.format_table(rows, [:left, :left, :left])
     + "\n{story_count(waiting)} waiting{on_shelf}.\n"
 }
 
 pub fn caught_up(shelved: Int, waiting: Size) -> Text {
-  "{story_count(shelved)} shelved, {waiting} waiting.\n"
+  "{story_count(shelved)} shelved, {waiting.with_commas()} waiting.\n"
 }
 
 pub fn unshelved(put_back: Int, waiting: Size) -> Text {
-  "{story_count(put_back)} put back, {waiting} waiting.\n"
+  "{story_count(put_back)} put back, {waiting.with_commas()} waiting.\n"
 }
 
 pub fn shelf(listing: [(Int, Story)]) -> Text {

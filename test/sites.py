@@ -52,18 +52,18 @@ def prose(stem, count):
     return " ".join(f"{stem}w{i}" for i in range(count))
 
 
-def follow(urls, size):
+def follow(urls, size, **settings):
     with open("feeds.json", "w") as file:
-        json.dump({"feeds": [{"url": url} for url in urls], "stories_per_digest": size}, file)
+        json.dump({"feeds": [{"url": url} for url in urls], "stories_per_digest": size, **settings}, file)
 
 
-def digest(name, state, is_next_day=False):
+def digest(name, state, is_next_day=False, command=()):
     # These zones are 24 hours apart, so it's always a day later in the second.
     zone = "EAST-12" if is_next_day else "WEST+12"
     statuses.clear()
     started = time.monotonic()
     run = subprocess.run(
-        [os.environ["PROGRAM"], "--state", state],
+        [os.environ["PROGRAM"], "--state", state, *command],
         env={**os.environ, "TZ": zone},
         capture_output=True,
         text=True,
@@ -106,6 +106,22 @@ for stem, expected in [("p", "80000 new, 0 revised."), ("q", "0 new, 80000 revis
     documents["/big"] = rss((f"{stem}{n}", "/", prose(f"{stem}{n}", 8), s) for n, s in enumerate(stamps))
     assert 0.95 * MAX_FEED_BYTES < len(documents["/big"]) < MAX_FEED_BYTES
     assert summary(digest("the largest dated feed", "dated", is_next_day=stem == "q")) == expected
+
+# The same feed, shelved whole. Half is put back and shelved again, and then all of it is rewritten.
+follow([f"{sites[0]}/big"], 1_000_000, start_days=0)
+yesterday = time.strftime("%Y-%m-%dT%H:%M:%SZ", time.gmtime(time.time() - 24 * 3600))
+documents["/big"] = documents["/big"].replace(now.encode(), yesterday.encode())
+assert "Shelved since the last digest: 80000." in digest("the largest feed, shelved", "shelved")
+half = [str(number) for number in range(1, 80_000, 2)]
+assert digest("unshelve", "shelved", command=["unshelve", *half]) == "40,000 stories put back, 40,000 waiting.\n"
+assert digest("catch-up", "shelved", command=["catch-up", "0"]) == "40,000 stories shelved, 0 waiting.\n"
+assert digest("status", "shelved", command=["status"]).endswith("0 stories waiting, 80,000 shelved.\n")
+numbers = [int(line.split()[0]) for line in digest("shelf", "shelved", command=["shelf"]).splitlines()]
+assert numbers == [*range(2, 80_001, 2), *range(80_001, 120_001)]
+documents["/big"] = documents["/big"].replace(b"q", b"r")
+assert summary(digest("rewritten on the shelf", "shelved", is_next_day=True)) == "80000 new, 0 revised."
+assert digest("an empty shelf", "shelved", command=["shelf"]) == "The shelf is empty.\n"
+follow([f"{sites[0]}/big"], 1_000_000)
 
 # The longest entry, which is then rewritten.
 documents["/big"] = rss([("long", "/long", prose("a", 1_700_000))])
