@@ -159,7 +159,20 @@ pub fn Backlog.catch_up(edit self, days: Days?, today: Date) {
   called = @called
   @tickets.retain((_, ticket) => ticket < called)
   @waiting.clear()
-  for bundle in take bundles {
+  for done, bundle in bundles {
+    invariant @called == old @called
+    invariant @waiting == (old @waiting)[..done].filter(story => not is_behind(story, days, today))
+    invariant has_gained(
+      old @shelf,
+      @shelf,
+      (old @waiting)[..done].filter(story => is_behind(story, days, today)),
+    )
+    invariant every seen: Fingerprint { @was_shown(seen) == (old self).was_shown(seen) }
+    invariant every seen: Fingerprint {
+      is_to_come = (old self).position(seen) is some(at) and at >= done
+      @unread(seen) == if is_to_come { none } else { (old self).unread(seen) }
+    }
+
     if is_behind(bundle.story, days, today) { @shelf.add(bundle) } else { @join(bundle) }
   }
 }
@@ -194,13 +207,24 @@ pub fn Backlog.unshelve(edit self, numbers: [Int]) {
   wanted = Set.of(numbers).keys()
   missing = wanted.filter(number => not @shelf.bundles.has(number))
   if not missing.is_empty() { fail NotOnShelf { numbers: missing } }
-  for number in wanted { @put_back(number) }
+  for done, number in wanted {
+    invariant every other: Int {
+      @shelf.bundles.get(other)
+        == if wanted[..done].has(other) { none } else { (old @shelf).bundles.get(other) }
+    }
+
+    @put_back(number)
+  }
 }
 
 pub fn Backlog.put_back(edit self, number: Int) {
   require @shelf.bundles.has(number)
   claim has_same_stories(old self, self)
   claim @waiting == old @waiting + [(old @shelf).bundles[number].story]
+  claim every other: Int {
+    @shelf.bundles.get(other)
+      == if other == number { none } else { (old @shelf).bundles.get(other) }
+  }
 
   @join(@shelf.remove(number))
 }
@@ -227,6 +251,13 @@ fn Backlog.bundle_waiting(self) -> List<Bundle> {
 
   var bundles = @waiting.map(story => Bundle { story, versions: [] })
   for version, ticket in @tickets {
+    invariant bundles.size == @waiting.size
+    invariant every at, bundle in bundles {
+      bundle.story == @waiting[at] and every seen: Fingerprint {
+        bundle.versions.has(seen) == (@position(seen) == at and not _rest.has(seen))
+      }
+    }
+
     if ticket >= @called { bundles[ticket - @called].versions.push(version) }
   }
 
@@ -248,6 +279,15 @@ fn Backlog.join(edit self, take bundle: Bundle) {
       }
   }
 
-  for version in bundle.versions { @tickets[version] = @called + @waiting.size }
+  ticket = @called + @waiting.size
+  for done, version in bundle.versions {
+    invariant every seen: Fingerprint {
+      @tickets.get(seen)
+        == if bundle.versions[..done].has(seen) { some(ticket) } else { (old @tickets).get(seen) }
+    }
+
+    @tickets[version] = ticket
+  }
+
   @waiting.push(take bundle.story)
 }

@@ -70,6 +70,21 @@ fn make_digest(store: Storage, wanted: Config, morning: Morning, retry: Bool) {
       }
   }
 
+  // No story is lost, even from the shelf.
+  claim before Storage.save(_, saved) {
+    last Storage.load returned was and every story: Fingerprint {
+      if was.queue.knows(story) { saved.queue.knows(story) }
+    }
+  }
+
+  // A run shelves nothing but what's older than the `start_days` of a feed that had never been
+  // read.
+  claim before Storage.save(_, saved) {
+    last Storage.load returned was
+      and last polling.ask_all returned round
+      and state.shelves_only_at_start(was, saved, round.replies, morning)
+  }
+
   claim before State.next_digest(_, room, _, _) { room == wanted.stories_per_digest }
 
   // Nothing is recorded as shown until there's a copy to read if the printing fails.

@@ -24,6 +24,11 @@ pub data Familiar {
 pub fn enqueue(edit queue: Backlog, sightings: [Sighting], take familiar: Familiar) {
   claim keeps_places(old queue, queue)
   claim every at in 0..queue.waiting.size { is_explained(old queue, queue, at, sightings) }
+  claim shelves_only_too_old(old queue, queue, sightings)
+  claim every seen: Fingerprint {
+    if (old queue).knows(seen) { queue.knows(seen) }
+  }
+
   claim every sighting in sightings {
     if is_news(sighting, sightings, old familiar) { queue.knows(sighting.story.fingerprint) }
   }
@@ -31,6 +36,7 @@ pub fn enqueue(edit queue: Backlog, sightings: [Sighting], take familiar: Famili
   for done, sighting in sightings {
     invariant keeps_places(old queue, queue)
     invariant every at in 0..queue.waiting.size { is_explained(old queue, queue, at, sightings) }
+    invariant shelves_only_too_old(old queue, queue, sightings)
     invariant every earlier in sightings[..done] {
       if is_news(earlier, sightings, old familiar) { queue.knows(earlier.story.fingerprint) }
     }
@@ -60,6 +66,17 @@ pub fn enqueue(edit queue: Backlog, sightings: [Sighting], take familiar: Famili
 
 // A substantial edit updates a story that's waiting, and otherwise joins the queue.
 fn revise(edit queue: Backlog, earlier: Fingerprint, story: Story) {
+  claim keeps_places(old queue, queue) and shelves_nothing(old queue, queue)
+  claim queue.knows(story.fingerprint)
+  claim every seen: Fingerprint {
+    if (old queue).knows(seen) { queue.knows(seen) }
+  }
+
+  claim every at, now in queue.waiting {
+    (old queue).waiting.get(at) == now
+      or (is_copy(now, story) and (at >= (old queue).waiting.size or queue.position(earlier) == at))
+  }
+
   if queue.position(earlier) is some(at) {
     queue.replace(at, updated(queue.waiting[at], story))
   } else if queue.shelf.numbers.get(earlier) is some(number) {
@@ -76,6 +93,15 @@ fn revise(edit queue: Backlog, earlier: Fingerprint, story: Story) {
 
 // A touch-up updates a story where it is, unless it has been shown.
 fn touch_up(edit queue: Backlog, earlier: Fingerprint, story: Story) {
+  claim keeps_places(old queue, queue) and shelves_nothing(old queue, queue)
+  claim every seen: Fingerprint {
+    if (old queue).knows(seen) { queue.knows(seen) }
+  }
+
+  claim every at, now in queue.waiting {
+    (old queue).waiting.get(at) == now or (is_copy(now, story) and queue.position(earlier) == at)
+  }
+
   if queue.position(earlier) is some(at) {
     queue.replace(at, updated(queue.waiting[at], story))
   } else if queue.shelf.numbers.get(earlier) is some(number) {
@@ -108,10 +134,32 @@ pub spec fn keeps_places(before: Backlog, after: Backlog) -> Bool {
 pub spec fn is_explained(before: Backlog, after: Backlog, at: Size, sightings: [Sighting]) -> Bool {
   story = after.waiting.get(at) else return false
   before.waiting.get(at) == story or any sighting in sightings {
-    story == Story { ..sighting.story, revision: story.revision, day: story.day }
+    is_copy(story, sighting.story)
       and ((at >= before.waiting.size and sighting.verdict is :new | :revised(_, _))
         or (sighting.verdict is :touched_up(earlier) | :revised(earlier, _)
           and after.position(earlier) == at))
+  }
+}
+
+// Whether they're the same but for what an unread story keeps when it's updated.
+spec fn is_copy(story: Story, original: Story) -> Bool {
+  story == Story { ..original, revision: story.revision, day: story.day }
+}
+
+// Whether each story on the shelf was there before, and is still known by all of its fingerprints.
+spec fn shelves_nothing(before: Backlog, after: Backlog) -> Bool {
+  (every number, _ in after.shelf.bundles { before.shelf.bundles.has(number) })
+    and every version, number in before.shelf.numbers {
+      if after.shelf.bundles.has(number) { after.shelf.numbers.get(version) == number }
+    }
+}
+
+// Whether each story on the shelf was there before, or is from a sighting that's too old.
+pub spec fn shelves_only_too_old(before: Backlog, after: Backlog, sightings: [Sighting]) -> Bool {
+  every number, _ in after.shelf.bundles {
+    before.shelf.bundles.has(number) or any sighting in sightings {
+      sighting.is_too_old and after.shelf.numbers.get(sighting.story.fingerprint) == number
+    }
   }
 }
 

@@ -206,7 +206,8 @@ pub fn State.take_in(edit self, replies: [Reply], keywords: [Topic], morning: Mo
     }
   }
 
-  // An entry that its feed hasn't had is queued, unless the reader has it from somewhere else.
+  // An entry that its feed hasn't had is queued or shelved, unless the reader has it from
+  // somewhere else.
   claim if are_from_different_feeds(replies) {
     every reply in replies {
       every entry in reply.entries() {
@@ -217,6 +218,14 @@ pub fn State.take_in(edit self, replies: [Reply], keywords: [Topic], morning: Mo
       }
     }
   }
+
+  // No story is lost, and none is shelved but by the `start_days` of a feed that had never been
+  // read.
+  claim every seen: Fingerprint {
+    if (old @queue).knows(seen) { @queue.knows(seen) }
+  }
+
+  claim shelves_only_at_start(old self, self, replies, morning)
 
   @update_pauses(replies, morning.now)
   carriers = @carriers()
@@ -262,6 +271,11 @@ fn update_feeds(
 ) -> List<Sighting> {
   claim has_heard(old known, known, replies, morning.today)
   claim every sighting in result { is_from_a_reply(sighting, replies, old known) }
+  claim every sighting in result {
+    if sighting.is_too_old {
+      is_before_start(sighting.story.fingerprint, replies, old known, morning)
+    }
+  }
 
   claim if are_from_different_feeds(replies) {
     every reply in replies { has_each_new_entry(result, reply, past_of(old known, reply)) }
@@ -277,6 +291,15 @@ fn update_feeds(
     }
 
     invariant every sighting in sightings { is_from_a_reply(sighting, replies, old known) }
+    invariant every address: Text {
+      if has_worked(old known, address) { has_worked(known, address) }
+    }
+
+    invariant every sighting in sightings {
+      if sighting.is_too_old {
+        is_before_start(sighting.story.fingerprint, replies, old known, morning)
+      }
+    }
 
     invariant if are_from_different_feeds(replies) {
       every done in replies[..at] {
@@ -325,6 +348,7 @@ pub fn State.next_digest(
   }
 
   claim result.unfollowed == old @unfollowed
+  claim identical(@queue.shelf, (old @queue).shelf)
 
   // And of each earlier digest that may not have reached them.
   claim every number in old @last_delivered + 1..result.number { result.undelivered.has(number) }
@@ -415,6 +439,12 @@ fn FeedState.take_in(
   claim reply.answer is :fetched(_, _) or @validators == old @validators
   claim every sighting in result { is_founded(sighting, reply, old @past) }
   claim has_each_new_entry(result, reply, old @past)
+  claim @schedule.has_worked() == ((old @schedule).has_worked() or reply.answer.is_success())
+  claim every sighting in result {
+    if sighting.is_too_old {
+      not (old @schedule).has_worked() and reply.has_old_entry(sighting.story.fingerprint, morning)
+    }
+  }
 
   var sightings = List<Sighting>()
   match reply.answer {
@@ -433,6 +463,12 @@ fn FeedState.take_in(
       // Feeds list their newest entry first, which is all that orders those with no date.
       for at, entry in reverse feed.entries {
         invariant every sighting in sightings { is_founded(sighting, reply, old @past) }
+        invariant every sighting in sightings {
+          if sighting.is_too_old {
+            start_days is not none and reply.has_old_entry(sighting.story.fingerprint, morning)
+          }
+        }
+
         invariant every done in at..feed.entries.size {
           verdicts[done] is not :new or any sighting in sightings {
             is_sighting_of(sighting, feed.entries[done], reply) and sighting.verdict is :new

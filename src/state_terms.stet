@@ -105,6 +105,46 @@ spec fn is_from_a_reply(sighting: Sighting, replies: [Reply], known: Map<Text, F
   }
 }
 
+// Whether each story on the shelf was there before, or was too old for a feed's first answer.
+pub spec fn shelves_only_at_start(
+  before: State,
+  after: State,
+  replies: [Reply],
+  morning: Morning,
+) -> Bool {
+  every number, _ in after.queue.shelf.bundles {
+    before.queue.shelf.bundles.has(number) or any version: Fingerprint {
+      after.queue.shelf.numbers.get(version) == number
+        and is_before_start(version, replies, before.known, morning)
+    }
+  }
+}
+
+// Whether the feed's `start_days` rules out an entry that it sent with this fingerprint.
+spec fn Reply.has_old_entry(self, version: Fingerprint, morning: Morning) -> Bool {
+  @feed.start_days is some(days) and any entry in @entries() {
+    entry.fingerprint() == version
+      and entry.published is some(date)
+      and morning.local.to_local(date).date.day_number() < morning.today.day_number() - days
+  }
+}
+
+// Whether such an entry came from a feed that had never been read.
+spec fn is_before_start(
+  version: Fingerprint,
+  replies: [Reply],
+  known: Map<Text, FeedState>,
+  morning: Morning,
+) -> Bool {
+  any reply in replies {
+    not has_worked(known, reply.feed.address) and reply.has_old_entry(version, morning)
+  }
+}
+
+spec fn has_worked(known: Map<Text, FeedState>, address: Text) -> Bool {
+  known.get(address) is some(feed) and feed.schedule.has_worked()
+}
+
 spec fn has_each_new_entry(sightings: [Sighting], reply: Reply, past: History) -> Bool {
   every entry in reply.entries() {
     past.may_know(entry) or any sighting in sightings {
