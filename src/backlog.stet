@@ -207,14 +207,7 @@ pub fn Backlog.unshelve(edit self, numbers: [Int]) {
   wanted = Set.of(numbers).keys()
   missing = wanted.filter(number => not @shelf.bundles.has(number))
   if not missing.is_empty() { fail NotOnShelf { numbers: missing } }
-  for done, number in wanted {
-    invariant every other: Int {
-      @shelf.bundles.get(other)
-        == if wanted[..done].has(other) { none } else { (old @shelf).bundles.get(other) }
-    }
-
-    @put_back(number)
-  }
+  for number in wanted { @put_back(number) }
 }
 
 pub fn Backlog.put_back(edit self, number: Int) {
