@@ -29,7 +29,8 @@ feeds in feeds.json, where only `feeds` and each `url` are required:
     {"url": "https://pages.example/bob/atom.xml"}
   ],
   "topics": [{"name": "Food", "keywords": ["bread", "recipe"]}],
-  "stories_per_digest": 30
+  "stories_per_digest": 30,
+  "start_days": 7
 }
 ```
 
@@ -50,14 +51,31 @@ to go on. Restore the file, or move the folder away to start afresh. Digest 1 al
 since a first run that was cut short leaves that.
 
 It exits with 0 even if some feeds fail, since the digest says so. It exits with 1 if the state can't
-be read or saved or there's no such digest, 2 for a mistake in the settings or the options, and 3 if
-the output was lost. NOTES.md has the detailed rules.
+be read or saved or there's no such digest or shelved story, 2 for a mistake in the settings or the
+arguments, and 3 if the output was lost. NOTES.md has the detailed rules.
+
+## The shelf
+
+Old stories can be set aside on a shelf, so that the digest has today's news. With `start_days`, the
+first time that a feed is read, its stories from more than that many days ago go there. It can also
+be given on a feed, whose own wins. Without it, all of a new feed's stories are queued.
+
+    morning-digest catch-up 3     # shelves the waiting stories from more than 3 days ago
+    morning-digest catch-up       # shelves all that are waiting
+    morning-digest shelf          # lists the shelved stories, by number
+    morning-digest unshelve 4 9   # puts those at the back of the queue
+
+Stories that were already waiting before the program had a shelf are undated, so only a plain
+`catch-up` shelves them. The next digest says how many stories were shelved. A shelved story rejoins
+the queue by itself if its post is substantially edited. Don't go back to an earlier build once you
+have a shelf, since it would drop the stories there.
 
 ## Posts that can be hidden or repeated
 
 Feeds don't reliably say which post is which, so some are misjudged, and the digest doesn't say so.
 
-A new post can be hidden, or be shown as a revision of an earlier one and replace it if it's waiting:
+A new post can be hidden, or be shown as a revision of an earlier one and replace it if it's waiting
+or shelved:
 - In a feed that repeats a link and text, whatever the id and date. Of episodes with one link and
   description you get the first, and you miss a forecast that reads just as an earlier day's did.
 - In a feed of look-alike posts, unless each has both an id and a date of its own. That covers undated
@@ -72,33 +90,35 @@ An old post can be shown as new again, though never with the same link and text:
 - In a feed that changes both its id and its date when it's edited or moved, even for a typo.
 - If most of its text and its title change, unless it keeps an id, a link and a date. With no body,
   half of its title is enough.
+- If its id, its link and its title all change at once.
 - If it's untitled, and is renumbered and touched up at once.
 - If it's renumbered and little else singles it out, as with an untitled or look-alike picture, a post
   that's mostly rewritten too, or an edited one among over 16 with its title.
 - If it comes back edited or moved after so many later posts that its feed has forgotten it.
 - If its feed's address changes along with its links, as from http to https.
 
-Two feeds that give different texts for a post may both report one edit. An edit back to a version
-that you've seen isn't reported, and one that's undone while it waits is still shown.
+Two feeds that give different texts for a post may both report one edit, and one may report it while
+the other's copy is on the shelf. An edit back to a version that you've seen isn't reported, and one
+that's undone while it waits is still shown.
 
 ## What's proved
 
-The proofs are about one run, from the state that it loads and the answers that it gets to the state
-that it saves and the digest that it hands to the layout.
+The proofs are about one command, from the state that it loads and the answers that it gets to the
+state that it saves and the digest that it hands to the layout.
 
 Stories
 - No story is printed if its fingerprint was shown before, or until a saved state records it as
   shown. Nothing that a feed sends can make a fingerprint be forgotten, and no digest has one twice.
   Entries with the same link and text have the same fingerprint, though without a link or a body it
   takes the same title too. That different entries have different ones rests on SHA-256.
-- A digest takes as many stories as fit from the front of the queue. The rest keep their order,
-  ahead of all that join later, and one that was new stays new. The order among those that join in
-  one run is only tested.
-- Each story that's queued has the link, title and fingerprint of an entry that a feed sent. A
+- A digest takes as many stories as fit from the front of the queue. The rest keep their order, ahead
+  of all that join later, and their days, and one that was new stays new. The order among those that
+  join in one run is only tested.
+- Each story that a run queues has the link, title and fingerprint of an entry that a feed sent. A
   waiting story is only replaced by an entry that may be a version of it.
-- An entry is queued unless it has been before, it may be a version of one that its feed had, it's a
-  touch-up that some feed has carried, or another feed has a post with its link, title and date.
-  That one of those feeds' copies is queued is only tested.
+- An entry is queued or shelved unless it has been before, it may be a version of one that its feed
+  had, it's a touch-up that some feed has carried, or another feed has a post with its link, title
+  and date. That one of those feeds' copies is kept, and queued if either would be, is only tested.
 - To count as a version, an entry needs the same fingerprint, the same title, wording that's alike
   (as two blank wordings are), or the same id, link and date. An id and a link alone are never enough.
   An entry is judged new to its feed if its id, date and fingerprint all differ from those of each
@@ -111,6 +131,21 @@ Stories
 
 What's said above of replacing and queuing supposes that no feed replies twice in a run, which is
 only tested.
+
+The shelf
+- Once a fingerprint has been queued or shelved, it's always waiting, on the shelf or shown, and just
+  one of those. No two waiting or shelved stories have the same one, and no shelf number is reused.
+- A run never shelves a waiting story. It only shelves one for an entry whose date is more than its
+  feed's `start_days` ago, from a feed that had never been read. Reading that setting, and that every
+  such entry is shelved, and in order, are only tested.
+- `catch-up` shelves just the waiting stories whose days are too old, or all of them if it's given no
+  number, and numbers them in order. The rest keep their order. Working out a story's day is only
+  tested.
+- `unshelve` moves just the stories that it's given, behind all that are waiting, or none if any isn't
+  on the shelf. The order among them is only tested.
+- Neither command changes a story, what counts as shown or anything else in the state, asks a feed, or
+  prints its result before it has saved.
+- What an edit does to a shelved story, the listing and the digest's count are only tested.
 
 Feeds
 - No feed is dropped without telling the reader. For each feed in the settings, either it gave a
@@ -139,18 +174,20 @@ Delivery
 - Reading feeds, learning a feed's pace, topics, redirects, `status`, and that a saved state reads
   back the same.
 - The layout. Drawn digests check that its text names every story and notice that it's given.
-- Recognizing entries. src/mornings.tests draws mornings on which three feeds publish, edit,
-  withdraw and renumber posts while stories wait, and compares each digest with a model's. It also
-  draws posts that several feeds carry. src/history.tests draws posts with blank or shared titles, or
-  no body, look-alikes with their own ids and dates, and edits under one id, link and date.
-- The whole command, against fake sites, with two runs at once, and with crashes, power cuts and
-  disk and network faults in a first run, a later one and one with no state.json. Drawn runs in which
-  feeds hang are compared with a model's order of requests. test/sites.py runs the built program over
-  real HTTP, on sixty feeds and on the largest feed allowed.
+- Recognizing entries. src/mornings.tests draws mornings on which three feeds publish, edit, withdraw
+  and renumber posts while stories wait, are shelved and are put back, and compares each digest and
+  the shelf with a model's. It also draws posts that several feeds carry. src/history.tests draws
+  posts with blank or shared titles, or no body, look-alikes with their own ids and dates, and edits
+  under one id, link and date.
+- The whole command, against fake sites, with two runs at once, and with crashes, power cuts and disk
+  and network faults in a first run, a later one and one with no state.json, and in `catch-up` and
+  `unshelve`. Drawn runs in which feeds hang are compared with a model's order of requests.
+  test/sites.py runs the built program over real HTTP, on sixty feeds and on the largest feed allowed,
+  which it also shelves.
 
 HTTPS is only tested against a fake site, and it isn't proved that a run never panics.
 
 ## What's checked at run time
 
-The saved queue, schedules and count of digests are checked against their rules each time that
+The saved queue, shelf, schedules and count of digests are checked against their rules each time that
 they're read.
