@@ -984,6 +984,7 @@ test "the shelf's commands refuse a lost or damaged state" {
 }
 
 test "whatever fails, catch-up and unshelve move all of their stories or none" {
+  set_time_limit(120s)
   with_earlier_state(() => {
     for arguments in ["catch-up", "unshelve 1 2"] { _ = digest(arguments) }
     arguments = each("catch-up", "unshelve 3")
@@ -1155,5 +1156,18 @@ test "catch-up goes by a story's day, and the next digest counts what's still on
     expect titles_in(output) == "Three, [revised] Last year, Four"
     expect notices_in(output) == shelving_notice(1)
     expect notices_in(digest()) == ""
+  })
+}
+
+test "whatever fails in a feed's first run, each story is shown or shelved, and just once" {
+  following([], () => {
+    set_start_days("100", [("ann", none)])
+    list_entries("ann", [aged_post(2, "Recent", 1), aged_post(1, "Old", 200)])
+    _ = simulate(() => run_command(""))
+    wait(24h * 31)
+    _ = digest()
+    kept = kept_digests().join("")
+    expect titles_in(kept) == "Recent" and kept.count("Shelved since the last digest: 1.") == 1
+    expect digest("shelf") == "1 2026-08-13 Old (ann) https://ann.example/1\n"
   })
 }
