@@ -5,6 +5,9 @@
   already have a story, as when a shelved revision is undone, or a second feed catches up with the
   shelved version. Queuing that would repeat or double a story, against rules 1 and 9, so the shelved
   one stays as it is.
+- **Should a post be recognized if its id, link and title all change at once?** It isn't, whether it's
+  waiting, shelved or shown, since only its wording agrees. So a shelved post whose title is corrected
+  in the same answer that renumbers both its id and its link is shown as new, and also stays shelved.
 
 ## Rules that must always hold
 1. I'm never shown an entry with the same link and text as new twice, even after a crash, and however

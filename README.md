@@ -111,9 +111,9 @@ Stories
   shown. Nothing that a feed sends can make a fingerprint be forgotten, and no digest has one twice.
   Entries with the same link and text have the same fingerprint, though without a link or a body it
   takes the same title too. That different entries have different ones rests on SHA-256.
-- A digest takes as many stories as fit from the front of the queue. The rest keep their order, ahead
-  of all that join later, and their days, and one that was new stays new. The order among those that
-  join in one run is only tested.
+- A digest takes as many stories as fit from the front of the queue. The rest keep their days and
+  their order, ahead of all that join later, and one that was new stays new. The order among those
+  that join in one run is only tested.
 - Each story that a run queues has the link, title and fingerprint of an entry that a feed sent. A
   waiting story is only replaced by an entry that may be a version of it.
 - An entry is queued or shelved unless it has been before, it may be a version of one that its feed
