@@ -1,13 +1,10 @@
 # Notes
 
 ## Open questions
-- **Should every substantial edit take a story off the shelf?** One doesn't if its link and text
-  already have a story, as when a shelved revision is undone, or a second feed catches up with the
-  shelved version. Queuing that would repeat or double a story, against rules 1 and 9, so the shelved
-  one stays as it is.
-- **Should a post be recognized if its id, link and title all change at once?** It isn't, whether it's
-  waiting, shelved or shown, since only its wording agrees. So a shelved post whose title is corrected
-  in the same answer that renumbers both its id and its link is shown as new, and also stays shelved.
+- **Should `--skip-empty` ever make a digest that has no story?** It does in three cases, where staying
+  silent could leave you untold for good: an earlier digest may not have reached you (rule 6), a feed
+  has just begun to fail (rule 5, and SPEC.md's last rule), or the run left a feed because its site
+  hung (rule 8). A feed that goes on failing doesn't make another, even under `--retry`.
 
 ## Rules that must always hold
 1. I'm never shown an entry with the same link and text as new twice, even after a crash, and however
@@ -27,6 +24,8 @@
 9. No story is lost or doubled. Each is waiting, on the shelf or in a digest, and in just one of
    those, even after a crash or two commands at once.
 10. A story is only shelved by my `start_days` or my `catch-up`.
+11. `--skip-empty` never holds back a story that a run without it would have shown me.
+12. My digests are numbered from 1, with no gaps.
 
 ## Other rules
 These are settled.
@@ -45,6 +44,8 @@ Entries
   its wording shows that it's some other earlier post that has moved there, it stays that post.
 - A rewrite with the same id, link and title is a revision even with a new date, and replaces an
   earlier version's story that's still waiting.
+- A post whose id, link and title all change at once is another post, even if its wording is the same.
+  An earlier story of it that's waiting or shelved stays there.
 - An undated post that's like one that has left its feed is a version of it, even with its own id.
 - An untitled post is recognized by its wording alone only if that's identical, so one that's
   renumbered and touched up between two requests is new again.
@@ -65,7 +66,11 @@ Entries
 - An edit that goes back to a link and text that were shown isn't reported.
 
 Digests
-- Each run makes one digest, so a second run shows more of the backlog.
+- Each run makes one digest, unless `--skip-empty` skips it, so a second run shows more of the backlog.
+- `--skip-empty` skips it if no story is waiting once the answers are in, no feed has just begun to fail
+  or been left, and every earlier digest was delivered. Shelved stories aren't news.
+- After a skipped run, the next digest still counts what was shelved and mentions the feeds that left
+  the settings. It only names a feed as failing, or as held up by a pause, if that's still so.
 - A newly followed feed's old entries are all shown, unless `start_days` shelves them.
 - A run's stories join the queue oldest first, and ties follow the order of the settings. An entry
   with no date, or a future one, counts as published at the time of the run.
@@ -74,7 +79,8 @@ Digests
 - A keyword matches whole words in the title or the categories, in any case, and the first topic that
   matches wins. A story with no topic goes under "Other". Its topic is chosen when it's queued.
 - Topics come in the order of their first stories, and notices come last.
-- A feed that's taken out of the settings is mentioned once, and its waiting stories are still shown.
+- A feed that's taken out of the settings is mentioned once, unless it's back before the next digest.
+  Its waiting stories are still shown.
 - Every digest is kept, and nothing prunes them.
 
 The shelf
@@ -91,7 +97,8 @@ The shelf
   touch-up updates it under its number and day, though a new title alone isn't noticed if the entry
   has a link and a body.
 - A substantial edit takes a story off the shelf. It joins the queue among that run's stories, by its
-  entry's date, has that run's day, and is still new if it was.
+  entry's date, has that run's day, and is still new if it was. But it stays as it is if the edited
+  link and text already have a story, as when a shelved revision is undone.
 - `catch-up`, `shelf` and `unshelve` don't read the settings, and keep all schedules and pending notices.
 - `unshelve` keeps each story's day, topic and label, and counts a repeated number once. If any numbers
   aren't on the shelf, even 0 or a negative one, it moves nothing, names them all and exits with 1.
