@@ -1,4 +1,4 @@
-// morning-digest [--config FILE] [--state FOLDER] [--retry] [COMMAND]
+// morning-digest [--config FILE] [--state FOLDER] [--retry] [--skip-empty] [COMMAND]
 //
 // Asks the feeds that are due, and prints a digest of what's new or revised.
 import cli
@@ -21,6 +21,7 @@ data Options {
   config: cli.File?,  // the settings file (default: feeds.json)
   state: cli.File?,   // the folder for what's remembered (default: digest-state)
   retry: Bool,        // also ask the feeds that are failing, as after a time offline
+  skip_empty: Bool,   // make no digest if there's no news and no new trouble
   command: Command?,
 }
 
@@ -45,7 +46,7 @@ claim never uses Storage.save except [make_digest, catch_up, unshelve]
 claim never uses polling.ask_all except [make_digest]
 claim never uses network except [polling.ask_all]
 
-fn make_digest(store: Storage, wanted: Config, morning: Morning, retry: Bool) {
+fn make_digest(store: Storage, wanted: Config, morning: Morning, retry: Bool, skip_empty: Bool) {
   // Nothing is printed until it's recorded as shown, so no crash can make it new again.
   claim before print(_) {
     last Storage.load returned was
@@ -156,10 +157,16 @@ fn make_digest(store: Storage, wanted: Config, morning: Morning, retry: Bool) {
   due = remembered.due(wanted.subscriptions, morning, retry)
   round = polling.ask_all(wanted.origins, due, remembered)
   remembered.record_turns(round)
+  owes_notice = remembered.owes_notice(round)
 
   // Asking can take minutes, which mustn't count toward a pause that a site has just asked for.
   after_asking = Morning { ..morning, now: Clock.now() }
   remembered.take_in(round.replies, wanted.topics, after_asking)
+  if skip_empty and remembered.queue.waiting.is_empty() and not owes_notice {
+    store.save(remembered)
+    return
+  }
+
   digest = remembered.next_digest(wanted.stories_per_digest, after_asking, round.left)
   text = digest.text()
   store.save_digest(digest.number, text)
@@ -251,7 +258,7 @@ fn run(options: Options) {
     none => {
       wanted = load_config()
       store = storage.open(folder)  // This may wait for another run, so it comes before the clock.
-      make_digest(store, wanted, this_morning(), options.retry)
+      make_digest(store, wanted, this_morning(), options.retry, options.skip_empty)
     }
   }
 }

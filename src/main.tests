@@ -1171,3 +1171,192 @@ test "whatever fails in a feed's first run, each story is shown or shelved, and 
     expect digest("shelf") == "1 2026-08-13 Old (ann) https://ann.example/1\n"
   })
 }
+
+// ## Skipping empty digests
+
+fn is_skipped(arguments: Str = "--skip-empty") -> Bool {
+  kept = kept_digests()
+  run_command(arguments) == CommandResult { exit_code: 0 } and kept_digests() == kept
+}
+
+const no_digest_yet = CommandResult {
+  exit_code: 1,
+  stderr: "morning-digest: there's no digest 1\n",
+}
+
+test "a first run with no news makes no digest" {
+  following([], () => {
+    expect is_skipped() and run_command("show 1") == no_digest_yet
+    expect digest() == "Morning digest 1, Monday 1 March 2027\nNothing new today.\n"
+  })
+}
+
+test "--skip-empty uses up no number, and has no effect on a command" {
+  following([], () => {
+    write_file(
+      "digest-state/state.json",
+      `{"known":{},"followed":[],"unfollowed":[],"paused_until":{},"left_since":{},`
+        + `"queue":{"waiting":[],"tickets":{},"called":0,`
+        + `"shelf":{"bundles":[],"numbers":{},"last_number":0}},`
+        + `"digests_made":2,"last_delivered":2,"last_shelving_told":0}`,
+    )
+    second = "Morning digest 2, Tuesday 5 January 2027\nNothing new today.\n"
+    write_file(
+      "digest-state/digests/1",
+      "Morning digest 1, Monday 4 January 2027\nNothing new today.\n",
+    )
+    write_file("digest-state/digests/2", second)
+    expect is_skipped("--skip-empty --retry")
+    expect run_command("show 3")
+      == CommandResult { exit_code: 1, stderr: "morning-digest: there's no digest 3\n" }
+    expect digest("--skip-empty show 2") == second
+    expect digest("--skip-empty status") == "Feed  Asked  Next\n\n0 stories waiting.\n"
+    for command in ["shelf", "catch-up", "unshelve 1"] {
+      expect run_command("--skip-empty {command}") == run_command(command)
+    }
+  })
+}
+
+test "--skip-empty hides no mistake in the settings, and no damaged or missing state" {
+  following([], () => {
+    write_file("digest-state/digests/2", "Nothing new today.\n")
+    expect run_command("--skip-empty") == refused_for_missing_state
+    write_file("digest-state/state.json", `{"known":`)
+    damaged = run_command("--skip-empty")
+    expect damaged.exit_code == 1 and damaged.stderr.contains("damaged")
+    expect damaged == run_command("") and read_file("digest-state/state.json") == `{"known":`
+    set_start_days("-1", [])
+    mistaken = run_command("--skip-empty")
+    expect mistaken.exit_code == 2 and mistaken.stderr.contains("start_days")
+    expect mistaken == run_command("")
+  })
+}
+
+test "a skipped run asks the feeds that are due and remembers their answers" {
+  following(["ann"], () => {
+    rye = article(1, "Rye", prose("a", 100))
+    list_entries("ann", [rye])
+    first = digest("--skip-empty")
+    expect first.starts_with("Morning digest 1,") and titles_in(first) == "Rye"
+    expect Peers.requests() == "ann:200"
+    expect is_skipped() and Peers.requests() == ""
+
+    wait(24h)
+    touched_up = article(2, "Rye", rye.text.replace("a50", "a05"))
+    list_entries("ann", [touched_up])
+    expect is_skipped() and Peers.requests() == "ann:200"
+    expect is_skipped() and Peers.requests() == ""
+
+    wait(24h)
+    list_entries("ann", [article(3, "My trip", prose("b", 100)), touched_up])
+    second = digest("--skip-empty")
+    expect second.starts_with("Morning digest 2,") and titles_in(second) == "My trip"
+  })
+}
+
+test "a story that's carried over is news" {
+  following([], () => {
+    write_file("feeds.json", settings_for(["ann"]).replace(":3}", ":1}"))
+    publish("ann", ["a", "b"])
+    for at, title in ["a", "b"] {
+      output = digest("--skip-empty")
+      expect output.starts_with("Morning digest {at + 1},") and titles_in(output) == title
+    }
+
+    expect is_skipped()
+    expect digest() == "Morning digest 3, Monday 1 March 2027\nNothing new today.\n"
+  })
+}
+
+test "a revised story is news" {
+  following(["ann"], () => {
+    publish("ann", ["a"])
+    _ = digest()
+    wait(24h)
+    Peers.extend_latest("ann", " I take it all back.")
+    expect titles_in(digest("--skip-empty")) == "[revised] a"
+  })
+}
+
+test "shelved stories aren't news until they're put back, and the next digest counts the rest" {
+  following([], () => {
+    set_start_days("7", [("ann", none)])
+    list_entries("ann", first_posts()[2..])
+    expect is_skipped() and digest("shelf").lines().size == 2
+    _ = digest("unshelve 2")
+    output = digest("--skip-empty")
+    expect titles_in(output) == "Eight" and notices_in(output) == shelving_notice(1)
+  })
+}
+
+test "--skip-empty doesn't keep the reader from hearing of a digest that may have been lost" {
+  following(["ann"], () => {
+    publish("ann", ["a"])
+    process = start_command("--skip-empty")
+    process.close_output()
+    expect process.wait_for_exit(1m) == 3
+    expect notices_in(digest("--skip-empty"))
+      == "Digest 1 may not have reached you. To read it, run: morning-digest show 1"
+    expect is_skipped() and titles_in(digest("show 1")) == "a"
+  })
+}
+
+test "a feed that begins to fail makes one digest, and another if it fails anew" {
+  following(["ann"], () => {
+    failure = each(
+      FakeResponse { status: 410 },
+      FakeResponse { status: 429 },
+      FakeResponse { body: "<feed/>", delay_ms: 40_000 },
+    )
+
+    for since in ["2027-03-01", "2027-03-10"] {
+      Peers.set_failure("ann", failure)
+      expect notices_in(digest("--skip-empty")).contains("has been failing since {since}")
+      expect is_skipped() and Peers.turns() == ["ann"]
+      wait(48h)
+      expect is_skipped() and Peers.turns() == ["ann"]
+      wait(2h)
+      expect is_skipped("--skip-empty --retry") and Peers.turns() == ["ann"]
+      Peers.set_failure("ann", none)
+      wait(2h)
+      expect is_skipped("--skip-empty --retry") and Peers.turns() == ["ann"]
+      wait(24h * 7)
+    }
+  })
+}
+
+test "a feed that goes on failing is still in each digest, and --retry finds its news" {
+  following(["ann", "zed"], () => {
+    publish("zed", ["z"])
+    Peers.set_failure("zed", FakeResponse { status: 500 })
+    _ = digest("--skip-empty")
+    wait(24h)
+    publish("ann", ["a"])
+    expect notices_in(digest("--skip-empty")).contains("{address_of("zed")} has been failing")
+    Peers.set_failure("zed", none)
+    expect is_skipped() and titles_in(digest("--skip-empty --retry")) == "z"
+  })
+}
+
+test "a run that leaves a feed makes a digest to name it" {
+  following(["a", "b", "c", "d"], () => {
+    for blog in ["a", "b", "c", "d"] { Peers.set_failure(blog, FakeResponse { status: 500 }) }
+    _ = digest()
+    Peers.hang(["a", "b", "c"])
+    expect notices_in(digest("--skip-empty --retry")).ends_with(left_notice("d"))
+    expect is_skipped()
+  })
+}
+
+test "a skipped run remembers a site's pause" {
+  following(["ann", "bob"], () => {
+    Peers.set_failure("ann", FakeResponse { status: 500 })
+    _ = digest()
+    _ = Peers.requests()
+    Peers.turn_away_once(3 * 24 * 3600)
+    expect is_skipped("--skip-empty --retry") and Peers.requests() == "ann:429"
+    wait(24h)
+    expect is_skipped("--skip-empty --retry") and Peers.requests() == ""
+    expect notices_in(digest()).ends_with("wasn't asked, because its site wants a pause.")
+  })
+}

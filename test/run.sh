@@ -27,3 +27,4 @@ expect_text out 'Nothing new today.'
 
 expect_exit 0 "$PROGRAM" --help
 expect_text out usage
+expect_text out --skip-empty
