@@ -1360,3 +1360,18 @@ test "a skipped run remembers a site's pause" {
     expect notices_in(digest()).ends_with("wasn't asked, because its site wants a pause.")
   })
 }
+
+test "a feed that leaves the settings during skipped runs is mentioned once, unless it's back" {
+  following(["ann", "bob"], () => {
+    expect is_skipped()
+    changes: List<List<Str>> = [[], ["ann", "bob"], ["ann"], ["ann"]]
+    for blogs in changes {
+      write_file("feeds.json", settings_for(blogs))
+      expect is_skipped()
+    }
+
+    expect notices_in(digest())
+      == "{address_of("bob")} has left your settings, so it's no longer asked."
+    expect notices_in(digest()) == ""
+  })
+}

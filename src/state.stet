@@ -88,6 +88,8 @@ pub fn State.follow(edit self, subscriptions: [Subscription]) {
   }
 
   claim every address in old @followed { @followed.has(address) or @unfollowed.has(address) }
+  claim every address in old @unfollowed { @followed.has(address) or @unfollowed.has(address) }
+  claim every address in @unfollowed { not @followed.has(address) }
   claim identical(self, State {
     ..old self,
     known: @known,
@@ -100,7 +102,7 @@ pub fn State.follow(edit self, subscriptions: [Subscription]) {
   }
 
   addresses = subscriptions.map(feed => feed.address)
-  @unfollowed.append(@followed.filter(address => not addresses.has(address)))
+  @unfollowed = (@unfollowed + @followed).filter(address => not addresses.has(address))
   @followed = addresses
 }
 
