@@ -1375,3 +1375,116 @@ test "a feed that leaves the settings during skipped runs is mentioned once, unl
     expect notices_in(digest()) == ""
   })
 }
+
+type Author = ann | zed
+
+// Something happens before each run.
+type Event =
+  | nothing
+  | publishes(Author)  // two posts, so that some carry over
+  | edits(Author, is_substantial: Bool)
+  | breaks(Author)
+  | mends(Author)
+  | catch_up
+  | unshelve
+
+data Visit { events: [Event; 2], is_next_day: Bool, is_retry: Bool }
+
+fn stage(event: Event, serial: Int) {
+  match event {
+    :nothing => {}
+    :publishes(blog) => publish(blog.name, ["p{serial}x", "q{serial}x"])
+    :edits(blog, is_substantial) => {
+      Peers.extend_latest(blog.name, " " + prose("e{serial}w", if is_substantial { 20 } else { 1 }))
+    }
+    :breaks(blog) => Peers.set_failure(blog.name, FakeResponse { status: 500 })
+    :mends(blog) => Peers.set_failure(blog.name, none)
+    :catch_up => expect digest("catch-up") == digest("--state plain catch-up")
+    :unshelve => if digest("shelf").cut(' ').0.to_int() is some(number) {
+      expect digest("unshelve {number}") == digest("--state plain unshelve {number}")
+    }
+  }
+}
+
+// A digest's count of what was shelved goes back to the one before it, which differs.
+fn without_number_or_shelving(output: Str) -> Text {
+  body = output.cut(',').1 else panic("a digest begins with its number")
+  body.cut_text("\n! Shelved since").0.trim_suffix("\nNotices\n=======\n")
+}
+
+test "a reader who skips empty digests gets all that another does, numbered with no gaps" (
+  visits: [Visit; 8],
+) {
+  set_time_limit(120s)
+  following(["ann", "zed"], () => {
+    var received = List<Text>(), previous = ""
+    for blog in Author.all { publish(blog.name, ["{blog.name}1", "{blog.name}2"]) }
+    for number, visit in visits {
+      if visit.is_next_day { scenarios.move_clock(24h) }
+      for at, event in visit.events { stage(event, 2 * number + at) }
+      retry = if visit.is_retry { " --retry" } else { "" }
+      plain = digest("--state plain{retry}")
+      asked = Peers.requests()
+      output = digest("--skip-empty{retry}")
+      expect Peers.requests() == asked
+
+      has_new_failure = Author.all.any(blog => {
+        address = address_of(blog.name)
+        notices_in(plain).contains(address) and not notices_in(previous).contains(address)
+      })
+
+      if titles_in(plain) == "" and not has_new_failure {
+        expect output == ""
+      } else {
+        expect output.starts_with("Morning digest {received.size + 1},")
+        expect without_number_or_shelving(output) == without_number_or_shelving(plain)
+        received.push(output)
+      }
+
+      previous = plain
+    }
+
+    expect kept_digests() == received
+    expect digest("status") == digest("--state plain status")
+  })
+}
+
+test "whatever fails under --skip-empty, each story is printed or pointed to, and no number is missed" {
+  set_time_limit(120s)
+  following(["ann"], () => {
+    publish("ann", ["a"])
+    _ = digest("--skip-empty")
+    wait(24h)
+    has_news = each(true, false)
+    if has_news { publish("ann", ["b"]) }
+    second = simulate(() => run_command("--skip-empty")).stdout
+    wait(24h * 31)
+    third = digest("--skip-empty")
+    is_missed = second.is_empty() and notices_in(third).contains("show 2")
+    outputs = [if is_missed { digest("show 2") } else { second }, third]
+    expect titles_in(outputs.join("")) == if has_news { "b" } else { "" }
+    expect is_skipped()
+    for at, kept in kept_digests() { expect kept.starts_with("Morning digest {at + 1},") }
+    next_number = kept_digests().size + 1
+    expect digest().starts_with("Morning digest {next_number},")
+  })
+}
+
+test "runs at once with --skip-empty show a story once, and use one number" {
+  following(["ann"], () => {
+    publish("ann", ["a"])
+    outputs = tasks.map_index(3, _ => digest("--skip-empty"))
+    expect outputs.map(output => titles_in(output)).sorted() == ["", "", "a"]
+    expect kept_digests() == outputs.filter(output => output != "")
+    expect kept_digests().size == 1 and Peers.requests() == "ann:200"
+  })
+}
+
+test "a skipped run takes turns with other commands" {
+  with_earlier_state(() => {
+    write_file("feeds.json", settings_for([]))
+    _ = digest("catch-up")
+    other = each("", "unshelve 2")
+    scenarios.check_concurrent("--skip-empty", other, reads: ["status", "shelf", "show 3"])
+  })
+}
