@@ -58,15 +58,21 @@ fn make_digest(store: Storage, wanted: Config, morning: Morning, retry: Bool, sk
   }
 
   // What's saved forgets nothing that was shown. The digest takes the first places in the queue,
-  // and each other story that carried over moves up by that many.
+  // and each other story that carried over moves up by that many. With no digest, none was waiting
+  // and nothing more counts as shown.
   claim before Storage.save(_, saved) {
     last Storage.load returned was
-      and last State.next_digest returned digest
-      and every story: Fingerprint {
-        match was.queue.position(story) {
-          none => saved.queue.was_shown(story) or not was.queue.was_shown(story)
-          some(at) if at < digest.stories.size => saved.queue.was_shown(story)
-          some(at) => saved.queue.position(story) == at - digest.stories.size
+      and if State.next_digest called {
+        last State.next_digest returned digest and every story: Fingerprint {
+          match was.queue.position(story) {
+            none => saved.queue.was_shown(story) or not was.queue.was_shown(story)
+            some(at) if at < digest.stories.size => saved.queue.was_shown(story)
+            some(at) => saved.queue.position(story) == at - digest.stories.size
+          }
+        }
+      } else {
+        was.queue.waiting.is_empty() and every story: Fingerprint {
+          saved.queue.was_shown(story) == was.queue.was_shown(story)
         }
       }
   }
@@ -90,7 +96,22 @@ fn make_digest(store: Storage, wanted: Config, morning: Morning, retry: Bool, sk
 
   // Nothing is recorded as shown until there's a copy to read if the printing fails.
   claim before Storage.save(_, saved) {
-    last Storage.save_digest(_, number, _) returned _ and number == saved.digests_made
+    State.next_digest never called
+      or (last Storage.save_digest(_, number, _) returned _ and number == saved.digests_made)
+  }
+
+  // A digest takes the next number, and no number is used up without a copy under it.
+  claim before Storage.save_digest(_, number, _) {
+    last Storage.load returned was
+      and last State.next_digest returned digest
+      and number == digest.number
+      and number == was.digests_made + 1
+  }
+
+  claim before Storage.save(_, saved) {
+    last Storage.load returned was
+      and saved.digests_made
+        == was.digests_made + if Storage.save_digest returned _ { 1 } else { 0 }
   }
 
   claim before Storage.save_digest(_, _, text) { last Digest.text returned text }
@@ -98,7 +119,8 @@ fn make_digest(store: Storage, wanted: Config, morning: Morning, retry: Bool, sk
   // A digest counts as delivered only after it's printed.
   claim before State.confirm_delivery(_) { print returned _ }
   claim before Storage.save(_, saved) {
-    print returned _ or saved.last_delivered < saved.digests_made
+    print returned _
+      or (last Storage.load returned was and saved.last_delivered == was.last_delivered)
   }
 
   // The feeds to ask are just those that were chosen, and all that they send is taken in.
@@ -115,7 +137,33 @@ fn make_digest(store: Storage, wanted: Config, morning: Morning, retry: Bool, sk
     last State.next_digest returned digest and last Digest.text(digest) returned text
   }
 
-  claim if succeeds { print returned _ }
+  // A run prints a digest unless it's told to skip an empty one. Then it has saved the answers, and
+  // it keeps back no story, no digest that may have been lost, and no new trouble with a feed.
+  claim if succeeds {
+    print returned _
+      or (skip_empty
+        and State.next_digest never called
+        and Storage.save_digest never called
+        and last Storage.load returned was
+        and last polling.ask_all returned round
+        and last Storage.save(_, saved) returned _
+        and saved.queue.waiting.is_empty()
+        and was.last_delivered == was.digests_made
+        and round.left.is_empty()
+        and not state.has_new_failure(was, round.replies)
+        and state.has_asked(saved, round.replies, morning.today)
+        and state.keeps_notices(was, saved))
+  }
+
+  // Only those things make a digest if it is told to.
+  claim before Digest.text(digest) {
+    not skip_empty
+      or not digest.stories.is_empty()
+      or not digest.undelivered.is_empty()
+      or (last Storage.load returned was
+        and last polling.ask_all returned round
+        and (not round.left.is_empty() or state.has_new_failure(was, round.replies)))
+  }
 
   // No feed is dropped without telling the reader. Unless it worked today, or wasn't asked and
   // worked within the last week, the digest names it.
@@ -144,8 +192,10 @@ fn make_digest(store: Storage, wanted: Config, morning: Morning, retry: Bool, sk
   // It also names each feed that has left the settings, and each digest that may have been lost.
   claim before Digest.text(digest) {
     last Storage.load returned was
-      and every address in was.followed {
-        wanted.subscriptions.any(feed => feed.address == address) or digest.unfollowed.has(address)
+      and every address: Text {
+        not was.was_followed_lately(address)
+          or wanted.subscriptions.any(feed => feed.address == address)
+          or digest.unfollowed.has(address)
       }
       and every number in was.last_delivered + 1..=was.digests_made {
         digest.undelivered.has(number)

@@ -145,12 +145,12 @@ pub fn State.record_turns(edit self, round: Round) {
 // Whether the reader has to be told something now, even if there's no news: a digest may have been
 // lost, or the round left a feed or found that one has begun to fail. Ask before it's taken in.
 pub fn State.owes_notice(self, round: Round) -> Bool {
-  has_new_failure = round.replies.any(reply => {
+  has_begun_to_fail = round.replies.any(reply => {
     has_failed = reply.answer is :failed(_) | :timed_out(_) | :turned_away(_, _)
     has_failed and @feed(reply.feed.address).schedule.trouble is none
   })
 
-  @last_delivered < @digests_made or not round.left.is_empty() or has_new_failure
+  @last_delivered < @digests_made or not round.left.is_empty() or has_begun_to_fail
 }
 
 pub spec fn State.is_worth_asking(self, address: Text, morning: Morning, retry: Bool) -> Bool {

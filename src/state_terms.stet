@@ -38,6 +38,35 @@ pub spec fn last_answer(replies: [Reply], address: Text) -> Answer? {
   }
 }
 
+// Whether each feed that replied is recorded as asked today, with what its answer showed.
+pub spec fn has_asked(after: State, replies: [Reply], today: Date) -> Bool {
+  every address: Text {
+    if last_answer(replies, address) is some(answer) {
+      after.known.get(address) is some(feed) and feed.has_heard(answer, today)
+    }
+  }
+}
+
+// Whether a feed that wasn't failing gave a bad answer.
+pub spec fn has_new_failure(before: State, replies: [Reply]) -> Bool {
+  any reply in replies {
+    not reply.answer.is_success() and before.known.get(reply.feed.address)?.schedule.trouble is none
+  }
+}
+
+// Whether the feed has been in the settings at any run from the last digest on.
+pub spec fn State.was_followed_lately(self, address: Text) -> Bool {
+  @followed.has(address) or @unfollowed.has(address)
+}
+
+// Whether the next digest can still tell of each story that was shelved, and each feed that has
+// left the settings, since the last one.
+pub spec fn keeps_notices(before: State, after: State) -> Bool {
+  after.last_shelving_told == before.last_shelving_told and every address: Text {
+    if before.was_followed_lately(address) { after.was_followed_lately(address) }
+  }
+}
+
 spec fn Reply.entries(self) -> [Entry] {
   if @answer is :fetched(feed, _) { feed.entries } else { [] }
 }
