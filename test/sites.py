@@ -5,6 +5,7 @@ import http.server
 import json
 import os
 import re
+import shutil
 import subprocess
 import threading
 import time
@@ -96,8 +97,15 @@ follow([f"{sites[0]}/big"], 1_000_000)
 documents["/big"] = rss((f"p{n}", f"/{n}", prose(f"p{n}", 8)) for n in range(109_000))
 assert 0.95 * MAX_FEED_BYTES < len(documents["/big"]) < MAX_FEED_BYTES
 assert summary(digest("the largest feed", "big")) == "109000 new, 0 revised."
+shutil.copytree("big", "quiet")
 documents["/big"] = rss((f"p{n}", f"/{n + 1}", prose(f"p{n}", 8)) for n in range(-1, 109_000))
 assert summary(digest("renumbered", "big", is_next_day=True)) == "1 new, 0 revised."
+
+# Without the new post that's no news, and a second run that day doesn't ask.
+documents["/big"] = rss((f"p{n}", f"/{n + 1}", prose(f"p{n}", 8)) for n in range(109_000))
+for expected in [[200], []]:
+    assert digest("skipped", "quiet", is_next_day=True, command=["--skip-empty"]) == ""
+    assert statuses == expected and os.listdir("quiet/digests") == ["1"]
 
 # The largest feed with ids and dates, whose entries then keep only those and their one link.
 now = time.strftime("%Y-%m-%dT%H:%M:%SZ", time.gmtime())  # so that it's due again the next day
