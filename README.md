@@ -34,10 +34,16 @@ feeds in feeds.json, where only `feeds` and each `url` are required:
 }
 ```
 
-    morning-digest           # asks the feeds that are due, and prints the next digest
-    morning-digest --retry   # also asks the failing feeds now, as after a time offline
-    morning-digest status    # lists each feed's schedule
-    morning-digest show 1    # prints an earlier digest again
+    morning-digest                # asks the feeds that are due, and prints the next digest
+    morning-digest --retry        # also asks the failing feeds now, as after a time offline
+    morning-digest --skip-empty   # makes no digest if there's no news
+    morning-digest status         # lists each feed's schedule
+    morning-digest show 1         # prints an earlier digest again
+
+Use `--skip-empty` if a scheduler runs it and mails you what it prints. A run with no new or revised
+story still asks the feeds that are due, but prints nothing, keeps no copy and uses up no number. You
+do get a digest with no story if a feed has just begun to fail, if one was left because its site hung,
+or if an earlier digest may not have reached you. Other notices wait for the next digest.
 
 It keeps what it remembers in the folder digest-state. `--config FILE` and `--state FOLDER` choose
 other places, and the settings can't be inside that folder. It connects only to the servers in the
@@ -148,10 +154,11 @@ The shelf
 - What an edit does to a shelved story, the listing and the digest's count are only tested.
 
 Feeds
-- No feed is dropped without telling the reader. For each feed in the settings, either it gave a
-  good answer in this run, or it wasn't asked and gave one the last time, under a week ago, or the
-  digest lists it as failing or not asked. One that has left the settings is listed too. Telling a
-  good answer from a bad one is only tested.
+- No feed is dropped without telling the reader. In a run that makes a digest, each feed in the
+  settings either gave a good answer in this run, or wasn't asked and gave one the last time, under a
+  week ago, or is listed as failing or not asked. One that has left the settings since the last digest
+  is listed too. A run in which a feed begins to fail is never skipped. Telling a good answer from a
+  bad one is only tested.
 - The feeds that are asked are those that are due, and under `--retry` those that are failing. The
   only ones left out are on a site that's paused, that turns us away during the run, or whose last
   three feeds ran out of time. The digest lists each feed that was left for that last reason. A pause
@@ -166,6 +173,11 @@ Feeds
 Delivery
 - A digest is printed only after a copy of it and the state have been saved, and counts as delivered
   only after it's printed. It lists every digest since the last one that was delivered.
+- Each digest takes the number after the last, and no number is used up until a copy is saved under it.
+- A run is only skipped under `--skip-empty`, and then just when no story is waiting once the answers
+  are in, no feed has begun to fail or been left, and every earlier digest was delivered. It prints no
+  digest, keeps no copy, counts nothing more as shown, and saves that each feed that replied was asked.
+  That later digests have the same stories as they would without the option is only tested.
 - A run only starts from an empty state if there's no saved one, and not if it's unreadable or a
   digest numbered 2 or higher was found. Finding those is only tested.
 
@@ -183,7 +195,9 @@ Delivery
   and network faults in a first run, a later one and one with no state.json, and in `catch-up` and
   `unshelve`. Drawn runs in which feeds hang are compared with a model's order of requests.
   test/sites.py runs the built program over real HTTP, on sixty feeds and on the largest feed allowed,
-  which it also shelves.
+  which it also shelves and skips.
+- `--skip-empty` is tried with those faults and with runs at once, and drawn runs with it are compared
+  with the same runs without it.
 
 HTTPS is only tested against a fake site, and it isn't proved that a run never panics.
 

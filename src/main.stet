@@ -155,7 +155,7 @@ fn make_digest(store: Storage, wanted: Config, morning: Morning, retry: Bool, sk
         and state.keeps_notices(was, saved))
   }
 
-  // Only those things make a digest if it is told to.
+  // Under `--skip-empty`, nothing else makes a digest.
   claim before Digest.text(digest) {
     not skip_empty
       or not digest.stories.is_empty()

@@ -27,7 +27,7 @@ pub type State {
   unfollowed: List<Text> = [],  // those that have left the settings since the last digest
   paused_until: Map<Text, Moment> = Map(),  // by site
   // For each feed that was left and hasn't been asked since, how many digests there were when it
-  // was first left.
+  // was first left. A run that leaves a feed is never skipped, so this orders those runs.
   left_since: Map<Text, Int> = Map(),
   pub readonly queue: Backlog = Backlog.new(),
   pub readonly digests_made: Size = 0,
