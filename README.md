@@ -109,29 +109,35 @@ that's undone while it waits is still shown.
 
 ## What's proved
 
-The proofs are about one command, from the state that it loads and the answers that it gets to the
-state that it saves and the digest that it hands to the layout.
+The proofs follow one command at a time, from the state that it loads and the answers that it gets to
+the state that it saves and the digest that it hands to the layout. Reading the settings and the
+options is only tested.
+
+A *fingerprint* stands for an entry's link and text, and for its title too if it lacks either. Once a
+story is printed, every fingerprint that it had while waiting or shelved *counts as shown*, even for a
+version that you never saw. So the proofs don't promise that you see a post's latest text. REVIEWS.md
+has two cases in which you don't.
 
 Stories
-- No story is printed if its fingerprint was shown before, or until a saved state records it as
-  shown. Nothing that a feed sends can make a fingerprint be forgotten, and no digest has one twice.
-  Entries with the same link and text have the same fingerprint, though without a link or a body it
-  takes the same title too. That different entries have different ones rests on SHA-256.
+- No story is printed if its fingerprint already counts as shown, and each is saved as shown before
+  it's printed. No digest has a fingerprint twice, and nothing that a feed sends can make one be
+  forgotten. That different links and texts have different fingerprints rests on SHA-256.
 - A digest takes as many stories as fit from the front of the queue. The rest keep their days and
   their order, ahead of all that join later, and one that was new stays new. The order among those
   that join in one run is only tested.
 - Each story that a run queues has the link, title and fingerprint of an entry that a feed sent. A
-  waiting story is only replaced by an entry that may be a version of it.
+  waiting story is only replaced by an entry that may be a version of it, though that can be an older
+  version.
 - An entry is queued or shelved unless it has been before, it may be a version of one that its feed
   had, it's a touch-up that some feed has carried, or another feed has a post with its link, title
   and date. That one of those feeds' copies is kept, and queued if either would be, is only tested.
-- To count as a version, an entry needs the same fingerprint, the same title, wording that's alike
-  (as two blank wordings are), or the same id, link and date. An id and a link alone are never enough.
-  An entry is judged new to its feed if its id, date and fingerprint all differ from those of each
-  one that's remembered, and none of the ids or dates is missing. Otherwise the proofs would let any
-  possible version be hidden, or be shown as new if its link or text has changed. Judging whether
-  wording is alike, finding the right earlier version, even by its id, link and date, and so whether
-  an entry is new, revised or left out, are only tested.
+- To count as a version of an earlier entry, an entry needs the same fingerprint, the same title,
+  wording that's alike (as two blank wordings are), or the same id, link and date. An id and a link
+  alone are never enough.
+- An entry is new to its feed if its id, date and fingerprint all differ from those of each one that's
+  remembered, and none of the ids or dates is missing.
+- The rest of recognizing entries is only tested: whether wording is alike, which earlier entry is the
+  right one, and so whether an entry that may be a version is new, revised or left out.
 - An edit that adds and removes at most two words is never substantial, and one that adds twenty
   always is. Counting the words is only tested.
 
@@ -139,11 +145,11 @@ What's said above of replacing and queuing supposes that no feed replies twice i
 only tested.
 
 The shelf
-- Once a fingerprint has been queued or shelved, it's always waiting, on the shelf or shown, and just
-  one of those. No two waiting or shelved stories have the same one, and no shelf number is reused.
+- Once a fingerprint has been queued or shelved, it's always just one of waiting, on the shelf or
+  counted as shown. No two waiting or shelved stories have the same one, and no shelf number is reused.
 - A run never shelves a waiting story. It only shelves one for an entry whose date is more than its
-  feed's `start_days` ago, from a feed that had never been read. Reading that setting, and that every
-  such entry is shelved, and in order, are only tested.
+  feed's `start_days` ago, from a feed that had never been read. That every such entry is shelved, and in
+  order, is only tested.
 - `catch-up` shelves just the waiting stories whose days are too old, or all of them if it's given no
   number, and numbers them in order. The rest keep their order. Working out a story's day is only
   tested.
@@ -154,11 +160,11 @@ The shelf
 - What an edit does to a shelved story, the listing and the digest's count are only tested.
 
 Feeds
-- No feed is dropped without telling the reader. In a run that makes a digest, each feed in the
-  settings either gave a good answer in this run, or wasn't asked and gave one the last time, under a
-  week ago, or is listed as failing or not asked. One that has left the settings since the last digest
-  is listed too. A run in which a feed begins to fail is never skipped. Telling a good answer from a
-  bad one is only tested.
+- No digest passes over a dropped feed. It lists each feed as failing or not asked, unless the feed's
+  latest answer was good and came under a week ago. It also lists each one that has left the settings
+  since the last digest. Telling a good answer from a bad one is only tested.
+- A run in which a feed begins to fail is never skipped. But a skipped run tells you nothing, even of
+  working feeds that their site's pause holds up, which can last 30 days.
 - The feeds that are asked are those that are due, and under `--retry` those that are failing. The
   only ones left out are on a site that's paused, that turns us away during the run, or whose last
   three feeds ran out of time. The digest lists each feed that was left for that last reason. A pause
@@ -172,8 +178,10 @@ Feeds
 
 Delivery
 - A digest is printed only after a copy of it and the state have been saved, and counts as delivered
-  only after it's printed. It lists every digest since the last one that was delivered.
-- Each digest takes the number after the last, and no number is used up until a copy is saved under it.
+  once it's printed, whether or not a mail then reaches you. It lists every digest since the last one
+  that was delivered.
+- Each digest takes the number after the last one in state.json, and no number is used up until a copy
+  is saved under it. So if you restore an older state.json, later runs overwrite the newer digests.
 - A run is only skipped under `--skip-empty`, and then just when no story is waiting once the answers
   are in, no feed has begun to fail or been left, and every earlier digest was delivered. It prints no
   digest, keeps no copy, counts nothing more as shown, and saves that each feed that replied was asked.
