@@ -1193,13 +1193,7 @@ test "a first run with no news makes no digest" {
 
 test "--skip-empty uses up no number, and has no effect on a command" {
   following([], () => {
-    write_file(
-      "digest-state/state.json",
-      `{"known":{},"followed":[],"unfollowed":[],"paused_until":{},"left_since":{},`
-        + `"queue":{"waiting":[],"tickets":{},"called":0,`
-        + `"shelf":{"bundles":[],"numbers":{},"last_number":0}},`
-        + `"digests_made":2,"last_delivered":2,"last_shelving_told":0}`,
-    )
+    write_file("digest-state/state.json", state_after_two_digests)
     second = "Morning digest 2, Tuesday 5 January 2027\nNothing new today.\n"
     write_file(
       "digest-state/digests/1",
@@ -1486,5 +1480,58 @@ test "a skipped run takes turns with other commands" {
     _ = digest("catch-up")
     other = each("", "unshelve 2")
     scenarios.check_concurrent("--skip-empty", other, reads: ["status", "shelf", "show 3"])
+  })
+}
+
+// ## Restoring an older state
+
+fn back_up() -> Text {
+  read_file("digest-state/state.json") else panic("a run saves its state")
+}
+
+fn restore(backup: Str) { write_file("digest-state/state.json", backup) }
+
+fn restored_notice(highest: Int) -> Text {
+  "state.json was older than digest {highest}, so some stories may be repeated."
+}
+
+test "after a restore, later digests are kept, and the next one says so once" {
+  following(["ann"], () => {
+    for _ in 0..2 { _ = digest() }
+    backup = back_up()
+    _ = Peers.requests()
+    expect titles_after_listing([article(1, "Rye", prose("a", 9))]) == "Rye"
+    expect titles_after_listing([]) == ""
+    given = kept_digests()
+    restore(backup)
+    fifth = digest()
+    expect fifth.starts_with("Morning digest 5,") and notices_in(fifth) == restored_notice(4)
+    sixth = digest()
+    expect sixth.starts_with("Morning digest 6,") and notices_in(sixth) == ""
+    expect [digest("show 3"), digest("show 4")] == given[2..]
+  })
+}
+
+const state_after_two_digests = `{"known":{},"followed":[],"unfollowed":[],"paused_until":{},`
+  + `"left_since":{},"queue":{"waiting":[],"tickets":{},"called":0,`
+  + `"shelf":{"bundles":[],"numbers":{},"last_number":0}},`
+  + `"digests_made":2,"last_delivered":2,"last_shelving_told":0}`
+
+test "every command works on an older state, whose notice waits for a digest" {
+  following([], () => {
+    highest = each(3, 4)
+    restore(state_after_two_digests)
+    for number in 1..=highest {
+      write_file("digest-state/digests/{number}", "Copy {number}\n")
+    }
+
+    expect digest("show {highest}") == "Copy {highest}\n"
+    expect is_skipped()
+    expect digest("catch-up") == "0 stories shelved, 0 waiting.\n"
+    expect digest("show 3") == "Copy 3\n"
+    expect run_command("show 5")
+      == CommandResult { exit_code: 1, stderr: "morning-digest: there's no digest 5\n" }
+    expect digest("status") == "Feed  Asked  Next\n\n0 stories waiting.\n"
+    expect notices_in(digest()) == restored_notice(highest)
   })
 }
