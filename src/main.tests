@@ -1535,3 +1535,69 @@ test "every command works on an older state, whose notice waits for a digest" {
     expect notices_in(digest()) == restored_notice(highest)
   })
 }
+
+type Slot = Int where 0 <= it < 2
+
+type Chore = run | skip_empty | lose_output | catch_up | back_up(Slot) | restore(Slot)
+
+// A backup, and how many digests there were for it to know of.
+data Backup { contents: Text, digests: Size }
+
+test "whichever backups are restored, every digest can be read again, and each lost one is named" (
+  chores: [Chore; 10],
+) {
+  following([], () => {
+    expect is_skipped()
+    var backups = List.filled(2, Backup { contents: back_up(), digests: 0 })
+    var given = List<Text>(), lost = List<Int>(), known: Size = 0
+    for chore in chores {
+      number = given.size + 1
+      match chore {
+        :run | :skip_empty => {
+          output = digest(if chore is :run { "" } else { "--skip-empty" })
+          expect lost.all(missed => notices_in(output).contains("Digest {missed} may not have"))
+          if output == "" { continue }
+          expect output.starts_with("Morning digest {number},")
+          expect notices_in(output).contains(restored_notice(given.size)) == (known < given.size)
+          given.push(output)
+          lost.clear()
+        }
+        :lose_output => {
+          process = start_command("")
+          process.close_output()
+          expect process.wait_for_exit(1m) == 3
+          given.push(digest("show {number}"))
+          lost.push(number)
+        }
+        :catch_up => _ = digest("catch-up")
+        :back_up(slot) => backups[slot] = Backup { contents: back_up(), digests: known }
+        :restore(slot) => {
+          restore(backups[slot].contents)
+          known = backups[slot].digests
+        }
+      }
+
+      if given.size == number { known = number }
+    }
+
+    for at, text in given { expect digest("show {at + 1}") == text }
+  })
+}
+
+test "whatever fails after a restore, no digest is lost, and nothing is repeated but by the restore" {
+  set_time_limit(120s)
+  following(["ann"], () => {
+    first = digest()
+    backup = back_up()
+    second = digest()
+    restore(backup)
+    wait(24h)
+    publish("ann", ["a"])
+    printed = simulate(() => run_command("")).stdout
+    wait(24h * 31)
+    _ = digest()
+    kept = kept_digests()
+    expect kept[..2] == [first, second] and (printed == "" or kept[2] == printed)
+    expect titles_in(kept.join("")) == "a" and kept.join("").count("state.json was older") == 1
+  })
+}
