@@ -1,14 +1,11 @@
 # Notes
 
 ## Open questions
-- **Should `--skip-empty` ever make a digest that has no story?** It does in three cases, where staying
-  silent could leave you untold for good: an earlier digest may not have reached you (rule 6), a feed
-  has just begun to fail (rule 5, and SPEC.md's last rule), or the run left a feed because its site
-  hung (rule 8). A feed that goes on failing doesn't make another, even under `--retry`.
+None.
 
 ## Rules that must always hold
-1. I'm never shown an entry with the same link and text as new twice, even after a crash, and however
-   often it's shelved and put back.
+1. Unless I restore or discard the state, I'm never shown an entry with the same link and text as new
+   twice, even after a crash, and however often it's shelved and put back.
 2. What doesn't fit in today's digest comes first in the next one, in order, unless I shelve it, and
    none of it is lost.
 3. A renumbered or touched-up entry doesn't come back. One that's substantially edited comes back as
@@ -18,7 +15,8 @@
    chance to answer that nothing has changed.
 5. A failing feed is asked less often, but it's still asked, and every digest tells me about it.
 6. If a digest may not have reached me, I'm told so, and I can still read it.
-7. A missing state.json never costs me a digest once I have a second one.
+7. Restoring an older state.json never costs me a digest, and nor does a missing one once I have a
+   second digest.
 8. Every due feed gets its turn in some run, however many of its site's feeds hang, and the digest
    names each feed that was left.
 9. No story is lost or doubled. Each is waiting, on the shelf or in a digest, and in just one of
@@ -82,6 +80,10 @@ Digests
 - A feed that's taken out of the settings is mentioned once, unless it's back before the next digest.
   Its waiting stories are still shown.
 - Every digest is kept, and nothing prunes them.
+- After a restore, a digest that may not have reached me is still named, and that still makes a digest
+  under `--skip-empty`. A backup that was taken before I'd been told of one has it named again.
+- The copy from a run that was cut short before it saved its state isn't a digest, and is replaced. One
+  that an earlier build left can't be told from a real digest, so it's taken as a sign of a restore.
 
 The shelf
 - A story's day is its entry's date in the reader's time zone. For a revision, or an entry with no date

@@ -56,6 +56,10 @@ If the folder has lost its state.json but keeps a digest numbered 2 or higher, e
 to go on. Restore the file, or move the folder away to start afresh. Digest 1 alone is a fresh start,
 since a first run that was cut short leaves that.
 
+If you restore an older state.json, you keep every digest, and the next one takes the number after
+the highest. But what was shown, queued or shelved since the backup is forgotten, so stories may be
+repeated, even as new. The next digest says so, though that alone isn't news for `--skip-empty`.
+
 It exits with 0 even if some feeds fail, since the digest says so. It exits with 1 if the state can't
 be read or saved or there's no such digest or shelved story, 2 for a mistake in the settings or the
 arguments, and 3 if the output was lost. NOTES.md has the detailed rules.
@@ -180,8 +184,9 @@ Delivery
 - A digest is printed only after a copy of it and the state have been saved, and counts as delivered
   once it's printed, whether or not a mail then reaches you. It lists every digest since the last one
   that was delivered.
-- Each digest takes the number after the last one in state.json, and no number is used up until a copy
-  is saved under it. So if you restore an older state.json, later runs overwrite the newer digests.
+- Each digest takes the number after the highest that's in state.json or was found in the folder, and
+  has a notice if state.json was behind. No number is used up until a copy is saved under it. Finding
+  the folder's digests, and which of them were cut short or not delivered, is only tested.
 - A run is only skipped under `--skip-empty`, and then just when no story is waiting once the answers
   are in, no feed has begun to fail or been left, and every earlier digest was delivered. It prints no
   digest, keeps no copy, counts nothing more as shown, and saves that each feed that replied was asked.

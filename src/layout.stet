@@ -19,6 +19,7 @@ pub data Digest {
   left: List<Text> = [],       // those of feeds that weren't asked because their sites hung
   unfollowed: List<Text> = [],
   undelivered: List<Int> = [],  // the numbers of earlier digests whose printing may have failed
+  restored_behind: Size? = none,  // the last digest's number, if the state didn't know of it
   newly_shelved: Size = 0,  // how many stories were shelved since the last digest, and still are
 }
 
@@ -48,11 +49,16 @@ fn Digest.notices(self) -> List<Text> {
   @undelivered.map(
     number => "Digest {number} may not have reached you. To read it, run: morning-digest show {number}"
   )
+    + (if @restored_behind is some(number) { [describe_restoring(number)] } else { [] })
     + @failing.map(describe_failure)
     + @postponed.map(address => "{address} wasn't asked, because its site wants a pause.")
     + @left.map(address => "{address} wasn't asked, because its site isn't answering.")
     + @unfollowed.map(address => "{address} has left your settings, so it's no longer asked.")
     + if @newly_shelved == 0 { [] } else { [describe_shelving(@newly_shelved)] }
+}
+
+fn describe_restoring(number: Size) -> Text {
+  "state.json was older than digest {number}, so some stories may be repeated."
 }
 
 fn describe_shelving(count: Size) -> Text {

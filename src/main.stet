@@ -92,7 +92,7 @@ fn make_digest(store: Storage, wanted: Config, morning: Morning, retry: Bool, sk
       and state.shelves_only_at_start(was, saved, round.replies, morning)
   }
 
-  claim before State.next_digest(_, room, _, _) { room == wanted.stories_per_digest }
+  claim before State.next_digest(_, room, _, _, _) { room == wanted.stories_per_digest }
 
   // Nothing is recorded as shown until there's a copy to read if the printing fails.
   claim before Storage.save(_, saved) {
@@ -100,18 +100,21 @@ fn make_digest(store: Storage, wanted: Config, morning: Morning, retry: Bool, sk
       or (last Storage.save_digest(_, number, _) returned _ and number == saved.digests_made)
   }
 
-  // A digest takes the next number, and no number is used up without a copy under it.
+  // A digest takes the number after the highest, so it replaces none, and it says if the state was
+  // behind. No number is used up without a copy under it.
   claim before Storage.save_digest(_, number, _) {
     last Storage.load returned was
+      and last Storage.archive returned kept
       and last State.next_digest returned digest
       and number == digest.number
-      and number == was.digests_made + 1
+      and number == max(was.digests_made, kept.last) + 1
+      and digest.restored_behind
+        == if kept.last > was.digests_made { some(kept.last) } else { none }
   }
 
   claim before Storage.save(_, saved) {
     last Storage.load returned was
-      and saved.digests_made
-        == was.digests_made + if Storage.save_digest returned _ { 1 } else { 0 }
+      and (Storage.save_digest returned _ or saved.digests_made == was.digests_made)
   }
 
   claim before Storage.save_digest(_, _, text) { last Digest.text returned text }
@@ -120,7 +123,10 @@ fn make_digest(store: Storage, wanted: Config, morning: Morning, retry: Bool, sk
   claim before State.confirm_delivery(_) { print returned _ }
   claim before Storage.save(_, saved) {
     print returned _
-      or (last Storage.load returned was and saved.last_delivered == was.last_delivered)
+      or (last Storage.load returned was
+        and last Storage.archive returned kept
+        and state.owes_same_digests(was, kept, saved)
+        and (State.next_digest never called or saved.last_delivered < saved.digests_made))
   }
 
   // The feeds to ask are just those that were chosen, and all that they send is taken in.
@@ -148,7 +154,8 @@ fn make_digest(store: Storage, wanted: Config, morning: Morning, retry: Bool, sk
         and last polling.ask_all returned round
         and last Storage.save(_, saved) returned _
         and saved.queue.waiting.is_empty()
-        and was.last_delivered == was.digests_made
+        and last Storage.archive returned kept
+        and (every number: Int { not state.may_be_lost(number, was, kept) })
         and round.left.is_empty()
         and not state.has_new_failure(was, round.replies)
         and state.has_asked(saved, round.replies, morning.today)
@@ -197,17 +204,19 @@ fn make_digest(store: Storage, wanted: Config, morning: Morning, retry: Bool, sk
           or wanted.subscriptions.any(feed => feed.address == address)
           or digest.unfollowed.has(address)
       }
-      and every number in was.last_delivered + 1..=was.digests_made {
-        digest.undelivered.has(number)
+      and last Storage.archive returned kept
+      and every number: Int {
+        digest.undelivered.has(number) == state.may_be_lost(number, was, kept)
       }
   }
 
   var remembered = store.load()
+  archive = store.archive()
   remembered.follow(wanted.subscriptions)
   due = remembered.due(wanted.subscriptions, morning, retry)
   round = polling.ask_all(wanted.origins, due, remembered)
   remembered.record_turns(round)
-  owes_notice = remembered.owes_notice(round)
+  owes_notice = remembered.owes_notice(round, archive)
 
   // Asking can take minutes, which mustn't count toward a pause that a site has just asked for.
   after_asking = Morning { ..morning, now: Clock.now() }
@@ -217,7 +226,7 @@ fn make_digest(store: Storage, wanted: Config, morning: Morning, retry: Bool, sk
     return
   }
 
-  digest = remembered.next_digest(wanted.stories_per_digest, after_asking, round.left)
+  digest = remembered.next_digest(wanted.stories_per_digest, after_asking, round.left, archive)
   text = digest.text()
   store.save_digest(digest.number, text)
   store.save(remembered)

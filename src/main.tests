@@ -1601,3 +1601,26 @@ test "whatever fails after a restore, no digest is lost, and nothing is repeated
     expect titles_in(kept.join("")) == "a" and kept.join("").count("state.json was older") == 1
   })
 }
+
+test "a restore doesn't make a digest that was delivered seem lost" {
+  following([], () => {
+    _ = digest()
+    backup = back_up()
+    _ = digest()
+    restore(backup)
+    process = start_command("")
+    process.close_output()
+    expect process.wait_for_exit(1m) == 3
+    expect notices_in(digest())
+      == "Digest 3 may not have reached you. To read it, run: morning-digest show 3"
+  })
+}
+
+test "digest 1 alone is still a fresh start once a command has saved a state" {
+  following([], () => {
+    write_file("digest-state/digests/1", "Nothing new today.\n")
+    _ = digest(each("status", "catch-up", "--skip-empty"))
+    expect run_command("show 1") == no_digest_yet
+    expect digest() == "Morning digest 1, Monday 1 March 2027\nNothing new today.\n"
+  })
+}

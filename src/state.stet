@@ -56,6 +56,9 @@ pub data Round { replies: List<Reply>, left: List<Subscription> = [] }
 // The time of a run. `today` is in the reader's time zone, which is `local`.
 pub data Morning { now: Moment, today: Date, local: Zone }
 
+// What the kept digests show. They run ahead of a state that has been restored from a backup.
+pub data Archive { last: Size = 0, first_undelivered: Size? = none }
+
 pub fn State.new() -> State { State {} }
 
 pub fn State.feed(self, address: Str) -> read FeedState {
@@ -144,13 +147,25 @@ pub fn State.record_turns(edit self, round: Round) {
 
 // Whether the reader has to be told something now, even if there's no news: a digest may have been
 // lost, or the round left a feed or found that one has begun to fail. Ask before it's taken in.
-pub fn State.owes_notice(self, round: Round) -> Bool {
+pub fn State.owes_notice(self, round: Round, archive: Archive) -> Bool {
   has_begun_to_fail = round.replies.any(reply => {
     has_failed = reply.answer is :failed(_) | :timed_out(_) | :turned_away(_, _)
     has_failed and @feed(reply.feed.address).schedule.trouble is none
   })
 
-  @last_delivered < @digests_made or not round.left.is_empty() or has_begun_to_fail
+  not @undelivered(archive).is_empty() or not round.left.is_empty() or has_begun_to_fail
+}
+
+// The digests that may not have reached the reader, of those that it counts and then of any others.
+fn State.undelivered(self, archive: Archive) -> List<Int> {
+  numbers_from(@last_delivered + 1, @digests_made) + match archive.first_undelivered {
+    some(first) => numbers_from(max(first, @digests_made + 1), archive.last)
+    none => []
+  }
+}
+
+fn numbers_from(first: Int, last: Int) -> List<Int> {
+  List.filled_by(max(last + 1 - first, 0), at => first + at)
 }
 
 pub spec fn State.is_worth_asking(self, address: Text, morning: Morning, retry: Bool) -> Bool {
@@ -333,6 +348,7 @@ pub fn State.next_digest(
   room: Int,
   morning: Morning,
   left: [Subscription] = [],
+  archive: Archive = Archive {},
 ) -> Digest {
   require room >= 1
   claim result.stories.size == min(room, (old @queue).waiting.size)
@@ -364,12 +380,19 @@ pub fn State.next_digest(
   claim identical(@queue.shelf, (old @queue).shelf)
 
   // And of each earlier digest that may not have reached them.
-  claim every number in old @last_delivered + 1..result.number { result.undelivered.has(number) }
-  claim result.number == @digests_made and @digests_made == old @digests_made + 1
-  claim @last_delivered == old @last_delivered
+  claim every number: Int {
+    result.undelivered.has(number) == may_be_lost(number, old self, archive)
+  }
 
-  undelivered = List.filled_by(@digests_made - @last_delivered, at => @last_delivered + 1 + at)
-  @digests_made += 1
+  claim result.number == @digests_made and @digests_made == max(old @digests_made, archive.last) + 1
+  claim result.restored_behind
+    == if archive.last > old @digests_made { some(archive.last) } else { none }
+  claim owes_same_digests(old self, archive, self) and @last_delivered < @digests_made
+
+  undelivered = @undelivered(archive)
+  restored_behind = if archive.last > @digests_made { some(archive.last) } else { none }
+  @digests_made = max(@digests_made, archive.last) + 1
+  @last_delivered = (undelivered.first() else @digests_made) - 1
   shown = @queue.next_digest(min(room, @queue.waiting.size))
   newly_shelved = @queue.shelf.count_after(@last_shelving_told)
   @last_shelving_told = @queue.shelf.last_number
@@ -386,6 +409,7 @@ pub fn State.next_digest(
     left: @followed.filter(address => left_addresses.has(address)),
     unfollowed: replace(edit @unfollowed, []),
     undelivered,
+    restored_behind,
     newly_shelved,
   }
 }

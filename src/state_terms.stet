@@ -54,6 +54,19 @@ pub spec fn has_new_failure(before: State, replies: [Reply]) -> Bool {
   }
 }
 
+// Whether this digest was made, and neither it nor a later one is known to have been printed.
+pub spec fn may_be_lost(number: Int, state: State, archive: Archive) -> Bool {
+  if number <= state.digests_made { return number > state.last_delivered }
+  archive.first_undelivered is some(first) and first <= number <= archive.last
+}
+
+// Whether no digest that may have been lost has come to count as delivered.
+pub spec fn owes_same_digests(before: State, archive: Archive, after: State) -> Bool {
+  every number: Int {
+    if may_be_lost(number, before, archive) { number > after.last_delivered }
+  }
+}
+
 // Whether the feed has been in the settings at any run from the last digest on.
 pub spec fn State.was_followed_lately(self, address: Text) -> Bool {
   @followed.has(address) or @unfollowed.has(address)

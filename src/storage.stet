@@ -1,8 +1,13 @@
-// The folder in which the state is kept between runs.
+// The folder in which the state and a copy of each digest are kept between runs.
+//
+// A copy that state.json doesn't know of may be from a run that was cut short, or from before an
+// older state.json was restored. So each digest has a mark, which is an empty file named for its
+// number. That's in unsaved/ until a state that counts it is saved, and then in undelivered/ until
+// it or a later one has been printed.
 import error
 import io
 import json
-import ./state { State }
+import ./state { Archive, State }
 
 // Holding one keeps other runs out of the folder.
 pub type Storage { folder: Path, _lock: io.Lock }
@@ -30,30 +35,72 @@ pub fn Storage.load(self) -> State {
     return State.new()
   }
 
-  json.decode_saved<State>(saved) catch e { fail error.other("state.json is damaged: {e}") }
+  remembered = json.decode_saved<State>(saved) catch e {
+    fail error.other("state.json is damaged: {e}")
+  }
+
+  @update_marks(remembered)  // The command that saved it may have got no further.
+  remembered
 }
 
 // Digest 1 doesn't show that there was ever a state, since a first run saves it beforehand.
-fn Storage.has_later_digest(self) -> Bool {
-  names = io.list_names("{@folder}/digests") catch io.Error { reason: :missing, .. } {
-    return false
+fn Storage.has_later_digest(self) -> Bool { @numbers_in("digests").any(number => number >= 2) }
+
+fn Storage.numbers_in(self, subfolder: Str) -> List<Size> {
+  names = io.list_names("{@folder}/{subfolder}") catch io.Error { reason: :missing, .. } {
+    return []
   }
 
-  names.any(name => name.to_u64() is some(number) and number >= 2)
+  names.filter_map(name => Size.of(try name.parse_digits(10)))
 }
 
+fn Storage.has_state(self) -> Bool { io.exists("{@folder}/state.json") }
+
 pub fn Storage.save(self, remembered: State) {
+  // A fresh start replaces digest 1, even if it saves a state before it has a digest of its own.
+  if not @has_state() and @numbers_in("digests").has(1) { @mark_unsaved(1) }
   io.save("{@folder}/state.json", json.encode(remembered))
+  @update_marks(remembered)
 }
 
 // A digest only counts once a state that has its number is saved. Until then it may be replaced.
 pub fn Storage.save_digest(self, number: Int, text: Str) {
+  @mark_unsaved(number)
   io.make_folders("{@folder}/digests")
   io.save("{@folder}/digests/{number}", text)
 }
 
+fn Storage.mark_unsaved(self, number: Int) {
+  io.make_folders("{@folder}/unsaved")
+  io.save("{@folder}/unsaved/{number}", "")
+}
+
+fn Storage.update_marks(self, saved: State) {
+  for number in @numbers_in("unsaved") {
+    if number > saved.digests_made { continue }
+    io.sync(@folder)  // A power cut mustn't undo the state and leave the mark moved.
+    io.make_folders("{@folder}/undelivered")
+    io.rename("{@folder}/unsaved/{number}", "{@folder}/undelivered/{number}")
+  }
+
+  for number in @numbers_in("undelivered") {
+    if number <= saved.last_delivered { io.remove("{@folder}/undelivered/{number}") }
+  }
+}
+
+// Load the state first, since that brings the marks up to date.
+pub fn Storage.archive(self) -> Archive {
+  if not @has_state() { return Archive {} }
+  unsaved = @numbers_in("unsaved")
+  last = @numbers_in("digests").filter(number => not unsaved.has(number)).max() else 0
+  Archive { last, first_undelivered: @numbers_in("undelivered").min() }
+}
+
 pub fn Storage.load_digest(self, number: Int) -> Text {
   made = @load().digests_made
-  if not (1 <= number <= made) { fail error.other("there's no digest {number}") }
+  if not (1 <= number <= max(made, @archive().last)) {
+    fail error.other("there's no digest {number}")
+  }
+
   io.read_text("{@folder}/digests/{number}")
 }
