@@ -1624,3 +1624,31 @@ test "digest 1 alone is still a fresh start once a command has saved a state" {
     expect digest() == "Morning digest 1, Monday 1 March 2027\nNothing new today.\n"
   })
 }
+
+// ## Edits to a story that hasn't been read
+
+const recall_text = "The flour recall covers one batch."
+const placeholder = "This post is being updated, please check back later."
+
+fn recall(text: Str) -> Entry { article(1, "Recall", text) }
+
+fn older_post() -> Entry { aged_post(9, "Older", 1) }
+
+fn following_one_a_day(scene: fn()) {
+  following([], () => {
+    write_file("feeds.json", settings_for(["ann"]).replace(":3}", ":1}"))
+    scene()
+  })
+}
+
+test "a text that was replaced while it waited comes back as revised, unlike one that was shown" {
+  following_one_a_day(() => {
+    expect titles_in(digest_next_week([recall(recall_text), older_post()])) == "Older"
+    if each(false, true) { _ = digest("catch-up") }
+    second = digest_next_week([recall(placeholder)])
+    expect titles_in(second) == "Recall" and second.contains(placeholder)
+    third = digest_next_week([recall(recall_text)])
+    expect titles_in(third) == "[revised] Recall" and third.contains("flour recall covers")
+    expect titles_in(digest_next_week([recall(placeholder)])) == ""
+  })
+}
