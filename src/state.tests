@@ -432,3 +432,53 @@ test "a new feed doesn't shelve a post that's waiting, shelved or shown" {
   ])
   expect state.shelved_titles() == "b" and state.next_titles() == "c"
 }
+
+// ## Drawn edits to one post
+
+type Stem = Int where 0 <= it < 3
+type Length = Int where 0 <= it < 4
+
+// Drafts with different stems are far apart. With one stem, only those next in length are close.
+data Draft { stem: Stem, length: Length }
+
+fn Draft.entry(self) -> Entry {
+  text = prose("s{@stem}x", 100 + 12 * @length)
+  Entry { ..post("a", 1), id: "a", text }
+}
+
+fn Draft.is_close_to(self, other: Draft) -> Bool {
+  @stem == other.stem and (@length - other.length).abs() <= 1
+}
+
+type Turn = edit_to(Draft) | read | shelve | put_back
+
+fn State.put_all_back(edit self) { _ = @unshelve(@queue.shelf.bundles.keys()) }
+
+fn State.unread_count(self) -> Int { @queue.waiting.size + @queue.shelf.bundles.size }
+
+test "an edit is passed over just if a digest has shown that text, or one that's a touch-up away" (
+  first: Draft,
+  turns: [Turn; 16],
+) {
+  var state = State.new(), drafts = List.filled(1, first), shown = List<Draft>()
+  state.hear([listing("one", [first.entry()])])
+  for turn in turns {
+    match turn {
+      :edit_to(draft) => {
+        had_story = state.unread_count() > 0
+        state.hear([listing("one", [draft.entry()])])
+        drafts.push(draft)
+        is_seen = shown.any(other => other.is_close_to(draft))
+        expect state.unread_count() == if had_story or not is_seen { 1 } else { 0 }
+      }
+      :read => for story in state.next_digest(9, morning).stories {
+        expect (story.revision is none) == shown.is_empty()
+        draft = drafts.first_where(one => one.entry().fingerprint() == story.fingerprint)
+        shown.push(draft else panic("a story is of some draft"))
+        expect shown.any(other => other.is_close_to(drafts[drafts.size - 1]))
+      }
+      :shelve => state.shelve_all()
+      :put_back => state.put_all_back()
+    }
+  }
+}
