@@ -24,6 +24,8 @@ None.
 10. A story is only shelved by my `start_days` or my `catch-up`.
 11. `--skip-empty` never holds back a story that a run without it would have shown me.
 12. My digests are numbered from 1, with no gaps.
+13. An edit is never passed over as already seen unless a digest showed me that text, or one that
+    differs only by a touch-up.
 
 ## Other rules
 These are settled.
@@ -58,10 +60,13 @@ Entries
 - A post with the same link, title and date as one in another feed isn't shown as new again. Each feed
   reports its own revisions, so two that give different texts may both report one edit.
 - An edit is substantial if it changes 20 words, or at least 3 that are a fifth of the text. Case and
-  punctuation don't count. Touch-ups add up from the last version that was new or revised.
+  punctuation don't count. Touch-ups add up from the last version that was new or revised, and once
+  its story has been in a digest, from the text that was shown.
 - A story that changes while it waits keeps its place and its day, and is still new if it was.
 - A revision that's undone while it waits is still shown, and quotes words that have left the post.
-- An edit that goes back to a link and text that were shown isn't reported.
+- An edit back to a version that was shown, or to any touch-up of one, isn't reported. A version that
+  was replaced while its story waited or was shelved wasn't shown, unless an earlier build printed
+  that story.
 
 Digests
 - Each run makes one digest, unless `--skip-empty` skips it, so a second run shows more of the backlog.

@@ -108,8 +108,8 @@ An old post can be shown as new again, though never with the same link and text:
 - If its feed's address changes along with its links, as from http to https.
 
 Two feeds that give different texts for a post may both report one edit, and one may report it while
-the other's copy is on the shelf. An edit back to a version that you've seen isn't reported, and one
-that's undone while it waits is still shown.
+the other's copy is on the shelf. An edit back to a version that you were shown, or to a touch-up of
+one, isn't reported, and one that's undone while it waits is still shown.
 
 ## What's proved
 
@@ -117,15 +117,15 @@ The proofs follow one command at a time, from the state that it loads and the an
 the state that it saves and the digest that it hands to the layout. Reading the settings and the
 options is only tested.
 
-A *fingerprint* stands for an entry's link and text, and for its title too if it lacks either. Once a
-story is printed, every fingerprint that it had while waiting or shelved *counts as shown*, even for a
-version that you never saw. So the proofs don't promise that you see a post's latest text. REVIEWS.md
-has two cases in which you don't.
+A *fingerprint* stands for an entry's link and text, and for its title too if it lacks either. The
+proofs don't promise that you see a post's latest text, and they say nothing of a state that you've
+restored or discarded.
 
 Stories
-- No story is printed if its fingerprint already counts as shown, and each is saved as shown before
-  it's printed. No digest has a fingerprint twice, and nothing that a feed sends can make one be
-  forgotten. That different links and texts have different fingerprints rests on SHA-256.
+- A fingerprint only comes to count as shown by being in a digest. No story is printed if its
+  fingerprint already does, and each is saved as shown before it's printed. No digest has a
+  fingerprint twice, and nothing that a feed sends can make a shown one be forgotten. That different
+  links and texts have different fingerprints rests on SHA-256.
 - A digest takes as many stories as fit from the front of the queue. The rest keep their days and
   their order, ahead of all that join later, and one that was new stays new. The order among those
   that join in one run is only tested.

@@ -1,8 +1,8 @@
 // Where each story is: waiting for a digest, on the shelf, or among all that have been in one.
 //
 // The queue works like a ticket machine. Each story that joins takes the next ticket, and digests
-// call the tickets in order. A fingerprint keeps a ticket that has been called forever, so it can't
-// be called twice. A story on the shelf has no ticket.
+// call the tickets in order. All of a waiting story's versions share its ticket. The one that's
+// shown keeps it forever, so it can't be called twice. A story on the shelf has no ticket.
 import json { Json }
 import time { Date }
 import ./shelves { Bundle, Shelf }
@@ -13,6 +13,7 @@ pub type Backlog {
   tickets: Map<Fingerprint, Int> = Map(),
   called: Size = 0,  // how many tickets have been called, which is also the next one's number
   pub readonly shelf: Shelf = Shelf.new(),
+  originals: Set<Fingerprint> = Set(),  // versions that were only shown once they'd been touched up
 }
   claim every at, story in @waiting { @tickets.get(story.fingerprint) == @called + at }
   // A fingerprint that has a ticket has either been shown or is waiting.
@@ -25,10 +26,12 @@ pub type Backlog {
       if (old self).was_shown(seen) { @was_shown(seen) }
     }
   }
-  // No story is ever lost.
+  // No story is ever lost. Its earlier versions are only forgotten when it's shown.
   claim every method {
     every seen: Fingerprint {
-      if (old self).knows(seen) { @knows(seen) }
+      if (old self).knows(seen) {
+        @knows(seen) or (old self).is_among(seen, @called - old @called)
+      }
     }
   }
 
@@ -42,18 +45,24 @@ pub fn Backlog.new() -> Backlog {
   Backlog {}
 }
 
-// Whether this link and text have ever joined the queue or the shelf.
+// Whether this link and text have been seen, or are a version of a story that's still to be read.
 pub fn Backlog.knows(self, fingerprint: Fingerprint) -> Bool {
-  claim result == (@was_shown(fingerprint) or @unread(fingerprint) is not none)
+  claim result == (@was_seen(fingerprint) or @unread(fingerprint) is not none)
 
-  @tickets.has(fingerprint) or @shelf.numbers.has(fingerprint)
+  @tickets.has(fingerprint) or @shelf.numbers.has(fingerprint) or @originals.has(fingerprint)
 }
 
 // The story that has had this fingerprint, if it's waiting or on the shelf.
-pub spec fn Backlog.unread(self, fingerprint: Fingerprint) -> Story? {
+pub fn Backlog.unread(self, fingerprint: Fingerprint) -> read Story? {
   if @position(fingerprint) is some(at) { return @waiting.get(at) }
   number = try @shelf.numbers.get(fingerprint)
-  @shelf.bundles.get(number)?.story
+  bundle = try @shelf.bundles.get(number)
+  bundle.story
+}
+
+// Whether this is a version of one of the first `count` stories in the queue.
+pub spec fn Backlog.is_among(self, fingerprint: Fingerprint, count: Int) -> Bool {
+  @position(fingerprint) is some(at) and at < count
 }
 
 // Whether the same stories have been shown, and the same ones, unchanged, are still to be read.
@@ -63,12 +72,17 @@ pub spec fn has_same_stories(before: Backlog, after: Backlog) -> Bool {
   }
 }
 
-// Whether this link and text, or a later version that took their place, have been in a digest.
+// Whether this link and text have been in a digest.
 pub fn Backlog.was_shown(self, fingerprint: Fingerprint) -> Bool {
   @tickets.get(fingerprint) is some(ticket) and ticket < @called
 }
 
-// Puts a story at the back of the queue, unless its link and text have joined before.
+// Whether they have, or a touch-up that took their place has.
+pub fn Backlog.was_seen(self, fingerprint: Fingerprint) -> Bool {
+  @was_shown(fingerprint) or @originals.has(fingerprint)
+}
+
+// Puts a story at the back of the queue, unless its link and text are known.
 pub fn Backlog.add(edit self, story: Story) {
   claim @waiting
     == if (old self).knows(story.fingerprint) { old @waiting } else { old @waiting + [story] }
@@ -81,7 +95,7 @@ pub fn Backlog.add(edit self, story: Story) {
   @waiting.push(story)
 }
 
-// Puts a story straight on the shelf, unless its link and text have joined before.
+// Puts a story straight on the shelf, unless its link and text are known.
 pub fn Backlog.add_to_shelf(edit self, story: Story) {
   claim @waiting == old @waiting and @knows(story.fingerprint)
   claim has_gained(
@@ -126,11 +140,16 @@ pub fn Backlog.next_digest(edit self, room: Size) -> List<Story> {
     not (old self).was_shown(story.fingerprint) and @was_shown(story.fingerprint)
   }
 
-  // Nothing else counts as shown, but for the versions that those stories replaced.
+  // Nothing else counts as shown, and only what those stories are touch-ups of counts as seen.
   claim every seen: Fingerprint {
     @was_shown(seen)
-      == ((old self).was_shown(seen)
-        or ((old self).position(seen) is some(at) and at < result.size))
+      == ((old self).was_shown(seen) or any story in result { story.fingerprint == seen })
+  }
+
+  claim every seen: Fingerprint {
+    @was_seen(seen)
+      == ((old self).was_seen(seen)
+        or any story in result { story.fingerprint == seen or story.original == seen })
   }
 
   claim every later in 0..result.size {
@@ -139,6 +158,12 @@ pub fn Backlog.next_digest(edit self, room: Size) -> List<Story> {
 
   rest = @waiting.split_off(min(room, @waiting.size))
   stories = replace(edit @waiting, rest)
+  first = @called
+  @tickets.retain((version, ticket) => {
+    not (first <= ticket < first + stories.size) or stories[ticket - first].fingerprint == version
+  })
+
+  @originals.extend(stories.filter_map(story => story.original))
   @called += stories.size
   stories
 }

@@ -25,14 +25,22 @@ test "a story can't join again, whether it's waiting or was shown" {
   expect backlog.next_titles(5) == "b"
 }
 
-test "a later version keeps a waiting story's place, and both count as shown" {
+test "a later version keeps a waiting story's place, and only it counts as shown" {
   var backlog = backlog_of(["a", "b", "c"])
   _ = backlog.next_digest(1)
   expect backlog.position(named("a").fingerprint) is none
   expect backlog.position(named("b").fingerprint) == 0
   backlog.replace(0, named("b2"))
   expect backlog.next_titles(5) == "b2 c"
-  expect ["b", "b2"].all(title => backlog.was_shown(named(title).fingerprint))
+  expect backlog.was_shown(named("b2").fingerprint) and not backlog.knows(named("b").fingerprint)
+}
+
+test "the version that a shown story was a touch-up of can't join again" {
+  var backlog = backlog_of(["a"])
+  backlog.replace(0, Story { ..named("a2"), original: named("a").fingerprint })
+  expect backlog.next_titles(5) == "a2"
+  backlog.add(named("a"))
+  expect backlog.next_titles(5) == ""
 }
 
 test "a waiting story can't turn into one that has its own place" {
@@ -79,16 +87,16 @@ test "no version of a shelved story can join the queue, or take a waiting story'
   backlog.add(version)
   backlog.replace(0, version)
   expect backlog.next_titles(5) == "b2" and backlog.shelved_titles() == "1a2"
-  expect backlog.was_shown(named("b").fingerprint) and not backlog.was_shown(version.fingerprint)
+  expect backlog.was_shown(named("b2").fingerprint) and not backlog.was_shown(version.fingerprint)
 }
 
-test "every version of a story that was put back counts as shown with it" {
+test "every version of a story goes with it to the shelf and back" {
   var backlog = backlog_of(["a", "b"])
   backlog.replace(0, named("a2"))
   backlog.catch_up(none, today)
   backlog.unshelve([2, 1])
   backlog.catch_up(none, today)
   backlog.unshelve([4])
+  expect ["a", "a2"].all(title => backlog.position(named(title).fingerprint) == 0)
   expect backlog.next_titles(5) == "a2" and backlog.shelved_titles() == "3b"
-  expect ["a", "a2"].all(title => backlog.was_shown(named(title).fingerprint))
 }

@@ -34,10 +34,23 @@ data Record {
   published: Moment?,
   latest: Fingerprint,
   reported: Fingerprint,  // the version by which its latest story can be found in the queue
-  // That of the last version that was new or revised. Edits are measured from it, so touch-ups add
-  // up.
+  // That of the version which the latest is a touch-up of, or else its own. It's kept so that
+  // touch-ups add up.
   reported_wording: Text,
   touched_up_wording: Text? = none,  // that of the latest version, if it's different
+  told: List<Version> = [],          // as `told_versions` gave them when it was last edited
+}
+
+data Version { fingerprint: Fingerprint, wording: Text }
+
+// Its versions that a digest has shown, or that a story still to be read has now. The one that the
+// entry had most recently comes last.
+fn Record.told_versions(self, queue: Backlog) -> List<Version> {
+  earlier = @told.filter(version => version.fingerprint != @latest)
+  (earlier + [Version { fingerprint: @latest, wording: @wording() }]).filter(version => {
+    queue.was_shown(version.fingerprint)
+      or queue.unread(version.fingerprint)?.fingerprint == version.fingerprint
+  })
 }
 
 fn Record.wording(self) -> Str {
@@ -53,7 +66,12 @@ fn Record.stamp(self) -> Stamp? {
 }
 
 // The fingerprints are those of the version that was last reported.
-pub type Verdict = unchanged | new | touched_up(Fingerprint) | revised(Fingerprint, Change)
+pub type Verdict =
+  | unchanged
+  | new
+  | touched_up(Fingerprint)
+  | revised(Fingerprint, Change)
+  | already_seen  // changed to what a digest has shown, give or take a touch-up
 
 // What shows that entries in different feeds are the same post.
 pub data Headline { link: Text, title: Text, published: Moment? }
@@ -91,6 +109,7 @@ pub spec fn History.supports(self, verdict: Verdict, entry: Entry) -> Bool {
     :new => true
     :unchanged => any record in @records { record.latest == entry.fingerprint() }
     :touched_up(earlier) | :revised(earlier, _) => @links(entry, earlier)
+    :already_seen => @may_know(entry)
   }
 }
 
@@ -146,7 +165,7 @@ pub fn History.observe(edit self, entries: [Entry], queue: Backlog) -> List<Verd
 
   seen = entries.map(record_of)
   matches = match_up(@records, seen)
-  var verdicts = List<Verdict>(), listed = List<Record>()
+  var verdicts = List<Verdict>(), listed = List<Record>(), heirs = Set<(Size, Bool)>()
   for at, record in take seen {
     invariant listed.size == at and every done, kept in listed {
       kept.latest == entries[done].fingerprint()
@@ -160,17 +179,23 @@ pub fn History.observe(edit self, entries: [Entry], queue: Backlog) -> List<Verd
     }
 
     was = @records[known]
-    verdict = judge(was, record)
-    is_revised = verdict is :revised(_, _)
 
-    // Going back to a version that was shown makes no story, and an earlier one may be waiting.
-    has_story = is_revised and not queue.was_shown(record.latest)
-    is_reworded = not is_revised and record.reported_wording != was.reported_wording
+    // Any number of copies may share a record, so its versions only go to the first with its id and
+    // the first without.
+    is_heir = heirs.add((known, was.id == record.id))
+    is_edited = was.latest != record.latest
+    told = if is_edited { was.told_versions(queue) } else if is_heir { was.told } else { [] }
+    (verdict, baseline) = judge(was, record, told, queue)
+
+    // Going back to a version that was seen makes no story, and an earlier one may be waiting.
+    has_story = verdict is :revised(_, _) and not queue.was_seen(record.latest)
+    is_reworded = record.reported_wording != baseline
     listed.push(Record {
       ..record,
       reported: if has_story { record.latest } else { was.reported },
-      reported_wording: if is_revised { record.reported_wording } else { was.reported_wording },
+      reported_wording: baseline,
       touched_up_wording: if is_reworded { record.reported_wording } else { none },
+      told,
     })
 
     verdicts.push(verdict)
@@ -203,17 +228,39 @@ fn record_of(entry: Entry) -> Record {
   }
 }
 
-fn judge(was: Record, now: Record) -> Verdict {
-  claim result is not :new and (result is :unchanged) == (was.latest == now.latest)
-  claim if result is :touched_up(earlier) | :revised(earlier, _) { earlier == was.reported }
+// Also returns the wording that `now` is a touch-up of, or else its own.
+fn judge(was: Record, now: Record, told: [Version], queue: Backlog) -> (Verdict, Text) {
+  claim result.0 is not :new and (result.0 is :unchanged) == (was.latest == now.latest)
+  claim if result.0 is :touched_up(earlier) | :revised(earlier, _) { earlier == was.reported }
 
-  if was.latest == now.latest { return :unchanged }
-  change = edits.compare(was.reported_wording, now.reported_wording)
-  if change.is_substantial() and change.largest is some(passage) {
-    :revised(was.reported, passage)
+  if was.latest == now.latest { return (:unchanged, was.reported_wording) }
+
+  // Once its story has been read, an edit is measured from what the reader was shown.
+  shown = told.filter(version => queue.was_shown(version.fingerprint))
+  is_read = queue.unread(was.reported) is none
+  baseline = if is_read and shown.last() is some(last) {
+    last.wording
   } else {
-    :touched_up(was.reported)
+    was.reported_wording
   }
+
+  change = substantial_change(baseline, now) else return (:touched_up(was.reported), baseline)
+
+  // A waiting story is shown anyway, so it follows every edit.
+  if queue.position(was.reported) is none {
+    for version in reverse shown {
+      if version.wording != baseline and substantial_change(version.wording, now) is none {
+        return (:already_seen, version.wording)
+      }
+    }
+  }
+
+  (:revised(was.reported, change), now.reported_wording)
+}
+
+fn substantial_change(before: Str, now: Record) -> Change? {
+  change = edits.compare(before, now.reported_wording)
+  if change.is_substantial() { change.largest } else { none }
 }
 
 // For each of `seen`, returns which of `known` it's a version of, if any. Only exact copies share

@@ -22,6 +22,7 @@ fn History.see(edit self, entries: [Entry]) -> Text {
       :new => "new"
       :touched_up(_) => "touched"
       :revised(_, _) => "revised"
+      :already_seen => "seen"
     })
     .join(" ")
 }

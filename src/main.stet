@@ -58,17 +58,19 @@ fn make_digest(store: Storage, wanted: Config, morning: Morning, retry: Bool, sk
   }
 
   // What's saved forgets nothing that was shown. The digest takes the first places in the queue,
-  // and each other story that carried over moves up by that many. With no digest, none was waiting
-  // and nothing more counts as shown.
+  // and each other story that carried over moves up by that many. Nothing but what it has comes to
+  // count as shown. With no digest, none was waiting.
   claim before Storage.save(_, saved) {
     last Storage.load returned was
       and if State.next_digest called {
         last State.next_digest returned digest and every story: Fingerprint {
-          match was.queue.position(story) {
-            none => saved.queue.was_shown(story) or not was.queue.was_shown(story)
-            some(at) if at < digest.stories.size => saved.queue.was_shown(story)
-            some(at) => saved.queue.position(story) == at - digest.stories.size
-          }
+          is_printed = any told in digest.stories { told.fingerprint == story }
+          saved.queue.was_shown(story) == (was.queue.was_shown(story) or is_printed)
+            and match was.queue.position(story) {
+              none => true
+              some(at) if at < digest.stories.size => saved.queue.unread(story) is none
+              some(at) => saved.queue.position(story) == at - digest.stories.size
+            }
         }
       } else {
         was.queue.waiting.is_empty() and every story: Fingerprint {
@@ -77,10 +79,13 @@ fn make_digest(store: Storage, wanted: Config, morning: Morning, retry: Bool, sk
       }
   }
 
-  // No story is lost, even from the shelf.
+  // No story is lost, even from the shelf. Its earlier versions are only forgotten when it's shown.
   claim before Storage.save(_, saved) {
     last Storage.load returned was and every story: Fingerprint {
-      if was.queue.knows(story) { saved.queue.knows(story) }
+      not was.queue.knows(story)
+        or saved.queue.knows(story)
+        or (last State.next_digest(ready, _, _, _, _) returned digest
+          and ready.queue.is_among(story, digest.stories.size))
     }
   }
 

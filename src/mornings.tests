@@ -72,14 +72,25 @@ const no_shelving = Habits { start_days: [none; 3], commands: [[none; 3]; 13] }
 
 // ## The model
 
-// Day 0 is the first.
-data Told { title: Text, link: Text, text: Text, is_revised: Bool, day: Int }
+data Version { link: Text, text: Text }
+
+// Day 0 is the first. `original` is the post's last version that was new or revised.
+data Told {
+  title: Text,
+  draft: Int,
+  version: Version,
+  original: Version,
+  is_revised: Bool,
+  day: Int,
+}
 
 data Model {
-  drafts: Map<Text, Int> = Map(),  // by title, as each post was last seen
+  drafts: Map<Text, Int> = Map(),        // by title, as each post was last seen
+  versions: Map<Text, Version> = Map(),  // the same
   waiting: List<Told> = [],
-  queued: Map<(Text, Text), Bool> = Map(),  // for each link and text, whether it has been shown
-  shelf: List<Told?> = [],                  // a slot for each number that has been given
+  shown_drafts: Set<(Text, Int)> = Set(),  // with each one's title
+  seen: Set<Version> = Set(),              // those that were shown, and their originals
+  shelf: List<Told?> = [],                 // a slot for each number that has been given
   slots_at_last_digest: Size = 0,
 }
 
@@ -88,35 +99,42 @@ fn Model.see(edit self, post: Post, entry: Entry, today: Int, start_days: Int?) 
   own_day = post.published.map(date => min(day_number(date), today)) else today
   earlier = @drafts.get(post.title)
   is_news = earlier != post.draft
+  version = Version { link: entry.link, text: entry.text }
   told = Told {
     title: post.title,
-    link: entry.link,
-    text: entry.text,
+    draft: post.draft,
+    version,
+    original: version,
     is_revised: earlier is not none,
     day: if earlier is none { own_day } else { today },
   }
 
+  is_unchanged = @versions.get(post.title) == version
   @drafts[post.title] = post.draft
-  if @queued.get((told.link, told.text)) == true { return }
+  @versions[post.title] = version
+  if is_unchanged or @seen.has(version) { return }
 
+  is_shown_draft = @shown_drafts.has((post.title, post.draft))
   if edit @waiting.first_where(story => story.title == post.title) is some(story) {
-    story = Told { ..told, is_revised: story.is_revised, day: story.day }
+    story = story.updated(told, is_news)
   } else if @shelf.find_where(slot => slot?.title == post.title) is some(at) {
+    if is_news and is_shown_draft { return }
     shelved = @shelf[at].take() else panic("it was just found")
-    if is_news and (told.link, told.text) != (shelved.link, shelved.text) {
+    if is_news and version != shelved.version {
       @waiting.push(Told { ..told, is_revised: shelved.is_revised })
     } else {
-      @shelf[at] = Told { ..told, is_revised: shelved.is_revised, day: shelved.day }
+      @shelf[at] = shelved.updated(told, is_news)
     }
   } else if start_days is some(days) and today - told.day > days {
     @shelf.push(told)
-  } else if is_news {
+  } else if not is_shown_draft {
     @waiting.push(told)
-  } else {
-    return
   }
+}
 
-  @queued[(told.link, told.text)] = false
+fn Told.updated(self, latest: Told, is_news: Bool) -> Told {
+  original = if is_news { latest.original } else { @original }
+  Told { ..latest, original, is_revised: @is_revised, day: @day }
 }
 
 fn day_number(moment: Moment) -> Int { time.days_between(time.date(start), time.date(moment)) }
@@ -146,7 +164,7 @@ fn Model.shelf_text(self) -> Text {
     story = slot else continue
     day = time.date(start + 24h * story.day)
     revised = if story.is_revised { "[revised] " } else { "" }
-    text.add("{at + 1} {day} {revised}{story.title} {story.link}\n")
+    text.add("{at + 1} {day} {revised}{story.title} {story.version.link}\n")
   }
 
   if text.is_empty() { "The shelf is empty.\n" } else { text }
@@ -156,17 +174,18 @@ fn Model.count_newly_shelved(edit self) -> Int {
   @shelf[replace(edit @slots_at_last_digest, @shelf.size)..].count(slot => slot is not none)
 }
 
-// A story stands for each version that it had while it waited.
 fn Model.next_digest(edit self, room: Size) -> List<Text> {
   rest = @waiting.split_off(min(room, @waiting.size))
   shown = replace(edit @waiting, rest)
-  for (link, text) in @queued.keys() {
-    if shown.any(story => text.contains(" {story.title}w0 ")) { @queued[(link, text)] = true }
+  for story in shown {
+    _ = @shown_drafts.add((story.title, story.draft))
+    @seen.extend([story.version, story.original])
   }
 
-  shown.map(
-    story => label(story.title, story.is_revised, stories.fingerprint(story.link, story.text))
-  )
+  shown.map(story => {
+    Version { link, text } = story.version
+    label(story.title, story.is_revised, stories.fingerprint(link, text))
+  })
 }
 
 fn label(title: Str, is_revised: Bool, version: stories.Fingerprint) -> Text {

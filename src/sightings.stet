@@ -59,7 +59,7 @@ pub fn enqueue(edit queue: Backlog, sightings: [Sighting], take familiar: Famili
       }
       :revised(earlier, _) => revise(edit queue, earlier, sighting.story)
       :touched_up(earlier) => touch_up(edit queue, earlier, sighting.story)
-      :unchanged => {}
+      :unchanged | :already_seen => {}
     }
   }
 }

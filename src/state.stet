@@ -544,6 +544,7 @@ fn story_of(entry: Entry, verdict: Verdict, source: Str, topic: Str, morning: Mo
     excerpt: shortened(entry.text),
     revision: if verdict is :revised(_, change) { change } else { none },
     day: if verdict is :revised(_, _) { morning.today } else { day_of(entry, morning) },
+    original: if verdict is :touched_up(earlier) { earlier } else { none },
   }
 }
 

@@ -433,7 +433,26 @@ test "a new feed doesn't shelve a post that's waiting, shelved or shown" {
   expect state.shelved_titles() == "b" and state.next_titles() == "c"
 }
 
-// ## Drawn edits to one post
+// ## Edits to one post
+
+test "a feed that lags doesn't bring back a version that was touched up before it was shown" {
+  var state = State.new()
+  state.hear([listing("one", [post("a")]), listing("two", [post("a")])])
+  _ = state.next_titles()
+  for words in [150, 151] { state.hear([listing("one", [post("a", words: words)])]) }
+  expect state.next_titles() == "a*"
+  state.hear([listing("two", [post("a", words: 150)])])
+  expect state.next_titles() == ""
+}
+
+test "an edit that a lagging feed took out of a waiting story is reported when it catches up" {
+  var state = State.new()
+  state.hear([listing("one", [post("a")]), listing("two", [post("a")])])
+  state.hear([listing("one", [post("a", words: 150)]), listing("two", [post("a", words: 101)])])
+  expect state.next_titles() == "a"
+  state.hear([listing("two", [post("a", words: 150)])])
+  expect state.next_titles() == "a*"
+}
 
 type Stem = Int where 0 <= it < 3
 type Length = Int where 0 <= it < 4

@@ -22,8 +22,9 @@ pub data Story {
   source: Text = "",  // the feed's name
   topic: Text = "",
   excerpt: Text = "",
-  revision: Change? = none,  // none if the story is new
-  day: Date? = none,         // none if it was queued before stories had days
+  revision: Change? = none,       // none if the story is new
+  day: Date? = none,              // none if it was queued before stories had days
+  original: Fingerprint? = none,  // the version that it's a touch-up of
 }
 
 pub type Days = Int where it >= 0, "must be a whole number from 0"
