@@ -1652,3 +1652,27 @@ test "a text that was replaced while it waited comes back as revised, unlike one
     expect titles_in(digest_next_week([recall(placeholder)])) == ""
   })
 }
+
+// The episodes have one link.
+fn episode(number: Int, text: Str) -> Entry {
+  Entry {
+    ..article(number, "Episode {number}", text),
+    link: "https://ann.example/show",
+    published: first_day + 1h * number,
+  }
+}
+
+test "episodes that began with the same placeholder are each shown with their own notes" {
+  following_one_a_day(() => {
+    to_come = [2, 1].map(number => episode(number, "Show notes to come."))
+    expect titles_in(digest_next_week(to_come + [older_post()])) == "Older"
+    if each(false, true) { _ = digest("catch-up") }
+    notes: [Str] = ["Ann talks to a beekeeper about swarms.", "Bob visits a lighthouse in winter."]
+    for at, text in notes {
+      output = digest_next_week([episode(2, notes[1]), episode(1, notes[0])])
+      expect titles_in(output) == "Episode {at + 1}" and output.contains(text)
+    }
+
+    expect titles_in(digest()) == ""
+  })
+}
