@@ -501,3 +501,77 @@ test "an edit is passed over just if a digest has shown that text, or one that's
     }
   }
 }
+
+// ## Edits to posts that share a link
+
+type Episode = Int where 0 <= it < 3
+type Notes = to_come | touched_up | own | rewritten
+
+// What tells the episodes apart, and how many feeds carry them.
+type Marks = all | ids_and_dates | titles
+
+data Podcast { marks: Marks, has_second_feed: Bool }
+
+fn Podcast.entry(self, number: Episode, notes: Notes) -> Entry {
+  Entry {
+    id: if @marks is :titles { "" } else { "{number}" },
+    link: "https://blog.example/show",
+    title: if @marks is :ids_and_dates { "Show" } else { "Episode {number}" },
+    text: match notes {
+      :to_come => "Show notes to come."
+      :touched_up => "Show notes to come {number}."
+      :own | :rewritten => prose("{notes.name}{number}x", 9)
+    },
+    published: if @marks is :titles { none } else { start - 1h * (9 - number) },
+  }
+}
+
+fn Podcast.replies(self, notes: [Notes]) -> List<Reply> {
+  entries = [2, 1, 0].map(number => @entry(number, notes[number]))
+  [listing("one", entries)] + if @has_second_feed { [listing("two", entries)] } else { [] }
+}
+
+// An episode's notes only move on. The reader then takes one story, or leaves it for now.
+data Update { moves: [Choice; 3], then: Reading }
+
+type Choice = Int where 0 <= it <= 2
+type Reading = wait | read | shelve | put_back
+
+test "no edit takes away another post's story, and each post's own notes are shown" (
+  podcast: Podcast,
+  updates: [Update; 5],
+) {
+  var state = State.new(), stages = [0; 3], shown = List<Story>()
+  state.hear(podcast.replies([Notes.to_come; 3]))
+  for update in updates[..] + [Update { moves: [2; 3], then: :put_back }] {
+    for at, move in update.moves { stages[at] = min(stages[at] + move, 3) }
+    notes = stages.map(stage => Notes.all[stage])
+    state.hear(podcast.replies(notes))
+    match update.then {
+      :wait => {}
+      :read => shown.append(state.next_digest(1, morning).stories)
+      :shelve => state.shelve_all()
+      :put_back => state.put_all_back()
+    }
+
+    told = shown + state.queue.waiting + state.queue.shelf.listing().map(((_, story)) => story)
+    was_placeholder_shown = shown.any(story => story.excerpt == "Show notes to come.")
+    for number in 0..3 {
+      if notes[number] is :own | :rewritten {
+        latest = podcast.entry(number, notes[number]).fingerprint()
+        expect told.count(story => story.fingerprint == latest) == 1
+      }
+
+      // The first episode has the placeholder's story, and each other gets its own once it differs.
+      if not was_placeholder_shown and (number == 0 or notes[number] is not :to_come) {
+        expect told.count(story => story.revision is none and is_of(story, number)) == 1
+      }
+    }
+  }
+}
+
+fn is_of(story: Story, number: Episode) -> Bool {
+  story.excerpt.contains("{number}x0")
+    or story.excerpt.ends_with("come {number}.")
+    or (number == 0 and story.excerpt == "Show notes to come.")
+}
