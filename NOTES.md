@@ -26,6 +26,7 @@ None.
 12. My digests are numbered from 1, with no gaps.
 13. An edit is never passed over as already seen unless a digest showed me that text, or one that
     differs only by a touch-up.
+14. An edit to one post never takes away another's story.
 
 ## Other rules
 These are settled.
@@ -33,6 +34,10 @@ These are settled.
 Entries
 - With the same link and text, an entry is the same one, in any feed. Markup and spacing don't count.
   So of episodes with one link and one description, only the first is shown.
+- Any other of those gets a story of its own once it's edited, at the back of the queue and with that
+  run's day. It's new, even after a touch-up, unless a digest has shown a text that it had.
+- A story is taken for another post's if another of the feed's entries that had its link and text fits
+  its title, id and date better, or if all three differ from the edited entry's.
 - The title is part of the text only if the entry has no link or no body. So retitling never brings
   back one that has both, but one with no body is new again if half its title changes, unless it keeps
   its id, link and date.

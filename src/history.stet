@@ -6,7 +6,7 @@ import json { Json }
 import ./backlog { Backlog }
 import ./edits
 import ./feeds { Entry }
-import ./stories { Change, Fingerprint }
+import ./stories { Change, Fingerprint, Story }
 
 // How many entries are remembered beyond the most that the feed has listed at once. The backlog
 // still keeps an older one from being shown again with the same link and text.
@@ -38,7 +38,8 @@ data Record {
   // touch-ups add up.
   reported_wording: Text,
   touched_up_wording: Text? = none,  // that of the latest version, if it's different
-  told: List<Version> = [],          // as `told_versions` gave them when it was last edited
+  told: List<Version> = [],  // as `told_versions` gave them when it was last edited
+  is_twin: Bool = false,  // whether the story that `reported` finds, or found, is another post's
 }
 
 data Version { fingerprint: Fingerprint, wording: Text }
@@ -72,6 +73,9 @@ pub type Verdict =
   | touched_up(Fingerprint)
   | revised(Fingerprint, Change)
   | already_seen  // changed to what a digest has shown, give or take a touch-up
+  // Changed from a link and text that were another post's too. With no Change, it's new to the
+  // reader.
+  | parted(Change?)
 
 // What shows that entries in different feeds are the same post.
 pub data Headline { link: Text, title: Text, published: Moment? }
@@ -109,7 +113,7 @@ pub spec fn History.supports(self, verdict: Verdict, entry: Entry) -> Bool {
     :new => true
     :unchanged => any record in @records { record.latest == entry.fingerprint() }
     :touched_up(earlier) | :revised(earlier, _) => @links(entry, earlier)
-    :already_seen => @may_know(entry)
+    :already_seen | :parted(_) => @may_know(entry)
   }
 }
 
@@ -165,6 +169,7 @@ pub fn History.observe(edit self, entries: [Entry], queue: Backlog) -> List<Verd
 
   seen = entries.map(record_of)
   matches = match_up(@records, seen)
+  is_twin = find_twins(@records, queue)
   var verdicts = List<Verdict>(), listed = List<Record>(), heirs = Set<(Size, Bool)>()
   for at, record in take seen {
     invariant listed.size == at and every done, kept in listed {
@@ -185,10 +190,11 @@ pub fn History.observe(edit self, entries: [Entry], queue: Backlog) -> List<Verd
     is_heir = heirs.add((known, was.id == record.id))
     is_edited = was.latest != record.latest
     told = if is_edited { was.told_versions(queue) } else if is_heir { was.told } else { [] }
-    (verdict, baseline) = judge(was, record, told, queue)
+    (verdict, baseline) = judge(was, record, told, is_twin[known], queue)
 
     // Going back to a version that was seen makes no story, and an earlier one may be waiting.
-    has_story = verdict is :revised(_, _) and not queue.was_seen(record.latest)
+    has_story = verdict is :revised(_, _) | :parted(_) and not queue.was_seen(record.latest)
+    is_new_twin = are_different_posts(was, record) and queue.unread(was.reported) is not none
     is_reworded = record.reported_wording != baseline
     listed.push(Record {
       ..record,
@@ -196,6 +202,7 @@ pub fn History.observe(edit self, entries: [Entry], queue: Backlog) -> List<Verd
       reported_wording: baseline,
       touched_up_wording: if is_reworded { record.reported_wording } else { none },
       told,
+      is_twin: not has_story and (is_twin[known] or is_new_twin),
     })
 
     verdicts.push(verdict)
@@ -204,9 +211,11 @@ pub fn History.observe(edit self, entries: [Entry], queue: Backlog) -> List<Verd
   matched = Set.of(matches.filter_map(known => known))
   var departed = List<Record>()
   for at, record in @records {
-    invariant every kept in departed { @records.has(kept) }
+    invariant every kept in departed {
+      any was in @records { kept.latest == was.latest and kept.reported == was.reported }
+    }
 
-    if not matched.has(at) { departed.push(record) }
+    if not matched.has(at) { departed.push(Record { ..record, is_twin: is_twin[at] }) }
   }
 
   // A feed that has shrunk, as while its site is rebuilt, may list all of its entries again.
@@ -228,26 +237,87 @@ fn record_of(entry: Entry) -> Record {
   }
 }
 
+// Posts with one link and text get one story. For each record, returns whether that's another's.
+fn find_twins(records: [Record], queue: Backlog) -> List<Bool> {
+  claim result.size == records.size
+
+  var best_fits = Map<Fingerprint, Fit>()
+  for record in records {
+    story = queue.unread(record.reported) else continue
+    fit = record.fit(story)
+    edit best = best_fits.get_or_insert(story.fingerprint, fit)
+    if fit > best { best = fit }
+  }
+
+  records.map(record => {
+    story = queue.unread(record.reported) else return record.is_twin
+    record.fit(story) < best_fits[story.fingerprint] or record.is_unlike(story)
+  })
+}
+
+// How well a post fits a story. Of two that are otherwise equal, the older was queued first.
+data Fit { agreeing: Size, has_title: Bool, age: Duration }
+
+Fit is Ordered
+
+fn Record.fit(self, story: Story) -> Fit {
+  has_title = @title == story.title
+  Fit {
+    agreeing: [has_title, @id == story.id, @published == story.published].count(agrees => agrees),
+    has_title,
+    age: Moment.epoch() - (@published else Moment.epoch()),
+  }
+}
+
+// The story's post may be in another feed. It takes the title too, since two feeds that carry one
+// post may each give it their own id and date.
+fn Record.is_unlike(self, story: Story) -> Bool {
+  @title != story.title and ids_differ(@id, story.id) and dates_differ(@published, story.published)
+}
+
+fn are_different_posts(was: Record, now: Record) -> Bool {
+  ids_differ(was.id, now.id) and dates_differ(was.published, now.published)
+}
+
+fn ids_differ(one: Str, other: Str) -> Bool {
+  not one.is_empty() and not other.is_empty() and one != other
+}
+
+fn dates_differ(one: Moment?, other: Moment?) -> Bool {
+  one is not none and other is not none and one != other
+}
+
 // Also returns the wording that `now` is a touch-up of, or else its own.
-fn judge(was: Record, now: Record, told: [Version], queue: Backlog) -> (Verdict, Text) {
+fn judge(
+  was: Record,
+  now: Record,
+  told: [Version],
+  is_twin: Bool,
+  queue: Backlog,
+) -> (Verdict, Text) {
   claim result.0 is not :new and (result.0 is :unchanged) == (was.latest == now.latest)
-  claim if result.0 is :touched_up(earlier) | :revised(earlier, _) { earlier == was.reported }
+  claim if result.0 is :touched_up(earlier) | :revised(earlier, _) {
+    earlier == was.reported and not is_twin
+  }
 
   if was.latest == now.latest { return (:unchanged, was.reported_wording) }
 
-  // Once its story has been read, an edit is measured from what the reader was shown.
   shown = told.filter(version => queue.was_shown(version.fingerprint))
-  is_read = queue.unread(was.reported) is none
+  if is_twin and shown.is_empty() { return (:parted(none), now.reported_wording) }
+
+  // Once its story has been read, an edit is measured from what the reader was shown.
+  is_read = is_twin or queue.unread(was.reported) is none
   baseline = if is_read and shown.last() is some(last) {
     last.wording
   } else {
     was.reported_wording
   }
 
-  change = substantial_change(baseline, now) else return (:touched_up(was.reported), baseline)
+  change = substantial_change(baseline, now)
+    else return (if is_twin { :already_seen } else { :touched_up(was.reported) }, baseline)
 
   // A waiting story is shown anyway, so it follows every edit.
-  if queue.position(was.reported) is none {
+  if is_read or queue.position(was.reported) is none {
     for version in reverse shown {
       if version.wording != baseline and substantial_change(version.wording, now) is none {
         return (:already_seen, version.wording)
@@ -255,7 +325,7 @@ fn judge(was: Record, now: Record, told: [Version], queue: Backlog) -> (Verdict,
     }
   }
 
-  (:revised(was.reported, change), now.reported_wording)
+  (if is_twin { :parted(change) } else { :revised(was.reported, change) }, now.reported_wording)
 }
 
 fn substantial_change(before: Str, now: Record) -> Change? {
@@ -278,7 +348,12 @@ fn match_up(known: [Record], seen: [Record]) -> List<Size?> {
   }
 
   exact = exact_matches(known, seen)
-  var matches = copy exact, taken = Set.of(exact.filter_map(at => at))
+  var matches = copy exact, taken = Set<Size>()
+
+  // Another post that has come to have a record's link and text leaves it free for its own.
+  for at, found in exact {
+    if found is some(one) and not are_different_posts(known[one], seen[at]) { taken.add(one) }
+  }
 
   // The closest pairs go first. When a feed is renumbered, an old entry has to find its record
   // before the new entry that now has its number does.
@@ -303,8 +378,8 @@ fn match_up(known: [Record], seen: [Record]) -> List<Size?> {
   matches
 }
 
-// Of several records with its fingerprint, an entry takes the one with its id, which leaves the
-// others for their own entries.
+// Of several records with its fingerprint, an entry takes the one with its title, date and id, or
+// some of those, which leaves the others for their own entries.
 fn exact_matches(known: [Record], seen: [Record]) -> List<Size?> {
   claim result.size == seen.size
   claim every at, found in result {
@@ -314,13 +389,25 @@ fn exact_matches(known: [Record], seen: [Record]) -> List<Size?> {
     }
   }
 
-  var by_fingerprint = Map<Fingerprint, Size>(), by_both = Map<(Fingerprint, Text), Size>()
+  var holders = Map<Marks, Size>()
   for at, record in known {
-    by_fingerprint[record.latest] = at
-    by_both[(record.latest, record.id)] = at
+    for marks in record.marks() { holders[marks] = at }
   }
 
-  seen.map(record => by_both.get((record.latest, record.id)) else by_fingerprint.get(record.latest))
+  seen.map(record => record.marks().filter_map(marks => holders.get(marks)).first())
+}
+
+data Marks { fingerprint: Fingerprint, caption: Caption? = none, id: Text? = none }
+
+// The most telling come first.
+fn Record.marks(self) -> [Marks; 4] {
+  caption = Caption { title: @title, published: @published }
+  [
+    Marks { fingerprint: @latest, caption, id: @id },
+    Marks { fingerprint: @latest, caption },
+    Marks { fingerprint: @latest, id: @id },
+    Marks { fingerprint: @latest },
+  ]
 }
 
 // For each entry that isn't settled, maps the last record to have had its stamp to that entry.
@@ -466,9 +553,7 @@ fn closeness_of(was: Record, now: Record) -> Int? {
     result is not none
   }
 
-  dates_differ = was.published is some(then) and now.published is some(date) and then != date
-  ids_differ = not was.id.is_empty() and not now.id.is_empty() and was.id != now.id
-  if dates_differ and ids_differ { return none }
+  if are_different_posts(was, now) { return none }
 
   is_identical =
     was.reported_wording == now.reported_wording or was.touched_up_wording == now.reported_wording
@@ -484,7 +569,7 @@ fn closeness_of(was: Record, now: Record) -> Int? {
     has_same_title,
     is_alike,
   ].count(agrees => agrees)
-  if votes < (if dates_differ { 3 } else { 2 }) { return none }
+  if votes < (if dates_differ(was.published, now.published) { 3 } else { 2 }) { return none }
 
   // The wording outranks the rest, since renumbering can't change it.
   votes + (if is_identical { 20 } else if is_alike { 10 } else { 0 })

@@ -23,6 +23,7 @@ fn History.see(edit self, entries: [Entry]) -> Text {
       :touched_up(_) => "touched"
       :revised(_, _) => "revised"
       :already_seen => "seen"
+      :parted(_) => "parted"
     })
     .join(" ")
 }

@@ -59,6 +59,7 @@ pub fn enqueue(edit queue: Backlog, sightings: [Sighting], take familiar: Famili
       }
       :revised(earlier, _) => revise(edit queue, earlier, sighting.story)
       :touched_up(earlier) => touch_up(edit queue, earlier, sighting.story)
+      :parted(_) => queue.add(sighting.story)
       :unchanged | :already_seen => {}
     }
   }
@@ -135,7 +136,7 @@ pub spec fn is_explained(before: Backlog, after: Backlog, at: Size, sightings: [
   story = after.waiting.get(at) else return false
   before.waiting.get(at) == story or any sighting in sightings {
     is_copy(story, sighting.story)
-      and ((at >= before.waiting.size and sighting.verdict is :new | :revised(_, _))
+      and ((at >= before.waiting.size and sighting.verdict is :new | :revised(_, _) | :parted(_))
         or (sighting.verdict is :touched_up(earlier) | :revised(earlier, _)
           and after.position(earlier) == at))
   }
@@ -171,7 +172,7 @@ pub spec fn is_news(sighting: Sighting, sightings: [Sighting], familiar: Familia
         other.headline == headline and other.address != sighting.address
       })
 
-  sighting.verdict is :revised(_, _)
+  sighting.verdict is :revised(_, _) | :parted(_)
     or (sighting.verdict is :new
       and not is_carried_elsewhere
       and not familiar.touch_ups.has(sighting.story.fingerprint))

@@ -542,9 +542,15 @@ fn story_of(entry: Entry, verdict: Verdict, source: Str, topic: Str, morning: Mo
     source,
     topic,
     excerpt: shortened(entry.text),
-    revision: if verdict is :revised(_, change) { change } else { none },
-    day: if verdict is :revised(_, _) { morning.today } else { day_of(entry, morning) },
+    revision: match verdict {
+      :revised(_, change) => change
+      :parted(change) => change
+      else => none
+    },
+    day: if verdict is :new { day_of(entry, morning) } else { morning.today },
     original: if verdict is :touched_up(earlier) { earlier } else { none },
+    id: entry.id,
+    published: entry.published,
   }
 }
 

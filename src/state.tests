@@ -508,7 +508,7 @@ type Episode = Int where 0 <= it < 3
 type Notes = to_come | touched_up | own | rewritten
 
 // What tells the episodes apart, and how many feeds carry them.
-type Marks = all | ids_and_dates | titles
+type Marks = everything | ids_and_dates | titles
 
 data Podcast { marks: Marks, has_second_feed: Bool }
 
@@ -574,4 +574,48 @@ fn is_of(story: Story, number: Episode) -> Bool {
   story.excerpt.contains("{number}x0")
     or story.excerpt.ends_with("come {number}.")
     or (number == 0 and story.excerpt == "Show notes to come.")
+}
+
+const podcast_with_marks = Podcast { marks: :everything, has_second_feed: false }
+
+fn episode(number: Episode, notes: Notes) -> Entry { podcast_with_marks.entry(number, notes) }
+
+test "an episode keeps its place if it gets its notes as the next one takes up the placeholder" {
+  var state = State.new()
+  state.hear([listing("one", [post("later"), episode(1, :to_come)])])
+  state.hear([listing("one", [episode(2, :to_come), episode(1, :own)])])
+  expect state.queue.waiting[0].fingerprint == episode(1, :own).fingerprint()
+  expect state.next_titles() == "Episode 1 later"
+  state.hear([listing("one", [episode(2, :own), episode(1, :own)])])
+  expect state.next_titles() == "Episode 2"
+}
+
+test "an episode doesn't take the story of one that's in another feed, or has left its own" {
+  var state = State.new()
+  state.hear([listing("one", [episode(1, :to_come)])])
+  address = each("one", "two")
+  for notes in [Notes.to_come, :own] { state.hear([listing(address, [episode(2, notes)])]) }
+  expect state.next_titles() == "Episode 1 Episode 2"
+}
+
+test "episodes that were read, and then share a placeholder, are each revised" {
+  var state = State.new()
+  for notes in [Notes.own, :to_come, :rewritten] {
+    state.hear([listing("one", [episode(2, notes), episode(1, notes)])])
+    if notes is :own { _ = state.next_titles() }
+  }
+
+  expect state.next_titles() == "Episode 1* Episode 2*"
+}
+
+test "episodes that an earlier build left waiting each get their own story" {
+  podcast = Podcast { marks: each(Marks.all), has_second_feed: false }
+  var state = State.new()
+  state.hear(podcast.replies([Notes.to_come; 3]))
+  saved = json.encode(state).replace(`,"id":"0","published":"2027-01-14T23:00:00.000Z"`, "")
+  state = json.decode_saved<State>(saved)
+  expect state.queue.waiting[0].published is none
+  state.hear(podcast.replies([Notes.own; 3]))
+  expect state.queue.waiting.map(waiting => waiting.fingerprint)
+    == [0, 1, 2].map(number => podcast.entry(number, :own).fingerprint())
 }

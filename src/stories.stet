@@ -25,6 +25,9 @@ pub data Story {
   revision: Change? = none,       // none if the story is new
   day: Date? = none,              // none if it was queued before stories had days
   original: Fingerprint? = none,  // the version that it's a touch-up of
+  // Its entry's id and date, which tell whose story it is if two posts have had its link and text.
+  id: Text = "",
+  published: Moment? = none,
 }
 
 pub type Days = Int where it >= 0, "must be a whole number from 0"
