@@ -1676,3 +1676,23 @@ test "episodes that began with the same placeholder are each shown with their ow
     expect titles_in(digest()) == ""
   })
 }
+
+test "a waiting revision quotes its post as it has been corrected" {
+  following_one_a_day(() => {
+    expect titles_in(digest_next_week([recall(recall_text)])) == "Recall"
+    updated = "{recall_text} Update: throw away batch 1234 too."
+    expect titles_in(digest_next_week([recall(updated), older_post()])) == "Older"
+    corrected = [recall(updated.replace("1234", "1243"))]
+    if each(false, true) {
+      _ = digest("catch-up")
+      listed = digest("shelf")
+      expect titles_in(digest_next_week(corrected)) == "" and digest("shelf") == listed
+      _ = digest("unshelve 1")
+    }
+
+    output = digest_next_week(corrected)
+    expect titles_in(output) == "[revised] Recall"
+    expect output.contains(`Added: "Update: throw away batch 1243 too"`)
+    expect titles_in(digest_next_week(corrected)) == ""
+  })
+}
