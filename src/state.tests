@@ -619,3 +619,41 @@ test "episodes that an earlier build left waiting each get their own story" {
   expect state.queue.waiting.map(waiting => waiting.fingerprint)
     == [0, 1, 2].map(number => podcast.entry(number, :own).fingerprint())
 }
+
+// ## Quotes
+
+type Place = Int where 0 <= it < 30
+
+// A word of the passage or of the rest is changed, or one that was cut is put back.
+type Correction = in_passage(Place) | elsewhere(Place) | shelve | put_back
+
+test "however it's touched up, a revision quotes the passage that differs from what was read" (
+  is_cut: Bool,
+  corrections: [Correction; 6],
+) {
+  var body = List.filled_by(200, i => "a{i}"), passage = List.filled_by(30, i => "b{i}")
+  var restored = List<Text>(), state = State.new()
+  for has_passage in [is_cut, not is_cut] {
+    _ = state.next_titles()
+    words = body + if has_passage { passage } else { [] }
+    state.hear([listing("one", [Entry { ..post("a"), text: words.join(" ") }])])
+  }
+
+  for correction in corrections {
+    match correction {
+      :in_passage(_) if is_cut => restored.push(passage.remove(0))
+      :in_passage(at) => passage[at].add("x")
+      :elsewhere(at) => body[at].add("x")
+      :shelve => state.shelve_all()
+      :put_back => state.put_all_back()
+    }
+
+    words = body + if is_cut { restored } else { passage }
+    state.hear([listing("one", [Entry { ..post("a"), text: words.join(" ") }])])
+  }
+
+  state.put_all_back()
+  quote = passage.join(" ")
+  expect state.queue.waiting.map(story => story.revision)
+    == [if is_cut { some(:removed(quote)) } else { some(:added(quote)) }]
+}
