@@ -68,6 +68,7 @@ Entries
   punctuation don't count. Touch-ups add up from the last version that was new or revised, and once
   its story has been in a digest, from the text that was shown.
 - A story that changes while it waits keeps its place and its day, and is still new if it was.
+- A waiting or shelved revision quotes its latest substantial edit, as touch-ups have since left it.
 - A revision that's undone while it waits is still shown, and quotes words that have left the post.
 - An edit back to a version that was shown, or to any touch-up of one, isn't reported. A version that
   was replaced while its story waited or was shelved wasn't shown, unless an earlier build printed

@@ -39,6 +39,7 @@ data Record {
   reported_wording: Text,
   touched_up_wording: Text? = none,  // that of the latest version, if it's different
   told: List<Version> = [],  // as `told_versions` gave them when it was last edited
+  revised_from: Text? = none,  // the wording before the edit that its unread story quotes
   is_twin: Bool = false,  // whether the story that `reported` finds, or found, is another post's
 }
 
@@ -70,7 +71,7 @@ fn Record.stamp(self) -> Stamp? {
 pub type Verdict =
   | unchanged
   | new
-  | touched_up(Fingerprint)
+  | touched_up(Fingerprint, Change?)  // with the quote that an unread revision should now have
   | revised(Fingerprint, Change)
   | already_seen  // changed to what a digest has shown, give or take a touch-up
   // Changed from a link and text that were another post's too. With no Change, it's new to the
@@ -112,7 +113,7 @@ pub spec fn History.supports(self, verdict: Verdict, entry: Entry) -> Bool {
   match verdict {
     :new => true
     :unchanged => any record in @records { record.latest == entry.fingerprint() }
-    :touched_up(earlier) | :revised(earlier, _) => @links(entry, earlier)
+    :touched_up(earlier, _) | :revised(earlier, _) => @links(entry, earlier)
     :already_seen | :parted(_) => @may_know(entry)
   }
 }
@@ -170,7 +171,7 @@ pub fn History.observe(edit self, entries: [Entry], queue: Backlog) -> List<Verd
   seen = entries.map(record_of)
   matches = match_up(@records, seen)
   is_twin = find_twins(@records, queue)
-  var verdicts = List<Verdict>(), listed = List<Record>(), heirs = Set<(Size, Bool)>()
+  var verdicts = List<Verdict>(), listed = List<Record>(), copies = Set<(Size, Bool)>()
   for at, record in take seen {
     invariant listed.size == at and every done, kept in listed {
       kept.latest == entries[done].fingerprint()
@@ -183,28 +184,12 @@ pub fn History.observe(edit self, entries: [Entry], queue: Backlog) -> List<Verd
       continue
     }
 
+    // Any number of copies may share a record, so its earlier wordings only go to the first with
+    // its id and the first without.
     was = @records[known]
-
-    // Any number of copies may share a record, so its versions only go to the first with its id and
-    // the first without.
-    is_heir = heirs.add((known, was.id == record.id))
-    is_edited = was.latest != record.latest
-    told = if is_edited { was.told_versions(queue) } else if is_heir { was.told } else { [] }
-    (verdict, baseline) = judge(was, record, told, is_twin[known], queue)
-
-    // Going back to a version that was seen makes no story, and an earlier one may be waiting.
-    has_story = verdict is :revised(_, _) | :parted(_) and not queue.was_seen(record.latest)
-    is_new_twin = are_different_posts(was, record) and queue.unread(was.reported) is not none
-    is_reworded = record.reported_wording != baseline
-    listed.push(Record {
-      ..record,
-      reported: if has_story { record.latest } else { was.reported },
-      reported_wording: baseline,
-      touched_up_wording: if is_reworded { record.reported_wording } else { none },
-      told,
-      is_twin: not has_story and (is_twin[known] or is_new_twin),
-    })
-
+    keeps_wordings = copies.add((known, was.id == record.id))
+    (verdict, kept) = update(was, record, is_twin[known], keeps_wordings, queue)
+    listed.push(kept)
     verdicts.push(verdict)
   }
 
@@ -287,7 +272,41 @@ fn dates_differ(one: Moment?, other: Moment?) -> Bool {
   one is not none and other is not none and one != other
 }
 
-// Also returns the wording that `now` is a touch-up of, or else its own.
+// Returns what has become of a remembered entry, and the record to keep of it.
+fn update(
+  was: Record,
+  take now: Record,
+  is_twin: Bool,
+  keeps_wordings: Bool,
+  queue: Backlog,
+) -> (Verdict, Record) {
+  is_edited = was.latest != now.latest
+  told = if is_edited { was.told_versions(queue) } else if keeps_wordings { was.told } else { [] }
+  (verdict, baseline) = judge(was, now, told, is_twin, queue)
+  is_revised = verdict is :revised(_, _) | :parted(_)
+
+  // Going back to a version that was seen makes no story, and an earlier one may be waiting.
+  if is_revised and not queue.was_seen(now.latest) {
+    return (verdict, Record { ..now, told, revised_from: baseline })
+  }
+
+  is_unread = queue.unread(was.reported) is not none
+  keeps_quote = is_unread and keeps_wordings and verdict is :unchanged | :touched_up(_, _)
+  is_reworded = not is_revised and now.reported_wording != baseline
+  kept = Record {
+    ..now,
+    reported: was.reported,
+    reported_wording: if is_revised { now.reported_wording } else { baseline },
+    touched_up_wording: if is_reworded { now.reported_wording } else { none },
+    told,
+    revised_from: if keeps_quote { was.revised_from } else { none },
+    is_twin: is_twin or (is_unread and are_different_posts(was, now)),
+  }
+
+  (verdict, kept)
+}
+
+// Also returns the wording that the edit was measured from.
 fn judge(
   was: Record,
   now: Record,
@@ -296,14 +315,14 @@ fn judge(
   queue: Backlog,
 ) -> (Verdict, Text) {
   claim result.0 is not :new and (result.0 is :unchanged) == (was.latest == now.latest)
-  claim if result.0 is :touched_up(earlier) | :revised(earlier, _) {
+  claim if result.0 is :touched_up(earlier, _) | :revised(earlier, _) {
     earlier == was.reported and not is_twin
   }
 
   if was.latest == now.latest { return (:unchanged, was.reported_wording) }
 
   shown = told.filter(version => queue.was_shown(version.fingerprint))
-  if is_twin and shown.is_empty() { return (:parted(none), now.reported_wording) }
+  if is_twin and shown.is_empty() { return (:parted(none), was.reported_wording) }
 
   // Once its story has been read, an edit is measured from what the reader was shown.
   is_read = is_twin or queue.unread(was.reported) is none
@@ -313,8 +332,10 @@ fn judge(
     was.reported_wording
   }
 
-  change = substantial_change(baseline, now)
-    else return (if is_twin { :already_seen } else { :touched_up(was.reported) }, baseline)
+  change = substantial_change(baseline, now) else {
+    if is_twin { return (:already_seen, baseline) }
+    return (:touched_up(was.reported, requote(was, now, queue)), baseline)
+  }
 
   // A waiting story is shown anyway, so it follows every edit.
   if is_read or queue.position(was.reported) is none {
@@ -325,7 +346,22 @@ fn judge(
     }
   }
 
-  (if is_twin { :parted(change) } else { :revised(was.reported, change) }, now.reported_wording)
+  (if is_twin { :parted(change) } else { :revised(was.reported, change) }, baseline)
+}
+
+// Returns none unless the post has an unread revision, whose edit hasn't been undone.
+fn requote(was: Record, now: Record, queue: Backlog) -> Change? {
+  story = try queue.unread(was.reported)
+  quote = try story.revision
+  before = try (was.revised_from else without_passage(was.wording(), quote))
+  edits.compare(before, now.reported_wording).largest
+}
+
+// This stands in for the earlier wording if a revision came from another feed or an earlier build.
+fn without_passage(wording: Str, quote: Change) -> Text? {
+  :added(passage) = quote else return none
+  (head, tail) = wording.cut_text(passage)
+  "{head} {try tail}"
 }
 
 fn substantial_change(before: Str, now: Record) -> Change? {

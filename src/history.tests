@@ -20,7 +20,7 @@ fn History.see(edit self, entries: [Entry]) -> Text {
     .map(verdict => match verdict {
       :unchanged => "same"
       :new => "new"
-      :touched_up(_) => "touched"
+      :touched_up(_, _) => "touched"
       :revised(_, _) => "revised"
       :already_seen => "seen"
       :parted(_) => "parted"
@@ -373,7 +373,7 @@ test "a post that keeps its id, link and date is measured against itself, howeve
       expect verdict is :revised(earlier, _) and earlier == was
       reported[at] = entry
     } else {
-      expect verdict == :unchanged or verdict == :touched_up(was)
+      expect verdict == :unchanged or verdict == :touched_up(was, none)
     }
   }
 }

@@ -58,7 +58,7 @@ pub fn enqueue(edit queue: Backlog, sightings: [Sighting], take familiar: Famili
         }
       }
       :revised(earlier, _) => revise(edit queue, earlier, sighting.story)
-      :touched_up(earlier) => touch_up(edit queue, earlier, sighting.story)
+      :touched_up(earlier, _) => touch_up(edit queue, earlier, sighting.story)
       :parted(_) => queue.add(sighting.story)
       :unchanged | :already_seen => {}
     }
@@ -137,7 +137,7 @@ pub spec fn is_explained(before: Backlog, after: Backlog, at: Size, sightings: [
   before.waiting.get(at) == story or any sighting in sightings {
     is_copy(story, sighting.story)
       and ((at >= before.waiting.size and sighting.verdict is :new | :revised(_, _) | :parted(_))
-        or (sighting.verdict is :touched_up(earlier) | :revised(earlier, _)
+        or (sighting.verdict is :touched_up(earlier, _) | :revised(earlier, _)
           and after.position(earlier) == at))
   }
 }

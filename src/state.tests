@@ -657,3 +657,23 @@ test "however it's touched up, a revision quotes the passage that differs from w
   expect state.queue.waiting.map(story => story.revision)
     == [if is_cut { some(:removed(quote)) } else { some(:added(quote)) }]
 }
+
+test "a revision's quote is corrected by a feed that never had the version before it" {
+  var state = State.new()
+  state.hear([listing("one", [post("a")])])
+  _ = state.next_titles()
+  revised = post("a", words: 130)
+  state.hear([listing("one", [revised]), listing("two", [revised])])
+  state.hear([listing("two", [Entry { ..revised, text: revised.text.replace("a110", "fixed") }])])
+  expect state.queue.waiting[0].revision is some(:added(passage))
+    and passage.starts_with("a100 ")
+    and passage.contains(" fixed ")
+}
+
+test "a revision that's undone keeps its quote, even if the post is then touched up" {
+  var state = State.new()
+  state.hear([listing("one", [post("a")])])
+  _ = state.next_titles()
+  for words in [130, 100, 101] { state.hear([listing("one", [post("a", words: words)])]) }
+  expect state.queue.waiting[0].revision is some(:added(passage)) and passage.ends_with(" a129")
+}
