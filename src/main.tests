@@ -1696,3 +1696,29 @@ test "a waiting revision quotes its post as it has been corrected" {
     expect titles_in(digest_next_week(corrected)) == ""
   })
 }
+
+// ## Photo blogs
+
+fn photo(number: Int, description: Str, content: Str) -> Text {
+  "<item><guid>{number}</guid><link>https://ann.example/photo</link>"
+    + "<title>Photo of the day</title><pubDate>{time.format_http(first_day + 1h * number)}</pubDate>"
+    + "<description>{description}</description>"
+    + "<content:encoded><![CDATA[<img src=\"{number}.png\">{content}]]></content:encoded></item>"
+}
+
+test "a photo's description is its text, unless its content has words" {
+  following(["ann"], () => {
+    photos = [
+      photo(3, "A short note", "Snow at last"),
+      photo(2, "Frost on my bicycle", ""),
+      photo(1, "A heron on the canal", ""),
+    ]
+
+    body = "<rss><channel>{photos.join("")}</channel></rss>"
+    Peers.set_failure("ann", FakeResponse { body })
+    output = digest()
+    expect output.lines()[1] == "3 new, 0 revised."
+    expect output.lines().filter(line => line.starts_with("  ") and not line.contains("https"))
+      == ["  A heron on the canal", "  Frost on my bicycle", "  Snow at last"]
+  })
+}
