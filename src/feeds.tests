@@ -158,3 +158,37 @@ test "a damaged feed is read or refused" (is_atom: Bool, position: u16, piece: L
   at = Int(position) % document.size
   _ = parse(concat([document[..at], piece, document[at..]]), address) catch Unreadable(_) { return }
 }
+
+type Markup = picture | spaces | empty_paragraph | script | comment | words
+
+fn html_of(pieces: [Markup], words: Str) -> Text {
+  written = pieces.map(piece => match piece {
+    :picture => "<a href='x'><img src='x.png' alt='x'></a>"
+    :spaces => " &nbsp;\n"
+    :empty_paragraph => "<p><br></p>"
+    :script => "<script>no()</script>"
+    :comment => "<!-- no -->"
+    :words => "<p>{words}</p>"
+  })
+
+  "<![CDATA[{written.join("")}]]>"
+}
+
+test "an entry has the words of its full content, or else those of its description" (
+  full: List<Markup>,
+  short: List<Markup>,
+  is_atom: Bool,
+) {
+  (content, description) = (html_of(full, "full"), html_of(short, "short"))
+  document = if is_atom {
+    "<feed><entry><summary type='html'>{description}</summary>"
+      + "<content type='html'>{content}</content></entry></feed>"
+  } else {
+    "<rss><channel><item><description>{description}</description>"
+      + "<content:encoded>{content}</content:encoded></item></channel></rss>"
+  }
+
+  (pieces, word) = if full.has(:words) { (full, "full") } else { (short, "short") }
+  expect parse(document, address).entries[0].text
+    == List.filled(pieces.count(piece => piece is :words), word).join(" ")
+}
