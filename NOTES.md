@@ -38,6 +38,10 @@ Entries
   run's day. It's new, even after a touch-up, unless a digest has shown a text that it had.
 - A story is taken for another post's if another of the feed's entries that had its link and text fits
   its title, id and date better, or if all three differ from the edited entry's.
+- An entry's text is its full content, or its description if that has no text.
+- A picture that an earlier build read without its description gets it when its feed next changes. If
+  it was shown, or was hidden behind one that was, it comes back once as revised. An unread story is
+  updated where it is.
 - The title is part of the text only if the entry has no link or no body. So retitling never brings
   back one that has both, but one with no body is new again if half its title changes, unless it keeps
   its id, link and date.

@@ -14,6 +14,7 @@ pub data Entry {
   text: Text = "",
   categories: List<Text> = [],
   published: Moment? = none,
+  is_picture: Bool = false,  // whether it's an RSS item with full content that has no text
 }
 
 pub data Feed { title: Text, entries: List<Entry> }
@@ -119,14 +120,21 @@ fn read_rss_item(item: Element, base: Str) -> Entry {
     and named(parts, "guid").all(part => part.attribute("isPermaLink") != "false")
   link = text_of(parts, ["link"])
   categories = named(parts, "category") + named(parts, "dc:subject")
+  markup = text_of(parts, ["content:encoded"])
+  content = plain_text.from_html(markup)
 
   Entry {
     id: if guid.is_empty() { item.attribute("rdf:about") else "" } else { guid },
     link: resolve(base, if link.is_empty() and is_permalink { guid } else { link }),
     title: rss_title(parts),
-    text: plain_text.from_html(text_of(parts, ["content:encoded", "description"])),
+    text: if content.is_empty() {
+      plain_text.from_html(text_of(parts, ["description"]))
+    } else {
+      content
+    },
     categories: labels(categories.map(category => category.text())),
     published: parse_date(text_of(parts, ["pubDate", "dc:date"])),
+    is_picture: content.is_empty() and not markup.is_empty(),
   }
 }
 

@@ -32,6 +32,7 @@ data Record {
   link: Text,
   title: Text,
   published: Moment?,
+  is_picture: Bool = false,
   latest: Fingerprint,
   reported: Fingerprint,  // the version by which its latest story can be found in the queue
   // That of the version which the latest is a touch-up of, or else its own. It's kept so that
@@ -216,6 +217,7 @@ fn record_of(entry: Entry) -> Record {
     link: entry.link,
     title: entry.title,
     published: entry.published,
+    is_picture: entry.is_picture,
     latest: fingerprint,
     reported: fingerprint,
     reported_wording: if entry.text.is_empty() { entry.title } else { entry.text },
@@ -324,8 +326,16 @@ fn judge(
   shown = told.filter(version => queue.was_shown(version.fingerprint))
   if is_twin and shown.is_empty() { return (:parted(none), was.reported_wording) }
 
-  // Once its story has been read, an edit is measured from what the reader was shown.
   is_read = is_twin or queue.unread(was.reported) is none
+  if gains_description(was, now) and not is_twin {
+    if is_read {
+      return (:revised(was.reported, :added(now.reported_wording)), "")
+    }
+
+    return (:touched_up(was.reported, none), now.reported_wording)
+  }
+
+  // Once its story has been read, an edit is measured from what the reader was shown.
   baseline = if is_read and shown.last() is some(last) {
     last.wording
   } else {
@@ -347,6 +357,15 @@ fn judge(
   }
 
   (if is_twin { :parted(change) } else { :revised(was.reported, change) }, baseline)
+}
+
+// Whether these may be one picture, as an earlier build read it and with the description that it
+// left out.
+fn gains_description(was: Record, now: Record) -> Bool {
+  now.is_picture
+    and not was.is_picture
+    and now.caption() is none
+    and was.caption() == Caption { title: now.title, published: now.published }
 }
 
 // Returns none unless the post has an unread revision, whose edit hasn't been undone.
@@ -516,10 +535,12 @@ fn likely_pairs(known: [Record], seen: [Record], matches: [Size?], taken: Set<Si
       if index.get(key) is some(alike) { candidates.extend(alike.last_items(max_candidates)) }
     }
 
-    is_anonymous = record.caption() is some(caption) and reused.has(caption)
+    is_reused = reused.has(Caption { title: record.title, published: record.published })
     for candidate in candidates {
-      if is_anonymous and not share_id_or_link(known[candidate], record) { continue }
-      closeness = closeness_of(known[candidate], record) else continue
+      was = known[candidate]
+      is_anonymous = is_reused and (record.caption() is not none or gains_description(was, record))
+      if is_anonymous and not share_id_or_link(was, record) { continue }
+      closeness = closeness_of(was, record) else continue
       pairs.push(Pair { known: candidate, seen: at, closeness })
     }
   }
@@ -560,8 +581,11 @@ fn Record.keys(self) -> List<Text> {
   }
 
   // These pick an entry out from the many that may share its title.
+  if @published is some(date) and (not @title.is_empty() or @is_picture or @caption() is not none) {
+    keys.push("date {date} {@title}")
+  }
+
   if not @title.is_empty() {
-    if @published is some(date) { keys.push("date {date} {@title}") }
     keys.push("opening {@wording().first_bytes(edge_bytes)} {@title}")
     keys.push("closing {@wording().last_bytes(edge_bytes)} {@title}")
   }
@@ -581,6 +605,7 @@ fn closeness_of(was: Record, now: Record) -> Int? {
     or was.reported_wording == now.reported_wording
     or was.touched_up_wording == now.reported_wording
     or are_alike(was.reported_wording, now.reported_wording)
+    or gains_description(was, now)
 
   // Renumbering alone never makes these fields disagree.
   claim if was.title == now.title
@@ -591,8 +616,9 @@ fn closeness_of(was: Record, now: Record) -> Int? {
 
   if are_different_posts(was, now) { return none }
 
-  is_identical =
-    was.reported_wording == now.reported_wording or was.touched_up_wording == now.reported_wording
+  is_identical = was.reported_wording == now.reported_wording
+    or was.touched_up_wording == now.reported_wording
+    or gains_description(was, now)
   is_alike = is_identical or are_alike(was.reported_wording, now.reported_wording)
   has_same_title = was.title == now.title and (is_identical or not now.title.is_empty())
 

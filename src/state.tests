@@ -677,3 +677,58 @@ test "a revision that's undone keeps its quote, even if the post is then touched
   for words in [130, 100, 101] { state.hear([listing("one", [post("a", words: words)])]) }
   expect state.queue.waiting[0].revision is some(:added(passage)) and passage.ends_with(" a129")
 }
+
+// ## Pictures that an earlier build read without their descriptions
+
+type Mark = blank | shared | own
+
+fn Mark.of(self, stem: Str, number: Int) -> Text {
+  match self {
+    :blank => ""
+    :shared => stem
+    :own => "{stem}{number}"
+  }
+}
+
+test "a picture that was shown without its description comes back once with it, and not as new" {
+  (title, link) = (each(Mark.all), each(Mark.all))
+  (has_id, is_dated) = each((true, true), (true, false), (false, true))
+  is_renumbered = has_id and is_dated and each(false, true)
+  description = each("Heron", "A heron on the canal")
+  pictures = List.filled_by(20, at => Entry {
+    id: if has_id { "{at}" } else { "" },
+    link: link.of("/photo", at),
+    title: title.of("Photo", at),
+    published: if is_dated { start - 1h * at } else { none },
+  })
+
+  var state = State.new()
+  state.hear([listing("one", pictures)])
+  _ = state.next_titles()
+  described = List.filled_by(20, at => Entry {
+    ..pictures[at],
+    id: if is_renumbered { "{at + 1}" } else { pictures[at].id },
+    text: "{description} {at}",
+    is_picture: true,
+  })
+
+  state.hear([listing("one", described)])
+  expect state.next_digest(99, morning).stories.map(story => story.revision)
+    == described.reversed().map(entry => some(stories.Change.added(entry.text)))
+  state.hear([listing("one", described)])
+  expect state.next_titles() == ""
+}
+
+test "an unread picture gets its description where it is, and is then measured from that" {
+  var state = State.new()
+  picture = Entry { ..post("a"), text: "" }
+  state.hear([listing("one", [picture])])
+  state.shelve_all()
+  for words in [100, 101] {
+    state.hear([listing("one", [Entry { ..post("a", words: words), is_picture: true }])])
+  }
+
+  expect state.shelved_titles() == "a"
+  state.put_all_back()
+  expect state.queue.waiting[0].excerpt.starts_with("a0 a1 ") and state.next_titles() == "a"
+}
