@@ -148,9 +148,10 @@ pub fn History.observe(edit self, entries: [Entry], queue: Backlog) -> List<Verd
   claim every at, verdict in result { (old self).supports(verdict, entries[at]) }
   claim every at, verdict in result { verdict is :new or (old self).may_know(entries[at]) }
 
-  // An entry is never taken to be new while its link and text are remembered.
+  // An entry is never taken to be new while its link and text are remembered. If only a twin has
+  // them, the queue knows whether they've had a story.
   claim every at, entry in entries {
-    if any record in old @records { record.latest == entry.fingerprint() } {
+    if any record in old @records { record.latest == entry.fingerprint() and not record.is_twin } {
       result[at] is :unchanged
     }
   }
@@ -181,7 +182,8 @@ pub fn History.observe(edit self, entries: [Entry], queue: Backlog) -> List<Verd
 
     known = matches[at] else {
       verdicts.push(:new)
-      listed.push(record)
+      is_hidden = queue.unread(record.latest) is some(story) and record.is_unlike(story)
+      listed.push(Record { ..record, is_twin: is_hidden })
       continue
     }
 
@@ -397,7 +399,7 @@ fn match_up(known: [Record], seen: [Record]) -> List<Size?> {
   }
 
   claim every at, record in seen {
-    if any was in known { was.latest == record.latest } {
+    if any was in known { was.latest == record.latest and not was.is_twin } {
       result[at] is some(one) and known[one].latest == record.latest
     }
   }
@@ -440,13 +442,16 @@ fn exact_matches(known: [Record], seen: [Record]) -> List<Size?> {
   claim every at, found in result {
     match found {
       some(one) => one < known.size and known[one].latest == seen[at].latest
-      none => every was in known { was.latest != seen[at].latest }
+      none => every was in known { was.is_twin or was.latest != seen[at].latest }
     }
   }
 
   var holders = Map<Marks, Size>()
   for at, record in known {
-    for marks in record.marks() { holders[marks] = at }
+    for marks in record.marks() {
+      // A twin's text may never have been shown, so it mustn't pass another post off as unchanged.
+      if not record.is_twin or marks.caption is not none { holders[marks] = at }
+    }
   }
 
   seen.map(record => record.marks().filter_map(marks => holders.get(marks)).first())

@@ -608,6 +608,26 @@ test "episodes that were read, and then share a placeholder, are each revised" {
   expect state.next_titles() == "Episode 1* Episode 2*"
 }
 
+test "an episode that goes back to a text that was never shown is revised, though another has it" {
+  var state = State.new()
+  for notes in [Notes.to_come, :own] {
+    state.hear([listing("one", [episode(2, :to_come), episode(1, notes)])])
+  }
+
+  expect state.next_titles() == "Episode 1"
+  state.hear([listing("one", [episode(2, :to_come), episode(1, :to_come)])])
+  expect state.next_titles() == "Episode 1*"
+}
+
+test "an episode that's hidden by a waiting story's earlier text is new when it gets its own" {
+  var state = State.new()
+  for notes in [Notes.to_come, :own] { state.hear([listing("one", [episode(1, notes)])]) }
+  state.hear([listing("one", [episode(2, :to_come), episode(1, :own)])])
+  expect state.next_titles() == "Episode 1"
+  state.hear([listing("one", [episode(2, :own), episode(1, :own)])])
+  expect state.next_titles() == "Episode 2"
+}
+
 test "episodes that an earlier build left waiting each get their own story" {
   podcast = Podcast { marks: each(Marks.all), has_second_feed: false }
   var state = State.new()
