@@ -68,7 +68,9 @@ pub spec fn Backlog.is_among(self, fingerprint: Fingerprint, count: Int) -> Bool
 // Whether the same stories have been shown, and the same ones, unchanged, are still to be read.
 pub spec fn has_same_stories(before: Backlog, after: Backlog) -> Bool {
   every seen: Fingerprint {
-    after.was_shown(seen) == before.was_shown(seen) and after.unread(seen) == before.unread(seen)
+    after.was_shown(seen) == before.was_shown(seen)
+      and after.was_seen(seen) == before.was_seen(seen)
+      and after.unread(seen) == before.unread(seen)
   }
 }
 
@@ -152,6 +154,7 @@ pub fn Backlog.next_digest(edit self, room: Size) -> List<Story> {
         or any story in result { story.fingerprint == seen or story.original == seen })
   }
 
+  claim has_called(old self, self, result.size)
   claim every later in 0..result.size {
     every earlier in 0..later { result[earlier].fingerprint != result[later].fingerprint }
   }
@@ -166,6 +169,18 @@ pub fn Backlog.next_digest(edit self, room: Size) -> List<Story> {
   @originals.extend(stories.filter_map(story => story.original))
   @called += stories.size
   stories
+}
+
+// Whether the first `count` stories have left the queue, the others have moved up, and no version
+// of any other story has been forgotten.
+pub spec fn has_called(before: Backlog, after: Backlog, count: Int) -> Bool {
+  identical(after.shelf, before.shelf) and every seen: Fingerprint {
+    match before.position(seen) {
+      none => after.knows(seen) or not before.knows(seen)
+      some(at) if at < count => after.unread(seen) is none
+      some(at) => after.position(seen) == at - count
+    }
+  }
 }
 
 // Shelves the waiting stories that are older than `days`, or all of them if that's none.
@@ -185,7 +200,7 @@ pub fn Backlog.catch_up(edit self, days: Days?, today: Date) {
   @tickets.retain((_, ticket) => ticket < called)
   @waiting.clear()
   for done, bundle in bundles {
-    invariant @called == old @called
+    invariant @called == old @called and identical(@originals, old @originals)
     invariant @waiting == (old @waiting)[..done].filter(story => not is_behind(story, days, today))
     invariant has_gained(
       old @shelf,
@@ -285,9 +300,13 @@ fn Backlog.bundle_waiting(self) -> List<Bundle> {
 // Puts a story that has no place at the back of the queue.
 fn Backlog.join(edit self, take bundle: Bundle) {
   proved require bundle.versions.has(bundle.story.fingerprint)
-  proved require every version in bundle.versions { not @knows(version) }
+  proved require every version in bundle.versions {
+    not @tickets.has(version) and not @shelf.numbers.has(version)
+  }
+
   claim @waiting == old @waiting + [(old bundle).story]
   claim @called == old @called and identical(@shelf, old @shelf)
+  claim identical(@originals, old @originals)
   claim every version: Fingerprint {
     @tickets.get(version)
       == if (old bundle).versions.has(version) {

@@ -364,10 +364,7 @@ fn judge(
 // Whether these may be one picture, as an earlier build read it and with the description that it
 // left out.
 fn gains_description(was: Record, now: Record) -> Bool {
-  now.is_picture
-    and not was.is_picture
-    and now.caption() is none
-    and was.caption() == Caption { title: now.title, published: now.published }
+  now.is_picture and not was.is_picture and now.caption() is none and was.caption() == now.heading()
 }
 
 // Returns none unless the post has an unread revision, whose edit hasn't been undone.
@@ -446,28 +443,25 @@ fn exact_matches(known: [Record], seen: [Record]) -> List<Size?> {
     }
   }
 
-  var holders = Map<Marks, Size>()
+  var by_all = Map<(Fingerprint, Caption, Text), Size>()
+  var by_heading = Map<(Fingerprint, Caption), Size>()
+  var by_id = Map<(Fingerprint, Text), Size>(), by_fingerprint = Map<Fingerprint, Size>()
   for at, record in known {
-    for marks in record.marks() {
-      // A twin's text may never have been shown, so it mustn't pass another post off as unchanged.
-      if not record.is_twin or marks.caption is not none { holders[marks] = at }
-    }
+    by_all[(record.latest, record.heading(), record.id)] = at
+    by_heading[(record.latest, record.heading())] = at
+
+    // A twin's text may never have been shown, so it mustn't pass another post off as unchanged.
+    if record.is_twin { continue }
+    by_id[(record.latest, record.id)] = at
+    by_fingerprint[record.latest] = at
   }
 
-  seen.map(record => record.marks().filter_map(marks => holders.get(marks)).first())
-}
-
-data Marks { fingerprint: Fingerprint, caption: Caption? = none, id: Text? = none }
-
-// The most telling come first.
-fn Record.marks(self) -> [Marks; 4] {
-  caption = Caption { title: @title, published: @published }
-  [
-    Marks { fingerprint: @latest, caption, id: @id },
-    Marks { fingerprint: @latest, caption },
-    Marks { fingerprint: @latest, id: @id },
-    Marks { fingerprint: @latest },
-  ]
+  seen.map(record => {
+    by_all.get((record.latest, record.heading(), record.id))
+      else by_heading.get((record.latest, record.heading()))
+      else by_id.get((record.latest, record.id))
+      else by_fingerprint.get(record.latest)
+  })
 }
 
 // For each entry that isn't settled, maps the last record to have had its stamp to that entry.
@@ -540,7 +534,7 @@ fn likely_pairs(known: [Record], seen: [Record], matches: [Size?], taken: Set<Si
       if index.get(key) is some(alike) { candidates.extend(alike.last_items(max_candidates)) }
     }
 
-    is_reused = reused.has(Caption { title: record.title, published: record.published })
+    is_reused = reused.has(record.heading())
     for candidate in candidates {
       was = known[candidate]
       is_anonymous = is_reused and (record.caption() is not none or gains_description(was, record))
@@ -557,8 +551,10 @@ fn likely_pairs(known: [Record], seen: [Record], matches: [Size?], taken: Set<Si
 data Caption { title: Text, published: Moment? }
 
 fn Record.caption(self) -> Caption? {
-  if @wording() == @title { Caption { title: @title, published: @published } } else { none }
+  if @wording() == @title { @heading() } else { none }
 }
+
+fn Record.heading(self) -> Caption { Caption { title: @title, published: @published } }
 
 // Returns the captions that don't single out an entry, which a blank one never does.
 fn reused_captions(records: [Record]) -> Set<Caption> {

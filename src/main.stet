@@ -84,7 +84,8 @@ fn make_digest(store: Storage, wanted: Config, morning: Morning, retry: Bool, sk
     last Storage.load returned was and every story: Fingerprint {
       not was.queue.knows(story)
         or saved.queue.knows(story)
-        or (last State.next_digest(ready, _, _, _, _) returned digest
+        or (last State.take_in(ready, _, _, _) returned _
+          and last State.next_digest returned digest
           and ready.queue.is_among(story, digest.stories.size))
     }
   }

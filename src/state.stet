@@ -165,7 +165,12 @@ fn State.undelivered(self, archive: Archive) -> List<Int> {
 }
 
 fn numbers_from(first: Int, last: Int) -> List<Int> {
-  List.filled_by(max(last + 1 - first, 0), at => first + at)
+  claim every number: Int { result.has(number) == (first <= number <= last) }
+  claim result.first() == if first <= last { some(first) } else { none }
+
+  numbers = List.filled_by(max(last + 1 - first, 0), at => first + at)
+  prove every number in first..=last { numbers[number - first] == number }
+  numbers
 }
 
 pub spec fn State.is_worth_asking(self, address: Text, morning: Morning, retry: Bool) -> Bool {
@@ -377,7 +382,7 @@ pub fn State.next_digest(
   }
 
   claim result.unfollowed == old @unfollowed
-  claim identical(@queue.shelf, (old @queue).shelf)
+  claim backlog.has_called(old @queue, @queue, result.stories.size)
 
   // And of each earlier digest that may not have reached them.
   claim every number: Int {
