@@ -131,6 +131,25 @@ assert summary(digest("rewritten on the shelf", "shelved", is_next_day=True)) ==
 assert digest("an empty shelf", "shelved", command=["shelf"]) == "The shelf is empty.\n"
 follow([f"{sites[0]}/big"], 1_000_000)
 
+# A large feed of photos that share a link and a placeholder, and then each get a caption.
+picture = "<content:encoded>&lt;img/></content:encoded>"
+photos = [stamp.replace(now, yesterday) + picture for stamp in stamps]
+documents["/big"] = rss((f"p{n}", "/", "To come", rest) for n, rest in enumerate(photos))
+follow([f"{sites[0]}/big"], 1_000_000, start_days=0)
+assert "Shelved since the last digest: 1." in digest("one placeholder", "photos")
+shutil.copy("photos/state.json", "backup.json")
+documents["/big"] = rss((f"p{n}", "/", prose(f"p{n}", 3), rest) for n, rest in enumerate(photos))
+assert 0.95 * MAX_FEED_BYTES < len(documents["/big"]) < MAX_FEED_BYTES
+captioned = digest("their own captions", "photos", is_next_day=True)
+assert summary(captioned) == "80000 new, 0 revised."
+
+# That digest outlives a restore.
+shutil.copy("backup.json", "photos/state.json")
+follow([], 1_000_000)
+assert "state.json was older than digest 2," in digest("restored", "photos")
+assert digest("show", "photos", command=["show", "2"]) == captioned
+follow([f"{sites[0]}/big"], 1_000_000)
+
 # The longest entry, which is then rewritten.
 documents["/big"] = rss([("long", "/long", prose("a", 1_700_000))])
 assert summary(digest("the longest entry", "long")) == "1 new, 0 revised."
