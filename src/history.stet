@@ -41,6 +41,7 @@ data Record {
   touched_up_wording: Text? = none,  // that of the latest version, if it's different
   told: List<Version> = [],  // as `told_versions` gave them when it was last edited
   revised_from: Text? = none,  // the wording before the edit that its unread story quotes
+  is_undone: Bool = false,  // whether it has gone back to a seen version since that edit
   is_twin: Bool = false,  // whether the story that `reported` finds, or found, is another post's
 }
 
@@ -295,7 +296,6 @@ fn update(
   }
 
   is_unread = queue.unread(was.reported) is not none
-  keeps_quote = is_unread and keeps_wordings and verdict is :unchanged | :touched_up(_, _)
   is_reworded = not is_revised and now.reported_wording != baseline
   kept = Record {
     ..now,
@@ -303,7 +303,8 @@ fn update(
     reported_wording: if is_revised { now.reported_wording } else { baseline },
     touched_up_wording: if is_reworded { now.reported_wording } else { none },
     told,
-    revised_from: if keeps_quote { was.revised_from } else { none },
+    revised_from: if is_unread and keeps_wordings { was.revised_from } else { none },
+    is_undone: is_unread and (was.is_undone or verdict is not :unchanged | :touched_up(_, _)),
     is_twin: is_twin or (is_unread and are_different_posts(was, now)),
   }
 
@@ -369,6 +370,7 @@ fn gains_description(was: Record, now: Record) -> Bool {
 
 // Returns none unless the post has an unread revision, whose edit hasn't been undone.
 fn requote(was: Record, now: Record, queue: Backlog) -> Change? {
+  if was.is_undone { return none }
   story = try queue.unread(was.reported)
   quote = try story.revision
   before = try (was.revised_from else without_passage(was.wording(), quote))

@@ -74,12 +74,13 @@ const no_shelving = Habits { start_days: [none; 3], commands: [[none; 3]; 13] }
 
 data Version { link: Text, text: Text }
 
-// Day 0 is the first. `original` is the post's last version that was new or revised.
+// Day 0 is the first. `original` is the post's last version that was new or revised, unless that
+// edit was undone and the post then touched up.
 data Told {
   title: Text,
   draft: Int,
   version: Version,
-  original: Version,
+  original: Version?,
   is_revised: Bool,
   day: Int,
 }
@@ -133,7 +134,14 @@ fn Model.see(edit self, post: Post, entry: Entry, today: Int, start_days: Int?) 
 }
 
 fn Told.updated(self, latest: Told, is_news: Bool) -> Told {
-  original = if is_news { latest.original } else { @original }
+  original = if is_news {
+    latest.original
+  } else if latest.draft == @draft {
+    @original
+  } else {
+    none
+  }
+
   Told { ..latest, original, is_revised: @is_revised, day: @day }
 }
 
@@ -179,7 +187,7 @@ fn Model.next_digest(edit self, room: Size) -> List<Text> {
   shown = replace(edit @waiting, rest)
   for story in shown {
     _ = @shown_drafts.add((story.title, story.draft))
-    @seen.extend([story.version, story.original])
+    @seen.extend([story.version, story.original else story.version])
   }
 
   shown.map(story => {

@@ -113,7 +113,15 @@ fn touch_up(edit queue: Backlog, earlier: Fingerprint, story: Story) {
 // A story that the reader hasn't seen is new to them, however much it has changed.
 fn updated(unread: Story, latest: Story) -> Story {
   revision = unread.revision.map(earlier => latest.revision else earlier)
-  Story { ..latest, revision, day: unread.day }
+
+  // A touch-up brings no quote if the revision has been undone, and then it isn't one of that.
+  is_undone = unread.revision is not none and latest.revision is none
+  Story {
+    ..latest,
+    revision,
+    day: unread.day,
+    original: if is_undone { none } else { latest.original },
+  }
 }
 
 // What was shown stays shown, and nothing more counts as shown. Each waiting story keeps its place
@@ -144,7 +152,7 @@ pub spec fn is_explained(before: Backlog, after: Backlog, at: Size, sightings: [
 
 // Whether they're the same but for what an unread story keeps when it's updated.
 spec fn is_copy(story: Story, original: Story) -> Bool {
-  story == Story { ..original, revision: story.revision, day: story.day }
+  story == Story { ..original, revision: story.revision, day: story.day, original: story.original }
 }
 
 // Whether each story on the shelf was there before, and is still known by all of its fingerprints.

@@ -752,3 +752,13 @@ test "an unread picture gets its description where it is, and is then measured f
   state.put_all_back()
   expect state.queue.waiting[0].excerpt.starts_with("a0 a1 ") and state.next_titles() == "a"
 }
+
+test "a revision that was undone, touched up and then shown is reported if it's made again" {
+  var state = State.new()
+  state.hear([listing("one", [post("a")])])
+  _ = state.next_titles()
+  for words in [130, 100, 101] { state.hear([listing("one", [post("a", words: words)])]) }
+  expect state.next_titles() == "a*"
+  state.hear([listing("one", [post("a", words: 130)])])
+  expect state.next_titles() == "a*"
+}
