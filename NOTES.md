@@ -1,7 +1,8 @@
 # Notes
 
 ## Open questions
-None.
+- **Should an episode that keeps a shared placeholder be shown once the first has its own notes?** It
+  isn't, as before. It only gets a story when it's edited, even if no digest showed the placeholder.
 
 ## Rules that must always hold
 1. Unless I restore or discard the state, I'm never shown an entry with the same link and text as new
@@ -74,9 +75,9 @@ Entries
 - A story that changes while it waits keeps its place and its day, and is still new if it was.
 - A waiting or shelved revision quotes its latest substantial edit, as touch-ups have since left it.
 - A revision that's undone while it waits is still shown, and quotes words that have left the post.
-- An edit back to a version that was shown, or to any touch-up of one, isn't reported. A version that
+- An edit back to a version that was shown, or to any touch-up of one, makes no story. A version that
   was replaced while its story waited or was shelved wasn't shown, unless an earlier build printed
-  that story.
+  that story. Touch-ups are judged by the shown texts that the same feed has had since that build.
 
 Digests
 - Each run makes one digest, unless `--skip-empty` skips it, so a second run shows more of the backlog.

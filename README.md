@@ -87,7 +87,8 @@ Feeds don't reliably say which post is which, so some are misjudged, and the dig
 A new post can be hidden, or be shown as a revision of an earlier one and replace it if it's waiting
 or shelved:
 - In a feed that repeats a link and text, whatever the id and date. Of episodes with one link and
-  description you get the first, and you miss a forecast that reads just as an earlier day's did.
+  description you get the first, and the others only once they're edited. You miss a forecast that
+  reads just as an earlier day's did.
 - In a feed of look-alike posts, unless each has both an id and a date of its own. That covers undated
   posts from a template, a forecast that lacks or reuses its id or its date, and a feed's second
   undated picture with the same title as its first.
@@ -105,11 +106,43 @@ An old post can be shown as new again, though never with the same link and text:
 - If it's renumbered and little else singles it out, as with an untitled or look-alike picture, a post
   that's mostly rewritten too, or an edited one among over 16 with its title.
 - If it comes back edited or moved after so many later posts that its feed has forgotten it.
+- If it's edited while it's unread, in a second feed that gives it another id, date and title.
 - If its feed's address changes along with its links, as from http to https.
 
 Two feeds that give different texts for a post may both report one edit, and one may report it while
 the other's copy is on the shelf. An edit back to a version that you were shown, or to a touch-up of
 one, isn't reported, and one that's undone while it waits is still shown.
+
+## Other known limits
+
+REVIEWS.md has an example of each.
+
+Stories
+- A second feed that lags can put its older text in a waiting story. You then only get the correction
+  when that feed catches up.
+- A waiting revision quotes only its latest substantial edit, and a waiting story keeps its title if
+  nothing else is corrected.
+- One digest can have a post as both new and revised, if one feed has its text and another a summary.
+- Punctuation inside words, as in "U.S." to "US", or soft hyphens, can bring a post back as revised.
+- A post can be new again if it has only an `updated` date and its title and link are corrected, or if
+  its feed lists two versions of it under one id.
+- A keyword doesn't match another kind of apostrophe, and "C" matches "C++".
+
+Reading feeds
+- A feed is refused if its doctype declares an entity with markup. One that mixes namespace prefixes is
+  read as empty, with no notice.
+- In Atom, `xml:base` on a link is ignored, and content that's a picture is shown as base64. In RSS, a
+  self-closed `<iframe/>` hides the text after it.
+- A date with no time is a day early west of Greenwich.
+- An edit to every post is slow in a feed with no ids and one link or title.
+
+Asking
+- A 429 behind a redirect pauses the site that redirected, and a redirect can reach a paused site.
+- A short pause is waited out for each feed, not once for the site, and a 429 that's cut off sets none.
+- One failure, even from being offline, puts a weekly feed off for 14 days, unless you pass `--retry`.
+- A feed whose posts have a dummy date is asked only weekly.
+- Under `--skip-empty`, a paused site can go unread for 30 days with no digest to say so. A skipped run
+  can still print to standard error, about a bad certificate or a long wait for another run.
 
 ## What's proved
 
@@ -131,17 +164,20 @@ Stories
   that join in one run is only tested.
 - Each story that a run queues has the link, title and fingerprint of an entry that a feed sent. A
   waiting story is only replaced by an entry that may be a version of it, though that can be an older
-  version.
-- An entry is queued or shelved unless it has been before, it may be a version of one that its feed
-  had, it's a touch-up that some feed has carried, or another feed has a post with its link, title
-  and date. That one of those feeds' copies is kept, and queued if either would be, is only tested.
+  version. Which of several posts with one link and text it belongs to is only tested.
+- An entry is queued or shelved unless it or a touch-up of it was shown, it's a version of an unread
+  story, it may be a version of one that its feed had, it's a touch-up that some feed has carried, or
+  another feed has a post with its link, title and date. That one of those feeds' copies is kept, and
+  queued if either would be, is only tested.
 - To count as a version of an earlier entry, an entry needs the same fingerprint, the same title,
-  wording that's alike (as two blank wordings are), or the same id, link and date. An id and a link
-  alone are never enough.
+  wording that's alike (as two blank wordings are), or the same id, link and date. A picture that had
+  no text may also gain its description under the same title and date, even blank ones. An id and a
+  link alone are never enough.
 - An entry is new to its feed if its id, date and fingerprint all differ from those of each one that's
   remembered, and none of the ids or dates is missing.
 - The rest of recognizing entries is only tested: whether wording is alike, which earlier entry is the
-  right one, and so whether an entry that may be a version is new, revised or left out.
+  right one, and so whether an entry that may be a version is new, revised or left out. So is what
+  counts as a touch-up of a text that you were shown, and what a revision quotes.
 - An edit that adds and removes at most two words is never substantial, and one that adds twenty
   always is. Counting the words is only tested.
 
@@ -149,8 +185,9 @@ What's said above of replacing and queuing supposes that no feed replies twice i
 only tested.
 
 The shelf
-- Once a fingerprint has been queued or shelved, it's always just one of waiting, on the shelf or
-  counted as shown. No two waiting or shelved stories have the same one, and no shelf number is reused.
+- Once a fingerprint has been queued or shelved, it's just one of waiting, on the shelf or counted as
+  shown, except that a story's earlier ones are dropped when it's in a digest. No two waiting or
+  shelved stories have the same one, and no shelf number is reused.
 - A run never shelves a waiting story. It only shelves one for an entry whose date is more than its
   feed's `start_days` ago, from a feed that had never been read. That every such entry is shelved, and in
   order, is only tested.
@@ -203,7 +240,8 @@ Delivery
   and renumber posts while stories wait, are shelved and are put back, and compares each digest and
   the shelf with a model's. It also draws posts that several feeds carry. src/history.tests draws
   posts with blank or shared titles, or no body, look-alikes with their own ids and dates, and edits
-  under one id, link and date.
+  under one id, link and date. src/state.tests draws edits to and from texts that were shown, edits to
+  episodes that began with one link and text, and touch-ups of a revision's quote.
 - The whole command, against fake sites, with two runs at once, and with crashes, power cuts and disk
   and network faults in a first run, a later one and one with no state.json, and in `catch-up` and
   `unshelve`. Drawn runs in which feeds hang are compared with a model's order of requests.
@@ -211,6 +249,7 @@ Delivery
   which it also shelves and skips.
 - `--skip-empty` is tried with those faults and with runs at once, and drawn runs with it are compared
   with the same runs without it.
+- Restoring state.json is tried with those faults, and in drawn runs with backups and lost output.
 
 HTTPS is only tested against a fake site, and it isn't proved that a run never panics.
 
