@@ -37,11 +37,12 @@ pub fn enqueue(edit queue: Backlog, sightings: [Sighting], take familiar: Famili
     invariant keeps_places(old queue, queue)
     invariant every at in 0..queue.waiting.size { is_explained(old queue, queue, at, sightings) }
     invariant shelves_only_too_old(old queue, queue, sightings)
+
+    // News that has joined stays known, whatever the later sightings replace.
     invariant every earlier in sightings[..done] {
       if is_news(earlier, sightings, old familiar) { queue.knows(earlier.story.fingerprint) }
     }
 
-    invariant identical(familiar.touch_ups, (old familiar).touch_ups)
     invariant every headline, address in familiar.carriers {
       (old familiar).carriers.get(headline) == address
         or any other in sightings { other.headline == headline and other.address == address }
