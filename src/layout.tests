@@ -54,6 +54,7 @@ fn addresses(site: Str, count: Few) -> List<Text> {
 test "every story, feed and lost digest that a digest is given is named once in its text" (
   topics: List<Few>,
   counts: [Few; 6],
+  restored_behind: Few?,
   name: Text?,
   reason: Text,
 ) {
@@ -68,6 +69,7 @@ test "every story, feed and lost digest that a digest is given is named once in 
     left: addresses("left", counts[4]),
     unfollowed: addresses("unfollowed", counts[2]),
     undelivered: List.filled_by(counts[3], at => at + 1),
+    restored_behind,
     newly_shelved: counts[5],
   }
 
@@ -82,6 +84,8 @@ test "every story, feed and lost digest that a digest is given is named once in 
   for address in digest.left { expect text.count("! {address} wasn't asked") == 1 }
   for address in digest.unfollowed { expect text.count("! {address} has left your settings") == 1 }
   for number in digest.undelivered { expect text.count("! Digest {number} may not have") == 1 }
+  restoring = "! state.json was older than digest {restored_behind else 0}, so some stories may be"
+  expect text.count(restoring) == if restored_behind is none { 0 } else { 1 }
   shelving =
     "! Shelved since the last digest: {counts[5]}. To list the shelf, run: morning-digest shelf"
   expect text.ends_with(shelving) == (counts[5] > 0)
