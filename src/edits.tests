@@ -1,4 +1,4 @@
-fn numbered(stem: Str, count: Size) -> Text { List.filled_by(count, i => "{stem}{i}").join(" ") }
+import ./samples { prose }
 
 test "case, punctuation and spacing aren't changes" {
   expect compare("It's done -- at last", "IT’S done—at last!")
@@ -6,15 +6,15 @@ test "case, punctuation and spacing aren't changes" {
 }
 
 test "twenty words are substantial in a text of any length" {
-  long = numbered("w", 1000)
-  expect not compare(long, "{long} {numbered("x", 19)}").is_substantial()
-  expect compare(long, "{long} {numbered("x", 20)}").is_substantial()
-  expect compare("{long} {numbered("x", 20)}", long).is_substantial()
+  long = prose("w", 1000)
+  expect not compare(long, "{long} {prose("x", 19)}").is_substantial()
+  expect compare(long, "{long} {prose("x", 20)}").is_substantial()
+  expect compare("{long} {prose("x", 20)}", long).is_substantial()
 }
 
 test "in a short text, it takes a fifth and at least three words" {
-  expect compare("{numbered("w", 12)} a b c", "{numbered("w", 12)} x y z").is_substantial()
-  expect not compare("{numbered("w", 13)} a b c", "{numbered("w", 13)} x y z").is_substantial()
+  expect compare("{prose("w", 12)} a b c", "{prose("w", 12)} x y z").is_substantial()
+  expect not compare("{prose("w", 13)} a b c", "{prose("w", 13)} x y z").is_substantial()
   expect not compare("teh edn", "the end").is_substantial()
 }
 

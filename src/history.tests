@@ -1,4 +1,4 @@
-fn prose(stem: Str, count: Size = 200) -> Text { List.filled_by(count, i => "{stem}{i}").join(" ") }
+import ./samples { prose }
 
 // The number is in both the id and the link.
 fn post(name: Str, number: Int, day: Int? = none) -> Entry {

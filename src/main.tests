@@ -9,6 +9,7 @@ import server/scenarios {
   run_command, start_command, wait, write_file,
 }
 import ./feeds { Entry }
+import ./samples { prose }
 
 with scenarios
 
@@ -237,8 +238,6 @@ test "a forecast that keeps its id or its date is only touched up" {
 fn article(number: Int, title: Str, text: Str = "") -> Entry {
   Entry { id: "{number}", link: "https://ann.example/{number}", title, text, published: first_day }
 }
-
-fn prose(stem: Str, count: Size) -> Text { List.filled_by(count, i => "{stem}{i}").join(" ") }
 
 test "a post with no body doesn't come back when its title is corrected" {
   following(["ann"], () => {

@@ -6,6 +6,7 @@ import zone { Zone }
 import ./feeds { Entry, Feed }
 import ./fetching { Answer, Validators }
 import ./layout { Digest }
+import ./samples { prose }
 import ./state { Morning, Reply, State, Subscription }
 import ./stories { Story }
 import ./backlog
@@ -22,8 +23,6 @@ type Numbering = permanent | ids_from_the_top | ids_and_links_from_the_top
 // A post's three drafts differ by twenty words, and its typo is one more.
 data Post { title: Text, published: Moment?, draft: Int = 0, has_typo: Bool = false }
 
-fn prose(stem: Str, count: Size) -> Text { List.filled_by(count, i => "{stem}w{i}").join(" ") }
-
 fn Post.entry(self, position: Int, numbering: Numbering) -> Entry {
   slug = if numbering is :ids_and_links_from_the_top { "{position}" } else { @title }
   opening = if @has_typo { "Teh" } else { "The" }
@@ -31,7 +30,7 @@ fn Post.entry(self, position: Int, numbering: Numbering) -> Entry {
     id: if numbering is :permanent { @title } else { "{position}" },
     link: "https://blogs.example/{slug}",
     title: @title,
-    text: "{opening} {prose(@title, 30)} {prose("{@title}d{@draft}", 20)}",
+    text: "{opening} {prose("{@title}w", 30)} {prose("{@title}d{@draft}w", 20)}",
     published: @published,
   }
 }

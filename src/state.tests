@@ -1,4 +1,5 @@
 import ./feeds { Feed }
+import ./samples { prose }
 
 const start = Moment.from_seconds(1_800_000_000)
 const morning = morning_after(0s)
@@ -6,8 +7,6 @@ const morning = morning_after(0s)
 fn morning_after(delay: Duration) -> Morning {
   Morning { now: start + delay, today: time.date(start + delay), local: Zone.new_utc() }
 }
-
-fn prose(stem: Str, count: Size = 100) -> Text { List.filled_by(count, i => "{stem}{i}").join(" ") }
 
 fn post(title: Str, hours_ago: Int? = none, words: Size = 100) -> Entry {
   published = hours_ago.map(hours => start - 1h * hours)
@@ -109,7 +108,7 @@ test "a post in two feeds is shown once, even if one has only a summary" {
 
 test "posts that only share a link are different ones, in two feeds or in one" {
   first = post("a", 1)
-  other = Entry { ..first, text: prose("b") }
+  other = Entry { ..first, text: prose("b", 100) }
   (earlier, later) = each(
     (first, Entry { ..other, title: "b" }),
     (first, Entry { ..other, published: start }),
@@ -119,7 +118,7 @@ test "posts that only share a link are different ones, in two feeds or in one" {
   var state = State.new()
   state.hear([listing("one", [earlier]), listing("two", [later])])
   expect state.queue.waiting.size == 2
-  state.hear([listing("three", [post("c"), Entry { ..post("c"), text: prose("d") }])])
+  state.hear([listing("three", [post("c"), Entry { ..post("c"), text: prose("d", 100) }])])
   expect state.queue.waiting.size == 4
 }
 
