@@ -22,7 +22,7 @@ data Post { title: Text, text: Text, published: Moment }
 data Blog {
   posts: List<Post> = [],  // the newest first
   version: Int = 0,
-  failure: FakeResponse? = none,
+  fixed_response: FakeResponse? = none,  // sent in place of its posts
 }
 
 // `log` has the blog's name and the status for each request.
@@ -43,7 +43,7 @@ Sites is Peers {
 
 // Entries are numbered from the top, so each new post changes the id and link of all the others.
 fn serve(blog: Blog, name: Str, request: PeerRequest) -> FakeResponse {
-  if blog.failure is some(failure) { return failure }
+  if blog.fixed_response is some(response) { return response }
   etag = "\"{blog.version}\""
   if request.header("if-none-match") == etag { return FakeResponse { status: 304 } }
 
@@ -79,13 +79,24 @@ fn Sites.extend_latest(edit self, name: Str, words: Str) {
   blog.version += 1
 }
 
-fn Sites.set_failure(edit self, name: Str, failure: FakeResponse?) {
-  @blogs.get_or_insert(name, Blog {}).failure = failure
+// The blog gives this response, good or bad, to every request until `serve_posts`.
+fn Sites.answer_with(edit self, name: Str, response: FakeResponse) {
+  @blogs.get_or_insert(name, Blog {}).fixed_response = response
+}
+
+// The blog goes back to listing what it has published.
+fn Sites.serve_posts(edit self, name: Str) {
+  @blogs.get_or_insert(name, Blog {}).fixed_response = none
+}
+
+// The blog lists just these entries, with their own ids and links.
+fn Sites.list_entries(edit self, name: Str, entries: [Entry]) {
+  @answer_with(name, FakeResponse { body: rss(name, entries) })
 }
 
 fn Sites.hang(edit self, names: [Str]) {
   for name in names {
-    @set_failure(name, FakeResponse { body: "<feed/>", delay_ms: 40_000 })
+    @answer_with(name, FakeResponse { body: "<feed/>", delay_ms: 40_000 })
   }
 }
 
@@ -125,10 +136,36 @@ fn publish(blog: Str, titles: [Str]) {
   }
 }
 
-fn digest(arguments: Str = "") -> Text {
+// Runs any command, which has to succeed, and returns what it prints.
+fn output_of(arguments: Str) -> Text {
   run = run_command(arguments)
   expect run.exit_code == 0 and run.stderr == ""
   run.stdout
+}
+
+// Does a morning's run, and returns the digest.
+fn digest(options: Str = "") -> Text { output_of(options) }
+
+// Does a run whose digest can't be printed.
+fn lose_output(options: Str = "") {
+  process = start_command(options)
+  process.close_output()
+  expect process.wait_for_exit(1m) == 3
+}
+
+// What the reader gets of digest `number`, which `printed` may or may not have brought them. If it
+// didn't, they run `show` when a notice in the next digest tells them to.
+fn as_received(number: Int, printed: Str, next_digest: Str) -> Text {
+  is_missed = printed.is_empty() and notices_in(next_digest).contains("show {number}")
+  if is_missed { output_of("show {number}") } else { printed }
+}
+
+fn lost_notice(number: Int) -> Text {
+  "Digest {number} may not have reached you. To read it, run: morning-digest show {number}"
+}
+
+fn no_such_digest(number: Int) -> CommandResult {
+  CommandResult { exit_code: 1, stderr: "morning-digest: there's no digest {number}\n" }
 }
 
 fn titles_in(output: Str) -> Text {
@@ -143,12 +180,21 @@ fn notices_in(output: Str) -> Text {
   (output.cut_text("=======\n\n! ").1 else "").words().list().join(" ")
 }
 
-// Returns the titles in tomorrow's digest, if Ann's feed then lists just these entries.
-fn titles_after_listing(entries: [Entry]) -> Text {
-  Peers.set_failure("ann", FakeResponse { body: rss("ann", entries) })
-  wait(24h)
+const week = 24h * 7
+
+// Returns the digest after this long, when Ann's feed is asked and lists just these entries.
+fn digest_after(delay: Duration, entries: [Entry]) -> Text {
+  Peers.list_entries("ann", entries)
+  wait(delay)
+  _ = Peers.requests()
   output = digest()
-  expect Peers.requests() == "ann:200" and notices_in(output) == ""
+  expect Peers.requests() == "ann:200"
+  output
+}
+
+// Like `titles_in`, for a digest that mustn't have any notices.
+fn only_titles_in(output: Str) -> Text {
+  expect notices_in(output) == ""
   titles_in(output)
 }
 
@@ -220,17 +266,17 @@ fn forecast(id: Int, day: Int, degrees: Int) -> Entry {
 
 test "a forecast with a new id and date is new, unless its text has been shown" {
   following(["ann"], () => {
-    expect titles_after_listing([forecast(id: 1, day: 1, degrees: 12)]) == "Forecast"
-    expect titles_after_listing([forecast(id: 2, day: 2, degrees: 15)]) == "Forecast"
-    expect titles_after_listing([forecast(id: 3, day: 3, degrees: 12)]) == ""
+    expect only_titles_in(digest_after(24h, [forecast(id: 1, day: 1, degrees: 12)])) == "Forecast"
+    expect only_titles_in(digest_after(24h, [forecast(id: 2, day: 2, degrees: 15)])) == "Forecast"
+    expect only_titles_in(digest_after(24h, [forecast(id: 3, day: 3, degrees: 12)])) == ""
   })
 }
 
 test "a forecast that keeps its id or its date is only touched up" {
   following(["ann"], () => {
-    expect titles_after_listing([forecast(id: 1, day: 1, degrees: 12)]) == "Forecast"
+    expect only_titles_in(digest_after(24h, [forecast(id: 1, day: 1, degrees: 12)])) == "Forecast"
     (id, day) = each((1, 2), (2, 1))
-    expect titles_after_listing([forecast(id, day, degrees: 15)]) == ""
+    expect only_titles_in(digest_after(24h, [forecast(id, day, degrees: 15)])) == ""
   })
 }
 
@@ -241,30 +287,31 @@ fn article(number: Int, title: Str, text: Str = "") -> Entry {
 
 test "a post with no body doesn't come back when its title is corrected" {
   following(["ann"], () => {
-    expect titles_after_listing([article(1, "Rye braed")]) == "Rye braed"
-    expect titles_after_listing([article(1, "Rye bread")]) == ""
+    expect only_titles_in(digest_after(24h, [article(1, "Rye braed")])) == "Rye braed"
+    expect only_titles_in(digest_after(24h, [article(1, "Rye bread")])) == ""
   })
 }
 
 test "a post that's retitled and doubled in length is revised" {
   following(["ann"], () => {
-    expect titles_after_listing([article(1, "Rye", prose("a", 100))]) == "Rye"
-    expect titles_after_listing([article(1, "Loaves", prose("a", 210))]) == "[revised] Loaves"
+    expect only_titles_in(digest_after(24h, [article(1, "Rye", prose("a", 100))])) == "Rye"
+    expect only_titles_in(digest_after(24h, [article(1, "Loaves", prose("a", 210))]))
+      == "[revised] Loaves"
   })
 }
 
 test "a post that takes the id, link and date of one that has moved is new" {
   following(["ann"], () => {
-    expect titles_after_listing([article(1, "Rye", prose("a", 100))]) == "Rye"
+    expect only_titles_in(digest_after(24h, [article(1, "Rye", prose("a", 100))])) == "Rye"
     listed = [article(1, "My trip", prose("b", 100)), article(2, "Rye", prose("a", 100))]
-    expect titles_after_listing(listed) == "My trip"
+    expect only_titles_in(digest_after(24h, listed)) == "My trip"
   })
 }
 
 test "a feed at an https address is asked" {
   following([], () => {
     write_file("feeds.json", settings_for(["ann"]).replace("http://", "https://"))
-    expect digest("status").contains("https://")
+    expect output_of("status").contains("https://")
     publish("ann", ["a"])
     output = digest()
     expect titles_in(output) == "a" and notices_in(output) == ""
@@ -298,10 +345,10 @@ test "a feed that has changed can answer 'unchanged' again, even after a failure
       wait(24h)
     }
 
-    Peers.set_failure("ann", FakeResponse { status: each(429, 500) })
+    Peers.answer_with("ann", FakeResponse { status: each(429, 500) })
     _ = digest()
     _ = Peers.requests()
-    Peers.set_failure("ann", none)
+    Peers.serve_posts("ann")
     wait(24h * 2)
     expect notices_in(digest()) == "" and Peers.requests() == "ann:304"
   })
@@ -310,7 +357,7 @@ test "a feed that has changed can answer 'unchanged' again, even after a failure
 test "a failing feed is asked less often, is in every digest, and is read when it's back" {
   following(["ann"], () => {
     publish("ann", ["a"])
-    Peers.set_failure("ann", FakeResponse { status: each(404, 410, 500) })
+    Peers.answer_with("ann", FakeResponse { status: each(404, 410, 500) })
     var asked_on = List<Int>()
     for day in 0..14 {
       expect notices_in(digest()).contains("{address_of("ann")} has been failing since 2027-03-01")
@@ -319,7 +366,7 @@ test "a failing feed is asked less often, is in every digest, and is read when i
     }
 
     expect asked_on == [0, 2, 6]
-    Peers.set_failure("ann", none)
+    Peers.serve_posts("ann")
     output = digest()
     expect titles_in(output) == "a" and notices_in(output) == ""
   })
@@ -328,11 +375,11 @@ test "a failing feed is asked less often, is in every digest, and is read when i
 test "--retry asks only the failing feeds early" {
   following(["ann", "zed"], () => {
     publish("zed", ["z"])
-    Peers.set_failure("zed", FakeResponse { status: 500 })
+    Peers.answer_with("zed", FakeResponse { status: 500 })
     expect notices_in(digest())
       == "{address_of("zed")} has been failing since 2027-03-01: the server answered 500. "
         + "It's next asked in 2 days, or when you pass --retry."
-    Peers.set_failure("zed", none)
+    Peers.serve_posts("zed")
     _ = Peers.requests()
     expect titles_in(digest("--retry")) == "z" and Peers.requests() == "zed:200"
   })
@@ -341,9 +388,9 @@ test "--retry asks only the failing feeds early" {
 test "the validators of an answer that couldn't be read aren't kept" {
   following(["ann"], () => {
     publish("ann", ["a"])
-    Peers.set_failure("ann", FakeResponse { headers: [("etag", `"1"`)], body: "<rss><channel>" })
+    Peers.answer_with("ann", FakeResponse { headers: [("etag", `"1"`)], body: "<rss><channel>" })
     expect notices_in(digest()).contains("isn't a complete XML document")
-    Peers.set_failure("ann", none)
+    Peers.serve_posts("ann")
     expect titles_in(digest("--retry")) == "a"
   })
 }
@@ -351,14 +398,14 @@ test "the validators of an answer that couldn't be read aren't kept" {
 test "a redirect is followed only to a server that's in the settings" {
   following(["ann"], () => {
     publish("bob", ["b"])
-    Peers.set_failure("ann", FakeResponse {
+    Peers.answer_with("ann", FakeResponse {
       status: 301,
       headers: [("location", address_of("zed"))],
     })
 
     expect notices_in(digest()).contains("it redirects to {address_of("zed")},")
     expect Peers.requests() == "ann:301"
-    Peers.set_failure("ann", FakeResponse { status: 301, headers: [("location", "/bob")] })
+    Peers.answer_with("ann", FakeResponse { status: 301, headers: [("location", "/bob")] })
     expect titles_in(digest("--retry")) == "b"
   })
 }
@@ -380,7 +427,7 @@ test "a site that wants a pause is left alone for that long, and the other isn't
   following(["ann", "bob", "zed"], () => {
     publish("bob", ["b"])
     publish("zed", ["z"])
-    Peers.set_failure("ann", FakeResponse { status: 429, headers: [("retry-after", "100000")] })
+    Peers.answer_with("ann", FakeResponse { status: 429, headers: [("retry-after", "100000")] })
     for _ in 0..2 {
       expect notices_in(digest("--retry"))
         .contains("{address_of("bob")} wasn't asked, because its site wants a pause.")
@@ -396,10 +443,10 @@ test "a site that wants a pause is left alone for that long, and the other isn't
 test "a pause isn't used up by the slow feeds that were asked before it" {
   following(["ann", "bob", "cat", "dan"], () => {
     for blog in ["ann", "bob", "cat"] {
-      Peers.set_failure(blog, FakeResponse { body: "<feed/>", delay_ms: 25_000 })
+      Peers.answer_with(blog, FakeResponse { body: "<feed/>", delay_ms: 25_000 })
     }
 
-    Peers.set_failure("dan", FakeResponse { status: 429, headers: [("retry-after", "70")] })
+    Peers.answer_with("dan", FakeResponse { status: 429, headers: [("retry-after", "70")] })
     _ = digest()
     _ = Peers.requests()
     _ = digest("--retry")
@@ -410,7 +457,7 @@ test "a pause isn't used up by the slow feeds that were asked before it" {
 test "a site is left for all of its pause, and no longer, however long it took to ask for it" {
   following(["ann"], () => {
     pause = each(61s, 2h)
-    Peers.set_failure("ann", FakeResponse {
+    Peers.answer_with("ann", FakeResponse {
       status: each(429, 503),
       headers: [("retry-after", "{pause.seconds()}")],
       delay_ms: each(0, 25_000),
@@ -418,7 +465,7 @@ test "a site is left for all of its pause, and no longer, however long it took t
 
     _ = digest()
     _ = Peers.requests()
-    Peers.set_failure("ann", none)
+    Peers.serve_posts("ann")
     wait(pause - 2s)
     _ = digest("--retry")
     expect Peers.requests() == ""
@@ -433,7 +480,7 @@ test "status and a failing feed's notice say that a pause holds up the next requ
     Peers.turn_away_once(10 * 24 * 3600)
     expect notices_in(digest())
       .contains("in 10 days, or when you pass --retry, but not before 2027-03-11 09:00 UTC.")
-    expect digest("status").contains("at the next run, but not before 2027-03-11 09:00 UTC\n")
+    expect output_of("status").contains("at the next run, but not before 2027-03-11 09:00 UTC\n")
   })
 }
 
@@ -444,11 +491,11 @@ test "a feed is asked just when status, or its notice under --retry, promises th
     wait(each(1m, 2h, 50h, 74h))
     _ = Peers.requests()
     if each(true, false) {
-      promised = digest("status").lines().count(line => line.ends_with("at the next run"))
+      promised = output_of("status").lines().count(line => line.ends_with("at the next run"))
       _ = digest()
       expect Peers.requests().words().count() == promised
     } else {
-      Peers.set_failure("ann", FakeResponse { status: 500 })
+      Peers.answer_with("ann", FakeResponse { status: 500 })
       is_promised = notices_in(digest()).contains("or when you pass --retry.")
       _ = Peers.requests()
       _ = digest("--retry")
@@ -477,7 +524,7 @@ test "a minute is the longest pause that's waited out" {
 
 test "a feed that hangs is given up after thirty seconds, and reported" {
   following(["ann"], () => {
-    Peers.set_failure("ann", FakeResponse { body: "<feed/>", delay_ms: 40_000 })
+    Peers.answer_with("ann", FakeResponse { body: "<feed/>", delay_ms: 40_000 })
     started = Clock.now()
     expect notices_in(digest()).contains("{address_of("ann")} has been failing")
     expect 30s <= Clock.now() - started < 31s
@@ -538,12 +585,12 @@ test "a request for a short pause is an answer, even if the request after it han
 
 test "a feed that was left keeps its schedule, and its turn through a run that doesn't ask it" {
   following(["a", "b", "c", "d"], () => {
-    for blog in ["a", "b", "c", "d"] { Peers.set_failure(blog, FakeResponse { status: 500 }) }
+    for blog in ["a", "b", "c", "d"] { Peers.answer_with(blog, FakeResponse { status: 500 }) }
     _ = digest()
-    schedules = digest("status")
+    schedules = output_of("status")
     Peers.hang(["a", "b", "c"])
     expect notices_in(digest("--retry")).ends_with(left_notice("d"))
-    expect digest("status") == schedules
+    expect output_of("status") == schedules
     _ = Peers.turns()
     expect not notices_in(digest()).contains("wasn't asked") and Peers.turns() == []
     wait(48h)
@@ -567,8 +614,8 @@ test "however many feeds hang, those that were left are named, and go first, the
     for attempt in attempts {
       for at, luck in attempt.luck {
         match luck {
-          1 => Peers.set_failure(blogs[at], none)
-          2 => Peers.set_failure(blogs[at], FakeResponse { status: 500 })
+          1 => Peers.serve_posts(blogs[at])
+          2 => Peers.answer_with(blogs[at], FakeResponse { status: 500 })
           else => Peers.hang([blogs[at]])
         }
       }
@@ -598,7 +645,7 @@ test "however many feeds hang, those that were left are named, and go first, the
 test "each site gets one request at a time, and doesn't hold up the other" {
   following(["ann", "bob", "zed"], () => {
     for blog in ["ann", "bob", "zed"] {
-      Peers.set_failure(blog, FakeResponse { status: 500, delay_ms: 10_000 })
+      Peers.answer_with(blog, FakeResponse { status: 500, delay_ms: 10_000 })
     }
 
     started = Clock.now()
@@ -610,16 +657,12 @@ test "each site gets one request at a time, and doesn't hold up the other" {
 test "a digest that couldn't be printed is mentioned once, and can be read" {
   following(["ann"], () => {
     publish("ann", ["a", "b", "c", "d"])
-    process = start_command("")
-    process.close_output()
-    expect process.wait_for_exit(1m) == 3
+    lose_output()
     output = digest()
     expect titles_in(output) == "d"
-    expect notices_in(output)
-      == "Digest 1 may not have reached you. To read it, run: morning-digest show 1"
-    expect titles_in(digest("show 1")) == "a, b, c" and digest("show 2") == output
-    expect run_command("show 3")
-      == CommandResult { exit_code: 1, stderr: "morning-digest: there's no digest 3\n" }
+    expect notices_in(output) == lost_notice(1)
+    expect titles_in(output_of("show 1")) == "a, b, c" and output_of("show 2") == output
+    expect run_command("show 3") == no_such_digest(3)
     expect notices_in(digest()) == ""
   })
 }
@@ -630,10 +673,7 @@ test "whatever fails, the reader gets each story once and in order" {
     first = simulate(() => run_command("")).stdout
     wait(24h * 31)
     second = digest()
-
-    // The reader does as a notice says, unless they did get that digest.
-    is_missed = first.is_empty() and notices_in(second).contains("show 1")
-    outputs = [if is_missed { digest("show 1") } else { first }, second, digest()]
+    outputs = [as_received(1, first, second), second, digest()]
     expect outputs.map(output => titles_in(output)).filter(titles => titles != "").join(", ")
       == "a, b, c, d"
   })
@@ -649,8 +689,7 @@ test "whatever fails in a later run, nothing that was shown comes back and nothi
     second = simulate(() => run_command("")).stdout
     wait(24h * 31)
     third = digest()
-    is_missed = second.is_empty() and notices_in(third).contains("show 2")
-    outputs = [if is_missed { digest("show 2") } else { second }, third, digest()]
+    outputs = [as_received(2, second, third), third, digest()]
     expect outputs.map(output => titles_in(output)).filter(titles => titles != "").join(", ")
       == "d, e, f, g"
   })
@@ -659,11 +698,7 @@ test "whatever fails in a later run, nothing that was shown comes back and nothi
 test "each of several digests that couldn't be printed is mentioned" {
   following(["ann"], () => {
     _ = digest()
-    for _ in 0..2 {
-      process = start_command("")
-      process.close_output()
-      expect process.wait_for_exit(1m) == 3
-    }
+    for _ in 0..2 { lose_output() }
 
     notices = notices_in(digest())
     expect [1, 2, 3, 4].filter(number => notices.contains("show {number}")) == [2, 3]
@@ -695,11 +730,11 @@ test "status lists the schedules, and asks nothing" {
   following(["ann", "bob", "zed"], () => {
     publish("ann", ["a", "b", "c"])
     Peers.publish("bob", "long ago", Clock.now() - 24h * 100)
-    Peers.set_failure("zed", FakeResponse { status: 500 })
+    Peers.answer_with("zed", FakeResponse { status: 500 })
     _ = digest()
     _ = Peers.requests()
     wait(24h)
-    expect digest("status").lines().map(line => line.words().list().join(" ")) == [
+    expect output_of("status").lines().map(line => line.words().list().join(" ")) == [
       "Feed Asked Next",
       "ann daily at the next run",
       "bob every 7 days in 6 days",
@@ -763,7 +798,7 @@ test "a missing state is refused beside a later digest, and another folder start
       expect run_command(arguments) == refused_for_missing_state
     }
 
-    expect digest("--state fresh status") == "Feed  Asked  Next\n\n0 stories waiting.\n"
+    expect output_of("--state fresh status") == "Feed  Asked  Next\n\n0 stories waiting.\n"
   })
 }
 
@@ -771,7 +806,7 @@ test "digest 1 alone is a fresh start, as after a first run that was cut short" 
   following([], () => {
     write_file("feeds.json", `{"feeds": [{"url": "https://ann.blogs.example/feed"}]}`)
     write_file("digest-state/digests/1", "Nothing new today.\n")
-    expect digest("status") == """
+    expect output_of("status") == """
       Feed                            Asked  Next
       https://ann.blogs.example/feed  daily  at the next run
 
@@ -788,7 +823,7 @@ test "without its state, no command touches the digests, and restoring it carrie
     publish("ann", ["a"])
     (made, pruned) = each((2, 0), (2, 1), (10, 9))
     outputs = List.filled_by(made, _ => digest())
-    saved = read_file("digest-state/state.json") else panic("a run saves its state")
+    backup = back_up()
     remove_file("digest-state/state.json")
     for number in 1..=pruned { remove_file("digest-state/digests/{number}") }
     wait(24h)
@@ -799,7 +834,7 @@ test "without its state, no command touches the digests, and restoring it carrie
       expect kept_digests() == outputs[pruned..] and run == refused_for_missing_state
     }
 
-    write_file("digest-state/state.json", saved)
+    restore(backup)
     expect digest() == "Morning digest {made + 1}, Tuesday 2 March 2027\nNothing new today.\n"
   })
 }
@@ -870,10 +905,10 @@ fn days_ago(days: Int) -> Moment { Clock.now() - 24h * days }
 
 test "stories that an earlier program left waiting are only shelved when all are" {
   with_earlier_state(() => {
-    expect digest("catch-up 0") == "0 stories shelved, 3 waiting.\n"
-    expect digest("status").ends_with("\n3 stories waiting.\n")
-    expect digest("catch-up") == "3 stories shelved, 0 waiting.\n"
-    expect digest("status").ends_with("\n0 stories waiting, 3 shelved.\n")
+    expect output_of("catch-up 0") == "0 stories shelved, 3 waiting.\n"
+    expect output_of("status").ends_with("\n3 stories waiting.\n")
+    expect output_of("catch-up") == "3 stories shelved, 0 waiting.\n"
+    expect output_of("status").ends_with("\n0 stories waiting, 3 shelved.\n")
   })
 }
 
@@ -884,10 +919,10 @@ test "catch-up counts days in the reader's time zone" {
     Peers.publish("ann", "d", first_day - 13h)  // That's 23:00 yesterday there.
     Peers.publish("ann", "e", first_day - 11h)
     _ = digest()
-    expect digest("catch-up 0") == "1 story shelved, 1 waiting.\n"
-    expect digest("status").ends_with("\n1 story waiting, 1 shelved.\n")
+    expect output_of("catch-up 0") == "1 story shelved, 1 waiting.\n"
+    expect output_of("status").ends_with("\n1 story waiting, 1 shelved.\n")
     wait(3h + 10m)
-    expect digest("catch-up 0") == "1 story shelved, 0 waiting.\n"
+    expect output_of("catch-up 0") == "1 story shelved, 0 waiting.\n"
   })
 }
 
@@ -910,9 +945,9 @@ test "catch-up and unshelve refuse bad arguments" {
 
 test "the shelf lists its stories by number" {
   with_earlier_state(() => {
-    expect digest("shelf") == "The shelf is empty.\n"
-    _ = digest("catch-up")
-    expect digest("shelf") == """
+    expect output_of("shelf") == "The shelf is empty.\n"
+    _ = output_of("catch-up")
+    expect output_of("shelf") == """
       1 undated [revised] Sourdough (Ann's Kitchen) https://ann.blogs.example/sourdough
       2 undated Rye bread (Ann's Kitchen) https://ann.blogs.example/rye
       3 undated Untitled (Ann's Kitchen)
@@ -923,49 +958,46 @@ test "the shelf lists its stories by number" {
 
 test "stories are put back in the order given, and get new numbers if they're shelved again" {
   with_earlier_state(() => {
-    _ = digest("catch-up")
+    _ = output_of("catch-up")
     expect run_command("unshelve 2 97") == CommandResult {
       exit_code: 1,
       stderr: "morning-digest: there's no story 97 on the shelf\n",
     }
 
-    expect digest("unshelve 3 1 3") == "2 stories put back, 2 waiting.\n"
-    expect digest("status") == """
+    expect output_of("unshelve 3 1 3") == "2 stories put back, 2 waiting.\n"
+    expect output_of("status") == """
       Feed           Asked         Next
       Ann's Kitchen  every 7 days  at the next run
 
       2 stories waiting, 1 shelved.
 
       """
-    expect digest("catch-up") == "2 stories shelved, 0 waiting.\n"
-    expect digest("shelf") == """
+    expect output_of("catch-up") == "2 stories shelved, 0 waiting.\n"
+    expect output_of("shelf") == """
       2 undated Rye bread (Ann's Kitchen) https://ann.blogs.example/rye
       4 undated Untitled (Ann's Kitchen)
       5 undated [revised] Sourdough (Ann's Kitchen) https://ann.blogs.example/sourdough
 
       """
     expect run_command("unshelve 1 4 0 1").stderr.contains("no story 1 or 0 on the shelf")
-    expect digest("unshelve 4") == "1 story put back, 1 waiting.\n"
+    expect output_of("unshelve 4") == "1 story put back, 1 waiting.\n"
   })
 }
 
 test "the shelf's commands ask no feed, make no digest, and keep schedules and pending notices" {
   following(["ann", "bob"], () => {
     publish("ann", ["a", "b", "c", "d"])
-    process = start_command("")
-    process.close_output()
-    expect process.wait_for_exit(1m) == 3
+    lose_output()
     wait(24h)
     _ = Peers.requests()
     write_file("feeds.json", settings_for(["ann"]))
-    schedules = digest("status")
-    for arguments in ["catch-up", "shelf", "unshelve 1"] { _ = digest(arguments) }
-    expect Peers.requests() == "" and kept_digests().size == 1 and digest("status") == schedules
+    schedules = output_of("status")
+    for arguments in ["catch-up", "shelf", "unshelve 1"] { _ = output_of(arguments) }
+    expect Peers.requests() == "" and kept_digests().size == 1 and output_of("status") == schedules
     output = digest()
     expect output.starts_with("Morning digest 2,") and titles_in(output) == "d"
     expect notices_in(output)
-      == "Digest 1 may not have reached you. To read it, run: morning-digest show 1 ! "
-        + "{address_of("bob")} has left your settings, so it's no longer asked."
+      == "{lost_notice(1)} ! {address_of("bob")} has left your settings, so it's no longer asked."
   })
 }
 
@@ -985,7 +1017,7 @@ test "the shelf's commands refuse a lost or damaged state" {
 test "whatever fails, catch-up and unshelve move all of their stories or none" {
   set_time_limit(120s)
   with_earlier_state(() => {
-    for arguments in ["catch-up", "unshelve 1 2"] { _ = digest(arguments) }
+    for arguments in ["catch-up", "unshelve 1 2"] { _ = output_of(arguments) }
     arguments = each("catch-up", "unshelve 3")
     scenarios.check_all_or_nothing(arguments, reads: ["status", "shelf"])
   })
@@ -994,7 +1026,7 @@ test "whatever fails, catch-up and unshelve move all of their stories or none" {
 test "two commands at once take turns with the shelf" {
   with_earlier_state(() => {
     write_file("feeds.json", settings_for([]))
-    for arguments in ["catch-up", "unshelve 1"] { _ = digest(arguments) }
+    for arguments in ["catch-up", "unshelve 1"] { _ = output_of(arguments) }
     (first, second) = each(
       ("catch-up", "unshelve 2"),
       ("unshelve 2 3", "unshelve 3"),
@@ -1022,10 +1054,6 @@ fn aged_post(id: Int, title: Str, age: Int?) -> Entry {
   }
 }
 
-fn list_entries(blog: Str, entries: [Entry]) {
-  Peers.set_failure(blog, FakeResponse { body: rss(blog, entries) })
-}
-
 fn first_posts() -> List<Entry> {
   [
     aged_post(4, "Undated", none),
@@ -1038,18 +1066,12 @@ fn first_posts() -> List<Entry> {
 // Returns the first digest, of a feed that lists `first_posts`.
 fn start_from_last_week() -> Text {
   set_start_days("7", [("ann", none)])
-  list_entries("ann", first_posts())
+  Peers.list_entries("ann", first_posts())
   digest()
 }
 
 fn shelving_notice(count: Int) -> Text {
   "Shelved since the last digest: {count}. To list the shelf, run: morning-digest shelf"
-}
-
-fn digest_next_week(entries: [Entry]) -> Text {
-  list_entries("ann", entries)
-  wait(24h * 7)
-  digest()
 }
 
 test "a new feed's old stories are shelved, and its later answers shelve nothing" {
@@ -1061,10 +1083,10 @@ test "a new feed's old stories are shelved, and its later answers shelve nothing
       2 2027-02-21 Eight (ann) https://ann.example/2
 
       """
-    expect digest("shelf") == shelf
-    output = digest_next_week(first_posts() + [aged_post(5, "A year ago", 365)])
+    expect output_of("shelf") == shelf
+    output = digest_after(week, first_posts() + [aged_post(5, "A year ago", 365)])
     expect titles_in(output) == "A year ago" and notices_in(output) == ""
-    expect digest("shelf") == shelf
+    expect output_of("shelf") == shelf
   })
 }
 
@@ -1075,11 +1097,12 @@ test "a shelved post is corrected on the shelf, and is new once it has grown" {
     posts[2].link.add("0")
     posts[3].title = "Month ago"
     posts[3].text = posts[3].text.replace("w50", "w05")
-    expect titles_in(digest_next_week(posts)) == ""
+    expect titles_in(digest_after(week, posts)) == ""
     second_line = "2 2027-02-21 Eight (ann) https://ann.example/20\n"
-    expect digest("shelf") == "1 2027-01-30 Month ago (ann) https://ann.example/1\n" + second_line
+    expect output_of("shelf")
+      == "1 2027-01-30 Month ago (ann) https://ann.example/1\n" + second_line
     posts[3].text.add(" " + prose("more", 25))
-    expect titles_in(digest_next_week(posts)) == "Month ago" and digest("shelf") == second_line
+    expect titles_in(digest_after(week, posts)) == "Month ago" and output_of("shelf") == second_line
   })
 }
 
@@ -1087,8 +1110,8 @@ test "a feed's own start_days wins, and a post that either of two feeds queues i
   following([], () => {
     blogs: List<(Str, Str?)> = [("ann", none), ("zed", "100")]
     set_start_days("7", each(blogs, blogs.reversed()))
-    for blog in ["ann", "zed"] { list_entries(blog, [aged_post(1, "Shared", 30)]) }
-    expect titles_in(digest()) == "Shared" and digest("shelf") == "The shelf is empty.\n"
+    for blog in ["ann", "zed"] { Peers.list_entries(blog, [aged_post(1, "Shared", 30)]) }
+    expect titles_in(digest()) == "Shared" and output_of("shelf") == "The shelf is empty.\n"
   })
 }
 
@@ -1097,17 +1120,17 @@ test "a feed's own start_days may be shorter, or be the only one" {
     set_start_days(each(none, some("100")), [("ann", "0"), ("zed", none)])
     for blog in ["ann", "zed"] { Peers.publish(blog, blog, days_ago(1)) }
     expect titles_in(digest()) == "zed"
-    expect digest("shelf") == "1 2027-02-28 ann (ann) https://ann.example/0\n"
+    expect output_of("shelf") == "1 2027-02-28 ann (ann) https://ann.example/0\n"
   })
 }
 
 test "a feed that fails at first has its old stories shelved when it works" {
   following([], () => {
     set_start_days("7", [("ann", none)])
-    Peers.set_failure("ann", FakeResponse { status: 500 })
+    Peers.answer_with("ann", FakeResponse { status: 500 })
     _ = digest()
-    expect titles_in(digest_next_week(first_posts())) == "Undated"
-    expect digest("shelf").lines().size == 3
+    expect titles_in(digest_after(week, first_posts())) == "Undated"
+    expect output_of("shelf").lines().size == 3
   })
 }
 
@@ -1116,7 +1139,7 @@ test "a feed that an earlier program has read shelves nothing when start_days is
     saved = earlier_state.join("").replace("https://ann.blogs.example/feed", address_of("ann"))
     write_file("digest-state/state.json", saved)
     expect titles_in(start_from_last_week()).ends_with("Untitled, Mnoth ago, Eight, Week, Undated")
-    expect digest("shelf") == "The shelf is empty.\n"
+    expect output_of("shelf") == "The shelf is empty.\n"
   })
 }
 
@@ -1133,7 +1156,7 @@ test "start_days has to be a whole number from 0" {
 test "catch-up goes by a story's day, and the next digest counts what's still on the shelf" {
   following(["ann", "bob", "cat"], () => {
     last_year = aged_post(1, "Last year", 365)
-    list_entries("bob", [last_year])
+    Peers.list_entries("bob", [last_year])
     write_file("feeds.json", settings_for(["bob"]))
     _ = digest()
     wait(24h * 7)
@@ -1142,15 +1165,15 @@ test "catch-up goes by a story's day, and the next digest counts what's still on
     for number in 0..9 { Peers.publish("ann", "filler{number}", days_ago(50)) }
     Peers.publish("ann", "Twenty", days_ago(20))
     Peers.publish("ann", "Three", days_ago(3))
-    list_entries("bob", [Entry { ..last_year, text: "{last_year.text} {prose("more", 25)}" }])
+    Peers.list_entries("bob", [Entry { ..last_year, text: "{last_year.text} {prose("more", 25)}" }])
     Peers.publish("cat", "Four", days_ago(4))
     for blog in ["ann", "bob", "cat"] {
       write_file("feeds.json", settings_for([blog]))
       _ = digest()
     }
 
-    expect digest("catch-up 3") == "2 stories shelved, 2 waiting.\n"
-    expect digest("unshelve 2") == "1 story put back, 3 waiting.\n"
+    expect output_of("catch-up 3") == "2 stories shelved, 2 waiting.\n"
+    expect output_of("unshelve 2") == "1 story put back, 3 waiting.\n"
     output = digest()
     expect titles_in(output) == "Three, [revised] Last year, Four"
     expect notices_in(output) == shelving_notice(1)
@@ -1161,13 +1184,13 @@ test "catch-up goes by a story's day, and the next digest counts what's still on
 test "whatever fails in a feed's first run, each story is shown or shelved, and just once" {
   following([], () => {
     set_start_days("100", [("ann", none)])
-    list_entries("ann", [aged_post(2, "Recent", 1), aged_post(1, "Old", 200)])
+    Peers.list_entries("ann", [aged_post(2, "Recent", 1), aged_post(1, "Old", 200)])
     _ = simulate(() => run_command(""))
     wait(24h * 31)
     _ = digest()
     kept = kept_digests().join("")
     expect titles_in(kept) == "Recent" and kept.count("Shelved since the last digest: 1.") == 1
-    expect digest("shelf") == "1 2026-08-13 Old (ann) https://ann.example/1\n"
+    expect output_of("shelf") == "1 2026-08-13 Old (ann) https://ann.example/1\n"
   })
 }
 
@@ -1178,14 +1201,9 @@ fn is_skipped(arguments: Str = "--skip-empty") -> Bool {
   run_command(arguments) == CommandResult { exit_code: 0 } and kept_digests() == kept
 }
 
-const no_digest_yet = CommandResult {
-  exit_code: 1,
-  stderr: "morning-digest: there's no digest 1\n",
-}
-
 test "a first run with no news makes no digest" {
   following([], () => {
-    expect is_skipped() and run_command("show 1") == no_digest_yet
+    expect is_skipped() and run_command("show 1") == no_such_digest(1)
     expect digest() == "Morning digest 1, Monday 1 March 2027\nNothing new today.\n"
   })
 }
@@ -1200,10 +1218,9 @@ test "--skip-empty uses up no number, and has no effect on a command" {
     )
     write_file("digest-state/digests/2", second)
     expect is_skipped("--skip-empty --retry")
-    expect run_command("show 3")
-      == CommandResult { exit_code: 1, stderr: "morning-digest: there's no digest 3\n" }
-    expect digest("--skip-empty show 2") == second
-    expect digest("--skip-empty status") == "Feed  Asked  Next\n\n0 stories waiting.\n"
+    expect run_command("show 3") == no_such_digest(3)
+    expect output_of("--skip-empty show 2") == second
+    expect output_of("--skip-empty status") == "Feed  Asked  Next\n\n0 stories waiting.\n"
     for command in ["shelf", "catch-up", "unshelve 1"] {
       expect run_command("--skip-empty {command}") == run_command(command)
     }
@@ -1228,7 +1245,7 @@ test "--skip-empty hides no mistake in the settings, and no damaged or missing s
 test "a skipped run asks the feeds that are due and remembers their answers" {
   following(["ann"], () => {
     rye = article(1, "Rye", prose("a", 100))
-    list_entries("ann", [rye])
+    Peers.list_entries("ann", [rye])
     first = digest("--skip-empty")
     expect first.starts_with("Morning digest 1,") and titles_in(first) == "Rye"
     expect Peers.requests() == "ann:200"
@@ -1236,12 +1253,12 @@ test "a skipped run asks the feeds that are due and remembers their answers" {
 
     wait(24h)
     touched_up = article(2, "Rye", rye.text.replace("a50", "a05"))
-    list_entries("ann", [touched_up])
+    Peers.list_entries("ann", [touched_up])
     expect is_skipped() and Peers.requests() == "ann:200"
     expect is_skipped() and Peers.requests() == ""
 
     wait(24h)
-    list_entries("ann", [article(3, "My trip", prose("b", 100)), touched_up])
+    Peers.list_entries("ann", [article(3, "My trip", prose("b", 100)), touched_up])
     second = digest("--skip-empty")
     expect second.starts_with("Morning digest 2,") and titles_in(second) == "My trip"
   })
@@ -1274,9 +1291,9 @@ test "a revised story is news" {
 test "shelved stories aren't news until they're put back, and the next digest counts the rest" {
   following([], () => {
     set_start_days("7", [("ann", none)])
-    list_entries("ann", first_posts()[2..])
-    expect is_skipped() and digest("shelf").lines().size == 2
-    _ = digest("unshelve 2")
+    Peers.list_entries("ann", first_posts()[2..])
+    expect is_skipped() and output_of("shelf").lines().size == 2
+    _ = output_of("unshelve 2")
     output = digest("--skip-empty")
     expect titles_in(output) == "Eight" and notices_in(output) == shelving_notice(1)
   })
@@ -1285,12 +1302,9 @@ test "shelved stories aren't news until they're put back, and the next digest co
 test "--skip-empty doesn't keep the reader from hearing of a digest that may have been lost" {
   following(["ann"], () => {
     publish("ann", ["a"])
-    process = start_command("--skip-empty")
-    process.close_output()
-    expect process.wait_for_exit(1m) == 3
-    expect notices_in(digest("--skip-empty"))
-      == "Digest 1 may not have reached you. To read it, run: morning-digest show 1"
-    expect is_skipped() and titles_in(digest("show 1")) == "a"
+    lose_output("--skip-empty")
+    expect notices_in(digest("--skip-empty")) == lost_notice(1)
+    expect is_skipped() and titles_in(output_of("show 1")) == "a"
   })
 }
 
@@ -1303,14 +1317,14 @@ test "a feed that begins to fail makes one digest, and another if it fails anew"
     )
 
     for since in ["2027-03-01", "2027-03-10"] {
-      Peers.set_failure("ann", failure)
+      Peers.answer_with("ann", failure)
       expect notices_in(digest("--skip-empty")).contains("has been failing since {since}")
       expect is_skipped() and Peers.turns() == ["ann"]
       wait(48h)
       expect is_skipped() and Peers.turns() == ["ann"]
       wait(2h)
       expect is_skipped("--skip-empty --retry") and Peers.turns() == ["ann"]
-      Peers.set_failure("ann", none)
+      Peers.serve_posts("ann")
       wait(2h)
       expect is_skipped("--skip-empty --retry") and Peers.turns() == ["ann"]
       wait(24h * 7)
@@ -1321,19 +1335,19 @@ test "a feed that begins to fail makes one digest, and another if it fails anew"
 test "a feed that goes on failing is still in each digest, and --retry finds its news" {
   following(["ann", "zed"], () => {
     publish("zed", ["z"])
-    Peers.set_failure("zed", FakeResponse { status: 500 })
+    Peers.answer_with("zed", FakeResponse { status: 500 })
     _ = digest("--skip-empty")
     wait(24h)
     publish("ann", ["a"])
     expect notices_in(digest("--skip-empty")).contains("{address_of("zed")} has been failing")
-    Peers.set_failure("zed", none)
+    Peers.serve_posts("zed")
     expect is_skipped() and titles_in(digest("--skip-empty --retry")) == "z"
   })
 }
 
 test "a run that leaves a feed makes a digest to name it" {
   following(["a", "b", "c", "d"], () => {
-    for blog in ["a", "b", "c", "d"] { Peers.set_failure(blog, FakeResponse { status: 500 }) }
+    for blog in ["a", "b", "c", "d"] { Peers.answer_with(blog, FakeResponse { status: 500 }) }
     _ = digest()
     Peers.hang(["a", "b", "c"])
     expect notices_in(digest("--skip-empty --retry")).ends_with(left_notice("d"))
@@ -1343,7 +1357,7 @@ test "a run that leaves a feed makes a digest to name it" {
 
 test "a skipped run remembers a site's pause" {
   following(["ann", "bob"], () => {
-    Peers.set_failure("ann", FakeResponse { status: 500 })
+    Peers.answer_with("ann", FakeResponse { status: 500 })
     _ = digest()
     _ = Peers.requests()
     Peers.turn_away_once(3 * 24 * 3600)
@@ -1390,11 +1404,11 @@ fn stage(event: Event, serial: Int) {
     :edits(blog, is_substantial) => {
       Peers.extend_latest(blog.name, " " + prose("e{serial}w", if is_substantial { 20 } else { 1 }))
     }
-    :breaks(blog) => Peers.set_failure(blog.name, FakeResponse { status: 500 })
-    :mends(blog) => Peers.set_failure(blog.name, none)
-    :catch_up => expect digest("catch-up") == digest("--state plain catch-up")
-    :unshelve => if digest("shelf").cut(' ').0.to_int() is some(number) {
-      expect digest("unshelve {number}") == digest("--state plain unshelve {number}")
+    :breaks(blog) => Peers.answer_with(blog.name, FakeResponse { status: 500 })
+    :mends(blog) => Peers.serve_posts(blog.name)
+    :catch_up => expect output_of("catch-up") == output_of("--state plain catch-up")
+    :unshelve => if output_of("shelf").cut(' ').0.to_int() is some(number) {
+      expect output_of("unshelve {number}") == output_of("--state plain unshelve {number}")
     }
   }
 }
@@ -1438,7 +1452,7 @@ test "a reader who skips empty digests gets all that another does, numbered with
     }
 
     expect kept_digests() == received
-    expect digest("status") == digest("--state plain status")
+    expect output_of("status") == output_of("--state plain status")
   })
 }
 
@@ -1453,8 +1467,7 @@ test "whatever fails under --skip-empty, each story is printed or pointed to, an
     second = simulate(() => run_command("--skip-empty")).stdout
     wait(24h * 31)
     third = digest("--skip-empty")
-    is_missed = second.is_empty() and notices_in(third).contains("show 2")
-    outputs = [if is_missed { digest("show 2") } else { second }, third]
+    outputs = [as_received(2, second, third), third]
     expect titles_in(outputs.join("")) == if has_news { "b" } else { "" }
     expect is_skipped()
     for at, kept in kept_digests() { expect kept.starts_with("Morning digest {at + 1},") }
@@ -1476,7 +1489,7 @@ test "runs at once with --skip-empty show a story once, and use one number" {
 test "a skipped run takes turns with other commands" {
   with_earlier_state(() => {
     write_file("feeds.json", settings_for([]))
-    _ = digest("catch-up")
+    _ = output_of("catch-up")
     other = each("", "unshelve 2")
     scenarios.check_concurrent("--skip-empty", other, reads: ["status", "shelf", "show 3"])
   })
@@ -1498,16 +1511,15 @@ test "after a restore, later digests are kept, and the next one says so once" {
   following(["ann"], () => {
     for _ in 0..2 { _ = digest() }
     backup = back_up()
-    _ = Peers.requests()
-    expect titles_after_listing([article(1, "Rye", prose("a", 9))]) == "Rye"
-    expect titles_after_listing([]) == ""
+    expect only_titles_in(digest_after(24h, [article(1, "Rye", prose("a", 9))])) == "Rye"
+    expect only_titles_in(digest_after(24h, [])) == ""
     given = kept_digests()
     restore(backup)
     fifth = digest()
     expect fifth.starts_with("Morning digest 5,") and notices_in(fifth) == restored_notice(4)
     sixth = digest()
     expect sixth.starts_with("Morning digest 6,") and notices_in(sixth) == ""
-    expect [digest("show 3"), digest("show 4")] == given[2..]
+    expect [output_of("show 3"), output_of("show 4")] == given[2..]
   })
 }
 
@@ -1524,13 +1536,12 @@ test "every command works on an older state, whose notice waits for a digest" {
       write_file("digest-state/digests/{number}", "Copy {number}\n")
     }
 
-    expect digest("show {highest}") == "Copy {highest}\n"
+    expect output_of("show {highest}") == "Copy {highest}\n"
     expect is_skipped()
-    expect digest("catch-up") == "0 stories shelved, 0 waiting.\n"
-    expect digest("show 3") == "Copy 3\n"
-    expect run_command("show 5")
-      == CommandResult { exit_code: 1, stderr: "morning-digest: there's no digest 5\n" }
-    expect digest("status") == "Feed  Asked  Next\n\n0 stories waiting.\n"
+    expect output_of("catch-up") == "0 stories shelved, 0 waiting.\n"
+    expect output_of("show 3") == "Copy 3\n"
+    expect run_command("show 5") == no_such_digest(5)
+    expect output_of("status") == "Feed  Asked  Next\n\n0 stories waiting.\n"
     expect notices_in(digest()) == restored_notice(highest)
   })
 }
@@ -1562,13 +1573,11 @@ test "whichever backups are restored, every digest can be read again, and each l
           lost.clear()
         }
         :lose_output => {
-          process = start_command("")
-          process.close_output()
-          expect process.wait_for_exit(1m) == 3
-          given.push(digest("show {number}"))
+          lose_output()
+          given.push(output_of("show {number}"))
           lost.push(number)
         }
-        :catch_up => _ = digest("catch-up")
+        :catch_up => _ = output_of("catch-up")
         :back_up(slot) => backups[slot] = Backup { contents: back_up(), digests: known }
         :restore(slot) => {
           restore(backups[slot].contents)
@@ -1579,7 +1588,7 @@ test "whichever backups are restored, every digest can be read again, and each l
       if given.size == number { known = number }
     }
 
-    for at, text in given { expect digest("show {at + 1}") == text }
+    for at, text in given { expect output_of("show {at + 1}") == text }
   })
 }
 
@@ -1607,19 +1616,16 @@ test "a restore doesn't make a digest that was delivered seem lost" {
     backup = back_up()
     _ = digest()
     restore(backup)
-    process = start_command("")
-    process.close_output()
-    expect process.wait_for_exit(1m) == 3
-    expect notices_in(digest())
-      == "Digest 3 may not have reached you. To read it, run: morning-digest show 3"
+    lose_output()
+    expect notices_in(digest()) == lost_notice(3)
   })
 }
 
 test "digest 1 alone is still a fresh start once a command has saved a state" {
   following([], () => {
     write_file("digest-state/digests/1", "Nothing new today.\n")
-    _ = digest(each("status", "catch-up", "--skip-empty"))
-    expect run_command("show 1") == no_digest_yet
+    _ = output_of(each("status", "catch-up", "--skip-empty"))
+    expect run_command("show 1") == no_such_digest(1)
     expect digest() == "Morning digest 1, Monday 1 March 2027\nNothing new today.\n"
   })
 }
@@ -1642,13 +1648,13 @@ fn following_one_a_day(scene: fn()) {
 
 test "a text that was replaced while it waited comes back as revised, unlike one that was shown" {
   following_one_a_day(() => {
-    expect titles_in(digest_next_week([recall(recall_text), older_post()])) == "Older"
-    if each(false, true) { _ = digest("catch-up") }
-    second = digest_next_week([recall(placeholder)])
+    expect titles_in(digest_after(week, [recall(recall_text), older_post()])) == "Older"
+    if each(false, true) { _ = output_of("catch-up") }
+    second = digest_after(week, [recall(placeholder)])
     expect titles_in(second) == "Recall" and second.contains(placeholder)
-    third = digest_next_week([recall(recall_text)])
+    third = digest_after(week, [recall(recall_text)])
     expect titles_in(third) == "[revised] Recall" and third.contains("flour recall covers")
-    expect titles_in(digest_next_week([recall(placeholder)])) == ""
+    expect titles_in(digest_after(week, [recall(placeholder)])) == ""
   })
 }
 
@@ -1664,11 +1670,11 @@ fn episode(number: Int, text: Str) -> Entry {
 test "episodes that began with the same placeholder are each shown with their own notes" {
   following_one_a_day(() => {
     to_come = [2, 1].map(number => episode(number, "Show notes to come."))
-    expect titles_in(digest_next_week(to_come + [older_post()])) == "Older"
-    if each(false, true) { _ = digest("catch-up") }
+    expect titles_in(digest_after(week, to_come + [older_post()])) == "Older"
+    if each(false, true) { _ = output_of("catch-up") }
     notes: [Str] = ["Ann talks to a beekeeper about swarms.", "Bob visits a lighthouse in winter."]
     for at, text in notes {
-      output = digest_next_week([episode(2, notes[1]), episode(1, notes[0])])
+      output = digest_after(week, [episode(2, notes[1]), episode(1, notes[0])])
       expect titles_in(output) == "Episode {at + 1}" and output.contains(text)
     }
 
@@ -1678,21 +1684,21 @@ test "episodes that began with the same placeholder are each shown with their ow
 
 test "a waiting revision quotes its post as it has been corrected" {
   following_one_a_day(() => {
-    expect titles_in(digest_next_week([recall(recall_text)])) == "Recall"
+    expect titles_in(digest_after(week, [recall(recall_text)])) == "Recall"
     updated = "{recall_text} Update: throw away batch 1234 too."
-    expect titles_in(digest_next_week([recall(updated), older_post()])) == "Older"
+    expect titles_in(digest_after(week, [recall(updated), older_post()])) == "Older"
     corrected = [recall(updated.replace("1234", "1243"))]
     if each(false, true) {
-      _ = digest("catch-up")
-      listed = digest("shelf")
-      expect titles_in(digest_next_week(corrected)) == "" and digest("shelf") == listed
-      _ = digest("unshelve 1")
+      _ = output_of("catch-up")
+      listed = output_of("shelf")
+      expect titles_in(digest_after(week, corrected)) == "" and output_of("shelf") == listed
+      _ = output_of("unshelve 1")
     }
 
-    output = digest_next_week(corrected)
+    output = digest_after(week, corrected)
     expect titles_in(output) == "[revised] Recall"
     expect output.contains(`Added: "Update: throw away batch 1243 too"`)
-    expect titles_in(digest_next_week(corrected)) == ""
+    expect titles_in(digest_after(week, corrected)) == ""
   })
 }
 
@@ -1714,7 +1720,7 @@ test "a photo's description is its text, unless its content has words" {
     ]
 
     body = "<rss><channel>{photos.join("")}</channel></rss>"
-    Peers.set_failure("ann", FakeResponse { body })
+    Peers.answer_with("ann", FakeResponse { body })
     output = digest()
     expect output.lines()[1] == "3 new, 0 revised."
     expect output.lines().filter(line => line.starts_with("  ") and not line.contains("https"))
