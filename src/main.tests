@@ -1,6 +1,6 @@
 // These tests run the real main against two fake hosting sites, on a simulated disk, network and
 // clock. Each begins on Monday 1 March 2027, at 09:00 UTC.
-import json
+import json { Json }
 import tasks
 import time
 import web
@@ -10,6 +10,7 @@ import server/scenarios {
 }
 import ./feeds { Entry }
 import ./samples { prose }
+import ./topics { Topic }
 
 with scenarios
 
@@ -120,14 +121,36 @@ fn address_of(blog: Str) -> Text {
   "{peer_address(if blog == "zed" { "south" } else { "north" })}/{blog}"
 }
 
-fn settings_for(blogs: [Str]) -> Text {
-  lines = blogs.map(blog => json.object().put("url", address_of(blog)).finish())
-  json.object().raw_list("feeds", lines).put("stories_per_digest", 3).finish()
+// What's written to feeds.json. A field that's none is left out.
+data Settings is Json {
+  feeds: List<FeedSettings>,
+  topics: List<Topic>? = none,
+  stories_per_digest: Int? = none,
+  start_days: Int? = none,
 }
 
-fn following(blogs: [Str], scene: fn()) {
-  scenarios.run(main, autostart: false, files: [("feeds.json", settings_for(blogs))], scene)
+data FeedSettings { url: Text, topic: Text? = none, start_days: Int? = none }
+
+fn feed_of(blog: Str, topic: Text? = none, start_days: Int? = none) -> FeedSettings {
+  FeedSettings { url: address_of(blog), topic, start_days }
 }
+
+// Most tests have small digests, so that stories soon carry over.
+fn settings_for(blogs: [Str], stories_per_digest: Int = 3) -> Settings {
+  Settings { feeds: blogs.map(blog => feed_of(blog)), stories_per_digest }
+}
+
+fn write_settings(settings: Settings, path: Str = "feeds.json") {
+  write_file(path, json.encode(settings))
+}
+
+// Plays a scene on a machine that has these settings, and any variables, such as "TZ=EAST-12".
+fn with_settings(settings: Settings, variables: [Str] = [], scene: fn()) {
+  files: [(Str, [u8])] = [("feeds.json", json.encode(settings))]
+  scenarios.run(main, autostart: false, settings: variables, files: files, scene)
+}
+
+fn following(blogs: [Str], scene: fn()) { with_settings(settings_for(blogs), scene) }
 
 fn publish(blog: Str, titles: [Str]) {
   for title in titles {
@@ -202,13 +225,9 @@ fn only_titles_in(output: Str) -> Text {
 
 test "a whole digest, with topics from the settings" {
   following([], () => {
-    write_file(
-      "mine.json",
-      """
-        \{"feeds": [\{"url": "{address_of("ann")}", "topic": "Friends"}, \{"url": "{address_of("zed")}"}],
-         "topics": [\{"name": "Food", "keywords": ["rye"]}]}
-        """,
-    )
+    feeds: List<FeedSettings> = [feed_of("ann", topic: "Friends"), feed_of("zed")]
+    topics: List<Topic> = [Topic { name: "Food", keywords: ["rye"] }]
+    write_settings(Settings { feeds, topics }, "mine.json")
     publish("ann", ["Rye bread", "My trip"])
     publish("zed", ["Rye whiskey"])
     expect digest("--config mine.json --state kept") == """
@@ -309,8 +328,8 @@ test "a post that takes the id, link and date of one that has moved is new" {
 }
 
 test "a feed at an https address is asked" {
-  following([], () => {
-    write_file("feeds.json", settings_for(["ann"]).replace("http://", "https://"))
+  url = address_of("ann").replace("http://", "https://")
+  with_settings(Settings { feeds: [FeedSettings { url }] }, () => {
     expect output_of("status").contains("https://")
     publish("ann", ["a"])
     output = digest()
@@ -414,7 +433,7 @@ test "a feed that leaves the settings is mentioned once, and its waiting stories
   following(["ann"], () => {
     publish("ann", ["a", "b", "c", "d"])
     _ = digest()
-    write_file("feeds.json", settings_for([]))
+    write_settings(settings_for([]))
     output = digest()
     expect titles_in(output) == "d"
     expect notices_in(output)
@@ -706,8 +725,7 @@ test "each of several digests that couldn't be printed is mentioned" {
 }
 
 test "a feed is due again at midnight in the reader's time zone" {
-  files: [(Str, [u8])] = [("feeds.json", settings_for(["ann"]))]
-  scenarios.run(main, autostart: false, settings: ["TZ=EAST-12"], files: files, () => {
+  with_settings(settings_for(["ann"]), ["TZ=EAST-12"], () => {
     expect digest().starts_with("Morning digest 1, Monday 1 March")  // It's 21:00 there.
     wait(2h + 50m)
     _ = digest()
@@ -719,8 +737,7 @@ test "a feed is due again at midnight in the reader's time zone" {
 }
 
 test "a digest has thirty stories unless the settings say otherwise" {
-  following([], () => {
-    write_file("feeds.json", `{"feeds": [{"url": "` + address_of("ann") + `"}]}`)
+  with_settings(Settings { feeds: [feed_of("ann")] }, () => {
     for number in 0..32 { Peers.publish("ann", "p{number}", Clock.now()) }
     expect digest().lines()[1] == "30 new, 0 revised, 2 carried over."
   })
@@ -803,19 +820,21 @@ test "a missing state is refused beside a later digest, and another folder start
 }
 
 test "digest 1 alone is a fresh start, as after a first run that was cut short" {
-  following([], () => {
-    write_file("feeds.json", `{"feeds": [{"url": "https://ann.blogs.example/feed"}]}`)
-    write_file("digest-state/digests/1", "Nothing new today.\n")
-    expect output_of("status") == """
-      Feed                            Asked  Next
-      https://ann.blogs.example/feed  daily  at the next run
+  with_settings(
+    Settings { feeds: [FeedSettings { url: "https://ann.blogs.example/feed" }] },
+    () => {
+      write_file("digest-state/digests/1", "Nothing new today.\n")
+      expect output_of("status") == """
+        Feed                            Asked  Next
+        https://ann.blogs.example/feed  daily  at the next run
 
-      0 stories waiting.
+        0 stories waiting.
 
-      """
-    write_file("feeds.json", settings_for([]))
-    expect digest().starts_with("Morning digest 1,")
-  })
+        """
+      write_settings(settings_for([]))
+      expect digest().starts_with("Morning digest 1,")
+    },
+  )
 }
 
 test "without its state, no command touches the digests, and restoring it carries on" {
@@ -894,11 +913,13 @@ const earlier_state: List<Text> = [
 ]
 
 fn with_earlier_state(scene: fn()) {
-  following([], () => {
-    write_file("feeds.json", `{"feeds": [{"url": "https://ann.blogs.example/feed"}]}`)
-    write_file("digest-state/state.json", earlier_state.join(""))
-    scene()
-  })
+  with_settings(
+    Settings { feeds: [FeedSettings { url: "https://ann.blogs.example/feed" }] },
+    () => {
+      write_file("digest-state/state.json", earlier_state.join(""))
+      scene()
+    },
+  )
 }
 
 fn days_ago(days: Int) -> Moment { Clock.now() - 24h * days }
@@ -913,8 +934,7 @@ test "stories that an earlier program left waiting are only shelved when all are
 }
 
 test "catch-up counts days in the reader's time zone" {
-  files: [(Str, [u8])] = [("feeds.json", settings_for(["ann"]))]
-  scenarios.run(main, autostart: false, settings: ["TZ=EAST-12"], files: files, () => {
+  with_settings(settings_for(["ann"]), ["TZ=EAST-12"], () => {
     for title in ["a", "b", "c"] { Peers.publish("ann", title, days_ago(9)) }
     Peers.publish("ann", "d", first_day - 13h)  // That's 23:00 yesterday there.
     Peers.publish("ann", "e", first_day - 11h)
@@ -990,7 +1010,7 @@ test "the shelf's commands ask no feed, make no digest, and keep schedules and p
     lose_output()
     wait(24h)
     _ = Peers.requests()
-    write_file("feeds.json", settings_for(["ann"]))
+    write_settings(settings_for(["ann"]))
     schedules = output_of("status")
     for arguments in ["catch-up", "shelf", "unshelve 1"] { _ = output_of(arguments) }
     expect Peers.requests() == "" and kept_digests().size == 1 and output_of("status") == schedules
@@ -1025,7 +1045,7 @@ test "whatever fails, catch-up and unshelve move all of their stories or none" {
 
 test "two commands at once take turns with the shelf" {
   with_earlier_state(() => {
-    write_file("feeds.json", settings_for([]))
+    write_settings(settings_for([]))
     for arguments in ["catch-up", "unshelve 1"] { _ = output_of(arguments) }
     (first, second) = each(
       ("catch-up", "unshelve 2"),
@@ -1038,13 +1058,7 @@ test "two commands at once take turns with the shelf" {
   })
 }
 
-// Each blog may have its own start_days. All of them are given as JSON.
-fn set_start_days(at_top: Str?, blogs: [(Str, Str?)]) {
-  lines = blogs.map(((blog, own)) => "\{\"url\": \"{address_of(blog)}\"{start_days_field(own)}}")
-  write_file("feeds.json", "\{\"feeds\": [{lines.join(", ")}]{start_days_field(at_top)}}")
-}
-
-fn start_days_field(value: Str?) -> Text { value.map(days => ", \"start_days\": {days}") else "" }
+fn starting_a_week_back() -> Settings { Settings { feeds: [feed_of("ann")], start_days: 7 } }
 
 // It has no date unless it's given an age, in days before the first day.
 fn aged_post(id: Int, title: Str, age: Int?) -> Entry {
@@ -1063,20 +1077,13 @@ fn first_posts() -> List<Entry> {
   ]
 }
 
-// Returns the first digest, of a feed that lists `first_posts`.
-fn start_from_last_week() -> Text {
-  set_start_days("7", [("ann", none)])
-  Peers.list_entries("ann", first_posts())
-  digest()
-}
-
 fn shelving_notice(count: Int) -> Text {
   "Shelved since the last digest: {count}. To list the shelf, run: morning-digest shelf"
 }
 
 test "a new feed's old stories are shelved, and its later answers shelve nothing" {
-  following([], () => {
-    first = start_from_last_week()
+  with_settings(starting_a_week_back(), () => {
+    first = digest_after(0s, first_posts())
     expect titles_in(first) == "Week, Undated" and notices_in(first) == shelving_notice(2)
     shelf = """
       1 2027-01-30 Mnoth ago (ann) https://ann.example/1
@@ -1091,8 +1098,8 @@ test "a new feed's old stories are shelved, and its later answers shelve nothing
 }
 
 test "a shelved post is corrected on the shelf, and is new once it has grown" {
-  following([], () => {
-    _ = start_from_last_week()
+  with_settings(starting_a_week_back(), () => {
+    _ = digest_after(0s, first_posts())
     var posts = first_posts().map(post => Entry { ..post, id: "1{post.id}" })
     posts[2].link.add("0")
     posts[3].title = "Month ago"
@@ -1107,17 +1114,16 @@ test "a shelved post is corrected on the shelf, and is new once it has grown" {
 }
 
 test "a feed's own start_days wins, and a post that either of two feeds queues is shown once" {
-  following([], () => {
-    blogs: List<(Str, Str?)> = [("ann", none), ("zed", "100")]
-    set_start_days("7", each(blogs, blogs.reversed()))
+  feeds: List<FeedSettings> = [feed_of("ann"), feed_of("zed", start_days: 100)]
+  with_settings(Settings { feeds: each(feeds, feeds.reversed()), start_days: 7 }, () => {
     for blog in ["ann", "zed"] { Peers.list_entries(blog, [aged_post(1, "Shared", 30)]) }
     expect titles_in(digest()) == "Shared" and output_of("shelf") == "The shelf is empty.\n"
   })
 }
 
 test "a feed's own start_days may be shorter, or be the only one" {
-  following([], () => {
-    set_start_days(each(none, some("100")), [("ann", "0"), ("zed", none)])
+  feeds: List<FeedSettings> = [feed_of("ann", start_days: 0), feed_of("zed")]
+  with_settings(Settings { feeds, start_days: each(none, some(100)) }, () => {
     for blog in ["ann", "zed"] { Peers.publish(blog, blog, days_ago(1)) }
     expect titles_in(digest()) == "zed"
     expect output_of("shelf") == "1 2027-02-28 ann (ann) https://ann.example/0\n"
@@ -1125,8 +1131,7 @@ test "a feed's own start_days may be shorter, or be the only one" {
 }
 
 test "a feed that fails at first has its old stories shelved when it works" {
-  following([], () => {
-    set_start_days("7", [("ann", none)])
+  with_settings(starting_a_week_back(), () => {
     Peers.answer_with("ann", FakeResponse { status: 500 })
     _ = digest()
     expect titles_in(digest_after(week, first_posts())) == "Undated"
@@ -1135,10 +1140,11 @@ test "a feed that fails at first has its old stories shelved when it works" {
 }
 
 test "a feed that an earlier program has read shelves nothing when start_days is added" {
-  following([], () => {
+  with_settings(starting_a_week_back(), () => {
     saved = earlier_state.join("").replace("https://ann.blogs.example/feed", address_of("ann"))
     write_file("digest-state/state.json", saved)
-    expect titles_in(start_from_last_week()).ends_with("Untitled, Mnoth ago, Eight, Week, Undated")
+    output = digest_after(0s, first_posts())
+    expect titles_in(output).ends_with("Untitled, Mnoth ago, Eight, Week, Undated")
     expect output_of("shelf") == "The shelf is empty.\n"
   })
 }
@@ -1147,7 +1153,8 @@ test "start_days has to be a whole number from 0" {
   following([], () => {
     value = each("-1", "1.5", `"7"`, "null", "true")
     (at_top, own) = each((value, "7"), ("7", value))
-    set_start_days(at_top, [("ann", own)])
+    feed = "\{\"url\": \"{address_of("ann")}\", \"start_days\": {own}}"
+    write_file("feeds.json", "\{\"feeds\": [{feed}], \"start_days\": {at_top}}")
     run = run_command("")
     expect run.exit_code == 2 and run.stderr.contains("start_days") and Peers.requests() == ""
   })
@@ -1157,7 +1164,7 @@ test "catch-up goes by a story's day, and the next digest counts what's still on
   following(["ann", "bob", "cat"], () => {
     last_year = aged_post(1, "Last year", 365)
     Peers.list_entries("bob", [last_year])
-    write_file("feeds.json", settings_for(["bob"]))
+    write_settings(settings_for(["bob"]))
     _ = digest()
     wait(24h * 7)
 
@@ -1168,7 +1175,7 @@ test "catch-up goes by a story's day, and the next digest counts what's still on
     Peers.list_entries("bob", [Entry { ..last_year, text: "{last_year.text} {prose("more", 25)}" }])
     Peers.publish("cat", "Four", days_ago(4))
     for blog in ["ann", "bob", "cat"] {
-      write_file("feeds.json", settings_for([blog]))
+      write_settings(settings_for([blog]))
       _ = digest()
     }
 
@@ -1182,8 +1189,7 @@ test "catch-up goes by a story's day, and the next digest counts what's still on
 }
 
 test "whatever fails in a feed's first run, each story is shown or shelved, and just once" {
-  following([], () => {
-    set_start_days("100", [("ann", none)])
+  with_settings(Settings { feeds: [feed_of("ann")], start_days: 100 }, () => {
     Peers.list_entries("ann", [aged_post(2, "Recent", 1), aged_post(1, "Old", 200)])
     _ = simulate(() => run_command(""))
     wait(24h * 31)
@@ -1235,7 +1241,7 @@ test "--skip-empty hides no mistake in the settings, and no damaged or missing s
     damaged = run_command("--skip-empty")
     expect damaged.exit_code == 1 and damaged.stderr.contains("damaged")
     expect damaged == run_command("") and read_file("digest-state/state.json") == `{"known":`
-    set_start_days("-1", [])
+    write_settings(Settings { feeds: [], start_days: -1 })
     mistaken = run_command("--skip-empty")
     expect mistaken.exit_code == 2 and mistaken.stderr.contains("start_days")
     expect mistaken == run_command("")
@@ -1265,8 +1271,7 @@ test "a skipped run asks the feeds that are due and remembers their answers" {
 }
 
 test "a story that's carried over is news" {
-  following([], () => {
-    write_file("feeds.json", settings_for(["ann"]).replace(":3}", ":1}"))
+  with_settings(settings_for(["ann"], stories_per_digest: 1), () => {
     publish("ann", ["a", "b"])
     for at, title in ["a", "b"] {
       output = digest("--skip-empty")
@@ -1289,8 +1294,7 @@ test "a revised story is news" {
 }
 
 test "shelved stories aren't news until they're put back, and the next digest counts the rest" {
-  following([], () => {
-    set_start_days("7", [("ann", none)])
+  with_settings(starting_a_week_back(), () => {
     Peers.list_entries("ann", first_posts()[2..])
     expect is_skipped() and output_of("shelf").lines().size == 2
     _ = output_of("unshelve 2")
@@ -1373,7 +1377,7 @@ test "a feed that leaves the settings during skipped runs is mentioned once, unl
     expect is_skipped()
     changes: List<List<Str>> = [[], ["ann", "bob"], ["ann"], ["ann"]]
     for blogs in changes {
-      write_file("feeds.json", settings_for(blogs))
+      write_settings(settings_for(blogs))
       expect is_skipped()
     }
 
@@ -1488,7 +1492,7 @@ test "runs at once with --skip-empty show a story once, and use one number" {
 
 test "a skipped run takes turns with other commands" {
   with_earlier_state(() => {
-    write_file("feeds.json", settings_for([]))
+    write_settings(settings_for([]))
     _ = output_of("catch-up")
     other = each("", "unshelve 2")
     scenarios.check_concurrent("--skip-empty", other, reads: ["status", "shelf", "show 3"])
@@ -1639,15 +1643,8 @@ fn recall(text: Str) -> Entry { article(1, "Recall", text) }
 
 fn older_post() -> Entry { aged_post(9, "Older", 1) }
 
-fn following_one_a_day(scene: fn()) {
-  following([], () => {
-    write_file("feeds.json", settings_for(["ann"]).replace(":3}", ":1}"))
-    scene()
-  })
-}
-
 test "a text that was replaced while it waited comes back as revised, unlike one that was shown" {
-  following_one_a_day(() => {
+  with_settings(settings_for(["ann"], stories_per_digest: 1), () => {
     expect titles_in(digest_after(week, [recall(recall_text), older_post()])) == "Older"
     if each(false, true) { _ = output_of("catch-up") }
     second = digest_after(week, [recall(placeholder)])
@@ -1668,7 +1665,7 @@ fn episode(number: Int, text: Str) -> Entry {
 }
 
 test "episodes that began with the same placeholder are each shown with their own notes" {
-  following_one_a_day(() => {
+  with_settings(settings_for(["ann"], stories_per_digest: 1), () => {
     to_come = [2, 1].map(number => episode(number, "Show notes to come."))
     expect titles_in(digest_after(week, to_come + [older_post()])) == "Older"
     if each(false, true) { _ = output_of("catch-up") }
@@ -1683,7 +1680,7 @@ test "episodes that began with the same placeholder are each shown with their ow
 }
 
 test "a waiting revision quotes its post as it has been corrected" {
-  following_one_a_day(() => {
+  with_settings(settings_for(["ann"], stories_per_digest: 1), () => {
     expect titles_in(digest_after(week, [recall(recall_text)])) == "Recall"
     updated = "{recall_text} Update: throw away batch 1234 too."
     expect titles_in(digest_after(week, [recall(updated), older_post()])) == "Older"
