@@ -1,212 +1,74 @@
-// These tests run the real main against two fake hosting sites, on a simulated disk, network and
-// clock. Each begins on Monday 1 March 2027, at 09:00 UTC.
+// What the scenes in scenes/ share. Each runs the real main against two fake hosting sites, on a
+// simulated disk, network and clock, and begins on Monday 1 March 2027, at 09:00 UTC.
 import json { Json }
 import tasks
 import time
 import web
 import server/scenarios {
-  CommandResult, FakeResponse, PeerRequest, Peers, peer_address, read_file, remove_file,
-  run_command, start_command, wait, write_file,
+  CommandResult, FakeResponse, Peers, read_file, remove_file, run_command, start_command, wait,
+  write_file,
 }
 import ./feeds { Entry }
 import ./samples { prose }
 import ./topics { Topic }
+import ./scenes/fake_sites { Sites, address_of, publish }
+import ./scenes/posts { aged_post, article, days_ago, first_day, first_posts }
+import ./scenes/saved_states { earlier_state, state_after_two_digests, with_earlier_state }
 
 with scenarios
+with Peers = Sites.new()
 
-const first_day = time.Date { year: 2027, month: 3, day: 1 }.start_of_day()
-
-// ## The hosting sites
-
-data Post { title: Text, text: Text, published: Moment }
-
-data Blog {
-  posts: List<Post> = [],  // the newest first
-  version: Int = 0,
-  fixed_response: FakeResponse? = none,  // sent in place of its posts
-}
-
-// `log` has the blog's name and the status for each request.
-shared type Sites {
-  blogs: Map<Text, Blog> = Map(),
-  log: List<Text> = [],
-  next_responses: List<FakeResponse> = [],  // these go first, whichever blog is asked for
-}
-
-Sites is Peers {
-  fn respond(edit self, request: PeerRequest) -> FakeResponse {
-    name = request.route[1]
-    response = @next_responses.pop() else serve(@blogs.get(name) else Blog {}, name, request)
-    @log.push("{name}:{response.status}")
-    response
-  }
-}
-
-// Entries are numbered from the top, so each new post changes the id and link of all the others.
-fn serve(blog: Blog, name: Str, request: PeerRequest) -> FakeResponse {
-  if blog.fixed_response is some(response) { return response }
-  etag = "\"{blog.version}\""
-  if request.header("if-none-match") == etag { return FakeResponse { status: 304 } }
-
-  entries = List.filled_by(blog.posts.size, at => {
-    Post { title, text, published } = blog.posts[at]
-    Entry { id: "{at}", link: "https://{name}.example/{at}", title, text, published }
-  })
-
-  FakeResponse { headers: [("etag", etag)], body: rss(name, entries) }
-}
-
-fn rss(name: Str, entries: [Entry]) -> Text {
-  var body = "<rss><channel><title>{name}</title>"
-  for entry in entries {
-    body.add("<item><guid>{entry.id}</guid><link>{entry.link}</link>")
-    body.add("<title>{entry.title}</title><description>{entry.text}</description>")
-    if entry.published is some(date) { body.add("<pubDate>{time.format_http(date)}</pubDate>") }
-    body.add("</item>")
-  }
-
-  body + "</channel></rss>"
-}
-
-fn Sites.publish(edit self, name: Str, title: Str, published: Moment) {
-  edit blog = @blogs.get_or_insert(name, Blog {})
-  blog.posts.insert(0, Post { title, text: "About {title}.", published })
-  blog.version += 1
-}
-
-fn Sites.extend_latest(edit self, name: Str, words: Str) {
-  edit blog = @blogs.get_or_insert(name, Blog {})
-  blog.posts[0].text.add(words)
-  blog.version += 1
-}
-
-// The blog gives this response, good or bad, to every request until `serve_posts`.
-fn Sites.answer_with(edit self, name: Str, response: FakeResponse) {
-  @blogs.get_or_insert(name, Blog {}).fixed_response = response
-}
-
-// The blog goes back to listing what it has published.
-fn Sites.serve_posts(edit self, name: Str) {
-  @blogs.get_or_insert(name, Blog {}).fixed_response = none
-}
-
-// The blog lists just these entries, with their own ids and links.
-fn Sites.list_entries(edit self, name: Str, entries: [Entry]) {
-  @answer_with(name, FakeResponse { body: rss(name, entries) })
-}
-
-fn Sites.hang(edit self, names: [Str]) {
-  for name in names {
-    @answer_with(name, FakeResponse { body: "<feed/>", delay_ms: 40_000 })
-  }
-}
-
-fn Sites.turn_away_once(edit self, seconds: Int) {
-  @next_responses.push(FakeResponse { status: 429, headers: [("retry-after", "{seconds}")] })
-}
-
-// Returns the requests since the last call, sorted.
-fn Sites.requests(edit self) -> Text { replace(edit @log, []).sorted().join(" ") }
-
-// Like `requests`, but returns just the blogs' names, in the order in which they were asked.
-fn Sites.turns(edit self) -> List<Text> {
-  replace(edit @log, []).map(line => Text(line.cut(':').0))
-}
-
-with Peers = Sites {}
-
-// ## Running the tool
-
-fn address_of(blog: Str) -> Text {
-  "{peer_address(if blog == "zed" { "south" } else { "north" })}/{blog}"
-}
+// ## Settings
 
 // What's written to feeds.json. A field that's none is left out.
-data Settings is Json {
+pub data Settings is Json {
   feeds: List<FeedSettings>,
   topics: List<Topic>? = none,
   stories_per_digest: Int? = none,
   start_days: Int? = none,
 }
 
-data FeedSettings { url: Text, topic: Text? = none, start_days: Int? = none }
+pub data FeedSettings { url: Text, topic: Text? = none, start_days: Int? = none }
 
-fn feed_of(blog: Str, topic: Text? = none, start_days: Int? = none) -> FeedSettings {
+pub fn feed_of(blog: Str, topic: Text? = none, start_days: Int? = none) -> FeedSettings {
   FeedSettings { url: address_of(blog), topic, start_days }
 }
 
 // Most tests have small digests, so that stories soon carry over.
-fn settings_for(blogs: [Str], stories_per_digest: Int = 3) -> Settings {
+pub fn settings_for(blogs: [Str], stories_per_digest: Int = 3) -> Settings {
   Settings { feeds: blogs.map(blog => feed_of(blog)), stories_per_digest }
 }
 
-fn write_settings(settings: Settings, path: Str = "feeds.json") {
+pub fn starting_a_week_back() -> Settings { Settings { feeds: [feed_of("ann")], start_days: 7 } }
+
+pub fn write_settings(settings: Settings, path: Str = "feeds.json") {
   write_file(path, json.encode(settings))
 }
 
 // Plays a scene on a machine that has these settings, and any variables, such as "TZ=EAST-12".
-fn with_settings(settings: Settings, variables: [Str] = [], scene: fn()) {
+pub fn with_settings(settings: Settings, variables: [Str] = [], scene: fn()) {
   files: [(Str, [u8])] = [("feeds.json", json.encode(settings))]
   scenarios.run(main, autostart: false, settings: variables, files: files, scene)
 }
 
-fn following(blogs: [Str], scene: fn()) { with_settings(settings_for(blogs), scene) }
+pub fn following(blogs: [Str], scene: fn()) { with_settings(settings_for(blogs), scene) }
 
-fn publish(blog: Str, titles: [Str]) {
-  for title in titles {
-    Peers.publish(blog, title, Clock.now())
-    wait(1s)
-  }
-}
+// ## Running commands
 
 // Runs any command, which has to succeed, and returns what it prints.
-fn output_of(arguments: Str) -> Text {
+pub fn output_of(arguments: Str) -> Text {
   run = run_command(arguments)
   expect run.exit_code == 0 and run.stderr == ""
   run.stdout
 }
 
 // Does a morning's run, and returns the digest.
-fn digest(options: Str = "") -> Text { output_of(options) }
+pub fn digest(options: Str = "") -> Text { output_of(options) }
 
-// Does a run whose digest can't be printed.
-fn lose_output(options: Str = "") {
-  process = start_command(options)
-  process.close_output()
-  expect process.wait_for_exit(1m) == 3
-}
-
-// What the reader gets of digest `number`, which `printed` may or may not have brought them. If it
-// didn't, they run `show` when a notice in the next digest tells them to.
-fn as_received(number: Int, printed: Str, next_digest: Str) -> Text {
-  is_missed = printed.is_empty() and notices_in(next_digest).contains("show {number}")
-  if is_missed { output_of("show {number}") } else { printed }
-}
-
-fn lost_notice(number: Int) -> Text {
-  "Digest {number} may not have reached you. To read it, run: morning-digest show {number}"
-}
-
-fn no_such_digest(number: Int) -> CommandResult {
-  CommandResult { exit_code: 1, stderr: "morning-digest: there's no digest {number}\n" }
-}
-
-fn titles_in(output: Str) -> Text {
-  output.lines()
-    .filter_map(line => line.strip_prefix("* "))
-    .map(line => line.cut_text(" (").0)
-    .join(", ")
-}
-
-// Returns the notices as one line.
-fn notices_in(output: Str) -> Text {
-  (output.cut_text("=======\n\n! ").1 else "").words().list().join(" ")
-}
-
-const week = 24h * 7
+pub const week = 24h * 7
 
 // Returns the digest after this long, when Ann's feed is asked and lists just these entries.
-fn digest_after(delay: Duration, entries: [Entry]) -> Text {
+pub fn digest_after(delay: Duration, entries: [Entry]) -> Text {
   Peers.list_entries("ann", entries)
   wait(delay)
   _ = Peers.requests()
@@ -215,11 +77,78 @@ fn digest_after(delay: Duration, entries: [Entry]) -> Text {
   output
 }
 
+// Does a run whose digest can't be printed.
+pub fn lose_output(options: Str = "") {
+  process = start_command(options)
+  process.close_output()
+  expect process.wait_for_exit(1m) == 3
+}
+
+pub fn is_skipped(arguments: Str = "--skip-empty") -> Bool {
+  kept = kept_digests()
+  run_command(arguments) == CommandResult { exit_code: 0 } and kept_digests() == kept
+}
+
+// ## Reading what they print
+
+pub fn titles_in(output: Str) -> Text {
+  output.lines()
+    .filter_map(line => line.strip_prefix("* "))
+    .map(line => line.cut_text(" (").0)
+    .join(", ")
+}
+
 // Like `titles_in`, for a digest that mustn't have any notices.
-fn only_titles_in(output: Str) -> Text {
+pub fn only_titles_in(output: Str) -> Text {
   expect notices_in(output) == ""
   titles_in(output)
 }
+
+// Returns the notices as one line.
+pub fn notices_in(output: Str) -> Text {
+  (output.cut_text("=======\n\n! ").1 else "").words().list().join(" ")
+}
+
+// What the reader gets of digest `number`, which `printed` may or may not have brought them. If it
+// didn't, they run `show` when a notice in the next digest tells them to.
+pub fn as_received(number: Int, printed: Str, next_digest: Str) -> Text {
+  is_missed = printed.is_empty() and notices_in(next_digest).contains("show {number}")
+  if is_missed { output_of("show {number}") } else { printed }
+}
+
+pub fn lost_notice(number: Int) -> Text {
+  "Digest {number} may not have reached you. To read it, run: morning-digest show {number}"
+}
+
+pub fn left_notice(blog: Str) -> Text {
+  "{address_of(blog)} wasn't asked, because its site isn't answering."
+}
+
+pub fn shelving_notice(count: Int) -> Text {
+  "Shelved since the last digest: {count}. To list the shelf, run: morning-digest shelf"
+}
+
+pub fn no_such_digest(number: Int) -> CommandResult {
+  CommandResult { exit_code: 1, stderr: "morning-digest: there's no digest {number}\n" }
+}
+
+pub const refused_for_missing_state = CommandResult {
+  exit_code: 1,
+  stderr: "morning-digest: state.json is missing, but its folder has earlier digests. "
+    + "Restore it, or move the folder away to start afresh\n",
+}
+
+// ## The state's folder
+
+pub fn kept_digests() -> List<Text> {
+  List.filled_by(12, number => read_file("digest-state/digests/{number}")).filter_map(text => text)
+}
+
+pub fn back_up() -> Text {
+  read_file("digest-state/state.json") else panic("a run saves its state")
+}
+
+pub fn restore(backup: Str) { write_file("digest-state/state.json", backup) }
 
 // ## Tests
 
@@ -297,11 +226,6 @@ test "a forecast that keeps its id or its date is only touched up" {
     (id, day) = each((1, 2), (2, 1))
     expect only_titles_in(digest_after(24h, [forecast(id, day, degrees: 15)])) == ""
   })
-}
-
-// These all have one date, and the number is in both the id and the link.
-fn article(number: Int, title: Str, text: Str = "") -> Entry {
-  Entry { id: "{number}", link: "https://ann.example/{number}", title, text, published: first_day }
 }
 
 test "a post with no body doesn't come back when its title is corrected" {
@@ -550,10 +474,6 @@ test "a feed that hangs is given up after thirty seconds, and reported" {
   })
 }
 
-fn left_notice(blog: Str) -> Text {
-  "{address_of(blog)} wasn't asked, because its site isn't answering."
-}
-
 test "a site is left after three requests run out of time, and its other feeds go first next time" {
   following(["a", "b", "c", "d", "e", "zed"], () => {
     for blog in ["d", "e", "zed"] { publish(blog, [blog]) }
@@ -799,12 +719,6 @@ test "a damaged state is left alone" {
   })
 }
 
-const refused_for_missing_state = CommandResult {
-  exit_code: 1,
-  stderr: "morning-digest: state.json is missing, but its folder has earlier digests. "
-    + "Restore it, or move the folder away to start afresh\n",
-}
-
 test "a missing state is refused beside a later digest, and another folder starts afresh" {
   following([], () => {
     for path in ["digest-state/digests/1", "digest-state/digests/2", "kept/digests/17"] {
@@ -867,62 +781,6 @@ test "whatever else fails, a missing state costs no digest" {
     expect kept_digests() == outputs
   })
 }
-
-fn kept_digests() -> List<Text> {
-  List.filled_by(12, number => read_file("digest-state/digests/{number}")).filter_map(text => text)
-}
-
-// ## The shelf
-
-// The program saved this before it had a shelf. Three stories are waiting.
-const earlier_state: List<Text> = [
-  `{"known":{"https://ann.blogs.example/feed":{"name":"Ann's Kitchen",`,
-  `"validators":{"etag":"\"65399ae325026e9e1be26047937d3207\""},`,
-  `"schedule":{"last_asked":"2026-12-28","pace":7,"wait":7,`,
-  `"posting_days":["2026-11-10","2026-11-11","2026-11-13","2026-11-14"]},`,
-  `"past":{"records":[`,
-  `{"id":"4","link":"","title":"","published":"2026-11-14T12:00:00.000Z",`,
-  `"latest":"bead8b66952438727a45527ea1ab9254","reported":"bead8b66952438727a45527ea1ab9254",`,
-  `"reported_wording":"The oven is mended."},`,
-  `{"id":"3","link":"https://ann.blogs.example/rye","title":"Rye bread","published":"2026-11-13T12:00:00.000Z",`,
-  `"latest":"31d0a58980a93d2558cccd1a97f2a546","reported":"31d0a58980a93d2558cccd1a97f2a546",`,
-  `"reported_wording":"Start the night before."},`,
-  `{"id":"1","link":"https://ann.blogs.example/sourdough","title":"Sourdough","published":"2026-11-11T12:00:00.000Z",`,
-  `"latest":"3b52efd1003bb17456eb91dbe95ef99c","reported":"3b52efd1003bb17456eb91dbe95ef99c",`,
-  `"reported_wording":"Feed the starter and wait. Update: bake it for ten minutes longer."},`,
-  `{"id":"2","link":"https://ann.blogs.example/oatcakes","title":"Oatcakes","published":"2026-11-10T12:00:00.000Z",`,
-  `"latest":"7fd39d95eb46c40c291f30aebc19afe6","reported":"7fd39d95eb46c40c291f30aebc19afe6",`,
-  `"reported_wording":"Roll them thin."}],`,
-  `"longest_listing":4}}},`,
-  `"followed":["https://ann.blogs.example/feed"],"unfollowed":[],"paused_until":{},"left_since":{},`,
-  `"queue":{"waiting":[`,
-  `{"fingerprint":"3b52efd1003bb17456eb91dbe95ef99c","title":"Sourdough",`,
-  `"link":"https://ann.blogs.example/sourdough","source":"Ann's Kitchen",`,
-  `"topic":"Other","excerpt":"Feed the starter and wait. Update: bake it for ten minutes longer.",`,
-  `"revision":{"added":"Update: bake it for ten minutes longer"}},`,
-  `{"fingerprint":"31d0a58980a93d2558cccd1a97f2a546","title":"Rye bread",`,
-  `"link":"https://ann.blogs.example/rye","source":"Ann's Kitchen",`,
-  `"topic":"Other","excerpt":"Start the night before."},`,
-  `{"fingerprint":"bead8b66952438727a45527ea1ab9254","title":"","link":"","source":"Ann's Kitchen",`,
-  `"topic":"Other","excerpt":"The oven is mended."}],`,
-  `"tickets":{"8acc7214b83996ae34ec35aee4a224bc":0,"7fd39d95eb46c40c291f30aebc19afe6":1,`,
-  `"3b52efd1003bb17456eb91dbe95ef99c":2,"31d0a58980a93d2558cccd1a97f2a546":3,`,
-  `"bead8b66952438727a45527ea1ab9254":4},`,
-  `"called":2},`,
-  `"digests_made":2,"last_delivered":2}`,
-]
-
-fn with_earlier_state(scene: fn()) {
-  with_settings(
-    Settings { feeds: [FeedSettings { url: "https://ann.blogs.example/feed" }] },
-    () => {
-      write_file("digest-state/state.json", earlier_state.join(""))
-      scene()
-    },
-  )
-}
-
-fn days_ago(days: Int) -> Moment { Clock.now() - 24h * days }
 
 test "stories that an earlier program left waiting are only shelved when all are" {
   with_earlier_state(() => {
@@ -1058,29 +916,6 @@ test "two commands at once take turns with the shelf" {
   })
 }
 
-fn starting_a_week_back() -> Settings { Settings { feeds: [feed_of("ann")], start_days: 7 } }
-
-// It has no date unless it's given an age, in days before the first day.
-fn aged_post(id: Int, title: Str, age: Int?) -> Entry {
-  Entry {
-    ..article(id, title, prose("p{title.size}w", 100)),
-    published: age.map(days => first_day - 24h * days),
-  }
-}
-
-fn first_posts() -> List<Entry> {
-  [
-    aged_post(4, "Undated", none),
-    aged_post(3, "Week", 7),
-    aged_post(2, "Eight", 8),
-    aged_post(1, "Mnoth ago", 30),
-  ]
-}
-
-fn shelving_notice(count: Int) -> Text {
-  "Shelved since the last digest: {count}. To list the shelf, run: morning-digest shelf"
-}
-
 test "a new feed's old stories are shelved, and its later answers shelve nothing" {
   with_settings(starting_a_week_back(), () => {
     first = digest_after(0s, first_posts())
@@ -1198,13 +1033,6 @@ test "whatever fails in a feed's first run, each story is shown or shelved, and 
     expect titles_in(kept) == "Recent" and kept.count("Shelved since the last digest: 1.") == 1
     expect output_of("shelf") == "1 2026-08-13 Old (ann) https://ann.example/1\n"
   })
-}
-
-// ## Skipping empty digests
-
-fn is_skipped(arguments: Str = "--skip-empty") -> Bool {
-  kept = kept_digests()
-  run_command(arguments) == CommandResult { exit_code: 0 } and kept_digests() == kept
 }
 
 test "a first run with no news makes no digest" {
@@ -1499,14 +1327,6 @@ test "a skipped run takes turns with other commands" {
   })
 }
 
-// ## Restoring an older state
-
-fn back_up() -> Text {
-  read_file("digest-state/state.json") else panic("a run saves its state")
-}
-
-fn restore(backup: Str) { write_file("digest-state/state.json", backup) }
-
 fn restored_notice(highest: Int) -> Text {
   "state.json was older than digest {highest}, so some stories may be repeated."
 }
@@ -1526,11 +1346,6 @@ test "after a restore, later digests are kept, and the next one says so once" {
     expect [output_of("show 3"), output_of("show 4")] == given[2..]
   })
 }
-
-const state_after_two_digests = `{"known":{},"followed":[],"unfollowed":[],"paused_until":{},`
-  + `"left_since":{},"queue":{"waiting":[],"tickets":{},"called":0,`
-  + `"shelf":{"bundles":[],"numbers":{},"last_number":0}},`
-  + `"digests_made":2,"last_delivered":2,"last_shelving_told":0}`
 
 test "every command works on an older state, whose notice waits for a digest" {
   following([], () => {
@@ -1634,9 +1449,8 @@ test "digest 1 alone is still a fresh start once a command has saved a state" {
   })
 }
 
-// ## Edits to a story that hasn't been read
-
 const recall_text = "The flour recall covers one batch."
+
 const placeholder = "This post is being updated, please check back later."
 
 fn recall(text: Str) -> Entry { article(1, "Recall", text) }
@@ -1698,8 +1512,6 @@ test "a waiting revision quotes its post as it has been corrected" {
     expect titles_in(digest_after(week, corrected)) == ""
   })
 }
-
-// ## Photo blogs
 
 fn photo(number: Int, description: Str, content: Str) -> Text {
   "<item><guid>{number}</guid><link>https://ann.example/photo</link>"
