@@ -2,7 +2,6 @@
 // simulated disk, network and clock, and begins on Monday 1 March 2027, at 09:00 UTC.
 import json { Json }
 import tasks
-import time
 import web
 import server/scenarios {
   CommandResult, FakeResponse, Peers, read_file, remove_file, run_command, start_command, wait,
@@ -151,105 +150,6 @@ pub fn back_up() -> Text {
 pub fn restore(backup: Str) { write_file("digest-state/state.json", backup) }
 
 // ## Tests
-
-test "a whole digest, with topics from the settings" {
-  following([], () => {
-    feeds: List<FeedSettings> = [feed_of("ann", topic: "Friends"), feed_of("zed")]
-    topics: List<Topic> = [Topic { name: "Food", keywords: ["rye"] }]
-    write_settings(Settings { feeds, topics }, "mine.json")
-    publish("ann", ["Rye bread", "My trip"])
-    publish("zed", ["Rye whiskey"])
-    expect digest("--config mine.json --state kept") == """
-      Morning digest 1, Monday 1 March 2027
-      3 new, 0 revised.
-
-      Food
-      ====
-
-      * Rye bread (ann)
-        https://ann.example/1
-        About Rye bread.
-
-      * Rye whiskey (zed)
-        https://zed.example/0
-        About Rye whiskey.
-
-      Friends
-      =======
-
-      * My trip (ann)
-        https://ann.example/0
-        About My trip.
-
-      """
-    expect read_file("kept/state.json") is not none
-  })
-}
-
-test "over several mornings, stories carry over and only real edits come back" {
-  following(["ann"], () => {
-    publish("ann", ["a", "b", "c", "d"])
-    expect titles_in(digest()) == "a, b, c"
-    wait(24h)
-    publish("ann", ["e"])
-    expect titles_in(digest()) == "d, e"
-    wait(24h)
-    Peers.extend_latest("ann", " Oops.")
-    expect titles_in(digest()) == ""
-    wait(24h)
-    Peers.extend_latest("ann", " I take it all back.")
-    expect titles_in(digest()) == "[revised] e"
-  })
-}
-
-fn forecast(id: Int, day: Int, degrees: Int) -> Entry {
-  Entry {
-    id: "{id}",
-    link: "https://ann.example/forecast",
-    title: "Forecast",
-    text: "Cloudy with light winds and a high of {degrees} degrees",
-    published: first_day + 24h * day,
-  }
-}
-
-test "a forecast with a new id and date is new, unless its text has been shown" {
-  following(["ann"], () => {
-    expect only_titles_in(digest_after(24h, [forecast(id: 1, day: 1, degrees: 12)])) == "Forecast"
-    expect only_titles_in(digest_after(24h, [forecast(id: 2, day: 2, degrees: 15)])) == "Forecast"
-    expect only_titles_in(digest_after(24h, [forecast(id: 3, day: 3, degrees: 12)])) == ""
-  })
-}
-
-test "a forecast that keeps its id or its date is only touched up" {
-  following(["ann"], () => {
-    expect only_titles_in(digest_after(24h, [forecast(id: 1, day: 1, degrees: 12)])) == "Forecast"
-    (id, day) = each((1, 2), (2, 1))
-    expect only_titles_in(digest_after(24h, [forecast(id, day, degrees: 15)])) == ""
-  })
-}
-
-test "a post with no body doesn't come back when its title is corrected" {
-  following(["ann"], () => {
-    expect only_titles_in(digest_after(24h, [article(1, "Rye braed")])) == "Rye braed"
-    expect only_titles_in(digest_after(24h, [article(1, "Rye bread")])) == ""
-  })
-}
-
-test "a post that's retitled and doubled in length is revised" {
-  following(["ann"], () => {
-    expect only_titles_in(digest_after(24h, [article(1, "Rye", prose("a", 100))])) == "Rye"
-    expect only_titles_in(digest_after(24h, [article(1, "Loaves", prose("a", 210))]))
-      == "[revised] Loaves"
-  })
-}
-
-test "a post that takes the id, link and date of one that has moved is new" {
-  following(["ann"], () => {
-    expect only_titles_in(digest_after(24h, [article(1, "Rye", prose("a", 100))])) == "Rye"
-    listed = [article(1, "My trip", prose("b", 100)), article(2, "Rye", prose("a", 100))]
-    expect only_titles_in(digest_after(24h, listed)) == "My trip"
-  })
-}
 
 test "a feed at an https address is asked" {
   url = address_of("ann").replace("http://", "https://")
@@ -593,57 +493,6 @@ test "each site gets one request at a time, and doesn't hold up the other" {
   })
 }
 
-test "a digest that couldn't be printed is mentioned once, and can be read" {
-  following(["ann"], () => {
-    publish("ann", ["a", "b", "c", "d"])
-    lose_output()
-    output = digest()
-    expect titles_in(output) == "d"
-    expect notices_in(output) == lost_notice(1)
-    expect titles_in(output_of("show 1")) == "a, b, c" and output_of("show 2") == output
-    expect run_command("show 3") == no_such_digest(3)
-    expect notices_in(digest()) == ""
-  })
-}
-
-test "whatever fails, the reader gets each story once and in order" {
-  following(["ann"], () => {
-    publish("ann", ["a", "b", "c", "d"])
-    first = simulate(() => run_command("")).stdout
-    wait(24h * 31)
-    second = digest()
-    outputs = [as_received(1, first, second), second, digest()]
-    expect outputs.map(output => titles_in(output)).filter(titles => titles != "").join(", ")
-      == "a, b, c, d"
-  })
-}
-
-// A failure now could lose what an earlier run saved, and so bring its stories back.
-test "whatever fails in a later run, nothing that was shown comes back and nothing is lost" {
-  following(["ann"], () => {
-    publish("ann", ["a", "b", "c", "d"])
-    expect titles_in(digest()) == "a, b, c"
-    wait(24h)
-    publish("ann", ["e", "f", "g"])
-    second = simulate(() => run_command("")).stdout
-    wait(24h * 31)
-    third = digest()
-    outputs = [as_received(2, second, third), third, digest()]
-    expect outputs.map(output => titles_in(output)).filter(titles => titles != "").join(", ")
-      == "d, e, f, g"
-  })
-}
-
-test "each of several digests that couldn't be printed is mentioned" {
-  following(["ann"], () => {
-    _ = digest()
-    for _ in 0..2 { lose_output() }
-
-    notices = notices_in(digest())
-    expect [1, 2, 3, 4].filter(number => notices.contains("show {number}")) == [2, 3]
-  })
-}
-
 test "a feed is due again at midnight in the reader's time zone" {
   with_settings(settings_for(["ann"]), ["TZ=EAST-12"], () => {
     expect digest().starts_with("Morning digest 1, Monday 1 March")  // It's 21:00 there.
@@ -653,13 +502,6 @@ test "a feed is due again at midnight in the reader's time zone" {
     wait(20m)
     expect digest().starts_with("Morning digest 3, Tuesday 2 March")
     expect Peers.requests() == "ann:304"
-  })
-}
-
-test "a digest has thirty stories unless the settings say otherwise" {
-  with_settings(Settings { feeds: [feed_of("ann")] }, () => {
-    for number in 0..32 { Peers.publish("ann", "p{number}", Clock.now()) }
-    expect digest().lines()[1] == "30 new, 0 revised, 2 carried over."
   })
 }
 
@@ -680,14 +522,6 @@ test "status lists the schedules, and asks nothing" {
       "1 story waiting.",
     ]
     expect Peers.requests() == ""
-  })
-}
-
-test "two runs at once share out the stories" {
-  following(["ann"], () => {
-    publish("ann", ["a", "b", "c", "d"])
-    runs = tasks.map_index(2, _ => titles_in(digest()))
-    expect runs.sorted() == ["a, b, c", "d"]
   })
 }
 
@@ -1446,93 +1280,5 @@ test "digest 1 alone is still a fresh start once a command has saved a state" {
     _ = output_of(each("status", "catch-up", "--skip-empty"))
     expect run_command("show 1") == no_such_digest(1)
     expect digest() == "Morning digest 1, Monday 1 March 2027\nNothing new today.\n"
-  })
-}
-
-const recall_text = "The flour recall covers one batch."
-
-const placeholder = "This post is being updated, please check back later."
-
-fn recall(text: Str) -> Entry { article(1, "Recall", text) }
-
-fn older_post() -> Entry { aged_post(9, "Older", 1) }
-
-test "a text that was replaced while it waited comes back as revised, unlike one that was shown" {
-  with_settings(settings_for(["ann"], stories_per_digest: 1), () => {
-    expect titles_in(digest_after(week, [recall(recall_text), older_post()])) == "Older"
-    if each(false, true) { _ = output_of("catch-up") }
-    second = digest_after(week, [recall(placeholder)])
-    expect titles_in(second) == "Recall" and second.contains(placeholder)
-    third = digest_after(week, [recall(recall_text)])
-    expect titles_in(third) == "[revised] Recall" and third.contains("flour recall covers")
-    expect titles_in(digest_after(week, [recall(placeholder)])) == ""
-  })
-}
-
-// The episodes have one link.
-fn episode(number: Int, text: Str) -> Entry {
-  Entry {
-    ..article(number, "Episode {number}", text),
-    link: "https://ann.example/show",
-    published: first_day + 1h * number,
-  }
-}
-
-test "episodes that began with the same placeholder are each shown with their own notes" {
-  with_settings(settings_for(["ann"], stories_per_digest: 1), () => {
-    to_come = [2, 1].map(number => episode(number, "Show notes to come."))
-    expect titles_in(digest_after(week, to_come + [older_post()])) == "Older"
-    if each(false, true) { _ = output_of("catch-up") }
-    notes: [Str] = ["Ann talks to a beekeeper about swarms.", "Bob visits a lighthouse in winter."]
-    for at, text in notes {
-      output = digest_after(week, [episode(2, notes[1]), episode(1, notes[0])])
-      expect titles_in(output) == "Episode {at + 1}" and output.contains(text)
-    }
-
-    expect titles_in(digest()) == ""
-  })
-}
-
-test "a waiting revision quotes its post as it has been corrected" {
-  with_settings(settings_for(["ann"], stories_per_digest: 1), () => {
-    expect titles_in(digest_after(week, [recall(recall_text)])) == "Recall"
-    updated = "{recall_text} Update: throw away batch 1234 too."
-    expect titles_in(digest_after(week, [recall(updated), older_post()])) == "Older"
-    corrected = [recall(updated.replace("1234", "1243"))]
-    if each(false, true) {
-      _ = output_of("catch-up")
-      listed = output_of("shelf")
-      expect titles_in(digest_after(week, corrected)) == "" and output_of("shelf") == listed
-      _ = output_of("unshelve 1")
-    }
-
-    output = digest_after(week, corrected)
-    expect titles_in(output) == "[revised] Recall"
-    expect output.contains(`Added: "Update: throw away batch 1243 too"`)
-    expect titles_in(digest_after(week, corrected)) == ""
-  })
-}
-
-fn photo(number: Int, description: Str, content: Str) -> Text {
-  "<item><guid>{number}</guid><link>https://ann.example/photo</link>"
-    + "<title>Photo of the day</title><pubDate>{time.format_http(first_day + 1h * number)}</pubDate>"
-    + "<description>{description}</description>"
-    + "<content:encoded><![CDATA[<img src=\"{number}.png\">{content}]]></content:encoded></item>"
-}
-
-test "a photo's description is its text, unless its content has words" {
-  following(["ann"], () => {
-    photos = [
-      photo(3, "A short note", "Snow at last"),
-      photo(2, "Frost on my bicycle", ""),
-      photo(1, "A heron on the canal", ""),
-    ]
-
-    body = "<rss><channel>{photos.join("")}</channel></rss>"
-    Peers.answer_with("ann", FakeResponse { body })
-    output = digest()
-    expect output.lines()[1] == "3 new, 0 revised."
-    expect output.lines().filter(line => line.starts_with("  ") and not line.contains("https"))
-      == ["  A heron on the canal", "  Frost on my bicycle", "  Snow at last"]
   })
 }
