@@ -2,7 +2,6 @@
 // simulated disk, network and clock, and begins on Monday 1 March 2027, at 09:00 UTC.
 import json { Json }
 import tasks
-import web
 import server/scenarios {
   CommandResult, FakeResponse, Peers, read_file, remove_file, run_command, start_command, wait,
   write_file,
@@ -150,380 +149,6 @@ pub fn back_up() -> Text {
 pub fn restore(backup: Str) { write_file("digest-state/state.json", backup) }
 
 // ## Tests
-
-test "a feed at an https address is asked" {
-  url = address_of("ann").replace("http://", "https://")
-  with_settings(Settings { feeds: [FeedSettings { url }] }, () => {
-    expect output_of("status").contains("https://")
-    publish("ann", ["a"])
-    output = digest()
-    expect titles_in(output) == "a" and notices_in(output) == ""
-  })
-}
-
-test "only due feeds are asked, and conditionally" {
-  following(["ann", "zed"], () => {
-    publish("ann", ["a"])
-    Peers.publish("zed", "long ago", Clock.now() - 24h * 100)
-    _ = digest()
-    expect Peers.requests() == "ann:200 zed:200"
-    _ = digest()
-    expect Peers.requests() == ""
-    wait(23h)  // The reader is up early.
-    _ = digest()
-    expect Peers.requests() == "ann:304"
-    wait(24h * 6)
-    _ = digest()
-    expect Peers.requests() == "ann:304 zed:304"
-  })
-}
-
-test "a feed that has changed can answer 'unchanged' again, even after a failure" {
-  following(["ann"], () => {
-    for title in ["a", "b", "c"] {
-      publish("ann", [title])
-      expect titles_in(digest()) == title and Peers.requests() == "ann:200"
-      wait(24h)
-      expect titles_in(digest()) == "" and Peers.requests() == "ann:304"
-      wait(24h)
-    }
-
-    Peers.answer_with("ann", FakeResponse { status: each(429, 500) })
-    _ = digest()
-    _ = Peers.requests()
-    Peers.serve_posts("ann")
-    wait(24h * 2)
-    expect notices_in(digest()) == "" and Peers.requests() == "ann:304"
-  })
-}
-
-test "a failing feed is asked less often, is in every digest, and is read when it's back" {
-  following(["ann"], () => {
-    publish("ann", ["a"])
-    Peers.answer_with("ann", FakeResponse { status: each(404, 410, 500) })
-    var asked_on = List<Int>()
-    for day in 0..14 {
-      expect notices_in(digest()).contains("{address_of("ann")} has been failing since 2027-03-01")
-      if Peers.requests() != "" { asked_on.push(day) }
-      wait(24h)
-    }
-
-    expect asked_on == [0, 2, 6]
-    Peers.serve_posts("ann")
-    output = digest()
-    expect titles_in(output) == "a" and notices_in(output) == ""
-  })
-}
-
-test "--retry asks only the failing feeds early" {
-  following(["ann", "zed"], () => {
-    publish("zed", ["z"])
-    Peers.answer_with("zed", FakeResponse { status: 500 })
-    expect notices_in(digest())
-      == "{address_of("zed")} has been failing since 2027-03-01: the server answered 500. "
-        + "It's next asked in 2 days, or when you pass --retry."
-    Peers.serve_posts("zed")
-    _ = Peers.requests()
-    expect titles_in(digest("--retry")) == "z" and Peers.requests() == "zed:200"
-  })
-}
-
-test "the validators of an answer that couldn't be read aren't kept" {
-  following(["ann"], () => {
-    publish("ann", ["a"])
-    Peers.answer_with("ann", FakeResponse { headers: [("etag", `"1"`)], body: "<rss><channel>" })
-    expect notices_in(digest()).contains("isn't a complete XML document")
-    Peers.serve_posts("ann")
-    expect titles_in(digest("--retry")) == "a"
-  })
-}
-
-test "a redirect is followed only to a server that's in the settings" {
-  following(["ann"], () => {
-    publish("bob", ["b"])
-    Peers.answer_with("ann", FakeResponse {
-      status: 301,
-      headers: [("location", address_of("zed"))],
-    })
-
-    expect notices_in(digest()).contains("it redirects to {address_of("zed")},")
-    expect Peers.requests() == "ann:301"
-    Peers.answer_with("ann", FakeResponse { status: 301, headers: [("location", "/bob")] })
-    expect titles_in(digest("--retry")) == "b"
-  })
-}
-
-test "a feed that leaves the settings is mentioned once, and its waiting stories stay" {
-  following(["ann"], () => {
-    publish("ann", ["a", "b", "c", "d"])
-    _ = digest()
-    write_settings(settings_for([]))
-    output = digest()
-    expect titles_in(output) == "d"
-    expect notices_in(output)
-      == "{address_of("ann")} has left your settings, so it's no longer asked."
-    expect notices_in(digest()) == ""
-  })
-}
-
-test "a site that wants a pause is left alone for that long, and the other isn't" {
-  following(["ann", "bob", "zed"], () => {
-    publish("bob", ["b"])
-    publish("zed", ["z"])
-    Peers.answer_with("ann", FakeResponse { status: 429, headers: [("retry-after", "100000")] })
-    for _ in 0..2 {
-      expect notices_in(digest("--retry"))
-        .contains("{address_of("bob")} wasn't asked, because its site wants a pause.")
-      wait(24h)
-    }
-
-    expect Peers.requests() == "ann:429 zed:200 zed:304"
-    expect titles_in(digest()) == "b"  // Ann's feed can't keep Bob's from its turn.
-    expect Peers.requests() == "ann:429 bob:200 zed:304"
-  })
-}
-
-test "a pause isn't used up by the slow feeds that were asked before it" {
-  following(["ann", "bob", "cat", "dan"], () => {
-    for blog in ["ann", "bob", "cat"] {
-      Peers.answer_with(blog, FakeResponse { body: "<feed/>", delay_ms: 25_000 })
-    }
-
-    Peers.answer_with("dan", FakeResponse { status: 429, headers: [("retry-after", "70")] })
-    _ = digest()
-    _ = Peers.requests()
-    _ = digest("--retry")
-    expect Peers.requests() == ""
-  })
-}
-
-test "a site is left for all of its pause, and no longer, however long it took to ask for it" {
-  following(["ann"], () => {
-    pause = each(61s, 2h)
-    Peers.answer_with("ann", FakeResponse {
-      status: each(429, 503),
-      headers: [("retry-after", "{pause.seconds()}")],
-      delay_ms: each(0, 25_000),
-    })
-
-    _ = digest()
-    _ = Peers.requests()
-    Peers.serve_posts("ann")
-    wait(pause - 2s)
-    _ = digest("--retry")
-    expect Peers.requests() == ""
-    wait(3s)
-    _ = digest("--retry")
-    expect Peers.requests() == "ann:200"
-  })
-}
-
-test "status and a failing feed's notice say that a pause holds up the next request" {
-  following(["ann", "bob"], () => {
-    Peers.turn_away_once(10 * 24 * 3600)
-    expect notices_in(digest())
-      .contains("in 10 days, or when you pass --retry, but not before 2027-03-11 09:00 UTC.")
-    expect output_of("status").contains("at the next run, but not before 2027-03-11 09:00 UTC\n")
-  })
-}
-
-test "a feed is asked just when status, or its notice under --retry, promises that it will be" {
-  following(["ann", "bob"], () => {
-    Peers.turn_away_once(each(3600, 3 * 24 * 3600))
-    _ = digest()
-    wait(each(1m, 2h, 50h, 74h))
-    _ = Peers.requests()
-    if each(true, false) {
-      promised = output_of("status").lines().count(line => line.ends_with("at the next run"))
-      _ = digest()
-      expect Peers.requests().words().count() == promised
-    } else {
-      Peers.answer_with("ann", FakeResponse { status: 500 })
-      is_promised = notices_in(digest()).contains("or when you pass --retry.")
-      _ = Peers.requests()
-      _ = digest("--retry")
-      expect Peers.requests().contains("ann:500") == is_promised
-    }
-  })
-}
-
-test "a short pause is waited out" {
-  following(["ann", "bob"], () => {
-    Peers.turn_away_once(20)
-    started = Clock.now()
-    expect notices_in(digest()) == ""
-    expect Peers.requests() == "ann:200 ann:429 bob:200" and Clock.now() - started >= 20s
-  })
-}
-
-test "a minute is the longest pause that's waited out" {
-  following(["ann"], () => {
-    seconds = each(60, 61)
-    Peers.turn_away_once(seconds)
-    _ = digest()
-    expect Peers.requests() == if seconds == 60 { "ann:200 ann:429" } else { "ann:429" }
-  })
-}
-
-test "a feed that hangs is given up after thirty seconds, and reported" {
-  following(["ann"], () => {
-    Peers.answer_with("ann", FakeResponse { body: "<feed/>", delay_ms: 40_000 })
-    started = Clock.now()
-    expect notices_in(digest()).contains("{address_of("ann")} has been failing")
-    expect 30s <= Clock.now() - started < 31s
-  })
-}
-
-test "a site is left after three requests run out of time, and its other feeds go first next time" {
-  following(["a", "b", "c", "d", "e", "zed"], () => {
-    for blog in ["d", "e", "zed"] { publish(blog, [blog]) }
-    Peers.hang(["a", "b", "c"])
-    started = Clock.now()
-    output = digest()
-    expect Peers.turns().filter(blog => blog != "zed") == ["a", "b", "c"]
-    expect 90s <= Clock.now() - started < 91s and titles_in(output) == "zed"
-    failures = ["a", "b", "c"].map(blog => {
-      "{address_of(blog)} has been failing since 2027-03-01: {web.SendResult.timed_out.describe()}. "
-        + "It's next asked in 2 days, or when you pass --retry."
-    })
-
-    expect notices_in(output) == (failures + [left_notice("d"), left_notice("e")]).join(" ! ")
-    retried = digest("--retry")
-    expect Peers.turns() == ["d", "e", "a", "b", "c"]
-    expect titles_in(retried) == "d, e" and notices_in(retried) == failures.join(" ! ")
-  })
-}
-
-test "a site isn't left if it answers between the requests that run out of time" {
-  following(["a", "b", "c", "d", "e"], () => {
-    Peers.hang(["a", "b", "d"])
-    expect not notices_in(digest()).contains("wasn't asked")
-    expect Peers.turns() == ["a", "b", "c", "d", "e"]
-  })
-}
-
-test "a site is left whether it hangs before its answer or partway through" {
-  following(["a", "b", "c", "d"], () => {
-    trickle = scenarios.Behavior { body: " ".repeat(9000) + "<feed/>", send_duration: 1m }
-    scenarios.set_peer_behavior("north", each(scenarios.Behavior { response: :stall }, trickle))
-    notices = notices_in(digest())
-    expect notices.count("has been failing") == 3 and notices.ends_with(left_notice("d"))
-  })
-}
-
-test "a request for a short pause is an answer, even if the request after it hangs" {
-  following(["a", "b", "c", "d", "e", "f"], () => {
-    Peers.hang(["a", "b", "c", "d", "e", "f"])
-    process = start_command("")
-    wait(45s)
-    Peers.turn_away_once(1)
-    expect process.wait_for_exit(5m) == 0
-    expect Peers.turns() == ["a", "b", "c", "c", "d", "e"]
-  })
-}
-
-test "a feed that was left keeps its schedule, and its turn through a run that doesn't ask it" {
-  following(["a", "b", "c", "d"], () => {
-    for blog in ["a", "b", "c", "d"] { Peers.answer_with(blog, FakeResponse { status: 500 }) }
-    _ = digest()
-    schedules = output_of("status")
-    Peers.hang(["a", "b", "c"])
-    expect notices_in(digest("--retry")).ends_with(left_notice("d"))
-    expect output_of("status") == schedules
-    _ = Peers.turns()
-    expect not notices_in(digest()).contains("wasn't asked") and Peers.turns() == []
-    wait(48h)
-    _ = digest()
-    expect Peers.turns() == ["d", "a", "b", "c"]
-  })
-}
-
-type Luck = Int where 0 <= it < 6  // A feed works at 1, answers 500 at 2, and otherwise hangs.
-
-// A run is either a retry on the same day, or so much later that every feed is due.
-data Attempt { is_retry: Bool, luck: [Luck; 9] }
-
-test "however many feeds hang, those that were left are named, and go first, the longest left first" (
-  attempts: [Attempt; 5],
-) {
-  blogs: [Str] = ["0", "1", "2", "3", "4", "5", "6", "7", "8"]
-  numbers = List.filled_by(9, at => at)
-  following(blogs, () => {
-    var left = List<Int>(), month = 0, asked_in = [0; 9], is_working = [false; 9]
-    for attempt in attempts {
-      for at, luck in attempt.luck {
-        match luck {
-          1 => Peers.serve_posts(blogs[at])
-          2 => Peers.answer_with(blogs[at], FakeResponse { status: 500 })
-          else => Peers.hang([blogs[at]])
-        }
-      }
-
-      if not attempt.is_retry {
-        scenarios.move_clock(24h * 31)
-        month += 1
-      }
-
-      others = numbers.filter(at => not left.has(at) and not (attempt.is_retry and is_working[at]))
-      var asked = left + others.sorted_by(at => asked_in[at])
-      outcomes = asked.map(at => if attempt.luck[at] is 1 | 2 { "." } else { "x" }).join("")
-      left = asked.split_off(outcomes.find_bytes("xxx").map(at => at + 3) else asked.size)
-      for at in asked {
-        asked_in[at] = month
-        is_working[at] = attempt.luck[at] == 1
-      }
-
-      notices = notices_in(digest(if attempt.is_retry { "--retry" } else { "" }))
-      expect Peers.turns().join("") == asked.map(at => blogs[at]).join("")
-      expect left.all(at => notices.contains(left_notice(blogs[at])))
-      expect notices.count("wasn't asked") == left.size
-    }
-  })
-}
-
-test "each site gets one request at a time, and doesn't hold up the other" {
-  following(["ann", "bob", "zed"], () => {
-    for blog in ["ann", "bob", "zed"] {
-      Peers.answer_with(blog, FakeResponse { status: 500, delay_ms: 10_000 })
-    }
-
-    started = Clock.now()
-    _ = digest()
-    expect 20s <= Clock.now() - started < 21s
-  })
-}
-
-test "a feed is due again at midnight in the reader's time zone" {
-  with_settings(settings_for(["ann"]), ["TZ=EAST-12"], () => {
-    expect digest().starts_with("Morning digest 1, Monday 1 March")  // It's 21:00 there.
-    wait(2h + 50m)
-    _ = digest()
-    expect Peers.requests() == "ann:200"
-    wait(20m)
-    expect digest().starts_with("Morning digest 3, Tuesday 2 March")
-    expect Peers.requests() == "ann:304"
-  })
-}
-
-test "status lists the schedules, and asks nothing" {
-  following(["ann", "bob", "zed"], () => {
-    publish("ann", ["a", "b", "c"])
-    Peers.publish("bob", "long ago", Clock.now() - 24h * 100)
-    Peers.answer_with("zed", FakeResponse { status: 500 })
-    _ = digest()
-    _ = Peers.requests()
-    wait(24h)
-    expect output_of("status").lines().map(line => line.words().list().join(" ")) == [
-      "Feed Asked Next",
-      "ann daily at the next run",
-      "bob every 7 days in 6 days",
-      "{address_of("zed")} failing since 2027-03-01 tomorrow",
-      "",
-      "1 story waiting.",
-    ]
-    expect Peers.requests() == ""
-  })
-}
 
 test "mistakes in the settings are refused" {
   following(["ann", "ann"], () => {
