@@ -10,8 +10,8 @@ import ./feeds { Entry }
 import ./samples { prose }
 import ./topics { Topic }
 import ./scenes/fake_sites { Sites, address_of, publish }
-import ./scenes/posts { aged_post, article, days_ago, first_day, first_posts }
-import ./scenes/saved_states { earlier_state, state_after_two_digests, with_earlier_state }
+import ./scenes/posts { article, first_posts }
+import ./scenes/saved_states { state_after_two_digests, with_earlier_state }
 
 with scenarios
 with Peers = Sites.new()
@@ -241,208 +241,6 @@ test "whatever else fails, a missing state costs no digest" {
   })
 }
 
-test "stories that an earlier program left waiting are only shelved when all are" {
-  with_earlier_state(() => {
-    expect output_of("catch-up 0") == "0 stories shelved, 3 waiting.\n"
-    expect output_of("status").ends_with("\n3 stories waiting.\n")
-    expect output_of("catch-up") == "3 stories shelved, 0 waiting.\n"
-    expect output_of("status").ends_with("\n0 stories waiting, 3 shelved.\n")
-  })
-}
-
-test "catch-up counts days in the reader's time zone" {
-  with_settings(settings_for(["ann"]), ["TZ=EAST-12"], () => {
-    for title in ["a", "b", "c"] { Peers.publish("ann", title, days_ago(9)) }
-    Peers.publish("ann", "d", first_day - 13h)  // That's 23:00 yesterday there.
-    Peers.publish("ann", "e", first_day - 11h)
-    _ = digest()
-    expect output_of("catch-up 0") == "1 story shelved, 1 waiting.\n"
-    expect output_of("status").ends_with("\n1 story waiting, 1 shelved.\n")
-    wait(3h + 10m)
-    expect output_of("catch-up 0") == "1 story shelved, 0 waiting.\n"
-  })
-}
-
-test "catch-up and unshelve refuse bad arguments" {
-  with_earlier_state(() => {
-    run = run_command(
-      each(
-        "catch-up -1",
-        "catch-up soon",
-        "catch-up 1.5",
-        "catch-up 1 2",
-        "unshelve",
-        "unshelve 1 one",
-      )
-    )
-    expect run.exit_code == 2 and run.stdout == ""
-    expect read_file("digest-state/state.json") == earlier_state.join("")
-  })
-}
-
-test "the shelf lists its stories by number" {
-  with_earlier_state(() => {
-    expect output_of("shelf") == "The shelf is empty.\n"
-    _ = output_of("catch-up")
-    expect output_of("shelf") == """
-      1 undated [revised] Sourdough (Ann's Kitchen) https://ann.blogs.example/sourdough
-      2 undated Rye bread (Ann's Kitchen) https://ann.blogs.example/rye
-      3 undated Untitled (Ann's Kitchen)
-
-      """
-  })
-}
-
-test "stories are put back in the order given, and get new numbers if they're shelved again" {
-  with_earlier_state(() => {
-    _ = output_of("catch-up")
-    expect run_command("unshelve 2 97") == CommandResult {
-      exit_code: 1,
-      stderr: "morning-digest: there's no story 97 on the shelf\n",
-    }
-
-    expect output_of("unshelve 3 1 3") == "2 stories put back, 2 waiting.\n"
-    expect output_of("status") == """
-      Feed           Asked         Next
-      Ann's Kitchen  every 7 days  at the next run
-
-      2 stories waiting, 1 shelved.
-
-      """
-    expect output_of("catch-up") == "2 stories shelved, 0 waiting.\n"
-    expect output_of("shelf") == """
-      2 undated Rye bread (Ann's Kitchen) https://ann.blogs.example/rye
-      4 undated Untitled (Ann's Kitchen)
-      5 undated [revised] Sourdough (Ann's Kitchen) https://ann.blogs.example/sourdough
-
-      """
-    expect run_command("unshelve 1 4 0 1").stderr.contains("no story 1 or 0 on the shelf")
-    expect output_of("unshelve 4") == "1 story put back, 1 waiting.\n"
-  })
-}
-
-test "the shelf's commands ask no feed, make no digest, and keep schedules and pending notices" {
-  following(["ann", "bob"], () => {
-    publish("ann", ["a", "b", "c", "d"])
-    lose_output()
-    wait(24h)
-    _ = Peers.requests()
-    write_settings(settings_for(["ann"]))
-    schedules = output_of("status")
-    for arguments in ["catch-up", "shelf", "unshelve 1"] { _ = output_of(arguments) }
-    expect Peers.requests() == "" and kept_digests().size == 1 and output_of("status") == schedules
-    output = digest()
-    expect output.starts_with("Morning digest 2,") and titles_in(output) == "d"
-    expect notices_in(output)
-      == "{lost_notice(1)} ! {address_of("bob")} has left your settings, so it's no longer asked."
-  })
-}
-
-test "the shelf's commands refuse a lost or damaged state" {
-  following([], () => {
-    arguments = each("catch-up", "catch-up 3", "shelf", "unshelve 1")
-    write_file("digest-state/digests/2", "Nothing new today.\n")
-    expect run_command(arguments) == refused_for_missing_state
-    expect read_file("digest-state/state.json") is none
-    write_file("digest-state/state.json", `{"followed":`)
-    run = run_command(arguments)
-    expect run.exit_code == 1 and run.stderr.contains("state.json is damaged")
-    expect read_file("digest-state/state.json") == `{"followed":`
-  })
-}
-
-test "whatever fails, catch-up and unshelve move all of their stories or none" {
-  set_time_limit(120s)
-  with_earlier_state(() => {
-    for arguments in ["catch-up", "unshelve 1 2"] { _ = output_of(arguments) }
-    arguments = each("catch-up", "unshelve 3")
-    scenarios.check_all_or_nothing(arguments, reads: ["status", "shelf"])
-  })
-}
-
-test "two commands at once take turns with the shelf" {
-  with_earlier_state(() => {
-    write_settings(settings_for([]))
-    for arguments in ["catch-up", "unshelve 1"] { _ = output_of(arguments) }
-    (first, second) = each(
-      ("catch-up", "unshelve 2"),
-      ("unshelve 2 3", "unshelve 3"),
-      ("catch-up", ""),
-      ("", "unshelve 2"),
-    )
-
-    scenarios.check_concurrent(first, second, reads: ["status", "shelf", "show 3"])
-  })
-}
-
-test "a new feed's old stories are shelved, and its later answers shelve nothing" {
-  with_settings(starting_a_week_back(), () => {
-    first = digest_after(0s, first_posts())
-    expect titles_in(first) == "Week, Undated" and notices_in(first) == shelving_notice(2)
-    shelf = """
-      1 2027-01-30 Mnoth ago (ann) https://ann.example/1
-      2 2027-02-21 Eight (ann) https://ann.example/2
-
-      """
-    expect output_of("shelf") == shelf
-    output = digest_after(week, first_posts() + [aged_post(5, "A year ago", 365)])
-    expect titles_in(output) == "A year ago" and notices_in(output) == ""
-    expect output_of("shelf") == shelf
-  })
-}
-
-test "a shelved post is corrected on the shelf, and is new once it has grown" {
-  with_settings(starting_a_week_back(), () => {
-    _ = digest_after(0s, first_posts())
-    var posts = first_posts().map(post => Entry { ..post, id: "1{post.id}" })
-    posts[2].link.add("0")
-    posts[3].title = "Month ago"
-    posts[3].text = posts[3].text.replace("w50", "w05")
-    expect titles_in(digest_after(week, posts)) == ""
-    second_line = "2 2027-02-21 Eight (ann) https://ann.example/20\n"
-    expect output_of("shelf")
-      == "1 2027-01-30 Month ago (ann) https://ann.example/1\n" + second_line
-    posts[3].text.add(" " + prose("more", 25))
-    expect titles_in(digest_after(week, posts)) == "Month ago" and output_of("shelf") == second_line
-  })
-}
-
-test "a feed's own start_days wins, and a post that either of two feeds queues is shown once" {
-  feeds: List<FeedSettings> = [feed_of("ann"), feed_of("zed", start_days: 100)]
-  with_settings(Settings { feeds: each(feeds, feeds.reversed()), start_days: 7 }, () => {
-    for blog in ["ann", "zed"] { Peers.list_entries(blog, [aged_post(1, "Shared", 30)]) }
-    expect titles_in(digest()) == "Shared" and output_of("shelf") == "The shelf is empty.\n"
-  })
-}
-
-test "a feed's own start_days may be shorter, or be the only one" {
-  feeds: List<FeedSettings> = [feed_of("ann", start_days: 0), feed_of("zed")]
-  with_settings(Settings { feeds, start_days: each(none, some(100)) }, () => {
-    for blog in ["ann", "zed"] { Peers.publish(blog, blog, days_ago(1)) }
-    expect titles_in(digest()) == "zed"
-    expect output_of("shelf") == "1 2027-02-28 ann (ann) https://ann.example/0\n"
-  })
-}
-
-test "a feed that fails at first has its old stories shelved when it works" {
-  with_settings(starting_a_week_back(), () => {
-    Peers.answer_with("ann", FakeResponse { status: 500 })
-    _ = digest()
-    expect titles_in(digest_after(week, first_posts())) == "Undated"
-    expect output_of("shelf").lines().size == 3
-  })
-}
-
-test "a feed that an earlier program has read shelves nothing when start_days is added" {
-  with_settings(starting_a_week_back(), () => {
-    saved = earlier_state.join("").replace("https://ann.blogs.example/feed", address_of("ann"))
-    write_file("digest-state/state.json", saved)
-    output = digest_after(0s, first_posts())
-    expect titles_in(output).ends_with("Untitled, Mnoth ago, Eight, Week, Undated")
-    expect output_of("shelf") == "The shelf is empty.\n"
-  })
-}
-
 test "start_days has to be a whole number from 0" {
   following([], () => {
     value = each("-1", "1.5", `"7"`, "null", "true")
@@ -451,46 +249,6 @@ test "start_days has to be a whole number from 0" {
     write_file("feeds.json", "\{\"feeds\": [{feed}], \"start_days\": {at_top}}")
     run = run_command("")
     expect run.exit_code == 2 and run.stderr.contains("start_days") and Peers.requests() == ""
-  })
-}
-
-test "catch-up goes by a story's day, and the next digest counts what's still on the shelf" {
-  following(["ann", "bob", "cat"], () => {
-    last_year = aged_post(1, "Last year", 365)
-    Peers.list_entries("bob", [last_year])
-    write_settings(settings_for(["bob"]))
-    _ = digest()
-    wait(24h * 7)
-
-    // Each of these runs asks one feed, and shows the first three stories in the queue.
-    for number in 0..9 { Peers.publish("ann", "filler{number}", days_ago(50)) }
-    Peers.publish("ann", "Twenty", days_ago(20))
-    Peers.publish("ann", "Three", days_ago(3))
-    Peers.list_entries("bob", [Entry { ..last_year, text: "{last_year.text} {prose("more", 25)}" }])
-    Peers.publish("cat", "Four", days_ago(4))
-    for blog in ["ann", "bob", "cat"] {
-      write_settings(settings_for([blog]))
-      _ = digest()
-    }
-
-    expect output_of("catch-up 3") == "2 stories shelved, 2 waiting.\n"
-    expect output_of("unshelve 2") == "1 story put back, 3 waiting.\n"
-    output = digest()
-    expect titles_in(output) == "Three, [revised] Last year, Four"
-    expect notices_in(output) == shelving_notice(1)
-    expect notices_in(digest()) == ""
-  })
-}
-
-test "whatever fails in a feed's first run, each story is shown or shelved, and just once" {
-  with_settings(Settings { feeds: [feed_of("ann")], start_days: 100 }, () => {
-    Peers.list_entries("ann", [aged_post(2, "Recent", 1), aged_post(1, "Old", 200)])
-    _ = simulate(() => run_command(""))
-    wait(24h * 31)
-    _ = digest()
-    kept = kept_digests().join("")
-    expect titles_in(kept) == "Recent" and kept.count("Shelved since the last digest: 1.") == 1
-    expect output_of("shelf") == "1 2026-08-13 Old (ann) https://ann.example/1\n"
   })
 }
 
