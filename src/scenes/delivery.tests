@@ -1,10 +1,11 @@
 // Digests whose output is lost, and runs that are cut short.
-import server/scenarios { Peers, run_command, wait }
+import server/scenarios { Peers, run_command, wait, write_file }
 import ../main {
   as_received, digest, following, lose_output, lost_notice, no_such_digest, notices_in, output_of,
-  titles_in,
+  restore, titles_in,
 }
 import ./fake_sites { Sites, publish }
+import ./saved_states { state_after_two_digests }
 
 with scenarios
 with Peers = Sites.new()
@@ -29,6 +30,18 @@ test "each of several digests that couldn't be printed is mentioned" {
 
     notices = notices_in(digest())
     expect [1, 2, 3, 4].filter(number => notices.contains("show {number}")) == [2, 3]
+  })
+}
+
+test "the copy from a run that was cut short before it saved its state isn't a digest" {
+  following([], () => {
+    restore(state_after_two_digests)
+    for number in 1..=3 {
+      write_file("digest-state/digests/{number}", "Copy {number}\n")
+    }
+
+    write_file("digest-state/unsaved/3", "")
+    expect run_command("show 3") == no_such_digest(3)
   })
 }
 

@@ -9,13 +9,13 @@ import ../main {
 }
 import ./fake_sites { Sites, address_of, publish }
 import ./posts { aged_post, days_ago, first_day }
-import ./saved_states { earlier_state, with_earlier_state }
+import ./saved_states { state_before_the_shelf, with_state_before_the_shelf }
 
 with scenarios
 with Peers = Sites.new()
 
 test "stories that an earlier program left waiting are only shelved when all are" {
-  with_earlier_state(() => {
+  with_state_before_the_shelf(() => {
     expect output_of("catch-up 0") == "0 stories shelved, 3 waiting.\n"
     expect output_of("status").ends_with("\n3 stories waiting.\n")
     expect output_of("catch-up") == "3 stories shelved, 0 waiting.\n"
@@ -37,7 +37,7 @@ test "catch-up counts days in the reader's time zone" {
 }
 
 test "catch-up and unshelve refuse bad arguments" {
-  with_earlier_state(() => {
+  with_state_before_the_shelf(() => {
     run = run_command(
       each(
         "catch-up -1",
@@ -49,12 +49,12 @@ test "catch-up and unshelve refuse bad arguments" {
       )
     )
     expect run.exit_code == 2 and run.stdout == ""
-    expect read_file("digest-state/state.json") == earlier_state.join("")
+    expect read_file("digest-state/state.json") == state_before_the_shelf.join("")
   })
 }
 
 test "the shelf lists its stories by number" {
-  with_earlier_state(() => {
+  with_state_before_the_shelf(() => {
     expect output_of("shelf") == "The shelf is empty.\n"
     _ = output_of("catch-up")
     expect output_of("shelf") == """
@@ -67,7 +67,7 @@ test "the shelf lists its stories by number" {
 }
 
 test "stories are put back in the order given, and get new numbers if they're shelved again" {
-  with_earlier_state(() => {
+  with_state_before_the_shelf(() => {
     _ = output_of("catch-up")
     expect run_command("unshelve 2 97") == CommandResult {
       exit_code: 1,
@@ -126,7 +126,7 @@ test "the shelf's commands refuse a lost or damaged state" {
 
 test "whatever fails, catch-up and unshelve move all of their stories or none" {
   set_time_limit(120s)
-  with_earlier_state(() => {
+  with_state_before_the_shelf(() => {
     for arguments in ["catch-up", "unshelve 1 2"] { _ = output_of(arguments) }
     arguments = each("catch-up", "unshelve 3")
     scenarios.check_all_or_nothing(arguments, reads: ["status", "shelf"])
@@ -134,7 +134,7 @@ test "whatever fails, catch-up and unshelve move all of their stories or none" {
 }
 
 test "two commands at once take turns with the shelf" {
-  with_earlier_state(() => {
+  with_state_before_the_shelf(() => {
     write_settings(settings_for([]))
     for arguments in ["catch-up", "unshelve 1"] { _ = output_of(arguments) }
     (first, second) = each(

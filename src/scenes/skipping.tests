@@ -9,7 +9,7 @@ import ../main {
 }
 import ./fake_sites { Sites, address_of, publish }
 import ./posts { article, first_posts }
-import ./saved_states { state_after_two_digests, with_earlier_state }
+import ./saved_states { state_after_two_digests, with_state_before_the_shelf }
 
 with scenarios
 with Peers = Sites.new()
@@ -304,7 +304,7 @@ test "runs at once with --skip-empty show a story once, and use one number" {
 }
 
 test "a skipped run takes turns with other commands" {
-  with_earlier_state(() => {
+  with_state_before_the_shelf(() => {
     write_settings(settings_for([]))
     _ = output_of("catch-up")
     other = each("", "unshelve 2")

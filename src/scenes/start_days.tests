@@ -8,7 +8,7 @@ import ../main {
 }
 import ./fake_sites { Sites, address_of }
 import ./posts { aged_post, days_ago, first_posts }
-import ./saved_states { earlier_state }
+import ./saved_states { state_before_the_shelf }
 
 with scenarios
 with Peers = Sites.new()
@@ -73,7 +73,8 @@ test "a feed that fails at first has its old stories shelved when it works" {
 
 test "a feed that an earlier program has read shelves nothing when start_days is added" {
   with_settings(starting_a_week_back(), () => {
-    saved = earlier_state.join("").replace("https://ann.blogs.example/feed", address_of("ann"))
+    saved =
+      state_before_the_shelf.join("").replace("https://ann.blogs.example/feed", address_of("ann"))
     write_file("digest-state/state.json", saved)
     output = digest_after(0s, first_posts())
     expect titles_in(output).ends_with("Untitled, Mnoth ago, Eight, Week, Undated")

@@ -1,4 +1,4 @@
-// A state.json that's damaged, missing or restored from a backup.
+// A state.json that an earlier build wrote, or that's damaged, missing or restored from a backup.
 import server/scenarios { Peers, read_file, remove_file, run_command, wait, write_file }
 import ../samples { prose }
 import ../main {
@@ -8,10 +8,37 @@ import ../main {
 }
 import ./fake_sites { Sites, publish }
 import ./posts { article }
-import ./saved_states { state_after_two_digests }
+import ./saved_states { state_after_two_digests, state_with_edits }
 
 with scenarios
 with Peers = Sites.new()
+
+// ## An earlier build's state
+
+test "every command opens a state with edits in it, and nothing is forgotten when it's saved" {
+  urls: [Str] = ["https://ann.blogs.example/feed", "https://pages.example/bob/atom.xml"]
+  following([], () => {
+    write_settings(Settings { feeds: urls.map(url => FeedSettings { url }) }, "mine.json")
+    restore(state_with_edits.join(""))
+    expect output_of("--config mine.json status") == """
+      Feed                                Asked                     Next
+      Ann's Kitchen                       every 2 days              at the next run
+      https://pages.example/bob/atom.xml  failing since 2026-11-04  at the next run
+
+      2 stories waiting.
+
+      """
+    expect output_of("catch-up 36500") == "0 stories shelved, 2 waiting.\n"
+    expect back_up() == state_with_edits.join("")
+    expect output_of("catch-up 30") == "2 stories shelved, 0 waiting.\n"
+    expect output_of("shelf") == """
+      3 2026-11-09 Episode 1 (Ann's Kitchen) https://ann.blogs.example/show
+      4 2026-11-11 [revised] Recall (Ann's Kitchen) https://ann.blogs.example/recall
+
+      """
+    expect output_of("unshelve 4") == "1 story put back, 1 waiting.\n"
+  })
+}
 
 // ## A damaged or missing state
 
