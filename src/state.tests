@@ -29,9 +29,17 @@ fn State.hear(edit self, replies: [Reply], after: Duration = 0s) {
   @take_in(replies, [], morning_after(after))
 }
 
-// Whether a run with --retry would ask this feed.
-fn State.would_retry(self, address: Str, after: Duration) -> Bool {
-  not @due([Subscription { address }], morning_after(after), true).is_empty()
+// Most tests have just one feed, whose address is "one". Here it lists these entries.
+fn State.read(edit self, entries: List<Entry>, after: Duration = 0s) {
+  @hear([listing("one", entries)], after)
+}
+
+// Returns the state once that feed has listed these entries, and a digest has shown them.
+fn having_shown(entries: List<Entry>) -> State {
+  var state = State.new()
+  state.read(entries)
+  _ = state.next_titles()
+  state
 }
 
 // A revised story has a star.
@@ -40,6 +48,16 @@ fn State.next_titles(edit self, room: Size = 99) -> Text {
     .map(story => if story.revision is none { story.title } else { "{story.title}*" })
     .join(" ")
 }
+
+fn State.shelve_all(edit self) { _ = @catch_up(none, morning.today) }
+
+fn State.put_all_back(edit self) { _ = @unshelve(@queue.shelf.bundles.keys()) }
+
+fn State.shelved_titles(self) -> Text {
+  @queue.shelf.listing().map(((_, story)) => story.title).join(" ")
+}
+
+// ## The order of the queue
 
 test "a morning's stories queue oldest first, behind those that were carried over" {
   var state = State.new()
@@ -59,44 +77,7 @@ test "stories of the same age follow the order of the settings" {
   expect state.next_titles() == "a b"
 }
 
-test "a story that's edited or moved while it waits is shown once, as it is now" {
-  var state = State.new()
-  state.hear([listing("one", [post("b", 1), post("a", 2)])])
-  state.hear([listing("one", [Entry { ..post("b", 1), link: "moved" }, post("a", 2, 150)])])
-  state.hear([listing("one", [post("a", 2, 200)])])
-  expect state.queue.waiting.map(story => story.fingerprint)[0] == post("a", 2, 200).fingerprint()
-  expect state.queue.waiting[1].link == "moved"
-  expect state.next_titles() == "a b"
-}
-
-test "a revision is shown once, even if the feed flips between the two versions" {
-  var state = State.new()
-  shown = [100, 101, 150, 100, 150, 151].map(words => {
-    state.hear([listing("one", [post("a", 1, words)])])
-    state.next_titles()
-  })
-
-  expect shown == ["a", "", "a*", "", "", ""]
-}
-
-test "a waiting revision keeps its one place if the edit is undone and another is made" {
-  var state = State.new()
-  state.hear([listing("one", [post("a")])])
-  _ = state.next_titles()
-  state.hear([listing("one", [post("a", words: 150)])])
-  state.hear([listing("one", [post("b"), post("a")])])
-  state.hear([listing("one", [post("b"), post("a", words: 180)])])
-  expect state.queue.waiting[0].fingerprint == post("a", words: 180).fingerprint()
-  expect state.next_titles() == "a* b"
-}
-
-test "a waiting revision stays one when it's touched up" {
-  var state = State.new()
-  state.hear([listing("one", [post("a")])])
-  _ = state.next_titles()
-  for words in [150, 151] { state.hear([listing("one", [post("a", words: words)])]) }
-  expect state.next_titles() == "a*"
-}
+// ## Entries that mustn't be new again
 
 test "a post in two feeds is shown once, even if one has only a summary" {
   var state = State.new()
@@ -126,42 +107,47 @@ test "a touched-up entry with no title doesn't come back when another feed carri
   var state = State.new()
   first = Entry { ..post("a"), title: "" }
   touched_up = Entry { ..post("a", words: 101), title: "" }
-  state.hear([listing("one", [first])])
+  state.read([first])
   expect state.next_digest(9, morning).stories.size == 1
-  if each(true, false) { state.hear([listing("one", [touched_up])]) }
+  if each(true, false) { state.read([touched_up]) }
   state.hear([listing("two", [touched_up]), listing("one", [touched_up])])
   expect state.queue.waiting == []
 }
 
 test "a touched-up entry doesn't come back when its feed lists it twice" {
-  var state = State.new()
-  state.hear([listing("one", [post("a")])])
-  _ = state.next_titles()
-  state.hear([listing("one", [post("a", words: 101), post("a", words: 101)])])
+  var state = having_shown([post("a")])
+  state.read([post("a", words: 101), post("a", words: 101)])
   expect state.next_titles() == ""
 }
 
 test "an entry that its feed has forgotten still isn't new again" {
   var state = State.new()
-  state.hear([listing("one", [post("a")])])
+  state.read([post("a")])
   for stem in ["p", "q"] {
-    state.hear([listing("one", List.filled_by(200, i => post("{stem}{i}x", words: 2)))])
+    state.read(List.filled_by(200, i => post("{stem}{i}x", words: 2)))
   }
 
   expect not state.feed("one").past.headlines().any(headline => headline.title == "a")
   _ = state.next_titles(999)
-  state.hear([listing("one", [post("a")])])
+  state.read([post("a")])
   expect state.next_titles() == ""
 }
 
 test "touched-up entries don't come back after their long feed is empty for a morning" {
   var state = State.new()
   counts = [(150, 10), (150, 11), (0, 11), (150, 11)].map(((size, words)) => {
-    state.hear([listing("one", List.filled_by(size, at => post("p{at}x", 1, words)))])
+    state.read(List.filled_by(size, at => post("p{at}x", 1, words)))
     state.next_digest(999, morning).stories.size
   })
 
   expect counts == [150, 0, 0, 0]
+}
+
+// ## Sites' pauses
+
+// Whether a run with --retry would ask this feed.
+fn State.would_retry(self, address: Str, after: Duration) -> Bool {
+  not @due([Subscription { address }], morning_after(after), true).is_empty()
 }
 
 test "a server's request for a pause is rounded up to days" {
@@ -188,13 +174,15 @@ test "a run with the clock far ahead doesn't silence a site" {
 test "a pause from a wrong clock doesn't begin when the calendar catches up" {
   var state = State.new()
   state.hear([turning_away("one", 1h)], after: 24h * 365)
-  state.hear([listing("one", [])])
+  state.read([])
   expect state.would_retry("one", 24h * 350)
 }
 
+// ## Feeds' schedules and names
+
 test "a feed that keeps answering 'unchanged' is asked less often" {
   var state = State.new()
-  state.hear([listing("one", [post("a")])])
+  state.read([post("a")])
   state.hear([Reply { feed: Subscription { address: "one" }, answer: :unchanged }], after: 24h * 12)
   expect state.feed("one").schedule.pace == 3
 }
@@ -202,11 +190,11 @@ test "a feed that keeps answering 'unchanged' is asked less often" {
 test "only new entries count as posts when a feed's pace is learned" {
   var state = State.new()
   edited_words = each(101, 150)  // touched up, or revised
-  state.hear([listing("one", [post("a")])])
-  state.hear([listing("one", [post("a", words: edited_words)])], after: 24h * 20)
+  state.read([post("a")])
+  state.read([post("a", words: edited_words)], after: 24h * 20)
   expect state.feed("one").schedule.pace == 5  // a quarter of its silence
-  state.hear([listing("one", [post("b")])], after: 24h * 28)
-  state.hear([listing("one", [post("c")])], after: 24h * 32)
+  state.read([post("b")], after: 24h * 28)
+  state.read([post("c")], after: 24h * 32)
   expect state.feed("one").schedule.pace == 2  // half of the shorter gap
 }
 
@@ -227,16 +215,6 @@ test "a feed goes by its latest title, or else by its address" {
   expect names == ["one", "Ann", "Ann", "Annie"]
 }
 
-test "a waiting revision quotes its latest substantial edit, beside a short excerpt" {
-  var state = State.new()
-  state.hear([listing("one", [post("a")])])
-  _ = state.next_titles()
-  for words in [130, 160, 161] { state.hear([listing("one", [post("a", words: words)])]) }
-  story = state.queue.waiting[0]
-  expect story.revision is some(:added(passage)) and passage.starts_with("a130 ")
-  expect story.excerpt.char_count() == 220
-}
-
 // ## A story's day. `start` is 08:00 UTC on 15 January 2027.
 
 fn State.days(self) -> Text {
@@ -254,27 +232,25 @@ test "a story's day is its entry's date in the reader's time zone" {
 }
 
 test "a revision, and an entry with no date or a future one, have the day of the run" {
-  var state = State.new()
-  state.hear([listing("one", [post("a", 9000)])])
-  _ = state.next_titles()
-  state.hear([listing("one", [post("c", -9000), post("b"), post("a", 9000, 150)])], after: 48h)
+  var state = having_shown([post("a", 9000)])
+  state.read([post("c", -9000), post("b"), post("a", 9000, 150)], after: 48h)
   expect state.days() == "2027-01-17 2027-01-17 2027-01-17"
 }
 
 test "no edit changes a waiting story's day" {
   var state = State.new()
-  state.hear([listing("one", [post("b"), post("a", 48)])])
+  state.read([post("b"), post("a", 48)])
   words = each(101, 150)
-  state.hear([listing("one", [post("b", words: words), post("a", 1, words)])], after: 72h)
+  state.read([post("b", words: words), post("a", 1, words)], after: 72h)
   expect state.queue.waiting[0].fingerprint == post("a", 1, words).fingerprint()
   expect state.days() == "2027-01-13 2027-01-15"
 }
 
 test "a story that was saved without a day stays undated, even if it's edited" {
   var state = State.new()
-  state.hear([listing("one", [post("a", 48)])])
+  state.read([post("a", 48)])
   state = json.decode_saved<State>(json.encode(state).replace(`,"day":"2027-01-13"`, ""))
-  state.hear([listing("one", [post("a", 48, each(100, 101, 150))])])
+  state.read([post("a", 48, each(100, 101, 150))])
   expect state.days() == "undated"
 }
 
@@ -290,75 +266,56 @@ test "the earliest date can be saved as a story's day, even west of Greenwich" {
 
 // ## When a shelved post changes
 
-fn State.shelve_all(edit self) { _ = @catch_up(none, morning.today) }
-
 fn State.shelf_lines(self) -> List<Text> {
   layout.shelf(@queue.shelf.listing()).lines().map(line => Text(line))
 }
 
 test "a shelved post that's moved or touched up is updated under its number and day" {
   var state = State.new()
-  state.hear([listing("one", [post("a")])])
+  state.read([post("a")])
   state.shelve_all()
-  state.hear([listing("one", [Entry { ..post("a"), link: "moved" }])], after: 24h)
+  state.read([Entry { ..post("a"), link: "moved" }], after: 24h)
   expect state.shelf_lines() == ["1 2027-01-15 a (one) moved"]
-  state.hear(
-    [listing("one", [Entry { ..post("a", words: 101), link: "moved", title: "A" }])],
-    after: 48h,
-  )
+  state.read([Entry { ..post("a", words: 101), link: "moved", title: "A" }], after: 48h)
   expect state.shelf_lines() == ["1 2027-01-15 A (one) moved"] and state.next_titles() == ""
 }
 
 test "a shelved post isn't queued when another feed carries it" {
   var state = State.new()
-  state.hear([listing("one", [post("a", 1)])])
+  state.read([post("a", 1)])
   state.shelve_all()
   state.hear([listing("two", [post("a", 1, each(10, 100))])])
   expect state.next_titles() == "" and state.queue.shelf.bundles.size == 1
 }
 
 test "a substantial edit takes a story off the shelf, with that run's day and its own label" {
-  var state = State.new()
-  state.hear([listing("one", [post("a", 200)])])
-  _ = state.next_titles()
-  state.hear([listing("one", [post("b", 100), post("a", 200, 150)])])
+  var state = having_shown([post("a", 200)])
+  state.read([post("b", 100), post("a", 200, 150)])
   state.shelve_all()
   state.hear([listing("two", [post("waiting")])])
   edited = [post("b", 100, 150), post("c", 150), post("a", 200, 200)]
-  state.hear([listing("one", edited)], after: 24h)
+  state.read(edited, after: 24h)
   expect state.days() == "2027-01-15 2027-01-16 2027-01-09 2027-01-16"
   expect state.next_titles() == "waiting a* c b" and state.queue.shelf.bundles.is_empty()
 }
 
 test "touch-ups of a shelved post add up" {
   var state = State.new()
-  state.hear([listing("one", [post("a")])])
+  state.read([post("a")])
   state.shelve_all()
   shown = [110, 119, 120].map(words => {
-    state.hear([listing("one", [post("a", words: words)])])
+    state.read([post("a", words: words)])
     state.next_titles()
   })
 
   expect shown == ["", "", "a"]
 }
 
-test "a shelved revision stays there if it's undone, and the next edit takes it off" {
-  var state = State.new()
-  state.hear([listing("one", [post("a")])])
-  _ = state.next_titles()
-  state.hear([listing("one", [post("a", words: 150)])])
-  state.shelve_all()
-  state.hear([listing("one", [post("a")])])
-  expect state.next_titles() == "" and state.queue.shelf.bundles.size == 1
-  state.hear([listing("one", [post("a", words: 180)])])
-  expect state.next_titles() == "a*" and state.queue.shelf.bundles.is_empty()
-}
-
 test "an edit that was shelved stays there when a second feed catches up with it" {
   var state = State.new()
   state.hear([listing("one", [post("a")]), listing("two", [post("a")])])
   if each(true, false) { _ = state.next_titles() }
-  state.hear([listing("one", [post("a", words: 150)])])
+  state.read([post("a", words: 150)])
   state.shelve_all()
   state.hear([listing("two", [post("a", words: 150)])])
   expect state.next_titles() == "" and state.queue.shelf.bundles.size == 1
@@ -376,10 +333,6 @@ test "an edit that two feeds carry takes a story off the shelf once" {
 
 fn starting(address: Str, start_days: Days, entries: List<Entry>) -> Reply {
   Reply { ..listing(address, entries), feed: Subscription { address, start_days } }
-}
-
-fn State.shelved_titles(self) -> Text {
-  @queue.shelf.listing().map(((_, story)) => story.title).join(" ")
 }
 
 test "old stories are shelved in the order in which they'd have been queued" {
@@ -422,7 +375,7 @@ test "a post that one feed would shelve and another queue is queued, however the
 
 test "a new feed doesn't shelve a post that's waiting, shelved or shown" {
   var state = State.new()
-  state.hear([listing("one", [post("c", 700), post("b", 800), post("a", 900)])])
+  state.read([post("c", 700), post("b", 800), post("a", 900)])
   expect state.next_titles(1) == "a"
   _ = state.catch_up(30, morning.today)
   words = each(10, 100)
@@ -434,11 +387,37 @@ test "a new feed doesn't shelve a post that's waiting, shelved or shown" {
 
 // ## Edits to one post
 
+test "a story that's edited or moved while it waits is shown once, as it is now" {
+  var state = State.new()
+  state.read([post("b", 1), post("a", 2)])
+  state.read([Entry { ..post("b", 1), link: "moved" }, post("a", 2, 150)])
+  state.read([post("a", 2, 200)])
+  expect state.queue.waiting.map(story => story.fingerprint)[0] == post("a", 2, 200).fingerprint()
+  expect state.queue.waiting[1].link == "moved"
+  expect state.next_titles() == "a b"
+}
+
+test "a revision is shown once, even if the feed flips between the two versions" {
+  var state = State.new()
+  shown = [100, 101, 150, 100, 150, 151].map(words => {
+    state.read([post("a", 1, words)])
+    state.next_titles()
+  })
+
+  expect shown == ["a", "", "a*", "", "", ""]
+}
+
+test "a waiting revision stays one when it's touched up" {
+  var state = having_shown([post("a")])
+  for words in [150, 151] { state.read([post("a", words: words)]) }
+  expect state.next_titles() == "a*"
+}
+
 test "a feed that lags doesn't bring back a version that was touched up before it was shown" {
   var state = State.new()
   state.hear([listing("one", [post("a")]), listing("two", [post("a")])])
   _ = state.next_titles()
-  for words in [150, 151] { state.hear([listing("one", [post("a", words: words)])]) }
+  for words in [150, 151] { state.read([post("a", words: words)]) }
   expect state.next_titles() == "a*"
   state.hear([listing("two", [post("a", words: 150)])])
   expect state.next_titles() == ""
@@ -470,8 +449,6 @@ fn Draft.is_close_to(self, other: Draft) -> Bool {
 
 type Turn = edit_to(Draft) | read | shelve | put_back
 
-fn State.put_all_back(edit self) { _ = @unshelve(@queue.shelf.bundles.keys()) }
-
 fn State.unread_count(self) -> Int { @queue.waiting.size + @queue.shelf.bundles.size }
 
 test "an edit is passed over just if a digest has shown that text, or one that's a touch-up away" (
@@ -479,12 +456,12 @@ test "an edit is passed over just if a digest has shown that text, or one that's
   turns: [Turn; 16],
 ) {
   var state = State.new(), drafts = List.filled(1, first), shown = List<Draft>()
-  state.hear([listing("one", [first.entry()])])
+  state.read([first.entry()])
   for turn in turns {
     match turn {
       :edit_to(draft) => {
         had_story = state.unread_count() > 0
-        state.hear([listing("one", [draft.entry()])])
+        state.read([draft.entry()])
         drafts.push(draft)
         is_seen = shown.any(other => other.is_close_to(draft))
         expect state.unread_count() == if had_story or not is_seen { 1 } else { 0 }
@@ -581,17 +558,17 @@ fn episode(number: Episode, notes: Notes) -> Entry { podcast_with_marks.entry(nu
 
 test "an episode keeps its place if it gets its notes as the next one takes up the placeholder" {
   var state = State.new()
-  state.hear([listing("one", [post("later"), episode(1, :to_come)])])
-  state.hear([listing("one", [episode(2, :to_come), episode(1, :own)])])
+  state.read([post("later"), episode(1, :to_come)])
+  state.read([episode(2, :to_come), episode(1, :own)])
   expect state.queue.waiting[0].fingerprint == episode(1, :own).fingerprint()
   expect state.next_titles() == "Episode 1 later"
-  state.hear([listing("one", [episode(2, :own), episode(1, :own)])])
+  state.read([episode(2, :own), episode(1, :own)])
   expect state.next_titles() == "Episode 2"
 }
 
 test "an episode doesn't take the story of one that's in another feed, or has left its own" {
   var state = State.new()
-  state.hear([listing("one", [episode(1, :to_come)])])
+  state.read([episode(1, :to_come)])
   address = each("one", "two")
   for notes in [Notes.to_come, :own] { state.hear([listing(address, [episode(2, notes)])]) }
   expect state.next_titles() == "Episode 1 Episode 2"
@@ -600,7 +577,7 @@ test "an episode doesn't take the story of one that's in another feed, or has le
 test "episodes that were read, and then share a placeholder, are each revised" {
   var state = State.new()
   for notes in [Notes.own, :to_come, :rewritten] {
-    state.hear([listing("one", [episode(2, notes), episode(1, notes)])])
+    state.read([episode(2, notes), episode(1, notes)])
     if notes is :own { _ = state.next_titles() }
   }
 
@@ -609,21 +586,19 @@ test "episodes that were read, and then share a placeholder, are each revised" {
 
 test "an episode that goes back to a text that was never shown is revised, though another has it" {
   var state = State.new()
-  for notes in [Notes.to_come, :own] {
-    state.hear([listing("one", [episode(2, :to_come), episode(1, notes)])])
-  }
+  for notes in [Notes.to_come, :own] { state.read([episode(2, :to_come), episode(1, notes)]) }
 
   expect state.next_titles() == "Episode 1"
-  state.hear([listing("one", [episode(2, :to_come), episode(1, :to_come)])])
+  state.read([episode(2, :to_come), episode(1, :to_come)])
   expect state.next_titles() == "Episode 1*"
 }
 
 test "an episode that's hidden by a waiting story's earlier text is new when it gets its own" {
   var state = State.new()
-  for notes in [Notes.to_come, :own] { state.hear([listing("one", [episode(1, notes)])]) }
-  state.hear([listing("one", [episode(2, :to_come), episode(1, :own)])])
+  for notes in [Notes.to_come, :own] { state.read([episode(1, notes)]) }
+  state.read([episode(2, :to_come), episode(1, :own)])
   expect state.next_titles() == "Episode 1"
-  state.hear([listing("one", [episode(2, :own), episode(1, :own)])])
+  state.read([episode(2, :own), episode(1, :own)])
   expect state.next_titles() == "Episode 2"
 }
 
@@ -641,6 +616,14 @@ test "episodes that an earlier build left waiting each get their own story" {
 
 // ## Quotes
 
+test "a waiting revision quotes its latest substantial edit, beside a short excerpt" {
+  var state = having_shown([post("a")])
+  for words in [130, 160, 161] { state.read([post("a", words: words)]) }
+  story = state.queue.waiting[0]
+  expect story.revision is some(:added(passage)) and passage.starts_with("a130 ")
+  expect story.excerpt.char_count() == 220
+}
+
 type Place = Int where 0 <= it < 30
 
 // A word of the passage or of the rest is changed, or one that was cut is put back.
@@ -655,7 +638,7 @@ test "however it's touched up, a revision quotes the passage that differs from w
   for has_passage in [is_cut, not is_cut] {
     _ = state.next_titles()
     words = body + if has_passage { passage } else { [] }
-    state.hear([listing("one", [Entry { ..post("a"), text: words.join(" ") }])])
+    state.read([Entry { ..post("a"), text: words.join(" ") }])
   }
 
   for correction in corrections {
@@ -668,7 +651,7 @@ test "however it's touched up, a revision quotes the passage that differs from w
     }
 
     words = body + if is_cut { restored } else { passage }
-    state.hear([listing("one", [Entry { ..post("a"), text: words.join(" ") }])])
+    state.read([Entry { ..post("a"), text: words.join(" ") }])
   }
 
   state.put_all_back()
@@ -678,9 +661,7 @@ test "however it's touched up, a revision quotes the passage that differs from w
 }
 
 test "a revision's quote is corrected by a feed that never had the version before it" {
-  var state = State.new()
-  state.hear([listing("one", [post("a")])])
-  _ = state.next_titles()
+  var state = having_shown([post("a")])
   revised = post("a", words: 130)
   state.hear([listing("one", [revised]), listing("two", [revised])])
   state.hear([listing("two", [Entry { ..revised, text: revised.text.replace("a110", "fixed") }])])
@@ -689,12 +670,39 @@ test "a revision's quote is corrected by a feed that never had the version befor
     and passage.contains(" fixed ")
 }
 
+// ## Revisions that are undone
+
+test "a waiting revision keeps its one place if the edit is undone and another is made" {
+  var state = having_shown([post("a")])
+  state.read([post("a", words: 150)])
+  state.read([post("b"), post("a")])
+  state.read([post("b"), post("a", words: 180)])
+  expect state.queue.waiting[0].fingerprint == post("a", words: 180).fingerprint()
+  expect state.next_titles() == "a* b"
+}
+
+test "a shelved revision stays there if it's undone, and the next edit takes it off" {
+  var state = having_shown([post("a")])
+  state.read([post("a", words: 150)])
+  state.shelve_all()
+  state.read([post("a")])
+  expect state.next_titles() == "" and state.queue.shelf.bundles.size == 1
+  state.read([post("a", words: 180)])
+  expect state.next_titles() == "a*" and state.queue.shelf.bundles.is_empty()
+}
+
 test "a revision that's undone keeps its quote, even if the post is then touched up" {
-  var state = State.new()
-  state.hear([listing("one", [post("a")])])
-  _ = state.next_titles()
-  for words in [130, 100, 101] { state.hear([listing("one", [post("a", words: words)])]) }
+  var state = having_shown([post("a")])
+  for words in [130, 100, 101] { state.read([post("a", words: words)]) }
   expect state.queue.waiting[0].revision is some(:added(passage)) and passage.ends_with(" a129")
+}
+
+test "a revision that was undone, touched up and then shown is reported if it's made again" {
+  var state = having_shown([post("a")])
+  for words in [130, 100, 101] { state.read([post("a", words: words)]) }
+  expect state.next_titles() == "a*"
+  state.read([post("a", words: 130)])
+  expect state.next_titles() == "a*"
 }
 
 // ## Pictures that an earlier build read without their descriptions
@@ -721,9 +729,7 @@ test "a picture that was shown without its description comes back once with it, 
     published: if is_dated { start - 1h * at } else { none },
   })
 
-  var state = State.new()
-  state.hear([listing("one", pictures)])
-  _ = state.next_titles()
+  var state = having_shown(pictures)
   described = List.filled_by(20, at => Entry {
     ..pictures[at],
     id: if is_renumbered { "{at + 1}" } else { pictures[at].id },
@@ -731,33 +737,23 @@ test "a picture that was shown without its description comes back once with it, 
     is_picture: true,
   })
 
-  state.hear([listing("one", described)])
+  state.read(described)
   expect state.next_digest(99, morning).stories.map(story => story.revision)
     == described.reversed().map(entry => some(stories.Change.added(entry.text)))
-  state.hear([listing("one", described)])
+  state.read(described)
   expect state.next_titles() == ""
 }
 
 test "an unread picture gets its description where it is, and is then measured from that" {
   var state = State.new()
   picture = Entry { ..post("a"), text: "" }
-  state.hear([listing("one", [picture])])
+  state.read([picture])
   state.shelve_all()
   for words in [100, 101] {
-    state.hear([listing("one", [Entry { ..post("a", words: words), is_picture: true }])])
+    state.read([Entry { ..post("a", words: words), is_picture: true }])
   }
 
   expect state.shelved_titles() == "a"
   state.put_all_back()
   expect state.queue.waiting[0].excerpt.starts_with("a0 a1 ") and state.next_titles() == "a"
-}
-
-test "a revision that was undone, touched up and then shown is reported if it's made again" {
-  var state = State.new()
-  state.hear([listing("one", [post("a")])])
-  _ = state.next_titles()
-  for words in [130, 100, 101] { state.hear([listing("one", [post("a", words: words)])]) }
-  expect state.next_titles() == "a*"
-  state.hear([listing("one", [post("a", words: 130)])])
-  expect state.next_titles() == "a*"
 }
