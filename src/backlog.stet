@@ -22,15 +22,15 @@ pub type Backlog {
   claim every version, _ in @shelf.numbers { not @tickets.has(version) }
   // Nothing that has been shown is ever forgotten.
   claim every method {
-    every seen: Fingerprint {
-      if (old self).was_shown(seen) { @was_shown(seen) }
+    every version: Fingerprint {
+      if (old self).was_shown(version) { @was_shown(version) }
     }
   }
   // No story is ever lost. Its earlier versions are only forgotten when it's shown.
   claim every method {
-    every seen: Fingerprint {
-      if (old self).knows(seen) {
-        @knows(seen) or (old self).is_among(seen, @called - old @called)
+    every version: Fingerprint {
+      if (old self).has_story(version) {
+        @has_story(version) or (old self).is_among(version, @called - old @called)
       }
     }
   }
@@ -40,14 +40,14 @@ pub Backlog is Json
 pub data NotOnShelf { numbers: List<Int> }
 
 pub fn Backlog.new() -> Backlog {
-  claim result.waiting.is_empty() and every seen: Fingerprint { not result.knows(seen) }
+  claim result.waiting.is_empty() and every version: Fingerprint { not result.has_story(version) }
 
   Backlog {}
 }
 
-// Whether this link and text have been seen, or are a version of a story that's still to be read.
-pub fn Backlog.knows(self, fingerprint: Fingerprint) -> Bool {
-  claim result == (@was_seen(fingerprint) or @unread(fingerprint) is not none)
+// Whether this version is covered, or belongs to an unread story.
+pub fn Backlog.has_story(self, fingerprint: Fingerprint) -> Bool {
+  claim result == (@was_covered(fingerprint) or @unread(fingerprint) is not none)
 
   @tickets.has(fingerprint) or @shelf.numbers.has(fingerprint) or @originals.has(fingerprint)
 }
@@ -67,10 +67,10 @@ pub spec fn Backlog.is_among(self, fingerprint: Fingerprint, count: Int) -> Bool
 
 // Whether the same stories have been shown, and the same ones, unchanged, are still to be read.
 pub spec fn has_same_stories(before: Backlog, after: Backlog) -> Bool {
-  every seen: Fingerprint {
-    after.was_shown(seen) == before.was_shown(seen)
-      and after.was_seen(seen) == before.was_seen(seen)
-      and after.unread(seen) == before.unread(seen)
+  every version: Fingerprint {
+    after.was_shown(version) == before.was_shown(version)
+      and after.was_covered(version) == before.was_covered(version)
+      and after.unread(version) == before.unread(version)
   }
 }
 
@@ -79,34 +79,34 @@ pub fn Backlog.was_shown(self, fingerprint: Fingerprint) -> Bool {
   @tickets.get(fingerprint) is some(ticket) and ticket < @called
 }
 
-// Whether they have, or a touch-up that took their place has.
-pub fn Backlog.was_seen(self, fingerprint: Fingerprint) -> Bool {
+// Whether they have, or a touch-up that took their place has. Either way they get no more stories.
+pub fn Backlog.was_covered(self, fingerprint: Fingerprint) -> Bool {
   @was_shown(fingerprint) or @originals.has(fingerprint)
 }
 
-// Puts a story at the back of the queue, unless its link and text are known.
+// Puts a story at the back of the queue, unless its link and text already have one.
 pub fn Backlog.add(edit self, story: Story) {
   claim @waiting
-    == if (old self).knows(story.fingerprint) { old @waiting } else { old @waiting + [story] }
-  claim every seen: Fingerprint {
-    @knows(seen) == ((old self).knows(seen) or seen == story.fingerprint)
+    == if (old self).has_story(story.fingerprint) { old @waiting } else { old @waiting + [story] }
+  claim every version: Fingerprint {
+    @has_story(version) == ((old self).has_story(version) or version == story.fingerprint)
   }
 
-  if @knows(story.fingerprint) { return }
+  if @has_story(story.fingerprint) { return }
   @tickets[story.fingerprint] = @called + @waiting.size
   @waiting.push(story)
 }
 
-// Puts a story straight on the shelf, unless its link and text are known.
+// Puts a story straight on the shelf, unless its link and text already have one.
 pub fn Backlog.add_to_shelf(edit self, story: Story) {
-  claim @waiting == old @waiting and @knows(story.fingerprint)
+  claim @waiting == old @waiting and @has_story(story.fingerprint)
   claim has_gained(
     old @shelf,
     @shelf,
-    if (old self).knows(story.fingerprint) { [] } else { [story] },
+    if (old self).has_story(story.fingerprint) { [] } else { [story] },
   )
 
-  if @knows(story.fingerprint) { return }
+  if @has_story(story.fingerprint) { return }
   @shelf.add(Bundle { story, versions: [story.fingerprint] })
 }
 
@@ -124,9 +124,9 @@ pub fn Backlog.replace(edit self, at: Size, story: Story) {
   claim @waiting.size == (old @waiting).size
   claim every other in 0..@waiting.size { other == at or @waiting[other] == (old @waiting)[other] }
   claim @waiting[at] == story or @waiting[at] == (old @waiting)[at]
-  claim (old self).knows(story.fingerprint) or @waiting[at] == story
+  claim (old self).has_story(story.fingerprint) or @waiting[at] == story
 
-  if @knows(story.fingerprint) and @position(story.fingerprint) != at { return }
+  if @has_story(story.fingerprint) and @position(story.fingerprint) != at { return }
   @tickets[story.fingerprint] = @called + at
   @waiting[at] = story
 }
@@ -142,16 +142,16 @@ pub fn Backlog.next_digest(edit self, room: Size) -> List<Story> {
     not (old self).was_shown(story.fingerprint) and @was_shown(story.fingerprint)
   }
 
-  // Nothing else counts as shown, and only what those stories are touch-ups of counts as seen.
-  claim every seen: Fingerprint {
-    @was_shown(seen)
-      == ((old self).was_shown(seen) or any story in result { story.fingerprint == seen })
+  // Nothing else counts as shown, and only what those stories are touch-ups of is covered.
+  claim every version: Fingerprint {
+    @was_shown(version)
+      == ((old self).was_shown(version) or any story in result { story.fingerprint == version })
   }
 
-  claim every seen: Fingerprint {
-    @was_seen(seen)
-      == ((old self).was_seen(seen)
-        or any story in result { story.fingerprint == seen or story.original == seen })
+  claim every version: Fingerprint {
+    @was_covered(version)
+      == ((old self).was_covered(version)
+        or any story in result { story.fingerprint == version or story.original == version })
   }
 
   claim has_called(old self, self, result.size)
@@ -174,11 +174,11 @@ pub fn Backlog.next_digest(edit self, room: Size) -> List<Story> {
 // Whether the first `count` stories have left the queue, the others have moved up, and no version
 // of any other story has been forgotten.
 pub spec fn has_called(before: Backlog, after: Backlog, count: Int) -> Bool {
-  identical(after.shelf, before.shelf) and every seen: Fingerprint {
-    match before.position(seen) {
-      none => after.knows(seen) or not before.knows(seen)
-      some(at) if at < count => after.unread(seen) is none
-      some(at) => after.position(seen) == at - count
+  identical(after.shelf, before.shelf) and every version: Fingerprint {
+    match before.position(version) {
+      none => after.has_story(version) or not before.has_story(version)
+      some(at) if at < count => after.unread(version) is none
+      some(at) => after.position(version) == at - count
     }
   }
 }
@@ -207,10 +207,10 @@ pub fn Backlog.catch_up(edit self, days: Days?, today: Date) {
       @shelf,
       (old @waiting)[..done].filter(story => is_behind(story, days, today)),
     )
-    invariant every seen: Fingerprint { @was_shown(seen) == (old self).was_shown(seen) }
-    invariant every seen: Fingerprint {
-      is_to_come = (old self).position(seen) is some(at) and at >= done
-      @unread(seen) == if is_to_come { none } else { (old self).unread(seen) }
+    invariant every version: Fingerprint { @was_shown(version) == (old self).was_shown(version) }
+    invariant every version: Fingerprint {
+      is_to_come = (old self).position(version) is some(at) and at >= done
+      @unread(version) == if is_to_come { none } else { (old self).unread(version) }
     }
 
     if is_behind(bundle.story, days, today) { @shelf.add(bundle) } else { @join(bundle) }
@@ -267,10 +267,13 @@ pub fn Backlog.put_back(edit self, number: Int) {
 pub fn Backlog.replace_shelved(edit self, number: Int, story: Story) -> Bool {
   require @shelf.bundles.has(number)
   claim if result { @shelf.bundles.get(number)?.story == story } else { identical(self, old self) }
-  claim result or (old self).knows(story.fingerprint)
+  claim result or (old self).has_story(story.fingerprint)
   claim @waiting == old @waiting
 
-  if @knows(story.fingerprint) and @shelf.numbers.get(story.fingerprint) != number { return false }
+  if @has_story(story.fingerprint) and @shelf.numbers.get(story.fingerprint) != number {
+    return false
+  }
+
   @shelf.replace(number, story)
   true
 }
@@ -286,8 +289,8 @@ fn Backlog.bundle_waiting(self) -> List<Bundle> {
   for version, ticket in @tickets {
     invariant bundles.size == @waiting.size
     invariant every at, bundle in bundles {
-      bundle.story == @waiting[at] and every seen: Fingerprint {
-        bundle.versions.has(seen) == (@position(seen) == at and not _rest.has(seen))
+      bundle.story == @waiting[at] and every other: Fingerprint {
+        bundle.versions.has(other) == (@position(other) == at and not _rest.has(other))
       }
     }
 
@@ -318,9 +321,9 @@ fn Backlog.join(edit self, take bundle: Bundle) {
 
   ticket = @called + @waiting.size
   for done, version in bundle.versions {
-    invariant every seen: Fingerprint {
-      @tickets.get(seen)
-        == if bundle.versions[..done].has(seen) { some(ticket) } else { (old @tickets).get(seen) }
+    invariant every other: Fingerprint {
+      @tickets.get(other)
+        == if bundle.versions[..done].has(other) { some(ticket) } else { (old @tickets).get(other) }
     }
 
     @tickets[version] = ticket

@@ -32,7 +32,8 @@ test "a later version keeps a waiting story's place, and only it counts as shown
   expect backlog.position(named("b").fingerprint) == 0
   backlog.replace(0, named("b2"))
   expect backlog.next_titles(5) == "b2 c"
-  expect backlog.was_shown(named("b2").fingerprint) and not backlog.knows(named("b").fingerprint)
+  expect backlog.was_shown(named("b2").fingerprint)
+    and not backlog.has_story(named("b").fingerprint)
 }
 
 test "the version that a shown story was a touch-up of can't join again" {

@@ -291,7 +291,7 @@ fn update(
   is_revised = verdict is :revised(_, _) | :parted(_)
 
   // Going back to a version that was seen makes no story, and an earlier one may be waiting.
-  if is_revised and not queue.was_seen(now.latest) {
+  if is_revised and not queue.was_covered(now.latest) {
     return (verdict, Record { ..now, told, revised_from: baseline })
   }
 

@@ -64,7 +64,7 @@ fn make_digest(store: Storage, wanted: Config, morning: Morning, retry: Bool, sk
     last Storage.load returned was
       and if State.next_digest called {
         last State.next_digest returned digest and every story: Fingerprint {
-          is_printed = any told in digest.stories { told.fingerprint == story }
+          is_printed = any printed in digest.stories { printed.fingerprint == story }
           saved.queue.was_shown(story) == (was.queue.was_shown(story) or is_printed)
             and match was.queue.position(story) {
               none => true
@@ -82,8 +82,8 @@ fn make_digest(store: Storage, wanted: Config, morning: Morning, retry: Bool, sk
   // No story is lost, even from the shelf. Its earlier versions are only forgotten when it's shown.
   claim before Storage.save(_, saved) {
     last Storage.load returned was and every story: Fingerprint {
-      not was.queue.knows(story)
-        or saved.queue.knows(story)
+      not was.queue.has_story(story)
+        or saved.queue.has_story(story)
         or (last State.take_in(ready, _, _, _) returned _
           and last State.next_digest returned digest
           and ready.queue.is_among(story, digest.stories.size))
@@ -184,7 +184,7 @@ fn make_digest(store: Storage, wanted: Config, morning: Morning, retry: Bool, sk
     last Storage.load returned was
       and last polling.ask_all returned round
       and every feed in wanted.subscriptions {
-        is_named_as_failing = digest.failing.any(told => told.address == feed.address)
+        is_named_as_failing = digest.failing.any(failing => failing.address == feed.address)
         match state.last_answer(round.replies, feed.address) {
           some(answer) => answer.is_success() or is_named_as_failing
           none => was.is_resting(feed.address, morning.today)

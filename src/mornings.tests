@@ -75,7 +75,7 @@ data Version { link: Text, text: Text }
 
 // Day 0 is the first. `original` is the post's last version that was new or revised, unless that
 // edit was undone and the post then touched up.
-data Told {
+data ModelStory {
   title: Text,
   draft: Int,
   version: Version,
@@ -85,22 +85,22 @@ data Told {
 }
 
 data Model {
-  drafts: Map<Text, Int> = Map(),        // by title, as each post was last seen
+  drafts: Map<Text, Int> = Map(),        // by title, as each post was last listed
   versions: Map<Text, Version> = Map(),  // the same
-  waiting: List<Told> = [],
+  waiting: List<ModelStory> = [],
   shown_drafts: Set<(Text, Int)> = Set(),  // with each one's title
-  seen: Set<Version> = Set(),              // those that were shown, and their originals
-  shelf: List<Told?> = [],                 // a slot for each number that has been given
+  covered: Set<Version> = Set(),           // those that were shown, and their originals
+  shelf: List<ModelStory?> = [],           // a slot for each number that has been given
   slots_at_last_digest: Size = 0,
 }
 
 // `start_days` is only given with a feed's first answer.
-fn Model.see(edit self, post: Post, entry: Entry, today: Int, start_days: Int?) {
+fn Model.read(edit self, post: Post, entry: Entry, today: Int, start_days: Int?) {
   own_day = post.published.map(date => min(day_number(date), today)) else today
   earlier = @drafts.get(post.title)
   is_news = earlier != post.draft
   version = Version { link: entry.link, text: entry.text }
-  told = Told {
+  latest = ModelStory {
     title: post.title,
     draft: post.draft,
     version,
@@ -112,27 +112,27 @@ fn Model.see(edit self, post: Post, entry: Entry, today: Int, start_days: Int?) 
   is_unchanged = @versions.get(post.title) == version
   @drafts[post.title] = post.draft
   @versions[post.title] = version
-  if is_unchanged or @seen.has(version) { return }
+  if is_unchanged or @covered.has(version) { return }
 
   is_shown_draft = @shown_drafts.has((post.title, post.draft))
   if edit @waiting.first_where(story => story.title == post.title) is some(story) {
-    story = story.updated(told, is_news)
+    story = story.updated(latest, is_news)
   } else if @shelf.find_where(slot => slot?.title == post.title) is some(at) {
     if is_news and is_shown_draft { return }
     shelved = @shelf[at].take() else panic("it was just found")
     if is_news and version != shelved.version {
-      @waiting.push(Told { ..told, is_revised: shelved.is_revised })
+      @waiting.push(ModelStory { ..latest, is_revised: shelved.is_revised })
     } else {
-      @shelf[at] = shelved.updated(told, is_news)
+      @shelf[at] = shelved.updated(latest, is_news)
     }
-  } else if start_days is some(days) and today - told.day > days {
-    @shelf.push(told)
+  } else if start_days is some(days) and today - latest.day > days {
+    @shelf.push(latest)
   } else if not is_shown_draft {
-    @waiting.push(told)
+    @waiting.push(latest)
   }
 }
 
-fn Told.updated(self, latest: Told, is_news: Bool) -> Told {
+fn ModelStory.updated(self, latest: ModelStory, is_news: Bool) -> ModelStory {
   original = if is_news {
     latest.original
   } else if latest.draft == @draft {
@@ -141,7 +141,7 @@ fn Told.updated(self, latest: Told, is_news: Bool) -> Told {
     none
   }
 
-  Told { ..latest, original, is_revised: @is_revised, day: @day }
+  ModelStory { ..latest, original, is_revised: @is_revised, day: @day }
 }
 
 fn day_number(moment: Moment) -> Int { time.days_between(time.date(start), time.date(moment)) }
@@ -186,7 +186,7 @@ fn Model.next_digest(edit self, room: Size) -> List<Text> {
   shown = replace(edit @waiting, rest)
   for story in shown {
     _ = @shown_drafts.add((story.title, story.draft))
-    @seen.extend([story.version, story.original else story.version])
+    @covered.extend([story.version, story.original else story.version])
   }
 
   shown.map(story => {
@@ -293,7 +293,7 @@ fn compare_with_model(days: [Day], numberings: [Numbering], spacing: Duration?, 
       sites[Int(blog)].apply(change, Post { title: "p{posts_made}x", published })
     }
 
-    var replies = List<Reply>(), seen = List<(Post, Entry, Int?)>()
+    var replies = List<Reply>(), listed = List<(Post, Entry, Int?)>()
     for blog in Blog.all {
       if day.failing == blog {
         replies.push(reply_from(blog, :failed("down"), habits))
@@ -305,11 +305,11 @@ fn compare_with_model(days: [Day], numberings: [Numbering], spacing: Duration?, 
       replies.push(reply_from(blog, fetched(entries), habits))
       is_first = not replace(edit has_answered[Int(blog)], true)
       start_days = if is_first { habits.start_days[Int(blog)] } else { none }
-      for at, post in reverse posts { seen.push((post, entries[at], start_days)) }
+      for at, post in reverse posts { listed.push((post, entries[at], start_days)) }
     }
 
-    seen.sort_by(((post, _, _)) => min(post.published else morning.now, morning.now))
-    for (post, entry, start_days) in seen { model.see(post, entry, number, start_days) }
+    listed.sort_by(((post, _, _)) => min(post.published else morning.now, morning.now))
+    for (post, entry, start_days) in listed { model.read(post, entry, number, start_days) }
     digest = state.run(replies.reversed(), day.room, morning)
     expect digest.stories.map(label_of) == model.next_digest(day.room)
     expect digest.newly_shelved == model.count_newly_shelved()
@@ -332,7 +332,7 @@ data SharedDay { changes: [Change; 2], answering: [Bool; 3], room: Room }
 test "a post that several feeds carry is new just once, and no version is shown twice" (
   days: [SharedDay; 8],
 ) {
-  for told in stories_by_post(days, no_shelving) { expect told[0].revision is none }
+  for of_post in stories_by_post(days, no_shelving) { expect of_post[0].revision is none }
 }
 
 // Here one feed's revision may come before the story that another feed's copy has on the shelf.
@@ -380,10 +380,10 @@ fn stories_by_post(days: [SharedDay], habits: Habits) -> List<List<Story>> {
   shown.append(state.run([], 999, morning_of(99)).stories)
   expect Set.of(shown.map(story => story.fingerprint)).size == shown.size
   versions.map((title, drafts) => {
-    told = shown.filter(story => story.title == title)
-    expect told.count(story => story.revision is none) == 1
-    expect told.size == 1 or drafts.size > 1
-    told
+    of_post = shown.filter(story => story.title == title)
+    expect of_post.count(story => story.revision is none) == 1
+    expect of_post.size == 1 or drafts.size > 1
+    of_post
   })
 }
 

@@ -18,19 +18,19 @@ pub data Familiar {
   // For each post that's remembered, the address of a feed that has carried it. A post may be in
   // two feeds, with all of its text in one and a summary in the other.
   carriers: Map<Headline, Text>,
-  touch_ups: Set<Fingerprint>,  // versions that the queue never saw, of stories that it did
+  touch_ups: Set<Fingerprint>,  // versions that changed too little to be given stories
 }
 
 pub fn enqueue(edit queue: Backlog, sightings: [Sighting], take familiar: Familiar) {
   claim keeps_places(old queue, queue)
   claim every at in 0..queue.waiting.size { is_explained(old queue, queue, at, sightings) }
   claim shelves_only_too_old(old queue, queue, sightings)
-  claim every seen: Fingerprint {
-    if (old queue).knows(seen) { queue.knows(seen) }
+  claim every version: Fingerprint {
+    if (old queue).has_story(version) { queue.has_story(version) }
   }
 
   claim every sighting in sightings {
-    if is_news(sighting, sightings, old familiar) { queue.knows(sighting.story.fingerprint) }
+    if is_news(sighting, sightings, old familiar) { queue.has_story(sighting.story.fingerprint) }
   }
 
   for done, sighting in sightings {
@@ -38,9 +38,9 @@ pub fn enqueue(edit queue: Backlog, sightings: [Sighting], take familiar: Famili
     invariant every at in 0..queue.waiting.size { is_explained(old queue, queue, at, sightings) }
     invariant shelves_only_too_old(old queue, queue, sightings)
 
-    // News that has joined stays known, whatever the later sightings replace.
+    // News that has joined keeps its story, whatever the later sightings replace.
     invariant every earlier in sightings[..done] {
-      if is_news(earlier, sightings, old familiar) { queue.knows(earlier.story.fingerprint) }
+      if is_news(earlier, sightings, old familiar) { queue.has_story(earlier.story.fingerprint) }
     }
 
     invariant every headline, address in familiar.carriers {
@@ -69,9 +69,9 @@ pub fn enqueue(edit queue: Backlog, sightings: [Sighting], take familiar: Famili
 // A substantial edit updates a story that's waiting, and otherwise joins the queue.
 fn revise(edit queue: Backlog, earlier: Fingerprint, story: Story) {
   claim keeps_places(old queue, queue) and shelves_nothing(old queue, queue)
-  claim queue.knows(story.fingerprint)
-  claim every seen: Fingerprint {
-    if (old queue).knows(seen) { queue.knows(seen) }
+  claim queue.has_story(story.fingerprint)
+  claim every version: Fingerprint {
+    if (old queue).has_story(version) { queue.has_story(version) }
   }
 
   claim every at, now in queue.waiting {
@@ -96,8 +96,8 @@ fn revise(edit queue: Backlog, earlier: Fingerprint, story: Story) {
 // A touch-up updates a story where it is, unless it has been shown.
 fn touch_up(edit queue: Backlog, earlier: Fingerprint, story: Story) {
   claim keeps_places(old queue, queue) and shelves_nothing(old queue, queue)
-  claim every seen: Fingerprint {
-    if (old queue).knows(seen) { queue.knows(seen) }
+  claim every version: Fingerprint {
+    if (old queue).has_story(version) { queue.has_story(version) }
   }
 
   claim every at, now in queue.waiting {
@@ -111,7 +111,7 @@ fn touch_up(edit queue: Backlog, earlier: Fingerprint, story: Story) {
   }
 }
 
-// A story that the reader hasn't seen is new to them, however much it has changed.
+// A story that hasn't been shown is new to them, however much it has changed.
 fn updated(unread: Story, latest: Story) -> Story {
   revision = unread.revision.map(earlier => latest.revision else earlier)
 
@@ -129,9 +129,10 @@ fn updated(unread: Story, latest: Story) -> Story {
 // and its day, and is still new if it was.
 pub spec fn keeps_places(before: Backlog, after: Backlog) -> Bool {
   after.waiting.size >= before.waiting.size
-    and (every seen: Fingerprint {
-      after.was_shown(seen) == before.was_shown(seen)
-        and (before.position(seen) is none or after.position(seen) == before.position(seen))
+    and (every version: Fingerprint {
+      after.was_shown(version) == before.was_shown(version)
+        and (before.position(version) is none
+          or after.position(version) == before.position(version))
     })
     and every at, story in before.waiting {
       (after.waiting[at].revision is none) == (story.revision is none)
@@ -156,7 +157,7 @@ spec fn is_copy(story: Story, original: Story) -> Bool {
   story == Story { ..original, revision: story.revision, day: story.day, original: story.original }
 }
 
-// Whether each story on the shelf was there before, and is still known by all of its fingerprints.
+// Whether each story on the shelf was there before, and still has all of its versions.
 spec fn shelves_nothing(before: Backlog, after: Backlog) -> Bool {
   (every number, _ in after.shelf.bundles { before.shelf.bundles.has(number) })
     and every version, number in before.shelf.numbers {

@@ -22,7 +22,7 @@ const default_pause = 1h  // for a site that turns us away without saying for ho
 pub type State {
   // By address. A feed that leaves the settings stays here, so that its posts are recognized if it
   // comes back at another address.
-  known: Map<Text, FeedState> = Map(),
+  feed_states: Map<Text, FeedState> = Map(),
   pub readonly followed: List<Text> = [],  // the addresses that are in the settings
   unfollowed: List<Text> = [],  // those that have left the settings since the last digest
   paused_until: Map<Text, Moment> = Map(),  // by site
@@ -32,11 +32,16 @@ pub type State {
   pub readonly queue: Backlog = Backlog.new(),
   pub readonly digests_made: Size = 0,
   pub readonly last_delivered: Size = 0,  // the number of the last digest that was printed in full
-  last_shelving_told: Size = 0,           // the shelf's last number when the last digest was made
+  last_shelving_counted: Size = 0,        // the shelf's last number when the last digest was made
 }
   claim @last_delivered <= @digests_made
 
-pub State is Json { is_saved = true }
+// state.json keeps the names that earlier builds gave these fields.
+pub State is Json {
+  is_saved = true
+  feed_states as "known"
+  last_shelving_counted as "last_shelving_told"
+}
 
 pub type FeedState {
   pub readonly name: Text,
@@ -62,14 +67,14 @@ pub data Archive { last: Size = 0, first_undelivered: Size? = none }
 pub fn State.new() -> State { State {} }
 
 pub fn State.feed(self, address: Str) -> read FeedState {
-  claim @known.get(address) is some(feed) and identical(result, feed)
+  claim @feed_states.get(address) is some(feed) and identical(result, feed)
 
-  @known.get(address) else panic("every subscription is followed before it's used")
+  @feed_states.get(address) else panic("every subscription is followed before it's used")
 }
 
 // Whether the feed worked when it was last asked, which was less than a week ago.
 pub spec fn State.is_resting(self, address: Text, today: Date) -> Bool {
-  @known.get(address) is some(feed)
+  @feed_states.get(address) is some(feed)
     and feed.schedule.trouble is none
     and feed.schedule.last_asked is some(asked)
     and 0 <= today.day_number() - asked.day_number() < 7
@@ -77,13 +82,13 @@ pub spec fn State.is_resting(self, address: Text, today: Date) -> Bool {
 
 pub fn State.follow(edit self, subscriptions: [Subscription]) {
   claim @followed == subscriptions.map(feed => feed.address)
-  claim every feed in subscriptions { @known.has(feed.address) }
+  claim every feed in subscriptions { @feed_states.has(feed.address) }
 
   // A feed that's new is due at once, and nothing is forgotten about the others.
   claim every address: Text {
-    if (old @known).has(address) {
-      identical(@known.get(address), (old @known).get(address))
-    } else if @known.get(address) is some(feed) {
+    if (old @feed_states).has(address) {
+      identical(@feed_states.get(address), (old @feed_states).get(address))
+    } else if @feed_states.get(address) is some(feed) {
       feed.schedule.last_asked is none and feed.schedule.trouble is none
     } else {
       true
@@ -95,13 +100,13 @@ pub fn State.follow(edit self, subscriptions: [Subscription]) {
   claim every address in @unfollowed { not @followed.has(address) }
   claim identical(self, State {
     ..old self,
-    known: @known,
+    feed_states: @feed_states,
     followed: @followed,
     unfollowed: @unfollowed,
   })
 
   for feed in subscriptions {
-    _ = @known.get_or_insert(feed.address, FeedState { name: feed.address })
+    _ = @feed_states.get_or_insert(feed.address, FeedState { name: feed.address })
   }
 
   addresses = subscriptions.map(feed => feed.address)
@@ -174,7 +179,7 @@ fn numbers_from(first: Int, last: Int) -> List<Int> {
 }
 
 pub spec fn State.is_worth_asking(self, address: Text, morning: Morning, retry: Bool) -> Bool {
-  @known.get(address) is some(feed)
+  @feed_states.get(address) is some(feed)
     and (feed.schedule.is_due(morning.today) or (retry and feed.schedule.trouble is not none))
     and not @is_paused(address, morning.now)
 }
@@ -208,17 +213,17 @@ fn State.update_pauses(edit self, replies: [Reply], now: Moment) {
 
 // Updates each feed that was asked, and queues or shelves what's new or revised, oldest first.
 pub fn State.take_in(edit self, replies: [Reply], keywords: [Topic], morning: Morning) {
-  claim has_heard(old @known, @known, replies, morning.today)
+  claim has_heard(old @feed_states, @feed_states, replies, morning.today)
   claim identical(self, State {
     ..old self,
-    known: @known,
+    feed_states: @feed_states,
     paused_until: @paused_until,
     queue: @queue,
   })
 
   // Whatever the feeds send, it can't make us forget what was shown.
-  claim every seen: Fingerprint {
-    if (old @queue).was_shown(seen) { @queue.was_shown(seen) }
+  claim every version: Fingerprint {
+    if (old @queue).was_shown(version) { @queue.was_shown(version) }
   }
 
   // The stories that carried over stay in their order, ahead of all that join.
@@ -233,7 +238,8 @@ pub fn State.take_in(edit self, replies: [Reply], keywords: [Topic], morning: Mo
           and (at >= (old @queue).waiting.size
             or not are_from_different_feeds(replies)
             or any earlier: Fingerprint {
-              @queue.position(earlier) == at and past_of(old @known, reply).links(entry, earlier)
+              @queue.position(earlier) == at
+                and past_of(old @feed_states, reply).links(entry, earlier)
             })
       }
     }
@@ -244,25 +250,25 @@ pub fn State.take_in(edit self, replies: [Reply], keywords: [Topic], morning: Mo
   claim if are_from_different_feeds(replies) {
     every reply in replies {
       every entry in reply.entries() {
-        @queue.knows(entry.fingerprint())
-          or past_of(old @known, reply).may_know(entry)
-          or is_in_another_feed(entry, reply.feed.address, old @known, replies)
-          or is_touch_up(entry.fingerprint(), @known)
+        @queue.has_story(entry.fingerprint())
+          or past_of(old @feed_states, reply).may_know(entry)
+          or is_in_another_feed(entry, reply.feed.address, old @feed_states, replies)
+          or is_touch_up(entry.fingerprint(), @feed_states)
       }
     }
   }
 
   // No story is lost, and none is shelved but by the `start_days` of a feed that had never been
   // read.
-  claim every seen: Fingerprint {
-    if (old @queue).knows(seen) { @queue.knows(seen) }
+  claim every version: Fingerprint {
+    if (old @queue).has_story(version) { @queue.has_story(version) }
   }
 
   claim shelves_only_at_start(old self, self, replies, morning)
 
   @update_pauses(replies, morning.now)
   carriers = @carriers()
-  var sightings = update_feeds(edit @known, replies, @queue, keywords, morning)
+  var sightings = update_feeds(edit @feed_states, replies, @queue, keywords, morning)
 
   // What's for the shelf comes last, so that a post which another feed queues is queued. Ties
   // follow the settings, and not the order in which the feeds happened to be asked.
@@ -285,8 +291,8 @@ pub fn State.take_in(edit self, replies: [Reply], keywords: [Topic], morning: Mo
       every sighting in sightings {
         if is_sighting_of(sighting, entry, reply) and sighting.verdict is :new {
           is_news(sighting, sightings, familiar)
-            or is_in_another_feed(entry, reply.feed.address, old @known, replies)
-            or is_touch_up(entry.fingerprint(), @known)
+            or is_in_another_feed(entry, reply.feed.address, old @feed_states, replies)
+            or is_touch_up(entry.fingerprint(), @feed_states)
         }
       }
     }
@@ -296,51 +302,53 @@ pub fn State.take_in(edit self, replies: [Reply], keywords: [Topic], morning: Mo
 }
 
 fn update_feeds(
-  edit known: Map<Text, FeedState>,
+  edit feed_states: Map<Text, FeedState>,
   replies: [Reply],
   queue: Backlog,
   keywords: [Topic],
   morning: Morning,
 ) -> List<Sighting> {
-  claim has_heard(old known, known, replies, morning.today)
-  claim every sighting in result { is_from_a_reply(sighting, replies, old known) }
+  claim has_heard(old feed_states, feed_states, replies, morning.today)
+  claim every sighting in result { is_from_a_reply(sighting, replies, old feed_states) }
   claim every sighting in result {
     if sighting.is_too_old {
-      is_before_start(sighting.story.fingerprint, replies, old known, morning)
+      is_before_start(sighting.story.fingerprint, replies, old feed_states, morning)
     }
   }
 
   claim if are_from_different_feeds(replies) {
-    every reply in replies { has_each_new_entry(result, reply, past_of(old known, reply)) }
+    every reply in replies {
+      has_each_new_entry(result, reply, past_of(old feed_states, reply))
+    }
   }
 
   var sightings = List<Sighting>()
   for at, reply in replies {
-    invariant has_heard(old known, known, replies[..at], morning.today)
+    invariant has_heard(old feed_states, feed_states, replies[..at], morning.today)
     invariant if are_from_different_feeds(replies) {
       every later in at..replies.size {
-        identical(past_of(known, replies[later]), past_of(old known, replies[later]))
+        identical(past_of(feed_states, replies[later]), past_of(old feed_states, replies[later]))
       }
     }
 
-    invariant every sighting in sightings { is_from_a_reply(sighting, replies, old known) }
+    invariant every sighting in sightings { is_from_a_reply(sighting, replies, old feed_states) }
     invariant every address: Text {
-      if has_worked(old known, address) { has_worked(known, address) }
+      if has_worked(old feed_states, address) { has_worked(feed_states, address) }
     }
 
     invariant every sighting in sightings {
       if sighting.is_too_old {
-        is_before_start(sighting.story.fingerprint, replies, old known, morning)
+        is_before_start(sighting.story.fingerprint, replies, old feed_states, morning)
       }
     }
 
     invariant if are_from_different_feeds(replies) {
       every done in replies[..at] {
-        has_each_new_entry(sightings, done, past_of(old known, done))
+        has_each_new_entry(sightings, done, past_of(old feed_states, done))
       }
     }
 
-    edit feed = known.get(reply.feed.address) else panic("only a followed feed is asked")
+    edit feed = feed_states.get(reply.feed.address) else panic("only a followed feed is asked")
     sightings.append(feed.take_in(reply, queue, keywords, morning))
   }
 
@@ -365,14 +373,14 @@ pub fn State.next_digest(
 
   // The reader is told of each feed that's failing, and of each that's no longer followed.
   claim every address in @followed {
-    if @known.get(address) is some(feed) and feed.schedule.trouble is not none {
-      result.failing.any(told => told.address == address)
+    if @feed_states.get(address) is some(feed) and feed.schedule.trouble is not none {
+      result.failing.any(failing => failing.address == address)
     }
   }
 
   // So they are of each that was due and wasn't asked.
   claim every address in @followed {
-    if @known.get(address) is some(feed) and feed.schedule.is_due(morning.today) {
+    if @feed_states.get(address) is some(feed) and feed.schedule.is_due(morning.today) {
       result.postponed.has(address) or left.any(other => other.address == address)
     }
   }
@@ -399,8 +407,8 @@ pub fn State.next_digest(
   @digests_made = max(@digests_made, archive.last) + 1
   @last_delivered = (undelivered.first() else @digests_made) - 1
   shown = @queue.next_digest(min(room, @queue.waiting.size))
-  newly_shelved = @queue.shelf.count_after(@last_shelving_told)
-  @last_shelving_told = @queue.shelf.last_number
+  newly_shelved = @queue.shelf.count_after(@last_shelving_counted)
+  @last_shelving_counted = @queue.shelf.last_number
   left_addresses = Set.of(left.map(feed => feed.address))
   Digest {
     number: @digests_made,
@@ -451,11 +459,11 @@ fn State.failing(self, morning: Morning) -> List<FailingFeed> {
 
 fn State.carriers(self) -> Map<Headline, Text> {
   claim every headline, address in result {
-    @known.get(address) is some(feed) and feed.past.headlines().has(headline)
+    @feed_states.get(address) is some(feed) and feed.past.headlines().has(headline)
   }
 
   var carriers = Map<Headline, Text>()
-  for address, feed in @known {
+  for address, feed in @feed_states {
     for headline in feed.past.headlines() { carriers[headline] = address }
   }
 
@@ -463,10 +471,10 @@ fn State.carriers(self) -> Map<Headline, Text> {
 }
 
 fn State.touch_ups(self) -> Set<Fingerprint> {
-  claim every version in result { is_touch_up(version, @known) }
+  claim every version in result { is_touch_up(version, @feed_states) }
 
   var touch_ups = Set<Fingerprint>()
-  for _, feed in @known { touch_ups.extend(feed.past.touch_ups()) }
+  for _, feed in @feed_states { touch_ups.extend(feed.past.touch_ups()) }
   touch_ups
 }
 

@@ -463,8 +463,8 @@ test "an edit is passed over just if a digest has shown that text, or one that's
         had_story = state.unread_count() > 0
         state.read([draft.entry()])
         drafts.push(draft)
-        is_seen = shown.any(other => other.is_close_to(draft))
-        expect state.unread_count() == if had_story or not is_seen { 1 } else { 0 }
+        is_near_shown = shown.any(other => other.is_close_to(draft))
+        expect state.unread_count() == if had_story or not is_near_shown { 1 } else { 0 }
       }
       :read => for story in state.next_digest(9, morning).stories {
         expect (story.revision is none) == shown.is_empty()
@@ -530,17 +530,18 @@ test "no edit takes away another post's story, and each post's own notes are sho
       :put_back => state.put_all_back()
     }
 
-    told = shown + state.queue.waiting + state.queue.shelf.listing().map(((_, story)) => story)
+    all_stories =
+      shown + state.queue.waiting + state.queue.shelf.listing().map(((_, story)) => story)
     was_placeholder_shown = shown.any(story => story.excerpt == "Show notes to come.")
     for number in 0..3 {
       if notes[number] is :own | :rewritten {
         latest = podcast.entry(number, notes[number]).fingerprint()
-        expect told.count(story => story.fingerprint == latest) == 1
+        expect all_stories.count(story => story.fingerprint == latest) == 1
       }
 
       // The first episode has the placeholder's story, and each other gets its own once it differs.
       if not was_placeholder_shown and (number == 0 or notes[number] is not :to_come) {
-        expect told.count(story => story.revision is none and is_of(story, number)) == 1
+        expect all_stories.count(story => story.revision is none and is_of(story, number)) == 1
       }
     }
   }

@@ -42,7 +42,7 @@ pub spec fn last_answer(replies: [Reply], address: Text) -> Answer? {
 pub spec fn has_asked(after: State, replies: [Reply], today: Date) -> Bool {
   every address: Text {
     if last_answer(replies, address) is some(answer) {
-      after.known.get(address) is some(feed) and feed.has_heard(answer, today)
+      after.feed_states.get(address) is some(feed) and feed.has_heard(answer, today)
     }
   }
 }
@@ -50,7 +50,8 @@ pub spec fn has_asked(after: State, replies: [Reply], today: Date) -> Bool {
 // Whether a feed that wasn't failing gave a bad answer.
 pub spec fn has_new_failure(before: State, replies: [Reply]) -> Bool {
   any reply in replies {
-    not reply.answer.is_success() and before.known.get(reply.feed.address)?.schedule.trouble is none
+    not reply.answer.is_success()
+      and before.feed_states.get(reply.feed.address)?.schedule.trouble is none
   }
 }
 
@@ -75,7 +76,7 @@ pub spec fn State.was_followed_lately(self, address: Text) -> Bool {
 // Whether the next digest can still tell of each story that was shelved, and each feed that has
 // left the settings, since the last one.
 pub spec fn keeps_notices(before: State, after: State) -> Bool {
-  after.last_shelving_told == before.last_shelving_told and every address: Text {
+  after.last_shelving_counted == before.last_shelving_counted and every address: Text {
     if before.was_followed_lately(address) { after.was_followed_lately(address) }
   }
 }
@@ -92,8 +93,8 @@ spec fn are_from_different_feeds(replies: [Reply]) -> Bool {
   }
 }
 
-spec fn past_of(known: Map<Text, FeedState>, reply: Reply) -> History {
-  if known.get(reply.feed.address) is some(feed) { feed.past } else { History.new() }
+spec fn past_of(feed_states: Map<Text, FeedState>, reply: Reply) -> History {
+  if feed_states.get(reply.feed.address) is some(feed) { feed.past } else { History.new() }
 }
 
 spec fn tells_of(story: Story, entry: Entry) -> Bool {
@@ -110,19 +111,19 @@ spec fn headline_of(entry: Entry) -> Headline? {
 spec fn is_in_another_feed(
   entry: Entry,
   address: Text,
-  known: Map<Text, FeedState>,
+  feed_states: Map<Text, FeedState>,
   replies: [Reply],
 ) -> Bool {
   headline = headline_of(entry) else return false
-  (any other, feed in known { other != address and feed.past.headlines().has(headline) })
+  (any other, feed in feed_states { other != address and feed.past.headlines().has(headline) })
     or any reply in replies {
       reply.feed.address != address
         and any sent in reply.entries() { headline_of(sent) == headline }
     }
 }
 
-spec fn is_touch_up(version: Fingerprint, known: Map<Text, FeedState>) -> Bool {
-  any _, feed in known { feed.past.has_touch_up(version) }
+spec fn is_touch_up(version: Fingerprint, feed_states: Map<Text, FeedState>) -> Bool {
+  any _, feed in feed_states { feed.past.has_touch_up(version) }
 }
 
 spec fn is_sighting_of(sighting: Sighting, entry: Entry, reply: Reply) -> Bool {
@@ -140,9 +141,13 @@ spec fn is_founded(sighting: Sighting, reply: Reply, past: History?) -> Bool {
   }
 }
 
-spec fn is_from_a_reply(sighting: Sighting, replies: [Reply], known: Map<Text, FeedState>) -> Bool {
+spec fn is_from_a_reply(
+  sighting: Sighting,
+  replies: [Reply],
+  feed_states: Map<Text, FeedState>,
+) -> Bool {
   any reply in replies {
-    past = if are_from_different_feeds(replies) { some(past_of(known, reply)) } else { none }
+    past = if are_from_different_feeds(replies) { some(past_of(feed_states, reply)) } else { none }
     is_founded(sighting, reply, past)
   }
 }
@@ -157,7 +162,7 @@ pub spec fn shelves_only_at_start(
   every number, _ in after.queue.shelf.bundles {
     before.queue.shelf.bundles.has(number) or any version: Fingerprint {
       after.queue.shelf.numbers.get(version) == number
-        and is_before_start(version, replies, before.known, morning)
+        and is_before_start(version, replies, before.feed_states, morning)
     }
   }
 }
@@ -175,16 +180,16 @@ spec fn Reply.has_old_entry(self, version: Fingerprint, morning: Morning) -> Boo
 spec fn is_before_start(
   version: Fingerprint,
   replies: [Reply],
-  known: Map<Text, FeedState>,
+  feed_states: Map<Text, FeedState>,
   morning: Morning,
 ) -> Bool {
   any reply in replies {
-    not has_worked(known, reply.feed.address) and reply.has_old_entry(version, morning)
+    not has_worked(feed_states, reply.feed.address) and reply.has_old_entry(version, morning)
   }
 }
 
-spec fn has_worked(known: Map<Text, FeedState>, address: Text) -> Bool {
-  known.get(address) is some(feed) and feed.schedule.has_worked()
+spec fn has_worked(feed_states: Map<Text, FeedState>, address: Text) -> Bool {
+  feed_states.get(address) is some(feed) and feed.schedule.has_worked()
 }
 
 spec fn has_each_new_entry(sightings: [Sighting], reply: Reply, past: History) -> Bool {

@@ -1,0 +1,21 @@
+# Glossary
+
+The code, its claims and its tests use each of these words in just this sense.
+
+## What feeds send
+- A **post** is something that an author has published. No field says for sure which post is which.
+- An **entry** is a post as one feed lists it at one time.
+- A **version** is a link and text that a post has had. Its **fingerprint** is a hash of those, and of
+  the title too if either is missing.
+- An entry's **wording** is its text, or its title if it has no text.
+- An edit is either **substantial** or a **touch-up**, as src/edits.stet measures it.
+
+## What the reader gets
+- A **story** is what a digest prints about a post. It's either new or a **revision**, which has a
+  **quote** from a substantial edit.
+- A story is **waiting** in the queue, **shelved**, or has been in a digest. In the first two cases it's
+  **unread**, and later versions of its post can take its place.
+- A version is **shown** once a digest has had that very link and text.
+- A version is **covered** if it was shown, or if it's the **original** of a touch-up that was shown in
+  its place.
+- A version **has a story** if it's covered, or if an unread story has had it. It can't get another.
