@@ -1,3 +1,4 @@
+import ./edits
 import ./samples { prose }
 
 // The number is in both the id and the link.

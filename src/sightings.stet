@@ -1,7 +1,8 @@
 // The entries that have changed since their feeds were last read, and what each does to the queue
 // and the shelf.
 import ./backlog { Backlog }
-import ./history { Headline, Verdict }
+import ./history { Headline }
+import ./history/judging { Verdict }
 import ./stories { Fingerprint, Story }
 
 pub data Sighting {

@@ -8,7 +8,8 @@ import zone { Zone }
 import ./backlog { Backlog }
 import ./feeds { Entry }
 import ./fetching { Answer, Validators }
-import ./history { Headline, History, Verdict }
+import ./history { Headline, History }
+import ./history/judging { Verdict }
 import ./layout { Digest, FailingFeed }
 import ./schedules { Schedule }
 import ./sightings { Familiar, Sighting, enqueue, is_news, keeps_places }

@@ -1,0 +1,122 @@
+// Decides what an edit to a remembered post means for the reader, and what to remember of it.
+import ../backlog { Backlog }
+import ../edits
+import ../stories { Change, Fingerprint }
+import ./records { Record, Version, are_different_posts, gains_description }
+
+// The fingerprints are those of the version that was last reported.
+pub type Verdict =
+  | unchanged
+  | new
+  | touched_up(Fingerprint, Change?)  // with the quote that an unread revision should now have
+  | revised(Fingerprint, Change)
+  | already_seen  // changed to what a digest has shown, give or take a touch-up
+  // Changed from a link and text that were another post's too. With no Change, it's new to the
+  // reader.
+  | parted(Change?)
+
+// Returns what has become of a remembered entry, and the record to keep of it.
+pub fn update(
+  was: Record,
+  take now: Record,
+  is_twin: Bool,
+  keeps_wordings: Bool,
+  queue: Backlog,
+) -> (Verdict, Record) {
+  is_edited = was.latest != now.latest
+  told = if is_edited { was.told_versions(queue) } else if keeps_wordings { was.told } else { [] }
+  (verdict, baseline) = judge(was, now, told, is_twin, queue)
+  is_revised = verdict is :revised(_, _) | :parted(_)
+
+  // Going back to a version that was seen makes no story, and an earlier one may be waiting.
+  if is_revised and not queue.was_covered(now.latest) {
+    return (verdict, Record { ..now, told, revised_from: baseline })
+  }
+
+  is_unread = queue.unread(was.reported) is not none
+  is_reworded = not is_revised and now.reported_wording != baseline
+  kept = Record {
+    ..now,
+    reported: was.reported,
+    reported_wording: if is_revised { now.reported_wording } else { baseline },
+    touched_up_wording: if is_reworded { now.reported_wording } else { none },
+    told,
+    revised_from: if is_unread and keeps_wordings { was.revised_from } else { none },
+    is_undone: is_unread and (was.is_undone or verdict is not :unchanged | :touched_up(_, _)),
+    is_twin: is_twin or (is_unread and are_different_posts(was, now)),
+  }
+
+  (verdict, kept)
+}
+
+// Also returns the wording that the edit was measured from.
+fn judge(
+  was: Record,
+  now: Record,
+  told: [Version],
+  is_twin: Bool,
+  queue: Backlog,
+) -> (Verdict, Text) {
+  claim result.0 is not :new and (result.0 is :unchanged) == (was.latest == now.latest)
+  claim if result.0 is :touched_up(earlier, _) | :revised(earlier, _) {
+    earlier == was.reported and not is_twin
+  }
+
+  if was.latest == now.latest { return (:unchanged, was.reported_wording) }
+
+  shown = told.filter(version => queue.was_shown(version.fingerprint))
+  if is_twin and shown.is_empty() { return (:parted(none), was.reported_wording) }
+
+  is_read = is_twin or queue.unread(was.reported) is none
+  if gains_description(was, now) and not is_twin {
+    if is_read {
+      return (:revised(was.reported, :added(now.reported_wording)), "")
+    }
+
+    return (:touched_up(was.reported, none), now.reported_wording)
+  }
+
+  // Once its story has been read, an edit is measured from what the reader was shown.
+  baseline = if is_read and shown.last() is some(last) {
+    last.wording
+  } else {
+    was.reported_wording
+  }
+
+  change = substantial_change(baseline, now) else {
+    if is_twin { return (:already_seen, baseline) }
+    return (:touched_up(was.reported, requote(was, now, queue)), baseline)
+  }
+
+  // A waiting story is shown anyway, so it follows every edit.
+  if is_read or queue.position(was.reported) is none {
+    for version in reverse shown {
+      if version.wording != baseline and substantial_change(version.wording, now) is none {
+        return (:already_seen, version.wording)
+      }
+    }
+  }
+
+  (if is_twin { :parted(change) } else { :revised(was.reported, change) }, baseline)
+}
+
+// Returns none unless the post has an unread revision, whose edit hasn't been undone.
+fn requote(was: Record, now: Record, queue: Backlog) -> Change? {
+  if was.is_undone { return none }
+  story = try queue.unread(was.reported)
+  quote = try story.revision
+  before = try (was.revised_from else without_passage(was.wording(), quote))
+  edits.compare(before, now.reported_wording).largest
+}
+
+// This stands in for the earlier wording if a revision came from another feed or an earlier build.
+fn without_passage(wording: Str, quote: Change) -> Text? {
+  :added(passage) = quote else return none
+  (head, tail) = wording.cut_text(passage)
+  "{head} {try tail}"
+}
+
+fn substantial_change(before: Str, now: Record) -> Change? {
+  change = edits.compare(before, now.reported_wording)
+  if change.is_substantial() { change.largest } else { none }
+}
