@@ -19,3 +19,13 @@ The code, its claims and its tests use each of these words in just this sense.
 - A version is **covered** if it was shown, or if it's the **original** of a touch-up that was shown in
   its place.
 - A version **has a story** if it's covered, or if an unread story has had it. It can't get another.
+
+## Recognizing posts
+- A feed's **history** has a **record** for each post that it remembers.
+- An **arrival** is an entry that has just been read. It's **matched** with a record by their **clues**:
+  the id, link, title, date and wording. What has become of it is its **verdict**.
+- A post is **title-only** if its wording is just its title, as with a picture.
+- A **stamp** is an id, a link and a date. It finds a post in its own feed, however it's rewritten.
+- A **repost key** is a link, a title and a date. It shows that two feeds carry the same post.
+- A **twin** is a post whose story is another post's, because they've had the same link and text.
+- A **sighting** is an entry that's new or has changed, with its verdict and the story that it would get.

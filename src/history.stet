@@ -7,6 +7,7 @@ import json { Json }
 import ./backlog { Backlog }
 import ./feeds { Entry }
 import ./stories { Fingerprint }
+import ./history/clues { arrival_of }
 import ./history/judging { Verdict, update }
 import ./history/matching { is_match, match_up }
 import ./history/records { Record, record_of }
@@ -24,16 +25,16 @@ pub type History {
 pub History is Json
 
 // What shows that entries in different feeds are the same post.
-pub data Headline { link: Text, title: Text, published: Moment? }
+pub data RepostKey { link: Text, title: Text, published: Moment? }
 
-pub fn headline(link: Str, title: Str, published: Moment?) -> Headline? {
-  if link.is_empty() or title.is_empty() { none } else { Headline { link, title, published } }
+pub fn repost_key(link: Str, title: Str, published: Moment?) -> RepostKey? {
+  if link.is_empty() or title.is_empty() { none } else { RepostKey { link, title, published } }
 }
 
 pub fn History.new() -> History { History {} }
 
-pub fn History.headlines(self) -> List<Headline> {
-  @records.filter_map(record => headline(record.link, record.title, record.published))
+pub fn History.repost_keys(self) -> List<RepostKey> {
+  @records.filter_map(record => repost_key(record.link, record.title, record.published))
 }
 
 // The latest versions of entries that have changed too little to be given a story of their own.
@@ -49,8 +50,8 @@ pub spec fn History.has_touch_up(self, version: Fingerprint) -> Bool {
 
 // Whether a remembered entry has this one's link and text, or enough in common to be a version of
 // it.
-pub spec fn History.may_know(self, entry: Entry) -> Bool {
-  any record in @records { is_match(record, record_of(entry)) }
+pub spec fn History.may_recognize(self, entry: Entry) -> Bool {
+  any record in @records { is_match(record, arrival_of(entry)) }
 }
 
 // Whether a remembered entry bears out this verdict. It takes nothing to call an entry new.
@@ -59,14 +60,14 @@ pub spec fn History.supports(self, verdict: Verdict, entry: Entry) -> Bool {
     :new => true
     :unchanged => any record in @records { record.latest == entry.fingerprint() }
     :touched_up(earlier, _) | :revised(earlier, _) => @links(entry, earlier)
-    :already_seen | :parted(_) => @may_know(entry)
+    :already_seen | :parted(_) => @may_recognize(entry)
   }
 }
 
 // Whether the entry may be a version of the one whose story has this fingerprint.
 pub spec fn History.links(self, entry: Entry, story: Fingerprint) -> Bool {
   any record in @records {
-    record.reported == story and is_match(record, record_of(entry))
+    record.reported == story and is_match(record, arrival_of(entry))
   }
 }
 
@@ -81,7 +82,7 @@ spec fn stands_apart(entry: Entry, record: Record) -> Bool {
 pub fn History.observe(edit self, entries: [Entry], queue: Backlog) -> List<Verdict> {
   claim result.size == entries.size
   claim every at, verdict in result { (old self).supports(verdict, entries[at]) }
-  claim every at, verdict in result { verdict is :new or (old self).may_know(entries[at]) }
+  claim every at, verdict in result { verdict is :new or (old self).may_recognize(entries[at]) }
 
   // An entry is never taken to be new while its link and text are remembered. If only a twin has
   // them, the queue knows whether they've had a story.
@@ -100,23 +101,24 @@ pub fn History.observe(edit self, entries: [Entry], queue: Backlog) -> List<Verd
   claim every version: Fingerprint {
     if @has_touch_up(version) and not (old self).has_touch_up(version) {
       any entry in entries {
-        entry.fingerprint() == version and (old self).may_know(entry)
+        entry.fingerprint() == version and (old self).may_recognize(entry)
       }
     }
   }
 
-  seen = entries.map(record_of)
-  matches = match_up(@records, seen)
+  arrivals = entries.map(entry => arrival_of(entry))
+  matches = match_up(@records, arrivals)
   is_twin = find_twins(@records, queue)
   var verdicts = List<Verdict>(), listed = List<Record>(), copies = Set<(Size, Bool)>()
-  for at, record in take seen {
+  for at, arrival in arrivals {
     invariant listed.size == at and every done, kept in listed {
       kept.latest == entries[done].fingerprint()
-        and (kept.reported == kept.latest or @may_know(entries[done]))
+        and (kept.reported == kept.latest or @may_recognize(entries[done]))
     }
 
-    known = matches[at] else {
+    found = matches[at] else {
       verdicts.push(:new)
+      record = record_of(arrival)
       is_hidden = queue.unread(record.latest) is some(story) and twins.is_unlike(record, story)
       listed.push(Record { ..record, is_twin: is_hidden })
       continue
@@ -124,14 +126,14 @@ pub fn History.observe(edit self, entries: [Entry], queue: Backlog) -> List<Verd
 
     // Any number of copies may share a record, so its earlier wordings only go to the first with
     // its id and the first without.
-    was = @records[known]
-    keeps_wordings = copies.add((known, was.id == record.id))
-    (verdict, kept) = update(was, record, is_twin[known], keeps_wordings, queue)
+    was = @records[found]
+    keeps_wordings = copies.add((found, was.id == arrival.clues.id))
+    (verdict, kept) = update(was, arrival, is_twin[found], keeps_wordings, queue)
     listed.push(kept)
     verdicts.push(verdict)
   }
 
-  matched = Set.of(matches.filter_map(known => known))
+  matched = Set.of(matches.filter_map(found => found))
   var departed = List<Record>()
   for at, record in @records {
     invariant every kept in departed {

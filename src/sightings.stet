@@ -1,7 +1,7 @@
 // The entries that have changed since their feeds were last read, and what each does to the queue
 // and the shelf.
 import ./backlog { Backlog }
-import ./history { Headline }
+import ./history { RepostKey }
 import ./history/judging { Verdict }
 import ./stories { Fingerprint, Story }
 
@@ -10,7 +10,7 @@ pub data Sighting {
   verdict: Verdict,
   published: Moment,
   address: Text,
-  headline: Headline?,
+  repost_key: RepostKey?,
   is_too_old: Bool,  // whether its feed's `start_days` sends it to the shelf
 }
 
@@ -18,7 +18,7 @@ pub data Sighting {
 pub data Familiar {
   // For each post that's remembered, the address of a feed that has carried it. A post may be in
   // two feeds, with all of its text in one and a summary in the other.
-  carriers: Map<Headline, Text>,
+  carriers: Map<RepostKey, Text>,
   touch_ups: Set<Fingerprint>,  // versions that changed too little to be given stories
 }
 
@@ -44,13 +44,13 @@ pub fn enqueue(edit queue: Backlog, sightings: [Sighting], take familiar: Famili
       if is_news(earlier, sightings, old familiar) { queue.has_story(earlier.story.fingerprint) }
     }
 
-    invariant every headline, address in familiar.carriers {
-      (old familiar).carriers.get(headline) == address
-        or any other in sightings { other.headline == headline and other.address == address }
+    invariant every repost_key, address in familiar.carriers {
+      (old familiar).carriers.get(repost_key) == address
+        or any other in sightings { other.repost_key == repost_key and other.address == address }
     }
 
-    is_repost = sighting.headline is some(headline)
-      and familiar.carriers.get_or_insert(headline, sighting.address) != sighting.address
+    is_repost = sighting.repost_key is some(repost_key)
+      and familiar.carriers.get_or_insert(repost_key, sighting.address) != sighting.address
     match sighting.verdict {
       :new => if not is_repost and not familiar.touch_ups.has(sighting.story.fingerprint) {
         if sighting.is_too_old {
@@ -177,10 +177,10 @@ pub spec fn shelves_only_too_old(before: Backlog, after: Backlog, sightings: [Si
 
 // Whether this is a revision, or a new entry that the reader can't have had from another feed.
 pub spec fn is_news(sighting: Sighting, sightings: [Sighting], familiar: Familiar) -> Bool {
-  is_carried_elsewhere = sighting.headline is some(headline)
-    and ((familiar.carriers.get(headline) is some(address) and address != sighting.address)
+  is_carried_elsewhere = sighting.repost_key is some(repost_key)
+    and ((familiar.carriers.get(repost_key) is some(address) and address != sighting.address)
       or any other in sightings {
-        other.headline == headline and other.address != sighting.address
+        other.repost_key == repost_key and other.address != sighting.address
       })
 
   sighting.verdict is :revised(_, _) | :parted(_)

@@ -8,7 +8,7 @@ import zone { Zone }
 import ./backlog { Backlog }
 import ./feeds { Entry }
 import ./fetching { Answer, Validators }
-import ./history { Headline, History }
+import ./history { RepostKey, History }
 import ./history/judging { Verdict }
 import ./layout { Digest, FailingFeed }
 import ./schedules { Schedule }
@@ -252,7 +252,7 @@ pub fn State.take_in(edit self, replies: [Reply], keywords: [Topic], morning: Mo
     every reply in replies {
       every entry in reply.entries() {
         @queue.has_story(entry.fingerprint())
-          or past_of(old @feed_states, reply).may_know(entry)
+          or past_of(old @feed_states, reply).may_recognize(entry)
           or is_in_another_feed(entry, reply.feed.address, old @feed_states, replies)
           or is_touch_up(entry.fingerprint(), @feed_states)
       }
@@ -458,14 +458,14 @@ fn State.failing(self, morning: Morning) -> List<FailingFeed> {
   failing
 }
 
-fn State.carriers(self) -> Map<Headline, Text> {
-  claim every headline, address in result {
-    @feed_states.get(address) is some(feed) and feed.past.headlines().has(headline)
+fn State.carriers(self) -> Map<RepostKey, Text> {
+  claim every repost_key, address in result {
+    @feed_states.get(address) is some(feed) and feed.past.repost_keys().has(repost_key)
   }
 
-  var carriers = Map<Headline, Text>()
+  var carriers = Map<RepostKey, Text>()
   for address, feed in @feed_states {
-    for headline in feed.past.headlines() { carriers[headline] = address }
+    for repost_key in feed.past.repost_keys() { carriers[repost_key] = address }
   }
 
   carriers
@@ -535,7 +535,7 @@ fn FeedState.take_in(
           verdict: verdicts[at],
           published: min(entry.published else morning.now, morning.now),
           address: reply.feed.address,
-          headline: history.headline(entry.link, entry.title, entry.published),
+          repost_key: history.repost_key(entry.link, entry.title, entry.published),
           is_too_old,
         })
       }

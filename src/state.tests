@@ -127,7 +127,7 @@ test "an entry that its feed has forgotten still isn't new again" {
     state.read(List.filled_by(200, i => post("{stem}{i}x", words: 2)))
   }
 
-  expect not state.feed("one").past.headlines().any(headline => headline.title == "a")
+  expect not state.feed("one").past.repost_keys().any(key => key.title == "a")
   _ = state.next_titles(999)
   state.read([post("a")])
   expect state.next_titles() == ""

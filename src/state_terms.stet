@@ -103,8 +103,8 @@ spec fn tells_of(story: Story, entry: Entry) -> Bool {
     and story.title == entry.title
 }
 
-spec fn headline_of(entry: Entry) -> Headline? {
-  history.headline(entry.link, entry.title, entry.published)
+spec fn repost_key_of(entry: Entry) -> RepostKey? {
+  history.repost_key(entry.link, entry.title, entry.published)
 }
 
 // Whether another feed has had a post with this link, title and date, or has just sent one.
@@ -114,11 +114,11 @@ spec fn is_in_another_feed(
   feed_states: Map<Text, FeedState>,
   replies: [Reply],
 ) -> Bool {
-  headline = headline_of(entry) else return false
-  (any other, feed in feed_states { other != address and feed.past.headlines().has(headline) })
+  repost_key = repost_key_of(entry) else return false
+  (any other, feed in feed_states { other != address and feed.past.repost_keys().has(repost_key) })
     or any reply in replies {
       reply.feed.address != address
-        and any sent in reply.entries() { headline_of(sent) == headline }
+        and any sent in reply.entries() { repost_key_of(sent) == repost_key }
     }
 }
 
@@ -129,7 +129,7 @@ spec fn is_touch_up(version: Fingerprint, feed_states: Map<Text, FeedState>) -> 
 spec fn is_sighting_of(sighting: Sighting, entry: Entry, reply: Reply) -> Bool {
   tells_of(sighting.story, entry)
     and sighting.address == reply.feed.address
-    and sighting.headline == headline_of(entry)
+    and sighting.repost_key == repost_key_of(entry)
 }
 
 // Whether the sighting is of one of the reply's entries, with a verdict that `past` bears out if
@@ -194,7 +194,7 @@ spec fn has_worked(feed_states: Map<Text, FeedState>, address: Text) -> Bool {
 
 spec fn has_each_new_entry(sightings: [Sighting], reply: Reply, past: History) -> Bool {
   every entry in reply.entries() {
-    past.may_know(entry) or any sighting in sightings {
+    past.may_recognize(entry) or any sighting in sightings {
       is_sighting_of(sighting, entry, reply) and sighting.verdict is :new
     }
   }

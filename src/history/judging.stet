@@ -2,7 +2,8 @@
 import ../backlog { Backlog }
 import ../edits
 import ../stories { Change, Fingerprint }
-import ./records { Record, Version, are_different_posts, gains_description }
+import ./clues { Arrival, are_different_posts }
+import ./records { Record, Version, gains_description, record_of }
 
 // The fingerprints are those of the version that was last reported.
 pub type Verdict =
@@ -18,32 +19,32 @@ pub type Verdict =
 // Returns what has become of a remembered entry, and the record to keep of it.
 pub fn update(
   was: Record,
-  take now: Record,
+  now: Arrival,
   is_twin: Bool,
   keeps_wordings: Bool,
   queue: Backlog,
 ) -> (Verdict, Record) {
-  is_edited = was.latest != now.latest
+  is_edited = was.latest != now.fingerprint
   told = if is_edited { was.told_versions(queue) } else if keeps_wordings { was.told } else { [] }
   (verdict, baseline) = judge(was, now, told, is_twin, queue)
   is_revised = verdict is :revised(_, _) | :parted(_)
 
   // Going back to a version that was seen makes no story, and an earlier one may be waiting.
-  if is_revised and not queue.was_covered(now.latest) {
-    return (verdict, Record { ..now, told, revised_from: baseline })
+  if is_revised and not queue.was_covered(now.fingerprint) {
+    return (verdict, Record { ..record_of(now), told, revised_from: baseline })
   }
 
   is_unread = queue.unread(was.reported) is not none
-  is_reworded = not is_revised and now.reported_wording != baseline
+  is_reworded = not is_revised and now.clues.wording != baseline
   kept = Record {
-    ..now,
+    ..record_of(now),
     reported: was.reported,
-    reported_wording: if is_revised { now.reported_wording } else { baseline },
-    touched_up_wording: if is_reworded { now.reported_wording } else { none },
+    reported_wording: if is_revised { now.clues.wording } else { baseline },
+    touched_up_wording: if is_reworded { now.clues.wording } else { none },
     told,
     revised_from: if is_unread and keeps_wordings { was.revised_from } else { none },
     is_undone: is_unread and (was.is_undone or verdict is not :unchanged | :touched_up(_, _)),
-    is_twin: is_twin or (is_unread and are_different_posts(was, now)),
+    is_twin: is_twin or (is_unread and are_different_posts(was.clues(), now.clues)),
   }
 
   (verdict, kept)
@@ -52,28 +53,28 @@ pub fn update(
 // Also returns the wording that the edit was measured from.
 fn judge(
   was: Record,
-  now: Record,
+  now: Arrival,
   told: [Version],
   is_twin: Bool,
   queue: Backlog,
 ) -> (Verdict, Text) {
-  claim result.0 is not :new and (result.0 is :unchanged) == (was.latest == now.latest)
+  claim result.0 is not :new and (result.0 is :unchanged) == (was.latest == now.fingerprint)
   claim if result.0 is :touched_up(earlier, _) | :revised(earlier, _) {
     earlier == was.reported and not is_twin
   }
 
-  if was.latest == now.latest { return (:unchanged, was.reported_wording) }
+  if was.latest == now.fingerprint { return (:unchanged, was.reported_wording) }
 
   shown = told.filter(version => queue.was_shown(version.fingerprint))
   if is_twin and shown.is_empty() { return (:parted(none), was.reported_wording) }
 
   is_read = is_twin or queue.unread(was.reported) is none
-  if gains_description(was, now) and not is_twin {
+  if gains_description(was.clues(), now.clues) and not is_twin {
     if is_read {
-      return (:revised(was.reported, :added(now.reported_wording)), "")
+      return (:revised(was.reported, :added(now.clues.wording)), "")
     }
 
-    return (:touched_up(was.reported, none), now.reported_wording)
+    return (:touched_up(was.reported, none), now.clues.wording)
   }
 
   // Once its story has been read, an edit is measured from what the reader was shown.
@@ -101,12 +102,12 @@ fn judge(
 }
 
 // Returns none unless the post has an unread revision, whose edit hasn't been undone.
-fn requote(was: Record, now: Record, queue: Backlog) -> Change? {
+fn requote(was: Record, now: Arrival, queue: Backlog) -> Change? {
   if was.is_undone { return none }
   story = try queue.unread(was.reported)
   quote = try story.revision
   before = try (was.revised_from else without_passage(was.wording(), quote))
-  edits.compare(before, now.reported_wording).largest
+  edits.compare(before, now.clues.wording).largest
 }
 
 // This stands in for the earlier wording if a revision came from another feed or an earlier build.
@@ -116,7 +117,7 @@ fn without_passage(wording: Str, quote: Change) -> Text? {
   "{head} {try tail}"
 }
 
-fn substantial_change(before: Str, now: Record) -> Change? {
-  change = edits.compare(before, now.reported_wording)
+fn substantial_change(before: Str, now: Arrival) -> Change? {
+  change = edits.compare(before, now.clues.wording)
   if change.is_substantial() { change.largest } else { none }
 }

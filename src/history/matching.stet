@@ -4,7 +4,8 @@
 // same link, and reuse titles. So it takes several fields that agree.
 import ../edits
 import ../stories { Fingerprint }
-import ./records { Caption, Record, Stamp, are_different_posts, dates_differ, gains_description }
+import ./clues { Arrival, Clues, Stamp, TitleAndDate, are_different_posts, dates_differ }
+import ./records { Record, gains_description }
 
 // How many remembered entries with any one key, such as a title, are compared with a changed one.
 // It keeps the work in proportion to the feed's size.
@@ -14,77 +15,80 @@ const edge_bytes = 40  // a few words at either end of a text
 
 const alike_closeness = 10  // what alike wording adds, which is more than all of the votes
 
-pub spec fn is_match(was: Record, now: Record) -> Bool {
-  was.latest == now.latest or closeness_of(was, now) is not none or share_stamp(was, now)
+pub spec fn is_match(was: Record, now: Arrival) -> Bool {
+  was.latest == now.fingerprint
+    or closeness_of(was, now.clues) is not none
+    or share_stamp(was, now.clues)
 }
 
-spec fn share_stamp(was: Record, now: Record) -> Bool {
+spec fn share_stamp(was: Record, now: Clues) -> Bool {
   (was.id == now.id and was.link == now.link and was.published == now.published)
     and not (now.id.is_empty() or now.link.is_empty() or now.published is none)
 }
 
-// For each of `seen`, returns which of `known` it's a version of, if any. Only exact copies share
-// one.
-pub fn match_up(known: [Record], seen: [Record]) -> List<Size?> {
-  claim result.size == seen.size
+// For each arrival, returns which record it's a version of, if any. Only exact copies share one.
+pub fn match_up(records: [Record], arrivals: [Arrival]) -> List<Size?> {
+  claim result.size == arrivals.size
   claim every at, found in result {
-    if found is some(one) { one < known.size and is_match(known[one], seen[at]) }
+    if found is some(one) { one < records.size and is_match(records[one], arrivals[at]) }
   }
 
-  claim every at, record in seen {
-    if any was in known { was.latest == record.latest and not was.is_twin } {
-      result[at] is some(one) and known[one].latest == record.latest
+  claim every at, arrival in arrivals {
+    if any was in records { was.latest == arrival.fingerprint and not was.is_twin } {
+      result[at] is some(one) and records[one].latest == arrival.fingerprint
     }
   }
 
-  exact = exact_matches(known, seen)
+  exact = exact_matches(records, arrivals)
   var matches = copy exact, taken = Set<Size>()
 
   // Another post that has come to have a record's link and text leaves it free for its own.
   for at, found in exact {
-    if found is some(one) and not are_different_posts(known[one], seen[at]) { taken.add(one) }
+    if found is some(one) and not are_different_posts(records[one].clues(), arrivals[at].clues) {
+      taken.add(one)
+    }
   }
 
   // The closest pairs go first. When a feed is renumbered, an old entry has to find its record
   // before the new entry that now has its number does.
-  var pairs = likely_pairs(known, seen, matches, taken)
-  pairs.sort_by(pair => (-pair.closeness, -pair.known))
+  var pairs = likely_pairs(records, arrivals, matches, taken)
+  pairs.sort_by(pair => (-pair.closeness, -pair.record))
 
   // An entry is settled once it has a record with its fingerprint, its wording or its stamp.
   var is_settled = matches.map(found => found is not none)
   for pair in pairs {
-    invariant is_settled.size == seen.size
+    invariant is_settled.size == arrivals.size
       and every at, found in exact { found is none or (matches[at] == found and is_settled[at]) }
 
-    if matches[pair.seen] is none and taken.add(pair.known) {
-      matches[pair.seen] = pair.known
-      is_settled[pair.seen] =
-        pair.closeness >= alike_closeness or known[pair.known].stamp() == seen[pair.seen].stamp()
+    if matches[pair.arrival] is none and taken.add(pair.record) {
+      matches[pair.arrival] = pair.record
+      is_settled[pair.arrival] = pair.closeness >= alike_closeness
+        or records[pair.record].clues().stamp() == arrivals[pair.arrival].clues.stamp()
     }
   }
 
   // Stamps come last, since renumbering hands them on among posts that have one date.
-  hand_over(heirs_by_stamp(known, seen, is_settled), taken, edit matches)
+  hand_over(heirs_by_stamp(records, arrivals, is_settled), taken, edit matches)
   matches
 }
 
 // Of several records with its fingerprint, an entry takes the one with its title, date and id, or
 // some of those, which leaves the others for their own entries.
-fn exact_matches(known: [Record], seen: [Record]) -> List<Size?> {
-  claim result.size == seen.size
+fn exact_matches(records: [Record], arrivals: [Arrival]) -> List<Size?> {
+  claim result.size == arrivals.size
   claim every at, found in result {
     match found {
-      some(one) => one < known.size and known[one].latest == seen[at].latest
-      none => every was in known { was.is_twin or was.latest != seen[at].latest }
+      some(one) => one < records.size and records[one].latest == arrivals[at].fingerprint
+      none => every was in records { was.is_twin or was.latest != arrivals[at].fingerprint }
     }
   }
 
-  var by_all = Map<(Fingerprint, Caption, Text), Size>()
-  var by_heading = Map<(Fingerprint, Caption), Size>()
+  var by_all = Map<(Fingerprint, TitleAndDate, Text), Size>()
+  var by_title_and_date = Map<(Fingerprint, TitleAndDate), Size>()
   var by_id = Map<(Fingerprint, Text), Size>(), by_fingerprint = Map<Fingerprint, Size>()
-  for at, record in known {
-    by_all[(record.latest, record.heading(), record.id)] = at
-    by_heading[(record.latest, record.heading())] = at
+  for at, record in records {
+    by_all[(record.latest, record.clues().title_and_date(), record.id)] = at
+    by_title_and_date[(record.latest, record.clues().title_and_date())] = at
 
     // A twin's text may never have been shown, so it mustn't pass another post off as unchanged.
     if record.is_twin { continue }
@@ -92,34 +96,36 @@ fn exact_matches(known: [Record], seen: [Record]) -> List<Size?> {
     by_fingerprint[record.latest] = at
   }
 
-  seen.map(record => {
-    by_all.get((record.latest, record.heading(), record.id))
-      else by_heading.get((record.latest, record.heading()))
-      else by_id.get((record.latest, record.id))
-      else by_fingerprint.get(record.latest)
+  arrivals.map(now => {
+    by_all.get((now.fingerprint, now.clues.title_and_date(), Text(now.clues.id)))
+      else by_title_and_date.get((now.fingerprint, now.clues.title_and_date()))
+      else by_id.get((now.fingerprint, Text(now.clues.id)))
+      else by_fingerprint.get(now.fingerprint)
   })
 }
 
 // For each entry that isn't settled, maps the last record to have had its stamp to that entry.
-fn heirs_by_stamp(known: [Record], seen: [Record], is_settled: [Bool]) -> Map<Size, Size> {
+fn heirs_by_stamp(records: [Record], arrivals: [Arrival], is_settled: [Bool]) -> Map<Size, Size> {
   claim every holder, heir in result {
-    holder < known.size
-      and heir < seen.size
+    holder < records.size
+      and heir < arrivals.size
       and is_settled.get(heir) == false
-      and share_stamp(known[holder], seen[heir])
+      and share_stamp(records[holder], arrivals[heir].clues)
   }
 
   var unsettled = Map<Stamp, Size>(), heirs = Map<Size, Size>()
-  for at, record in seen {
-    if not is_settled[at] and record.stamp() is some(stamp) { unsettled[stamp] = at }
+  for at, arrival in arrivals {
+    if not is_settled[at] and arrival.clues.stamp() is some(stamp) { unsettled[stamp] = at }
   }
 
-  for at, record in reverse known {
+  for at, record in reverse records {
     invariant every stamp, heir in unsettled {
-      heir < seen.size and is_settled.get(heir) == false and seen[heir].stamp() == stamp
+      heir < arrivals.size
+        and is_settled.get(heir) == false
+        and arrivals[heir].clues.stamp() == stamp
     }
 
-    stamp = record.stamp() else continue
+    stamp = record.clues().stamp() else continue
     if unsettled.swap_remove(stamp) is some(heir) { heirs[at] = heir }
   }
 
@@ -146,113 +152,126 @@ fn hand_over(take heirs: Map<Size, Size>, taken: Set<Size>, edit matches: [Size?
   }
 }
 
-data Pair { known: Size, seen: Size, closeness: Int }
+data Pair { record: Size, arrival: Size, closeness: Int }
 
-fn likely_pairs(known: [Record], seen: [Record], matches: [Size?], taken: Set<Size>) -> List<Pair> {
+fn likely_pairs(
+  records: [Record],
+  arrivals: [Arrival],
+  matches: [Size?],
+  taken: Set<Size>,
+) -> List<Pair> {
   claim every pair in result {
-    pair.known < known.size
-      and pair.seen < seen.size
-      and is_match(known[pair.known], seen[pair.seen])
+    pair.record < records.size
+      and pair.arrival < arrivals.size
+      and is_match(records[pair.record], arrivals[pair.arrival])
   }
 
   var index = Map<Text, List<Size>>()
-  for at, record in known {
+  for at, record in records {
     if taken.has(at) { continue }
-    for key in keys_of(record) { index.get_or_insert(key, []).push(at) }
+    for key in keys_of_record(record) { index.get_or_insert(key, []).push(at) }
   }
 
-  reused = reused_captions(known).union(reused_captions(seen))
+  ambiguous = ambiguous_titles(records.map(record => record.clues()))
+    .union(ambiguous_titles(arrivals.map(arrival => arrival.clues)))
   var pairs = List<Pair>()
-  for at, record in seen {
+  for at, arrival in arrivals {
     if matches[at] is not none { continue }
+    now = arrival.clues
     var candidates = Set<Size>()
-    for key in keys_of(record) {
+    for key in keys_of(now) {
       if index.get(key) is some(alike) { candidates.extend(alike.last_items(max_candidates)) }
     }
 
-    is_reused = reused.has(record.heading())
+    is_ambiguous = ambiguous.has(now.title_and_date())
     for candidate in candidates {
-      was = known[candidate]
-      is_anonymous = is_reused and (record.caption() is not none or gains_description(was, record))
-      if is_anonymous and not share_id_or_link(was, record) { continue }
-      closeness = closeness_of(was, record) else continue
-      pairs.push(Pair { known: candidate, seen: at, closeness })
+      was = records[candidate]
+      is_anonymous = is_ambiguous and (now.is_title_only() or gains_description(was.clues(), now))
+      if is_anonymous and not share_id_or_link(was, now) { continue }
+      closeness = closeness_of(was, now) else continue
+      pairs.push(Pair { record: candidate, arrival: at, closeness })
     }
   }
 
   pairs
 }
 
-// Returns the captions that don't single out an entry, which a blank one never does.
-fn reused_captions(records: [Record]) -> Set<Caption> {
-  var met = Set<Caption>(), reused = Set.of([Caption { title: "", published: none }])
-  for caption in records.filter_map(record => record.caption()) {
-    if not met.add(caption) { _ = reused.add(caption) }
+// Returns the titles and dates that don't single out a title-only post, which blank ones never do.
+fn ambiguous_titles(posts: [Clues]) -> Set<TitleAndDate> {
+  var met = Set<TitleAndDate>(), ambiguous = Set.of([TitleAndDate { title: "", published: none }])
+  for post in posts {
+    if post.is_title_only() and not met.add(post.title_and_date()) {
+      _ = ambiguous.add(post.title_and_date())
+    }
   }
 
-  reused
+  ambiguous
 }
 
-fn share_id_or_link(was: Record, now: Record) -> Bool {
+fn share_id_or_link(was: Record, now: Clues) -> Bool {
   (not now.id.is_empty() and was.id == now.id) or (not now.link.is_empty() and was.link == now.link)
 }
 
-// Two versions of an entry have at least one of these in common.
-fn keys_of(record: Record) -> List<Text> {
-  var keys: List<Text> = ["wording {stories.fingerprint(record.title, record.reported_wording)}"]
-  if record.touched_up_wording is some(latest) {
-    keys.push("wording {stories.fingerprint(record.title, latest)}")
-  }
-
-  for (name, value) in [
-    ("id", record.id[..]),
-    ("link", record.link[..]),
-    ("title", record.title[..]),
-  ] {
+// Two versions of a post have at least one of these in common.
+fn keys_of(post: Clues) -> List<Text> {
+  var keys: List<Text> = [wording_key(post.title, post.wording)]
+  for (name, value) in [("id", post.id), ("link", post.link), ("title", post.title)] {
     if not value.is_empty() { keys.push("{name} {value}") }
   }
 
   // These pick an entry out from the many that may share its title.
-  if record.published is some(date)
-      and (not record.title.is_empty() or record.is_picture or record.caption() is not none) {
-    keys.push("date {date} {record.title}")
+  if post.published is some(date)
+      and (not post.title.is_empty() or post.is_picture or post.is_title_only()) {
+    keys.push("date {date} {post.title}")
   }
 
-  if not record.title.is_empty() {
-    keys.push("opening {record.wording().first_bytes(edge_bytes)} {record.title}")
-    keys.push("closing {record.wording().last_bytes(edge_bytes)} {record.title}")
+  if not post.title.is_empty() {
+    keys.push("opening {post.wording.first_bytes(edge_bytes)} {post.title}")
+    keys.push("closing {post.wording.last_bytes(edge_bytes)} {post.title}")
   }
 
   keys
 }
+
+// A post that has been touched up can also be found by its wording from before.
+fn keys_of_record(record: Record) -> List<Text> {
+  var keys = keys_of(record.clues())
+  if record.touched_up_wording is not none {
+    keys.push(wording_key(record.title, record.reported_wording))
+  }
+
+  keys
+}
+
+fn wording_key(title: Str, wording: Str) -> Text { "wording {stories.fingerprint(title, wording)}" }
 
 // Returns none unless these resemble each other enough. A higher number means a surer match.
 //
 // Two of the id, the link, the title and the wording have to agree. If the dates differ it takes
 // three, so that this week's "Open thread" isn't taken for last week's. If the ids differ as well,
 // nothing is enough, since today's forecast may be yesterday's but for one number.
-fn closeness_of(was: Record, now: Record) -> Int? {
+fn closeness_of(was: Record, now: Clues) -> Int? {
   // An id and a link are never enough to hide an entry, since a renumbered feed hands them on.
   claim result is none
     or (was.title == now.title and not now.title.is_empty())
-    or was.reported_wording == now.reported_wording
-    or was.touched_up_wording == now.reported_wording
-    or are_alike(was.reported_wording, now.reported_wording)
-    or gains_description(was, now)
+    or was.reported_wording == now.wording
+    or was.touched_up_wording == now.wording
+    or are_alike(was.reported_wording, now.wording)
+    or gains_description(was.clues(), now)
 
   // Renumbering alone never makes these fields disagree.
   claim if was.title == now.title
-      and (was.reported_wording == now.reported_wording or was.wording() == now.reported_wording)
+      and (was.reported_wording == now.wording or was.wording() == now.wording)
       and was.published == now.published {
     result is not none
   }
 
-  if are_different_posts(was, now) { return none }
+  if are_different_posts(was.clues(), now) { return none }
 
-  is_identical = was.reported_wording == now.reported_wording
-    or was.touched_up_wording == now.reported_wording
-    or gains_description(was, now)
-  is_alike = is_identical or are_alike(was.reported_wording, now.reported_wording)
+  is_identical = was.reported_wording == now.wording
+    or was.touched_up_wording == now.wording
+    or gains_description(was.clues(), now)
+  is_alike = is_identical or are_alike(was.reported_wording, now.wording)
   has_same_title = was.title == now.title and (is_identical or not now.title.is_empty())
 
   // An id and a link may be one number, which a renumbered feed gives to another entry.

@@ -1,7 +1,7 @@
 // What's remembered of one post in one feed.
 import ../backlog { Backlog }
-import ../feeds { Entry }
 import ../stories { Fingerprint }
+import ./clues { Arrival, Clues }
 
 pub data Record {
   id: Text,
@@ -37,51 +37,40 @@ pub fn Record.wording(self) -> Str {
   if @touched_up_wording is some(latest) { latest } else { @reported_wording }
 }
 
-// What an entry can still be known by when both its title and its wording have changed.
-pub data Stamp { id: Text, link: Text, published: Moment }
-
-pub fn Record.stamp(self) -> Stamp? {
-  if @id.is_empty() or @link.is_empty() { return none }
-  Stamp { id: @id, link: @link, published: try @published }
-}
-
-pub fn record_of(entry: Entry) -> Record {
-  fingerprint = entry.fingerprint()
-  Record {
-    id: entry.id,
-    link: entry.link,
-    title: entry.title,
-    published: entry.published,
-    is_picture: entry.is_picture,
-    latest: fingerprint,
-    reported: fingerprint,
-    reported_wording: if entry.text.is_empty() { entry.title } else { entry.text },
+// Those of its latest version.
+pub fn Record.clues(self) -> Clues {
+  Clues {
+    id: @id,
+    link: @link,
+    title: @title,
+    published: @published,
+    is_picture: @is_picture,
+    wording: @wording(),
   }
 }
 
-pub fn are_different_posts(was: Record, now: Record) -> Bool {
-  ids_differ(was.id, now.id) and dates_differ(was.published, now.published)
+// The record of an entry that has a story of its own, and no past.
+pub fn record_of(arrival: Arrival) -> Record {
+  Clues { id, link, title, published, is_picture, wording } = arrival.clues
+  Record {
+    id,
+    link,
+    title,
+    published,
+    is_picture,
+    latest: arrival.fingerprint,
+    reported: arrival.fingerprint,
+    reported_wording: wording,
+  }
 }
-
-pub fn ids_differ(one: Str, other: Str) -> Bool {
-  not one.is_empty() and not other.is_empty() and one != other
-}
-
-pub fn dates_differ(one: Moment?, other: Moment?) -> Bool {
-  one is not none and other is not none and one != other
-}
-
-// All that there is to go by when an entry with no body, such as a picture, is renumbered.
-pub data Caption { title: Text, published: Moment? }
-
-pub fn Record.caption(self) -> Caption? {
-  if @wording() == @title { @heading() } else { none }
-}
-
-pub fn Record.heading(self) -> Caption { Caption { title: @title, published: @published } }
 
 // Whether these may be one picture, as an earlier build read it and with the description that it
 // left out.
-pub fn gains_description(was: Record, now: Record) -> Bool {
-  now.is_picture and not was.is_picture and now.caption() is none and was.caption() == now.heading()
+pub fn gains_description(was: Clues, now: Clues) -> Bool {
+  now.is_picture
+    and not was.is_picture
+    and was.is_title_only()
+    and not now.is_title_only()
+    and was.title == now.title
+    and was.published == now.published
 }

@@ -1,7 +1,8 @@
 // Decides whose story it is when several posts have had one link and text.
 import ../backlog { Backlog }
 import ../stories { Fingerprint, Story }
-import ./records { Record, dates_differ, ids_differ }
+import ./clues { dates_differ, ids_differ }
+import ./records { Record }
 
 // Posts with one link and text get one story. For each record, returns whether that's another's.
 pub fn find_twins(records: [Record], queue: Backlog) -> List<Bool> {
