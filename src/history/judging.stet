@@ -3,7 +3,8 @@ import ../backlog { Backlog }
 import ../edits
 import ../stories { Change, Fingerprint }
 import ./clues { Arrival, are_different_posts }
-import ./records { Record, Version, gains_description, record_of }
+import ./pictures { gains_description }
+import ./records { Record, Version, record_of }
 
 // The fingerprints are those of the version that was last reported.
 pub type Verdict =

@@ -2,10 +2,11 @@
 //
 // No one field can be trusted: feeds renumber their ids, change their links, give every entry the
 // same link, and reuse titles. So it takes several fields that agree.
-import ../edits
 import ../stories { Fingerprint }
-import ./clues { Arrival, Clues, Stamp, TitleAndDate, are_different_posts, dates_differ }
-import ./records { Record, gains_description }
+import ./clues { Arrival, Clues, Stamp, TitleAndDate, are_different_posts }
+import ./closeness { Closeness, closeness_of }
+import ./pictures
+import ./records { Record }
 
 // How many remembered entries with any one key, such as a title, are compared with a changed one.
 // It keeps the work in proportion to the feed's size.
@@ -13,11 +14,9 @@ const max_candidates = 16
 
 const edge_bytes = 40  // a few words at either end of a text
 
-const alike_closeness = 10  // what alike wording adds, which is more than all of the votes
-
 pub spec fn is_match(was: Record, now: Arrival) -> Bool {
   was.latest == now.fingerprint
-    or closeness_of(was, now.clues) is not none
+    or closeness_of(was, pictures.read_as_before(was.clues(), now.clues)) is not none
     or share_stamp(was, now.clues)
 }
 
@@ -50,9 +49,9 @@ pub fn match_up(records: [Record], arrivals: [Arrival]) -> List<Size?> {
   }
 
   // The closest pairs go first. When a feed is renumbered, an old entry has to find its record
-  // before the new entry that now has its number does.
+  // before the new entry that now has its number does, so the wording outranks the votes.
   var pairs = likely_pairs(records, arrivals, matches, taken)
-  pairs.sort_by(pair => (-pair.closeness, -pair.record))
+  pairs.sort_by(pair => (-Int(pair.closeness.likeness), -pair.closeness.votes, -pair.record))
 
   // An entry is settled once it has a record with its fingerprint, its wording or its stamp.
   var is_settled = matches.map(found => found is not none)
@@ -62,7 +61,7 @@ pub fn match_up(records: [Record], arrivals: [Arrival]) -> List<Size?> {
 
     if matches[pair.arrival] is none and taken.add(pair.record) {
       matches[pair.arrival] = pair.record
-      is_settled[pair.arrival] = pair.closeness >= alike_closeness
+      is_settled[pair.arrival] = pair.closeness.likeness is not :different
         or records[pair.record].clues().stamp() == arrivals[pair.arrival].clues.stamp()
     }
   }
@@ -152,7 +151,7 @@ fn hand_over(take heirs: Map<Size, Size>, taken: Set<Size>, edit matches: [Size?
   }
 }
 
-data Pair { record: Size, arrival: Size, closeness: Int }
+data Pair { record: Size, arrival: Size, closeness: Closeness }
 
 fn likely_pairs(
   records: [Record],
@@ -177,17 +176,16 @@ fn likely_pairs(
   var pairs = List<Pair>()
   for at, arrival in arrivals {
     if matches[at] is not none { continue }
-    now = arrival.clues
     var candidates = Set<Size>()
-    for key in keys_of(now) {
+    for key in keys_of(arrival.clues) {
       if index.get(key) is some(alike) { candidates.extend(alike.last_items(max_candidates)) }
     }
 
-    is_ambiguous = ambiguous.has(now.title_and_date())
+    is_ambiguous = ambiguous.has(arrival.clues.title_and_date())
     for candidate in candidates {
       was = records[candidate]
-      is_anonymous = is_ambiguous and (now.is_title_only() or gains_description(was.clues(), now))
-      if is_anonymous and not share_id_or_link(was, now) { continue }
+      now = pictures.read_as_before(was.clues(), arrival.clues)
+      if is_ambiguous and now.is_title_only() and not share_id_or_link(was, now) { continue }
       closeness = closeness_of(was, now) else continue
       pairs.push(Pair { record: candidate, arrival: at, closeness })
     }
@@ -244,52 +242,3 @@ fn keys_of_record(record: Record) -> List<Text> {
 }
 
 fn wording_key(title: Str, wording: Str) -> Text { "wording {stories.fingerprint(title, wording)}" }
-
-// Returns none unless these resemble each other enough. A higher number means a surer match.
-//
-// Two of the id, the link, the title and the wording have to agree. If the dates differ it takes
-// three, so that this week's "Open thread" isn't taken for last week's. If the ids differ as well,
-// nothing is enough, since today's forecast may be yesterday's but for one number.
-fn closeness_of(was: Record, now: Clues) -> Int? {
-  // An id and a link are never enough to hide an entry, since a renumbered feed hands them on.
-  claim result is none
-    or (was.title == now.title and not now.title.is_empty())
-    or was.reported_wording == now.wording
-    or was.touched_up_wording == now.wording
-    or are_alike(was.reported_wording, now.wording)
-    or gains_description(was.clues(), now)
-
-  // Renumbering alone never makes these fields disagree.
-  claim if was.title == now.title
-      and (was.reported_wording == now.wording or was.wording() == now.wording)
-      and was.published == now.published {
-    result is not none
-  }
-
-  if are_different_posts(was.clues(), now) { return none }
-
-  is_identical = was.reported_wording == now.wording
-    or was.touched_up_wording == now.wording
-    or gains_description(was.clues(), now)
-  is_alike = is_identical or are_alike(was.reported_wording, now.wording)
-  has_same_title = was.title == now.title and (is_identical or not now.title.is_empty())
-
-  // An id and a link may be one number, which a renumbered feed gives to another entry.
-  if not (is_alike or has_same_title) { return none }
-
-  votes = [
-    not now.id.is_empty() and was.id == now.id,
-    not now.link.is_empty() and was.link == now.link,
-    has_same_title,
-    is_alike,
-  ].count(agrees => agrees)
-  if votes < (if dates_differ(was.published, now.published) { 3 } else { 2 }) { return none }
-
-  // The wording outranks the rest, since renumbering can't change it.
-  votes + (if is_identical { 20 } else if is_alike { 10 } else { 0 })
-}
-
-// The sizes come first, so that one huge old entry isn't compared in full with each new one.
-fn are_alike(before: Str, after: Str) -> Bool {
-  before.size <= 4 * after.size and edits.compare(before, after).is_mostly_same()
-}

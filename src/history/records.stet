@@ -63,14 +63,3 @@ pub fn record_of(arrival: Arrival) -> Record {
     reported_wording: wording,
   }
 }
-
-// Whether these may be one picture, as an earlier build read it and with the description that it
-// left out.
-pub fn gains_description(was: Clues, now: Clues) -> Bool {
-  now.is_picture
-    and not was.is_picture
-    and was.is_title_only()
-    and not now.is_title_only()
-    and was.title == now.title
-    and was.published == now.published
-}
