@@ -24,6 +24,7 @@ The code, its claims and its tests use each of these words in just this sense.
 - A feed's **history** has a **record** for each post that it remembers.
 - An **arrival** is an entry that has just been read. It's **matched** with a record by their **clues**:
   the id, link, title, date and wording. What has become of it is its **verdict**.
+- A record's **baseline** is the wording from which its post's touch-ups add up.
 - A post is **title-only** if its wording is just its title, as with a picture.
 - A **stamp** is an id, a link and a date. It finds a post in its own feed, however it's rewritten.
 - A **repost key** is a link, a title and a date. It shows that two feeds carry the same post.

@@ -8,7 +8,7 @@ import ./backlog { Backlog }
 import ./feeds { Entry }
 import ./stories { Fingerprint }
 import ./history/clues { arrival_of }
-import ./history/judging { Verdict, update }
+import ./history/judging { Judgment, Verdict, judge }
 import ./history/matching { is_match, match_up }
 import ./history/records { Record, record_of }
 import ./history/twins { find_twins }
@@ -41,11 +41,11 @@ pub fn History.repost_keys(self) -> List<RepostKey> {
 pub fn History.touch_ups(self) -> List<Fingerprint> {
   claim every version in result { @has_touch_up(version) }
 
-  @records.filter_map(record => if record.latest == record.reported { none } else { record.latest })
+  @records.filter_map(record => if record.latest == record.story { none } else { record.latest })
 }
 
 pub spec fn History.has_touch_up(self, version: Fingerprint) -> Bool {
-  any record in @records { record.latest == version and record.reported != version }
+  any record in @records { record.latest == version and record.story != version }
 }
 
 // Whether a remembered entry has this one's link and text, or enough in common to be a version of
@@ -60,14 +60,14 @@ pub spec fn History.supports(self, verdict: Verdict, entry: Entry) -> Bool {
     :new => true
     :unchanged => any record in @records { record.latest == entry.fingerprint() }
     :touched_up(earlier, _) | :revised(earlier, _) => @links(entry, earlier)
-    :already_seen | :parted(_) => @may_recognize(entry)
+    :reverted | :parted(_) => @may_recognize(entry)
   }
 }
 
 // Whether the entry may be a version of the one whose story has this fingerprint.
 pub spec fn History.links(self, entry: Entry, story: Fingerprint) -> Bool {
   any record in @records {
-    record.reported == story and is_match(record, arrival_of(entry))
+    record.story == story and is_match(record, arrival_of(entry))
   }
 }
 
@@ -113,23 +113,23 @@ pub fn History.observe(edit self, entries: [Entry], queue: Backlog) -> List<Verd
   for at, arrival in arrivals {
     invariant listed.size == at and every done, kept in listed {
       kept.latest == entries[done].fingerprint()
-        and (kept.reported == kept.latest or @may_recognize(entries[done]))
+        and (kept.story == kept.latest or @may_recognize(entries[done]))
     }
 
     found = matches[at] else {
       verdicts.push(:new)
       record = record_of(arrival)
-      is_hidden = queue.unread(record.latest) is some(story) and twins.is_unlike(record, story)
-      listed.push(Record { ..record, is_twin: is_hidden })
+      is_hidden = queue.unread(record.story) is some(story) and twins.is_unlike(record, story)
+      listed.push(record.with_twin_mark(is_hidden))
       continue
     }
 
     // Any number of copies may share a record, so its earlier wordings only go to the first with
     // its id and the first without.
     was = @records[found]
-    keeps_wordings = copies.add((found, was.id == arrival.clues.id))
-    (verdict, kept) = update(was, arrival, is_twin[found], keeps_wordings, queue)
-    listed.push(kept)
+    keeps_past = copies.add((found, was.id == arrival.clues.id))
+    Judgment { verdict, step } = judge(was, arrival, is_twin[found], queue)
+    listed.push(was.after(step, arrival, is_twin[found], keeps_past, queue))
     verdicts.push(verdict)
   }
 
@@ -137,10 +137,10 @@ pub fn History.observe(edit self, entries: [Entry], queue: Backlog) -> List<Verd
   var departed = List<Record>()
   for at, record in @records {
     invariant every kept in departed {
-      any was in @records { kept.latest == was.latest and kept.reported == was.reported }
+      any was in @records { kept.latest == was.latest and kept.story == was.story }
     }
 
-    if not matched.has(at) { departed.push(Record { ..record, is_twin: is_twin[at] }) }
+    if not matched.has(at) { departed.push(record.with_twin_mark(is_twin[at])) }
   }
 
   // A feed that has shrunk, as while its site is rebuilt, may list all of its entries again.

@@ -16,14 +16,14 @@ fn numbered(entry: Entry, number: Int) -> Entry {
   Entry { ..entry, id: "{number}", link: "https://blog.example/?p={number}" }
 }
 
-fn History.see(edit self, entries: [Entry]) -> Text {
+fn History.read(edit self, entries: [Entry]) -> Text {
   @observe(entries, Backlog.new())
     .map(verdict => match verdict {
       :unchanged => "same"
       :new => "new"
       :touched_up(_, _) => "touched"
       :revised(_, _) => "revised"
-      :already_seen => "seen"
+      :reverted => "reverted"
       :parted(_) => "parted"
     })
     .join(" ")
@@ -31,8 +31,8 @@ fn History.see(edit self, entries: [Entry]) -> Text {
 
 fn after(before: [Entry], now: [Entry]) -> Text {
   var history = History.new()
-  _ = history.see(before)
-  history.see(now)
+  _ = history.read(before)
+  history.read(now)
 }
 
 test "new ids, dates and titles don't matter if the link and text are the same" {
@@ -86,7 +86,7 @@ test "an untitled entry that was touched up is still recognized when it moves" {
   first = Entry { ..post("a", 1, 1), title: "" }
   fixed = Entry { ..first, text: first.text + " oops" }
   var history = History.new()
-  expect [first, fixed, numbered(fixed, 2)].map(entry => history.see([entry]))
+  expect [first, fixed, numbered(fixed, 2)].map(entry => history.read([entry]))
     == ["new", "touched", "touched"]
 }
 
@@ -141,9 +141,9 @@ test "an id, a link and a date count only if both entries have all three" {
 test "a post that moves up to a withdrawn one's id, link and date doesn't come back" {
   moved = Entry { ..post("a", 0, 1), text: prose("a", each(200, 201)) }
   var history = History.new()
-  _ = history.see([post("b", 0, 1), post("a", 1, 1)])
-  expect history.see([moved]) == "touched"
-  expect history.see([post("c", 0, 1), numbered(moved, 1)]) == "new touched"
+  _ = history.read([post("b", 0, 1), post("a", 1, 1)])
+  expect history.read([moved]) == "touched"
+  expect history.read([post("c", 0, 1), numbered(moved, 1)]) == "new touched"
 }
 
 test "a post that takes another's id, link and date is new, however that one is recognized" {
@@ -161,7 +161,7 @@ test "episodes that keep their id, link and date aren't mixed up when their titl
   before = List.filled_by(3, at => Entry { ..post("p{at}x", at, 1), link: "home" })
   now = List.filled_by(3, at => Entry { ..before[at], title: "p{at + 1}x", text: prose("q{at}x") })
   var history = History.new()
-  _ = history.see(before)
+  _ = history.read(before)
   for at, verdict in history.observe(now, Backlog.new()) {
     expect verdict is :revised(earlier, _) and earlier == before[at].fingerprint()
   }
@@ -225,7 +225,7 @@ test "of two entries that match equally well, the later one is meant" {
   var history = History.new()
   for day, stem in ["a", "b"] {
     // Each has its own id, so with its own date it's a different entry.
-    _ = history.see([Entry { ..post("Status", 0, day), id: stem, text: prose(stem) }])
+    _ = history.read([Entry { ..post("Status", 0, day), id: stem, text: prose(stem) }])
   }
 
   latest = Entry { ..post("Status", 0), text: prose("b") }.fingerprint()
@@ -237,7 +237,7 @@ test "of two entries that match equally well, the later one is meant" {
 test "touch-ups add up to a revision, and then the count starts again" {
   var history = History.new()
   verdicts = [200, 210, 219, 220, 220, 230].map(size => {
-    history.see([Entry { ..post("a", 1), text: prose("a", size) }])
+    history.read([Entry { ..post("a", 1), text: prose("a", size) }])
   })
 
   expect verdicts.join(" ") == "new touched touched revised same touched"
@@ -245,8 +245,8 @@ test "touch-ups add up to a revision, and then the count starts again" {
 
 test "a hundred entries are remembered after they leave the feed" {
   var history = History.new()
-  for number in 0..=101 { _ = history.see([post("p{number}x", number)]) }
-  expect history.see([post("p0x", 1000), post("p1x", 1001)]) == "new touched"
+  for number in 0..=101 { _ = history.read([post("p{number}x", number)]) }
+  expect history.read([post("p0x", 1000), post("p1x", 1001)]) == "new touched"
 }
 
 type Name = Int where 0 <= it < 6
@@ -308,11 +308,11 @@ test "in a feed that never renumbers, no post is hidden by another, however litt
   }
 
   var met = Set.of(listed.map(entry => entry.link))
-  _ = history.see(listed)
+  _ = history.read(listed)
   for (uploads, window) in days {
     for upload in uploads { listed.insert(0, upload.entry(listed.size, dating)) }
     expected = listed[..window].map(entry => if met.add(entry.link) { "new" } else { "same" })
-    expect history.see(listed[..window]) == expected.join(" ")
+    expect history.read(listed[..window]) == expected.join(" ")
   }
 }
 
@@ -338,7 +338,7 @@ test "a post with its own id and date is new unless it's an exact repeat, whatev
     listed.insert(0, bulletin.entry(listed.size))
     entries = listed.first_items(window)
     expected = entries.map(entry => if met.has(entry.fingerprint()) { "same" } else { "new" })
-    expect history.see(entries) == expected.join(" ")
+    expect history.read(entries) == expected.join(" ")
     met.extend(entries.map(entry => entry.fingerprint()))
   }
 }
@@ -364,15 +364,15 @@ test "a post that keeps its id, link and date is measured against itself, howeve
   common: Common,
 ) {
   first = Draft { title: 1, stem: 0, words: 3 }
-  var history = History.new(), reported = List.filled_by(20, at => first.entry(at, common))
-  _ = history.see(reported)
+  var history = History.new(), baselines = List.filled_by(20, at => first.entry(at, common))
+  _ = history.read(baselines)
   for (at, draft) in days {
     entry = draft.entry(at, common)
-    was = reported[at].fingerprint()
+    was = baselines[at].fingerprint()
     verdict = history.observe([entry], Backlog.new())[0]
-    if edits.compare(reported[at].text, entry.text).is_substantial() {
+    if edits.compare(baselines[at].text, entry.text).is_substantial() {
       expect verdict is :revised(earlier, _) and earlier == was
-      reported[at] = entry
+      baselines[at] = entry
     } else {
       expect verdict == :unchanged or verdict == :touched_up(was, none)
     }
@@ -409,12 +409,12 @@ test "whatever its title, a post that's only touched up or renumbered never come
   dating: Dating,
 ) {
   var history = History.new(), notes = List.filled_by(24, at => Note { name: 23 - at })
-  _ = history.see(listing(notes, caption, dating))
+  _ = history.read(listing(notes, caption, dating))
   for day in days {
     if day is :touch_up(change) | :both(change) { change.apply(edit notes) }
 
     // With no title, both at once would leave one field that agrees, and the rule asks for two.
-    if day is :both(_) and caption is :blank { _ = history.see(listing(notes, caption, dating)) }
+    if day is :both(_) and caption is :blank { _ = history.read(listing(notes, caption, dating)) }
     has_new_post = day is :publish | :both(_)
     if has_new_post { notes.insert(0, Note { name: notes.size }) }
     for at, verdict in history.observe(listing(notes, caption, dating), Backlog.new()) {

@@ -62,7 +62,7 @@ pub fn enqueue(edit queue: Backlog, sightings: [Sighting], take familiar: Famili
       :revised(earlier, _) => revise(edit queue, earlier, sighting.story)
       :touched_up(earlier, _) => touch_up(edit queue, earlier, sighting.story)
       :parted(_) => queue.add(sighting.story)
-      :unchanged | :already_seen => {}
+      :unchanged | :reverted => {}
     }
   }
 }

@@ -18,13 +18,13 @@ pub fn closeness_of(was: Record, now: Clues) -> Closeness? {
   // An id and a link are never enough to hide an entry, since a renumbered feed hands them on.
   claim result is none
     or (was.title == now.title and not now.title.is_empty())
-    or was.reported_wording == now.wording
-    or was.touched_up_wording == now.wording
-    or are_alike(was.reported_wording, now.wording)
+    or was.baseline == now.wording
+    or was.wording() == now.wording
+    or are_alike(was.baseline, now.wording)
 
   // Renumbering alone never makes these fields disagree.
   claim if was.title == now.title
-      and (was.reported_wording == now.wording or was.wording() == now.wording)
+      and (was.baseline == now.wording or was.wording() == now.wording)
       and was.published == now.published {
     result is not none
   }
@@ -49,8 +49,8 @@ pub fn closeness_of(was: Record, now: Clues) -> Closeness? {
 }
 
 fn likeness_of(was: Record, wording: Str) -> Likeness {
-  if was.reported_wording == wording or was.touched_up_wording == wording { return :identical }
-  if are_alike(was.reported_wording, wording) { :alike } else { :different }
+  if was.baseline == wording or was.wording() == wording { return :identical }
+  if are_alike(was.baseline, wording) { :alike } else { :different }
 }
 
 // The sizes come first, so that one huge old entry isn't compared in full with each new one.

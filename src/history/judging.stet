@@ -1,124 +1,114 @@
-// Decides what an edit to a remembered post means for the reader, and what to remember of it.
+// Decides what an edit to a remembered post means for the reader, and for the post's record.
 import ../backlog { Backlog }
 import ../edits
 import ../stories { Change, Fingerprint }
-import ./clues { Arrival, are_different_posts }
-import ./pictures { gains_description }
-import ./records { Record, Version, record_of }
+import ./clues { Arrival }
+import ./pictures
+import ./records { Record, Step }
 
-// The fingerprints are those of the version that was last reported.
+// A `story` is the version by which the post's latest story is found in the queue.
 pub type Verdict =
   | unchanged
   | new
-  | touched_up(Fingerprint, Change?)  // with the quote that an unread revision should now have
-  | revised(Fingerprint, Change)
-  | already_seen  // changed to what a digest has shown, give or take a touch-up
-  // Changed from a link and text that were another post's too. With no Change, it's new to the
-  // reader.
+  // with the quote that an unread revision should now have
+  | touched_up(story: Fingerprint, Change?)
+  | revised(story: Fingerprint, Change)
+  | reverted  // edited to what a digest has shown, give or take a touch-up
+  // A twin has been edited, and needs a story of its own. With no Change, it's new to the reader.
   | parted(Change?)
 
-// Returns what has become of a remembered entry, and the record to keep of it.
-pub fn update(
-  was: Record,
-  now: Arrival,
-  is_twin: Bool,
-  keeps_wordings: Bool,
-  queue: Backlog,
-) -> (Verdict, Record) {
-  is_edited = was.latest != now.fingerprint
-  told = if is_edited { was.told_versions(queue) } else if keeps_wordings { was.told } else { [] }
-  (verdict, baseline) = judge(was, now, told, is_twin, queue)
-  is_revised = verdict is :revised(_, _) | :parted(_)
+pub data Judgment { verdict: Verdict, step: Step }
 
-  // Going back to a version that was seen makes no story, and an earlier one may be waiting.
-  if is_revised and not queue.was_covered(now.fingerprint) {
-    return (verdict, Record { ..record_of(now), told, revised_from: baseline })
+pub fn judge(was: Record, now: Arrival, is_twin: Bool, queue: Backlog) -> Judgment {
+  claim result.verdict is not :new
+    and (result.verdict is :unchanged) == (was.latest == now.fingerprint)
+  claim if result.verdict is :touched_up(story, _) | :revised(story, _) {
+    story == was.story and not is_twin
   }
 
-  is_unread = queue.unread(was.reported) is not none
-  is_reworded = not is_revised and now.clues.wording != baseline
-  kept = Record {
-    ..record_of(now),
-    reported: was.reported,
-    reported_wording: if is_revised { now.clues.wording } else { baseline },
-    touched_up_wording: if is_reworded { now.clues.wording } else { none },
-    told,
-    revised_from: if is_unread and keeps_wordings { was.revised_from } else { none },
-    is_undone: is_unread and (was.is_undone or verdict is not :unchanged | :touched_up(_, _)),
-    is_twin: is_twin or (is_unread and are_different_posts(was.clues(), now.clues)),
+  if was.latest == now.fingerprint {
+    Judgment { verdict: :unchanged, step: :keep_story(was.baseline) }
+  } else if is_twin {
+    judge_twin(was, now, queue)
+  } else if pictures.gains_description(was.clues(), now.clues) {
+    judge_description(was, now, queue)
+  } else {
+    judge_edit(was, now, queue)
   }
-
-  (verdict, kept)
 }
 
-// Also returns the wording that the edit was measured from.
-fn judge(
-  was: Record,
-  now: Arrival,
-  told: [Version],
-  is_twin: Bool,
-  queue: Backlog,
-) -> (Verdict, Text) {
-  claim result.0 is not :new and (result.0 is :unchanged) == (was.latest == now.fingerprint)
-  claim if result.0 is :touched_up(earlier, _) | :revised(earlier, _) {
-    earlier == was.reported and not is_twin
-  }
-
-  if was.latest == now.fingerprint { return (:unchanged, was.reported_wording) }
-
-  shown = told.filter(version => queue.was_shown(version.fingerprint))
-  if is_twin and shown.is_empty() { return (:parted(none), was.reported_wording) }
-
-  is_read = is_twin or queue.unread(was.reported) is none
-  if gains_description(was.clues(), now.clues) and not is_twin {
-    if is_read {
-      return (:revised(was.reported, :added(now.clues.wording)), "")
-    }
-
-    return (:touched_up(was.reported, none), now.clues.wording)
-  }
-
+// An edit to a post that has its own story.
+fn judge_edit(was: Record, now: Arrival, queue: Backlog) -> Judgment {
   // Once its story has been read, an edit is measured from what the reader was shown.
-  baseline = if is_read and shown.last() is some(last) {
-    last.wording
-  } else {
-    was.reported_wording
-  }
-
+  shown = was.shown_wordings(queue)
+  is_read = queue.unread(was.story) is none
+  baseline = if is_read and shown.last() is some(last) { last } else { was.baseline[..] }
   change = substantial_change(baseline, now) else {
-    if is_twin { return (:already_seen, baseline) }
-    return (:touched_up(was.reported, requote(was, now, queue)), baseline)
+    verdict: Verdict = :touched_up(was.story, requote(was, now, queue))
+    return Judgment { verdict, step: :keep_story(baseline) }
   }
 
   // A waiting story is shown anyway, so it follows every edit.
-  if is_read or queue.position(was.reported) is none {
-    for version in reverse shown {
-      if version.wording != baseline and substantial_change(version.wording, now) is none {
-        return (:already_seen, version.wording)
-      }
-    }
+  is_waiting = queue.position(was.story) is not none
+  if not is_waiting and gone_back_to(shown, baseline, now) is some(wording) {
+    return reverted_to(wording)
   }
 
-  (if is_twin { :parted(change) } else { :revised(was.reported, change) }, baseline)
+  with_story(:revised(was.story, change), baseline, now, queue)
 }
 
-// Returns none unless the post has an unread revision, whose edit hasn't been undone.
-fn requote(was: Record, now: Arrival, queue: Backlog) -> Change? {
-  if was.is_undone { return none }
-  story = try queue.unread(was.reported)
-  quote = try story.revision
-  before = try (was.revised_from else without_passage(was.wording(), quote))
-  edits.compare(before, now.clues.wording).largest
+// A twin has no story to update, so all that matters is what the reader has been shown of it.
+fn judge_twin(was: Record, now: Arrival, queue: Backlog) -> Judgment {
+  shown = was.shown_wordings(queue)
+  baseline = shown.last() else return with_story(:parted(none), was.baseline, now, queue)
+  change = substantial_change(baseline, now) else return reverted_to(baseline)
+  if gone_back_to(shown, baseline, now) is some(wording) { return reverted_to(wording) }
+  with_story(:parted(change), baseline, now, queue)
 }
 
-// This stands in for the earlier wording if a revision came from another feed or an earlier build.
-fn without_passage(wording: Str, quote: Change) -> Text? {
-  :added(passage) = quote else return none
-  (head, tail) = wording.cut_text(passage)
-  "{head} {try tail}"
+// A picture's description is news if it was shown without it, and otherwise only fills in its
+// story.
+fn judge_description(was: Record, now: Arrival, queue: Backlog) -> Judgment {
+  description = now.clues.wording
+  if queue.unread(was.story) is none {
+    with_story(:revised(was.story, :added(description)), "", now, queue)
+  } else {
+    Judgment { verdict: :touched_up(was.story, none), step: :keep_story(description) }
+  }
+}
+
+// For an edit that's worth a story. A version that's covered can't have another, so then the record
+// stays with its last story, which may still be unread.
+fn with_story(take verdict: Verdict, before: Str, now: Arrival, queue: Backlog) -> Judgment {
+  is_covered = queue.was_covered(now.fingerprint)
+  Judgment {
+    verdict,
+    step: if is_covered { :go_back(now.clues.wording) } else { :start_story(before) },
+  }
+}
+
+fn reverted_to(wording: Str) -> Judgment {
+  Judgment { verdict: :reverted, step: :go_back(wording) }
+}
+
+// Returns the latest of the shown wordings that `now` is no more than a touch-up of. The baseline
+// has been compared already.
+fn gone_back_to(shown: [Str], baseline: Str, now: Arrival) -> Str? {
+  for wording in reverse shown {
+    if wording != baseline and substantial_change(wording, now) is none { return wording }
+  }
+
+  none
 }
 
 fn substantial_change(before: Str, now: Arrival) -> Change? {
   change = edits.compare(before, now.clues.wording)
   if change.is_substantial() { change.largest } else { none }
+}
+
+// Returns none unless the post has an unread revision, whose edit hasn't been undone.
+fn requote(was: Record, now: Arrival, queue: Backlog) -> Change? {
+  story = try queue.unread(was.story)
+  before = try was.wording_before(try story.revision)
+  edits.compare(before, now.clues.wording).largest
 }

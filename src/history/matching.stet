@@ -234,9 +234,7 @@ fn keys_of(post: Clues) -> List<Text> {
 // A post that has been touched up can also be found by its wording from before.
 fn keys_of_record(record: Record) -> List<Text> {
   var keys = keys_of(record.clues())
-  if record.touched_up_wording is not none {
-    keys.push(wording_key(record.title, record.reported_wording))
-  }
+  if record.wording() != record.baseline { keys.push(wording_key(record.title, record.baseline)) }
 
   keys
 }

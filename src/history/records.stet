@@ -1,41 +1,61 @@
-// What's remembered of one post in one feed.
+// What's remembered of one post in one feed, and how that moves on when the post is listed again.
+import json { Json }
 import ../backlog { Backlog }
-import ../stories { Fingerprint }
-import ./clues { Arrival, Clues }
+import ../stories { Change, Fingerprint }
+import ./clues { Arrival, Clues, are_different_posts }
 
-pub data Record {
-  id: Text,
-  link: Text,
-  title: Text,
-  published: Moment?,
-  is_picture: Bool = false,
-  latest: Fingerprint,
-  reported: Fingerprint,  // the version by which its latest story can be found in the queue
-  // That of the version which the latest is a touch-up of, or else its own. It's kept so that
-  // touch-ups add up.
-  reported_wording: Text,
-  touched_up_wording: Text? = none,  // that of the latest version, if it's different
-  told: List<Version> = [],  // as `told_versions` gave them when it was last edited
-  revised_from: Text? = none,  // the wording before the edit that its unread story quotes
-  is_undone: Bool = false,  // whether it has gone back to a seen version since that edit
-  is_twin: Bool = false,  // whether the story that `reported` finds, or found, is another post's
+// Its fields are laid out as state.json has them, since grouping them makes that slower to read.
+// Other modules ask for a wording by what they need it for: `wording`, `baseline`, `shown_wordings`
+// or `wording_before`.
+pub type Record {
+  // The post as it was last listed.
+  pub readonly id: Text,
+  pub readonly link: Text,
+  pub readonly title: Text,
+  pub readonly published: Moment?,
+  pub readonly is_picture: Bool = false,
+  pub readonly latest: Fingerprint,
+
+  // Where its next edit starts from.
+  pub readonly story: Fingerprint,  // the version by which its latest story is found in the queue
+  pub readonly baseline: Text,      // the wording from which its touch-ups add up
+  touched_up: Text? = none,         // its latest wording, unless that's the baseline
+
+  // Its past.
+  earlier: List<Version> = [],    // those that were shown or were unread at its last edit
+  before_revision: Text? = none,  // the wording before the edit that its unread revision quotes
+  is_undone: Bool = false,        // whether that revision has been undone
+
+  pub readonly is_twin: Bool = false,  // whether `story` finds, or found, another post's story
 }
 
-pub data Version { fingerprint: Fingerprint, wording: Text }
-
-// Its versions that a digest has shown, or that a story still to be read has now. The one that the
-// entry had most recently comes last.
-pub fn Record.told_versions(self, queue: Backlog) -> List<Version> {
-  earlier = @told.filter(version => version.fingerprint != @latest)
-  (earlier + [Version { fingerprint: @latest, wording: @wording() }]).filter(version => {
-    queue.was_shown(version.fingerprint)
-      or queue.unread(version.fingerprint)?.fingerprint == version.fingerprint
-  })
+// state.json keeps the names that earlier builds gave these fields.
+pub Record is Json {
+  story as "reported"
+  baseline as "reported_wording"
+  touched_up as "touched_up_wording"
+  earlier as "told"
+  before_revision as "revised_from"
 }
 
-pub fn Record.wording(self) -> Str {
-  if @touched_up_wording is some(latest) { latest } else { @reported_wording }
+data Version { fingerprint: Fingerprint, wording: Text }
+
+// The record of an entry that has a story of its own, and no past.
+pub fn record_of(arrival: Arrival) -> Record {
+  Clues { id, link, title, published, is_picture, wording } = arrival.clues
+  Record {
+    id,
+    link,
+    title,
+    published,
+    is_picture,
+    latest: arrival.fingerprint,
+    story: arrival.fingerprint,
+    baseline: wording,
+  }
 }
+
+pub fn Record.with_twin_mark(take self, is_twin: Bool) -> Record { Record { ..self, is_twin } }
 
 // Those of its latest version.
 pub fn Record.clues(self) -> Clues {
@@ -49,17 +69,80 @@ pub fn Record.clues(self) -> Clues {
   }
 }
 
-// The record of an entry that has a story of its own, and no past.
-pub fn record_of(arrival: Arrival) -> Record {
-  Clues { id, link, title, published, is_picture, wording } = arrival.clues
-  Record {
-    id,
-    link,
-    title,
-    published,
-    is_picture,
-    latest: arrival.fingerprint,
-    reported: arrival.fingerprint,
-    reported_wording: wording,
+// That of its latest version.
+pub fn Record.wording(self) -> Str {
+  if @touched_up is some(latest) { latest } else { @baseline }
+}
+
+// Those of its versions that a digest has shown. The one that it had most recently comes last.
+pub fn Record.shown_wordings(self, queue: Backlog) -> List<Str> {
+  var wordings = List<Str>()
+  for version in @earlier {
+    if version.fingerprint != @latest and queue.was_shown(version.fingerprint) {
+      wordings.push(version.wording)
+    }
   }
+
+  if queue.was_shown(@latest) { wordings.push(@wording()) }
+  wordings
+}
+
+// Returns its wording from before the edit that its unread revision quotes. That's none if the
+// revision has been undone, or if this feed can't tell.
+pub fn Record.wording_before(self, quote: Change) -> Text? {
+  if @is_undone { return none }
+  @before_revision else without_passage(@wording(), quote)
+}
+
+// This stands in for the earlier wording if a revision came from another feed or an earlier build.
+fn without_passage(wording: Str, quote: Change) -> Text? {
+  :added(passage) = quote else return none
+  (head, tail) = wording.cut_text(passage)
+  "{head} {try tail}"
+}
+
+// What an arrival does to its post's record.
+pub type Step =
+  | keep_story(baseline: Text)
+  | go_back(baseline: Text)    // it keeps its story too, but that undoes an unread revision
+  | start_story(before: Text)  // with the wording that the edit was measured from
+
+// Returns the record to keep once the post has been listed as `now`. Without `keeps_past`, a copy
+// of an unchanged post goes without the earlier wordings.
+pub fn Record.after(
+  self,
+  take step: Step,
+  now: Arrival,
+  is_twin: Bool,
+  keeps_past: Bool,
+  queue: Backlog,
+) -> Record {
+  is_edited = now.fingerprint != @latest
+  earlier = if is_edited { @versions_to_keep(queue) } else if keeps_past { @earlier } else { [] }
+  (baseline, goes_back) = match take step {
+    :keep_story(wording) => (wording, false)
+    :go_back(wording) => (wording, true)
+    :start_story(before) => return Record { ..record_of(now), earlier, before_revision: before }
+  }
+
+  is_unread = queue.unread(@story) is not none
+  Record {
+    ..record_of(now),
+    story: @story,
+    touched_up: if now.clues.wording == baseline { none } else { now.clues.wording },
+    baseline,
+    earlier,
+    before_revision: if is_unread and keeps_past { @before_revision } else { none },
+    is_undone: is_unread and (@is_undone or goes_back),
+    is_twin: is_twin or (is_unread and are_different_posts(@clues(), now.clues)),
+  }
+}
+
+// Its versions that were shown, or that may yet be, since an unread story has them now.
+fn Record.versions_to_keep(self, queue: Backlog) -> List<Version> {
+  others = @earlier.filter(version => version.fingerprint != @latest)
+  (others + [Version { fingerprint: @latest, wording: @wording() }]).filter(version => {
+    queue.was_shown(version.fingerprint)
+      or queue.unread(version.fingerprint)?.fingerprint == version.fingerprint
+  })
 }

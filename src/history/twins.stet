@@ -10,14 +10,14 @@ pub fn find_twins(records: [Record], queue: Backlog) -> List<Bool> {
 
   var best_fits = Map<Fingerprint, Fit>()
   for record in records {
-    story = queue.unread(record.reported) else continue
+    story = queue.unread(record.story) else continue
     fit = fit_of(record, story)
     edit best = best_fits.get_or_insert(story.fingerprint, fit)
     if fit > best { best = fit }
   }
 
   records.map(record => {
-    story = queue.unread(record.reported) else return record.is_twin
+    story = queue.unread(record.story) else return record.is_twin
     fit_of(record, story) < best_fits[story.fingerprint] or is_unlike(record, story)
   })
 }
