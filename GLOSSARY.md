@@ -18,6 +18,8 @@ The code, its claims and its tests use each of these words in just this sense.
 - A version is **shown** once a digest has had that very link and text.
 - A version is **covered** if it was shown, or if it's the **original** of a touch-up that was shown in
   its place.
+- An unread revision is **undone** if its post goes back to a version that's covered, or to a touch-up
+  of a shown one. Only its record knows that. The story stays, and keeps its quote.
 - A version **has a story** if it's covered, or if an unread story has had it. It can't get another.
 
 ## Recognizing posts

@@ -374,7 +374,7 @@ test "a post that keeps its id, link and date is measured against itself, howeve
       expect verdict is :revised(earlier, _) and earlier == was
       baselines[at] = entry
     } else {
-      expect verdict == :unchanged or verdict == :touched_up(was, none)
+      expect verdict == :unchanged or verdict == :touched_up(was, :kept)
     }
   }
 }

@@ -2,7 +2,7 @@
 // and the shelf.
 import ./backlog { Backlog }
 import ./history { RepostKey }
-import ./history/judging { Verdict }
+import ./history/judging { Quote, Verdict }
 import ./stories { Fingerprint, Story }
 
 pub data Sighting {
@@ -60,7 +60,7 @@ pub fn enqueue(edit queue: Backlog, sightings: [Sighting], take familiar: Famili
         }
       }
       :revised(earlier, _) => revise(edit queue, earlier, sighting.story)
-      :touched_up(earlier, _) => touch_up(edit queue, earlier, sighting.story)
+      :touched_up(earlier, quote) => touch_up(edit queue, earlier, sighting.story, quote)
       :parted(_) => queue.add(sighting.story)
       :unchanged | :reverted => {}
     }
@@ -81,13 +81,13 @@ fn revise(edit queue: Backlog, earlier: Fingerprint, story: Story) {
   }
 
   if queue.position(earlier) is some(at) {
-    queue.replace(at, updated(queue.waiting[at], story))
+    queue.replace(at, revised(queue.waiting[at], story))
   } else if queue.shelf.numbers.get(earlier) is some(number) {
     shelved = queue.shelf.bundles[number].story
 
     // A second feed may only be catching up with the version that was shelved.
     if shelved.fingerprint == story.fingerprint { return }
-    revived = Story { ..updated(shelved, story), day: story.day }
+    revived = Story { ..revised(shelved, story), day: story.day }
     if queue.replace_shelved(number, revived) { queue.put_back(number) }
   } else {
     queue.add(story)
@@ -95,7 +95,7 @@ fn revise(edit queue: Backlog, earlier: Fingerprint, story: Story) {
 }
 
 // A touch-up updates a story where it is, unless it has been shown.
-fn touch_up(edit queue: Backlog, earlier: Fingerprint, story: Story) {
+fn touch_up(edit queue: Backlog, earlier: Fingerprint, story: Story, quote: Quote) {
   claim keeps_places(old queue, queue) and shelves_nothing(old queue, queue)
   claim every version: Fingerprint {
     if (old queue).has_story(version) { queue.has_story(version) }
@@ -106,23 +106,30 @@ fn touch_up(edit queue: Backlog, earlier: Fingerprint, story: Story) {
   }
 
   if queue.position(earlier) is some(at) {
-    queue.replace(at, updated(queue.waiting[at], story))
+    queue.replace(at, touched_up(queue.waiting[at], story, earlier, quote))
   } else if queue.shelf.numbers.get(earlier) is some(number) {
-    _ = queue.replace_shelved(number, updated(queue.shelf.bundles[number].story, story))
+    shelved = queue.shelf.bundles[number].story
+    _ = queue.replace_shelved(number, touched_up(shelved, story, earlier, quote))
   }
 }
 
-// A story that hasn't been shown is new to them, however much it has changed.
-fn updated(unread: Story, latest: Story) -> Story {
-  revision = unread.revision.map(earlier => latest.revision else earlier)
-
-  // A touch-up brings no quote if the revision has been undone, and then it isn't one of that.
-  is_undone = unread.revision is not none and latest.revision is none
+// A story that hasn't been shown is new to the reader, however much it has changed.
+fn revised(unread: Story, latest: Story) -> Story {
   Story {
     ..latest,
-    revision,
+    revision: unread.revision.map(quote => latest.revision else quote),
     day: unread.day,
-    original: if is_undone { none } else { latest.original },
+  }
+}
+
+fn touched_up(unread: Story, latest: Story, original: Fingerprint, quote: Quote) -> Story {
+  story = Story { ..latest, revision: unread.revision, day: unread.day }
+  if unread.revision is none { return Story { ..story, original } }
+  match quote {
+    :corrected(change) => Story { ..story, revision: change, original }
+    // The post may not have the edit that's quoted, so showing it mustn't cover the version that
+    // did.
+    :kept => story
   }
 }
 

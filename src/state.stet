@@ -558,11 +558,10 @@ fn story_of(entry: Entry, verdict: Verdict, source: Str, topic: Str, morning: Mo
     excerpt: shortened(entry.text),
     revision: match verdict {
       :revised(_, change) => change
-      :touched_up(_, change) | :parted(change) => change
+      :parted(change) => change
       else => none
     },
     day: if verdict is :new { day_of(entry, morning) } else { morning.today },
-    original: if verdict is :touched_up(earlier, _) { earlier } else { none },
     id: entry.id,
     published: entry.published,
   }

@@ -10,12 +10,14 @@ import ./records { Record, Step }
 pub type Verdict =
   | unchanged
   | new
-  // with the quote that an unread revision should now have
-  | touched_up(story: Fingerprint, Change?)
+  | touched_up(story: Fingerprint, Quote)
   | revised(story: Fingerprint, Change)
   | reverted  // edited to what a digest has shown, give or take a touch-up
   // A twin has been edited, and needs a story of its own. With no Change, it's new to the reader.
   | parted(Change?)
+
+// What a touch-up does to the quote of its post's story, if that's an unread revision.
+pub type Quote = corrected(Change) | kept
 
 pub data Judgment { verdict: Verdict, step: Step }
 
@@ -73,7 +75,7 @@ fn judge_description(was: Record, now: Arrival, queue: Backlog) -> Judgment {
   if queue.unread(was.story) is none {
     with_story(:revised(was.story, :added(description)), "", now, queue)
   } else {
-    Judgment { verdict: :touched_up(was.story, none), step: :keep_story(description) }
+    Judgment { verdict: :touched_up(was.story, :kept), step: :keep_story(description) }
   }
 }
 
@@ -106,9 +108,9 @@ fn substantial_change(before: Str, now: Arrival) -> Change? {
   if change.is_substantial() { change.largest } else { none }
 }
 
-// Returns none unless the post has an unread revision, whose edit hasn't been undone.
-fn requote(was: Record, now: Arrival, queue: Backlog) -> Change? {
-  story = try queue.unread(was.story)
-  before = try was.wording_before(try story.revision)
-  edits.compare(before, now.clues.wording).largest
+// A quote is only corrected if the post still has the edit that it's from.
+fn requote(was: Record, now: Arrival, queue: Backlog) -> Quote {
+  quote = queue.unread(was.story)?.revision else return :kept
+  before = was.wording_before(quote) else return :kept
+  :corrected(edits.compare(before, now.clues.wording).largest else return :kept)
 }
