@@ -32,3 +32,9 @@ The code, its claims and its tests use each of these words in just this sense.
 - A **repost key** is a link, a title and a date. It shows that two feeds carry the same post.
 - A **twin** is a post whose story is another post's, because they've had the same link and text.
 - A **sighting** is an entry that's new or has changed, with its verdict and the story that it would get.
+
+## Digests
+- A digest is **delivered** once it has been printed in full.
+- A **mark** is an empty file which shows that a digest's state wasn't saved, or that it wasn't delivered.
+- The **archive** is what the kept copies and their marks show. With the state's own count, which is
+  behind after a restore, it makes up the **ledger**.

@@ -216,18 +216,17 @@ fn make_digest(store: Storage, wanted: Config, morning: Morning, retry: Bool, sk
       }
   }
 
-  var remembered = store.load()
-  archive = store.archive()
+  var remembered = store.load_and_move_marks()
+  archive = store.archive(remembered)
   remembered.follow(wanted.subscriptions)
   due = remembered.due(wanted.subscriptions, morning, retry)
   round = polling.ask_all(wanted.origins, due, remembered)
   remembered.record_turns(round)
-  owes_notice = remembered.owes_notice(round, archive)
 
   // Asking can take minutes, which mustn't count toward a pause that a site has just asked for.
   after_asking = Morning { ..morning, now: Clock.now() }
-  remembered.take_in(round.replies, wanted.topics, after_asking)
-  if skip_empty and remembered.queue.waiting.is_empty() and not owes_notice {
+  intake = remembered.take_in(round.replies, wanted.topics, after_asking)
+  if skip_empty and not remembered.has_news(round, intake, archive) {
     store.save(remembered)
     return
   }
@@ -252,7 +251,7 @@ fn catch_up(store: Storage, days: Days?, today: Date) {
 
   claim before print(_) { Storage.save returned _ }
 
-  var remembered = store.load()
+  var remembered = store.load_and_move_marks()
   shelved = remembered.catch_up(days, today)
   store.save(remembered)
   print(layout.caught_up(shelved, remembered.queue.waiting.size))
@@ -272,7 +271,7 @@ fn unshelve(store: Storage, numbers: [Int]) {
 
   claim before print(_) { Storage.save returned _ }
 
-  var remembered = store.load()
+  var remembered = store.load_and_move_marks()
   put_back = remembered.unshelve(numbers)
   store.save(remembered)
   print(layout.unshelved(put_back, remembered.queue.waiting.size))
@@ -311,14 +310,18 @@ fn run(options: Options) {
   match options.command {
     some(:status) => {
       wanted = load_config()
-      print_status(storage.open(folder).load(), wanted, this_morning())
+      print_status(storage.open(folder).load_and_move_marks(), wanted, this_morning())
     }
-    some(:show(number)) => print(storage.open(folder).load_digest(number))
+    some(:show(number)) => {
+      store = storage.open(folder)
+      print(store.load_digest(number, store.load_and_move_marks()))
+    }
     some(:catch_up(days)) => {
       store = storage.open(folder)
       catch_up(store, days, this_morning().today)
     }
-    some(:shelf) => print(layout.shelf(storage.open(folder).load().queue.shelf.listing()))
+    some(:shelf) =>
+      print(layout.shelf(storage.open(folder).load_and_move_marks().queue.shelf.listing()))
     some(:unshelve(numbers)) => unshelve(storage.open(folder), numbers)
     none => {
       wanted = load_config()

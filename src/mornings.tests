@@ -6,6 +6,7 @@ import zone { Zone }
 import ./feeds { Entry, Feed }
 import ./fetching { Answer, Validators }
 import ./layout { Digest }
+import ./ledgers { Archive }
 import ./samples { prose }
 import ./state { Morning, Reply, State, Subscription }
 import ./stories { Story }
@@ -222,8 +223,8 @@ fn fetched(entries: List<Entry>) -> Answer { :fetched(Feed { title: "", entries 
 fn State.run(edit self, replies: [Reply], room: Int, morning: Morning) -> Digest {
   self = json.decode_saved<State>(json.encode(self))
   @follow(Blog.all.map(blog => Subscription { address: blog.name }))
-  @take_in(replies, [], morning)
-  @next_digest(room, morning)
+  _ = @take_in(replies, [], morning)
+  @next_digest(room, morning, [], Archive {})
 }
 
 fn State.obey(edit self, command: Command, today: Int) {

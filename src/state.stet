@@ -11,6 +11,7 @@ import ./fetching { Answer, Validators }
 import ./history { RepostKey, History }
 import ./history/judging { Verdict }
 import ./layout { Digest, FailingFeed }
+import ./ledgers { Archive, Ledger }
 import ./schedules { Schedule }
 import ./sightings { Familiar, Sighting, enqueue, is_news, keeps_places }
 import ./sites
@@ -61,9 +62,6 @@ pub data Round { replies: List<Reply>, left: List<Subscription> = [] }
 
 // The time of a run. `today` is in the reader's time zone, which is `local`.
 pub data Morning { now: Moment, today: Date, local: Zone }
-
-// What the kept digests show. They run ahead of a state that has been restored from a backup.
-pub data Archive { last: Size = 0, first_undelivered: Size? = none }
 
 pub fn State.new() -> State { State {} }
 
@@ -151,32 +149,17 @@ pub fn State.record_turns(edit self, round: Round) {
   for feed in round.left { _ = @left_since.get_or_insert(feed.address, @digests_made) }
 }
 
-// Whether the reader has to be told something now, even if there's no news: a digest may have been
-// lost, or the round left a feed or found that one has begun to fail. Ask before it's taken in.
-pub fn State.owes_notice(self, round: Round, archive: Archive) -> Bool {
-  has_begun_to_fail = round.replies.any(reply => {
-    has_failed = reply.answer is :failed(_) | :timed_out(_) | :turned_away(_, _)
-    has_failed and @feed(reply.feed.address).schedule.trouble is none
-  })
-
-  not @undelivered(archive).is_empty() or not round.left.is_empty() or has_begun_to_fail
+pub fn State.ledger(self, archive: Archive) -> Ledger {
+  Ledger { last_counted: @digests_made, last_delivered: @last_delivered, archive }
 }
 
-// The digests that may not have reached the reader, of those that it counts and then of any others.
-fn State.undelivered(self, archive: Archive) -> List<Int> {
-  numbers_from(@last_delivered + 1, @digests_made) + match archive.first_undelivered {
-    some(first) => numbers_from(max(first, @digests_made + 1), archive.last)
-    none => []
-  }
-}
-
-fn numbers_from(first: Int, last: Int) -> List<Int> {
-  claim every number: Int { result.has(number) == (first <= number <= last) }
-  claim result.first() == if first <= last { some(first) } else { none }
-
-  numbers = List.filled_by(max(last + 1 - first, 0), at => first + at)
-  prove every number in first..=last { numbers[number - first] == number }
-  numbers
+// Whether there's a story, or something that the reader has to be told now: a digest may have been
+// lost, or the round left a feed or found that one has begun to fail.
+pub fn State.has_news(self, round: Round, intake: Intake, archive: Archive) -> Bool {
+  not @queue.waiting.is_empty()
+    or not @ledger(archive).undelivered().is_empty()
+    or not round.left.is_empty()
+    or intake.has_new_failure
 }
 
 pub spec fn State.is_worth_asking(self, address: Text, morning: Morning, retry: Bool) -> Bool {
@@ -212,9 +195,13 @@ fn State.update_pauses(edit self, replies: [Reply], now: Moment) {
   }
 }
 
+// What the replies showed that can't be told from the state once they've been taken in.
+pub data Intake { has_new_failure: Bool }
+
 // Updates each feed that was asked, and queues or shelves what's new or revised, oldest first.
-pub fn State.take_in(edit self, replies: [Reply], keywords: [Topic], morning: Morning) {
+pub fn State.take_in(edit self, replies: [Reply], keywords: [Topic], morning: Morning) -> Intake {
   claim has_heard(old @feed_states, @feed_states, replies, morning.today)
+  claim result.has_new_failure == has_new_failure(old self, replies)
   claim identical(self, State {
     ..old self,
     feed_states: @feed_states,
@@ -267,6 +254,7 @@ pub fn State.take_in(edit self, replies: [Reply], keywords: [Topic], morning: Mo
 
   claim shelves_only_at_start(old self, self, replies, morning)
 
+  intake = Intake { has_new_failure: replies.any(reply => @begins_to_fail(reply)) }
   @update_pauses(replies, morning.now)
   carriers = @carriers()
   var sightings = update_feeds(edit @feed_states, replies, @queue, keywords, morning)
@@ -300,6 +288,12 @@ pub fn State.take_in(edit self, replies: [Reply], keywords: [Topic], morning: Mo
   }
 
   enqueue(edit @queue, sightings, familiar)
+  intake
+}
+
+fn State.begins_to_fail(self, reply: Reply) -> Bool {
+  reply.answer is :failed(_) | :timed_out(_) | :turned_away(_, _)
+    and @feed(reply.feed.address).schedule.trouble is none
 }
 
 fn update_feeds(
@@ -361,8 +355,8 @@ pub fn State.next_digest(
   edit self,
   room: Int,
   morning: Morning,
-  left: [Subscription] = [],
-  archive: Archive = Archive {},
+  left: [Subscription],
+  archive: Archive,
 ) -> Digest {
   require room >= 1
   claim result.stories.size == min(room, (old @queue).waiting.size)
@@ -403,9 +397,9 @@ pub fn State.next_digest(
     == if archive.last > old @digests_made { some(archive.last) } else { none }
   claim owes_same_digests(old self, archive, self) and @last_delivered < @digests_made
 
-  undelivered = @undelivered(archive)
-  restored_behind = if archive.last > @digests_made { some(archive.last) } else { none }
-  @digests_made = max(@digests_made, archive.last) + 1
+  ledger = @ledger(archive)
+  undelivered = ledger.undelivered()
+  @digests_made = ledger.highest() + 1
   @last_delivered = (undelivered.first() else @digests_made) - 1
   shown = @queue.next_digest(min(room, @queue.waiting.size))
   newly_shelved = @queue.shelf.count_after(@last_shelving_counted)
@@ -423,7 +417,7 @@ pub fn State.next_digest(
     left: @followed.filter(address => left_addresses.has(address)),
     unfollowed: replace(edit @unfollowed, []),
     undelivered,
-    restored_behind,
+    restored_behind: ledger.restored_behind(),
     newly_shelved,
   }
 }

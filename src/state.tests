@@ -26,7 +26,7 @@ fn turning_away(address: Str, pause: Duration?) -> Reply {
 
 fn State.hear(edit self, replies: [Reply], after: Duration = 0s) {
   @follow(replies.map(reply => reply.feed))
-  @take_in(replies, [], morning_after(after))
+  _ = @take_in(replies, [], morning_after(after))
 }
 
 // Most tests have just one feed, whose address is "one". Here it lists these entries.
@@ -42,9 +42,13 @@ fn having_shown(entries: List<Entry>) -> State {
   state
 }
 
+fn State.next_stories(edit self, room: Size) -> List<Story> {
+  @next_digest(room, morning, [], Archive {}).stories
+}
+
 // A revised story has a star.
 fn State.next_titles(edit self, room: Size = 99) -> Text {
-  @next_digest(room, morning).stories
+  @next_stories(room)
     .map(story => if story.revision is none { story.title } else { "{story.title}*" })
     .join(" ")
 }
@@ -73,7 +77,7 @@ test "a morning's stories queue oldest first, behind those that were carried ove
 test "stories of the same age follow the order of the settings" {
   var state = State.new()
   state.follow([Subscription { address: "one" }, Subscription { address: "two" }])
-  state.take_in([listing("two", [post("b")]), listing("one", [post("a")])], [], morning)
+  _ = state.take_in([listing("two", [post("b")]), listing("one", [post("a")])], [], morning)
   expect state.next_titles() == "a b"
 }
 
@@ -108,7 +112,7 @@ test "a touched-up entry with no title doesn't come back when another feed carri
   first = Entry { ..post("a"), title: "" }
   touched_up = Entry { ..post("a", words: 101), title: "" }
   state.read([first])
-  expect state.next_digest(9, morning).stories.size == 1
+  expect state.next_stories(9).size == 1
   if each(true, false) { state.read([touched_up]) }
   state.hear([listing("two", [touched_up]), listing("one", [touched_up])])
   expect state.queue.waiting == []
@@ -137,7 +141,7 @@ test "touched-up entries don't come back after their long feed is empty for a mo
   var state = State.new()
   counts = [(150, 10), (150, 11), (0, 11), (150, 11)].map(((size, words)) => {
     state.read(List.filled_by(size, at => post("p{at}x", 1, words)))
-    state.next_digest(999, morning).stories.size
+    state.next_stories(999).size
   })
 
   expect counts == [150, 0, 0, 0]
@@ -201,7 +205,9 @@ test "only new entries count as posts when a feed's pace is learned" {
 test "a failing feed's notice counts down to its next request" {
   var state = State.new()
   state.hear([turning_away("one", 120h)])
-  expect state.next_digest(1, morning_after(48h)).failing.map(feed => feed.days_left) == [3]
+  expect state.next_digest(1, morning_after(48h), [], Archive {}).failing
+      .map(feed => feed.days_left)
+    == [3]
 }
 
 test "a feed goes by its latest title, or else by its address" {
@@ -227,7 +233,7 @@ test "a story's day is its entry's date in the reader's time zone" {
   reply = listing("one", [post("b", 32), post("a", 33)])
   var state = State.new()
   state.follow([reply.feed])
-  state.take_in([reply], [], Morning { ..morning, local })
+  _ = state.take_in([reply], [], Morning { ..morning, local })
   expect state.days() == days
 }
 
@@ -260,7 +266,7 @@ test "the earliest date can be saved as a story's day, even west of Greenwich" {
   reply = listing("one", [Entry { ..post("a"), published }])
   var state = State.new()
   state.follow([reply.feed])
-  state.take_in([reply], [], Morning { ..morning, local })
+  _ = state.take_in([reply], [], Morning { ..morning, local })
   expect json.decode_saved<State>(json.encode(state)).days() == "0000-01-01"
 }
 
@@ -466,7 +472,7 @@ test "an edit is passed over just if a digest has shown that text, or one that's
         is_near_shown = shown.any(other => other.is_close_to(draft))
         expect state.unread_count() == if had_story or not is_near_shown { 1 } else { 0 }
       }
-      :read => for story in state.next_digest(9, morning).stories {
+      :read => for story in state.next_stories(9) {
         expect (story.revision is none) == shown.is_empty()
         draft = drafts.first_where(one => one.entry().fingerprint() == story.fingerprint)
         shown.push(draft else panic("a story is of some draft"))
@@ -525,7 +531,7 @@ test "no edit takes away another post's story, and each post's own notes are sho
     state.hear(podcast.replies(notes))
     match update.then {
       :wait => {}
-      :read => shown.append(state.next_digest(1, morning).stories)
+      :read => shown.append(state.next_stories(1))
       :shelve => state.shelve_all()
       :put_back => state.put_all_back()
     }
@@ -739,7 +745,7 @@ test "a picture that was shown without its description comes back once with it, 
   })
 
   state.read(described)
-  expect state.next_digest(99, morning).stories.map(story => story.revision)
+  expect state.next_stories(99).map(story => story.revision)
     == described.reversed().map(entry => some(stories.Change.added(entry.text)))
   state.read(described)
   expect state.next_titles() == ""

@@ -7,7 +7,8 @@
 import error
 import io
 import json
-import ./state { Archive, State }
+import ./ledgers { Archive }
+import ./state { State }
 
 // Holding one keeps other runs out of the folder.
 pub type Storage { folder: Path, _lock: io.Lock }
@@ -17,9 +18,17 @@ pub fn open(folder: Path) -> Storage {
   Storage { folder, _lock: io.lock("{folder}/") }
 }
 
+// Every command starts here. The one that saved the state may have been cut short before it moved
+// the marks, and that has to be done before an older state can be restored.
+pub fn Storage.load_and_move_marks(self) -> State {
+  saved = @load()
+  if @has_state() { @move_marks(saved) }
+  saved
+}
+
 // A damaged file is never replaced by an empty state, since that would show everything again. Nor
 // is a lost one, since the numbering would restart and overwrite the digests.
-pub fn Storage.load(self) -> State {
+fn Storage.load(self) -> State {
   claim if succeeds {
     (last json.decode_saved<State> returned decoded and identical(result, decoded))
       or (io.read failed io.Error { reason: :missing, .. }
@@ -35,12 +44,7 @@ pub fn Storage.load(self) -> State {
     return State.new()
   }
 
-  remembered = json.decode_saved<State>(saved) catch e {
-    fail error.other("state.json is damaged: {e}")
-  }
-
-  @update_marks(remembered)  // The command that saved it may have got no further.
-  remembered
+  json.decode_saved<State>(saved) catch e { fail error.other("state.json is damaged: {e}") }
 }
 
 // Digest 1 doesn't show that there was ever a state, since a first run saves it beforehand.
@@ -60,7 +64,7 @@ pub fn Storage.save(self, remembered: State) {
   // A fresh start replaces digest 1, even if it saves a state before it has a digest of its own.
   if not @has_state() and @numbers_in("digests").has(1) { @mark_unsaved(1) }
   io.save("{@folder}/state.json", json.encode(remembered))
-  @update_marks(remembered)
+  @move_marks(remembered)
 }
 
 // A digest only counts once a state that has its number is saved. Until then it may be replaced.
@@ -75,7 +79,7 @@ fn Storage.mark_unsaved(self, number: Int) {
   io.save("{@folder}/unsaved/{number}", "")
 }
 
-fn Storage.update_marks(self, saved: State) {
+fn Storage.move_marks(self, saved: State) {
   for number in @numbers_in("unsaved") {
     if number > saved.digests_made { continue }
     io.sync(@folder)  // A power cut mustn't undo the state and leave the mark moved.
@@ -88,17 +92,20 @@ fn Storage.update_marks(self, saved: State) {
   }
 }
 
-// Load the state first, since that brings the marks up to date.
-pub fn Storage.archive(self) -> Archive {
+// The answer is the same whether or not the marks have been moved since `saved` was saved.
+pub fn Storage.archive(self, saved: State) -> Archive {
   if not @has_state() { return Archive {} }
   unsaved = @numbers_in("unsaved")
-  last = @numbers_in("digests").filter(number => not unsaved.has(number)).max() else 0
-  Archive { last, first_undelivered: @numbers_in("undelivered").min() }
+  cut_short = unsaved.filter(number => number > saved.digests_made)
+  marked = @numbers_in("undelivered") + unsaved.filter(number => number <= saved.digests_made)
+  Archive {
+    last: @numbers_in("digests").filter(number => not cut_short.has(number)).max() else 0,
+    first_undelivered: marked.filter(number => number > saved.last_delivered).min(),
+  }
 }
 
-pub fn Storage.load_digest(self, number: Int) -> Text {
-  made = @load().digests_made
-  if not (1 <= number <= max(made, @archive().last)) {
+pub fn Storage.load_digest(self, number: Int, saved: State) -> Text {
+  if not (1 <= number <= saved.ledger(@archive(saved)).highest()) {
     fail error.other("there's no digest {number}")
   }
 
