@@ -2,7 +2,7 @@
 import json { Json }
 import settings
 import system
-import ./state { Subscription }
+import ./rounds { Subscription }
 import ./stories { Days }
 import ./topics { Label, Topic }
 

@@ -12,7 +12,8 @@ import ./backlog { NotOnShelf }
 import ./config { Config }
 import ./layout { Digest }
 import ./polling
-import ./state { Morning, State }
+import ./rounds { Morning }
+import ./state { State }
 import ./storage { Storage }
 import ./stories { Days, Fingerprint }
 
@@ -281,7 +282,7 @@ fn print_status(take remembered: State, wanted: Config, morning: Morning) {
   remembered.follow(wanted.subscriptions)
   listed = remembered.followed.map(address => {
     feed = remembered.feed(address)
-    pause_end = remembered.pause_end(address, morning.now)
+    pause_end = remembered.pauses.end_for(address, morning.now)
     layout.FeedStatus { name: feed.name, schedule: feed.schedule, pause_end }
   })
 

@@ -7,8 +7,9 @@ import ./feeds { Entry, Feed }
 import ./fetching { Answer, Validators }
 import ./layout { Digest }
 import ./ledgers { Archive }
+import ./rounds { Morning, Reply, Subscription }
 import ./samples { prose }
-import ./state { Morning, Reply, State, Subscription }
+import ./state { State }
 import ./stories { Story }
 import ./backlog
 

@@ -2,8 +2,9 @@
 import client
 import tasks
 import ./fetching { Answer, Validators }
+import ./rounds { Reply, Round, Subscription }
 import ./sites
-import ./state { Reply, Round, State, Subscription }
+import ./state { State }
 
 const max_sites_at_once = 8
 

@@ -4,7 +4,6 @@ part state_terms
 import json { Json }
 import time { Date }
 import unicode
-import zone { Zone }
 import ./backlog { Backlog }
 import ./feeds { Entry }
 import ./fetching { Answer, Validators }
@@ -12,14 +11,15 @@ import ./history { RepostKey, History }
 import ./history/judging { Verdict }
 import ./layout { Digest, FailingFeed }
 import ./ledgers { Archive, Ledger }
+import ./pauses { Pauses }
+import ./rounds { Morning, Reply, Round, Subscription }
 import ./schedules { Schedule }
 import ./sightings { Familiar, Sighting, enqueue, is_news, keeps_places }
-import ./sites
 import ./stories { Days, Fingerprint, Story }
 import ./topics { Topic }
+import ./turns { Turns }
 
 const excerpt_columns = 220
-const default_pause = 1h  // for a site that turns us away without saying for how long
 
 pub type State {
   // By address. A feed that leaves the settings stays here, so that its posts are recognized if it
@@ -27,10 +27,8 @@ pub type State {
   feed_states: Map<Text, FeedState> = Map(),
   pub readonly followed: List<Text> = [],  // the addresses that are in the settings
   unfollowed: List<Text> = [],  // those that have left the settings since the last digest
-  paused_until: Map<Text, Moment> = Map(),  // by site
-  // For each feed that was left and hasn't been asked since, how many digests there were when it
-  // was first left. A run that leaves a feed is never skipped, so this orders those runs.
-  left_since: Map<Text, Int> = Map(),
+  pub readonly pauses: Pauses = Pauses(Map()),
+  turns: Turns = Turns(Map()),
   pub readonly queue: Backlog = Backlog.new(),
   pub readonly digests_made: Size = 0,
   pub readonly last_delivered: Size = 0,  // the number of the last digest that was printed in full
@@ -42,6 +40,8 @@ pub type State {
 pub State is Json {
   is_saved = true
   feed_states as "known"
+  pauses as "paused_until"
+  turns as "left_since"
   last_shelving_counted as "last_shelving_told"
 }
 
@@ -54,29 +54,12 @@ pub type FeedState {
 
 pub FeedState is Json
 
-pub data Subscription { address: Text, topic: Text? = none, start_days: Days? = none }
-pub data Reply { feed: Subscription, answer: Answer }
-
-// What came of a run's requests. `left` has the feeds that weren't asked because their sites hung.
-pub data Round { replies: List<Reply>, left: List<Subscription> = [] }
-
-// The time of a run. `today` is in the reader's time zone, which is `local`.
-pub data Morning { now: Moment, today: Date, local: Zone }
-
 pub fn State.new() -> State { State {} }
 
 pub fn State.feed(self, address: Str) -> read FeedState {
   claim @feed_states.get(address) is some(feed) and identical(result, feed)
 
   @feed_states.get(address) else panic("every subscription is followed before it's used")
-}
-
-// Whether the feed worked when it was last asked, which was less than a week ago.
-pub spec fn State.is_resting(self, address: Text, today: Date) -> Bool {
-  @feed_states.get(address) is some(feed)
-    and feed.schedule.trouble is none
-    and feed.schedule.last_asked is some(asked)
-    and 0 <= today.day_number() - asked.day_number() < 7
 }
 
 pub fn State.follow(edit self, subscriptions: [Subscription]) {
@@ -130,23 +113,21 @@ pub fn State.due(
   for feed in subscriptions {
     schedule = @feed(feed.address).schedule
     is_wanted = schedule.is_due(morning.today) or (retry and schedule.trouble is not none)
-    if is_wanted and not @is_paused(feed.address, morning.now) { due.push(feed) }
+    if is_wanted and not @pauses.is_paused(feed.address, morning.now) { due.push(feed) }
   }
 
   due.sort_by(feed => {
     last_asked = @feed(feed.address).schedule.last_asked?.day_number() else Int.min_value()
-    (@left_since.get(feed.address) else Int.max_value(), last_asked)
+    (@turns.place_of(feed.address), last_asked)
   })
 
   due
 }
 
-// A feed that's left again keeps its place in line, until it's asked.
 pub fn State.record_turns(edit self, round: Round) {
-  claim identical(self, State { ..old self, left_since: @left_since })
+  claim identical(self, State { ..old self, turns: @turns })
 
-  for reply in round.replies { _ = @left_since.swap_remove(reply.feed.address) }
-  for feed in round.left { _ = @left_since.get_or_insert(feed.address, @digests_made) }
+  @turns.record(round, @digests_made)
 }
 
 pub fn State.ledger(self, archive: Archive) -> Ledger {
@@ -162,39 +143,6 @@ pub fn State.has_news(self, round: Round, intake: Intake, archive: Archive) -> B
     or intake.has_new_failure
 }
 
-pub spec fn State.is_worth_asking(self, address: Text, morning: Morning, retry: Bool) -> Bool {
-  @feed_states.get(address) is some(feed)
-    and (feed.schedule.is_due(morning.today) or (retry and feed.schedule.trouble is not none))
-    and not @is_paused(address, morning.now)
-}
-
-fn State.is_paused(self, address: Str, now: Moment) -> Bool {
-  // A site is left until its pause ends, but never for one that ends over thirty days from now.
-  claim result
-    == (@paused_until.get(sites.site_of(address)) is some(until) and 0s < until - now <= 720h)
-
-  @pause_end(address, now) is not none
-}
-
-// Returns none unless the feed's site is paused.
-pub fn State.pause_end(self, address: Str, now: Moment) -> Moment? {
-  until = try @paused_until.get(sites.site_of(address))
-  if is_in_force(until, now) { until } else { none }
-}
-
-// A pause that ends further off than any site may ask for was set when the clock was wrong.
-fn is_in_force(until: Moment, now: Moment) -> Bool { now < until <= now + fetching.longest_pause }
-
-fn State.update_pauses(edit self, replies: [Reply], now: Moment) {
-  // If a pause from a wrong clock were kept, it would come into force as its end drew near.
-  @paused_until.retain((_, until) => is_in_force(until, now))
-  for reply in replies {
-    if reply.answer is :turned_away(_, pause) {
-      @paused_until[sites.site_of(reply.feed.address)] = now + (pause else default_pause)
-    }
-  }
-}
-
 // What the replies showed that can't be told from the state once they've been taken in.
 pub data Intake { has_new_failure: Bool }
 
@@ -205,7 +153,7 @@ pub fn State.take_in(edit self, replies: [Reply], keywords: [Topic], morning: Mo
   claim identical(self, State {
     ..old self,
     feed_states: @feed_states,
-    paused_until: @paused_until,
+    pauses: @pauses,
     queue: @queue,
   })
 
@@ -221,7 +169,7 @@ pub fn State.take_in(edit self, replies: [Reply], keywords: [Topic], morning: Mo
   // one that it may be a version of.
   claim every at, story in @queue.waiting {
     (old @queue).waiting.get(at) == story or any reply in replies {
-      any entry in reply.entries() {
+      any entry in entries_of(reply) {
         tells_of(story, entry)
           and (at >= (old @queue).waiting.size
             or not are_from_different_feeds(replies)
@@ -237,7 +185,7 @@ pub fn State.take_in(edit self, replies: [Reply], keywords: [Topic], morning: Mo
   // somewhere else.
   claim if are_from_different_feeds(replies) {
     every reply in replies {
-      every entry in reply.entries() {
+      every entry in entries_of(reply) {
         @queue.has_story(entry.fingerprint())
           or past_of(old @feed_states, reply).may_recognize(entry)
           or is_in_another_feed(entry, reply.feed.address, old @feed_states, replies)
@@ -255,7 +203,7 @@ pub fn State.take_in(edit self, replies: [Reply], keywords: [Topic], morning: Mo
   claim shelves_only_at_start(old self, self, replies, morning)
 
   intake = Intake { has_new_failure: replies.any(reply => @begins_to_fail(reply)) }
-  @update_pauses(replies, morning.now)
+  @pauses.update(replies, morning.now)
   carriers = @carriers()
   var sightings = update_feeds(edit @feed_states, replies, @queue, keywords, morning)
 
@@ -276,7 +224,7 @@ pub fn State.take_in(edit self, replies: [Reply], keywords: [Topic], morning: Mo
 
   // So the reasons that `enqueue` has to skip a new one are those that the last claim allows.
   prove every reply in replies {
-    every entry in reply.entries() {
+    every entry in entries_of(reply) {
       every sighting in sightings {
         if is_sighting_of(sighting, entry, reply) and sighting.verdict is :new {
           is_news(sighting, sightings, familiar)
@@ -445,7 +393,7 @@ fn State.failing(self, morning: Morning) -> List<FailingFeed> {
     feed = @feed(address)
     trouble = feed.schedule.trouble else continue
     days_left = feed.schedule.days_left(morning.today)
-    pause_end = @pause_end(address, morning.now)
+    pause_end = @pauses.end_for(address, morning.now)
     failing.push(FailingFeed { name: feed.name, address, trouble, days_left, pause_end })
   }
 
@@ -487,7 +435,7 @@ fn FeedState.take_in(
   claim @schedule.has_worked() == ((old @schedule).has_worked() or reply.answer.is_success())
   claim every sighting in result {
     if sighting.is_too_old {
-      not (old @schedule).has_worked() and reply.has_old_entry(sighting.story.fingerprint, morning)
+      not (old @schedule).has_worked() and has_old_entry(reply, sighting.story.fingerprint, morning)
     }
   }
 
@@ -510,7 +458,7 @@ fn FeedState.take_in(
         invariant every sighting in sightings { is_founded(sighting, reply, old @past) }
         invariant every sighting in sightings {
           if sighting.is_too_old {
-            start_days is not none and reply.has_old_entry(sighting.story.fingerprint, morning)
+            start_days is not none and has_old_entry(reply, sighting.story.fingerprint, morning)
           }
         }
 

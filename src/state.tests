@@ -1,3 +1,4 @@
+import zone { Zone }
 import ./feeds { Feed }
 import ./samples { prose }
 

@@ -47,6 +47,20 @@ pub spec fn has_asked(after: State, replies: [Reply], today: Date) -> Bool {
   }
 }
 
+// Whether the feed worked when it was last asked, which was less than a week ago.
+pub spec fn State.is_resting(self, address: Text, today: Date) -> Bool {
+  @feed_states.get(address) is some(feed)
+    and feed.schedule.trouble is none
+    and feed.schedule.last_asked is some(asked)
+    and 0 <= today.day_number() - asked.day_number() < 7
+}
+
+pub spec fn State.is_worth_asking(self, address: Text, morning: Morning, retry: Bool) -> Bool {
+  @feed_states.get(address) is some(feed)
+    and (feed.schedule.is_due(morning.today) or (retry and feed.schedule.trouble is not none))
+    and not @pauses.is_paused(address, morning.now)
+}
+
 // Whether a feed that wasn't failing gave a bad answer.
 pub spec fn has_new_failure(before: State, replies: [Reply]) -> Bool {
   any reply in replies {
@@ -81,8 +95,8 @@ pub spec fn keeps_notices(before: State, after: State) -> Bool {
   }
 }
 
-spec fn Reply.entries(self) -> [Entry] {
-  if @answer is :fetched(feed, _) { feed.entries } else { [] }
+spec fn entries_of(reply: Reply) -> [Entry] {
+  if reply.answer is :fetched(feed, _) { feed.entries } else { [] }
 }
 
 // This holds in every run, but isn't proved. A feed's second reply would be judged by a history
@@ -118,7 +132,7 @@ spec fn is_in_another_feed(
   (any other, feed in feed_states { other != address and feed.past.repost_keys().has(repost_key) })
     or any reply in replies {
       reply.feed.address != address
-        and any sent in reply.entries() { repost_key_of(sent) == repost_key }
+        and any sent in entries_of(reply) { repost_key_of(sent) == repost_key }
     }
 }
 
@@ -135,7 +149,7 @@ spec fn is_sighting_of(sighting: Sighting, entry: Entry, reply: Reply) -> Bool {
 // Whether the sighting is of one of the reply's entries, with a verdict that `past` bears out if
 // it's given.
 spec fn is_founded(sighting: Sighting, reply: Reply, past: History?) -> Bool {
-  any entry in reply.entries() {
+  any entry in entries_of(reply) {
     is_sighting_of(sighting, entry, reply)
       and if past is some(records) { records.supports(sighting.verdict, entry) } else { true }
   }
@@ -168,8 +182,8 @@ pub spec fn shelves_only_at_start(
 }
 
 // Whether the feed's `start_days` rules out an entry that it sent with this fingerprint.
-spec fn Reply.has_old_entry(self, version: Fingerprint, morning: Morning) -> Bool {
-  @feed.start_days is some(days) and any entry in @entries() {
+spec fn has_old_entry(reply: Reply, version: Fingerprint, morning: Morning) -> Bool {
+  reply.feed.start_days is some(days) and any entry in entries_of(reply) {
     entry.fingerprint() == version
       and entry.published is some(date)
       and morning.local.to_local(date).date.day_number() < morning.today.day_number() - days
@@ -184,7 +198,7 @@ spec fn is_before_start(
   morning: Morning,
 ) -> Bool {
   any reply in replies {
-    not has_worked(feed_states, reply.feed.address) and reply.has_old_entry(version, morning)
+    not has_worked(feed_states, reply.feed.address) and has_old_entry(reply, version, morning)
   }
 }
 
@@ -193,7 +207,7 @@ spec fn has_worked(feed_states: Map<Text, FeedState>, address: Text) -> Bool {
 }
 
 spec fn has_each_new_entry(sightings: [Sighting], reply: Reply, past: History) -> Bool {
-  every entry in reply.entries() {
+  every entry in entries_of(reply) {
     past.may_recognize(entry) or any sighting in sightings {
       is_sighting_of(sighting, entry, reply) and sighting.verdict is :new
     }
