@@ -3,12 +3,11 @@ part state_terms
 
 import json { Json }
 import time { Date }
-import unicode
 import ./backlog { Backlog }
+import ./entry_stories { shortened, story_of }
 import ./feeds { Entry }
 import ./fetching { Answer, Validators }
 import ./history { RepostKey, History }
-import ./history/judging { Verdict }
 import ./layout { Digest, FailingFeed }
 import ./ledgers { Archive, Ledger }
 import ./pauses { Pauses }
@@ -18,8 +17,6 @@ import ./sightings { Familiar, Sighting, enqueue, is_news, keeps_places }
 import ./stories { Days, Fingerprint, Story }
 import ./topics { Topic }
 import ./turns { Turns }
-
-const excerpt_columns = 220
 
 pub type State {
   // By address. A feed that leaves the settings stays here, so that its posts are recognized if it
@@ -488,35 +485,4 @@ fn FeedState.take_in(
   }
 
   sightings
-}
-
-fn story_of(entry: Entry, verdict: Verdict, source: Str, topic: Str, morning: Morning) -> Story {
-  Story {
-    fingerprint: entry.fingerprint(),
-    title: entry.title,
-    link: entry.link,
-    source,
-    topic,
-    excerpt: shortened(entry.text),
-    revision: match verdict {
-      :revised(_, change) => change
-      :parted(change) => change
-      else => none
-    },
-    day: if verdict is :new { day_of(entry, morning) } else { morning.today },
-    id: entry.id,
-    published: entry.published,
-  }
-}
-
-fn day_of(entry: Entry, morning: Morning) -> Date {
-  match entry.published {
-    some(date) if date <= morning.now => morning.local.to_local(date).date
-    else => morning.today
-  }
-}
-
-// The limit on bytes is for characters that take up no columns.
-fn shortened(text: Str) -> Text {
-  unicode.truncate(text.first_bytes(20 * excerpt_columns), excerpt_columns)
 }
