@@ -1,6 +1,8 @@
 // morning-digest [--config FILE] [--state FOLDER] [--retry] [--skip-empty] [COMMAND]
 //
 // Asks the feeds that are due, and prints a digest of what's new or revised.
+part main_terms
+
 import cli
 import error
 import io
@@ -12,7 +14,7 @@ import ./backlog { NotOnShelf }
 import ./config { Config }
 import ./layout { Digest }
 import ./polling
-import ./rounds { Morning }
+import ./rounds { Morning, Reply, Subscription }
 import ./state { State }
 import ./storage { Storage }
 import ./stories { Days, Fingerprint }
@@ -47,178 +49,49 @@ claim never uses Storage.save except [make_digest, catch_up, unshelve]
 claim never uses polling.ask_all except [make_digest]
 claim never uses network except [polling.ask_all]
 
+// A morning's run. Its claims are grouped by rule, and main_terms.stet spells each one out.
 fn make_digest(store: Storage, wanted: Config, morning: Morning, retry: Bool, skip_empty: Bool) {
-  // Nothing is printed until it's recorded as shown, so no crash can make it new again.
-  claim before print(_) {
-    last Storage.load returned was
-      and last State.next_digest returned digest
-      and last Storage.save(_, saved) returned _
-      and every story in digest.stories {
-        not was.queue.was_shown(story.fingerprint) and saved.queue.was_shown(story.fingerprint)
-      }
-  }
+  // Nothing is shown twice, even after a crash.
+  claim before print(_) { has_saved_stories_as_shown() }
+  claim before Storage.save(_, saved) { counts_just_the_digest_as_shown(saved) }
 
-  // What's saved forgets nothing that was shown. The digest takes the first places in the queue,
-  // and each other story that carried over moves up by that many. Nothing but what it has comes to
-  // count as shown. With no digest, none was waiting.
-  claim before Storage.save(_, saved) {
-    last Storage.load returned was
-      and if State.next_digest called {
-        last State.next_digest returned digest and every story: Fingerprint {
-          is_printed = any printed in digest.stories { printed.fingerprint == story }
-          saved.queue.was_shown(story) == (was.queue.was_shown(story) or is_printed)
-            and match was.queue.position(story) {
-              none => true
-              some(at) if at < digest.stories.size => saved.queue.unread(story) is none
-              some(at) => saved.queue.position(story) == at - digest.stories.size
-            }
-        }
-      } else {
-        was.queue.waiting.is_empty() and every story: Fingerprint {
-          saved.queue.was_shown(story) == was.queue.was_shown(story)
-        }
-      }
-  }
-
-  // No story is lost, even from the shelf. Its earlier versions are only forgotten when it's shown.
-  claim before Storage.save(_, saved) {
-    last Storage.load returned was and every story: Fingerprint {
-      not was.queue.has_story(story)
-        or saved.queue.has_story(story)
-        or (last State.take_in(ready, _, _, _) returned _
-          and last State.next_digest returned digest
-          and ready.queue.is_among(story, digest.stories.size))
-    }
-  }
-
-  // A run shelves nothing but what's older than the `start_days` of a feed that had never been
-  // read.
-  claim before Storage.save(_, saved) {
-    last Storage.load returned was
-      and last polling.ask_all returned round
-      and state.shelves_only_at_start(was, saved, round.replies, morning)
-  }
-
+  // No story is lost. What doesn't fit carries over in order, and only `start_days` shelves any.
   claim before State.next_digest(_, room, _, _, _) { room == wanted.stories_per_digest }
+  claim before Storage.save(_, saved) { carries_over_in_order(saved) }
+  claim before Storage.save(_, saved) { keeps_every_story(saved) }
+  claim before Storage.save(_, saved) { shelves_only_by_start_days(saved, morning) }
 
-  // Nothing is recorded as shown until there's a copy to read if the printing fails.
-  claim before Storage.save(_, saved) {
-    State.next_digest never called
-      or (last Storage.save_digest(_, number, _) returned _ and number == saved.digests_made)
-  }
+  // Asking: just the feeds that are due are asked, and all that they send is taken in.
+  claim before polling.ask_all(_, due, _) { are_the_due_feeds(due, wanted, morning, retry) }
+  claim before State.take_in(_, replies, _, _) { are_all_the_replies(replies) }
 
-  // A digest takes the number after the highest, so it replaces none, and it says if the state was
-  // behind. No number is used up without a copy under it.
-  claim before Storage.save_digest(_, number, _) {
-    last Storage.load returned was
-      and last Storage.archive returned kept
-      and last State.next_digest returned digest
-      and number == digest.number
-      and number == max(was.digests_made, kept.last) + 1
-      and digest.restored_behind
-        == if kept.last > was.digests_made { some(kept.last) } else { none }
-  }
+  // No feed is dropped without telling the reader.
+  claim before Digest.text(digest) { names_feeds_in_trouble(digest, wanted, morning) }
+  claim before Digest.text(digest) { names_left_feeds(digest, wanted) }
+  claim before Digest.text(digest) { names_unfollowed_feeds(digest, wanted) }
 
-  claim before Storage.save(_, saved) {
-    last Storage.load returned was
-      and (Storage.save_digest returned _ or saved.digests_made == was.digests_made)
-  }
+  // Numbering: no digest is replaced, even after a restore, and no number is missed.
+  claim before Storage.save_digest(_, number, _) { is_next_number(number) }
+  claim before Storage.save_digest(_, _, _) { tells_of_any_restore() }
+  claim before Storage.save(_, saved) { uses_no_number_without_copy(saved) }
 
+  // Delivery: a copy is kept first, and until a digest is printed, later ones point to that copy.
   claim before Storage.save_digest(_, _, text) { last Digest.text returned text }
-
-  // A digest counts as delivered only after it's printed.
+  claim before Storage.save(_, saved) { has_copy_of_digest(saved) }
+  claim before print(text) { is_text_of_digest(text) }
   claim before State.confirm_delivery(_) { print returned _ }
-  claim before Storage.save(_, saved) {
-    print returned _
-      or (last Storage.load returned was
-        and last Storage.archive returned kept
-        and state.owes_same_digests(was, kept, saved)
-        and (State.next_digest never called or saved.last_delivered < saved.digests_made))
-  }
+  claim before Storage.save(_, saved) { counts_nothing_as_delivered_early(saved) }
+  claim before Digest.text(digest) { names_lost_digests(digest) }
 
-  // The feeds to ask are just those that were chosen, and all that they send is taken in.
-  claim before State.take_in(_, replies, _, _) {
-    last polling.ask_all returned round and replies == round.replies
-  }
-
-  claim before polling.ask_all(_, due, _) {
-    last State.due(_, wanted.subscriptions, morning, retry) returned due
-  }
-
-  // What's printed is the digest that was made.
-  claim before print(text) {
-    last State.next_digest returned digest and last Digest.text(digest) returned text
-  }
-
-  // A run prints a digest unless it's told to skip an empty one. Then it has saved the answers, and
-  // it keeps back no story, no digest that may have been lost, and no new trouble with a feed.
-  claim if succeeds {
-    print returned _
-      or (skip_empty
-        and State.next_digest never called
-        and Storage.save_digest never called
-        and last Storage.load returned was
-        and last polling.ask_all returned round
-        and last Storage.save(_, saved) returned _
-        and saved.queue.waiting.is_empty()
-        and last Storage.archive returned kept
-        and (every number: Int { not state.may_be_lost(number, was, kept) })
-        and round.left.is_empty()
-        and not state.has_new_failure(was, round.replies)
-        and state.has_asked(saved, round.replies, morning.today)
-        and state.keeps_notices(was, saved))
-  }
-
-  // Under `--skip-empty`, nothing else makes a digest.
-  claim before Digest.text(digest) {
-    not skip_empty
-      or not digest.stories.is_empty()
-      or not digest.undelivered.is_empty()
-      or (last Storage.load returned was
-        and last polling.ask_all returned round
-        and (not round.left.is_empty() or state.has_new_failure(was, round.replies)))
-  }
-
-  // No feed is dropped without telling the reader. Unless it worked today, or wasn't asked and
-  // worked within the last week, the digest names it.
-  claim before Digest.text(digest) {
-    last Storage.load returned was
-      and last polling.ask_all returned round
-      and every feed in wanted.subscriptions {
-        is_named_as_failing = digest.failing.any(failing => failing.address == feed.address)
-        match state.last_answer(round.replies, feed.address) {
-          some(answer) => answer.is_success() or is_named_as_failing
-          none => was.is_resting(feed.address, morning.today)
-            or is_named_as_failing
-            or digest.postponed.has(feed.address)
-            or digest.left.has(feed.address)
-        }
-      }
-  }
-
-  // It names each feed that was left because its site hung, even one that wasn't due.
-  claim before Digest.text(digest) {
-    last polling.ask_all returned round and every feed in wanted.subscriptions {
-      if round.left.has(feed) { digest.left.has(feed.address) }
-    }
-  }
-
-  // It also names each feed that has left the settings, and each digest that may have been lost.
-  claim before Digest.text(digest) {
-    last Storage.load returned was
-      and every address: Text {
-        not was.was_followed_lately(address)
-          or wanted.subscriptions.any(feed => feed.address == address)
-          or digest.unfollowed.has(address)
-      }
-      and last Storage.archive returned kept
-      and every number: Int {
-        digest.undelivered.has(number) == state.may_be_lost(number, was, kept)
-      }
-  }
+  // Skipping: a run prints nothing just when it's under `--skip-empty` and has no news.
+  claim if succeeds { print returned _ or (skip_empty and made_no_digest()) }
+  claim if succeeds { print returned _ or held_back_no_news() }
+  claim if succeeds { print returned _ or saved_answers_and_notices(morning) }
+  claim before Digest.text(digest) { not skip_empty or is_worth_printing(digest) }
 
   var remembered = store.load_and_move_marks()
   archive = store.archive(remembered)
+
   remembered.follow(wanted.subscriptions)
   due = remembered.due(wanted.subscriptions, morning, retry)
   round = polling.ask_all(wanted.origins, due, remembered)
@@ -233,6 +106,11 @@ fn make_digest(store: Storage, wanted: Config, morning: Morning, retry: Bool, sk
   }
 
   digest = remembered.next_digest(wanted.stories_per_digest, after_asking, round.left, archive)
+  deliver(store, remembered, digest)
+}
+
+// In this order, a run that's cut short at any point neither loses a story nor repeats one.
+fn deliver(store: Storage, take remembered: State, digest: Digest) {
   text = digest.text()
   store.save_digest(digest.number, text)
   store.save(remembered)
