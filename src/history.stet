@@ -85,7 +85,7 @@ pub fn History.observe(edit self, entries: [Entry], queue: Backlog) -> List<Verd
   claim every at, verdict in result { verdict is :new or (old self).may_recognize(entries[at]) }
 
   // An entry is never taken to be new while its link and text are remembered. If only a twin has
-  // them, the queue knows whether they've had a story.
+  // them, the queue has to say whether they've had a story.
   claim every at, entry in entries {
     if any record in old @records { record.latest == entry.fingerprint() and not record.is_twin } {
       result[at] is :unchanged
@@ -119,17 +119,17 @@ pub fn History.observe(edit self, entries: [Entry], queue: Backlog) -> List<Verd
     found = matches[at] else {
       verdicts.push(:new)
       record = record_of(arrival)
-      is_hidden = queue.unread(record.story) is some(story) and twins.is_unlike(record, story)
-      listed.push(record.with_twin_mark(is_hidden))
+      is_hidden = twins.starts_as_twin(record, queue)
+      listed.push(record.with_twin_flag(is_hidden))
       continue
     }
 
     // Any number of copies may share a record, so its earlier wordings only go to the first with
     // its id and the first without.
     was = @records[found]
-    keeps_past = copies.add((found, was.id == arrival.clues.id))
+    keeps_wordings = copies.add((found, was.id == arrival.clues.id))
     Judgment { verdict, step } = judge(was, arrival, is_twin[found], queue)
-    listed.push(was.after(step, arrival, is_twin[found], keeps_past, queue))
+    listed.push(was.after(step, arrival, is_twin[found], keeps_wordings, queue))
     verdicts.push(verdict)
   }
 
@@ -140,7 +140,7 @@ pub fn History.observe(edit self, entries: [Entry], queue: Backlog) -> List<Verd
       any was in @records { kept.latest == was.latest and kept.story == was.story }
     }
 
-    if not matched.has(at) { departed.push(record.with_twin_mark(is_twin[at])) }
+    if not matched.has(at) { departed.push(record.with_twin_flag(is_twin[at])) }
   }
 
   // A feed that has shrunk, as while its site is rebuilt, may list all of its entries again.

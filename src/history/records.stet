@@ -21,8 +21,8 @@ pub type Record {
   pub readonly baseline: Text,      // the wording from which its touch-ups add up
   touched_up: Text? = none,         // its latest wording, unless that's the baseline
 
-  // Its past.
-  earlier: List<Version> = [],    // those that were shown or were unread at its last edit
+  // What's needed to notice an edit back to an earlier version, and to keep a quote up to date.
+  earlier: List<Version> = [],    // versions that were shown or unread at its last edit
   before_revision: Text? = none,  // the wording before the edit that its unread revision quotes
   is_undone: Bool = false,        // whether that revision has been undone
 
@@ -40,7 +40,7 @@ pub Record is Json {
 
 data Version { fingerprint: Fingerprint, wording: Text }
 
-// The record of an entry that has a story of its own, and no past.
+// The record of an entry that has a story of its own, and no earlier versions.
 pub fn record_of(arrival: Arrival) -> Record {
   Clues { id, link, title, published, is_picture, wording } = arrival.clues
   Record {
@@ -55,7 +55,7 @@ pub fn record_of(arrival: Arrival) -> Record {
   }
 }
 
-pub fn Record.with_twin_mark(take self, is_twin: Bool) -> Record { Record { ..self, is_twin } }
+pub fn Record.with_twin_flag(take self, is_twin: Bool) -> Record { Record { ..self, is_twin } }
 
 // Those of its latest version.
 pub fn Record.clues(self) -> Clues {
@@ -107,18 +107,25 @@ pub type Step =
   | go_back(baseline: Text)    // it keeps its story too, but that undoes an unread revision
   | start_story(before: Text)  // with the wording that the edit was measured from
 
-// Returns the record to keep once the post has been listed as `now`. Without `keeps_past`, a copy
-// of an unchanged post goes without the earlier wordings.
+// Returns the record to keep once the post has been listed as `now`. Without `keeps_wordings`, a
+// copy of an unchanged post goes without the earlier wordings.
 pub fn Record.after(
   self,
   take step: Step,
   now: Arrival,
   is_twin: Bool,
-  keeps_past: Bool,
+  keeps_wordings: Bool,
   queue: Backlog,
 ) -> Record {
   is_edited = now.fingerprint != @latest
-  earlier = if is_edited { @versions_to_keep(queue) } else if keeps_past { @earlier } else { [] }
+  earlier = if is_edited {
+    @versions_to_keep(queue)
+  } else if keeps_wordings {
+    @earlier
+  } else {
+    []
+  }
+
   (baseline, goes_back) = match take step {
     :keep_story(wording) => (wording, false)
     :go_back(wording) => (wording, true)
@@ -132,7 +139,7 @@ pub fn Record.after(
     touched_up: if now.clues.wording == baseline { none } else { now.clues.wording },
     baseline,
     earlier,
-    before_revision: if is_unread and keeps_past { @before_revision } else { none },
+    before_revision: if is_unread and keeps_wordings { @before_revision } else { none },
     is_undone: is_unread and (@is_undone or goes_back),
     is_twin: is_twin or (is_unread and are_different_posts(@clues(), now.clues)),
   }

@@ -22,6 +22,11 @@ pub fn find_twins(records: [Record], queue: Backlog) -> List<Bool> {
   })
 }
 
+// Whether a post that's new to its feed has a link and text that another's unread story has had.
+pub fn starts_as_twin(record: Record, queue: Backlog) -> Bool {
+  queue.unread(record.story) is some(story) and is_unlike(record, story)
+}
+
 // How well a post fits a story. Of two that are otherwise equal, the older was queued first.
 data Fit { agreeing: Size, has_title: Bool, age: Duration }
 
@@ -29,10 +34,9 @@ Fit is Ordered
 
 fn fit_of(record: Record, story: Story) -> Fit {
   has_title = record.title == story.title
+  agreements = [has_title, record.id == story.id, record.published == story.published]
   Fit {
-    agreeing: [has_title, record.id == story.id, record.published == story.published].count(
-      agrees => agrees
-    ),
+    agreeing: agreements.count(agrees => agrees),
     has_title,
     age: Moment.epoch() - (record.published else Moment.epoch()),
   }
@@ -40,7 +44,7 @@ fn fit_of(record: Record, story: Story) -> Fit {
 
 // The story's post may be in another feed. It takes the title too, since two feeds that carry one
 // post may each give it their own id and date.
-pub fn is_unlike(record: Record, story: Story) -> Bool {
+fn is_unlike(record: Record, story: Story) -> Bool {
   record.title != story.title
     and ids_differ(record.id, story.id)
     and dates_differ(record.published, story.published)
