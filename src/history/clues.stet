@@ -29,7 +29,7 @@ pub fn arrival_of(entry: Entry) -> Arrival {
 }
 
 // What a post can still be recognized by when both its title and its wording have changed.
-pub data Stamp { id: Text, link: Text, published: Moment }
+pub data Stamp { id: Str, link: Str, published: Moment }
 
 pub fn Clues.stamp(self) -> Stamp? {
   if @id.is_empty() or @link.is_empty() { return none }
@@ -37,7 +37,7 @@ pub fn Clues.stamp(self) -> Stamp? {
 }
 
 // All that there is to go by when a title-only post, such as a picture, is renumbered.
-pub data TitleAndDate { title: Text, published: Moment? }
+pub data TitleAndDate { title: Str, published: Moment? }
 
 pub fn Clues.title_and_date(self) -> TitleAndDate {
   TitleAndDate { title: @title, published: @published }

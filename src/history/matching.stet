@@ -82,9 +82,9 @@ fn exact_matches(records: [Record], arrivals: [Arrival]) -> List<Size?> {
     }
   }
 
-  var by_all = Map<(Fingerprint, TitleAndDate, Text), Size>()
+  var by_all = Map<(Fingerprint, TitleAndDate, Str), Size>()
   var by_title_and_date = Map<(Fingerprint, TitleAndDate), Size>()
-  var by_id = Map<(Fingerprint, Text), Size>(), by_fingerprint = Map<Fingerprint, Size>()
+  var by_id = Map<(Fingerprint, Str), Size>(), by_fingerprint = Map<Fingerprint, Size>()
   for at, record in records {
     by_all[(record.latest, record.clues().title_and_date(), record.id)] = at
     by_title_and_date[(record.latest, record.clues().title_and_date())] = at
@@ -96,9 +96,9 @@ fn exact_matches(records: [Record], arrivals: [Arrival]) -> List<Size?> {
   }
 
   arrivals.map(now => {
-    by_all.get((now.fingerprint, now.clues.title_and_date(), Text(now.clues.id)))
+    by_all.get((now.fingerprint, now.clues.title_and_date(), now.clues.id))
       else by_title_and_date.get((now.fingerprint, now.clues.title_and_date()))
-      else by_id.get((now.fingerprint, Text(now.clues.id)))
+      else by_id.get((now.fingerprint, now.clues.id))
       else by_fingerprint.get(now.fingerprint)
   })
 }
