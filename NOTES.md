@@ -74,9 +74,9 @@ A story is *unread* while it's waiting or shelved.
 - Topics come in the order of their first stories, and notices come last.
 - A feed that's taken out of the settings is mentioned once, unless it's back before the next digest.
   Its waiting stories are still shown.
-- A skipped run prints nothing and keeps no copy. Shelved stories and a restore aren't news. The next
-  digest still tells of those and of the feeds that left the settings, but it only names a feed as
-  failing, or as held up by a pause, if that's still so.
+- A skipped run still asks the feeds that are due, but prints nothing and keeps no copy. Shelved stories
+  and a restore aren't news. The next digest still tells of those and of the feeds that left the
+  settings, but it only names a feed as failing, or as held up by a pause, if that's still so.
 - A digest counts as delivered once it's printed, whether or not a mail then reaches me.
 - After a restore, the next digest takes the number after the highest. One that may not have reached me
   is still named, even under `--skip-empty`, and again if the backup was taken before I was told of it.

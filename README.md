@@ -1,259 +1,188 @@
 # Morning Feed Digest
 
-Prints one digest from many RSS and Atom feeds, with new and revised stories grouped by topic. It
-recognizes the entries that it has shown, and learns how often each feed is worth asking.
+This command is for someone who follows dozens of blogs and wants one digest each morning. It reads
+their RSS and Atom feeds, and prints the new and revised stories, grouped by topic. It recognizes posts
+that you've already been shown, passes over small corrections, and learns how often each feed is worth
+asking.
 
-    Morning digest 7, Wednesday 6 January 2027
-    1 new, 1 revised.
+## Try it
 
-    Food
-    ====
+Run these commands in this folder. They build the program, and use Python to serve the sample feed in
+example/ on your own machine.
 
-    * Rye bread (Ann's Kitchen)
-      https://ann.blogs.example/rye
-      Start the night before, and don't skimp on the caraway.
-
-    * [revised] Sourdough (Ann's Kitchen)
-      https://ann.blogs.example/sourdough
-      Added: "Update: bake it for ten minutes longer"
-
-## Running it
-
-Build it with `stet release -o out/morning-digest`, and put the folder out/ on your PATH. List your
-feeds in feeds.json, where only `feeds` and each `url` are required:
-
-```json
-{
-  "feeds": [
-    {"url": "https://ann.blogs.example/feed", "topic": "Friends"},
-    {"url": "https://pages.example/bob/atom.xml"}
-  ],
-  "topics": [{"name": "Food", "keywords": ["bread", "recipe"]}],
-  "stories_per_digest": 30,
-  "start_days": 7
-}
+```sh
+stet build -o tmp/morning-digest
+python3 -m http.server 8000 --bind 127.0.0.1 --directory example > /dev/null 2>&1 &
+sleep 1
+tmp/morning-digest --config example/feeds.json --state tmp/example-state
+kill $!
 ```
 
-    morning-digest                # asks the feeds that are due, and prints the next digest
-    morning-digest --retry        # also asks the failing feeds now, as after a time offline
-    morning-digest --skip-empty   # makes no digest if there's no news
-    morning-digest status         # lists each feed's schedule
-    morning-digest show 1         # prints an earlier digest again
+The program prints this digest, with today's date. A second run says "Nothing new today."
 
-Use `--skip-empty` if a scheduler runs it and mails you what it prints. A run with no new or revised
-story still asks the feeds that are due, but prints nothing, keeps no copy and uses up no number. You
-do get a digest with no story if a feed has just begun to fail, if one was left because its site hung,
-or if an earlier digest may not have reached you. Other notices wait for the next digest.
+```
+Morning digest 1, Thursday 7 January 2027
+2 new, 0 revised.
 
-It keeps what it remembers in the folder digest-state. `--config FILE` and `--state FOLDER` choose
-other places, and the settings can't be inside that folder. It connects only to the servers in the
-settings.
+Food
+====
 
-Once three requests in a row to a site have run out of time, its other feeds are left for a later run,
-which asks them first. The digest names each one.
+* Rye bread (Ann's Kitchen)
+  https://ann.blogs.example/rye
+  Start the night before, and don't skimp on the caraway.
 
-If the folder has lost its state.json but keeps a digest numbered 2 or higher, every command refuses
-to go on. Restore the file, or move the folder away to start afresh. Digest 1 alone is a fresh start,
-since a first run that was cut short leaves that.
+Friends
+=======
 
-If you restore an older state.json, you keep every digest, and the next one takes the number after
-the highest. But what was shown, queued or shelved since the backup is forgotten, so stories may be
-repeated, even as new. The next digest says so, though that alone isn't news for `--skip-empty`.
+* A week by the sea (Ann's Kitchen)
+  https://ann.blogs.example/sea
+  It rained every day, and we'd go again.
+```
 
-It exits with 0 even if some feeds fail, since the digest says so. It exits with 1 if the state can't
-be read or saved or there's no such digest or shelved story, 2 for a mistake in the settings or the
-arguments, and 3 if the output was lost. NOTES.md has the detailed rules.
+## Follow your own feeds
 
-## The shelf
+Build the program with `stet release -o out/morning-digest`, and put the folder out/ on your PATH. Then
+write a feeds.json like [the example's](example/feeds.json). Only `feeds` and each `url` are required.
 
-Old stories can be set aside on a shelf, so that the digest has today's news. With `start_days`, the
-first time that a feed is read, its stories from more than that many days ago go there. It can also
-be given on a feed, whose own wins. Without it, all of a new feed's stories are queued.
+| Setting | What it does |
+|-|-|
+| `feeds` | It lists your feeds, each with a `url` and perhaps a `topic`. No other servers are contacted. |
+| `topics` | It files a story under a topic's `name` if its title or categories have one of the `keywords`. |
+| `stories_per_digest` | It limits a digest, to 30 stories by default. The rest wait in a queue for the next run. |
+| `start_days` | It puts a new feed's stories on a shelf if they're more than this many days old. Without it, you get them all. A feed can have its own value, which wins. |
 
-    morning-digest catch-up 3     # shelves the waiting stories from more than 3 days ago
-    morning-digest catch-up       # shelves all that are waiting
-    morning-digest shelf          # lists the shelved stories, by number
-    morning-digest unshelve 4 9   # puts those at the back of the queue
+| Command | What it does |
+|-|-|
+| `morning-digest` | It asks the feeds that are due, and prints the next digest. |
+| `morning-digest --retry` | It also asks the failing feeds now, which helps after a time offline. |
+| `morning-digest --skip-empty` | It makes no digest if there's no news, which suits a scheduler that mails you the output. |
+| `morning-digest status` | It lists each feed's schedule. |
+| `morning-digest show 1` | It prints an earlier digest again. |
+| `morning-digest catch-up 3` | It shelves the waiting stories that are over 3 days old, or all of them if you give no number. |
+| `morning-digest shelf` | It lists the shelved stories by number. |
+| `morning-digest unshelve 4 9` | It puts those stories at the back of the queue, in that order. |
 
-Stories that were already waiting before the program had a shelf are undated, so only a plain
-`catch-up` shelves them. The next digest says how many stories were shelved. A shelved story rejoins
-the queue by itself if its post is substantially edited. Don't go back to an earlier build once you
-have a shelf, since it would drop the stories there.
+For `--skip-empty`, there's news if a story is waiting, a feed has just begun to fail, a feed wasn't
+asked because its site hung, or an earlier digest may not have reached you.
 
-## Posts that can be hidden or repeated
+The program exits with 0 even if some feeds fail, since the digest says so. It exits with 1 if its state
+can't be read or saved, or there's no such digest or shelved story. It exits with 2 for a mistake in the
+settings or the arguments, and with 3 if its output was lost.
 
-Feeds don't reliably say which post is which, so some are misjudged, and the digest doesn't say so.
+### What it remembers
 
-A new post can be hidden, or be shown as a revision of an earlier one and replace it if it's waiting
-or shelved:
-- In a feed that repeats a link and text, whatever the id and date. Of episodes with one link and
-  description you get the first, and the others only once they're edited. You miss a forecast that
-  reads just as an earlier day's did.
-- In a feed of look-alike posts, unless each has both an id and a date of its own. That covers undated
-  posts from a template, a forecast that lacks or reuses its id or its date, and a feed's second
-  undated picture with the same title as its first.
-- On a page that's overwritten under one id, link and title, even with a new date.
-- In a feed that gives a new post the id, link and exact date of one that has left it or can no
-  longer be recognized, as when it numbers its posts from the top and dates them only by the day.
-- If another feed has had a post with the same link, title and date.
+The folder digest-state holds the file state.json and a copy of every digest. `--state FOLDER` and
+`--config FILE` choose other places, but the settings can't be inside that folder.
 
-An old post can be shown as new again, though never with the same link and text:
-- In a feed that changes both its id and its date when it's edited or moved, even for a typo.
-- If most of its text and its title change, unless it keeps an id, a link and a date. With no body,
-  half of its title is enough.
-- If its id, its link and its title all change at once.
-- If it's untitled, and is renumbered and touched up at once.
-- If it's renumbered and little else singles it out, as with an untitled or look-alike picture, a post
-  that's mostly rewritten too, or an edited one among over 16 with its title.
-- If it comes back edited or moved after so many later posts that its feed has forgotten it.
-- If it's edited while it's unread, in a second feed that gives it another id, date and title.
-- If its feed's address changes along with its links, as from http to https.
-
-Two feeds that give different texts for a post may both report one edit, and one may report it while
-the other's copy is on the shelf. An edit back to a version that you were shown, or to a touch-up of
-one, isn't reported, and one that's undone while it waits is still shown.
-
-## Other known limits
-
-REVIEWS.md has an example of each.
-
-Stories
-- A second feed that lags can put its older text in a waiting story. You then only get the correction
-  when that feed catches up.
-- A waiting revision quotes only its latest substantial edit, and a waiting story keeps its title if
-  nothing else is corrected.
-- One digest can have a post as both new and revised, if one feed has its text and another a summary.
-- Punctuation inside words, as in "U.S." to "US", or soft hyphens, can bring a post back as revised.
-- A post can be new again if it has only an `updated` date and its title and link are corrected, or if
-  its feed lists two versions of it under one id.
-- A keyword doesn't match another kind of apostrophe, and "C" matches "C++".
-
-Reading feeds
-- A feed is refused if its doctype declares an entity with markup. One that mixes namespace prefixes is
-  read as empty, with no notice.
-- In Atom, `xml:base` on a link is ignored, and content that's a picture is shown as base64. In RSS, a
-  self-closed `<iframe/>` hides the text after it.
-- A date with no time is a day early west of Greenwich.
-- An edit to every post is slow in a feed with no ids and one link or title.
-
-Asking
-- A 429 behind a redirect pauses the site that redirected, and a redirect can reach a paused site.
-- A short pause is waited out for each feed, not once for the site, and a 429 that's cut off sets none.
-- One failure, even from being offline, puts a weekly feed off for 14 days, unless you pass `--retry`.
-- A feed whose posts have a dummy date is asked only weekly.
-- Under `--skip-empty`, a paused site can go unread for 30 days with no digest to say so. A skipped run
-  can still print to standard error, about a bad certificate or a long wait for another run.
+If state.json goes missing once you have a second digest, every command refuses to go on. Restore the
+file, or move the folder away to start afresh. If you restore an older copy, you keep every digest, but
+what was shown, queued or shelved since then is forgotten. Stories may be repeated, and the next digest
+says so. Don't go back to a build from before the shelf, since it would drop the shelved stories.
 
 ## What's proved
 
-The proofs follow one command at a time, from the state that it loads and the answers that it gets to
-the state that it saves and the digest that it hands to the layout. Reading the settings and the
-options is only tested.
+The compiler proves the following of each command, whatever the feeds send. The proofs start from the
+state that the command loads, so they don't cover what you lose by restoring or discarding it.
 
-A *fingerprint* stands for an entry's link and text, and for its title too if it lacks either. The
-proofs don't promise that you see a post's latest text, and they say nothing of a state that you've
-restored or discarded.
-
-Stories
-- A fingerprint only comes to count as shown by being in a digest. No story is printed if its
-  fingerprint already does, and each is saved as shown before it's printed. No digest has a
-  fingerprint twice, and nothing that a feed sends can make a shown one be forgotten. That different
-  links and texts have different fingerprints rests on SHA-256.
-- A digest takes as many stories as fit from the front of the queue. The rest keep their days and
-  their order, ahead of all that join later, and one that was new stays new. The order among those
-  that join in one run is only tested.
-- Each story that a run queues has the link, title and fingerprint of an entry that a feed sent. A
-  waiting story is only replaced by an entry that may be a version of it, though that can be an older
-  version. Which of several posts with one link and text it belongs to is only tested.
-- An entry is queued or shelved unless it or a touch-up of it was shown, it's a version of an unread
-  story, it may be a version of one that its feed had, it's a touch-up that some feed has carried, or
-  another feed has a post with its link, title and date. That one of those feeds' copies is kept, and
-  queued if either would be, is only tested.
-- To count as a version of an earlier entry, an entry needs the same fingerprint, the same title,
-  wording that's alike (as two blank wordings are), or the same id, link and date. A picture that had
-  no text may also gain its description under the same title and date, even blank ones. An id and a
-  link alone are never enough.
-- An entry is new to its feed if its id, date and fingerprint all differ from those of each one that's
-  remembered, and none of the ids or dates is missing.
-- The rest of recognizing entries is only tested: whether wording is alike, which earlier entry is the
-  right one, and so whether an entry that may be a version is new, revised or left out. So is what
-  counts as a touch-up of a text that you were shown, and what a revision quotes.
-- An edit that adds and removes at most two words is never substantial, and one that adds twenty
-  always is. Counting the words is only tested.
-
-What's said above of replacing and queuing supposes that no feed replies twice in a run, which is
-only tested.
-
-The shelf
-- Once a fingerprint has been queued or shelved, it's just one of waiting, on the shelf or counted as
-  shown, except that a story's earlier ones are dropped when it's in a digest. No two waiting or
-  shelved stories have the same one, and no shelf number is reused.
-- A run never shelves a waiting story. It only shelves one for an entry whose date is more than its
-  feed's `start_days` ago, from a feed that had never been read. That every such entry is shelved, and in
-  order, is only tested.
-- `catch-up` shelves just the waiting stories whose days are too old, or all of them if it's given no
-  number, and numbers them in order. The rest keep their order. Working out a story's day is only
-  tested.
-- `unshelve` moves just the stories that it's given, behind all that are waiting, or none if any isn't
-  on the shelf. The order among them is only tested.
-- Neither command changes a story, what counts as shown or anything else in the state, asks a feed, or
-  prints its result before it has saved.
-- What an edit does to a shelved story, the listing and the digest's count are only tested.
-
-Feeds
-- No digest passes over a dropped feed. It lists each feed as failing or not asked, unless the feed's
-  latest answer was good and came under a week ago. It also lists each one that has left the settings
-  since the last digest. Telling a good answer from a bad one is only tested.
-- A run in which a feed begins to fail is never skipped. But a skipped run tells you nothing, even of
-  working feeds that their site's pause holds up, which can last 30 days.
-- The feeds that are asked are those that are due, and under `--retry` those that are failing. The
-  only ones left out are on a site that's paused, that turns us away during the run, or whose last
-  three feeds ran out of time. The digest lists each feed that was left for that last reason. A pause
-  that ends over 30 days from now is never obeyed. Which feeds share a site, setting a pause, that a
-  hanging site is always left, and that each feed that was left gets its turn, are only tested.
-- Each request is given the feed's stored validators, such as its ETag, and each version that's read
-  replaces them. Putting them in the headers is only tested.
-- A failed answer marks its feed as failing, and a good one ends that. A failing feed waits longer
-  than it did while it worked. Each day of failure at least doubles the wait, up to 30 days. Every
-  feed is due again within 30 days, and a working one within 7.
-
-Delivery
-- A digest is printed only after a copy of it and the state have been saved, and counts as delivered
-  once it's printed, whether or not a mail then reaches you. It lists every digest since the last one
-  that was delivered.
-- Each digest takes the number after the highest that's in state.json or was found in the folder, and
-  has a notice if state.json was behind. No number is used up until a copy is saved under it. Finding
-  the folder's digests, and which of them were cut short or not delivered, is only tested.
-- A run is only skipped under `--skip-empty`, and then just when no story is waiting once the answers
-  are in, no feed has begun to fail or been left, and every earlier digest was delivered. It prints no
-  digest, keeps no copy, counts nothing more as shown, and saves that each feed that replied was asked.
-  That later digests have the same stories as they would without the option is only tested.
-- A run only starts from an empty state if there's no saved one, and not if it's unreadable or a
-  digest numbered 2 or higher was found. Finding those is only tested.
+- **Nothing is shown twice.** No two stories in your digests have the same link and text. For a post
+  with no link or no body, the title counts as part of the text.
+- **No story is lost.** A digest takes as many as fit from the front of the queue, and the rest keep
+  their order. An unread story stays until a digest has it, though an edit, or a post that's mistaken
+  for one, can replace its text.
+- **A post that resembles no other gets a story.** This proof assumes that a run reads each feed only
+  once, which is tested, and that different texts have different SHA-256 hashes.
+- **Only `start_days` and `catch-up` shelve stories.** `catch-up` and `unshelve` move just the stories
+  that you ask for, and change nothing else.
+- **A feed is only asked when it's due,** or when it's failing and you pass `--retry`. A working feed is
+  due within 7 days. A failing one waits longer than it did, but is due within 30.
+- **No digest passes over a feed in trouble.** It names each one that's failing, that hasn't been read
+  for a week, or that has just left your settings.
+- **A digest is saved before it's printed.** If the printing may have failed, the next digest says so.
+  Each takes the number after the highest that was found.
+- **`--skip-empty` skips a run just when there's no news,** as that's defined above.
 
 ## What's only tested
 
-- Reading feeds, learning a feed's pace, topics, redirects, `status`, and that a saved state reads
-  back the same.
-- The layout. Drawn digests check that its text names every story and notice that it's given.
-- Recognizing entries. src/mornings.tests draws mornings on which three feeds publish, edit, withdraw
-  and renumber posts while stories wait, are shelved and are put back, and compares each digest and
-  the shelf with a model's. It also draws posts that several feeds carry. src/history.tests draws
-  posts with blank or shared titles, or no body, look-alikes with their own ids and dates, and edits
-  under one id, link and date. src/state.tests draws edits to and from texts that were shown, edits to
-  episodes that began with one link and text, and touch-ups of a revision's quote.
-- The whole command, against fake sites, with two runs at once, and with crashes, power cuts and disk
-  and network faults in a first run, a later one and one with no state.json, and in `catch-up` and
-  `unshelve`. Drawn runs in which feeds hang are compared with a model's order of requests.
-  test/sites.py runs the built program over real HTTP, on sixty feeds and on the largest feed allowed,
-  which it also shelves and skips.
-- `--skip-empty` is tried with those faults and with runs at once, and drawn runs with it are compared
-  with the same runs without it.
-- Restoring state.json is tried with those faults, and in drawn runs with backups and lost output.
+- Recognizing a post that has been edited or renumbered is only tested, and so is deciding whether it's
+  new, revised or passed over. Nothing proves that you see a post's latest text. The tests generate many
+  mornings of edits, and compare the digests with those of a simple model.
+- Reading the settings and the feeds, telling a good answer from a bad one, making conditional requests
+  and learning a feed's pace are only tested. So is the handling of sites that hang, redirect or pause.
+- Dating stories, ordering those that arrive in one run, choosing topics and laying out the text are
+  only tested.
+- Reading and writing the state's folder is only tested, including finding the digests in it. The tests
+  simulate crashes, power cuts, disk and network faults, restores and several runs at once. The saved
+  queue, shelf and schedules are also checked against their rules each time that they're read.
 
-HTTPS is only tested against a fake site, and it isn't proved that a run never panics.
+The built program is also run over real HTTP, on sixty feeds and on the largest feed allowed. HTTPS is
+only tested against a simulated site, and it isn't proved that the program never crashes.
 
-## What's checked at run time
+## Known limits
 
-The saved queue, shelf, schedules and count of digests are checked against their rules each time that
-they're read.
+Feeds don't reliably say which post is which, so some are misjudged, and the digest doesn't say so.
+
+**A new post can be taken for an earlier one.** It's then hidden, or shown as a revision, or it replaces
+that post's unread story. This can happen in these cases:
+- It repeats a link and text, whatever its id and date. Of episodes that share a link and a placeholder
+  description, you get the first, and each other only once it's edited. You also miss a forecast that
+  reads just as an earlier day's did.
+- It looks like another post, and doesn't have both an id and a date of its own. For example, an undated
+  "Line 7 is closed" can be hidden after "Line 4 is closed", and so can a feed's second undated picture
+  with the same title as its first.
+- It overwrites a page under the same id, link and title, even with a new date.
+- It has the id, link and exact date of a post that has left the feed or can no longer be recognized, as
+  when a feed numbers its posts from the top and dates them only by the day.
+- Another feed has had a post with the same link, title and date.
+
+**An old post can be shown as new again,** though never with the same link and text. This can happen in
+these cases:
+- It gets both a new id and a new date when it's edited or moved, even for a typo.
+- Its title and most of its text change, and it doesn't keep an id, a link and a date. If it has no
+  body, a change to half of its title is enough.
+- Its id, its link and its title all change at once.
+- It's renumbered, and little else singles it out. It may be untitled and edited too, a look-alike
+  picture, mostly rewritten, or an edited post among over 16 with its title.
+- It comes back edited or moved after so many later posts that the program has forgotten it.
+- It's edited while it's unread, in a second feed that gives it another id, date and title.
+- Its feed's address changes along with its links, as from http to https.
+- It's an Atom entry whose only date is `updated`, and its title and link are corrected.
+- Its feed lists two versions of it side by side, under one id.
+
+**Edits aren't always reported as you'd expect.**
+- An edit back to a text that you were shown, or to a slight variation of one, isn't reported. A
+  revision that's undone before you read it is still shown.
+- If a post is substantially edited twice before you read its revision, only the second edit is quoted.
+- An unread story keeps its old title if only the title is corrected, and the post has a link and a body.
+- Changing punctuation inside words, as from "U.S." to "US", or adding invisible soft hyphens, can bring
+  a post back as revised.
+- If two feeds give different texts for a post, such as the full text and a summary, both may report one
+  edit. One digest can then have the post as both new and revised, or have the revision while the new
+  story is on the shelf.
+- If two feeds carry a post and one lags, it can put its older text in the waiting story. You then only
+  get the correction when that feed catches up.
+
+**Some feeds and keywords are misread.**
+- A feed fails if its doctype declares an entity that contains markup. One that mixes namespace
+  prefixes, as with `<a:entry>` inside `<feed>`, is read as empty, with no notice.
+- In Atom, `xml:base` on a link is ignored, and content that's an embedded picture is shown as base64.
+  In RSS, a self-closed `<iframe/>` hides the text after it.
+- A date with no time counts as midnight UTC, so west of Greenwich it's taken for the day before.
+- A keyword with a straight apostrophe doesn't match a curly one, and the keyword "C" matches "C++".
+- A run is slow if every post is edited in a feed whose posts have no ids and share a link or a title.
+  It took 11 seconds for 500 posts of 2,000 words.
+
+**Some feeds are asked at the wrong time.**
+- One failure, even from being offline, puts a weekly feed off for 14 days, unless you pass `--retry`.
+- A feed whose posts all have a dummy date, such as the year 1, looks inactive and is asked only weekly.
+- If a feed redirects to another site that then asks for a pause (status 429), the first site is paused
+  in its place. A redirect can also send a request to a site that's paused.
+- A pause of up to a minute is waited out for each feed, and not once for the site, so thirty feeds can
+  take half an hour. A 429 answer that's cut off partway sets no pause.
+- Under `--skip-empty`, a paused site can go unread for 30 days with no digest to say so. A skipped run
+  can still print to standard error, about a bad certificate or a long wait for another run.
+
+## Changing the program
+
+[NOTES.md](NOTES.md) has the detailed rules, and [GLOSSARY.md](GLOSSARY.md) explains the code's terms.
+Start reading at `make_digest` in src/main.stet. The tests of the whole command are in src/scenes/, by
+subject. A change has to pass `stet prove --thorough` and `stet test --thorough --scripts`.
